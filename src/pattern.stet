@@ -1,0 +1,60 @@
+// A piece of the target's syntax with holes in it, such as "let $name = $value;".
+
+import ./problem { Problem }
+
+const hole_letters = ascii_set_where(c => c is 'a'..='z' | '0'..='9')
+
+// A hole holds the position of its filling. Two pieces of text are never next to each other.
+pub type Piece = text(Text) | hole(Size)
+
+pub data Pattern { pieces: List<Piece> = [] }
+
+// Reads a pattern whose holes are filled by the operands, and then the labels. An operand has to
+// appear exactly once, or its side effects would be lost or repeated. A label, such as a variable's
+// name, may appear any number of times.
+pub fn parse(source: Str, operands: [Text], labels: [Text] = []) -> Pattern {
+  holes = Set.of(operands + labels)
+  var pattern = Pattern {}, use_counts = List.filled(holes.size, 0), rest = source
+  loop {
+    decreases rest.size
+
+    (before, after) = rest.cut('$')
+    pattern.add_text(before)
+    marked = after else break
+    if marked.strip_prefix("$") is some(unescaped) {
+      pattern.add_text("$")
+      rest = unescaped
+      continue
+    }
+
+    name = marked[..marked.bytes.skip(0, hole_letters)]
+    position = holes.position(name) else fail Problem.unknown_hole(source, name)
+    pattern.pieces.push(:hole(position))
+    use_counts[position] += 1
+    rest = marked[name.size..]
+  }
+
+  for position, operand in operands {
+    if use_counts[position] != 1 { fail Problem.hole_not_used_once(source, operand) }
+  }
+
+  pattern
+}
+
+pub fn Pattern.add_text(edit self, text: Str) {
+  if text.is_empty() { return }
+  if edit @pieces.last() is some(:text(last)) { last.add(text) } else { @pieces.push(:text(text)) }
+}
+
+// A dollar sign in a filling is left alone.
+pub fn Pattern.fill(self, fillings: [Text]) -> Text {
+  var filled = ""
+  for piece in @pieces {
+    match piece {
+      :text(text) => filled.add(text)
+      :hole(position) => filled.add(fillings[position])
+    }
+  }
+
+  filled
+}

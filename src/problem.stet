@@ -1,0 +1,14 @@
+// The reasons why a tree or a target is refused.
+
+pub type Problem =
+  | unknown_hole(Text, Text)        // The pattern, and the hole's name.
+  | hole_not_used_once(Text, Text)  // The pattern, and the hole's name.
+
+Problem is Shown {
+  fn text(self) -> Text {
+    match self {
+      :unknown_hole(pattern, hole) => "`{pattern}` can't use ${hole}. For a dollar sign, write $$"
+      :hole_not_used_once(pattern, hole) => "`{pattern}` has to use ${hole} exactly once"
+    }
+  }
+}
