@@ -1,0 +1,53 @@
+// Chooses a name for each variable that the emitted code declares.
+//
+// No two of them get the same name, so a declaration can be lifted out of its block, or emitted for
+// a target that has no block scope, without hiding another variable.
+
+import ./variable { Variable }
+
+pub type Names {
+  // The names that mean something outside the tree, which no variable may be given.
+  pub readonly reserved: Set<Text>,
+
+  // A name that's made up avoids these too, so that the variables that want them can have them.
+  mentioned: Set<Text>,
+
+  pub readonly given: Map<Variable, Text> = Map(),
+  used: Set<Text> = Set(),
+
+  // Where the search for each stem's next number starts, so that it isn't quadratic.
+  next_numbers: Map<Text, Int> = Map(),
+}
+
+pub fn Names.new(take reserved: Set<Text>, take mentioned: Set<Text>) -> Names {
+  Names { reserved, mentioned }
+}
+
+// Names are chosen on first use, so temporaries are numbered in the order that a reader meets them.
+pub fn Names.name_of(edit self, variable: Variable) -> Text {
+  if @given.get(variable) is some(name) { return name }
+  name = match variable.origin {
+    :outside => return variable.name
+    :declared(_) if @is_free(variable.name) => copy variable.name
+    :declared(_) => @numbered("{variable.name}_", 2)
+    :temporary(_) => @numbered(variable.name, 1)
+  }
+
+  @used.add(name)
+  @given[variable] = name
+  name
+}
+
+fn Names.is_free(self, name: Str) -> Bool { not @reserved.has(name) and not @used.has(name) }
+
+fn Names.numbered(edit self, stem: Str, first_number: Int) -> Text {
+  var number = @next_numbers.get(stem) else first_number
+  loop {
+    name = "{stem}{number}"
+    number += 1
+    if @is_free(name) and not @mentioned.has(name) {
+      @next_numbers[stem] = number
+      return name
+    }
+  }
+}

@@ -1,0 +1,13 @@
+// A variable's identity, which is kept apart from the name that it gets in the output.
+
+// The numbers tell apart variables that would otherwise look the same.
+pub type Origin = outside | declared(Int) | temporary(Int)
+
+pub data Variable {
+  // For a temporary, this is only the start of its name.
+  name: Text,
+  origin: Origin,
+
+  // Whether a call can read or change it, as with a global.
+  is_shared: Bool = false,
+}
