@@ -1,0 +1,21 @@
+// The code that's emitted, in which no expression contains a statement.
+
+import ./effect { Effect }
+import ./target { Operator }
+import ./variable { Variable }
+
+pub type Notation = call(Text) | prefix(Operator) | infix(Operator)
+
+// Something that evaluates all of its operands in order, and then does its own work.
+pub data Operation { notation: Notation, effect: Effect }
+
+// The short-circuit operators, "and" and "or".
+pub type Connective = both | either
+
+pub type Value =
+  | literal(Text)
+  | variable(Variable)
+  | apply(Operation, List<Value>)
+  | negation(Value)
+  | logic(Connective, Value, Value)
+  | conditional(Value, Value, Value)
