@@ -19,3 +19,13 @@ pub type Value =
   | negation(Value)
   | logic(Connective, Value, Value)
   | conditional(Value, Value, Value)
+
+pub type Statement =
+  | declare(Variable, Value?)
+  | assign(Variable, Value)
+  | perform(Value)
+  | branch(Value, List<Statement>, List<Statement>)
+  | repeat(Value?, List<Statement>)  // With no condition, only a jump can end it.
+  | return_with(Value?)
+  | break_loop
+  | continue_loop

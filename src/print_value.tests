@@ -1,5 +1,6 @@
 import ./code { Operation }
-import ./target { Target, operators }
+import ./target { Target }
+import ../targets { operators }
 
 const sample = Target {
   infix_operators: operators("<", 5, :neither)

@@ -3,11 +3,30 @@
 import ./pattern { Pattern, parse }
 import ./target { Target }
 
-pub data Syntax { target: Target, conditional: Pattern? }
+pub data Syntax {
+  target: Target,
+  conditional: Pattern?,
+  define: Pattern,
+  declare: Pattern?,
+  assign: Pattern,
+  perform: Pattern,
+  return_value: Pattern,
+  if_start: Pattern,
+  else_if: Pattern?,
+  while_start: Pattern,
+}
 
 pub fn Syntax.new(target: Target) -> Syntax {
   Syntax {
     target,
     conditional: target.conditional.map(text => parse(text, ["condition", "then", "otherwise"])),
+    define: parse(target.define, ["value"], ["name"]),
+    declare: target.declare.map(text => parse(text, [], ["name"])),
+    assign: parse(target.assign, ["value"], ["name"]),
+    perform: parse(target.perform, ["value"]),
+    return_value: parse(target.return_value, ["value"]),
+    if_start: parse(target.if_start, ["condition"]),
+    else_if: target.else_if.map(text => parse(text, ["condition"])),
+    while_start: parse(target.while_start, ["condition"]),
   }
 }

@@ -26,14 +26,28 @@ pub data Target {
 
   // This is none if the target has no conditional expression.
   conditional: Text? = "$condition ? $then : $otherwise",
-}
 
-// Makes a row of a precedence table from symbols with spaces between them, such as "+ -".
-pub fn operators(
-  symbols: Str,
-  precedence: u8,
-  grouping: Grouping = :left,
-  effect: Effect = :pure,
-) -> List<Operator> {
-  symbols.words().map(symbol => Operator { symbol, precedence, grouping, effect })
+  // These are the simple statements. `declare` is none if a variable needs no declaration before
+  // it's assigned to.
+  define: Text = "let $name = $value;",
+  declare: Text? = "let $name;",
+  assign: Text = "$name = $value;",
+  perform: Text = "$value;",
+  return_value: Text = "return $value;",
+  return_nothing: Text = "return;",
+  break_loop: Text = "break;",
+  continue_loop: Text = "continue;",
+
+  // These are the lines around a body. Without `else_if`, the second test is nested in the `else`.
+  if_start: Text = `if ($condition) {`,
+  else_if: Text? = `} else if ($condition) {`,
+  else_start: Text = `} else {`,
+  if_end: Text? = `}`,
+  while_start: Text = `while ($condition) {`,
+  endless_loop_start: Text = `while (true) {`,
+  loop_end: Text? = `}`,
+
+  // This is the statement for a body that has none, if the target needs one.
+  empty_body: Text? = none,
+  indent: Text = "    ",
 }

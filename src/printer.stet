@@ -1,0 +1,94 @@
+// Prints statements as indented lines.
+
+import ./code { Statement, Value }
+import ./names { Names }
+import ./pattern { Pattern }
+import ./print_value { print_value }
+import ./syntax { Syntax }
+import ./variable { Variable }
+
+pub type Printer {
+  syntax: read Syntax,
+  pub readonly names: Names,
+  pub readonly text: Text = "",
+  depth: Size,
+}
+
+pub fn Printer.new(syntax: Syntax, take names: Names, depth: Size) -> Printer {
+  Printer { syntax, names, depth }
+}
+
+pub fn Printer.value(edit self, value: Value) -> Text { print_value(value, @syntax, edit @names) }
+
+pub fn Printer.statements(edit self, statements: [Statement]) {
+  for statement in statements { @statement(statement) }
+}
+
+fn Printer.statement(edit self, statement: Statement) {
+  syntax = @syntax
+  target = syntax.target
+  match statement {
+    :declare(variable, some(value)) => @store(syntax.define, variable, value)
+    :declare(variable, none) => {
+      name = @names.name_of(variable)
+      if syntax.declare is some(pattern) { @line(pattern.fill([name])) }
+    }
+    :assign(variable, value) => @store(syntax.assign, variable, value)
+    :perform(value) => @line_with(syntax.perform, value)
+    :branch(condition, then, otherwise) => {
+      @line_with(syntax.if_start, condition)
+      @body(then)
+      @otherwise(otherwise)
+      if target.if_end is some(end) { @line(end) }
+    }
+    :repeat(condition, body) => {
+      match condition {
+        some(value) => @line_with(syntax.while_start, value)
+        none => @line(target.endless_loop_start)
+      }
+
+      @body(body)
+      if target.loop_end is some(end) { @line(end) }
+    }
+    :return_with(some(value)) => @line_with(syntax.return_value, value)
+    :return_with(none) => @line(target.return_nothing)
+    :break_loop => @line(target.break_loop)
+    :continue_loop => @line(target.continue_loop)
+  }
+}
+
+fn Printer.otherwise(edit self, statements: [Statement]) {
+  syntax = @syntax
+  if statements is [:branch(condition, then, rest)] and syntax.else_if is some(else_if) {
+    @line_with(else_if, condition)
+    @body(then)
+    @otherwise(rest)
+  } else if not statements.is_empty() {
+    @line(syntax.target.else_start)
+    @body(statements)
+  }
+}
+
+fn Printer.body(edit self, statements: [Statement]) {
+  start = @text.size
+  @depth += 1
+  @statements(statements)
+  if @text.size == start and @syntax.target.empty_body is some(filler) { @line(filler) }
+  @depth -= 1
+}
+
+fn Printer.store(edit self, pattern: Pattern, variable: Variable, value: Value) {
+  name = @names.name_of(variable)
+  @line(pattern.fill([@value(value), name]))
+}
+
+fn Printer.line_with(edit self, pattern: Pattern, value: Value) {
+  @line(pattern.fill([@value(value)]))
+}
+
+// A line break inside the text isn't indented, since that would change a multi-line string.
+fn Printer.line(edit self, text: Str) {
+  for _ in 0..@depth { @text.add(@syntax.target.indent) }
+  @text.add(text)
+  @text.push('\n')
+}

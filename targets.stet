@@ -1,0 +1,72 @@
+// Descriptions of some common languages, to use as they are or to start from.
+//
+// Their operators are marked as they behave on numbers, strings and booleans.
+
+pub module
+
+import ./hoist { Effect, Grouping, Operator, Target }
+
+// Makes a row of a precedence table from symbols with spaces between them, such as "+ -".
+pub fn operators(
+  symbols: Str,
+  precedence: u8,
+  grouping: Grouping = :left,
+  effect: Effect = :pure,
+) -> List<Operator> {
+  symbols.words().map(symbol => Operator { symbol, precedence, grouping, effect })
+}
+
+pub const javascript: Target = Target {
+  infix_operators: [
+    operators("|", 3),
+    operators("^", 4),
+    operators("&", 5),
+    operators("== != === !==", 6, :neither),
+    operators("< <= > >=", 7, :neither),
+    operators("<< >> >>>", 8),
+    operators("+ -", 9),
+    operators("* / %", 10),
+
+    // This is level with the prefix operators, since -a ** b is a syntax error.
+    operators("**", 20, :right),
+  ].flat_map(row => row),
+  prefix_operators: operators("+ - ~ typeof", 20),
+  indent: "  ",
+}
+
+pub const python: Target = Target {
+  infix_operators: [
+    // Comparisons would chain without parentheses.
+    operators("== != < <= > >= is", 4, :neither),
+    operators("in", 4, :neither, :reads),
+    operators("|", 5),
+    operators("^", 6),
+    operators("&", 7),
+    operators("<< >>", 8, :left, :may_fail),
+    operators("+ -", 9),
+    operators("*", 10),
+    operators("/ // %", 10, :left, :may_fail),
+    operators("**", 20, :right, :may_fail),
+  ].flat_map(row => row),
+  prefix_operators: operators("+ - ~", 20),
+  or_operator: Operator { symbol: "or", precedence: 1 },
+  and_operator: Operator { symbol: "and", precedence: 2 },
+  not_operator: Operator { symbol: "not", precedence: 3 },
+  conditional: "$then if $condition else $otherwise",
+  define: "$name = $value",
+  declare: none,
+  assign: "$name = $value",
+  perform: "$value",
+  return_value: "return $value",
+  return_nothing: "return",
+  break_loop: "break",
+  continue_loop: "continue",
+  if_start: "if $condition:",
+  else_if: "elif $condition:",
+  else_start: "else:",
+  if_end: none,
+  while_start: "while $condition:",
+  endless_loop_start: "while True:",
+  loop_end: none,
+  empty_body: "pass",
+}
