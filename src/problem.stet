@@ -3,12 +3,16 @@
 pub type Problem =
   | unknown_hole(Text, Text)        // The pattern, and the hole's name.
   | hole_not_used_once(Text, Text)  // The pattern, and the hole's name.
+  | unknown_operator(Text)
+  | not_a_name(Text)
 
 Problem is Shown {
   fn text(self) -> Text {
     match self {
       :unknown_hole(pattern, hole) => "`{pattern}` can't use ${hole}. For a dollar sign, write $$"
       :hole_not_used_once(pattern, hole) => "`{pattern}` has to use ${hole} exactly once"
+      :unknown_operator(symbol) => "the target doesn't list the operator `{symbol}`"
+      :not_a_name(text) => "`{text}` can't be a variable's name"
     }
   }
 }

@@ -5,6 +5,29 @@ pub fn is_word_byte(byte: u8) -> Bool {
   byte.is_letter() or byte.is_digit() or byte is '_' | '$' or byte >= 0x80
 }
 
+pub fn is_name(text: Str) -> Bool {
+  text.get(0) is some(first) and not first.is_digit() and text.bytes.all(is_word_byte)
+}
+
+pub fn all_words_in(text: Str) -> List<Text> { words_after(text, _ => true) }
+
+// Returns the words that could be variables or functions, leaving out fields and strings.
+pub fn names_in(text: Str) -> List<Text> {
+  words_after(without_strings(text), before => before.ends_with("..") or not before.ends_with("."))
+}
+
+// Returns each word for which `is_wanted` accepts the text that comes before it.
+fn words_after(text: Str, is_wanted: fn(Str) -> Bool) -> List<Text> {
+  var words = List<Text>(), start = 0
+  for end in 0..=text.size {
+    if end < text.size and is_word_byte(text[end]) { continue }
+    if start < end and is_wanted(text[..start]) { words.push(text[start..end]) }
+    start = end + 1
+  }
+
+  words
+}
+
 // Whether the text can be an operand of anything without parentheses, like `a.b(c + d)` or `"a b"`.
 // If in doubt this says no, which only costs a pair of parentheses.
 pub fn is_self_contained(text: Str) -> Bool {

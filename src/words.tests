@@ -12,3 +12,9 @@ test is_self_contained {
   "new Map()"             => false
   "x' + y"                => false
 }
+
+test "names are told from fields and strings" {
+  text = `größe.log("a b", ...rest)`
+  expect names_in(text) == ["größe", "rest"]
+  expect all_words_in(text) == ["größe", "log", "a", "b", "rest"]
+}

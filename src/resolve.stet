@@ -1,0 +1,83 @@
+// Checks the user's tree, and works out what each of its names and operators means.
+
+import ./code { Operation }
+import ./expr { Expr }
+import ./names { Names }
+import ./options { Options }
+import ./problem { Problem }
+import ./target { Operator, Target }
+import ./term { Shape, Term }
+import ./variable { Variable }
+import ./words
+
+pub data Resolved { term: Term, names: Names }
+
+pub fn resolve(tree: Expr, target: Target, options: Options) -> Resolved {
+  check_name(options.temporary_prefix)
+  var resolver = Resolver {
+    target,
+    locals: Set.of(options.locals),
+    outside_names: Set.of(options.locals + options.reserved),
+  }
+
+  term = resolver.term(tree)
+  Resolved { term, names: Names(take resolver.outside_names, take resolver.mentioned_names) }
+}
+
+type Resolver {
+  target: read Target,
+  locals: Set<Text>,
+  outside_names: Set<Text>,
+  mentioned_names: Set<Text> = Set(),
+}
+
+fn Resolver.term(edit self, expr: Expr) -> Term { Term { shape: @shape(expr) } }
+
+fn Resolver.terms(edit self, exprs: [Expr]) -> List<Term> { exprs.map(expr => @term(expr)) }
+
+fn Resolver.shape(edit self, expr: Expr) -> Shape {
+  match expr {
+    :literal(text) => {
+      @note_outside_text(text)
+      :literal(text)
+    }
+    :variable(name) => :variable(@variable(name))
+    :call(function, effect, arguments) => {
+      @note_outside_text(function)
+      :apply(Operation { notation: :call(function), effect }, @terms(arguments))
+    }
+    :prefix(symbol, operand) => {
+      operator = find_operator(@target.prefix_operators, symbol)
+      :apply(Operation { notation: :prefix(operator), effect: operator.effect }, [@term(operand)])
+    }
+    :infix(left, symbol, right) => {
+      operator = find_operator(@target.infix_operators, symbol)
+      operation = Operation { notation: :infix(operator), effect: operator.effect }
+      :apply(operation, [@term(left), @term(right)])
+    }
+    :negation(operand) => :negation(@term(operand))
+  }
+}
+
+fn Resolver.variable(edit self, name: Str) -> Variable {
+  check_name(name)
+  @outside_names.add(name)
+  Variable { name, origin: :outside, is_shared: not @locals.has(name) }
+}
+
+// Keeps the emitted code from hiding anything that a piece of the target's own text refers to. A
+// word in a string may be interpolated, so the names that are made up avoid those too.
+fn Resolver.note_outside_text(edit self, text: Str) {
+  @outside_names.extend(words.names_in(text))
+  @mentioned_names.extend(words.all_words_in(text))
+}
+
+// An operator that isn't in the table can't be guessed at, since it might short-circuit or assign.
+fn find_operator(operators: [Operator], symbol: Str) -> Operator {
+  operators.first_where(each => each.symbol == symbol) else fail Problem.unknown_operator(symbol)
+}
+
+// A variable such as "point.x" would hide that it depends on "point".
+fn check_name(name: Str) {
+  if not words.is_name(name) { fail Problem.not_a_name(name) }
+}
