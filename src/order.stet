@@ -1,0 +1,122 @@
+// Decides which operands have to be saved in temporaries to keep the order of evaluation.
+
+import ./code { Statement, Value }
+import ./effect { Effect }
+import ./variable { Variable }
+
+// What some code may do that other code could notice.
+pub data Footprint {
+  // The strongest effect of any call or operator in it.
+  effect: Effect = :pure,
+  reads: Set<Variable> = Set(),
+  assigns: Set<Variable> = Set(),
+  reads_shared: Bool = false,
+  assigns_shared: Bool = false,
+
+  // Whether it may jump away or loop forever, so that what follows it never runs.
+  may_not_finish: Bool = false,
+}
+
+// An operand's value, and the statements that were lifted out of it.
+pub data OperandFootprint { setup: Footprint, value: Footprint }
+
+// Says whether each operand has to be saved.
+//
+// A value that isn't saved is evaluated last, so the setup of every later operand overtakes it, and
+// so does every later value that's saved. That's why this works from right to left.
+pub fn must_save(operands: [OperandFootprint]) -> List<Bool> {
+  var is_saved = List.filled(operands.size, false), overtaking = Footprint {}
+  for at, operand in reverse operands {
+    is_saved[at] = clashes(operand.value, overtaking)
+    if is_saved[at] { overtaking.add(operand.value) }
+    overtaking.add(operand.setup)
+  }
+
+  is_saved
+}
+
+// Whether it could matter that `other` runs before the value instead of after it.
+fn clashes(value: Footprint, other: Footprint) -> Bool {
+  effects_clash(value.effect, other.effect)
+    or (value.effect.is_at_least(:may_fail) and other.may_not_finish)
+    or (value.effect.is_at_least(:reads) and other.assigns_shared)
+    or (value.effect == :writes and other.reads_shared)
+    or (value.reads_shared and other.effect == :writes)
+    or value.reads.any(variable => other.assigns.has(variable))
+}
+
+table effects_clash(first: Effect, second: Effect) -> Bool {
+  :pure     | _         => false
+  _         | :pure     => false
+  :writes   | _         => true
+  _         | :writes   => true
+  :may_fail | :may_fail => true
+  _         | _         => false
+}
+
+fn Footprint.add(edit self, other: Footprint) {
+  @add_effect(other.effect)
+  @reads.add_all(other.reads)
+  @assigns.add_all(other.assigns)
+  @reads_shared = @reads_shared or other.reads_shared
+  @assigns_shared = @assigns_shared or other.assigns_shared
+  @may_not_finish = @may_not_finish or other.may_not_finish
+}
+
+fn Footprint.add_effect(edit self, effect: Effect) {
+  if effect.is_at_least(@effect) { @effect = effect }
+}
+
+pub fn Footprint.add_value(edit self, value: Value) {
+  match value {
+    :literal(_) => {}
+    :variable(variable) => {
+      @reads.add(variable)
+      if variable.is_shared { @reads_shared = true }
+    }
+    :apply(operation, operands) => {
+      @add_effect(operation.effect)
+      for operand in operands { @add_value(operand) }
+    }
+    :negation(operand) => @add_value(operand)
+    :logic(_, left, right) => {
+      @add_value(left)
+      @add_value(right)
+    }
+    :conditional(condition, then, otherwise) => {
+      @add_value(condition)
+      @add_value(then)
+      @add_value(otherwise)
+    }
+  }
+}
+
+pub fn Footprint.add_statements(edit self, statements: [Statement]) {
+  for statement in statements {
+    match statement {
+      // Nothing that comes earlier can see a new variable.
+      :declare(_, initial) => if initial is some(value) { @add_value(value) }
+      :assign(variable, value) => {
+        @add_value(value)
+        @assigns.add(variable)
+        if variable.is_shared { @assigns_shared = true }
+      }
+      :perform(value) => @add_value(value)
+      :branch(condition, then, otherwise) => {
+        @add_value(condition)
+        @add_statements(then)
+        @add_statements(otherwise)
+      }
+      :repeat(condition, body) => {
+        if condition is some(value) { @add_value(value) }
+        @add_statements(body)
+        @may_not_finish = true
+      }
+      :return_with(returned) => {
+        if returned is some(value) { @add_value(value) }
+        @may_not_finish = true
+      }
+      :break_loop | :continue_loop => @may_not_finish = true
+    }
+  }
+}
