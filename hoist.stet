@@ -2,9 +2,10 @@
 
 pub module
 
+import ./src/code { Statement }
 import ./src/effect
 import ./src/expr
-import ./src/lower
+import ./src/lower { Lowerer }
 import ./src/options as surroundings
 import ./src/printer { Printer }
 import ./src/problem
@@ -20,13 +21,51 @@ pub type Options = surroundings.Options
 pub type Problem = problem.Problem
 pub type Target = description.Target
 
-pub data ValueCode { value: Text }
+pub data Code {
+  // The statements, with a line break after each line.
+  text: Text,
 
-// Returns an expression for the tree's value.
+  // The variables that they declare. To emit more code into the same scope, reserve these.
+  names: List<Text>,
+}
+
+pub data ValueCode {
+  setup: Code,
+
+  // An expression to evaluate once, right after the setup. It's none if the setup always jumps.
+  value: Text?,
+}
+
+// Returns statements that run the tree and discard its value. To keep the value, put the tree in a
+// `return_value` or an `assign`.
+pub fn emit(tree: Expr, target: Target, options: Options = Options {}) -> Code fails Problem {
+  translate(tree, target, options, needs_value: false).setup
+}
+
+// Returns an expression for the tree's value, and the statements that have to come before it.
 pub fn emit_value(tree: Expr, target: Target, options: Options = Options {}) -> ValueCode
     fails Problem {
+  translate(tree, target, options, needs_value: true)
+}
+
+fn translate(tree: Expr, target: Target, options: Options, needs_value: Bool) -> ValueCode {
   syntax = Syntax(target)
   Resolved { term, names } = resolve(tree, target, options)
+
+  lowerer = Lowerer { target, temporary_prefix: options.temporary_prefix }
+  var statements = List<Statement>()
+  value = if needs_value and not term.always_jumps {
+    some(lowerer.value(term, edit statements))
+  } else {
+    lowerer.run(term, edit statements)
+    none
+  }
+
   var printer = Printer(syntax, names, options.depth)
-  ValueCode { value: printer.value(lower.value(term)) }
+  printer.statements(statements)
+  value_text = value.map(each => printer.value(each))
+  ValueCode {
+    setup: Code { text: printer.text, names: printer.names.given.values() },
+    value: value_text,
+  }
 }

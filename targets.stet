@@ -31,6 +31,7 @@ pub const javascript: Target = Target {
     operators("**", 20, :right),
   ].flat_map(row => row),
   prefix_operators: operators("+ - ~ typeof", 20),
+  unit: "undefined",
   indent: "  ",
 }
 
@@ -53,6 +54,7 @@ pub const python: Target = Target {
   and_operator: Operator { symbol: "and", precedence: 2 },
   not_operator: Operator { symbol: "not", precedence: 3 },
   conditional: "$then if $condition else $otherwise",
+  unit: "None",
   define: "$name = $value",
   declare: none,
   assign: "$name = $value",

@@ -2,7 +2,8 @@
 
 import ./effect { Effect }
 
-// Operands are evaluated from left to right.
+// Operands are evaluated from left to right. A case with no value of its own, such as an assignment
+// or an empty block, gives the target's `unit`.
 pub type Expr =
   | literal(Text)  // A constant, written as the target writes it.
   | variable(Text)
@@ -10,3 +11,7 @@ pub type Expr =
   | prefix(Text, Expr)       // One of the target's prefix operators.
   | infix(Expr, Text, Expr)  // One of the target's infix operators.
   | negation(Expr)
+  | block(List<Expr>)  // Its value is that of its last item.
+  | assign(Text, Expr)
+  | return_value(Expr)
+  | return_nothing

@@ -29,9 +29,15 @@ type Resolver {
   locals: Set<Text>,
   outside_names: Set<Text>,
   mentioned_names: Set<Text> = Set(),
+  last_id: Int = 0,
 }
 
-fn Resolver.term(edit self, expr: Expr) -> Term { Term { shape: @shape(expr) } }
+fn Resolver.new_id(edit self) -> Int {
+  @last_id += 1
+  @last_id
+}
+
+fn Resolver.term(edit self, expr: Expr) -> Term { Term(@new_id(), @shape(expr)) }
 
 fn Resolver.terms(edit self, exprs: [Expr]) -> List<Term> { exprs.map(expr => @term(expr)) }
 
@@ -56,6 +62,10 @@ fn Resolver.shape(edit self, expr: Expr) -> Shape {
       :apply(operation, [@term(left), @term(right)])
     }
     :negation(operand) => :negation(@term(operand))
+    :block(items) => :block(@terms(items))
+    :assign(name, source) => :assign(@variable(name), @term(source))
+    :return_value(source) => :return_value(@term(source))
+    :return_nothing => :return_nothing
   }
 }
 

@@ -27,6 +27,9 @@ pub data Target {
   // This is none if the target has no conditional expression.
   conditional: Text? = "$condition ? $then : $otherwise",
 
+  // This is the value of something that has none, such as an assignment.
+  unit: Text = "null",
+
   // These are the simple statements. `declare` is none if a variable needs no declaration before
   // it's assigned to.
   define: Text = "let $name = $value;",

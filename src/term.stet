@@ -3,6 +3,32 @@
 import ./code { Operation }
 import ./variable { Variable }
 
-pub type Shape = literal(Text) | variable(Variable) | apply(Operation, List<Term>) | negation(Term)
+pub type Shape =
+  | literal(Text)
+  | variable(Variable)
+  | apply(Operation, List<Term>)
+  | negation(Term)
+  | block(List<Term>)
+  | assign(Variable, Term)
+  | return_value(Term)
+  | return_nothing
 
-pub data Term { shape: Shape }
+pub type Term {
+  // No two terms in a tree have the same id.
+  pub readonly id: Int,
+  pub readonly shape: Shape,
+
+  // Whether every path through it ends in a jump, so that it has no value and nothing follows it.
+  pub readonly always_jumps: Bool,
+}
+
+pub fn Term.new(id: Int, take shape: Shape) -> Term {
+  always_jumps = match shape {
+    :literal(_) | :variable(_) => false
+    :apply(_, parts) | :block(parts) => parts.any(part => part.always_jumps)
+    :negation(part) | :assign(_, part) => part.always_jumps
+    :return_value(_) | :return_nothing => true
+  }
+
+  Term { id, shape, always_jumps }
+}

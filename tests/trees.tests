@@ -1,6 +1,7 @@
-// Short ways to build the trees that the tests use.
+// Short ways to build and emit the trees that the tests use.
 
-import hoist { Expr }
+import hoist { Expr, Options, emit }
+import hoist/targets
 
 pub const a = Expr.variable("a")
 pub const b = Expr.variable("b")
@@ -11,3 +12,11 @@ pub fn plus(take left: Expr, take right: Expr) -> Expr { :infix(left, "+", right
 
 // A call that has side effects and no arguments.
 pub fn act(function: Str) -> Expr { :call(function, :writes, []) }
+
+// A block that calls the function for its side effects, and then has the given value.
+pub fn after(function: Str, take value: Expr) -> Expr { :block([act(function), value]) }
+
+// Emits Python in which a and b are locals, without the last line break.
+pub fn python_for(tree: Expr) -> Text {
+  emit(tree, targets.python, Options { locals: ["a", "b"] }).text.trim_suffix("\n")
+}
