@@ -20,6 +20,16 @@ pub type Value =
   | logic(Connective, Value, Value)
   | conditional(Value, Value, Value)
 
+// Returns a condition that holds if the value's truth is as wanted. A comparison is never turned
+// around, since a < b and a >= b are both false for a NaN.
+pub fn truth_test(take value: Value, wanted: Bool) -> Value {
+  if wanted { return value }
+  match take value {
+    :negation(operand) => operand
+    other => :negation(other)
+  }
+}
+
 pub type Statement =
   | declare(Variable, Value?)
   | assign(Variable, Value)

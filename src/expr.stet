@@ -11,7 +11,9 @@ pub type Expr =
   | prefix(Text, Expr)       // One of the target's prefix operators.
   | infix(Expr, Text, Expr)  // One of the target's infix operators.
   | negation(Expr)
-  | block(List<Expr>)  // Its value is that of its last item.
+  | conditional(Expr, Expr, Expr)  // The condition, and then the two branches.
+  | when(Expr, Expr)               // A condition and a body, whose value is discarded.
+  | block(List<Expr>)              // Its value is that of its last item.
   | assign(Text, Expr)
   | return_value(Expr)
   | return_nothing

@@ -4,6 +4,7 @@
 
 import ./code { Statement, Value }
 import ./order { Footprint, OperandFootprint, must_save }
+import ./outcome { Choice, Outcome, Plan }
 import ./target { Target }
 import ./term { Term }
 import ./variable { Variable }
@@ -18,9 +19,10 @@ pub fn Lowerer.run(self, term: Term, edit out: List<Statement>) {
       out.push(:perform(@value(term, edit out)))
     :apply(_, parts) | :block(parts) => @run_each(parts, edit out)
     :negation(operand) => @run(operand, edit out)
-    :assign(_, source) | :return_value(source) if source.always_jumps => @run(source, edit out)
-    :assign(variable, source) => out.push(:assign(variable, @value(source, edit out)))
-    :return_value(source) => out.push(:return_with(@value(source, edit out)))
+    :conditional(condition, then, otherwise) =>
+      @run_conditional(condition, @body(then), @body(otherwise), edit out)
+    :assign(variable, source) => @outcome(source, edit out).deliver(:assigned(variable), edit out)
+    :return_value(source) => @outcome(source, edit out).deliver(:returned, edit out)
     :return_nothing => out.push(:return_with(none))
   }
 }
@@ -32,22 +34,100 @@ fn Lowerer.run_each(self, terms: [Term], edit out: List<Statement>) {
   }
 }
 
+fn Lowerer.body(self, term: Term) -> List<Statement> {
+  var statements = List<Statement>()
+  @run(term, edit statements)
+  statements
+}
+
+fn Lowerer.run_conditional(
+  self,
+  condition: Term,
+  take then: List<Statement>,
+  take otherwise: List<Statement>,
+  edit out: List<Statement>,
+) {
+  if otherwise.is_empty() or condition.always_jumps {
+    @run_if(condition, true, then, edit out)
+  } else if then.is_empty() {
+    @run_if(condition, false, otherwise, edit out)
+  } else {
+    out.push(:branch(@value(condition, edit out), then, otherwise))
+  }
+}
+
+// Runs the body if the condition's truth is as wanted.
+fn Lowerer.run_if(
+  self,
+  condition: Term,
+  wanted: Bool,
+  take body: List<Statement>,
+  edit out: List<Statement>,
+) {
+  if body.is_empty() {
+    @run(condition, edit out)
+  } else {
+    @outcome(condition, edit out).guard(wanted, body, edit out)
+  }
+}
+
 // Returns the value of a term that doesn't always jump.
 pub fn Lowerer.value(self, term: Term, edit out: List<Statement>) -> Value {
+  @outcome(term, edit out).into_value(edit out)
+}
+
+fn Lowerer.plan(self, term: Term) -> Plan {
+  var setup = List<Statement>()
+  outcome = @outcome(term, edit setup)
+  Plan { setup, outcome }
+}
+
+fn Lowerer.outcome(self, term: Term, edit out: List<Statement>) -> Outcome {
+  if term.always_jumps {
+    @run(term, edit out)
+    return :jumped
+  }
+
   match term.shape {
-    :literal(text) => :literal(text)
-    :variable(variable) => :variable(variable)
-    :apply(operation, operands) => :apply(operation, @operands(operands, edit out))
-    :negation(operand) => :negation(@value(operand, edit out))
+    :literal(text) => :value(:literal(text))
+    :variable(variable) => :value(:variable(variable))
+    :apply(operation, operands) => :value(:apply(operation, @operands(operands, edit out)))
+    :negation(operand) => :value(:negation(@value(operand, edit out)))
+
+    // If one branch jumps, the other can simply follow it.
+    :conditional(condition, then, otherwise) if then.always_jumps => {
+      @run_if(condition, true, @body(then), edit out)
+      @outcome(otherwise, edit out)
+    }
+    :conditional(condition, then, otherwise) if otherwise.always_jumps => {
+      @run_if(condition, false, @body(otherwise), edit out)
+      @outcome(then, edit out)
+    }
+    :conditional(condition, then, otherwise) =>
+      @choice(term, @value(condition, edit out), @plan(then), @plan(otherwise))
     :block(items) if items.last() is some(last) => {
       @run_each(items[..items.size - 1], edit out)
-      @value(last, edit out)
+      @outcome(last, edit out)
     }
     :block(_) | :assign(_, _) | :return_value(_) | :return_nothing => {
       @run(term, edit out)
-      :literal(@target.unit)
+      :value(:literal(@target.unit))
     }
   }
+}
+
+fn Lowerer.choice(
+  self,
+  term: Term,
+  take condition: Value,
+  take then: Plan,
+  take otherwise: Plan,
+) -> Outcome {
+  if @target.conditional is not none and then.is_expression() and otherwise.is_expression() {
+    return :value(:conditional(condition, then.into_expression(), otherwise.into_expression()))
+  }
+
+  :choice(Choice { condition, then, otherwise, temporary: @temporary(term) })
 }
 
 data Operand { setup: List<Statement>, value: Value }

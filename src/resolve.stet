@@ -62,11 +62,19 @@ fn Resolver.shape(edit self, expr: Expr) -> Shape {
       :apply(operation, [@term(left), @term(right)])
     }
     :negation(operand) => :negation(@term(operand))
+    :conditional(condition, then, otherwise) =>
+      :conditional(@term(condition), @term(then), @term(otherwise))
+    :when(condition, body) =>
+      @without_value(:conditional(@term(condition), @term(body), @term(:block([]))))
     :block(items) => :block(@terms(items))
     :assign(name, source) => :assign(@variable(name), @term(source))
     :return_value(source) => :return_value(@term(source))
     :return_nothing => :return_nothing
   }
+}
+
+fn Resolver.without_value(edit self, take shape: Shape) -> Shape {
+  :block([Term(@new_id(), shape), @term(:block([]))])
 }
 
 fn Resolver.variable(edit self, name: Str) -> Variable {

@@ -8,6 +8,7 @@ pub type Shape =
   | variable(Variable)
   | apply(Operation, List<Term>)
   | negation(Term)
+  | conditional(Term, Term, Term)
   | block(List<Term>)
   | assign(Variable, Term)
   | return_value(Term)
@@ -27,6 +28,8 @@ pub fn Term.new(id: Int, take shape: Shape) -> Term {
     :literal(_) | :variable(_) => false
     :apply(_, parts) | :block(parts) => parts.any(part => part.always_jumps)
     :negation(part) | :assign(_, part) => part.always_jumps
+    :conditional(condition, then, otherwise) =>
+      condition.always_jumps or (then.always_jumps and otherwise.always_jumps)
     :return_value(_) | :return_nothing => true
   }
 
