@@ -12,6 +12,9 @@ pub data Operation { notation: Notation, effect: Effect }
 // The short-circuit operators, "and" and "or".
 pub type Connective = both | either
 
+// The truth that the left operand must have for the right one to be evaluated.
+pub fn Connective.continues_on(self) -> Bool { self == :both }
+
 pub type Value =
   | literal(Text)
   | variable(Variable)

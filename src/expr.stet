@@ -11,9 +11,11 @@ pub type Expr =
   | prefix(Text, Expr)       // One of the target's prefix operators.
   | infix(Expr, Text, Expr)  // One of the target's infix operators.
   | negation(Expr)
+  | both(Expr, Expr)  // "and", which only evaluates its right side if the left is true.
+  | either(Expr, Expr)  // "or", which only evaluates its right side if the left is false.
   | conditional(Expr, Expr, Expr)  // The condition, and then the two branches.
-  | when(Expr, Expr)               // A condition and a body, whose value is discarded.
-  | block(List<Expr>)              // Its value is that of its last item.
+  | when(Expr, Expr)  // A condition and a body, whose value is discarded.
+  | block(List<Expr>)  // Its value is that of its last item.
   | assign(Text, Expr)
   | return_value(Expr)
   | return_nothing

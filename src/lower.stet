@@ -2,9 +2,9 @@
 //
 // Each method adds statements to `out`, which have to run before whatever the method returns.
 
-import ./code { Statement, Value }
+import ./code { Connective, Statement, Value }
 import ./order { Footprint, OperandFootprint, must_save }
-import ./outcome { Choice, Outcome, Plan }
+import ./outcome { Choice, Outcome, Plan, Shortcut }
 import ./target { Target }
 import ./term { Term }
 import ./variable { Variable }
@@ -19,6 +19,8 @@ pub fn Lowerer.run(self, term: Term, edit out: List<Statement>) {
       out.push(:perform(@value(term, edit out)))
     :apply(_, parts) | :block(parts) => @run_each(parts, edit out)
     :negation(operand) => @run(operand, edit out)
+    :logic(connective, left, right) =>
+      @run_if(left, connective.continues_on(), @body(right), edit out)
     :conditional(condition, then, otherwise) =>
       @run_conditional(condition, @body(then), @body(otherwise), edit out)
     :assign(variable, source) => @outcome(source, edit out).deliver(:assigned(variable), edit out)
@@ -93,6 +95,8 @@ fn Lowerer.outcome(self, term: Term, edit out: List<Statement>) -> Outcome {
     :variable(variable) => :value(:variable(variable))
     :apply(operation, operands) => :value(:apply(operation, @operands(operands, edit out)))
     :negation(operand) => :value(:negation(@value(operand, edit out)))
+    :logic(connective, left, right) =>
+      @logic(term, connective, @outcome(left, edit out), @plan(right), edit out)
 
     // If one branch jumps, the other can simply follow it.
     :conditional(condition, then, otherwise) if then.always_jumps => {
@@ -114,6 +118,27 @@ fn Lowerer.outcome(self, term: Term, edit out: List<Statement>) -> Outcome {
       :value(:literal(@target.unit))
     }
   }
+}
+
+fn Lowerer.logic(
+  self,
+  term: Term,
+  connective: Connective,
+  take left: Outcome,
+  take right: Plan,
+  edit out: List<Statement>,
+) -> Outcome {
+  if left is :value(_) and right.is_expression() {
+    return :value(:logic(connective, left.into_value(edit out), right.into_expression()))
+  }
+
+  // In "a or return", a variable can simply be read again.
+  if left is :value(:variable(_) | :literal(_)) and right.outcome is :jumped {
+    (copy left).guard(connective.continues_on(), take right.setup, edit out)
+    return left
+  }
+
+  :shortcut(Shortcut { connective, left, right, temporary: @temporary(term) })
 }
 
 fn Lowerer.choice(

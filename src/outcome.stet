@@ -1,12 +1,13 @@
 // The last step of evaluating a term, which is left open until it's known where the value goes.
 // That lets a branch return or assign its value directly, with no temporary in between.
 
-import ./code { Statement, Value, truth_test }
+import ./code { Connective, Statement, Value, truth_test }
 import ./variable { Variable }
 
 pub type Outcome =
   | value(Value)
   | choice(Choice)
+  | shortcut(Shortcut)
   | jumped  // The statements before it always jump, so there's no value.
 
 pub data Plan { setup: List<Statement>, outcome: Outcome }
@@ -23,27 +24,52 @@ pub fn Plan.into_expression(take self) -> Value {
 // A conditional that can't be written as an expression. The temporary is only used if it has to be.
 pub data Choice { condition: Value, then: Plan, otherwise: Plan, temporary: Variable }
 
-pub type Destination = returned | assigned(Variable) | declared(Variable)
+// The same for an "and" or an "or".
+pub data Shortcut { connective: Connective, left: Outcome, right: Plan, temporary: Variable }
+
+pub type Destination =
+  | returned
+  | assigned(Variable)
+  | declared(Variable)
+
+  // A variable that was just declared. Nothing can read it yet, so it may hold a partial result.
+  | filled(Variable)
 
 // Adds statements that send the value to its destination.
 pub fn Outcome.deliver(take self, destination: Destination, edit out: List<Statement>) {
   match take self {
     :value(value) => out.push(match destination {
       :returned => :return_with(value)
-      :assigned(variable) => :assign(variable, value)
+      :assigned(variable) | :filled(variable) => :assign(variable, value)
       :declared(variable) => :declare(variable, value)
     })
-    :choice(Choice { condition, then, otherwise, .. }) => {
-      var inner = copy destination
-      if destination is :declared(variable) {
-        out.push(:declare(variable, none))
-        inner = :assigned(variable)
-      }
-
-      out.push(:branch(condition, then.delivered(inner), otherwise.delivered(inner)))
-    }
+    :choice(choice) => choice.deliver(destination, edit out)
+    :shortcut(shortcut) => shortcut.deliver(destination, edit out)
     :jumped => {}
   }
+}
+
+fn Choice.deliver(take self, destination: Destination, edit out: List<Statement>) {
+  if destination is :declared(variable) {
+    out.push(:declare(variable, none))
+    return @deliver(:filled(variable), edit out)
+  }
+
+  Choice { condition, then, otherwise, .. } = take self
+  out.push(:branch(condition, then.delivered(destination), otherwise.delivered(destination)))
+}
+
+fn Shortcut.deliver(take self, destination: Destination, edit out: List<Statement>) {
+  // The right side may read a variable that's being assigned, so that can't hold the left's value.
+  (:declared(holder) | :filled(holder)) = destination else {
+    value = Outcome.shortcut(self).into_value(edit out)
+    return Outcome.value(value).deliver(destination, edit out)
+  }
+
+  Shortcut { connective, left, right, .. } = take self
+  left.deliver(destination, edit out)
+  test = truth_test(:variable(holder), connective.continues_on())
+  out.push(:branch(test, right.delivered(:filled(holder)), []))
 }
 
 fn Plan.delivered(take self, destination: Destination) -> List<Statement> {
@@ -54,14 +80,20 @@ fn Plan.delivered(take self, destination: Destination) -> List<Statement> {
 
 // Returns the value as an expression, by way of a temporary if it isn't one already.
 pub fn Outcome.into_value(take self, edit out: List<Statement>) -> Value {
-  temporary = match self {
-    :value(value) => return value
-    :choice(choice) => copy choice.temporary
+  match take self {
+    :value(value) => value
+    :choice(choice) => {
+      temporary = choice.temporary
+      choice.deliver(:declared(temporary), edit out)
+      :variable(temporary)
+    }
+    :shortcut(shortcut) => {
+      temporary = shortcut.temporary
+      shortcut.deliver(:declared(temporary), edit out)
+      :variable(temporary)
+    }
     :jumped => panic("a term that always jumps is never asked for its value")
   }
-
-  @deliver(:declared(temporary), edit out)
-  :variable(temporary)
 }
 
 // Adds statements that run the body if the value's truth is as wanted.
@@ -71,6 +103,14 @@ pub fn Outcome.guard(
   take body: List<Statement>,
   edit out: List<Statement>,
 ) {
-  if self is :jumped { return }
-  out.push(:branch(truth_test(@into_value(edit out), wanted), body, []))
+  match take self {
+    // Both sides have to pass, so one test can go inside the other.
+    :shortcut(Shortcut { connective, left, right, .. }) if connective.continues_on() == wanted => {
+      var inner = take right.setup
+      (take right.outcome).guard(wanted, body, edit inner)
+      left.guard(wanted, inner, edit out)
+    }
+    :jumped => {}
+    other => out.push(:branch(truth_test(other.into_value(edit out), wanted), body, []))
+  }
 }

@@ -62,6 +62,8 @@ fn Resolver.shape(edit self, expr: Expr) -> Shape {
       :apply(operation, [@term(left), @term(right)])
     }
     :negation(operand) => :negation(@term(operand))
+    :both(left, right) => :logic(:both, @term(left), @term(right))
+    :either(left, right) => :logic(:either, @term(left), @term(right))
     :conditional(condition, then, otherwise) =>
       :conditional(@term(condition), @term(then), @term(otherwise))
     :when(condition, body) =>

@@ -1,6 +1,6 @@
 // The user's tree, once its variables and operators have been looked up.
 
-import ./code { Operation }
+import ./code { Connective, Operation }
 import ./variable { Variable }
 
 pub type Shape =
@@ -8,6 +8,7 @@ pub type Shape =
   | variable(Variable)
   | apply(Operation, List<Term>)
   | negation(Term)
+  | logic(Connective, Term, Term)
   | conditional(Term, Term, Term)
   | block(List<Term>)
   | assign(Variable, Term)
@@ -27,7 +28,7 @@ pub fn Term.new(id: Int, take shape: Shape) -> Term {
   always_jumps = match shape {
     :literal(_) | :variable(_) => false
     :apply(_, parts) | :block(parts) => parts.any(part => part.always_jumps)
-    :negation(part) | :assign(_, part) => part.always_jumps
+    :negation(part) | :logic(_, part, _) | :assign(_, part) => part.always_jumps
     :conditional(condition, then, otherwise) =>
       condition.always_jumps or (then.always_jumps and otherwise.always_jumps)
     :return_value(_) | :return_nothing => true
