@@ -17,5 +17,10 @@ pub type Expr =
   | when(Expr, Expr)  // A condition and a body, whose value is discarded.
   | block(List<Expr>)  // Its value is that of its last item.
   | assign(Text, Expr)
+
+  // A condition and a body. A `break_loop` or a `continue_loop` in either belongs to this loop.
+  | while_loop(Expr, Expr)
+  | break_loop
+  | continue_loop
   | return_value(Expr)
   | return_nothing

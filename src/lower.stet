@@ -2,7 +2,7 @@
 //
 // Each method adds statements to `out`, which have to run before whatever the method returns.
 
-import ./code { Connective, Statement, Value }
+import ./code { Connective, Statement, Value, truth_test }
 import ./order { Footprint, OperandFootprint, must_save }
 import ./outcome { Choice, Outcome, Plan, Shortcut }
 import ./target { Target }
@@ -24,6 +24,9 @@ pub fn Lowerer.run(self, term: Term, edit out: List<Statement>) {
     :conditional(condition, then, otherwise) =>
       @run_conditional(condition, @body(then), @body(otherwise), edit out)
     :assign(variable, source) => @outcome(source, edit out).deliver(:assigned(variable), edit out)
+    :while_loop(condition, body) => out.push(@while_loop(condition, body))
+    :break_loop => out.push(:break_loop)
+    :continue_loop => out.push(:continue_loop)
     :return_value(source) => @outcome(source, edit out).deliver(:returned, edit out)
     :return_nothing => out.push(:return_with(none))
   }
@@ -73,6 +76,22 @@ fn Lowerer.run_if(
   }
 }
 
+// The condition and its setup go at the top of the body, where a "continue" runs them again.
+fn Lowerer.while_loop(self, condition: Term, body: Term) -> Statement {
+  var statements = List<Statement>()
+  is_body_reached = @outcome(condition, edit statements).break_unless(edit statements)
+  if is_body_reached { @run(body, edit statements) }
+
+  // A test that has no setup before it can be the loop's own.
+  if statements.first() is some(:branch(should_stop, [:break_loop], [])) {
+    test = truth_test(should_stop, false)
+    _ = statements.remove(0)
+    return :repeat(test, statements)
+  }
+
+  :repeat(none, statements)
+}
+
 // Returns the value of a term that doesn't always jump.
 pub fn Lowerer.value(self, term: Term, edit out: List<Statement>) -> Value {
   @outcome(term, edit out).into_value(edit out)
@@ -113,7 +132,7 @@ fn Lowerer.outcome(self, term: Term, edit out: List<Statement>) -> Outcome {
       @run_each(items[..items.size - 1], edit out)
       @outcome(last, edit out)
     }
-    :block(_) | :assign(_, _) | :return_value(_) | :return_nothing => {
+    else => {
       @run(term, edit out)
       :value(:literal(@target.unit))
     }

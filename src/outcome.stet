@@ -114,3 +114,19 @@ pub fn Outcome.guard(
     other => out.push(:branch(truth_test(other.into_value(edit out), wanted), body, []))
   }
 }
+
+// Adds statements that leave the loop unless the value is true. Returns false if they always jump.
+pub fn Outcome.break_unless(take self, edit out: List<Statement>) -> Bool {
+  match take self {
+    :shortcut(Shortcut { connective: :both, left, right, .. }) => {
+      if not left.break_unless(edit out) { return false }
+      out.append(take right.setup)
+      (take right.outcome).break_unless(edit out)
+    }
+    :jumped => false
+    other => {
+      other.guard(false, [:break_loop], edit out)
+      true
+    }
+  }
+}

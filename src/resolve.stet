@@ -70,6 +70,9 @@ fn Resolver.shape(edit self, expr: Expr) -> Shape {
       @without_value(:conditional(@term(condition), @term(body), @term(:block([]))))
     :block(items) => :block(@terms(items))
     :assign(name, source) => :assign(@variable(name), @term(source))
+    :while_loop(condition, body) => :while_loop(@term(condition), @term(body))
+    :break_loop => :break_loop
+    :continue_loop => :continue_loop
     :return_value(source) => :return_value(@term(source))
     :return_nothing => :return_nothing
   }

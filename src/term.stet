@@ -12,6 +12,9 @@ pub type Shape =
   | conditional(Term, Term, Term)
   | block(List<Term>)
   | assign(Variable, Term)
+  | while_loop(Term, Term)
+  | break_loop
+  | continue_loop
   | return_value(Term)
   | return_nothing
 
@@ -26,12 +29,12 @@ pub type Term {
 
 pub fn Term.new(id: Int, take shape: Shape) -> Term {
   always_jumps = match shape {
-    :literal(_) | :variable(_) => false
+    :literal(_) | :variable(_) | :while_loop(_, _) => false
     :apply(_, parts) | :block(parts) => parts.any(part => part.always_jumps)
     :negation(part) | :logic(_, part, _) | :assign(_, part) => part.always_jumps
     :conditional(condition, then, otherwise) =>
       condition.always_jumps or (then.always_jumps and otherwise.always_jumps)
-    :return_value(_) | :return_nothing => true
+    :break_loop | :continue_loop | :return_value(_) | :return_nothing => true
   }
 
   Term { id, shape, always_jumps }
