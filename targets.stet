@@ -16,6 +16,8 @@ pub fn operators(
   symbols.words().map(symbol => Operator { symbol, precedence, grouping, effect })
 }
 
+fn word_list(text: Str) -> List<Text> { text.words().map(word => copy word) }
+
 pub const javascript: Target = Target {
   infix_operators: [
     operators("|", 3),
@@ -33,6 +35,12 @@ pub const javascript: Target = Target {
   prefix_operators: operators("+ - ~ typeof", 20),
   unit: "undefined",
   indent: "  ",
+  keywords: word_list("""
+    Infinity NaN arguments await break case catch class const continue debugger default delete do
+    else enum eval export extends false finally for function if implements import in instanceof
+    interface let new null package private protected public return static super switch this throw
+    true try typeof undefined var void while with yield
+    """),
 }
 
 pub const python: Target = Target {
@@ -71,4 +79,8 @@ pub const python: Target = Target {
   endless_loop_start: "while True:",
   loop_end: none,
   empty_body: "pass",
+  keywords: word_list("""
+    False None True and as assert async await break class continue def del elif else except finally
+    for from global if import in is lambda nonlocal not or pass raise return try while with yield
+    """),
 }

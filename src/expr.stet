@@ -18,6 +18,11 @@ pub type Expr =
   | block(List<Expr>)  // Its value is that of its last item.
   | assign(Text, Expr)
 
+  // A new variable, which the rest of the block that this is an item of can use. No call can read
+  // or change it, unless it's declared as shared, as it must be if its address is taken.
+  | declare(Text, Expr)
+  | declare_shared(Text, Expr)
+
   // A condition and a body. A `break_loop` or a `continue_loop` in either belongs to this loop.
   | while_loop(Expr, Expr)
   | break_loop

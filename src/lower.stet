@@ -23,6 +23,7 @@ pub fn Lowerer.run(self, term: Term, edit out: List<Statement>) {
       @run_if(left, connective.continues_on(), @body(right), edit out)
     :conditional(condition, then, otherwise) =>
       @run_conditional(condition, @body(then), @body(otherwise), edit out)
+    :declare(variable, source) => @outcome(source, edit out).deliver(:declared(variable), edit out)
     :assign(variable, source) => @outcome(source, edit out).deliver(:assigned(variable), edit out)
     :while_loop(condition, body) => out.push(@while_loop(condition, body))
     :break_loop => out.push(:break_loop)

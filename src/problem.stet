@@ -5,6 +5,7 @@ pub type Problem =
   | hole_not_used_once(Text, Text)  // The pattern, and the hole's name.
   | unknown_operator(Text)
   | not_a_name(Text)
+  | declared_outside_block(Text)
 
 Problem is Shown {
   fn text(self) -> Text {
@@ -13,6 +14,7 @@ Problem is Shown {
       :hole_not_used_once(pattern, hole) => "`{pattern}` has to use ${hole} exactly once"
       :unknown_operator(symbol) => "the target doesn't list the operator `{symbol}`"
       :not_a_name(text) => "`{text}` can't be a variable's name"
+      :declared_outside_block(name) => "the declaration of `{name}` has to be an item of a block"
     }
   }
 }

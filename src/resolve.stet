@@ -17,7 +17,7 @@ pub fn resolve(tree: Expr, target: Target, options: Options) -> Resolved {
   var resolver = Resolver {
     target,
     locals: Set.of(options.locals),
-    outside_names: Set.of(options.locals + options.reserved),
+    outside_names: Set.of(options.locals + options.reserved + target.keywords),
   }
 
   term = resolver.term(tree)
@@ -29,6 +29,9 @@ type Resolver {
   locals: Set<Text>,
   outside_names: Set<Text>,
   mentioned_names: Set<Text> = Set(),
+
+  // The variables that are in scope under each name, with the innermost last.
+  in_scope: Map<Text, List<Variable>> = Map(),
   last_id: Int = 0,
 }
 
@@ -68,7 +71,10 @@ fn Resolver.shape(edit self, expr: Expr) -> Shape {
       :conditional(@term(condition), @term(then), @term(otherwise))
     :when(condition, body) =>
       @without_value(:conditional(@term(condition), @term(body), @term(:block([]))))
-    :block(items) => :block(@terms(items))
+    :block(items) => @block(items)
+
+    // Nothing could use this variable, so a later use of its name would find the wrong one.
+    :declare(name, _) | :declare_shared(name, _) => fail Problem.declared_outside_block(name)
     :assign(name, source) => :assign(@variable(name), @term(source))
     :while_loop(condition, body) => :while_loop(@term(condition), @term(body))
     :break_loop => :break_loop
@@ -82,7 +88,34 @@ fn Resolver.without_value(edit self, take shape: Shape) -> Shape {
   :block([Term(@new_id(), shape), @term(:block([]))])
 }
 
+fn Resolver.block(edit self, items: [Expr]) -> Shape {
+  terms = items.map(item => match item {
+    :declare(name, source) => @declaration(name, source, is_shared: false)
+    :declare_shared(name, source) => @declaration(name, source, is_shared: true)
+    else => @term(item)
+  })
+
+  for term in terms {
+    if term.shape is :declare(variable, _) { _ = @in_scope.get_or_insert(variable.name, []).pop() }
+  }
+
+  :block(terms)
+}
+
+fn Resolver.declaration(edit self, name: Str, source: Expr, is_shared: Bool) -> Term {
+  check_name(name)
+  @mentioned_names.add(name)
+
+  // The variable isn't in scope in its own initial value.
+  initial = @term(source)
+  id = @new_id()
+  variable = Variable { name, origin: :declared(id), is_shared }
+  @in_scope.get_or_insert(name, []).push(variable)
+  Term(id, :declare(variable, initial))
+}
+
 fn Resolver.variable(edit self, name: Str) -> Variable {
+  if @in_scope.get(name) is some([.., innermost]) { return innermost }
   check_name(name)
   @outside_names.add(name)
   Variable { name, origin: :outside, is_shared: not @locals.has(name) }

@@ -53,4 +53,7 @@ pub data Target {
   // This is the statement for a body that has none, if the target needs one.
   empty_body: Text? = none,
   indent: Text = "    ",
+
+  // These are the words that can't be a variable's name.
+  keywords: List<Text> = [],
 }

@@ -11,6 +11,7 @@ pub type Shape =
   | logic(Connective, Term, Term)
   | conditional(Term, Term, Term)
   | block(List<Term>)
+  | declare(Variable, Term)
   | assign(Variable, Term)
   | while_loop(Term, Term)
   | break_loop
@@ -31,7 +32,7 @@ pub fn Term.new(id: Int, take shape: Shape) -> Term {
   always_jumps = match shape {
     :literal(_) | :variable(_) | :while_loop(_, _) => false
     :apply(_, parts) | :block(parts) => parts.any(part => part.always_jumps)
-    :negation(part) | :logic(_, part, _) | :assign(_, part) => part.always_jumps
+    :negation(part) | :logic(_, part, _) | :declare(_, part) | :assign(_, part) => part.always_jumps
     :conditional(condition, then, otherwise) =>
       condition.always_jumps or (then.always_jumps and otherwise.always_jumps)
     :break_loop | :continue_loop | :return_value(_) | :return_nothing => true

@@ -5,6 +5,7 @@ import hoist/targets
 
 pub const a = Expr.variable("a")
 pub const b = Expr.variable("b")
+pub const x = Expr.variable("x")
 
 pub fn number(value: Int) -> Expr { :literal("{value}") }
 
