@@ -1,0 +1,160 @@
+// Runs a tree directly, as the README says it behaves. This shares no code with the package.
+//
+// Every value is a number. The outside variables a, b, x and t1 are locals, and g is a global.
+
+import hoist { Expr }
+
+pub type Ending = returned(Int) | threw(Int) | broke | continued
+
+pub data Machine {
+  // As in C, "and" and "or" give 0 or 1, and operands are evaluated in some other order.
+  gives_booleans: Bool = false,
+  is_backward: Bool = false,
+
+  // These are what an observer can see.
+  log: List<Int> = [],
+  state: Int = 1,
+  fuel: Int = 12,
+  outside: Map<Text, Int> = Map.of_pairs([("a", 1), ("b", 0), ("x", 2), ("t1", 3), ("g", 1)]),
+
+  declared: List<(Text, Int)> = [],
+}
+
+// Runs a function's body, which returns 0 if it reaches its end.
+pub fn Machine.run(edit self, body: Expr) -> Ending {
+  _ = @evaluate(body) catch ending { return ending }
+  :returned(0)
+}
+
+fn Machine.evaluate(edit self, expr: Expr) -> Int fails Ending {
+  match expr {
+    :literal(text) => text.to_int() else panic("every literal is a number")
+    :variable(name) => @variable(name)
+    :call(function, _, arguments) => @call(function, @operands(arguments))
+    :prefix(symbol, operand) => operate(symbol, [0, @evaluate(operand)])
+    :infix(left, symbol, right) => operate(symbol, @operands([left, right]))
+    :negation(operand) => number_for(@evaluate(operand) == 0)
+    :both(left, right) => {
+      first = @evaluate(left)
+      @logic_result(if first == 0 { first } else { @evaluate(right) })
+    }
+    :either(left, right) => {
+      first = @evaluate(left)
+      @logic_result(if first != 0 { first } else { @evaluate(right) })
+    }
+    :conditional(condition, then, otherwise) => if @evaluate(condition) != 0 {
+      @evaluate(then)
+    } else {
+      @evaluate(otherwise)
+    }
+    :when(condition, body) => {
+      if @evaluate(condition) != 0 { _ = @evaluate(body) }
+      0
+    }
+    :block(items) => @block(items)
+    :declare(name, source) | :declare_shared(name, source) => {
+      value = @evaluate(source)
+      @declared.push((name, value))
+      0
+    }
+    :assign(name, source) => {
+      value = @evaluate(source)
+      @variable(name) = value
+      0
+    }
+    :while_loop(condition, body) => {
+      while @makes_a_pass(condition, body) {}
+      0
+    }
+    :break_loop => fail Ending.broke
+    :continue_loop => fail Ending.continued
+    :return_value(source) => fail Ending.returned(@evaluate(source))
+    :return_nothing => fail Ending.returned(0)
+  }
+}
+
+fn Machine.variable(self, name: Str) -> edit Int {
+  if @declared.find_last_where(entry => entry.0 == name) is some(at) { return @declared[at].1 }
+  @outside.get(name) else panic("{name} isn't in scope")
+}
+
+fn Machine.operands(edit self, operands: [Expr]) -> List<Int> fails Ending {
+  if @is_backward {
+    return operands.reversed().map(each => @evaluate(each)).reversed()
+  }
+
+  operands.map(each => @evaluate(each))
+}
+
+fn Machine.logic_result(self, value: Int) -> Int {
+  if @gives_booleans { number_for(value != 0) } else { value }
+}
+
+fn Machine.block(edit self, items: [Expr]) -> Int fails Ending {
+  outer_size = @declared.size
+  var value = 0
+  for item in items {
+    value = @evaluate(item) catch ending {
+      @declared.truncate(outer_size)
+      fail ending
+    }
+  }
+
+  @declared.truncate(outer_size)
+  value
+}
+
+fn Machine.makes_a_pass(edit self, condition: Expr, body: Expr) -> Bool fails Ending {
+  {
+    if @evaluate(condition) == 0 { return false }
+    _ = @evaluate(body)
+  } catch ending {
+    match ending {
+      :broke => return false
+      :continued => {}
+      :returned(_) | :threw(_) => fail ending
+    }
+  }
+
+  true
+}
+
+// There's a function for each effect, and "tick" makes sure that loops end.
+fn Machine.call(edit self, function: Str, arguments: [Int]) -> Int fails Ending {
+  global = @outside.get("g") else panic("g is an outside variable")
+  match (function, arguments) {
+    ("mix", [first, second]) => (first + first + second) & 3
+    ("peek", [offset]) => (@state + global + offset) & 3
+    ("check", [value]) => {
+      if ((@state + global + value) & 7) == 0 { fail Ending.threw(value) }
+      @state & 1
+    }
+    ("log", [first, second, third]) => {
+      @log.extend([first, second, third, global])
+      @state = (@state * 5 + first + 1) & 15
+      @outside["g"] = (global + 1) & 3
+      @state & 3
+    }
+    ("tick", []) => {
+      @fuel -= 1
+      number_for(@fuel > 0)
+    }
+    else => panic("there's no function {function}")
+  }
+}
+
+fn operate(symbol: Str, operands: [Int]) -> Int {
+  match (symbol, operands) {
+    ("+", [left, right]) => left + right
+    ("-", [left, right]) => left - right
+    ("&", [left, right]) => left & right
+    ("^", [left, right]) => left ^ right
+    ("<", [left, right]) => number_for(left < right)
+    ("==", [left, right]) => number_for(left == right)
+    else => panic("there's no operator {symbol}")
+  }
+}
+
+fn number_for(is_true: Bool) -> Int {
+  if is_true { 1 } else { 0 }
+}

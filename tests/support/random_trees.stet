@@ -1,0 +1,80 @@
+// Makes random trees for the model to run. They use few names, so that their parts interfere.
+
+import hoist { Expr }
+import random
+
+const names: List<Text> = ["a", "b", "x", "t1", "g"]
+const symbols: List<Text> = ["+", "-", "&", "^", "<", "=="]
+
+// What may be jumped to from the tree that's being made.
+type Jumps = only_return | also_break | also_continue
+
+pub type Trees { rng: random.Rng }
+
+pub fn Trees.new(seed: Int) -> Trees { Trees { rng: random.new(seed) } }
+
+// Returns a function's body, which always ends.
+pub fn Trees.body(edit self) -> Expr {
+  depth = @rng.between(1, 4)
+  tree = @mixed(depth, :only_return)
+  :return_value(:call("log", :writes, [tree, @mixed(depth - 1, :only_return), @leaf()]))
+}
+
+// Returns an expression with no embedded statements.
+pub fn Trees.plain(edit self, depth: Int) -> Expr {
+  if depth == 0 { return @leaf() }
+  @operation(List.filled_by(3, _ => @plain(depth - 1)))
+}
+
+fn Trees.pick(edit self, choices: [Text]) -> Text { choices[@rng.below(choices.size)] }
+
+fn Trees.leaf(edit self) -> Expr {
+  if @rng.chance(0.25) { :literal("{@rng.between(-1, 3)}") } else { :variable(@pick(names)) }
+}
+
+fn Trees.operation(edit self, parts: [Expr]) -> Expr {
+  match @rng.below(13) {
+    0 => :call("mix", :pure, [parts[0], parts[1]])
+    1 => :call("peek", :reads, [parts[0]])
+    2 => :call("check", :may_fail, [parts[0]])
+    3..=5 => :call("log", :writes, parts)
+    6 => if @rng.chance(0.5) { :prefix("-", parts[0]) } else { :negation(parts[0]) }
+    7 => :both(parts[0], parts[1])
+    8 => :either(parts[0], parts[1])
+    9 => :conditional(parts[0], parts[1], parts[2])
+    else => :infix(parts[0], @pick(symbols), parts[1])
+  }
+}
+
+fn Trees.mixed(edit self, depth: Int, jumps: Jumps) -> Expr {
+  if depth <= 0 or @rng.chance(0.2) { return @plain(@rng.below(2)) }
+  parts = List.filled_by(3, _ => @mixed(depth - 1, jumps))
+  match @rng.below(20) {
+    0..=1 => :assign(@pick(names), parts[0])
+    2..=3 => :block([:assign(@pick(names), parts[0]), parts[1]])
+    4..=5 => :block([:declare(@pick(names), parts[0]), parts[1], parts[2]])
+    6 => :when(parts[0], parts[1])
+    7 => :block([:when(parts[0], @jump(parts[1], jumps)), parts[2]])
+    8 => @operation([parts[0], @jump(parts[1], jumps), parts[2]])
+    9 => :conditional(parts[0], parts[1], :block([parts[2], @jump(@leaf(), jumps)]))
+    10..=11 => :block([@while_loop(depth - 1), parts[0]])
+    else => @operation(parts)
+  }
+}
+
+fn Trees.jump(edit self, returned: Expr, jumps: Jumps) -> Expr {
+  if jumps == :also_continue and @rng.chance(0.5) { return :continue_loop }
+  if jumps != :only_return and @rng.chance(0.7) { return :break_loop }
+  if @rng.chance(0.2) { :return_nothing } else { :return_value(returned) }
+}
+
+// Every pass calls "tick" before it can reach a "continue".
+fn Trees.while_loop(edit self, depth: Int) -> Expr {
+  tick = Expr.call("tick", :writes, [])
+  body = @mixed(depth, :also_continue)
+  if @rng.chance(0.5) {
+    return :while_loop(:both(tick, @mixed(depth, :also_continue)), body)
+  }
+
+  :while_loop(@mixed(depth, :also_break), :block([:either(tick, :break_loop), body]))
+}
