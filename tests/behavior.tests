@@ -2,28 +2,31 @@
 
 import hoist { Expr, Options, Target, emit, emit_value }
 import ./reader { read_code, small_target }
-import ./support/model { Machine }
+import ./support/model { Ending, Machine }
 import ./support/random_trees { Trees }
+import ./trees { a, b, number }
 
 const options = Options { locals: ["a", "b", "x"] }
 
-fn expect_same_behavior(tree: Expr, target: Target) {
-  code = emit(tree, target, options)
-  var original = Machine {}, emitted = Machine {}
-  ending = original.run(tree)
-  expect emitted.run(read_code(code.text)) == ending
-  expect emitted.log == original.log and emitted.fuel == original.fuel
-
-  // Nothing looks at a local once a call has thrown.
-  for name, value in original.outside {
-    if ending is :threw(_) and options.locals.has(name) { continue }
-    expect emitted.outside.get(name) == value
+// Nothing looks at a local once a call has thrown, so then those are left out.
+fn observe(tree: Expr, take start: Machine) -> (Ending, Machine) {
+  var machine = start
+  ending = machine.run(tree)
+  if ending is :threw(_) {
+    machine.outside.retain((name, _) => not options.locals.has(name))
   }
+
+  (ending, machine)
+}
+
+fn expect_same_behavior(tree: Expr, target: Target, start: Machine = Machine {}) {
+  emitted = read_code(emit(tree, target, options).text)
+  expect observe(emitted, start) == observe(tree, start)
 }
 
 test "the emitted code has the same effects and the same result" (seed: Int) {
   var trees = Trees(seed)
-  for _ in 0..10 {
+  for _ in 0..50 {
     tree = trees.body()
     expect_same_behavior(tree, small_target)
     expect_same_behavior(tree, Target { ..small_target, conditional: none, else_if: none })
@@ -45,4 +48,41 @@ test "no name is declared twice, or hides an outside one" (seed: Int) {
     .map(rest => copy rest.cut(' ').0)
   expect declared == code.names and Set.of(declared).size == declared.size
   expect not declared.any(name => options.locals.has(name))
+}
+
+fn log(take first: Expr, take second: Expr) -> Expr { :call("log", :writes, [first, second, b]) }
+
+const operands: List<Expr> = [
+  number(1),
+  a,
+  :variable("g"),
+  :call("mix", :pure, [b, b]),
+  :call("peek", :reads, [b]),
+  :call("check", :may_fail, [b]),
+  log(b, b),
+]
+
+const statements: List<Expr> = [
+  :assign("a", number(7)),
+  :assign("x", :variable("g")),
+  :assign("x", :call("peek", :reads, [b])),
+  :assign("g", number(2)),
+  :call("check", :may_fail, [number(8)]),
+  log(number(1), b),
+  :when(:variable("x"), :return_nothing),
+  :when(:variable("x"), :break_loop),
+  :when(:variable("x"), :continue_loop),
+]
+
+fn in_loop(take body: Expr) -> Expr { :while_loop(:call("tick", :writes, []), body) }
+
+test "an operand is saved exactly when putting it off would change what happens" {
+  (operand, statement) = (each(operands), each(statements))
+  tree = in_loop(log(operand, :block([statement, b])))
+  put_off = in_loop(:block([statement, log(operand, b)]))
+  starts = List.filled_by(8, state => Machine { state })
+  for start in starts { expect_same_behavior(tree, small_target, start) }
+
+  is_saved = not emit(tree, small_target, options).names.is_empty()
+  expect is_saved == starts.any(start => observe(put_off, start) != observe(tree, start))
 }
