@@ -29,3 +29,6 @@ pub type Expr =
   | continue_loop
   | return_value(Expr)
   | return_nothing
+
+  // Gives an expression's type, for a target that needs one to declare a variable that holds it.
+  | typed(Text, Expr)

@@ -153,12 +153,14 @@ fn Lowerer.logic(
   }
 
   // In "a or return", a variable can simply be read again.
-  if left is :value(:variable(_) | :literal(_)) and right.outcome is :jumped {
+  is_left_reusable = left is :value(:variable(_) | :literal(_)) and @target.boolean_type is none
+  if is_left_reusable and right.outcome is :jumped {
     (copy left).guard(connective.continues_on(), take right.setup, edit out)
     return left
   }
 
-  :shortcut(Shortcut { connective, left, right, temporary: @temporary(term) })
+  temporary = Variable { ..@temporary(term), type_name: @target.boolean_type else term.type_name }
+  :shortcut(Shortcut { connective, left, right, temporary })
 }
 
 fn Lowerer.choice(
@@ -204,7 +206,7 @@ fn Lowerer.operands(self, terms: [Term], edit out: List<Statement>) -> List<Valu
 
 // No term needs more than one temporary, so the term's id tells it from the others.
 fn Lowerer.temporary(self, term: Term) -> Variable {
-  Variable { name: @temporary_prefix, origin: :temporary(term.id) }
+  Variable { name: @temporary_prefix, origin: :temporary(term.id), type_name: term.type_name }
 }
 
 fn operands_to_save(operands: [Operand]) -> List<Bool> {

@@ -35,6 +35,11 @@ pub type Destination =
   // A variable that was just declared. Nothing can read it yet, so it may hold a partial result.
   | filled(Variable)
 
+fn Destination.new_variable(self, type_name: Text?) -> Variable? {
+  (:declared(variable) | :filled(variable)) = self else return none
+  if variable.type_name == type_name { variable } else { none }
+}
+
 // Adds statements that send the value to its destination.
 pub fn Outcome.deliver(take self, destination: Destination, edit out: List<Statement>) {
   match take self {
@@ -61,7 +66,8 @@ fn Choice.deliver(take self, destination: Destination, edit out: List<Statement>
 
 fn Shortcut.deliver(take self, destination: Destination, edit out: List<Statement>) {
   // The right side may read a variable that's being assigned, so that can't hold the left's value.
-  (:declared(holder) | :filled(holder)) = destination else {
+  // Nor can one of another type, since in C it's the boolean type that turns 5 into 1.
+  holder = destination.new_variable(@temporary.type_name) else {
     value = Outcome.shortcut(self).into_value(edit out)
     return Outcome.value(value).deliver(destination, edit out)
   }

@@ -4,6 +4,7 @@ import ./code { Statement, Value }
 import ./names { Names }
 import ./pattern { Pattern }
 import ./print_value { print_value }
+import ./problem { Problem }
 import ./syntax { Syntax }
 import ./variable { Variable }
 
@@ -28,12 +29,8 @@ fn Printer.statement(edit self, statement: Statement) {
   syntax = @syntax
   target = syntax.target
   match statement {
-    :declare(variable, some(value)) => @store(syntax.define, variable, value)
-    :declare(variable, none) => {
-      name = @names.name_of(variable)
-      if syntax.declare is some(pattern) { @line(pattern.fill([name])) }
-    }
-    :assign(variable, value) => @store(syntax.assign, variable, value)
+    :declare(variable, initial) => @declaration(variable, initial)
+    :assign(variable, value) => @line(syntax.assign.fill([@value(value), @names.name_of(variable)]))
     :perform(value) => @line_with(syntax.perform, value)
     :branch(condition, then, otherwise) => {
       @line_with(syntax.if_start, condition)
@@ -77,9 +74,18 @@ fn Printer.body(edit self, statements: [Statement]) {
   @depth -= 1
 }
 
-fn Printer.store(edit self, pattern: Pattern, variable: Variable, value: Value) {
-  name = @names.name_of(variable)
-  @line(pattern.fill([@value(value), name]))
+fn Printer.declaration(edit self, variable: Variable, initial: Value?) {
+  syntax = @syntax
+  var fillings: List<Text> = [@names.name_of(variable)]
+  if initial is some(value) { fillings.insert(0, @value(value)) }
+  pattern = if initial is not none { syntax.define } else { syntax.declare else return }
+
+  type_name = variable.type_name else syntax.target.default_type
+  is_type_missing = type_name is none and pattern.pieces.has(:hole(fillings.size))
+  fillings.push(type_name else "?")
+  line = pattern.fill(fillings)
+  if is_type_missing { fail Problem.missing_type(line) }
+  @line(line)
 }
 
 fn Printer.line_with(edit self, pattern: Pattern, value: Value) {

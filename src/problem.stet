@@ -6,6 +6,7 @@ pub type Problem =
   | unknown_operator(Text)
   | not_a_name(Text)
   | declared_outside_block(Text)
+  | missing_type(Text)  // The declaration, with a question mark for its type.
 
 Problem is Shown {
   fn text(self) -> Text {
@@ -15,6 +16,7 @@ Problem is Shown {
       :unknown_operator(symbol) => "the target doesn't list the operator `{symbol}`"
       :not_a_name(text) => "`{text}` can't be a variable's name"
       :declared_outside_block(name) => "the declaration of `{name}` has to be an item of a block"
+      :missing_type(line) => "`{line}` needs a type. Make its value `typed`, or set `default_type`"
     }
   }
 }

@@ -20,6 +20,10 @@ pub fn resolve(tree: Expr, target: Target, options: Options) -> Resolved {
     outside_names: Set.of(options.locals + options.reserved + target.keywords),
   }
 
+  for type_name in [target.default_type, target.boolean_type] {
+    if type_name is some(text) { resolver.note_outside_text(text) }
+  }
+
   term = resolver.term(tree)
   Resolved { term, names: Names(take resolver.outside_names, take resolver.mentioned_names) }
 }
@@ -40,11 +44,19 @@ fn Resolver.new_id(edit self) -> Int {
   @last_id
 }
 
-fn Resolver.term(edit self, expr: Expr) -> Term { Term(@new_id(), @shape(expr)) }
+fn Resolver.term(edit self, expr: Expr, type_name: Text? = none) -> Term {
+  if expr is :typed(given_type, inner) {
+    @note_outside_text(given_type)
+    return @term(inner, given_type)
+  }
+
+  Term(@new_id(), @shape(expr, type_name), type_name)
+}
 
 fn Resolver.terms(edit self, exprs: [Expr]) -> List<Term> { exprs.map(expr => @term(expr)) }
 
-fn Resolver.shape(edit self, expr: Expr) -> Shape {
+// The type is passed on to the parts that supply the value.
+fn Resolver.shape(edit self, expr: Expr, type_name: Text?) -> Shape {
   match expr {
     :literal(text) => {
       @note_outside_text(text)
@@ -68,10 +80,10 @@ fn Resolver.shape(edit self, expr: Expr) -> Shape {
     :both(left, right) => :logic(:both, @term(left), @term(right))
     :either(left, right) => :logic(:either, @term(left), @term(right))
     :conditional(condition, then, otherwise) =>
-      :conditional(@term(condition), @term(then), @term(otherwise))
+      :conditional(@term(condition), @term(then, type_name), @term(otherwise, type_name))
     :when(condition, body) =>
       @without_value(:conditional(@term(condition), @term(body), @term(:block([]))))
-    :block(items) => @block(items)
+    :block(items) => @block(items, type_name)
 
     // Nothing could use this variable, so a later use of its name would find the wrong one.
     :declare(name, _) | :declare_shared(name, _) => fail Problem.declared_outside_block(name)
@@ -81,6 +93,7 @@ fn Resolver.shape(edit self, expr: Expr) -> Shape {
     :continue_loop => :continue_loop
     :return_value(source) => :return_value(@term(source))
     :return_nothing => :return_nothing
+    :typed(_, _) => panic("`term` takes the types off")
   }
 }
 
@@ -88,12 +101,15 @@ fn Resolver.without_value(edit self, take shape: Shape) -> Shape {
   :block([Term(@new_id(), shape), @term(:block([]))])
 }
 
-fn Resolver.block(edit self, items: [Expr]) -> Shape {
-  terms = items.map(item => match item {
-    :declare(name, source) => @declaration(name, source, is_shared: false)
-    :declare_shared(name, source) => @declaration(name, source, is_shared: true)
-    else => @term(item)
-  })
+fn Resolver.block(edit self, items: [Expr], type_name: Text?) -> Shape {
+  var terms = List<Term>()
+  for at, item in items {
+    terms.push(match item {
+      :declare(name, source) => @declaration(name, source, is_shared: false)
+      :declare_shared(name, source) => @declaration(name, source, is_shared: true)
+      else => @term(item, if at == items.size - 1 { type_name } else { none })
+    })
+  }
 
   for term in terms {
     if term.shape is :declare(variable, _) { _ = @in_scope.get_or_insert(variable.name, []).pop() }
@@ -109,7 +125,7 @@ fn Resolver.declaration(edit self, name: Str, source: Expr, is_shared: Bool) -> 
   // The variable isn't in scope in its own initial value.
   initial = @term(source)
   id = @new_id()
-  variable = Variable { name, origin: :declared(id), is_shared }
+  variable = Variable { name, origin: :declared(id), type_name: initial.type_name, is_shared }
   @in_scope.get_or_insert(name, []).push(variable)
   Term(id, :declare(variable, initial))
 }

@@ -20,8 +20,8 @@ pub fn Syntax.new(target: Target) -> Syntax {
   Syntax {
     target,
     conditional: target.conditional.map(text => parse(text, ["condition", "then", "otherwise"])),
-    define: parse(target.define, ["value"], ["name"]),
-    declare: target.declare.map(text => parse(text, [], ["name"])),
+    define: parse(target.define, ["value"], ["name", "type"]),
+    declare: target.declare.map(text => parse(text, [], ["name", "type"])),
     assign: parse(target.assign, ["value"], ["name"]),
     perform: parse(target.perform, ["value"]),
     return_value: parse(target.return_value, ["value"]),

@@ -31,7 +31,7 @@ pub data Target {
   unit: Text = "null",
 
   // These are the simple statements. `declare` is none if a variable needs no declaration before
-  // it's assigned to.
+  // it's assigned to. `define` and `declare` may also use $type.
   define: Text = "let $name = $value;",
   declare: Text? = "let $name;",
   assign: Text = "$name = $value;",
@@ -53,6 +53,12 @@ pub data Target {
   // This is the statement for a body that has none, if the target needs one.
   empty_body: Text? = none,
   indent: Text = "    ",
+
+  // This is $type for an expression that isn't `typed`. Without it, such a tree is refused.
+  default_type: Text? = none,
+
+  // This is the type that "and" and "or" give, or none if they give one of their operands.
+  boolean_type: Text? = none,
 
   // These are the words that can't be a variable's name.
   keywords: List<Text> = [],

@@ -23,12 +23,13 @@ pub type Term {
   // No two terms in a tree have the same id.
   pub readonly id: Int,
   pub readonly shape: Shape,
+  pub readonly type_name: Text?,
 
   // Whether every path through it ends in a jump, so that it has no value and nothing follows it.
   pub readonly always_jumps: Bool,
 }
 
-pub fn Term.new(id: Int, take shape: Shape) -> Term {
+pub fn Term.new(id: Int, take shape: Shape, take given_type: Text? = none) -> Term {
   always_jumps = match shape {
     :literal(_) | :variable(_) | :while_loop(_, _) => false
     :apply(_, parts) | :block(parts) => parts.any(part => part.always_jumps)
@@ -38,5 +39,17 @@ pub fn Term.new(id: Int, take shape: Shape) -> Term {
     :break_loop | :continue_loop | :return_value(_) | :return_nothing => true
   }
 
-  Term { id, shape, always_jumps }
+  type_name = given_type else evident_type(shape)
+  Term { id, shape, type_name, always_jumps }
+}
+
+fn evident_type(shape: Shape) -> Text? {
+  match shape {
+    :variable(variable) => variable.type_name
+    :block([.., last]) => last.type_name
+    :conditional(_, then, otherwise) if then.always_jumps => otherwise.type_name
+    :conditional(_, then, otherwise)
+      if otherwise.always_jumps or otherwise.type_name == then.type_name => then.type_name
+    else => none
+  }
 }

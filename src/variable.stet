@@ -7,6 +7,7 @@ pub data Variable {
   // For a temporary, this is only the start of its name.
   name: Text,
   origin: Origin,
+  type_name: Text? = none,
 
   // Whether a call can read or change it, as with a global.
   is_shared: Bool = false,

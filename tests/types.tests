@@ -1,0 +1,56 @@
+// Targets whose declarations need types.
+
+import hoist { Expr, Target, emit }
+import hoist/targets { javascript }
+import ./trees { a, act, after, b, plus, x }
+
+const typed_target: Target = Target {
+  ..javascript,
+  define: "$type $name = $value;",
+  declare: "$type $name;",
+  boolean_type: "bool",
+}
+
+fn declarations(tree: Expr, target: Target = typed_target) -> List<Text> {
+  code = emit(:call("use", :writes, [tree]), target)
+  declares = code.text.lines().filter(line => {
+    line.trim_suffix(";").words().get(1) is some(second_word) and code.names.has(second_word)
+  })
+
+  declares.map(line => copy line)
+}
+
+test "a saved operand has its own type" {
+  expect declarations(plus(:typed("double", act("f")), after("log", a))) == ["double t1 = f();"]
+}
+
+test "a conditional's type is given, or comes from its branches" {
+  expect declarations(:typed("int", after("f", :conditional(a, after("g", a), b)))) == ["int t1;"]
+  expect declarations(:conditional(a, after("g", :typed("int", a)), :typed("int", b)))
+    == ["int t1;"]
+}
+
+test "a variable has the type of its initial value" {
+  tree = Expr.block([:declare("x", :typed("char", a)), plus(x, :block([:assign("x", b), b]))])
+  expect declarations(tree) == ["char x = a;", "char t1 = x;"]
+}
+
+test "a short-circuit's result passes through the boolean type" {
+  tree = Expr.block([:declare("x", :typed("int", :both(a, after("log", b)))), x])
+  expect declarations(tree) == ["bool t1 = a;", "int x = t1;"]
+  expect declarations(:either(a, :return_nothing)) == ["bool t1 = a;"]
+}
+
+test "a type is never guessed" {
+  tree = plus(act("f"), after("log", a))
+  expect declarations(tree) fails :missing_type("? t1 = f();")
+  expect declarations(tree, Target { ..typed_target, default_type: "Value" }) == ["Value t1 = f();"]
+
+  mismatched = Expr.conditional(a, after("g", :typed("int", a)), :typed("double", b))
+  expect declarations(mismatched) fails :missing_type("? t1;")
+}
+
+test "a variable doesn't hide a type" {
+  tree = Expr.block([:declare("item", :typed("item", a)), b])
+  expect declarations(tree) == ["item item_2 = a;"]
+}
