@@ -84,3 +84,31 @@ pub const python: Target = Target {
     for from global if import in is lambda nonlocal not or pass raise return try while with yield
     """),
 }
+
+// Whatever may need a variable has to be `typed`, unless you set `default_type`.
+pub const c: Target = Target {
+  infix_operators: [
+    operators("|", 3),
+    operators("^", 4),
+    operators("&", 5),
+    operators("== !=", 6, :neither),
+    operators("< <= > >=", 7, :neither),
+    operators("<< >>", 8),
+    operators("+ -", 9),
+    operators("*", 10),
+    operators("/ %", 10, :left, :may_fail),
+  ].flat_map(row => row),
+  prefix_operators: operators("+ - ~ &", 20) + operators("*", 20, :left, :may_fail),
+  unit: "0",
+  define: "$type $name = $value;",
+  declare: "$type $name;",
+  endless_loop_start: `for (;;) {`,
+  boolean_type: "_Bool",
+  evaluates_in_order: false,
+  keywords: word_list("""
+    NULL alignas alignof asm auto bool break case char const constexpr continue default do double
+    else enum errno extern false float for goto if inline int long nullptr register restrict return
+    short signed sizeof static static_assert struct switch thread_local true typedef typeof union
+    unsigned void volatile while
+    """),
+}

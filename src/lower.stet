@@ -187,7 +187,7 @@ fn Lowerer.operands(self, terms: [Term], edit out: List<Statement>) -> List<Valu
     operands.push(Operand { setup, value })
   }
 
-  is_saved = operands_to_save(operands)
+  is_saved = operands_to_save(operands, @target.evaluates_in_order)
   var values = List<Value>()
   for at, operand in take operands {
     Operand { setup, value } = take operand
@@ -209,14 +209,18 @@ fn Lowerer.temporary(self, term: Term) -> Variable {
   Variable { name: @temporary_prefix, origin: :temporary(term.id), type_name: term.type_name }
 }
 
-fn operands_to_save(operands: [Operand]) -> List<Bool> {
+fn operands_to_save(operands: [Operand], evaluates_in_order: Bool) -> List<Bool> {
   // Taking the footprints reads each operand in full, which is slow to do at every level of a tree.
-  if operands.all(operand => operand.setup.is_empty()) { return List.filled(operands.size, false) }
+  if evaluates_in_order and operands.all(operand => operand.setup.is_empty()) {
+    return List.filled(operands.size, false)
+  }
 
-  must_save(operands.map(operand => {
-    var setup = Footprint {}, value = Footprint {}
-    setup.add_statements(operand.setup)
-    value.add_value(operand.value)
-    OperandFootprint { setup, value }
-  }))
+  must_save(operands.map(operand => operand.footprint()), evaluates_in_order)
+}
+
+fn Operand.footprint(self) -> OperandFootprint {
+  var setup = Footprint {}, value = Footprint {}
+  setup.add_statements(@setup)
+  value.add_value(@value)
+  OperandFootprint { setup, value }
 }

@@ -23,12 +23,13 @@ pub data OperandFootprint { setup: Footprint, value: Footprint }
 // Says whether each operand has to be saved.
 //
 // A value that isn't saved is evaluated last, so the setup of every later operand overtakes it, and
-// so does every later value that's saved. That's why this works from right to left.
-pub fn must_save(operands: [OperandFootprint]) -> List<Bool> {
+// so does every later value that's saved. That's why this works from right to left. If the
+// target doesn't evaluate operands in order, any later value may overtake it.
+pub fn must_save(operands: [OperandFootprint], evaluates_in_order: Bool = true) -> List<Bool> {
   var is_saved = List.filled(operands.size, false), overtaking = Footprint {}
   for at, operand in reverse operands {
     is_saved[at] = clashes(operand.value, overtaking)
-    if is_saved[at] { overtaking.add(operand.value) }
+    if is_saved[at] or not evaluates_in_order { overtaking.add(operand.value) }
     overtaking.add(operand.setup)
   }
 

@@ -60,6 +60,10 @@ pub data Target {
   // This is the type that "and" and "or" give, or none if they give one of their operands.
   boolean_type: Text? = none,
 
+  // If this is false, as in C, operands that could disturb each other are put in order by
+  // temporaries, even where there are no statements to lift.
+  evaluates_in_order: Bool = true,
+
   // These are the words that can't be a variable's name.
   keywords: List<Text> = [],
 }

@@ -33,6 +33,17 @@ test "the emitted code has the same effects and the same result" (seed: Int) {
   }
 }
 
+test "it also does on a target that, like C, evaluates operands in another order" (seed: Int) {
+  target = Target { ..small_target, evaluates_in_order: false }
+  var trees = Trees(seed)
+  for _ in 0..50 {
+    tree = trees.body()
+    emitted = read_code(emit(tree, target, options).text)
+    (ending, machine) = observe(emitted, Machine { is_backward: true })
+    expect (ending, Machine { ..machine, is_backward: false }) == observe(tree, Machine {})
+  }
+}
+
 test "an expression with no statements gains no temporaries" (seed: Int) {
   var trees = Trees(seed)
   tree = trees.plain(4)

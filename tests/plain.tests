@@ -1,12 +1,20 @@
 // Expressions that contain no statements.
 
 import hoist { Expr, Options, emit_value }
-import hoist/targets { javascript, python }
+import hoist/targets { c, javascript, python }
 import ./trees { a, act, b, number, plus }
 
 test "calls with side effects stay where they are" {
   tree = Expr.call("f", :writes, [act("g"), :infix(plus(a, act("h")), "*", number(2))])
   expect emit_value(tree, javascript).value == "f(g(), (a + h()) * 2)"
+}
+
+test "in C, only operands that could disturb each other are put in order" {
+  options = Options { locals: ["a"] }
+  expect emit_value(plus(a, act("f")), c, options).setup.text == ""
+
+  code = emit_value(plus(:typed("int", act("f")), act("g")), c, options)
+  expect code.setup.text == "int t1 = f();\n" and code.value == "t1 + g()"
 }
 
 test "each target has its own precedence" {
