@@ -4,7 +4,11 @@ import ./effect { Effect }
 import ./target { Operator }
 import ./variable { Variable }
 
-pub type Notation = call(Text) | prefix(Operator) | infix(Operator)
+pub type Notation =
+  // The first operand starts the function's name, and this is the rest, as in "items" and ".push".
+  | call(Text)
+  | prefix(Operator)
+  | infix(Operator)
 
 // Something that evaluates all of its operands in order, and then does its own work.
 pub data Operation { notation: Notation, effect: Effect }

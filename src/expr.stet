@@ -7,6 +7,8 @@ import ./effect { Effect }
 pub type Expr =
   | literal(Text)  // A constant, written as the target writes it.
   | variable(Text)
+
+  // A function's name, which may start with a variable, what it may do, and its arguments.
   | call(Text, Effect, List<Expr>)
   | prefix(Text, Expr)       // One of the target's prefix operators.
   | infix(Expr, Text, Expr)  // One of the target's infix operators.

@@ -2,14 +2,14 @@
 
 import ./code { Statement, Value }
 import ./effect { Effect }
-import ./variable { Variable }
+import ./variable { Identity }
 
 // What some code may do that other code could notice.
 pub data Footprint {
   // The strongest effect of any call or operator in it.
   effect: Effect = :pure,
-  reads: Set<Variable> = Set(),
-  assigns: Set<Variable> = Set(),
+  reads: Set<Identity> = Set(),
+  assigns: Set<Identity> = Set(),
   reads_shared: Bool = false,
   assigns_shared: Bool = false,
 
@@ -72,7 +72,7 @@ pub fn Footprint.add_value(edit self, value: Value) {
   match value {
     :literal(_) => {}
     :variable(variable) => {
-      @reads.add(variable)
+      @reads.put(variable.identity())
       if variable.is_shared { @reads_shared = true }
     }
     :apply(operation, operands) => {
@@ -99,7 +99,7 @@ pub fn Footprint.add_statements(edit self, statements: [Statement]) {
       :declare(_, initial) => if initial is some(value) { @add_value(value) }
       :assign(variable, value) => {
         @add_value(value)
-        @assigns.add(variable)
+        @assigns.put(variable.identity())
         if variable.is_shared { @assigns_shared = true }
       }
       :perform(value) => @add_value(value)

@@ -1,10 +1,13 @@
 import ./code { Operation }
+import ./variable { Variable }
 
 const local = Variable { name: "local", origin: :outside }
 const global = Variable { name: "global", origin: :outside, is_shared: true }
 const one = Value.literal("1")
 
-fn call(effect: Effect) -> Value { :apply(Operation { notation: :call("f"), effect }, []) }
+fn call(effect: Effect) -> Value {
+  :apply(Operation { notation: :call(""), effect }, [:literal("f")])
+}
 
 fn operand(setup: [Statement], value: Value) -> OperandFootprint {
   var footprint = OperandFootprint { setup: Footprint {}, value: Footprint {} }

@@ -56,7 +56,8 @@ fn print(value: Value, syntax: Syntax, edit names: Names) -> Printed {
 
 fn print_operation(notation: Notation, take operands: List<Printed>) -> Printed {
   match notation {
-    :call(function) => {
+    :call(rest_of_name) => {
+      function = operands.remove(0).text + rest_of_name
       arguments = operands.map(operand => operand.text).join(", ")
       Printed { text: "{function}({arguments})", rank: tightest }
     }

@@ -64,8 +64,9 @@ fn Resolver.shape(edit self, expr: Expr, type_name: Text?) -> Shape {
     }
     :variable(name) => :variable(@variable(name))
     :call(function, effect, arguments) => {
-      @note_outside_text(function)
-      :apply(Operation { notation: :call(function), effect }, @terms(arguments))
+      (start, rest) = @function_name(function)
+      operands = [Term(@new_id(), start)] + @terms(arguments)
+      :apply(Operation { notation: :call(rest), effect }, operands)
     }
     :prefix(symbol, operand) => {
       operator = find_operator(@target.prefix_operators, symbol)
@@ -128,6 +129,22 @@ fn Resolver.declaration(edit self, name: Str, source: Expr, is_shared: Bool) -> 
   variable = Variable { name, origin: :declared(id), type_name: initial.type_name, is_shared }
   @in_scope.get_or_insert(name, []).push(variable)
   Term(id, :declare(variable, initial))
+}
+
+// A function's name may start with a variable that the tree declares or assigns to, so that part is
+// treated as an operand. No call is expected to change an outside one, or it would always be saved.
+fn Resolver.function_name(edit self, function: Str) -> (Shape, Text) {
+  first = words.first_word(function)
+  if not words.is_name(first) {
+    @note_outside_text(function)
+    return (:literal(function), "")
+  }
+
+  rest = function[first.size..]
+  @note_outside_text(rest)
+  var variable = @variable(first)
+  if variable.origin == :outside { variable.is_shared = false }
+  (:variable(variable), rest)
 }
 
 fn Resolver.variable(edit self, name: Str) -> Variable {

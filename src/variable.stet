@@ -12,3 +12,8 @@ pub data Variable {
   // Whether a call can read or change it, as with a global.
   is_shared: Bool = false,
 }
+
+// What makes two mentions the same variable, whatever else is known about it at each.
+pub data Identity { name: Text, origin: Origin }
+
+pub fn Variable.identity(self) -> Identity { Identity { name: @name, origin: @origin } }

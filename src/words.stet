@@ -9,6 +9,11 @@ pub fn is_name(text: Str) -> Bool {
   text.get(0) is some(first) and not first.is_digit() and text.bytes.all(is_word_byte)
 }
 
+// Returns the word that the text starts with, which may be empty.
+pub fn first_word(text: Str) -> Str {
+  text[..text.bytes.find_where(byte => not is_word_byte(byte)) else text.size]
+}
+
 pub fn all_words_in(text: Str) -> List<Text> { words_after(text, _ => true) }
 
 // Returns the words that could be variables or functions, leaving out fields and strings.

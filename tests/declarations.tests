@@ -47,3 +47,14 @@ test "only a shared variable is saved before a call" {
 test "a declaration has to be an item of a block" {
   expect emit(plus(:declare("x", a), x), python) fails :declared_outside_block("x")
 }
+
+test "a call follows its variable when that's renamed" {
+  tree = Expr.block([:declare("a", act("make")), :call("a.append", :writes, [b])])
+  expect python_for(tree) == "a_2 = make()\na_2.append(b)"
+}
+
+test "the function is chosen before its arguments can replace it" {
+  tree = Expr.call("items.append", :writes, [:block([:assign("items", a), b])])
+  expect python_for(tree) == "t1 = items\nitems = a\nt1.append(b)"
+  expect python_for(:call("(handlers[0])", :writes, [after("log", a)])) == "log()\n(handlers[0])(a)"
+}
