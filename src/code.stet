@@ -1,6 +1,7 @@
 // The code that's emitted, in which no expression contains a statement.
 
 import ./effect { Effect }
+import ./pattern { Pattern }
 import ./target { Operator }
 import ./variable { Variable }
 
@@ -9,6 +10,7 @@ pub type Notation =
   | call(Text)
   | prefix(Operator)
   | infix(Operator)
+  | form(Pattern)
 
 // Something that evaluates all of its operands in order, and then does its own work.
 pub data Operation { notation: Notation, effect: Effect }

@@ -13,6 +13,13 @@ pub type Expr =
   | prefix(Text, Expr)       // One of the target's prefix operators.
   | infix(Expr, Text, Expr)  // One of the target's infix operators.
   | negation(Expr)
+
+  // Any other syntax, such as "$1[$2]". The target has to evaluate every operand, in the order of
+  // their numbers, and the form must not assign to one.
+  | form(Text, Effect, List<Expr>)
+
+  // The same for a statement with side effects, such as "$1[$2] = $3" or "throw $1".
+  | statement(Text, List<Expr>)
   | both(Expr, Expr)  // "and", which only evaluates its right side if the left is true.
   | either(Expr, Expr)  // "or", which only evaluates its right side if the left is false.
   | conditional(Expr, Expr, Expr)  // The condition, and then the two branches.

@@ -41,7 +41,7 @@ pub fn parse(source: Str, operands: [Text], labels: [Text] = []) -> Pattern {
   pattern
 }
 
-pub fn Pattern.add_text(edit self, text: Str) {
+fn Pattern.add_text(edit self, text: Str) {
   if text.is_empty() { return }
   if edit @pieces.last() is some(:text(last)) { last.add(text) } else { @pieces.push(:text(text)) }
 }
@@ -57,4 +57,21 @@ pub fn Pattern.fill(self, fillings: [Text]) -> Text {
   }
 
   filled
+}
+
+// Returns the pattern with an empty pair of brackets in each hole.
+pub fn Pattern.outline(self) -> Text {
+  @pieces.map(piece => if piece is :text(text) { text } else { "[]" }).join("")
+}
+
+// Whether the piece has punctuation on both sides that no operator can reach across, as in "f($1)"
+// or "x = $1".
+pub fn Pattern.is_delimited(self, at: Size) -> Bool {
+  some(:text(before)) = @pieces.get(at - 1) else return false
+  match @pieces.get(at + 1) {
+    some(:text(after)) => before.trim_end().bytes.last() is some('(' | '[' | '{' | ',')
+      and after.trim_start().get(0) is some(')' | ']' | '}' | ',')
+    some(:hole(_)) => false
+    none => before.ends_with(" = ")
+  }
 }

@@ -2,12 +2,14 @@
 
 import ./code { Notation, Value }
 import ./names { Names }
+import ./pattern { Pattern }
 import ./syntax { Syntax }
 import ./target { Operator }
 import ./words
 
 // A rank says how tightly printed text holds together. An operator's rank is its precedence, and
 // these lie on either side of all of those.
+const comma_rank = -2  // It would be read as two arguments.
 const loosest = -1
 const number_rank = 256  // A number can't be followed by a dot.
 const tightest = 257
@@ -20,6 +22,11 @@ fn Printed.at_rank(take self, needed: Int) -> Text {
 }
 
 pub fn print_value(value: Value, syntax: Syntax, edit names: Names) -> Text {
+  print(value, syntax, edit names).at_rank(loosest)
+}
+
+// This never adds parentheses around the whole, since the value may be a statement's form.
+pub fn print_performed(value: Value, syntax: Syntax, edit names: Names) -> Text {
   print(value, syntax, edit names).text
 }
 
@@ -58,12 +65,24 @@ fn print_operation(notation: Notation, take operands: List<Printed>) -> Printed 
   match notation {
     :call(rest_of_name) => {
       function = operands.remove(0).text + rest_of_name
-      arguments = operands.map(operand => operand.text).join(", ")
+      arguments = operands.map(operand => operand.at_rank(loosest)).join(", ")
       Printed { text: "{function}({arguments})", rank: tightest }
     }
     :prefix(operator) => print_prefix(operator, operands.remove(0))
     :infix(operator) => print_infix(operator, operands.remove(0), operands.remove(0))
+    :form(pattern) => print_form(pattern, operands)
   }
+}
+
+fn print_form(pattern: Pattern, operands: [Printed]) -> Printed {
+  var fillings: List<Text> = List.filled(operands.size, "")
+  for at, piece in pattern.pieces {
+    :hole(position) = piece else continue
+    fillings[position] =
+      operands[position].at_rank(if pattern.is_delimited(at) { loosest } else { tightest })
+  }
+
+  Printed { text: pattern.fill(fillings), rank: text_rank(pattern.outline()) }
 }
 
 // An operand of the same precedence gets parentheses, or -(-x) would be read as a decrement.
@@ -81,13 +100,18 @@ fn print_infix(operator: Operator, take left: Printed, take right: Printed) -> P
   Printed { text, rank }
 }
 
+// A negative number is read as a prefix operator and its operand.
 fn literal_rank(text: Str, syntax: Syntax) -> Int {
-  if words.is_self_contained(text) {
-    return if text.get(0) is some('0'..='9') { number_rank } else { tightest }
-  }
+  minus = syntax.target.prefix_operators.first_where(each => each.symbol == "-")
+  is_negative = text.strip_prefix("-") is some(magnitude) and words.is_self_contained(magnitude)
+  if is_negative and minus is some(operator) { Int(operator.precedence) } else { text_rank(text) }
+}
 
-  // A negative number is read as a prefix operator and its operand.
-  magnitude = text.strip_prefix("-") else return loosest
-  minus = syntax.target.prefix_operators.first_where(each => each.symbol == "-") else return loosest
-  if words.is_self_contained(magnitude) { Int(minus.precedence) } else { loosest }
+// Ranks a piece of the target's own text.
+fn text_rank(text: Str) -> Int {
+  if words.is_self_contained(text) {
+    if text.get(0) is some('0'..='9') { number_rank } else { tightest }
+  } else {
+    if words.outermost(text).has(',') { comma_rank } else { loosest }
+  }
 }

@@ -3,7 +3,7 @@
 import ./code { Statement, Value }
 import ./names { Names }
 import ./pattern { Pattern }
-import ./print_value { print_value }
+import ./print_value { print_performed, print_value }
 import ./problem { Problem }
 import ./syntax { Syntax }
 import ./variable { Variable }
@@ -31,7 +31,7 @@ fn Printer.statement(edit self, statement: Statement) {
   match statement {
     :declare(variable, initial) => @declaration(variable, initial)
     :assign(variable, value) => @line(syntax.assign.fill([@value(value), @names.name_of(variable)]))
-    :perform(value) => @line_with(syntax.perform, value)
+    :perform(value) => @line(syntax.perform.fill([print_performed(value, syntax, edit @names)]))
     :branch(condition, then, otherwise) => {
       @line_with(syntax.if_start, condition)
       @body(then)

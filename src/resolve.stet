@@ -1,9 +1,11 @@
 // Checks the user's tree, and works out what each of its names and operators means.
 
 import ./code { Operation }
+import ./effect { Effect }
 import ./expr { Expr }
 import ./names { Names }
 import ./options { Options }
+import ./pattern { parse }
 import ./problem { Problem }
 import ./target { Operator, Target }
 import ./term { Shape, Term }
@@ -78,6 +80,8 @@ fn Resolver.shape(edit self, expr: Expr, type_name: Text?) -> Shape {
       :apply(operation, [@term(left), @term(right)])
     }
     :negation(operand) => :negation(@term(operand))
+    :form(source, effect, operands) => @form(source, effect, operands)
+    :statement(source, operands) => @without_value(@form(source, :writes, operands))
     :both(left, right) => :logic(:both, @term(left), @term(right))
     :either(left, right) => :logic(:either, @term(left), @term(right))
     :conditional(condition, then, otherwise) =>
@@ -96,6 +100,12 @@ fn Resolver.shape(edit self, expr: Expr, type_name: Text?) -> Shape {
     :return_nothing => :return_nothing
     :typed(_, _) => panic("`term` takes the types off")
   }
+}
+
+fn Resolver.form(edit self, source: Str, effect: Effect, operands: [Expr]) -> Shape {
+  pattern = parse(source, List.filled_by(operands.size, at => "{at + 1}"))
+  @note_outside_text(pattern.outline())
+  :apply(Operation { notation: :form(pattern), effect }, @terms(operands))
 }
 
 fn Resolver.without_value(edit self, take shape: Shape) -> Shape {

@@ -36,20 +36,22 @@ fn words_after(text: Str, is_wanted: fn(Str) -> Bool) -> List<Text> {
 // Whether the text can be an operand of anything without parentheses, like `a.b(c + d)` or `"a b"`.
 // If in doubt this says no, which only costs a pair of parentheses.
 pub fn is_self_contained(text: Str) -> Bool {
-  outline = without_strings(text).replace("->", ".")
-  var depth = 0
-  for at, byte in outline.bytes {
-    match byte {
-      '(' | '[' | '{' => depth += 1
-      ')' | ']' | '}' => depth -= 1
-      else => if depth <= 0 and not (is_word_byte(byte) or byte is '.' | '"') { return false }
-    }
+  outline = outermost(text).replace("->", ".")
+  is_cast = outline.starts_with("(") and outline.size > 1
+  not is_cast
+    and outline.bytes.all(byte => is_word_byte(byte) or byte is '.' | '"' | '(' | '[' | '{')
+}
 
-    is_cast = outline[0] == '(' and depth == 0 and at + 1 < outline.size
-    if is_cast { return false }
+// Leaves only the opening character of each string and each pair of brackets.
+pub fn outermost(text: Str) -> Text {
+  var outline = "", depth = 0
+  for char in without_strings(text).chars {
+    if depth <= 0 { outline.push_char(char) }
+    if char is '(' | '[' | '{' { depth += 1 }
+    if char is ')' | ']' | '}' { depth -= 1 }
   }
 
-  depth == 0
+  outline
 }
 
 // Replaces each quoted string with a single double quote.

@@ -66,6 +66,7 @@ fn Machine.evaluate(edit self, expr: Expr) -> Int fails Ending {
       while @makes_a_pass(condition, body) {}
       0
     }
+    :form(_, _, _) | :statement(_, _) => panic("the model has no syntax of its own")
     :typed(_, inner) => @evaluate(inner)
     :break_loop => fail Ending.broke
     :continue_loop => fail Ending.continued

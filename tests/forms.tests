@@ -1,0 +1,62 @@
+// Syntax that the user spells out, such as indexing.
+
+import hoist { Expr, emit, emit_value }
+import hoist/targets { javascript }
+import ./trees { a, act, after, b, number, plus, python_for }
+
+fn printed(tree: Expr) -> Text? { emit_value(tree, javascript).value }
+
+test "an operand gets parentheses unless punctuation protects it" {
+  sum = plus(a, b)
+  expect printed(:form("$1[$2]", :may_fail, [sum, sum])) == "(a + b)[a + b]"
+  expect printed(:form("[$1, $2]", :pure, [sum, sum])) == "[a + b, a + b]"
+  expect printed(:form("f($1 * $2)", :pure, [sum, b])) == "f((a + b) * b)"
+  expect printed(:form("$1.toFixed()", :pure, [number(1)])) == "(1).toFixed()"
+}
+
+test "a form gets parentheses if it could come apart" {
+  expect printed(plus(:form("$1.size", :reads, [a]), :form("await $1", :writes, [b])))
+    == "a.size + (await b)"
+  expect printed(:call("f", :pure, [:form("$1, $2", :pure, [a, b]), :form("...$1", :reads, [a])]))
+    == "f((a, b), ...a)"
+}
+
+test "a comma can't end a declaration early, but a statement may have one" {
+  expect emit(:block([:declare("x", :form("$1, $2", :pure, [a, b]))]), javascript).text
+    == "let x = (a, b);\n"
+  expect python_for(:statement("assert $1, $2", [a, b])) == "assert a, b"
+}
+
+test "an element is read before a later operand stores to it" {
+  element = Expr.form("$1[$2]", :may_fail, [a, b])
+
+  // Python evaluates the right side of an assignment first.
+  store = Expr.statement("$2[$3] = $1", [plus(b, number(1)), a, b])
+  expect python_for(:return_value(plus(element, :block([store, element]))))
+    == "t1 = a[b]\na[b] = b + 1\nreturn t1 + a[b]"
+}
+
+test "a statement is never left inside an expression" {
+  expect python_for(:assign("a", :either(b, :statement("raise $1", [after("log", act("Oops"))]))))
+    == """
+      t1 = b
+      if not t1:
+          log()
+          raise Oops()
+          t1 = None
+      a = t1
+      """
+}
+
+test "a declaration doesn't hide a name that a form uses" {
+  tree = Expr.statement("print(sep, $1)", [:block([:declare("sep", a), :variable("sep")])])
+  expect python_for(tree) == "sep_2 = a\nprint(sep, sep_2)"
+}
+
+test "a form has to use each operand once" {
+  expect emit(:form("$1 * $1", :pure, [act("f")]), javascript) fails :hole_not_used_once(
+    "$1 * $1",
+    "1",
+  )
+  expect emit(:form("$1[$2]", :reads, [a]), javascript) fails :unknown_hole("$1[$2]", "2")
+}
