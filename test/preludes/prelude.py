@@ -1,0 +1,44 @@
+# The functions of tests/support/model.stet, in Python.
+
+
+class Threw(Exception):
+    pass
+
+
+def mix(first, second):
+    return (first + first + second) & 3
+
+
+def peek(offset):
+    return (state + g + offset) & 3
+
+
+def check(value):
+    if (state + g + value) & 7 == 0:
+        raise Threw(value)
+    return state & 1
+
+
+def log(first, second, third):
+    global state, g
+    print(int(first), int(second), int(third), int(g), end=" ")
+    state = (state * 5 + first + 1) & 15
+    g = (g + 1) & 3
+    return state & 3
+
+
+def tick():
+    global fuel
+    fuel -= 1
+    return fuel > 0
+
+
+def run(body):
+    global state, fuel, g
+    state, fuel, g = 1, 12, 1
+    try:
+        print("returned", int(body(1, 0, 2, 3)), int(g), fuel)
+    except Threw as threw:
+        print("threw", int(threw.args[0]), int(g), fuel)
+
+

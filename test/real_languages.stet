@@ -1,0 +1,77 @@
+// Runs the code for random trees in a real Python and through a real C compiler, and compares what
+// it does with what the model says. The two programs are left in tmp/.
+
+import exec
+import hoist { Expr, Options, Target, emit }
+import io
+import hoist/targets
+import ../tests/support/model { Machine }
+import ../tests/support/random_trees { Trees }
+
+const python_prelude: Str = embed "preludes/prelude.py"
+const c_prelude: Str = embed "preludes/prelude.c"
+const tree_count = 3000
+const options = Options { locals: ["a", "b", "x"], reserved: ["g", "t1"], depth: 1 }
+
+data Mismatch { language: Text, tree: Int, expected: Text, actual: Text }
+
+fn main() {
+  io.make_folders("tmp")
+  var random_trees = Trees(2027)
+  trees = List.filled_by(tree_count, _ => random_trees.body())
+  compare("Python", run_python(trees), trees, Machine {})
+  compare("C", run_c(trees), trees, Machine { gives_booleans: true })
+}
+
+fn run_python(trees: [Expr]) -> Text {
+  // The model only has numbers.
+  target = Target { ..targets.python, unit: "0", return_nothing: "return 0" }
+  var program: Text = python_prelude
+  for tree in trees {
+    program.add("def body(a, b, x, t1):\n    global g\n")
+    program.add(emit(tree, target, options).text)
+    program.add("run(body)\n")
+  }
+
+  io.save("tmp/random_trees.py", program)
+  exec.output("python3 tmp/random_trees.py", timeout: 2m)
+}
+
+fn run_c(trees: [Expr]) -> Text {
+  target = Target { ..targets.c, default_type: "long", return_nothing: "return 0;" }
+  var program: Text = c_prelude, calls = ""
+  for at, tree in trees {
+    program.add("static long body{at}(long a, long b, long x, long t1) \{\n")
+    program.add(emit(tree, target, options).text)
+    program.add("}\n")
+    calls.add("run(body{at});\n")
+  }
+
+  program.add("int main(void) \{\n{calls}}\n")
+  io.save("tmp/random_trees.c", program)
+  _ = exec.output("cc -std=c11 -w -o tmp/random_trees tmp/random_trees.c", timeout: 2m)
+  exec.output("./tmp/random_trees", timeout: 2m)
+}
+
+fn compare(language: Str, output: Str, trees: [Expr], start: Machine) {
+  lines = output.lines()
+  for at, tree in trees {
+    expected = expected_line(tree, start)
+    actual = lines.get(at) else "nothing"
+    if actual != expected { fail Mismatch { language, tree: at, expected, actual } }
+  }
+
+  Console.print("{language} agrees with the model on {trees.size} trees")
+}
+
+fn expected_line(tree: Expr, take start: Machine) -> Text {
+  var machine = start
+  ending = match machine.run(tree) {
+    :returned(value) => "returned {value}"
+    :threw(value) => "threw {value}"
+    :broke | :continued => panic("a random tree only has these inside its loops")
+  }
+
+  global = machine.outside.get("g") else panic("g is an outside variable")
+  machine.log.map(value => "{value} ").join("") + "{ending} {global} {machine.fuel}"
+}
