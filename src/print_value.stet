@@ -65,7 +65,7 @@ fn print_operation(notation: Notation, take operands: List<Printed>) -> Printed 
   match notation {
     :call(rest_of_name) => {
       function = operands.remove(0).text + rest_of_name
-      arguments = operands.map(operand => operand.at_rank(loosest)).join(", ")
+      arguments = operands.map(operand => (copy operand).at_rank(loosest)).join(", ")
       Printed { text: "{function}({arguments})", rank: tightest }
     }
     :prefix(operator) => print_prefix(operator, operands.remove(0))
@@ -79,7 +79,7 @@ fn print_form(pattern: Pattern, operands: [Printed]) -> Printed {
   for at, piece in pattern.pieces {
     :hole(position) = piece else continue
     fillings[position] =
-      operands[position].at_rank(if pattern.is_delimited(at) { loosest } else { tightest })
+      (copy operands[position]).at_rank(if pattern.is_delimited(at) { loosest } else { tightest })
   }
 
   Printed { text: pattern.fill(fillings), rank: text_rank(pattern.outline()) }

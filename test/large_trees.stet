@@ -1,0 +1,55 @@
+// Emits trees that are far wider and deeper than real code, and checks the size of the output.
+
+import hoist { Expr, Target, emit }
+import hoist/targets
+
+const width = 100_000
+const depth = 2000
+
+data WrongSize { tree: Text, lines: Int, names: Int }
+
+fn act() -> Expr { :call("f", :writes, []) }
+
+fn with_setup() -> Expr { :block([act(), act()]) }
+
+fn main() {
+  c = Target { ..targets.c, default_type: "long", indent: "" }
+  python = Target { ..targets.python, indent: "" }
+
+  arguments = Expr.call("g", :writes, List.filled(width, with_setup()))
+  check("many arguments", arguments, python, lines: 2 * width, names: width - 1)
+
+  declarations = Expr.block(List.filled(width, Expr.declare("x", act())) + [:variable("x")])
+  check("many declarations", declarations, python, lines: width + 1, names: width)
+
+  sum = nested(inner => :infix(inner, "+", :variable("x")))
+  check("a long sum", sum, python, lines: 1, names: 0)
+  check("a long sum in C", sum, c, lines: 2, names: 1)
+
+  left = nested(inner => :infix(inner, "+", with_setup()))
+  check("setup on the right", left, python, lines: 2 * depth + 1, names: depth)
+
+  right = nested(inner => :infix(with_setup(), "+", inner))
+  check("nesting on the right", right, python, lines: 2 * depth, names: depth - 1)
+
+  chain = nested(inner => :conditional(:variable("x"), with_setup(), inner))
+  check("a chain of conditionals", chain, python, lines: 3 * depth + 2, names: 0)
+
+  tests = nested(inner => :both(inner, with_setup()))
+  check("a chain of short circuits", tests, python, lines: 3 * depth + 2, names: 1)
+}
+
+fn nested(wrap: fn(take Expr) -> Expr) -> Expr {
+  var tree = act()
+  for _ in 0..depth { tree = wrap(tree) }
+  tree
+}
+
+fn check(title: Str, tree: Expr, target: Target, lines: Int, names: Int) {
+  start = Clock.monotonic()
+  code = emit(:return_value(tree), target)
+  Console.print("{title}: {Clock.monotonic() - start}")
+  if code.text.lines().size != lines or code.names.size != names {
+    fail WrongSize { tree: title, lines: code.text.lines().size, names: code.names.size }
+  }
+}
