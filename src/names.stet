@@ -18,6 +18,11 @@ pub type Names {
   // Where the search for each stem's next number starts, so that it isn't quadratic.
   next_numbers: Map<Text, Int> = Map(),
 }
+  // No variable is given a reserved name, and no two are given the same one.
+  claim every _, name in @given { @used.has(name) and not @reserved.has(name) }
+  claim every first, first_name in @given {
+    every second, second_name in @given { first == second or first_name != second_name }
+  }
 
 pub fn Names.new(take reserved: Set<Text>, take mentioned: Set<Text>) -> Names {
   Names { reserved, mentioned }
@@ -25,6 +30,12 @@ pub fn Names.new(take reserved: Set<Text>, take mentioned: Set<Text>) -> Names {
 
 // Names are chosen on first use, so temporaries are numbered in the order that a reader meets them.
 pub fn Names.name_of(edit self, variable: Variable) -> Text {
+  claim if variable.origin != :outside { @given.get(variable) == result }
+
+  // A name never changes once it's given.
+  claim every other, name in old @given { @given.get(other) == name }
+  claim identical(@reserved, old @reserved)
+
   if @given.get(variable) is some(name) { return name }
   name = match variable.origin {
     :outside => return variable.name
@@ -41,6 +52,8 @@ pub fn Names.name_of(edit self, variable: Variable) -> Text {
 fn Names.is_free(self, name: Str) -> Bool { not @reserved.has(name) and not @used.has(name) }
 
 fn Names.numbered(edit self, stem: Str, first_number: Int) -> Text {
+  claim @is_free(result) and not @mentioned.has(result)
+
   var number = @next_numbers.get(stem) else first_number
   loop {
     name = "{stem}{number}"

@@ -26,14 +26,47 @@ pub data OperandFootprint { setup: Footprint, value: Footprint }
 // so does every later value that's saved. That's why this works from right to left. If the
 // target doesn't evaluate operands in order, any later value may overtake it.
 pub fn must_save(operands: [OperandFootprint], evaluates_in_order: Bool = true) -> List<Bool> {
+  // An operand is saved exactly when it clashes with something that would overtake it.
+  claim result.size == operands.size
+  claim every at in 0..operands.size {
+    result[at] == any later in at + 1..operands.size {
+      is_disturbed(operands[at].value, operands[later], result[later] or not evaluates_in_order)
+    }
+  }
+
   var is_saved = List.filled(operands.size, false), overtaking = Footprint {}
   for at, operand in reverse operands {
+    invariant is_saved.size == operands.size
+    invariant every earlier in 0..at {
+      clashes(operands[earlier].value, overtaking) == any later in at..operands.size {
+        is_disturbed(
+          operands[earlier].value,
+          operands[later],
+          is_saved[later] or not evaluates_in_order,
+        )
+      }
+    }
+
+    invariant every done in at..operands.size {
+      is_saved[done] == any later in done + 1..operands.size {
+        is_disturbed(
+          operands[done].value,
+          operands[later],
+          is_saved[later] or not evaluates_in_order,
+        )
+      }
+    }
+
     is_saved[at] = clashes(operand.value, overtaking)
     if is_saved[at] or not evaluates_in_order { overtaking.add(operand.value) }
     overtaking.add(operand.setup)
   }
 
   is_saved
+}
+
+spec fn is_disturbed(value: Footprint, later: OperandFootprint, does_value_overtake: Bool) -> Bool {
+  clashes(value, later.setup) or (does_value_overtake and clashes(value, later.value))
 }
 
 // Whether it could matter that `other` runs before the value instead of after it.
@@ -56,6 +89,11 @@ table effects_clash(first: Effect, second: Effect) -> Bool {
 }
 
 fn Footprint.add(edit self, other: Footprint) {
+  // Merging two footprints neither hides a clash nor makes one up.
+  claim every value: Footprint {
+    clashes(value, self) == (clashes(value, old self) or clashes(value, other))
+  }
+
   @add_effect(other.effect)
   @reads.add_all(other.reads)
   @assigns.add_all(other.assigns)
