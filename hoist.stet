@@ -45,7 +45,16 @@ pub fn emit(tree: Expr, target: Target, options: Options = Options {}) -> Code f
 // Returns an expression for the tree's value, and the statements that have to come before it.
 pub fn emit_value(tree: Expr, target: Target, options: Options = Options {}) -> ValueCode
     fails Problem {
+  // An expression with no statements stays one, with nothing declared ahead of it.
+  claim if succeeds and is_expression_for(target, tree) {
+    result.setup.text == "" and result.value is not none
+  }
+
   translate(tree, target, options, needs_value: true)
+}
+
+spec fn is_expression_for(target: Target, tree: Expr) -> Bool {
+  target.evaluates_in_order and expr.has_no_statements(tree, target.conditional is not none)
 }
 
 fn translate(tree: Expr, target: Target, options: Options, needs_value: Bool) -> ValueCode {

@@ -41,3 +41,22 @@ pub type Expr =
 
   // Gives an expression's type, for a target that needs one to declare a variable that holds it.
   | typed(Text, Expr)
+
+// Whether there are no statements in it. A conditional is one if the target has no other way to
+// write it.
+pub spec fn has_no_statements(expr: Expr, has_conditional: Bool) -> Bool {
+  match expr {
+    :literal(_) | :variable(_) => true
+    :call(_, _, parts) | :form(_, _, parts) => every part in parts {
+      has_no_statements(part, has_conditional)
+    }
+    :prefix(_, part) | :negation(part) | :typed(_, part) => has_no_statements(part, has_conditional)
+    :infix(left, _, right) | :both(left, right) | :either(left, right) =>
+      has_no_statements(left, has_conditional) and has_no_statements(right, has_conditional)
+    :conditional(condition, then, otherwise) => has_conditional
+      and has_no_statements(condition, true)
+      and has_no_statements(then, true)
+      and has_no_statements(otherwise, true)
+    else => false
+  }
+}

@@ -6,10 +6,15 @@ import ./code { Connective, Statement, Value, truth_test }
 import ./order { Footprint, OperandFootprint, must_save }
 import ./outcome { Choice, Outcome, Plan, Shortcut }
 import ./target { Target }
-import ./term { Term }
+import ./term { Term, is_plain }
 import ./variable { Variable }
 
 pub data Lowerer { target: read Target, temporary_prefix: Str }
+
+// Whether the term has to come out as a single expression.
+pub spec fn Lowerer.needs_no_setup(self, term: Term) -> Bool {
+  @target.evaluates_in_order and is_plain(term, @target.conditional is not none)
+}
 
 // Runs a term whose value isn't needed, and leaves out any part that has no effect.
 pub fn Lowerer.run(self, term: Term, edit out: List<Statement>) {
@@ -95,16 +100,22 @@ fn Lowerer.while_loop(self, condition: Term, body: Term) -> Statement {
 
 // Returns the value of a term that doesn't always jump.
 pub fn Lowerer.value(self, term: Term, edit out: List<Statement>) -> Value {
+  claim if @needs_no_setup(term) { out.size == old out.size }
+
   @outcome(term, edit out).into_value(edit out)
 }
 
 fn Lowerer.plan(self, term: Term) -> Plan {
+  claim if @needs_no_setup(term) { result.is_expression() }
+
   var setup = List<Statement>()
   outcome = @outcome(term, edit setup)
   Plan { setup, outcome }
 }
 
 fn Lowerer.outcome(self, term: Term, edit out: List<Statement>) -> Outcome {
+  claim if @needs_no_setup(term) { out.size == old out.size and result is :value(_) }
+
   if term.always_jumps {
     @run(term, edit out)
     return :jumped
@@ -180,8 +191,14 @@ fn Lowerer.choice(
 data Operand { setup: List<Statement>, value: Value }
 
 fn Lowerer.operands(self, terms: [Term], edit out: List<Statement>) -> List<Value> {
+  spec are_plain = @target.evaluates_in_order and every term in terms { @needs_no_setup(term) }
+
+  claim if are_plain { out.size == old out.size }
+
   var operands = List<Operand>()
   for term in terms {
+    invariant if are_plain { operands.all(operand => operand.setup.is_empty()) }
+
     var setup = List<Statement>()
     value = @value(term, edit setup)
     operands.push(Operand { setup, value })
@@ -190,6 +207,8 @@ fn Lowerer.operands(self, terms: [Term], edit out: List<Statement>) -> List<Valu
   is_saved = operands_to_save(operands, @target.evaluates_in_order)
   var values = List<Value>()
   for at, operand in take operands {
+    invariant if are_plain { out.size == old out.size }
+
     Operand { setup, value } = take operand
     out.append(setup)
     if is_saved[at] {

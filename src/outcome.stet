@@ -86,6 +86,8 @@ fn Plan.delivered(take self, destination: Destination) -> List<Statement> {
 
 // Returns the value as an expression, by way of a temporary if it isn't one already.
 pub fn Outcome.into_value(take self, edit out: List<Statement>) -> Value {
+  claim if old self is :value(_) { out.size == old out.size }
+
   match take self {
     :value(value) => value
     :choice(choice) => {

@@ -22,6 +22,8 @@ pub fn Printer.new(syntax: Syntax, take names: Names, depth: Size) -> Printer {
 pub fn Printer.value(edit self, value: Value) -> Text { print_value(value, @syntax, edit @names) }
 
 pub fn Printer.statements(edit self, statements: [Statement]) {
+  claim if statements.is_empty() { @text == old @text }
+
   for statement in statements { @statement(statement) }
 }
 

@@ -2,19 +2,23 @@
 
 import ./code { Operation }
 import ./effect { Effect }
-import ./expr { Expr }
+import ./expr { Expr, has_no_statements }
 import ./names { Names }
 import ./options { Options }
 import ./pattern { parse }
 import ./problem { Problem }
 import ./target { Operator, Target }
-import ./term { Shape, Term }
+import ./term { Shape, Term, is_plain, is_plain_shape }
 import ./variable { Variable }
 import ./words
 
 pub data Resolved { term: Term, names: Names }
 
 pub fn resolve(tree: Expr, target: Target, options: Options) -> Resolved {
+  claim if succeeds and has_no_statements(tree, target.conditional is not none) {
+    is_plain(result.term, target.conditional is not none)
+  }
+
   check_name(options.temporary_prefix)
   var resolver = Resolver {
     target,
@@ -47,6 +51,10 @@ fn Resolver.new_id(edit self) -> Int {
 }
 
 fn Resolver.term(edit self, expr: Expr, type_name: Text? = none) -> Term {
+  claim every has_conditional: Bool {
+    if succeeds and has_no_statements(expr, has_conditional) { is_plain(result, has_conditional) }
+  }
+
   if expr is :typed(given_type, inner) {
     @note_outside_text(given_type)
     return @term(inner, given_type)
@@ -55,10 +63,24 @@ fn Resolver.term(edit self, expr: Expr, type_name: Text? = none) -> Term {
   Term(@new_id(), @shape(expr, type_name), type_name)
 }
 
-fn Resolver.terms(edit self, exprs: [Expr]) -> List<Term> { exprs.map(expr => @term(expr)) }
+fn Resolver.terms(edit self, exprs: [Expr]) -> List<Term> {
+  claim every has_conditional: Bool {
+    if succeeds and every expr in exprs { has_no_statements(expr, has_conditional) } {
+      every term in result { is_plain(term, has_conditional) }
+    }
+  }
+
+  exprs.map(expr => @term(expr))
+}
 
 // The type is passed on to the parts that supply the value.
 fn Resolver.shape(edit self, expr: Expr, type_name: Text?) -> Shape {
+  claim every has_conditional: Bool {
+    if succeeds and has_no_statements(expr, has_conditional) {
+      is_plain_shape(result, has_conditional)
+    }
+  }
+
   match expr {
     :literal(text) => {
       @note_outside_text(text)
@@ -103,6 +125,12 @@ fn Resolver.shape(edit self, expr: Expr, type_name: Text?) -> Shape {
 }
 
 fn Resolver.form(edit self, source: Str, effect: Effect, operands: [Expr]) -> Shape {
+  claim every has_conditional: Bool {
+    if succeeds and every operand in operands { has_no_statements(operand, has_conditional) } {
+      is_plain_shape(result, has_conditional)
+    }
+  }
+
   pattern = parse(source, List.filled_by(operands.size, at => "{at + 1}"))
   @note_outside_text(pattern.outline())
   :apply(Operation { notation: :form(pattern), effect }, @terms(operands))

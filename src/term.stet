@@ -53,3 +53,22 @@ fn evident_type(shape: Shape) -> Text? {
     else => none
   }
 }
+
+// What a term looks like if it came from an expression with no statements.
+pub spec fn is_plain(term: Term, has_conditional: Bool) -> Bool {
+  not term.always_jumps and is_plain_shape(term.shape, has_conditional)
+}
+
+pub spec fn is_plain_shape(shape: Shape, has_conditional: Bool) -> Bool {
+  match shape {
+    :literal(_) | :variable(_) => true
+    :apply(_, parts) => every part in parts { is_plain(part, has_conditional) }
+    :negation(part) => is_plain(part, has_conditional)
+    :logic(_, left, right) => is_plain(left, has_conditional) and is_plain(right, has_conditional)
+    :conditional(condition, then, otherwise) => has_conditional
+      and is_plain(condition, true)
+      and is_plain(then, true)
+      and is_plain(otherwise, true)
+    else => false
+  }
+}
