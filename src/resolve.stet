@@ -7,7 +7,7 @@ import ./names { Names }
 import ./options { Options }
 import ./pattern { parse }
 import ./problem { Problem }
-import ./target { Operator, Target }
+import ./target { Operator, Target, own_texts }
 import ./term { Shape, Term, is_plain, is_plain_shape }
 import ./variable { Variable }
 import ./words
@@ -26,10 +26,7 @@ pub fn resolve(tree: Expr, target: Target, options: Options) -> Resolved {
     outside_names: Set.of(options.locals + options.reserved + target.keywords),
   }
 
-  for type_name in [target.default_type, target.boolean_type] {
-    if type_name is some(text) { resolver.note_outside_text(text) }
-  }
-
+  for text in own_texts(target) { resolver.note_outside_text(text) }
   term = resolver.term(tree)
   Resolved { term, names: Names(take resolver.outside_names, take resolver.mentioned_names) }
 }

@@ -67,3 +67,31 @@ pub data Target {
   // These are the words that can't be a variable's name.
   keywords: List<Text> = [],
 }
+
+// Returns the pieces of the target's description that could refer to a function, a type or a value.
+pub fn own_texts(target: Target) -> List<Text> {
+  texts: List<Text?> = [
+    target.conditional,
+    target.unit,
+    target.define,
+    target.declare,
+    target.assign,
+    target.perform,
+    target.return_value,
+    target.return_nothing,
+    target.break_loop,
+    target.continue_loop,
+    target.if_start,
+    target.else_if,
+    target.else_start,
+    target.if_end,
+    target.while_start,
+    target.endless_loop_start,
+    target.loop_end,
+    target.empty_body,
+    target.default_type,
+    target.boolean_type,
+  ]
+
+  texts.filter_map(text => text)
+}

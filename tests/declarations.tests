@@ -1,4 +1,4 @@
-import hoist { Expr, Options, emit }
+import hoist { Expr, Options, Target, emit }
 import hoist/targets { python }
 import ./trees { a, act, after, b, number, plus, python_for, x }
 
@@ -25,6 +25,12 @@ test "a keyword, a local or a reserved name is never declared" {
   name = each("class", "local", "taken")
   options = Options { locals: ["local"], reserved: ["taken"] }
   expect emit(via(name, number(1)), python, options).names == ["{name}_2"]
+}
+
+test "nor is a name that the target's own patterns use" {
+  target = Target { ..python, if_start: "if truthy($condition):", unit: "nil" }
+  name = each("truthy", "nil")
+  expect emit(via(name, number(1)), target).names == ["{name}_2"]
 }
 
 test "a name that's only in a string, or that a temporary would like, is kept" {
