@@ -17,6 +17,7 @@ pub spec fn Lowerer.needs_no_setup(self, term: Term) -> Bool {
 }
 
 // Runs a term whose value isn't needed, and leaves out any part that has no effect.
+// allow(may-not-terminate): every cycle of calls moves to a part of the term.
 pub fn Lowerer.run(self, term: Term, edit out: List<Statement>) {
   match term.shape {
     :literal(_) | :variable(_) => {}

@@ -41,6 +41,7 @@ fn Destination.new_variable(self, type_name: Text?) -> Variable? {
 }
 
 // Adds statements that send the value to its destination.
+// allow(may-not-terminate): each part is passed on at most twice, for a new destination.
 pub fn Outcome.deliver(take self, destination: Destination, edit out: List<Statement>) {
   match take self {
     :value(value) => out.push(match destination {

@@ -47,6 +47,7 @@ fn Resolver.new_id(edit self) -> Int {
   @last_id
 }
 
+// allow(may-not-terminate): every cycle of calls moves to a part of the tree, or an empty block.
 fn Resolver.term(edit self, expr: Expr, type_name: Text? = none) -> Term {
   claim every has_conditional: Bool {
     if succeeds and has_no_statements(expr, has_conditional) { is_plain(result, has_conditional) }

@@ -26,6 +26,7 @@ pub fn Machine.run(edit self, body: Expr) -> Ending {
   :returned(0)
 }
 
+// allow(may-not-terminate): it recurses on parts of the tree, whose loops run out of fuel.
 fn Machine.evaluate(edit self, expr: Expr) -> Int fails Ending {
   match expr {
     :literal(text) => text.to_int() else panic("every literal is a number")

@@ -21,8 +21,9 @@ pub fn Trees.body(edit self) -> Expr {
 }
 
 // Returns an expression with no embedded statements.
+// allow(may-not-terminate): the depth counts down.
 pub fn Trees.plain(edit self, depth: Int) -> Expr {
-  if depth == 0 { return @leaf() }
+  if depth <= 0 { return @leaf() }
   @operation(List.filled_by(3, _ => @plain(depth - 1)))
 }
 
@@ -46,6 +47,7 @@ fn Trees.operation(edit self, parts: [Expr]) -> Expr {
   }
 }
 
+// allow(may-not-terminate): the depth counts down.
 fn Trees.mixed(edit self, depth: Int, jumps: Jumps) -> Expr {
   if depth <= 0 or @rng.chance(0.2) { return @plain(@rng.below(2)) }
   parts = List.filled_by(3, _ => @mixed(depth - 1, jumps))
