@@ -11,3 +11,15 @@
 4. A loop's condition, with all of its setup, runs before every pass, including one that `continue` starts.
 5. An expression with no embedded statements gains no temporaries, and an operand is saved only if what runs ahead of it could disturb it.
 6. A name that the package introduces never collides with one of mine, or with another that it introduced.
+
+## Other rules
+- A `break_loop` or a `continue_loop` outside every loop of the tree is emitted as it is, for a loop in the surrounding code.
+- Code after a jump is left out, and so is an unused value that's only `pure` or `reads`. A declaration that's never used is kept.
+- If one branch of a conditional always jumps and its value is needed, that branch becomes a guard and the other follows it.
+- A call that may fail or has side effects is never put off past a loop, since the loop might not end.
+- A comparison is negated with "not", and never turned around, since that would be wrong for a NaN.
+- Every declaration in one piece of code has its own name, even in blocks that don't overlap. The first to be printed keeps the name, and the others get `_2`, `_3` and so on.
+- Temporaries are numbered from 1 in the order that they're printed, and skip any word that's in the tree's text.
+- A name is made of letters, digits, `_`, `$` and characters outside ASCII, and doesn't start with a digit. Names that differ in case are different.
+- A line break inside a literal or a pattern isn't indented.
+- `typed` goes on a declaration's value. Around the declaration itself it's refused, as that's then not an item of a block.

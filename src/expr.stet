@@ -20,11 +20,17 @@ pub type Expr =
 
   // The same for a statement with side effects, such as "$1[$2] = $3" or "throw $1".
   | statement(Text, List<Expr>)
-  | both(Expr, Expr)  // "and", which only evaluates its right side if the left is true.
-  | either(Expr, Expr)  // "or", which only evaluates its right side if the left is false.
-  | conditional(Expr, Expr, Expr)  // The condition, and then the two branches.
-  | when(Expr, Expr)  // A condition and a body, whose value is discarded.
-  | block(List<Expr>)  // Its value is that of its last item.
+
+  // "and" and "or", which only evaluate their right side if the left doesn't settle the answer.
+  | both(Expr, Expr)
+  | either(Expr, Expr)
+
+  // A condition and two branches, or a condition and a body whose value is discarded.
+  | conditional(Expr, Expr, Expr)
+  | when(Expr, Expr)
+
+  // Its value is that of its last item.
+  | block(List<Expr>)
   | assign(Text, Expr)
 
   // A new variable, which the rest of the block that this is an item of can use. No call can read
