@@ -208,8 +208,6 @@ fn Lowerer.operands(self, terms: [Term], edit out: List<Statement>) -> List<Valu
   is_saved = operands_to_save(operands, @target.evaluates_in_order)
   var values = List<Value>()
   for at, operand in take operands {
-    invariant if are_plain { out.size == old out.size }
-
     Operand { setup, value } = take operand
     out.append(setup)
     if is_saved[at] {

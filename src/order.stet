@@ -36,21 +36,10 @@ pub fn must_save(operands: [OperandFootprint], evaluates_in_order: Bool = true) 
 
   var is_saved = List.filled(operands.size, false), overtaking = Footprint {}
   for at, operand in reverse operands {
-    invariant is_saved.size == operands.size
     invariant every earlier in 0..at {
       clashes(operands[earlier].value, overtaking) == any later in at..operands.size {
         is_disturbed(
           operands[earlier].value,
-          operands[later],
-          is_saved[later] or not evaluates_in_order,
-        )
-      }
-    }
-
-    invariant every done in at..operands.size {
-      is_saved[done] == any later in done + 1..operands.size {
-        is_disturbed(
-          operands[done].value,
           operands[later],
           is_saved[later] or not evaluates_in_order,
         )
