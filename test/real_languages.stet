@@ -6,7 +6,7 @@ import hoist { Expr, Options, Target, emit }
 import io
 import hoist/targets
 import ../tests/support/model { Machine }
-import ../tests/support/random_trees { Trees }
+import ../tests/support/random_trees { Impure, Trees }
 
 const python_prelude: Str = embed "preludes/prelude.py"
 const c_prelude: Str = embed "preludes/prelude.c"
@@ -17,10 +17,17 @@ data Mismatch { language: Text, tree: Int, expected: Text, actual: Text }
 
 fn main() {
   io.make_folders("tmp")
-  var random_trees = Trees(2027)
-  trees = List.filled_by(tree_count, _ => random_trees.body())
-  compare("Python", run_python(trees), trees, Machine {})
-  compare("C", run_c(trees), trees, Machine { gives_booleans: true })
+  python_trees = trees_with([:remainder, :membership])
+  compare("Python", run_python(python_trees), python_trees, Machine {})
+
+  // C doesn't say what dividing by zero does.
+  c_trees = trees_with([:dereference])
+  compare("C", run_c(c_trees), c_trees, Machine { gives_booleans: true })
+}
+
+fn trees_with(operators: [Impure]) -> List<Expr> {
+  var trees = Trees(2027, operators)
+  List.filled_by(tree_count, _ => trees.body())
 }
 
 fn run_python(trees: [Expr]) -> Text {
@@ -73,5 +80,6 @@ fn expected_line(tree: Expr, take start: Machine) -> Text {
   }
 
   global = machine.outside.get("g") else panic("g is an outside variable")
-  machine.log.map(value => "{value} ").join("") + "{ending} {global} {machine.fuel}"
+  logged = machine.log.map(value => "{value} ").join("")
+  "{logged}{ending} {global} {machine.fuel} {machine.cells.sum()}"
 }

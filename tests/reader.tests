@@ -5,14 +5,17 @@
 import hoist { Expr, Operator, Target }
 import scan { Scanner }
 import hoist/targets { operators }
+import ./support/random_trees { store }
 
 const word_letters = ascii_set_where(c => c is 'a'..='z' | '0'..='9' | '_')
-const symbols: List<Text> = ["&&", "||", "+", "-", "&", "^", "<", "=="]
+const symbols: List<Text> = ["&&", "||", "+", "-", "&", "^", "<", "==", "%", "in"]
 
 // All of its infix operators are level, so any that are nested have parentheses.
 pub const small_target: Target = Target {
-  infix_operators: operators("+ - & ^ < ==", 1, :neither),
-  prefix_operators: operators("-", 20),
+  infix_operators: operators("+ - & ^ < ==", 1, :neither)
+    + operators("%", 1, :neither, :may_fail)
+    + operators("in", 1, :neither, :reads),
+  prefix_operators: operators("-", 20) + operators("*", 20, effect: :reads),
   and_operator: Operator { symbol: "&&", precedence: 1, grouping: :neither },
   or_operator: Operator { symbol: "||", precedence: 1, grouping: :neither },
   unit: "0",
@@ -69,7 +72,10 @@ fn read_statement(edit input: Scanner) -> Expr {
   } else if input.eat_token("@") {
     :assign(read_word(edit input), read_after(edit input, "=", read_value))
   } else {
-    read_value(edit input)
+    match read_value(edit input) {
+      :form(_, _, [index]) if input.eat_token("=") => store(read_value(edit input), index)
+      value => value
+    }
   }
 
   if not input.eat_token(";") { panic("expected a semicolon") }
@@ -91,7 +97,15 @@ fn read_value(edit input: Scanner) -> Expr {
 
 fn read_operand(edit input: Scanner) -> Expr {
   if input.eat_token("!") { return :negation(read_operand(edit input)) }
-  if input.eat_token("-") { return :prefix("-", read_operand(edit input)) }
+  for symbol in ["-", "*"] {
+    if input.eat_token(symbol) { return :prefix(symbol, read_operand(edit input)) }
+  }
+
+  if input.eat_token("cells[") {
+    return :form("cells[$1]", :reads, read_list(edit input, "]"))
+  }
+
+  if input.eat_token("cells") { return :literal("cells") }
   if input.eat_token("(") { return read_list(edit input)[0] }
 
   word = read_word(edit input)
@@ -99,9 +113,9 @@ fn read_operand(edit input: Scanner) -> Expr {
   if word.to_int() is none { :variable(word) } else { :literal(word) }
 }
 
-fn read_list(edit input: Scanner) -> List<Expr> {
+fn read_list(edit input: Scanner, closer: Str = ")") -> List<Expr> {
   var items = List<Expr>()
-  while not input.eat_token(")") {
+  while not input.eat_token(closer) {
     items.push(read_value(edit input))
     _ = input.eat_token(",")
   }

@@ -21,8 +21,9 @@ def check(value):
 
 def log(first, second, third):
     global state, g
-    print(int(first), int(second), int(third), int(g), end=" ")
+    print(int(first), int(second), int(third), int(g), sum(cells), end=" ")
     state = (state * 5 + first + 1) & 15
+    cells[g & 3] = state & 3
     g = (g + 1) & 3
     return state & 3
 
@@ -34,11 +35,13 @@ def tick():
 
 
 def run(body):
-    global state, fuel, g
-    state, fuel, g = 1, 12, 1
+    global state, fuel, g, cells
+    state, fuel, g, cells = 1, 12, 1, [0, 1, 1, 2]
     try:
-        print("returned", int(body(1, 0, 2, 3)), int(g), fuel)
+        print("returned", int(body(1, 0, 2, 3)), int(g), fuel, sum(cells))
     except Threw as threw:
-        print("threw", int(threw.args[0]), int(g), fuel)
+        print("threw", int(threw.args[0]), int(g), fuel, sum(cells))
+    except ZeroDivisionError:
+        print("threw", 0, int(g), fuel, sum(cells))
 
 

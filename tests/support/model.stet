@@ -1,6 +1,7 @@
 // Runs a tree directly, as the README says it behaves. This shares no code with the package.
 //
 // Every value is a number. The outside variables a, b, x and t1 are locals, and g is a global.
+// `cells` is an array of four numbers, and its address is 0.
 
 import hoist { Expr }
 
@@ -15,6 +16,7 @@ pub data Machine {
   log: List<Int> = [],
   state: Int = 1,
   fuel: Int = 12,
+  cells: List<Int> = [0, 1, 1, 2],
   outside: Map<Text, Int> = Map.of_pairs([("a", 1), ("b", 0), ("x", 2), ("t1", 3), ("g", 1)]),
 
   declared: List<(Text, Int)> = [],
@@ -29,11 +31,12 @@ pub fn Machine.run(edit self, body: Expr) -> Ending {
 // allow(may-not-terminate): it recurses on parts of the tree, whose loops run out of fuel.
 fn Machine.evaluate(edit self, expr: Expr) -> Int fails Ending {
   match expr {
-    :literal(text) => text.to_int() else panic("every literal is a number")
+    :literal("cells") => 0
+    :literal(text) => text.to_int() else panic("every other literal is a number")
     :variable(name) => @variable(name)
     :call(function, _, arguments) => @call(function, @operands(arguments))
-    :prefix(symbol, operand) => operate(symbol, [0, @evaluate(operand)])
-    :infix(left, symbol, right) => operate(symbol, @operands([left, right]))
+    :prefix(symbol, operand) => @operate(symbol, [0, @evaluate(operand)])
+    :infix(left, symbol, right) => @operate(symbol, @operands([left, right]))
     :negation(operand) => number_for(@evaluate(operand) == 0)
     :both(left, right) => {
       first = @evaluate(left)
@@ -67,7 +70,8 @@ fn Machine.evaluate(edit self, expr: Expr) -> Int fails Ending {
       while @makes_a_pass(condition, body) {}
       0
     }
-    :form(_, _, _) | :statement(_, _) => panic("the model has no syntax of its own")
+    :form(pattern, _, operands) | :statement(pattern, operands) =>
+      @form(pattern, @operands(operands))
     :typed(_, inner) => @evaluate(inner)
     :break_loop => fail Ending.broke
     :continue_loop => fail Ending.continued
@@ -133,8 +137,9 @@ fn Machine.call(edit self, function: Str, arguments: [Int]) -> Int fails Ending 
       @state & 1
     }
     ("log", [first, second, third]) => {
-      @log.extend([first, second, third, global])
+      @log.extend([first, second, third, global, @cells.sum()])
       @state = (@state * 5 + first + 1) & 15
+      @cells[global & 3] = @state & 3
       @outside["g"] = (global + 1) & 3
       @state & 3
     }
@@ -146,7 +151,20 @@ fn Machine.call(edit self, function: Str, arguments: [Int]) -> Int fails Ending 
   }
 }
 
-fn operate(symbol: Str, operands: [Int]) -> Int {
+fn Machine.form(edit self, pattern: Str, operands: [Int]) -> Int {
+  match (pattern, operands) {
+    ("$1 - $2", [left, right]) => left - right
+    ("cells[$1]", [index]) => @cells[index]
+    ("cells[$2] = $1", [value, index]) => {
+      @cells[index] = value
+      0
+    }
+    else => panic("there's no form {pattern}")
+  }
+}
+
+// A prefix operator's left operand is 0.
+fn Machine.operate(self, symbol: Str, operands: [Int]) -> Int fails Ending {
   match (symbol, operands) {
     ("+", [left, right]) => left + right
     ("-", [left, right]) => left - right
@@ -154,6 +172,10 @@ fn operate(symbol: Str, operands: [Int]) -> Int {
     ("^", [left, right]) => left ^ right
     ("<", [left, right]) => number_for(left < right)
     ("==", [left, right]) => number_for(left == right)
+    ("%", [_, 0]) => fail Ending.threw(0)
+    ("%", [left, right]) => left.floor_mod(right)
+    ("in", [value, _]) => number_for(@cells.has(value))
+    ("*", [_, address]) => @cells[address]
     else => panic("there's no operator {symbol}")
   }
 }

@@ -9,9 +9,14 @@ const symbols: List<Text> = ["+", "-", "&", "^", "<", "=="]
 // What may be jumped to from the tree that's being made.
 type Jumps = only_return | also_break | also_continue
 
-pub type Trees { rng: random.Rng }
+// The operators that read or may fail. No real language has all of them.
+pub type Impure = remainder | membership | dereference
 
-pub fn Trees.new(seed: Int) -> Trees { Trees { rng: random.new(seed) } }
+pub type Trees { rng: random.Rng, impure: List<Impure> }
+
+pub fn Trees.new(seed: Int, impure: [Impure] = Impure.all) -> Trees {
+  Trees { rng: random.new(seed), impure }
+}
 
 // Returns a function's body, which always ends.
 pub fn Trees.body(edit self) -> Expr {
@@ -34,7 +39,7 @@ fn Trees.leaf(edit self) -> Expr {
 }
 
 fn Trees.operation(edit self, parts: [Expr]) -> Expr {
-  match @rng.below(13) {
+  match @rng.below(17) {
     0 => :call("mix", :pure, [parts[0], parts[1]])
     1 => :call("peek", :reads, [parts[0]])
     2 => :call("check", :may_fail, [parts[0]])
@@ -43,15 +48,27 @@ fn Trees.operation(edit self, parts: [Expr]) -> Expr {
     7 => :both(parts[0], parts[1])
     8 => :either(parts[0], parts[1])
     9 => :conditional(parts[0], parts[1], parts[2])
+    10 => :form("$1 - $2", :pure, [parts[0], parts[1]])
+    11 => :form("cells[$1]", :reads, [below_four(parts[0])])
+    12..=13 => match @impure[@rng.below(@impure.size)] {
+      :remainder => :infix(parts[0], "%", below_four(parts[1]))
+      :membership => :infix(parts[0], "in", :literal("cells"))
+      :dereference => :prefix("*", :infix(:literal("cells"), "+", below_four(parts[0])))
+    }
     else => :infix(parts[0], @pick(symbols), parts[1])
   }
 }
+
+fn below_four(number: Expr) -> Expr { :infix(number, "&", :literal("3")) }
+
+// The value comes first, as it does in Python.
+pub fn store(value: Expr, index: Expr) -> Expr { :statement("cells[$2] = $1", [value, index]) }
 
 // allow(may-not-terminate): the depth counts down.
 fn Trees.mixed(edit self, depth: Int, jumps: Jumps) -> Expr {
   if depth <= 0 or @rng.chance(0.2) { return @plain(@rng.below(2)) }
   parts = List.filled_by(3, _ => @mixed(depth - 1, jumps))
-  match @rng.below(20) {
+  match @rng.below(23) {
     0..=1 => :assign(@pick(names), parts[0])
     2..=3 => :block([:assign(@pick(names), parts[0]), parts[1]])
     4..=5 => :block([:declare(@pick(names), parts[0]), parts[1], parts[2]])
@@ -60,6 +77,8 @@ fn Trees.mixed(edit self, depth: Int, jumps: Jumps) -> Expr {
     8 => @operation([parts[0], @jump(parts[1], jumps), parts[2]])
     9 => :conditional(parts[0], parts[1], :block([parts[2], @jump(@leaf(), jumps)]))
     10..=11 => :block([@while_loop(depth - 1), parts[0]])
+    12 => store(parts[0], below_four(parts[1]))
+    13 => :block([store(parts[0], below_four(parts[1])), parts[2]])
     else => @operation(parts)
   }
 }
