@@ -10,6 +10,7 @@ import ../tests/support/random_trees { Impure, Trees }
 
 const python_prelude: Str = embed "preludes/prelude.py"
 const c_prelude: Str = embed "preludes/prelude.c"
+const word_letters = ascii_set_where(c => c is 'a'..='z' | '0'..='9' | '_')
 const tree_count = 3000
 const options = Options { locals: ["a", "b", "x"], reserved: ["g", "t1"], depth: 1 }
 
@@ -32,11 +33,19 @@ fn trees_with(operators: [Impure]) -> List<Expr> {
 
 fn run_python(trees: [Expr]) -> Text {
   // The model only has numbers.
-  target = Target { ..targets.python, unit: "0", return_nothing: "return 0" }
+  target = Target {
+    ..targets.python,
+    prefix_operators: targets.python.prefix_operators + targets.operators("&", 20),
+    unit: "0",
+    return_nothing: "return 0",
+  }
+
   var program: Text = python_prelude
   for tree in trees {
     program.add("def body(a, b, x, t1):\n    global g\n")
-    program.add(emit(tree, target, options).text)
+
+    // Python has no addresses, but a call can reach a variable through a closure.
+    program.add(code_for(tree, target).replace("(&", "(lambda: "))
     program.add("run(body)\n")
   }
 
@@ -49,7 +58,7 @@ fn run_c(trees: [Expr]) -> Text {
   var program: Text = c_prelude, calls = ""
   for at, tree in trees {
     program.add("static long body{at}(long a, long b, long x, long t1) \{\n")
-    program.add(emit(tree, target, options).text)
+    program.add(code_for(tree, target))
     program.add("}\n")
     calls.add("run(body{at});\n")
   }
@@ -58,6 +67,19 @@ fn run_c(trees: [Expr]) -> Text {
   io.save("tmp/random_trees.c", program)
   _ = exec.output("cc -std=c11 -w -o tmp/random_trees tmp/random_trees.c", timeout: 2m)
   exec.output("./tmp/random_trees", timeout: 2m)
+}
+
+// Numbers have no methods, so this turns the emitted `x.log(a, b)` into `log(x, a, b)`.
+fn code_for(tree: Expr, target: Target) -> Text {
+  var code = emit(tree, target, options).text
+  while code.find('.') is some(dot) {
+    start = code[..dot].bytes.find_last_where(byte => not word_letters.has(byte))
+      else panic("each line is indented")
+    (method, some(rest)) = code[dot + 1..].cut('(') else panic("only a call has a dot")
+    code = "{code[..=start]}{method}({code[start + 1..dot]}, {rest}"
+  }
+
+  code
 }
 
 fn compare(language: Str, output: Str, trees: [Expr], start: Machine) {

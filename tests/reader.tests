@@ -7,7 +7,7 @@ import scan { Scanner }
 import hoist/targets { operators }
 import ./support/random_trees { store }
 
-const word_letters = ascii_set_where(c => c is 'a'..='z' | '0'..='9' | '_')
+const word_letters = ascii_set_where(c => c is 'a'..='z' | '0'..='9' | '_' | '.')
 const symbols: List<Text> = ["&&", "||", "+", "-", "&", "^", "<", "==", "%", "in"]
 
 // All of its infix operators are level, so any that are nested have parentheses.
@@ -15,7 +15,7 @@ pub const small_target: Target = Target {
   infix_operators: operators("+ - & ^ < ==", 1, :neither)
     + operators("%", 1, :neither, :may_fail)
     + operators("in", 1, :neither, :reads),
-  prefix_operators: operators("-", 20) + operators("*", 20, effect: :reads),
+  prefix_operators: operators("- &", 20) + operators("*", 20, effect: :reads),
   and_operator: Operator { symbol: "&&", precedence: 1, grouping: :neither },
   or_operator: Operator { symbol: "||", precedence: 1, grouping: :neither },
   unit: "0",
@@ -97,7 +97,7 @@ fn read_value(edit input: Scanner) -> Expr {
 
 fn read_operand(edit input: Scanner) -> Expr {
   if input.eat_token("!") { return :negation(read_operand(edit input)) }
-  for symbol in ["-", "*"] {
+  for symbol in ["-", "*", "&"] {
     if input.eat_token(symbol) { return :prefix(symbol, read_operand(edit input)) }
   }
 

@@ -30,6 +30,10 @@ static long log(long first, long second, long third) {
     return state & 3;
 }
 
+static long load(long *variable) { return *variable; }
+
+static long bump(long *variable) { return ++*variable & 1; }
+
 static long tick(void) { return --fuel > 0; }
 
 static void run(long (*body)(long, long, long, long)) {

@@ -28,6 +28,15 @@ def log(first, second, third):
     return state & 3
 
 
+def load(closure):
+    return closure()
+
+
+def bump(closure):
+    closure.__closure__[0].cell_contents += 1
+    return closure() & 1
+
+
 def tick():
     global fuel
     fuel -= 1

@@ -34,7 +34,13 @@ fn Machine.evaluate(edit self, expr: Expr) -> Int fails Ending {
     :literal("cells") => 0
     :literal(text) => text.to_int() else panic("every other literal is a number")
     :variable(name) => @variable(name)
-    :call(function, _, arguments) => @call(function, @operands(arguments))
+
+    // `x.log(a, b)` means `log(x, a, b)`.
+    :call(function, _, arguments) => match function.cut('.') {
+      (receiver, some(method)) => @call(method, @operands([Expr.variable(receiver)] + arguments))
+      (_, none) => @call(function, @operands(arguments))
+    }
+    :prefix("&", :variable(name)) => @address(name) else panic("{name} isn't declared")
     :prefix(symbol, operand) => @operate(symbol, [0, @evaluate(operand)])
     :infix(left, symbol, right) => @operate(symbol, @operands([left, right]))
     :negation(operand) => number_for(@evaluate(operand) == 0)
@@ -80,8 +86,10 @@ fn Machine.evaluate(edit self, expr: Expr) -> Int fails Ending {
   }
 }
 
+fn Machine.address(self, name: Str) -> Size? { @declared.find_last_where(entry => entry.0 == name) }
+
 fn Machine.variable(self, name: Str) -> edit Int {
-  if @declared.find_last_where(entry => entry.0 == name) is some(at) { return @declared[at].1 }
+  if @address(name) is some(at) { return @declared[at].1 }
   @outside.get(name) else panic("{name} isn't in scope")
 }
 
@@ -142,6 +150,11 @@ fn Machine.call(edit self, function: Str, arguments: [Int]) -> Int fails Ending 
       @cells[global & 3] = @state & 3
       @outside["g"] = (global + 1) & 3
       @state & 3
+    }
+    ("load", [address]) => @declared[address].1
+    ("bump", [address]) => {
+      @declared[address].1 += 1
+      @declared[address].1 & 1
     }
     ("tick", []) => {
       @fuel -= 1

@@ -12,7 +12,13 @@ type Jumps = only_return | also_break | also_continue
 // The operators that read or may fail. No real language has all of them.
 pub type Impure = remainder | membership | dereference
 
-pub type Trees { rng: random.Rng, impure: List<Impure> }
+pub type Trees {
+  rng: random.Rng,
+  impure: List<Impure>,
+
+  // The names that stand for a shared declaration, in the part of the tree that's being made.
+  shared_names: List<Text> = [],
+}
 
 pub fn Trees.new(seed: Int, impure: [Impure] = Impure.all) -> Trees {
   Trees { rng: random.new(seed), impure }
@@ -35,11 +41,26 @@ pub fn Trees.plain(edit self, depth: Int) -> Expr {
 fn Trees.pick(edit self, choices: [Text]) -> Text { choices[@rng.below(choices.size)] }
 
 fn Trees.leaf(edit self) -> Expr {
+  if not @shared_names.is_empty() and @rng.chance(0.5) { return @shared_use() }
   if @rng.chance(0.25) { :literal("{@rng.between(-1, 3)}") } else { :variable(@pick(names)) }
 }
 
+// Reads a shared variable, or has a call read or change it.
+fn Trees.shared_use(edit self) -> Expr {
+  variable = Expr.variable(@pick(@shared_names))
+  match @rng.below(3) {
+    0 => :call("load", :reads, [:prefix("&", variable)])
+    1 => :call("bump", :writes, [:prefix("&", variable)])
+    else => variable
+  }
+}
+
 fn Trees.operation(edit self, parts: [Expr]) -> Expr {
-  match @rng.below(17) {
+  if not @shared_names.is_empty() and @rng.chance(0.3) {
+    return :call("{@pick(@shared_names)}.log", :writes, parts[..2])
+  }
+
+  match @rng.below(18) {
     0 => :call("mix", :pure, [parts[0], parts[1]])
     1 => :call("peek", :reads, [parts[0]])
     2 => :call("check", :may_fail, [parts[0]])
@@ -55,6 +76,9 @@ fn Trees.operation(edit self, parts: [Expr]) -> Expr {
       :membership => :infix(parts[0], "in", :literal("cells"))
       :dereference => :prefix("*", :infix(:literal("cells"), "+", below_four(parts[0])))
     }
+
+    // No call may change an outside variable that starts a function's name, and `log` changes g.
+    14 => :call("{@pick(names.filter(name => name != "g"))}.mix", :pure, [parts[0]])
     else => :infix(parts[0], @pick(symbols), parts[1])
   }
 }
@@ -67,20 +91,33 @@ pub fn store(value: Expr, index: Expr) -> Expr { :statement("cells[$2] = $1", [v
 // allow(may-not-terminate): the depth counts down.
 fn Trees.mixed(edit self, depth: Int, jumps: Jumps) -> Expr {
   if depth <= 0 or @rng.chance(0.2) { return @plain(@rng.below(2)) }
+  if @rng.chance(0.15) { return @declaration(depth - 1, jumps) }
   parts = List.filled_by(3, _ => @mixed(depth - 1, jumps))
-  match @rng.below(23) {
+  match @rng.below(21) {
     0..=1 => :assign(@pick(names), parts[0])
     2..=3 => :block([:assign(@pick(names), parts[0]), parts[1]])
-    4..=5 => :block([:declare(@pick(names), parts[0]), parts[1], parts[2]])
+    4 => store(parts[0], below_four(parts[1]))
+    5 => :block([store(parts[0], below_four(parts[1])), parts[2]])
     6 => :when(parts[0], parts[1])
     7 => :block([:when(parts[0], @jump(parts[1], jumps)), parts[2]])
     8 => @operation([parts[0], @jump(parts[1], jumps), parts[2]])
     9 => :conditional(parts[0], parts[1], :block([parts[2], @jump(@leaf(), jumps)]))
     10..=11 => :block([@while_loop(depth - 1), parts[0]])
-    12 => store(parts[0], below_four(parts[1]))
-    13 => :block([store(parts[0], below_four(parts[1])), parts[2]])
     else => @operation(parts)
   }
+}
+
+// Returns a block that starts with a declaration.
+fn Trees.declaration(edit self, depth: Int, jumps: Jumps) -> Expr {
+  (name, source, is_shared) = (@pick(names), @mixed(depth, jumps), @rng.chance(0.5))
+  outer_names = copy @shared_names
+  @shared_names.retain(each => each != name)
+  if is_shared { @shared_names.push(name) }
+  rest = List.filled_by(2, _ => @mixed(depth, jumps))
+  @shared_names = outer_names
+
+  first: Expr = if is_shared { :declare_shared(name, source) } else { :declare(name, source) }
+  :block([first] + rest)
 }
 
 fn Trees.jump(edit self, returned: Expr, jumps: Jumps) -> Expr {
