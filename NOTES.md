@@ -23,3 +23,4 @@
 - A name is made of letters, digits, `_`, `$` and characters outside ASCII, and doesn't start with a digit. Names that differ in case are different.
 - A line break inside a literal or a pattern isn't indented.
 - `typed` goes on a declaration's value. Around the declaration itself it's refused, as that's then not an item of a block.
+- If one `typed` is around another, a variable that holds the value gets the outer type.

@@ -55,7 +55,9 @@ fn Resolver.term(edit self, expr: Expr, type_name: Text? = none) -> Term {
 
   if expr is :typed(given_type, inner) {
     @note_outside_text(given_type)
-    return @term(inner, given_type)
+
+    // The inner expression may be `typed` too, but a variable that holds this one has this type.
+    return @term(inner, given_type).with_type(given_type)
   }
 
   Term(@new_id(), @shape(expr, type_name), type_name)

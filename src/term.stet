@@ -43,6 +43,8 @@ pub fn Term.new(id: Int, take shape: Shape, take given_type: Text? = none) -> Te
   Term { id, shape, type_name, always_jumps }
 }
 
+pub fn Term.with_type(take self, type_name: Str) -> Term { Term { ..self, type_name } }
+
 fn evident_type(shape: Shape) -> Text? {
   match shape {
     :variable(variable) => variable.type_name

@@ -35,6 +35,11 @@ test "a variable has the type of its initial value" {
   expect declarations(tree) == ["char x = a;", "char t1 = x;"]
 }
 
+test "a variable has the outermost of its initial value's types" {
+  tree = Expr.block([:declare("x", :typed("double", :typed("int", act("f")))), x])
+  expect declarations(tree) == ["double x = f();"]
+}
+
 test "a short-circuit's result passes through the boolean type" {
   tree = Expr.block([:declare("x", :typed("int", :both(a, after("log", b)))), x])
   expect declarations(tree) == ["bool t1 = a;", "int x = t1;"]

@@ -60,7 +60,7 @@ fn Trees.operation(edit self, parts: [Expr]) -> Expr {
     return :call("{@pick(@shared_names)}.log", :writes, parts[..2])
   }
 
-  match @rng.below(18) {
+  match @rng.below(20) {
     0 => :call("mix", :pure, [parts[0], parts[1]])
     1 => :call("peek", :reads, [parts[0]])
     2 => :call("check", :may_fail, [parts[0]])
@@ -79,6 +79,10 @@ fn Trees.operation(edit self, parts: [Expr]) -> Expr {
 
     // No call may change an outside variable that starts a function's name, and `log` changes g.
     14 => :call("{@pick(names.filter(name => name != "g"))}.mix", :pure, [parts[0]])
+
+    // In C, a number would lose its value in a variable that was wrongly given the narrow type.
+    15 => :typed("_Bool", :infix(parts[0], "<", parts[1]))
+    16 => :typed("_Bool", :conditional(parts[0], :negation(parts[1]), :negation(parts[2])))
     else => :infix(parts[0], @pick(symbols), parts[1])
   }
 }
@@ -93,7 +97,7 @@ fn Trees.mixed(edit self, depth: Int, jumps: Jumps) -> Expr {
   if depth <= 0 or @rng.chance(0.2) { return @plain(@rng.below(2)) }
   if @rng.chance(0.15) { return @declaration(depth - 1, jumps) }
   parts = List.filled_by(3, _ => @mixed(depth - 1, jumps))
-  match @rng.below(21) {
+  match @rng.below(22) {
     0..=1 => :assign(@pick(names), parts[0])
     2..=3 => :block([:assign(@pick(names), parts[0]), parts[1]])
     4 => store(parts[0], below_four(parts[1]))
@@ -103,13 +107,15 @@ fn Trees.mixed(edit self, depth: Int, jumps: Jumps) -> Expr {
     8 => @operation([parts[0], @jump(parts[1], jumps), parts[2]])
     9 => :conditional(parts[0], parts[1], :block([parts[2], @jump(@leaf(), jumps)]))
     10..=11 => :block([@while_loop(depth - 1), parts[0]])
+    12 => :typed("_Bool", :block([parts[0], :negation(parts[1])]))
     else => @operation(parts)
   }
 }
 
 // Returns a block that starts with a declaration.
 fn Trees.declaration(edit self, depth: Int, jumps: Jumps) -> Expr {
-  (name, source, is_shared) = (@pick(names), @mixed(depth, jumps), @rng.chance(0.5))
+  (name, is_shared) = (@pick(names), @rng.chance(0.5))
+  source = Expr.typed("long", @mixed(depth, jumps))
   outer_names = copy @shared_names
   @shared_names.retain(each => each != name)
   if is_shared { @shared_names.push(name) }
