@@ -44,6 +44,24 @@ test "it also does on a target that, like C, evaluates operands in another order
   }
 }
 
+test "so do the setup and the value that emit_value returns" (seed: Int) {
+  var trees = Trees(seed)
+  for _ in 0..50 {
+    tree = trees.expression()
+    code = emit_value(tree, small_target, options)
+
+    // The call tells a value from an early return. Without a value, it must never be reached.
+    emitted = read_code("{code.setup.text}log({code.value else "-99"}, 0, 0);")
+    expected = Expr.call("log", :writes, [tree, number(0), number(0)])
+    expect observe(emitted, Machine {}) == observe(expected, Machine {})
+  }
+}
+
+test "so does a tree whose value is discarded" (seed: Int) {
+  var trees = Trees(seed)
+  for _ in 0..50 { expect_same_behavior(trees.expression(), small_target) }
+}
+
 test "an expression with no statements gains no temporaries" (seed: Int) {
   var trees = Trees(seed)
   tree = trees.plain(4)

@@ -31,6 +31,9 @@ pub fn Trees.body(edit self) -> Expr {
   :return_value(:call("log", :writes, [tree, @mixed(depth - 1, :only_return), @leaf()]))
 }
 
+// Returns any kind of expression, which may even always return.
+pub fn Trees.expression(edit self) -> Expr { @mixed(@rng.between(1, 4), :only_return) }
+
 // Returns an expression with no embedded statements.
 // allow(may-not-terminate): the depth counts down.
 pub fn Trees.plain(edit self, depth: Int) -> Expr {
