@@ -33,6 +33,50 @@ test "nor is a name that the target's own patterns use" {
   expect emit(via(name, number(1)), target).names == ["{name}_2"]
 }
 
+test "nor is one in any other piece of the target's description" {
+  target = each(
+    Target { ..python, conditional: "pick(x, $condition, $then, $otherwise)" },
+    Target { ..python, define: "$name = x($value)" },
+    Target { ..python, declare: "$name = x" },
+    Target { ..python, assign: "$name = x($value)" },
+    Target { ..python, perform: "x($value)" },
+    Target { ..python, return_value: "return x($value)" },
+    Target { ..python, return_nothing: "return x" },
+    Target { ..python, break_loop: "x()" },
+    Target { ..python, continue_loop: "x()" },
+    Target { ..python, else_if: "elif x($condition):" },
+    Target { ..python, else_start: "elif x:" },
+    Target { ..python, if_end: "x" },
+    Target { ..python, while_start: "while x($condition):" },
+    Target { ..python, endless_loop_start: "while x:" },
+    Target { ..python, loop_end: "x" },
+    Target { ..python, empty_body: "x()" },
+    Target { ..python, default_type: "x" },
+    Target { ..python, boolean_type: "x" },
+  )
+
+  expect emit(via("x", number(1)), target).names == ["x_2"]
+}
+
+test "nor is one anywhere in the tree's own text" {
+  mention = each(
+    Expr.literal("x"),
+    Expr.call("handlers[x].run", :writes, []),
+    Expr.call("(*x)", :writes, []),
+    Expr.call("new x", :writes, []),
+    Expr.form("x[$1]", :reads, [a]),
+    Expr.statement("del x[$1]", [a]),
+    Expr.assign("x", a),
+  )
+
+  expect emit(:block([via("x", a), mention]), python).names == ["x_2"]
+}
+
+test "a temporary doesn't hide a name in the rest of a call's name" {
+  expect python_for(:call("handlers[t1].run", :writes, [act("f"), after("log", a)]))
+    == "t2 = f()\nlog()\nhandlers[t1].run(t2, a)"
+}
+
 test "a name that's only in a string, or that a temporary would like, is kept" {
   tree = Expr.call("f", :writes, [:literal("'x'"), act("g"), via("t1", act("h")), via("x", a)])
   expect python_for(tree) == "t2 = g()\nt1 = h()\nx = a\nf('x', t2, t1, x)"
@@ -63,4 +107,11 @@ test "the function is chosen before its arguments can replace it" {
   tree = Expr.call("items.append", :writes, [:block([:assign("items", a), b])])
   expect python_for(tree) == "t1 = items\nitems = a\nt1.append(b)"
   expect python_for(:call("(handlers[0])", :writes, [after("log", a)])) == "log()\n(handlers[0])(a)"
+}
+
+test "a shared variable that starts a call's name is saved before a call can replace it" {
+  use = Expr.call("x.append", :writes, [after("replace", b)])
+  expect python_for(:block([:declare_shared("x", a), use]))
+    == "x = a\nt1 = x\nreplace()\nt1.append(b)"
+  expect python_for(:block([:declare("x", a), use])) == "x = a\nreplace()\nx.append(b)"
 }
