@@ -1,0 +1,88 @@
+// Compares the targets' operator tables with what each language's reference says.
+
+import hoist { Expr, Options, Target, emit }
+import hoist/targets { c, javascript, python }
+import ./trees { a, after, b }
+
+// Lists the target's infix operators from the loosest to the tightest, a level to each item.
+fn levels(target: Target) -> List<Text> {
+  operators = (target.infix_operators + [target.and_operator, target.or_operator]).sorted_by(
+    operator => operator.precedence
+  )
+
+  operators.chunks_by(operator => (operator.precedence, operator.grouping)).map(level => {
+    is_alone = operators.count(each => each.precedence == level[0].precedence) == level.size
+    grouping = if is_alone { level[0].grouping.name } else { "mixed" }
+    "{grouping}: {level.map(operator => operator.symbol).join(" ")}"
+  })
+}
+
+// JavaScript isn't run, so nothing else checks its table. test/real_precedence.stet has the others.
+test "JavaScript's operators bind as its grammar says" {
+  expect levels(javascript) == [
+    "left: ||",
+    "left: &&",
+    "left: |",
+    "left: ^",
+    "left: &",
+    "neither: == != === !==",
+    "neither: < <= > >=",
+    "left: << >> >>>",
+    "left: + -",
+    "left: * / %",
+    "right: **",
+  ]
+}
+
+fn printed(tree: Expr, target: Target) -> Text? { hoist.emit_value(tree, target).value }
+
+test "in JavaScript, ** is never left to compete with a prefix operator" {
+  symbol = each("+", "-", "~", "typeof ")
+  expect printed(:infix(:prefix(symbol.trim(), a), "**", b), javascript) == "({symbol}a) ** b"
+  expect printed(:prefix(symbol.trim(), :infix(a, "**", b)), javascript) == "{symbol}(a ** b)"
+  expect printed(:infix(:negation(a), "**", b), javascript) == "(!a) ** b"
+  expect printed(:negation(:infix(a, "**", b)), javascript) == "!(a ** b)"
+}
+
+test "C's pointer operators bind more tightly than any infix one" {
+  symbol = each("*", "&")
+  expect printed(:prefix(symbol, :infix(a, "*", b)), c) == "{symbol}(a * b)"
+}
+
+const options = Options { locals: ["a", "b"] }
+
+// Lists the uses of the target's operators that pass the test.
+fn uses_where(target: Target, passes: fn(Expr) -> Bool fails hoist.Problem) -> Text {
+  uses = target.infix_operators.map(operator => Expr.infix(a, operator.symbol, b))
+    + target.prefix_operators.map(operator => Expr.prefix(operator.symbol, a))
+
+  uses.filter(use => passes(use)).filter_map(use => printed(use, target)).join(", ")
+}
+
+fn kept_when_unused(target: Target) -> Text {
+  uses_where(target, use => not emit(use, target, options).text.is_empty())
+}
+
+// These can throw or trap.
+test kept_when_unused {
+  javascript => ""
+  python     => "a << b, a >> b, a / b, a // b, a % b, a ** b"
+  c          => "a / b, a % b, *a"
+}
+
+fn saved_before_a_side_effect(target: Target) -> Text {
+  uses_where(target, use => {
+    not emit(
+      :call("f", :writes, [use, after("g", a)]),
+      Target { ..target, default_type: "int" },
+      options,
+    ).names.is_empty()
+  })
+}
+
+// Those, and the ones that read something that a call could change.
+test saved_before_a_side_effect {
+  javascript => ""
+  python     => "a in b, a << b, a >> b, a / b, a // b, a % b, a ** b"
+  c          => "a / b, a % b, *a"
+}
