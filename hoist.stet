@@ -39,6 +39,9 @@ pub data ValueCode {
 // Returns statements that run the tree and discard its value. To keep the value, put the tree in a
 // `return_value` or an `assign`.
 pub fn emit(tree: Expr, target: Target, options: Options = Options {}) -> Code fails Problem {
+  // An expression with no statements gains no variables.
+  claim if succeeds and is_expression_for(target, tree) { result.names.is_empty() }
+
   translate(tree, target, options, needs_value: false).setup
 }
 
@@ -47,7 +50,7 @@ pub fn emit_value(tree: Expr, target: Target, options: Options = Options {}) -> 
     fails Problem {
   // An expression with no statements stays one, with nothing declared ahead of it.
   claim if succeeds and is_expression_for(target, tree) {
-    result.setup.text == "" and result.value is not none
+    result.setup.text == "" and result.setup.names.is_empty() and result.value is not none
   }
 
   translate(tree, target, options, needs_value: true)

@@ -48,3 +48,28 @@ pub type Statement =
   | return_with(Value?)
   | break_loop
   | continue_loop
+
+// Whether all of its variables come from the surrounding code, so that it has no temporary.
+pub spec fn Value.is_all_outside(self) -> Bool {
+  match self {
+    :literal(_) => true
+    :variable(variable) => variable.origin == :outside
+    :apply(_, operands) => every operand in operands { operand.is_all_outside() }
+    :negation(operand) => operand.is_all_outside()
+    :logic(_, left, right) => left.is_all_outside() and right.is_all_outside()
+    :conditional(condition, then, otherwise) =>
+      condition.is_all_outside() and then.is_all_outside() and otherwise.is_all_outside()
+  }
+}
+
+// Whether the statements only test and perform such values.
+pub spec fn adds_no_variables(statements: [Statement]) -> Bool {
+  every statement in statements {
+    match statement {
+      :perform(value) => value.is_all_outside()
+      :branch(condition, then, otherwise) =>
+        condition.is_all_outside() and adds_no_variables(then) and adds_no_variables(otherwise)
+      else => false
+    }
+  }
+}

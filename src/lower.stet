@@ -2,7 +2,7 @@
 //
 // Each method adds statements to `out`, which have to run before whatever the method returns.
 
-import ./code { Connective, Statement, Value, truth_test }
+import ./code { Connective, Statement, Value, adds_no_variables, truth_test }
 import ./order { Footprint, OperandFootprint, must_save }
 import ./outcome { Choice, Outcome, Plan, Shortcut }
 import ./target { Target }
@@ -19,6 +19,8 @@ pub spec fn Lowerer.needs_no_setup(self, term: Term) -> Bool {
 // Runs a term whose value isn't needed, and leaves out any part that has no effect.
 // allow(may-not-terminate): every cycle of calls moves to a part of the term.
 pub fn Lowerer.run(self, term: Term, edit out: List<Statement>) {
+  claim if @needs_no_setup(term) and adds_no_variables(old out) { adds_no_variables(out) }
+
   match term.shape {
     :literal(_) | :variable(_) => {}
     :apply(operation, _) if operation.effect.is_at_least(:may_fail) and not term.always_jumps =>
@@ -40,6 +42,10 @@ pub fn Lowerer.run(self, term: Term, edit out: List<Statement>) {
 }
 
 fn Lowerer.run_each(self, terms: [Term], edit out: List<Statement>) {
+  claim if terms.all(term => @needs_no_setup(term)) and adds_no_variables(old out) {
+    adds_no_variables(out)
+  }
+
   for term in terms {
     @run(term, edit out)
     if term.always_jumps { return }
@@ -47,6 +53,8 @@ fn Lowerer.run_each(self, terms: [Term], edit out: List<Statement>) {
 }
 
 fn Lowerer.body(self, term: Term) -> List<Statement> {
+  claim if @needs_no_setup(term) { adds_no_variables(result) }
+
   var statements = List<Statement>()
   @run(term, edit statements)
   statements
@@ -59,6 +67,10 @@ fn Lowerer.run_conditional(
   take otherwise: List<Statement>,
   edit out: List<Statement>,
 ) {
+  claim if @needs_no_setup(condition) and adds_no_variables(old out + then + otherwise) {
+    adds_no_variables(out)
+  }
+
   if otherwise.is_empty() or condition.always_jumps {
     @run_if(condition, true, then, edit out)
   } else if then.is_empty() {
@@ -76,6 +88,10 @@ fn Lowerer.run_if(
   take body: List<Statement>,
   edit out: List<Statement>,
 ) {
+  claim if @needs_no_setup(condition) and adds_no_variables(old out + body) {
+    adds_no_variables(out)
+  }
+
   if body.is_empty() {
     @run(condition, edit out)
   } else {
@@ -101,13 +117,15 @@ fn Lowerer.while_loop(self, condition: Term, body: Term) -> Statement {
 
 // Returns the value of a term that doesn't always jump.
 pub fn Lowerer.value(self, term: Term, edit out: List<Statement>) -> Value {
-  claim if @needs_no_setup(term) { out.size == old out.size }
+  claim if @needs_no_setup(term) { identical(out, old out) and result.is_all_outside() }
 
   @outcome(term, edit out).into_value(edit out)
 }
 
 fn Lowerer.plan(self, term: Term) -> Plan {
-  claim if @needs_no_setup(term) { result.is_expression() }
+  claim if @needs_no_setup(term) {
+    result.setup.is_empty() and result.outcome is :value(value) and value.is_all_outside()
+  }
 
   var setup = List<Statement>()
   outcome = @outcome(term, edit setup)
@@ -115,7 +133,9 @@ fn Lowerer.plan(self, term: Term) -> Plan {
 }
 
 fn Lowerer.outcome(self, term: Term, edit out: List<Statement>) -> Outcome {
-  claim if @needs_no_setup(term) { out.size == old out.size and result is :value(_) }
+  claim if @needs_no_setup(term) {
+    identical(out, old out) and result is :value(value) and value.is_all_outside()
+  }
 
   if term.always_jumps {
     @run(term, edit out)
@@ -194,11 +214,15 @@ data Operand { setup: List<Statement>, value: Value }
 fn Lowerer.operands(self, terms: [Term], edit out: List<Statement>) -> List<Value> {
   spec are_plain = @target.evaluates_in_order and every term in terms { @needs_no_setup(term) }
 
-  claim if are_plain { out.size == old out.size }
+  claim if are_plain {
+    identical(out, old out) and result.all(value => value.is_all_outside())
+  }
 
   var operands = List<Operand>()
   for term in terms {
-    invariant if are_plain { operands.all(operand => operand.setup.is_empty()) }
+    invariant if are_plain {
+      operands.all(operand => operand.setup.is_empty() and operand.value.is_all_outside())
+    }
 
     var setup = List<Statement>()
     value = @value(term, edit setup)

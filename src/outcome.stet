@@ -87,7 +87,7 @@ fn Plan.delivered(take self, destination: Destination) -> List<Statement> {
 
 // Returns the value as an expression, by way of a temporary if it isn't one already.
 pub fn Outcome.into_value(take self, edit out: List<Statement>) -> Value {
-  claim if old self is :value(_) { out.size == old out.size }
+  claim if old self is :value(value) { identical(out, old out) and result == value }
 
   match take self {
     :value(value) => value
@@ -112,6 +112,10 @@ pub fn Outcome.guard(
   take body: List<Statement>,
   edit out: List<Statement>,
 ) {
+  claim if old self is :value(value) {
+    out == old out + [:branch(truth_test(value, wanted), body, [])]
+  }
+
   match take self {
     // Both sides have to pass, so one test can go inside the other.
     :shortcut(Shortcut { connective, left, right, .. }) if connective.continues_on() == wanted => {

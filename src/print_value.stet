@@ -31,6 +31,8 @@ pub fn print_performed(value: Value, syntax: Syntax, edit names: Names) -> Text 
 }
 
 fn print(value: Value, syntax: Syntax, edit names: Names) -> Printed {
+  claim if value.is_all_outside() { identical(names, old names) }
+
   match value {
     :literal(text) => Printed { text, rank: literal_rank(text, syntax) }
     :variable(variable) => Printed { text: names.name_of(variable), rank: tightest }

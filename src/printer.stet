@@ -1,6 +1,6 @@
 // Prints statements as indented lines.
 
-import ./code { Statement, Value }
+import ./code { Statement, Value, adds_no_variables }
 import ./names { Names }
 import ./pattern { Pattern }
 import ./print_value { print_performed, print_value }
@@ -23,11 +23,14 @@ pub fn Printer.value(edit self, value: Value) -> Text { print_value(value, @synt
 
 pub fn Printer.statements(edit self, statements: [Statement]) {
   claim if statements.is_empty() { @text == old @text }
+  claim if adds_no_variables(statements) { identical(@names, old @names) }
 
   for statement in statements { @statement(statement) }
 }
 
 fn Printer.statement(edit self, statement: Statement) {
+  claim if adds_no_variables([statement]) { identical(@names, old @names) }
+
   syntax = @syntax
   target = syntax.target
   match statement {
@@ -57,6 +60,8 @@ fn Printer.statement(edit self, statement: Statement) {
 }
 
 fn Printer.otherwise(edit self, statements: [Statement]) {
+  claim if adds_no_variables(statements) { identical(@names, old @names) }
+
   syntax = @syntax
   if statements is [:branch(condition, then, rest)] and syntax.else_if is some(else_if) {
     @line_with(else_if, condition)
@@ -69,6 +74,8 @@ fn Printer.otherwise(edit self, statements: [Statement]) {
 }
 
 fn Printer.body(edit self, statements: [Statement]) {
+  claim if adds_no_variables(statements) { identical(@names, old @names) }
+
   start = @text.size
   @depth += 1
   @statements(statements)

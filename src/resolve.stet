@@ -15,6 +15,7 @@ import ./words
 pub data Resolved { term: Term, names: Names }
 
 pub fn resolve(tree: Expr, target: Target, options: Options) -> Resolved {
+  claim if succeeds { result.names.given.is_empty() }
   claim if succeeds and has_no_statements(tree, target.conditional is not none) {
     is_plain(result.term, target.conditional is not none)
   }
@@ -50,7 +51,9 @@ fn Resolver.new_id(edit self) -> Int {
 // allow(may-not-terminate): every cycle of calls moves to a part of the tree, or an empty block.
 fn Resolver.term(edit self, expr: Expr, type_name: Text? = none) -> Term {
   claim every has_conditional: Bool {
-    if succeeds and has_no_statements(expr, has_conditional) { is_plain(result, has_conditional) }
+    if succeeds and (old @in_scope).is_empty() and has_no_statements(expr, has_conditional) {
+      @in_scope.is_empty() and is_plain(result, has_conditional)
+    }
   }
 
   if expr is :typed(given_type, inner) {
@@ -65,8 +68,10 @@ fn Resolver.term(edit self, expr: Expr, type_name: Text? = none) -> Term {
 
 fn Resolver.terms(edit self, exprs: [Expr]) -> List<Term> {
   claim every has_conditional: Bool {
-    if succeeds and every expr in exprs { has_no_statements(expr, has_conditional) } {
-      every term in result { is_plain(term, has_conditional) }
+    if succeeds
+        and (old @in_scope).is_empty()
+        and every expr in exprs { has_no_statements(expr, has_conditional) } {
+      @in_scope.is_empty() and every term in result { is_plain(term, has_conditional) }
     }
   }
 
@@ -76,8 +81,8 @@ fn Resolver.terms(edit self, exprs: [Expr]) -> List<Term> {
 // The type is passed on to the parts that supply the value.
 fn Resolver.shape(edit self, expr: Expr, type_name: Text?) -> Shape {
   claim every has_conditional: Bool {
-    if succeeds and has_no_statements(expr, has_conditional) {
-      is_plain_shape(result, has_conditional)
+    if succeeds and (old @in_scope).is_empty() and has_no_statements(expr, has_conditional) {
+      @in_scope.is_empty() and is_plain_shape(result, has_conditional)
     }
   }
 
@@ -126,8 +131,10 @@ fn Resolver.shape(edit self, expr: Expr, type_name: Text?) -> Shape {
 
 fn Resolver.form(edit self, source: Str, effect: Effect, operands: [Expr]) -> Shape {
   claim every has_conditional: Bool {
-    if succeeds and every operand in operands { has_no_statements(operand, has_conditional) } {
-      is_plain_shape(result, has_conditional)
+    if succeeds
+        and (old @in_scope).is_empty()
+        and every operand in operands { has_no_statements(operand, has_conditional) } {
+      @in_scope.is_empty() and is_plain_shape(result, has_conditional)
     }
   }
 

@@ -63,7 +63,8 @@ pub spec fn is_plain(term: Term, has_conditional: Bool) -> Bool {
 
 pub spec fn is_plain_shape(shape: Shape, has_conditional: Bool) -> Bool {
   match shape {
-    :literal(_) | :variable(_) => true
+    :literal(_) => true
+    :variable(variable) => variable.origin == :outside
     :apply(_, parts) => every part in parts { is_plain(part, has_conditional) }
     :negation(part) => is_plain(part, has_conditional)
     :logic(_, left, right) => is_plain(left, has_conditional) and is_plain(right, has_conditional)
