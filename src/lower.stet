@@ -13,7 +13,9 @@ pub data Lowerer { target: read Target, temporary_prefix: Str }
 
 // Whether the term has to come out as a single expression.
 pub spec fn Lowerer.needs_no_setup(self, term: Term) -> Bool {
-  @target.evaluates_in_order and is_plain(term, @target.conditional is not none)
+  @target.evaluates_in_order
+    and term.start.scope.declared.is_empty()
+    and is_plain(term, @target.conditional is not none)
 }
 
 // Runs a term whose value isn't needed, and leaves out any part that has no effect.

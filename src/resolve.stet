@@ -7,15 +7,21 @@ import ./names { Names }
 import ./options { Options }
 import ./pattern { parse }
 import ./problem { Problem }
+import ./scope { Scope }
 import ./target { Operator, Target, own_texts }
-import ./term { Shape, Term, is_plain, is_plain_shape }
+import ./term {
+  Shape, Start, Term, are_items, are_operands, is_part, is_plain, is_plain_shape, is_well_formed,
+}
 import ./variable { Variable }
 import ./words
 
 pub data Resolved { term: Term, names: Names }
 
 pub fn resolve(tree: Expr, target: Target, options: Options) -> Resolved {
-  claim if succeeds { result.names.given.is_empty() }
+  claim if succeeds {
+    result.names.given.is_empty() and result.term.start.scope.declared.is_empty()
+  }
+
   claim if succeeds and has_no_statements(tree, target.conditional is not none) {
     is_plain(result.term, target.conditional is not none)
   }
@@ -41,6 +47,31 @@ type Resolver {
   // The variables that are in scope under each name, with the innermost last.
   in_scope: Map<Text, List<Variable>> = Map(),
   last_id: Int = 0,
+  scope: ProofOnly<Scope> = proof_only(Scope {}),
+}
+  claim @scope.is_declared_by(@last_id)
+  claim every _, variables in @in_scope {
+    every variable in variables { @scope.has(variable.identity()) }
+  }
+
+spec fn Resolver.here(self) -> Start { Start { scope: @scope, last_id: @last_id } }
+
+spec fn named(in_scope: Map<Text, List<Variable>>, name: Text) -> [Variable] {
+  in_scope.get(name) else []
+}
+
+// Whether every declaration since then has gone out of scope again.
+spec fn Resolver.is_level_with(self, earlier: Resolver) -> Bool {
+  @scope == earlier.scope
+    and @last_id >= earlier.last_id
+    and every name: Text { named(@in_scope, name) == named(earlier.in_scope, name) }
+}
+
+// Whether the shape is all that has been resolved since then, and is ready for the next id.
+spec fn Resolver.has_made(self, shape: Shape, earlier: Resolver) -> Bool {
+  @is_level_with(earlier)
+    and is_well_formed(shape, earlier.here(), @last_id + 1)
+    and shape is not :declare(_, _)
 }
 
 fn Resolver.new_id(edit self) -> Int {
@@ -50,10 +81,12 @@ fn Resolver.new_id(edit self) -> Int {
 
 // allow(may-not-terminate): every cycle of calls moves to a part of the tree, or an empty block.
 fn Resolver.term(edit self, expr: Expr, type_name: Text? = none) -> Term {
+  claim if succeeds {
+    @is_level_with(old self) and is_part(result, (old self).here(), @last_id + 1)
+  }
+
   claim every has_conditional: Bool {
-    if succeeds and (old @in_scope).is_empty() and has_no_statements(expr, has_conditional) {
-      @in_scope.is_empty() and is_plain(result, has_conditional)
-    }
+    if succeeds and has_no_statements(expr, has_conditional) { is_plain(result, has_conditional) }
   }
 
   if expr is :typed(given_type, inner) {
@@ -63,15 +96,19 @@ fn Resolver.term(edit self, expr: Expr, type_name: Text? = none) -> Term {
     return @term(inner, given_type).with_type(given_type)
   }
 
-  Term(@new_id(), @shape(expr, type_name), type_name)
+  spec start = @here()
+  shape = @shape(expr, type_name)
+  Term(@new_id(), shape, proof_only(start), type_name)
 }
 
 fn Resolver.terms(edit self, exprs: [Expr]) -> List<Term> {
+  claim if succeeds {
+    @is_level_with(old self) and are_operands(result, (old self).here(), @last_id + 1)
+  }
+
   claim every has_conditional: Bool {
-    if succeeds
-        and (old @in_scope).is_empty()
-        and every expr in exprs { has_no_statements(expr, has_conditional) } {
-      @in_scope.is_empty() and every term in result { is_plain(term, has_conditional) }
+    if succeeds and every expr in exprs { has_no_statements(expr, has_conditional) } {
+      every term in result { is_plain(term, has_conditional) }
     }
   }
 
@@ -80,12 +117,14 @@ fn Resolver.terms(edit self, exprs: [Expr]) -> List<Term> {
 
 // The type is passed on to the parts that supply the value.
 fn Resolver.shape(edit self, expr: Expr, type_name: Text?) -> Shape {
+  claim if succeeds { @has_made(result, old self) }
   claim every has_conditional: Bool {
-    if succeeds and (old @in_scope).is_empty() and has_no_statements(expr, has_conditional) {
-      @in_scope.is_empty() and is_plain_shape(result, has_conditional)
+    if succeeds and has_no_statements(expr, has_conditional) {
+      is_plain_shape(result, has_conditional)
     }
   }
 
+  spec here = @here()
   match expr {
     :literal(text) => {
       @note_outside_text(text)
@@ -94,7 +133,7 @@ fn Resolver.shape(edit self, expr: Expr, type_name: Text?) -> Shape {
     :variable(name) => :variable(@variable(name))
     :call(function, effect, arguments) => {
       (start, rest) = @function_name(function)
-      operands = [Term(@new_id(), start)] + @terms(arguments)
+      operands = [Term(@new_id(), start, proof_only(here))] + @terms(arguments)
       :apply(Operation { notation: :call(rest), effect }, operands)
     }
     :prefix(symbol, operand) => {
@@ -108,13 +147,16 @@ fn Resolver.shape(edit self, expr: Expr, type_name: Text?) -> Shape {
     }
     :negation(operand) => :negation(@term(operand))
     :form(source, effect, operands) => @form(source, effect, operands)
-    :statement(source, operands) => @without_value(@form(source, :writes, operands))
+    :statement(source, operands) =>
+      @without_value(@form(source, :writes, operands), proof_only(here))
     :both(left, right) => :logic(:both, @term(left), @term(right))
     :either(left, right) => :logic(:either, @term(left), @term(right))
     :conditional(condition, then, otherwise) =>
       :conditional(@term(condition), @term(then, type_name), @term(otherwise, type_name))
-    :when(condition, body) =>
-      @without_value(:conditional(@term(condition), @term(body), @term(:block([]))))
+    :when(condition, body) => @without_value(
+      :conditional(@term(condition), @term(body), @term(:block([]))),
+      proof_only(here),
+    )
     :block(items) => @block(items, type_name)
 
     // Nothing could use this variable, so a later use of its name would find the wrong one.
@@ -130,11 +172,10 @@ fn Resolver.shape(edit self, expr: Expr, type_name: Text?) -> Shape {
 }
 
 fn Resolver.form(edit self, source: Str, effect: Effect, operands: [Expr]) -> Shape {
+  claim if succeeds { @has_made(result, old self) }
   claim every has_conditional: Bool {
-    if succeeds
-        and (old @in_scope).is_empty()
-        and every operand in operands { has_no_statements(operand, has_conditional) } {
-      @in_scope.is_empty() and is_plain_shape(result, has_conditional)
+    if succeeds and every operand in operands { has_no_statements(operand, has_conditional) } {
+      is_plain_shape(result, has_conditional)
     }
   }
 
@@ -143,13 +184,21 @@ fn Resolver.form(edit self, source: Str, effect: Effect, operands: [Expr]) -> Sh
   :apply(Operation { notation: :form(pattern), effect }, @terms(operands))
 }
 
-fn Resolver.without_value(edit self, take shape: Shape) -> Shape {
-  :block([Term(@new_id(), shape), @term(:block([]))])
+fn Resolver.without_value(edit self, take shape: Shape, start: ProofOnly<Start>) -> Shape {
+  proved require is_well_formed(shape, start, @last_id + 1)
+
+  :block([Term(@new_id(), shape, start), @term(:block([]))])
 }
 
 fn Resolver.block(edit self, items: [Expr], type_name: Text?) -> Shape {
+  claim if succeeds { @has_made(result, old self) }
+
   var terms = List<Term>()
   for at, item in items {
+    invariant are_items(terms, (old self).here(), @last_id + 1), @last_id >= old @last_id
+    invariant @scope == if terms.last() is some(last) { last.scope_after() } else { old @scope }
+    invariant has_added(@in_scope, old @in_scope, terms)
+
     terms.push(match item {
       :declare(name, source) => @declaration(name, source, is_shared: false)
       :declare_shared(name, source) => @declaration(name, source, is_shared: true)
@@ -157,11 +206,27 @@ fn Resolver.block(edit self, items: [Expr], type_name: Text?) -> Shape {
     })
   }
 
-  for term in terms {
+  for at, term in terms {
+    invariant has_added(@in_scope, old @in_scope, terms[at..])
+
     if term.shape is :declare(variable, _) { _ = @in_scope.get_or_insert(variable.name, []).pop() }
   }
 
+  @scope = proof_only(old @scope)
   :block(terms)
+}
+
+// Whether each name has the variables that it had, and one more for each term that declares it.
+spec fn has_added(
+  now: Map<Text, List<Variable>>,
+  before: Map<Text, List<Variable>>,
+  terms: [Term],
+) -> Bool {
+  every name: Text {
+    added = terms.count(term => term.shape is :declare(variable, _) and variable.name == name)
+    named(before, name).is_prefix_of(named(now, name))
+      and named(now, name).size == named(before, name).size + added
+  }
 }
 
 fn Resolver.declaration(edit self, name: Str, source: Expr, is_shared: Bool) -> Term {
@@ -169,11 +234,13 @@ fn Resolver.declaration(edit self, name: Str, source: Expr, is_shared: Bool) -> 
   @mentioned_names.add(name)
 
   // The variable isn't in scope in its own initial value.
+  spec start = @here()
   initial = @term(source)
   id = @new_id()
   variable = Variable { name, origin: :declared(id), type_name: initial.type_name, is_shared }
   @in_scope.get_or_insert(name, []).push(variable)
-  Term(id, :declare(variable, initial))
+  @scope = proof_only(@scope.adding(variable.identity()))
+  Term(id, :declare(variable, initial), proof_only(start))
 }
 
 // A function's name may start with a variable that the tree declares or assigns to, so that part is

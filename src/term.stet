@@ -1,6 +1,7 @@
 // The user's tree, once its variables and operators have been looked up.
 
 import ./code { Connective, Operation }
+import ./scope { Scope }
 import ./variable { Variable }
 
 pub type Shape =
@@ -20,17 +21,38 @@ pub type Shape =
   | return_nothing
 
 pub type Term {
-  // No two terms in a tree have the same id.
+  // No two terms in a tree have the same id. A term gets its own after all of its parts.
   pub readonly id: Int,
   pub readonly shape: Shape,
   pub readonly type_name: Text?,
 
   // Whether every path through it ends in a jump, so that it has no value and nothing follows it.
   pub readonly always_jumps: Bool,
+  pub readonly start: ProofOnly<Start>,
+}
+  claim is_well_formed(@shape, @start, @id)
+  claim @always_jumps == ends_in_jump(@shape)
+
+// How things stand where a term starts: what's in scope, and the last id that was given out.
+pub spec data Start { scope: Scope, last_id: Int }
+
+pub fn Term.new(
+  id: Int,
+  take shape: Shape,
+  start: ProofOnly<Start>,
+  take given_type: Text? = none,
+) -> Term {
+  proved require is_well_formed(shape, start, id)
+
+  always_jumps = ends_in_jump(shape)
+  type_name = given_type else evident_type(shape)
+  Term { id, shape, type_name, always_jumps, start }
 }
 
-pub fn Term.new(id: Int, take shape: Shape, take given_type: Text? = none) -> Term {
-  always_jumps = match shape {
+pub fn Term.with_type(take self, type_name: Str) -> Term { Term { ..self, type_name } }
+
+fn ends_in_jump(shape: Shape) -> Bool {
+  match shape {
     :literal(_) | :variable(_) | :while_loop(_, _) => false
     :apply(_, parts) | :block(parts) => parts.any(part => part.always_jumps)
     :negation(part) | :logic(_, part, _) | :declare(_, part) | :assign(_, part) => part.always_jumps
@@ -38,12 +60,7 @@ pub fn Term.new(id: Int, take shape: Shape, take given_type: Text? = none) -> Te
       condition.always_jumps or (then.always_jumps and otherwise.always_jumps)
     :break_loop | :continue_loop | :return_value(_) | :return_nothing => true
   }
-
-  type_name = given_type else evident_type(shape)
-  Term { id, shape, type_name, always_jumps }
 }
-
-pub fn Term.with_type(take self, type_name: Str) -> Term { Term { ..self, type_name } }
 
 fn evident_type(shape: Shape) -> Text? {
   match shape {
@@ -56,6 +73,57 @@ fn evident_type(shape: Shape) -> Text? {
   }
 }
 
+// What's in scope for the next item of the term's block.
+pub spec fn Term.scope_after(self) -> Scope {
+  if @shape is :declare(variable, _) {
+    @start.scope.adding(variable.identity())
+  } else {
+    @start.scope
+  }
+}
+
+// Whether each variable is used only in its scope, and no two operands share an id.
+pub spec fn is_well_formed(shape: Shape, start: Start, id: Int) -> Bool {
+  start.last_id < id and start.scope.is_declared_by(start.last_id) and match shape {
+    :literal(_) | :break_loop | :continue_loop | :return_nothing => true
+    :variable(variable) => start.scope.has(variable.identity())
+    :apply(_, operands) => are_operands(operands, start, id)
+    :negation(part) | :return_value(part) => is_part(part, start, id)
+    :logic(_, first, second) | :while_loop(first, second) =>
+      is_part(first, start, id) and is_part(second, start, id)
+    :conditional(condition, then, otherwise) =>
+      is_part(condition, start, id) and is_part(then, start, id) and is_part(otherwise, start, id)
+    :block(items) => are_items(items, start, id)
+    :declare(variable, source) =>
+      variable.origin is :declared(own_id) and own_id == id and is_part(source, start, id)
+    :assign(variable, source) => start.scope.has(variable.identity()) and is_part(source, start, id)
+  }
+}
+
+pub spec fn is_part(part: Term, start: Start, id: Int) -> Bool {
+  has_ids_between(part, start, id)
+    and part.start.scope == start.scope
+    and part.shape is not :declare(_, _)
+}
+
+pub spec fn are_operands(terms: [Term], start: Start, id: Int) -> Bool {
+  every at, term in terms {
+    is_part(term, start, id) and every earlier in 0..at { terms[earlier].id <= term.start.last_id }
+  }
+}
+
+pub spec fn are_items(terms: [Term], start: Start, id: Int) -> Bool {
+  every at, term in terms {
+    has_ids_between(term, start, id)
+      and start.scope.is_within(term.start.scope)
+      and term.start.scope == if at == 0 { start.scope } else { terms[at - 1].scope_after() }
+  }
+}
+
+spec fn has_ids_between(part: Term, start: Start, id: Int) -> Bool {
+  start.last_id <= part.start.last_id and part.id < id
+}
+
 // What a term looks like if it came from an expression with no statements.
 pub spec fn is_plain(term: Term, has_conditional: Bool) -> Bool {
   not term.always_jumps and is_plain_shape(term.shape, has_conditional)
@@ -63,8 +131,7 @@ pub spec fn is_plain(term: Term, has_conditional: Bool) -> Bool {
 
 pub spec fn is_plain_shape(shape: Shape, has_conditional: Bool) -> Bool {
   match shape {
-    :literal(_) => true
-    :variable(variable) => variable.origin == :outside
+    :literal(_) | :variable(_) => true
     :apply(_, parts) => every part in parts { is_plain(part, has_conditional) }
     :negation(part) => is_plain(part, has_conditional)
     :logic(_, left, right) => is_plain(left, has_conditional) and is_plain(right, has_conditional)

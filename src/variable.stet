@@ -17,3 +17,11 @@ pub data Variable {
 pub data Identity { name: Text, origin: Origin }
 
 pub fn Variable.identity(self) -> Identity { Identity { name: @name, origin: @origin } }
+
+// Whether the variable existed by the time that this id was given out.
+pub spec fn Variable.exists_by(self, id: Int) -> Bool {
+  match @origin {
+    :outside => true
+    :declared(own_id) | :temporary(own_id) => own_id <= id
+  }
+}
