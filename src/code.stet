@@ -73,3 +73,31 @@ pub spec fn adds_no_variables(statements: [Statement]) -> Bool {
     }
   }
 }
+
+// Whether all of its variables existed by the time that this id was given out.
+pub spec fn Value.exists_by(self, id: Int) -> Bool {
+  match self {
+    :literal(_) => true
+    :variable(variable) => variable.exists_by(id)
+    :apply(_, operands) => every operand in operands { operand.exists_by(id) }
+    :negation(operand) => operand.exists_by(id)
+    :logic(_, left, right) => left.exists_by(id) and right.exists_by(id)
+    :conditional(condition, then, otherwise) =>
+      condition.exists_by(id) and then.exists_by(id) and otherwise.exists_by(id)
+  }
+}
+
+// Whether each variable that they declare, and each temporary that they fill, came after this id.
+pub spec fn are_newer_than(statements: [Statement], id: Int) -> Bool {
+  every statement in statements { statement.is_newer_than(id) }
+}
+
+pub spec fn Statement.is_newer_than(self, id: Int) -> Bool {
+  match self {
+    :declare(variable, _) => not variable.exists_by(id)
+    :assign(variable, _) => variable.origin is not :temporary(_) or not variable.exists_by(id)
+    :branch(_, then, otherwise) => are_newer_than(then, id) and are_newer_than(otherwise, id)
+    :repeat(_, body) => are_newer_than(body, id)
+    :perform(_) | :return_with(_) | :break_loop | :continue_loop => true
+  }
+}

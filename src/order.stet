@@ -1,8 +1,12 @@
 // Decides which operands have to be saved in temporaries to keep the order of evaluation.
 
-import ./code { Statement, Value }
+part proofs/footprints, proofs/overtaking
+
+import ./code { Operation, Statement, Value, are_newer_than }
 import ./effect { Effect }
-import ./variable { Identity }
+import ./meaning/machine { Datum, State, Step, Steps, World }
+import ./meaning/of_code { compute, compute_all, execute, execute_loop, execute_one, execute_test }
+import ./variable { Identity, Variable }
 
 // What some code may do that other code could notice.
 pub data Footprint {
@@ -96,6 +100,11 @@ fn Footprint.add_effect(edit self, effect: Effect) {
 }
 
 pub fn Footprint.add_value(edit self, value: Value) {
+  // Nothing that the value does is left out, and nor is it by any footprint that this grows into.
+  claim every larger: Footprint {
+    if larger.includes(self) { larger.includes(old self) and larger.covers_value(value) }
+  }
+
   match value {
     :literal(_) => {}
     :variable(variable) => {
@@ -120,6 +129,10 @@ pub fn Footprint.add_value(edit self, value: Value) {
 }
 
 pub fn Footprint.add_statements(edit self, statements: [Statement]) {
+  claim every larger: Footprint {
+    if larger.includes(self) { larger.includes(old self) and larger.covers(statements) }
+  }
+
   for statement in statements {
     match statement {
       // Nothing that comes earlier can see a new variable.

@@ -1,0 +1,46 @@
+// What it means for a footprint to leave nothing out.
+
+part of order
+
+pub spec fn Footprint.covers_value(self, value: Value) -> Bool {
+  match value {
+    :literal(_) => true
+    :variable(variable) =>
+      @reads.has(variable.identity()) and (@reads_shared or not variable.is_shared)
+    :apply(operation, operands) => @effect.is_at_least(operation.effect)
+      and every operand in operands { @covers_value(operand) }
+    :negation(operand) => @covers_value(operand)
+    :logic(_, left, right) => @covers_value(left) and @covers_value(right)
+    :conditional(condition, then, otherwise) =>
+      @covers_value(condition) and @covers_value(then) and @covers_value(otherwise)
+  }
+}
+
+pub spec fn Footprint.covers(self, statements: [Statement]) -> Bool {
+  every statement in statements { @covers_one(statement) }
+}
+
+spec fn Footprint.covers_one(self, statement: Statement) -> Bool {
+  match statement {
+    :declare(_, none) => true
+    :declare(_, some(value)) | :perform(value) => @covers_value(value)
+    :assign(variable, value) => @covers_value(value)
+      and @assigns.has(variable.identity())
+      and (@assigns_shared or not variable.is_shared)
+    :branch(condition, then, otherwise) =>
+      @covers_value(condition) and @covers(then) and @covers(otherwise)
+    :repeat(some(condition), body) => @may_not_finish and @covers_value(condition) and @covers(body)
+    :repeat(none, body) => @may_not_finish and @covers(body)
+    :return_with(some(value)) => @may_not_finish and @covers_value(value)
+    :return_with(none) | :break_loop | :continue_loop => @may_not_finish
+  }
+}
+
+pub spec fn Footprint.includes(self, other: Footprint) -> Bool {
+  @effect.is_at_least(other.effect)
+    and @reads.has_all(other.reads)
+    and @assigns.has_all(other.assigns)
+    and (@reads_shared or not other.reads_shared)
+    and (@assigns_shared or not other.assigns_shared)
+    and (@may_not_finish or not other.may_not_finish)
+}

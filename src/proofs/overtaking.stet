@@ -1,0 +1,326 @@
+// Proves the rule for what clashes: if two footprints don't, their code can run in either order.
+
+part of order
+
+// Whether the statements can run before the value instead of after it, with no difference.
+pub spec fn can_overtake(statements: [Statement], value: Value) -> Bool {
+  every world: World {
+    every state: State { commutes(statements, value, world, state) }
+  }
+}
+
+pub spec fn commutes(statements: [Statement], value: Value, world: World, state: State) -> Bool {
+  early = compute(value, world, state)
+  late = compute(value, world, execute(statements, world, state))
+  late.state == execute(statements, world, early.state)
+    and (late.value == early.value or not late.state.is_running())
+}
+
+pub spec fn commutes_with_all(
+  statements: [Statement],
+  values: [Value],
+  world: World,
+  state: State,
+) -> Bool {
+  early = compute_all(values, world, state)
+  late = compute_all(values, world, execute(statements, world, state))
+  late.state == execute(statements, world, early.state)
+    and (late.values == early.values or not late.state.is_running())
+}
+
+// Computing a value is a series of these.
+spec type Action = look_up(Variable) | perform(Operation, List<Datum>)
+
+spec fn Action.done_to(self, state: State) -> State {
+  if self is :perform(operation, operands) { state.perform(operation, operands) } else { state }
+}
+
+spec fn Action.answer(self, state: State) -> Datum {
+  match self {
+    :look_up(variable) => state.value_of(variable)
+    :perform(operation, operands) => state.result_of(operation, operands)
+  }
+}
+
+spec fn Footprint.spares(self, action: Action) -> Bool {
+  match action {
+    :look_up(variable) =>
+      not @assigns.has(variable.identity()) and not (variable.is_shared and @effect == :writes)
+    :perform(operation, _) => match operation.effect {
+      :pure => true
+      :reads => @effect != :writes and not @assigns_shared
+      :may_fail => @effect is (:pure | :reads) and not (@assigns_shared or @may_not_finish)
+      :writes => @effect == :pure and not (@assigns_shared or @may_not_finish or @reads_shared)
+    }
+  }
+}
+
+// No footprint is needed for this one, since only the code that declares a temporary fills it.
+spec fn Action.reads_temporary(self) -> Bool {
+  self is :look_up(variable) and variable.origin is :temporary(_)
+}
+
+spec fn Action.exists_by(self, id: Int) -> Bool {
+  if self is :look_up(variable) { variable.exists_by(id) } else { true }
+}
+
+// These five say that code which spares an action can swap with it, by induction on the code.
+proof fn value_passes(
+  value: Value,
+  footprint: Footprint,
+  action: Action,
+  world: World,
+  state: State,
+) {
+  require action.reads_temporary() or (footprint.covers_value(value) and footprint.spares(action))
+
+  spec first = compute(value, world, state)
+  claim compute(value, world, action.done_to(state))
+    == Step { ..first, state: action.done_to(first.state) }
+  claim action.answer(first.state) == action.answer(state)
+
+  if value is :apply(_, operands) { values_pass(operands, footprint, action, world, state) }
+  if value is :negation(operand) { value_passes(operand, footprint, action, world, state) }
+  if value is :logic(_, left, right) {
+    value_passes(left, footprint, action, world, state)
+    value_passes(right, footprint, action, world, compute(left, world, state).state)
+  }
+
+  if value is :conditional(condition, then, otherwise) {
+    value_passes(condition, footprint, action, world, state)
+    value_passes(then, footprint, action, world, compute(condition, world, state).state)
+    value_passes(otherwise, footprint, action, world, compute(condition, world, state).state)
+  }
+}
+
+proof fn values_pass(
+  values: [Value],
+  footprint: Footprint,
+  action: Action,
+  world: World,
+  state: State,
+) {
+  require action.reads_temporary()
+    or (footprint.spares(action) and every value in values { footprint.covers_value(value) })
+
+  spec first = compute_all(values, world, state)
+  claim compute_all(values, world, action.done_to(state))
+    == Steps { ..first, state: action.done_to(first.state) }
+  claim action.answer(first.state) == action.answer(state)
+
+  if not values.is_empty() {
+    earlier = values[..values.size - 1]
+    values_pass(earlier, footprint, action, world, state)
+    value_passes(
+      values[values.size - 1],
+      footprint,
+      action,
+      world,
+      compute_all(earlier, world, state).state,
+    )
+  }
+}
+
+proof fn statements_pass(
+  statements: [Statement],
+  footprint: Footprint,
+  id: Int,
+  action: Action,
+  world: World,
+  state: State,
+) {
+  require are_newer_than(statements, id), action.exists_by(id)
+  require action.reads_temporary() or (footprint.covers(statements) and footprint.spares(action))
+
+  spec first = execute(statements, world, state)
+  claim execute(statements, world, action.done_to(state)) == action.done_to(first)
+  claim action.answer(first) == action.answer(state)
+
+  if not statements.is_empty() {
+    earlier = statements[..statements.size - 1]
+    statements_pass(earlier, footprint, id, action, world, state)
+    statement_passes(
+      statements[statements.size - 1],
+      footprint,
+      id,
+      action,
+      world,
+      execute(earlier, world, state),
+    )
+  }
+}
+
+proof fn statement_passes(
+  statement: Statement,
+  footprint: Footprint,
+  id: Int,
+  action: Action,
+  world: World,
+  state: State,
+) {
+  require statement.is_newer_than(id), action.exists_by(id)
+  require action.reads_temporary() or (footprint.covers_one(statement) and footprint.spares(action))
+
+  spec first = execute_one(statement, world, state)
+  claim execute_one(statement, world, action.done_to(state)) == action.done_to(first)
+  claim action.answer(first) == action.answer(state)
+
+  if statement is (:declare(_, some(value))
+      | :assign(_, value)
+      | :perform(value)
+      | :return_with(some(value))) {
+    value_passes(value, footprint, action, world, state)
+  }
+
+  if statement is :branch(condition, then, otherwise) {
+    value_passes(condition, footprint, action, world, state)
+    statements_pass(then, footprint, id, action, world, compute(condition, world, state).state)
+    statements_pass(otherwise, footprint, id, action, world, compute(condition, world, state).state)
+  }
+
+  if statement is :repeat(condition, body) {
+    loop_passes(condition, body, world.max_passes, footprint, id, action, world, state)
+  }
+}
+
+proof fn loop_passes(
+  condition: Value?,
+  body: [Statement],
+  passes_left: Int,
+  footprint: Footprint,
+  id: Int,
+  action: Action,
+  world: World,
+  state: State,
+) {
+  require are_newer_than(body, id), action.exists_by(id)
+  require action.reads_temporary()
+    or (footprint.covers(body)
+      and footprint.spares(action)
+      and if condition is some(value) { footprint.covers_value(value) } else { true })
+  claim action.answer(execute_loop(condition, body, passes_left, world, state))
+    == action.answer(state)
+
+  if passes_left > 0 {
+    if condition is some(value) { value_passes(value, footprint, action, world, state) }
+    tested = execute_test(condition, world, state)
+    statements_pass(body, footprint, id, action, world, tested)
+    loop_passes(
+      condition,
+      body,
+      passes_left - 1,
+      footprint,
+      id,
+      action,
+      world,
+      execute(body, world, tested).resumed(),
+    )
+  }
+}
+
+// These two take the value apart into its actions.
+proof fn value_waits(
+  value: Value,
+  own: Footprint,
+  statements: [Statement],
+  other: Footprint,
+  id: Int,
+  world: World,
+  state: State,
+) {
+  require own.covers_value(value), other.covers(statements), not clashes(own, other)
+  require value.exists_by(id), are_newer_than(statements, id)
+  claim commutes(statements, value, world, state)
+
+  if value is :variable(variable) {
+    statements_pass(statements, other, id, :look_up(variable), world, state)
+  }
+
+  if value is :apply(operation, operands) {
+    values_wait(operands, own, statements, other, id, world, state)
+    ready = compute_all(operands, world, state)
+    statements_pass(statements, other, id, :perform(operation, ready.values), world, ready.state)
+  }
+
+  if value is :negation(operand) {
+    value_waits(operand, own, statements, other, id, world, state)
+  }
+
+  if value is :logic(_, left, right) {
+    value_waits(left, own, statements, other, id, world, state)
+    value_waits(right, own, statements, other, id, world, compute(left, world, state).state)
+  }
+
+  if value is :conditional(condition, then, otherwise) {
+    value_waits(condition, own, statements, other, id, world, state)
+    value_waits(then, own, statements, other, id, world, compute(condition, world, state).state)
+    value_waits(
+      otherwise,
+      own,
+      statements,
+      other,
+      id,
+      world,
+      compute(condition, world, state).state,
+    )
+  }
+}
+
+proof fn values_wait(
+  values: [Value],
+  own: Footprint,
+  statements: [Statement],
+  other: Footprint,
+  id: Int,
+  world: World,
+  state: State,
+) {
+  require other.covers(statements), not clashes(own, other), are_newer_than(statements, id)
+  require every value in values { own.covers_value(value) and value.exists_by(id) }
+  claim commutes_with_all(statements, values, world, state)
+
+  if not values.is_empty() {
+    earlier = values[..values.size - 1]
+    values_wait(earlier, own, statements, other, id, world, state)
+    value_waits(
+      values[values.size - 1],
+      own,
+      statements,
+      other,
+      id,
+      world,
+      compute_all(earlier, world, state).state,
+    )
+  }
+}
+
+// Putting a value off does no harm unless its footprint clashes with that of what overtakes it.
+pub proof fn waits_unless_clashing(
+  value: Value,
+  own: Footprint,
+  statements: [Statement],
+  other: Footprint,
+  id: Int,
+) {
+  require own.covers_value(value), other.covers(statements), not clashes(own, other)
+  require value.exists_by(id), are_newer_than(statements, id)
+  claim can_overtake(statements, value)
+
+  prove every world: World {
+    every state: State { commutes(statements, value, world, state) }
+  } by {
+    value_waits(value, own, statements, other, id, world, state)
+  }
+}
+
+// Nothing that comes later disturbs a temporary.
+pub proof fn temporary_waits(temporary: Variable, statements: [Statement], id: Int) {
+  require temporary.origin is :temporary(_), temporary.exists_by(id), are_newer_than(statements, id)
+  claim can_overtake(statements, :variable(temporary))
+
+  prove every world: World {
+    every state: State { commutes(statements, :variable(temporary), world, state) }
+  } by {
+    statements_pass(statements, Footprint {}, id, :look_up(temporary), world, state)
+  }
+}
