@@ -2,7 +2,9 @@
 //
 // Each method adds statements to `out`, which have to run before whatever the method returns.
 
-import ./code { Connective, Statement, Value, adds_no_variables, truth_test }
+part proofs/lowering
+
+import ./code { Connective, Statement, Value, adds_no_variables, are_newer_than, truth_test }
 import ./order { Footprint, OperandFootprint, must_save }
 import ./outcome { Choice, Outcome, Plan, Shortcut }
 import ./target { Target }
@@ -22,6 +24,7 @@ pub spec fn Lowerer.needs_no_setup(self, term: Term) -> Bool {
 // allow(may-not-terminate): every cycle of calls moves to a part of the term.
 pub fn Lowerer.run(self, term: Term, edit out: List<Statement>) {
   claim if @needs_no_setup(term) and adds_no_variables(old out) { adds_no_variables(out) }
+  claim adds_own_variables([term], old out, out)
 
   match term.shape {
     :literal(_) | :variable(_) => {}
@@ -48,6 +51,8 @@ fn Lowerer.run_each(self, terms: [Term], edit out: List<Statement>) {
     adds_no_variables(out)
   }
 
+  claim adds_own_variables(terms, old out, out)
+
   for term in terms {
     @run(term, edit out)
     if term.always_jumps { return }
@@ -56,6 +61,9 @@ fn Lowerer.run_each(self, terms: [Term], edit out: List<Statement>) {
 
 fn Lowerer.body(self, term: Term) -> List<Statement> {
   claim if @needs_no_setup(term) { adds_no_variables(result) }
+  claim every id: Int {
+    if id <= term.start.last_id { are_newer_than(result, id) }
+  }
 
   var statements = List<Statement>()
   @run(term, edit statements)
@@ -71,6 +79,12 @@ fn Lowerer.run_conditional(
 ) {
   claim if @needs_no_setup(condition) and adds_no_variables(old out + then + otherwise) {
     adds_no_variables(out)
+  }
+
+  claim every id: Int {
+    if id <= condition.start.last_id and are_newer_than(old out + then + otherwise, id) {
+      are_newer_than(out, id)
+    }
   }
 
   if otherwise.is_empty() or condition.always_jumps {
@@ -94,6 +108,12 @@ fn Lowerer.run_if(
     adds_no_variables(out)
   }
 
+  claim every id: Int {
+    if id <= condition.start.last_id and are_newer_than(old out + body, id) {
+      are_newer_than(out, id)
+    }
+  }
+
   if body.is_empty() {
     @run(condition, edit out)
   } else {
@@ -103,6 +123,10 @@ fn Lowerer.run_if(
 
 // The condition and its setup go at the top of the body, where a "continue" runs them again.
 fn Lowerer.while_loop(self, condition: Term, body: Term) -> Statement {
+  claim every id: Int {
+    if id <= min(condition.start.last_id, body.start.last_id) { result.is_newer_than(id) }
+  }
+
   var statements = List<Statement>()
   is_body_reached = @outcome(condition, edit statements).break_unless(edit statements)
   if is_body_reached { @run(body, edit statements) }
@@ -120,6 +144,8 @@ fn Lowerer.while_loop(self, condition: Term, body: Term) -> Statement {
 // Returns the value of a term that doesn't always jump.
 pub fn Lowerer.value(self, term: Term, edit out: List<Statement>) -> Value {
   claim if @needs_no_setup(term) { identical(out, old out) and result.is_all_outside() }
+  claim adds_own_variables([term], old out, out)
+  claim every id: Int { id < term.id or result.exists_by(id) }
 
   @outcome(term, edit out).into_value(edit out)
 }
@@ -129,6 +155,12 @@ fn Lowerer.plan(self, term: Term) -> Plan {
     result.setup.is_empty() and result.outcome is :value(value) and value.is_all_outside()
   }
 
+  claim every id: Int {
+    if id <= term.start.last_id { result.is_newer_than(id) }
+  }
+
+  claim every id: Int { id < term.id or result.outcome.exists_by(id) }
+
   var setup = List<Statement>()
   outcome = @outcome(term, edit setup)
   Plan { setup, outcome }
@@ -137,6 +169,12 @@ fn Lowerer.plan(self, term: Term) -> Plan {
 fn Lowerer.outcome(self, term: Term, edit out: List<Statement>) -> Outcome {
   claim if @needs_no_setup(term) {
     identical(out, old out) and result is :value(value) and value.is_all_outside()
+  }
+
+  claim adds_own_variables([term], old out, out)
+  claim every id: Int { id < term.id or result.exists_by(id) }
+  claim every id: Int {
+    if id <= term.start.last_id { result.is_newer_than(id) }
   }
 
   if term.always_jumps {
@@ -220,8 +258,15 @@ fn Lowerer.operands(self, terms: [Term], edit out: List<Statement>) -> List<Valu
     identical(out, old out) and result.all(value => value.is_all_outside())
   }
 
+  claim adds_own_variables(terms, old out, out)
+
+  claim every id: Int {
+    if terms.all(term => term.id <= id) { result.all(value => value.exists_by(id)) }
+  }
+
   var operands = List<Operand>()
-  for term in terms {
+  for at, term in terms {
+    invariant operands.size == at and every done in 0..at { operands[done].has_ids_of(terms[done]) }
     invariant if are_plain {
       operands.all(operand => operand.setup.is_empty() and operand.value.is_all_outside())
     }
@@ -234,6 +279,11 @@ fn Lowerer.operands(self, terms: [Term], edit out: List<Statement>) -> List<Valu
   is_saved = operands_to_save(operands, @target.evaluates_in_order)
   var values = List<Value>()
   for at, operand in take operands {
+    invariant values.size == at and adds_own_variables(terms, old out, out)
+    invariant every done in 0..at {
+      every id: Int { id < terms[done].id or values[done].exists_by(id) }
+    }
+
     Operand { setup, value } = take operand
     out.append(setup)
     if is_saved[at] {

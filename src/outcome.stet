@@ -1,7 +1,9 @@
 // The last step of evaluating a term, which is left open until it's known where the value goes.
 // That lets a branch return or assign its value directly, with no temporary in between.
 
-import ./code { Connective, Statement, Value, truth_test }
+part proofs/ids
+
+import ./code { Connective, Statement, Value, are_newer_than, truth_test }
 import ./variable { Variable }
 
 pub type Outcome =
@@ -43,6 +45,12 @@ fn Destination.new_variable(self, type_name: Text?) -> Variable? {
 // Adds statements that send the value to its destination.
 // allow(may-not-terminate): each part is passed on at most twice, for a new destination.
 pub fn Outcome.deliver(take self, destination: Destination, edit out: List<Statement>) {
+  claim every id: Int {
+    if @is_newer_than(id) and destination.is_newer_than(id) and are_newer_than(old out, id) {
+      are_newer_than(out, id)
+    }
+  }
+
   match take self {
     :value(value) => out.push(match destination {
       :returned => :return_with(value)
@@ -56,6 +64,14 @@ pub fn Outcome.deliver(take self, destination: Destination, edit out: List<State
 }
 
 fn Choice.deliver(take self, destination: Destination, edit out: List<Statement>) {
+  claim every id: Int {
+    if Outcome.choice(self).is_newer_than(id)
+        and destination.is_newer_than(id)
+        and are_newer_than(old out, id) {
+      are_newer_than(out, id)
+    }
+  }
+
   if destination is :declared(variable) {
     out.push(:declare(variable, none))
     return @deliver(:filled(variable), edit out)
@@ -66,6 +82,14 @@ fn Choice.deliver(take self, destination: Destination, edit out: List<Statement>
 }
 
 fn Shortcut.deliver(take self, destination: Destination, edit out: List<Statement>) {
+  claim every id: Int {
+    if Outcome.shortcut(self).is_newer_than(id)
+        and destination.is_newer_than(id)
+        and are_newer_than(old out, id) {
+      are_newer_than(out, id)
+    }
+  }
+
   // The right side may read a variable that's being assigned, so that can't hold the left's value.
   // Nor can one of another type, since in C it's the boolean type that turns 5 into 1.
   holder = destination.new_variable(@temporary.type_name) else {
@@ -80,6 +104,10 @@ fn Shortcut.deliver(take self, destination: Destination, edit out: List<Statemen
 }
 
 fn Plan.delivered(take self, destination: Destination) -> List<Statement> {
+  claim every id: Int {
+    if @is_newer_than(id) and destination.is_newer_than(id) { are_newer_than(result, id) }
+  }
+
   var statements = take @setup
   (take @outcome).deliver(destination, edit statements)
   statements
@@ -88,6 +116,13 @@ fn Plan.delivered(take self, destination: Destination) -> List<Statement> {
 // Returns the value as an expression, by way of a temporary if it isn't one already.
 pub fn Outcome.into_value(take self, edit out: List<Statement>) -> Value {
   claim if old self is :value(value) { identical(out, old out) and result == value }
+  claim every id: Int {
+    if @is_newer_than(id) and are_newer_than(old out, id) { are_newer_than(out, id) }
+  }
+
+  claim every id: Int {
+    if @exists_by(id) { result.exists_by(id) }
+  }
 
   match take self {
     :value(value) => value
@@ -116,6 +151,12 @@ pub fn Outcome.guard(
     out == old out + [:branch(truth_test(value, wanted), body, [])]
   }
 
+  claim every id: Int {
+    if @is_newer_than(id) and are_newer_than(body, id) and are_newer_than(old out, id) {
+      are_newer_than(out, id)
+    }
+  }
+
   match take self {
     // Both sides have to pass, so one test can go inside the other.
     :shortcut(Shortcut { connective, left, right, .. }) if connective.continues_on() == wanted => {
@@ -130,6 +171,10 @@ pub fn Outcome.guard(
 
 // Adds statements that leave the loop unless the value is true. Returns false if they always jump.
 pub fn Outcome.break_unless(take self, edit out: List<Statement>) -> Bool {
+  claim every id: Int {
+    if @is_newer_than(id) and are_newer_than(old out, id) { are_newer_than(out, id) }
+  }
+
   match take self {
     :shortcut(Shortcut { connective: :both, left, right, .. }) => {
       if not left.break_unless(edit out) { return false }

@@ -1,0 +1,20 @@
+// The terms and lemmas for the claims of the Lowerer's methods.
+
+part of lower
+
+// Whether the statements that were added declare nothing older than the terms, and fill no such
+// temporary.
+spec fn adds_own_variables(terms: [Term], before: [Statement], after: [Statement]) -> Bool {
+  every id: Int {
+    if terms.all(term => id <= term.start.last_id) and are_newer_than(before, id) {
+      are_newer_than(after, id)
+    }
+  }
+}
+
+spec fn Operand.has_ids_of(self, term: Term) -> Bool {
+  every id: Int {
+    (id < term.id or @value.exists_by(id))
+      and (id > term.start.last_id or are_newer_than(@setup, id))
+  }
+}
