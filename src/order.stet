@@ -4,7 +4,7 @@ part proofs/footprints, proofs/overtaking
 
 import ./code { Operation, Statement, Value, are_newer_than }
 import ./effect { Effect }
-import ./meaning/machine { Datum, State, Step, Steps, World }
+import ./meaning/machine { Datum, State, Step, Steps }
 import ./meaning/of_code { compute, compute_all, execute, execute_loop, execute_one, execute_test }
 import ./variable { Identity, Variable }
 

@@ -55,6 +55,7 @@ pub spec fn Bindings.within(self, scope: Scope) -> Bindings {
 }
 
 pub spec data State {
+  world: World,
   status: Status,
   events: List<Event>,
   bindings: Bindings,
@@ -67,7 +68,9 @@ pub spec data State {
 // The state after an expression, and its value.
 pub spec data Step { state: State, value: Datum = :nothing }
 
-// The same for a list of operands.
+pub spec fn Step.is_true(self) -> Bool { @state.world.is_true(@value) }
+
+// The state after a list of expressions, and their values.
 pub spec data Steps { state: State, values: List<Datum> = [] }
 
 pub spec fn State.is_running(self) -> Bool { @status is :running }
@@ -128,6 +131,6 @@ pub spec fn State.resumed(self) -> State {
 pub spec fn State.goes_around_again(self) -> Bool { @status is :running | :continued }
 
 // Leaves the loop unless the step's value is true.
-pub spec fn Step.or_break(self, world: World) -> State {
-  if world.is_true(@value) { @state } else { @state.stop(:broke) }
+pub spec fn Step.or_break(self) -> State {
+  if @is_true() { @state } else { @state.stop(:broke) }
 }

@@ -4,27 +4,20 @@ part of order
 
 // Whether the statements can run before the value instead of after it, with no difference.
 pub spec fn can_overtake(statements: [Statement], value: Value) -> Bool {
-  every world: World {
-    every state: State { commutes(statements, value, world, state) }
-  }
+  every state: State { commutes(statements, value, state) }
 }
 
-pub spec fn commutes(statements: [Statement], value: Value, world: World, state: State) -> Bool {
-  early = compute(value, world, state)
-  late = compute(value, world, execute(statements, world, state))
-  late.state == execute(statements, world, early.state)
+pub spec fn commutes(statements: [Statement], value: Value, state: State) -> Bool {
+  early = compute(value, state)
+  late = compute(value, execute(statements, state))
+  late.state == execute(statements, early.state)
     and (late.value == early.value or not late.state.is_running())
 }
 
-pub spec fn commutes_with_all(
-  statements: [Statement],
-  values: [Value],
-  world: World,
-  state: State,
-) -> Bool {
-  early = compute_all(values, world, state)
-  late = compute_all(values, world, execute(statements, world, state))
-  late.state == execute(statements, world, early.state)
+pub spec fn commutes_with_all(statements: [Statement], values: [Value], state: State) -> Bool {
+  early = compute_all(values, state)
+  late = compute_all(values, execute(statements, state))
+  late.state == execute(statements, early.state)
     and (late.values == early.values or not late.state.is_running())
 }
 
@@ -65,59 +58,41 @@ spec fn Action.exists_by(self, id: Int) -> Bool {
 }
 
 // These five say that code which spares an action can swap with it, by induction on the code.
-proof fn value_passes(
-  value: Value,
-  footprint: Footprint,
-  action: Action,
-  world: World,
-  state: State,
-) {
+proof fn value_passes(value: Value, footprint: Footprint, action: Action, state: State) {
   require action.reads_temporary() or (footprint.covers_value(value) and footprint.spares(action))
 
-  spec first = compute(value, world, state)
-  claim compute(value, world, action.done_to(state))
+  spec first = compute(value, state)
+  claim compute(value, action.done_to(state))
     == Step { ..first, state: action.done_to(first.state) }
   claim action.answer(first.state) == action.answer(state)
 
-  if value is :apply(_, operands) { values_pass(operands, footprint, action, world, state) }
-  if value is :negation(operand) { value_passes(operand, footprint, action, world, state) }
+  if value is :apply(_, operands) { values_pass(operands, footprint, action, state) }
+  if value is :negation(operand) { value_passes(operand, footprint, action, state) }
   if value is :logic(_, left, right) {
-    value_passes(left, footprint, action, world, state)
-    value_passes(right, footprint, action, world, compute(left, world, state).state)
+    value_passes(left, footprint, action, state)
+    value_passes(right, footprint, action, compute(left, state).state)
   }
 
   if value is :conditional(condition, then, otherwise) {
-    value_passes(condition, footprint, action, world, state)
-    value_passes(then, footprint, action, world, compute(condition, world, state).state)
-    value_passes(otherwise, footprint, action, world, compute(condition, world, state).state)
+    value_passes(condition, footprint, action, state)
+    value_passes(then, footprint, action, compute(condition, state).state)
+    value_passes(otherwise, footprint, action, compute(condition, state).state)
   }
 }
 
-proof fn values_pass(
-  values: [Value],
-  footprint: Footprint,
-  action: Action,
-  world: World,
-  state: State,
-) {
+proof fn values_pass(values: [Value], footprint: Footprint, action: Action, state: State) {
   require action.reads_temporary()
     or (footprint.spares(action) and every value in values { footprint.covers_value(value) })
 
-  spec first = compute_all(values, world, state)
-  claim compute_all(values, world, action.done_to(state))
+  spec first = compute_all(values, state)
+  claim compute_all(values, action.done_to(state))
     == Steps { ..first, state: action.done_to(first.state) }
   claim action.answer(first.state) == action.answer(state)
 
   if not values.is_empty() {
     earlier = values[..values.size - 1]
-    values_pass(earlier, footprint, action, world, state)
-    value_passes(
-      values[values.size - 1],
-      footprint,
-      action,
-      world,
-      compute_all(earlier, world, state).state,
-    )
+    values_pass(earlier, footprint, action, state)
+    value_passes(values[values.size - 1], footprint, action, compute_all(earlier, state).state)
   }
 }
 
@@ -126,26 +101,24 @@ proof fn statements_pass(
   footprint: Footprint,
   id: Int,
   action: Action,
-  world: World,
   state: State,
 ) {
   require are_newer_than(statements, id), action.exists_by(id)
   require action.reads_temporary() or (footprint.covers(statements) and footprint.spares(action))
 
-  spec first = execute(statements, world, state)
-  claim execute(statements, world, action.done_to(state)) == action.done_to(first)
+  spec first = execute(statements, state)
+  claim execute(statements, action.done_to(state)) == action.done_to(first)
   claim action.answer(first) == action.answer(state)
 
   if not statements.is_empty() {
     earlier = statements[..statements.size - 1]
-    statements_pass(earlier, footprint, id, action, world, state)
+    statements_pass(earlier, footprint, id, action, state)
     statement_passes(
       statements[statements.size - 1],
       footprint,
       id,
       action,
-      world,
-      execute(earlier, world, state),
+      execute(earlier, state),
     )
   }
 }
@@ -155,31 +128,30 @@ proof fn statement_passes(
   footprint: Footprint,
   id: Int,
   action: Action,
-  world: World,
   state: State,
 ) {
   require statement.is_newer_than(id), action.exists_by(id)
   require action.reads_temporary() or (footprint.covers_one(statement) and footprint.spares(action))
 
-  spec first = execute_one(statement, world, state)
-  claim execute_one(statement, world, action.done_to(state)) == action.done_to(first)
+  spec first = execute_one(statement, state)
+  claim execute_one(statement, action.done_to(state)) == action.done_to(first)
   claim action.answer(first) == action.answer(state)
 
   if statement is (:declare(_, some(value))
       | :assign(_, value)
       | :perform(value)
       | :return_with(some(value))) {
-    value_passes(value, footprint, action, world, state)
+    value_passes(value, footprint, action, state)
   }
 
   if statement is :branch(condition, then, otherwise) {
-    value_passes(condition, footprint, action, world, state)
-    statements_pass(then, footprint, id, action, world, compute(condition, world, state).state)
-    statements_pass(otherwise, footprint, id, action, world, compute(condition, world, state).state)
+    value_passes(condition, footprint, action, state)
+    statements_pass(then, footprint, id, action, compute(condition, state).state)
+    statements_pass(otherwise, footprint, id, action, compute(condition, state).state)
   }
 
   if statement is :repeat(condition, body) {
-    loop_passes(condition, body, world.max_passes, footprint, id, action, world, state)
+    loop_passes(condition, body, state.world.max_passes, footprint, id, action, state)
   }
 }
 
@@ -190,7 +162,6 @@ proof fn loop_passes(
   footprint: Footprint,
   id: Int,
   action: Action,
-  world: World,
   state: State,
 ) {
   require are_newer_than(body, id), action.exists_by(id)
@@ -198,13 +169,12 @@ proof fn loop_passes(
     or (footprint.covers(body)
       and footprint.spares(action)
       and if condition is some(value) { footprint.covers_value(value) } else { true })
-  claim action.answer(execute_loop(condition, body, passes_left, world, state))
-    == action.answer(state)
+  claim action.answer(execute_loop(condition, body, passes_left, state)) == action.answer(state)
 
   if passes_left > 0 {
-    if condition is some(value) { value_passes(value, footprint, action, world, state) }
-    tested = execute_test(condition, world, state)
-    statements_pass(body, footprint, id, action, world, tested)
+    if condition is some(value) { value_passes(value, footprint, action, state) }
+    tested = execute_test(condition, state)
+    statements_pass(body, footprint, id, action, tested)
     loop_passes(
       condition,
       body,
@@ -212,8 +182,7 @@ proof fn loop_passes(
       footprint,
       id,
       action,
-      world,
-      execute(body, world, tested).resumed(),
+      execute(body, tested).resumed(),
     )
   }
 }
@@ -225,44 +194,33 @@ proof fn value_waits(
   statements: [Statement],
   other: Footprint,
   id: Int,
-  world: World,
   state: State,
 ) {
   require own.covers_value(value), other.covers(statements), not clashes(own, other)
   require value.exists_by(id), are_newer_than(statements, id)
-  claim commutes(statements, value, world, state)
+  claim commutes(statements, value, state)
 
   if value is :variable(variable) {
-    statements_pass(statements, other, id, :look_up(variable), world, state)
+    statements_pass(statements, other, id, :look_up(variable), state)
   }
 
   if value is :apply(operation, operands) {
-    values_wait(operands, own, statements, other, id, world, state)
-    ready = compute_all(operands, world, state)
-    statements_pass(statements, other, id, :perform(operation, ready.values), world, ready.state)
+    values_wait(operands, own, statements, other, id, state)
+    ready = compute_all(operands, state)
+    statements_pass(statements, other, id, :perform(operation, ready.values), ready.state)
   }
 
-  if value is :negation(operand) {
-    value_waits(operand, own, statements, other, id, world, state)
-  }
+  if value is :negation(operand) { value_waits(operand, own, statements, other, id, state) }
 
   if value is :logic(_, left, right) {
-    value_waits(left, own, statements, other, id, world, state)
-    value_waits(right, own, statements, other, id, world, compute(left, world, state).state)
+    value_waits(left, own, statements, other, id, state)
+    value_waits(right, own, statements, other, id, compute(left, state).state)
   }
 
   if value is :conditional(condition, then, otherwise) {
-    value_waits(condition, own, statements, other, id, world, state)
-    value_waits(then, own, statements, other, id, world, compute(condition, world, state).state)
-    value_waits(
-      otherwise,
-      own,
-      statements,
-      other,
-      id,
-      world,
-      compute(condition, world, state).state,
-    )
+    value_waits(condition, own, statements, other, id, state)
+    value_waits(then, own, statements, other, id, compute(condition, state).state)
+    value_waits(otherwise, own, statements, other, id, compute(condition, state).state)
   }
 }
 
@@ -272,24 +230,22 @@ proof fn values_wait(
   statements: [Statement],
   other: Footprint,
   id: Int,
-  world: World,
   state: State,
 ) {
   require other.covers(statements), not clashes(own, other), are_newer_than(statements, id)
   require every value in values { own.covers_value(value) and value.exists_by(id) }
-  claim commutes_with_all(statements, values, world, state)
+  claim commutes_with_all(statements, values, state)
 
   if not values.is_empty() {
     earlier = values[..values.size - 1]
-    values_wait(earlier, own, statements, other, id, world, state)
+    values_wait(earlier, own, statements, other, id, state)
     value_waits(
       values[values.size - 1],
       own,
       statements,
       other,
       id,
-      world,
-      compute_all(earlier, world, state).state,
+      compute_all(earlier, state).state,
     )
   }
 }
@@ -306,10 +262,8 @@ pub proof fn waits_unless_clashing(
   require value.exists_by(id), are_newer_than(statements, id)
   claim can_overtake(statements, value)
 
-  prove every world: World {
-    every state: State { commutes(statements, value, world, state) }
-  } by {
-    value_waits(value, own, statements, other, id, world, state)
+  prove every state: State { commutes(statements, value, state) } by {
+    value_waits(value, own, statements, other, id, state)
   }
 }
 
@@ -318,9 +272,7 @@ pub proof fn temporary_waits(temporary: Variable, statements: [Statement], id: I
   require temporary.origin is :temporary(_), temporary.exists_by(id), are_newer_than(statements, id)
   claim can_overtake(statements, :variable(temporary))
 
-  prove every world: World {
-    every state: State { commutes(statements, :variable(temporary), world, state) }
-  } by {
-    statements_pass(statements, Footprint {}, id, :look_up(temporary), world, state)
+  prove every state: State { commutes(statements, :variable(temporary), state) } by {
+    statements_pass(statements, Footprint {}, id, :look_up(temporary), state)
   }
 }
