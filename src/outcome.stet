@@ -1,9 +1,12 @@
 // The last step of evaluating a term, which is left open until it's known where the value goes.
 // That lets a branch return or assign its value directly, with no temporary in between.
 
-part proofs/ids
+part proofs/delivery, proofs/ids
 
 import ./code { Connective, Statement, Value, are_newer_than, truth_test }
+import ./meaning/machine { State, Step }
+import ./meaning/of_code { always_stops, compute, execute, only_need, run_in_turn }
+import ./scope { Scope }
 import ./variable { Variable }
 
 pub type Outcome =
@@ -51,6 +54,8 @@ pub fn Outcome.deliver(take self, destination: Destination, edit out: List<State
     }
   }
 
+  claim @is_delivered(destination, old out, out)
+
   match take self {
     :value(value) => out.push(match destination {
       :returned => :return_with(value)
@@ -72,6 +77,8 @@ fn Choice.deliver(take self, destination: Destination, edit out: List<Statement>
     }
   }
 
+  claim Outcome.choice(self).is_delivered(destination, old out, out)
+
   if destination is :declared(variable) {
     out.push(:declare(variable, none))
     return @deliver(:filled(variable), edit out)
@@ -89,6 +96,8 @@ fn Shortcut.deliver(take self, destination: Destination, edit out: List<Statemen
       are_newer_than(out, id)
     }
   }
+
+  claim Outcome.shortcut(self).is_delivered(destination, old out, out)
 
   // The right side may read a variable that's being assigned, so that can't hold the left's value.
   // Nor can one of another type, since in C it's the boolean type that turns 5 into 1.
@@ -108,6 +117,8 @@ fn Plan.delivered(take self, destination: Destination) -> List<Statement> {
     if @is_newer_than(id) and destination.is_newer_than(id) { are_newer_than(result, id) }
   }
 
+  claim @outcome.is_delivered(destination, @setup, result)
+
   var statements = take @setup
   (take @outcome).deliver(destination, edit statements)
   statements
@@ -123,6 +134,8 @@ pub fn Outcome.into_value(take self, edit out: List<Statement>) -> Value {
   claim every id: Int {
     if @exists_by(id) { result.exists_by(id) }
   }
+
+  claim @is_reduced_to(result, old out, out)
 
   match take self {
     :value(value) => value
@@ -157,11 +170,15 @@ pub fn Outcome.guard(
     }
   }
 
+  claim @guards(wanted, body, old out, out)
+
   match take self {
     // Both sides have to pass, so one test can go inside the other.
     :shortcut(Shortcut { connective, left, right, .. }) if connective.continues_on() == wanted => {
+      spec second_test = right
       var inner = take right.setup
       (take right.outcome).guard(wanted, body, edit inner)
+      proof guarded_body_only_needs(second_test, wanted, old body, inner)
       left.guard(wanted, inner, edit out)
     }
     :jumped => {}
@@ -175,9 +192,15 @@ pub fn Outcome.break_unless(take self, edit out: List<Statement>) -> Bool {
     if @is_newer_than(id) and are_newer_than(old out, id) { are_newer_than(out, id) }
   }
 
+  claim @breaks_if_false(old out, out)
+  claim every scope: Scope {
+    if @can_follow(old out, scope) { result or always_stops(out) }
+  }
+
   match take self {
     :shortcut(Shortcut { connective: :both, left, right, .. }) => {
       if not left.break_unless(edit out) { return false }
+      proof run_in_turn(out, right.setup)
       out.append(take right.setup)
       (take right.outcome).break_unless(edit out)
     }

@@ -50,6 +50,10 @@ pub spec fn Bindings.without(self, variable: Identity) -> Bindings {
 }
 
 pub spec fn Bindings.within(self, scope: Scope) -> Bindings {
+  claim every variable: Identity {
+    not scope.has(variable) or result.get(variable) == @get(variable)
+  }
+
   :bound(key, datum, rest) = self else return self
   if scope.has(key) { :bound(key, datum, rest.within(scope)) } else { rest.within(scope) }
 }
@@ -133,4 +137,32 @@ pub spec fn State.goes_around_again(self) -> Bool { @status is :running | :conti
 // Leaves the loop unless the step's value is true.
 pub spec fn Step.or_break(self) -> State {
   if @is_true() { @state } else { @state.stop(:broke) }
+}
+
+// Drops the value of a step that didn't finish, which means nothing.
+pub spec fn Step.settled(self) -> Step {
+  if @state.is_running() { self } else { Step { state: @state } }
+}
+
+pub spec fn Step.within(self, scope: Scope) -> Step {
+  Step { ..self, state: @state.within(scope) }.settled()
+}
+
+proof fn removing_within(bindings: Bindings, key: Identity, scope: Scope) {
+  claim bindings.without(key).within(scope) == bindings.within(scope).without(key)
+  claim bindings.without(key).within(scope.adding(key)) == bindings.within(scope).without(key)
+  claim scope.has(key) or bindings.within(scope).without(key) == bindings.within(scope)
+}
+
+// An assignment only shows in a scope that has its variable.
+pub proof fn assigning_within(state: State, variable: Variable, value: Datum, scope: Scope) {
+  about state.assign(variable, value).within(scope)
+  spec expected = state.within(scope).assign(variable, value)
+  claim state.assign(variable, value).within(scope)
+    == if scope.has(variable.identity()) { expected } else { state.within(scope) }
+  claim scope.has(variable.identity())
+    or not state.is_running()
+    or state.assign(variable, value).within(scope.adding(variable.identity())) == expected
+
+  removing_within(state.bindings, variable.identity(), scope)
 }

@@ -1,6 +1,7 @@
 // What the emitted code does on the machine. Only proofs use this.
 
 import ../code { Statement, Value }
+import ../scope { Scope }
 import ./machine { State, Step, Steps }
 
 pub spec fn compute(value: Value, state: State) -> Step {
@@ -94,4 +95,25 @@ pub spec fn execute_loop(
 
 pub spec fn execute_test(condition: Value?, state: State) -> State {
   if condition is some(value) { compute(value, state).or_break() } else { state }
+}
+
+pub spec fn always_stops(statements: [Statement]) -> Bool {
+  every state: State { not execute(statements, state).is_running() }
+}
+
+// Whether it makes no difference to them what the variables outside the scope held.
+pub spec fn only_need(statements: [Statement], scope: Scope) -> Bool {
+  every one: State {
+    every other: State {
+      if one.within(scope) == other.within(scope) {
+        execute(statements, one).within(scope) == execute(statements, other).within(scope)
+      }
+    }
+  }
+}
+
+pub proof fn run_in_turn(first: [Statement], second: [Statement]) {
+  claim every state: State {
+    execute(first + second, state) == execute(second, execute(first, state))
+  }
 }
