@@ -2,10 +2,12 @@
 //
 // Each method adds statements to `out`, which have to run before whatever the method returns.
 
-part proofs/lowering
+part proofs/lowering, proofs/operands
 
 import ./code { Connective, Statement, Value, adds_no_variables, are_newer_than, truth_test }
-import ./order { Footprint, OperandFootprint, must_save }
+import ./order {
+  Footprint, OperandFootprint, can_overtake, is_disturbed, must_save, waits_unless_clashing,
+}
 import ./outcome { Choice, Outcome, Plan, Shortcut }
 import ./target { Target }
 import ./term { Term, is_plain }
@@ -304,15 +306,37 @@ fn Lowerer.temporary(self, term: Term) -> Variable {
 }
 
 fn operands_to_save(operands: [Operand], evaluates_in_order: Bool) -> List<Bool> {
+  claim saves_enough(operands, result)
+
   // Taking the footprints reads each operand in full, which is slow to do at every level of a tree.
   if evaluates_in_order and operands.all(operand => operand.setup.is_empty()) {
     return List.filled(operands.size, false)
   }
 
-  must_save(operands.map(operand => operand.footprint()), evaluates_in_order)
+  footprints = operands.map(operand => operand.footprint())
+  is_saved = must_save(footprints, evaluates_in_order)
+  prove every later in 0..operands.size {
+    every at in 0..later {
+      if not is_saved[at] {
+        operands[later].leaves_alone(operands[at].value, is_saved[later])
+      }
+    }
+  } by {
+    undisturbed_can_wait(
+      operands[at],
+      footprints[at],
+      operands[later],
+      footprints[later],
+      is_saved[later],
+    )
+  }
+
+  is_saved
 }
 
 fn Operand.footprint(self) -> OperandFootprint {
+  claim @is_covered_by(result)
+
   var setup = Footprint {}, value = Footprint {}
   setup.add_statements(@setup)
   value.add_value(@value)

@@ -58,7 +58,11 @@ pub fn must_save(operands: [OperandFootprint], evaluates_in_order: Bool = true) 
   is_saved
 }
 
-spec fn is_disturbed(value: Footprint, later: OperandFootprint, does_value_overtake: Bool) -> Bool {
+pub spec fn is_disturbed(
+  value: Footprint,
+  later: OperandFootprint,
+  does_value_overtake: Bool,
+) -> Bool {
   clashes(value, later.setup) or (does_value_overtake and clashes(value, later.value))
 }
 

@@ -11,10 +11,3 @@ spec fn adds_own_variables(terms: [Term], before: [Statement], after: [Statement
     }
   }
 }
-
-spec fn Operand.has_ids_of(self, term: Term) -> Bool {
-  every id: Int {
-    (id < term.id or @value.exists_by(id))
-      and (id > term.start.last_id or are_newer_than(@setup, id))
-  }
-}
