@@ -5,10 +5,17 @@
 part proofs/lowering, proofs/operands
 
 import ./code { Connective, Statement, Value, adds_no_variables, are_newer_than, truth_test }
-import ./order {
-  Footprint, OperandFootprint, can_overtake, is_disturbed, must_save, waits_unless_clashing,
+import ./meaning/machine { State, Step }
+import ./meaning/of_code {
+  compute, compute_all, execute, execute_loop, execute_test, only_need, run_in_turn,
 }
-import ./outcome { Choice, Outcome, Plan, Shortcut }
+import ./meaning/of_terms { evaluate, evaluate_all, evaluate_loop, nothing_follows_a_jump }
+import ./order {
+  Footprint, OperandFootprint, can_overtake, commutes, commutes_with_all, is_disturbed, must_save,
+  temporary_waits, waits_unless_clashing,
+}
+import ./outcome { Choice, Outcome, Plan, Shortcut, sound_in_outer_scope }
+import ./scope { Scope }
 import ./target { Target }
 import ./term { Term, is_plain }
 import ./variable { Variable }
@@ -27,12 +34,13 @@ pub spec fn Lowerer.needs_no_setup(self, term: Term) -> Bool {
 pub fn Lowerer.run(self, term: Term, edit out: List<Statement>) {
   claim if @needs_no_setup(term) and adds_no_variables(old out) { adds_no_variables(out) }
   claim adds_own_variables([term], old out, out)
+  claim @runs(term, old out, out)
 
   match term.shape {
     :literal(_) | :variable(_) => {}
     :apply(operation, _) if operation.effect.is_at_least(:may_fail) and not term.always_jumps =>
       out.push(:perform(@value(term, edit out)))
-    :apply(_, parts) | :block(parts) => @run_each(parts, edit out)
+    :apply(_, parts) | :block(parts) => @run_each(parts, term.scope(), edit out)
     :negation(operand) => @run(operand, edit out)
     :logic(connective, left, right) =>
       @run_if(left, connective.continues_on(), @body(right), edit out)
@@ -48,15 +56,21 @@ pub fn Lowerer.run(self, term: Term, edit out: List<Statement>) {
   }
 }
 
-fn Lowerer.run_each(self, terms: [Term], edit out: List<Statement>) {
+fn Lowerer.run_each(self, terms: [Term], scope: ProofOnly<Scope>, edit out: List<Statement>) {
+  proved require follow_on(terms, scope)
+  claim @runs_all(terms, scope, old out, out)
+  claim adds_own_variables(terms, old out, out)
   claim if terms.all(term => @needs_no_setup(term)) and adds_no_variables(old out) {
     adds_no_variables(out)
   }
 
-  claim adds_own_variables(terms, old out, out)
+  for at, term in terms {
+    invariant @runs_all(terms[..at], scope, old out, out)
 
-  for term in terms {
+    spec middle = out
     @run(term, edit out)
+    proof runs_one_more(self, terms, at, scope, old out, middle, out)
+    proof if term.always_jumps { rest_is_skipped(self, terms, at, scope, old out, out) }
     if term.always_jumps { return }
   }
 }
@@ -66,6 +80,9 @@ fn Lowerer.body(self, term: Term) -> List<Statement> {
   claim every id: Int {
     if id <= term.start.last_id { are_newer_than(result, id) }
   }
+
+  claim @runs(term, [], result)
+  claim term.shape is :declare(_, _) or only_need(result, term.scope(), term.scope())
 
   var statements = List<Statement>()
   @run(term, edit statements)
@@ -88,6 +105,8 @@ fn Lowerer.run_conditional(
       are_newer_than(out, id)
     }
   }
+
+  claim @branches(condition, then, otherwise, old out, out)
 
   if otherwise.is_empty() or condition.always_jumps {
     @run_if(condition, true, then, edit out)
@@ -116,6 +135,12 @@ fn Lowerer.run_if(
     }
   }
 
+  claim if wanted {
+    @branches(condition, body, [], old out, out)
+  } else {
+    @branches(condition, [], body, old out, out)
+  }
+
   if body.is_empty() {
     @run(condition, edit out)
   } else {
@@ -129,6 +154,12 @@ fn Lowerer.while_loop(self, condition: Term, body: Term) -> Statement {
     if id <= min(condition.start.last_id, body.start.last_id) { result.is_newer_than(id) }
   }
 
+  claim if condition.start.scope == body.start.scope
+      and condition.shape is not :declare(_, _)
+      and body.shape is not :declare(_, _) {
+    result is :repeat(test, statements) and @makes_pass(condition, body, test, statements)
+  }
+
   var statements = List<Statement>()
   is_body_reached = @outcome(condition, edit statements).break_unless(edit statements)
   if is_body_reached { @run(body, edit statements) }
@@ -136,6 +167,7 @@ fn Lowerer.while_loop(self, condition: Term, body: Term) -> Statement {
   // A test that has no setup before it can be the loop's own.
   if statements.first() is some(:branch(should_stop, [:break_loop], [])) {
     test = truth_test(should_stop, false)
+    proof test_can_move_up(should_stop, statements)
     _ = statements.remove(0)
     return :repeat(test, statements)
   }
@@ -148,6 +180,7 @@ pub fn Lowerer.value(self, term: Term, edit out: List<Statement>) -> Value {
   claim if @needs_no_setup(term) { identical(out, old out) and result.is_all_outside() }
   claim adds_own_variables([term], old out, out)
   claim every id: Int { id < term.id or result.exists_by(id) }
+  claim term.shape is :declare(_, _) or @computes(term, result, old out, out)
 
   @outcome(term, edit out).into_value(edit out)
 }
@@ -162,6 +195,9 @@ fn Lowerer.plan(self, term: Term) -> Plan {
   }
 
   claim every id: Int { id < term.id or result.outcome.exists_by(id) }
+  claim @yields(term, result.outcome, [], result.setup)
+  claim term.shape is :declare(_, _) or result.only_needs(term.start.scope)
+  claim every later: Variable { later.exists_by(term.id) or result.outcome.ignores(later) }
 
   var setup = List<Statement>()
   outcome = @outcome(term, edit setup)
@@ -179,6 +215,9 @@ fn Lowerer.outcome(self, term: Term, edit out: List<Statement>) -> Outcome {
     if id <= term.start.last_id { result.is_newer_than(id) }
   }
 
+  claim @yields(term, result, old out, out) by { cases term.shape }
+  claim every later: Variable { later.exists_by(term.id) or result.ignores(later) }
+
   if term.always_jumps {
     @run(term, edit out)
     return :jumped
@@ -187,10 +226,14 @@ fn Lowerer.outcome(self, term: Term, edit out: List<Statement>) -> Outcome {
   match term.shape {
     :literal(text) => :value(:literal(text))
     :variable(variable) => :value(:variable(variable))
-    :apply(operation, operands) => :value(:apply(operation, @operands(operands, edit out)))
+    :apply(operation, operands) =>
+      :value(:apply(operation, @operands(operands, term.scope(), edit out)))
     :negation(operand) => :value(:negation(@value(operand, edit out)))
-    :logic(connective, left, right) =>
-      @logic(term, connective, @outcome(left, edit out), @plan(right), edit out)
+    :logic(connective, left, right) => {
+      (first, second) = (@outcome(left, edit out), @plan(right))
+      proof shortcut_yields(self, term, @shortcut(term, connective, first, second), old out, out)
+      @logic(term, connective, first, second, edit out)
+    }
 
     // If one branch jumps, the other can simply follow it.
     :conditional(condition, then, otherwise) if then.always_jumps => {
@@ -204,8 +247,11 @@ fn Lowerer.outcome(self, term: Term, edit out: List<Statement>) -> Outcome {
     :conditional(condition, then, otherwise) =>
       @choice(term, @value(condition, edit out), @plan(then), @plan(otherwise))
     :block(items) if items.last() is some(last) => {
-      @run_each(items[..items.size - 1], edit out)
-      @outcome(last, edit out)
+      @run_each(items[..items.size - 1], term.scope(), edit out)
+      spec middle = out
+      outcome = @outcome(last, edit out)
+      proof last_item_yields(self, term, items, outcome, old out, middle, out)
+      outcome
     }
     else => {
       @run(term, edit out)
@@ -222,6 +268,8 @@ fn Lowerer.logic(
   take right: Plan,
   edit out: List<Statement>,
 ) -> Outcome {
+  claim stands_in_for(result, @shortcut(term, connective, left, right), term.scope(), old out, out)
+
   if left is :value(_) and right.is_expression() {
     return :value(:logic(connective, left.into_value(edit out), right.into_expression()))
   }
@@ -234,7 +282,7 @@ fn Lowerer.logic(
   }
 
   temporary = Variable { ..@temporary(term), type_name: @target.boolean_type else term.type_name }
-  :shortcut(Shortcut { connective, left, right, temporary })
+  :shortcut(Shortcut { connective, left, right, temporary, scope: term.scope() })
 }
 
 fn Lowerer.choice(
@@ -253,22 +301,24 @@ fn Lowerer.choice(
 
 data Operand { setup: List<Statement>, value: Value }
 
-fn Lowerer.operands(self, terms: [Term], edit out: List<Statement>) -> List<Value> {
+fn Lowerer.operands(
+  self,
+  terms: [Term],
+  scope: ProofOnly<Scope>,
+  edit out: List<Statement>,
+) -> List<Value> {
   spec are_plain = @target.evaluates_in_order and every term in terms { @needs_no_setup(term) }
 
+  proved require can_be_operands(terms, scope)
+  claim @computes_all(terms, scope, result, old out, out)
+  claim adds_own_variables(terms, old out, out) and have_ids_of(result, terms)
   claim if are_plain {
     identical(out, old out) and result.all(value => value.is_all_outside())
   }
 
-  claim adds_own_variables(terms, old out, out)
-
-  claim every id: Int {
-    if terms.all(term => term.id <= id) { result.all(value => value.exists_by(id)) }
-  }
-
   var operands = List<Operand>()
   for at, term in terms {
-    invariant operands.size == at and every done in 0..at { operands[done].has_ids_of(terms[done]) }
+    invariant @are_operands_for(terms[..at], operands)
     invariant if are_plain {
       operands.all(operand => operand.setup.is_empty() and operand.value.is_all_outside())
     }
@@ -278,14 +328,32 @@ fn Lowerer.operands(self, terms: [Term], edit out: List<Statement>) -> List<Valu
     operands.push(Operand { setup, value })
   }
 
+  @lift(terms, operands, scope, edit out)
+}
+
+// Puts all of the operands' setup ahead of their values, and saves the values that can't wait.
+fn Lowerer.lift(
+  self,
+  terms: [Term],
+  take operands: List<Operand>,
+  scope: ProofOnly<Scope>,
+  edit out: List<Statement>,
+) -> List<Value> {
+  proved require can_be_operands(terms, scope) and @are_operands_for(terms, operands)
+  claim @computes_all(terms, scope, result, old out, out)
+  claim adds_own_variables(terms, old out, out) and have_ids_of(result, terms)
+  claim if @target.evaluates_in_order and operands.all(operand => operand.setup.is_empty()) {
+    identical(out, old out) and result == operands.map(operand => operand.value)
+  }
+
   is_saved = operands_to_save(operands, @target.evaluates_in_order)
   var values = List<Value>()
   for at, operand in take operands {
-    invariant values.size == at and adds_own_variables(terms, old out, out)
-    invariant every done in 0..at {
-      every id: Int { id < terms[done].id or values[done].exists_by(id) }
-    }
+    invariant @computes_all(terms[..at], scope, values, old out, out)
+    invariant adds_own_variables(terms, old out, out) and have_ids_of(values, terms[..at])
+    invariant stand_for(values, old operands, is_saved)
 
+    proof lifts_one_more(self, terms, old operands, is_saved, scope, values, old out, out)
     Operand { setup, value } = take operand
     out.append(setup)
     if is_saved[at] {

@@ -4,7 +4,7 @@
 part proofs/delivery, proofs/ids
 
 import ./code { Connective, Statement, Value, are_newer_than, truth_test }
-import ./meaning/machine { State, Step }
+import ./meaning/machine { State, Step, assigning_within, narrowing_twice }
 import ./meaning/of_code { always_stops, compute, execute, only_need, run_in_turn }
 import ./scope { Scope }
 import ./variable { Variable }
@@ -30,7 +30,15 @@ pub fn Plan.into_expression(take self) -> Value {
 pub data Choice { condition: Value, then: Plan, otherwise: Plan, temporary: Variable }
 
 // The same for an "and" or an "or".
-pub data Shortcut { connective: Connective, left: Outcome, right: Plan, temporary: Variable }
+pub data Shortcut {
+  connective: Connective,
+  left: Outcome,
+  right: Plan,
+  temporary: Variable,
+
+  // If it ends a block, it can use variables that are out of scope where its value goes.
+  scope: ProofOnly<Scope>,
+}
 
 pub type Destination =
   | returned
@@ -109,7 +117,10 @@ fn Shortcut.deliver(take self, destination: Destination, edit out: List<Statemen
   Shortcut { connective, left, right, .. } = take self
   left.deliver(destination, edit out)
   test = truth_test(:variable(holder), connective.continues_on())
-  out.push(:branch(test, right.delivered(:filled(holder)), []))
+  spec tested = holder
+  rest = right.delivered(:filled(holder))
+  proof holder_can_be_tested(old self, destination, tested, old out, out, rest)
+  out.push(:branch(test, rest, []))
 }
 
 fn Plan.delivered(take self, destination: Destination) -> List<Statement> {
@@ -142,11 +153,13 @@ pub fn Outcome.into_value(take self, edit out: List<Statement>) -> Value {
     :choice(choice) => {
       temporary = choice.temporary
       choice.deliver(:declared(temporary), edit out)
+      proof temporary_holds_it(old self, temporary, old out, out)
       :variable(temporary)
     }
     :shortcut(shortcut) => {
       temporary = shortcut.temporary
       shortcut.deliver(:declared(temporary), edit out)
+      proof temporary_holds_it(old self, temporary, old out, out)
       :variable(temporary)
     }
     :jumped => panic("a term that always jumps is never asked for its value")
@@ -174,11 +187,12 @@ pub fn Outcome.guard(
 
   match take self {
     // Both sides have to pass, so one test can go inside the other.
-    :shortcut(Shortcut { connective, left, right, .. }) if connective.continues_on() == wanted => {
+    :shortcut(Shortcut { connective, left, right, scope, .. })
+        if connective.continues_on() == wanted => {
       spec second_test = right
       var inner = take right.setup
       (take right.outcome).guard(wanted, body, edit inner)
-      proof guarded_body_only_needs(second_test, wanted, old body, inner)
+      proof guarded_body_only_needs(second_test, scope, wanted, old body, inner)
       left.guard(wanted, inner, edit out)
     }
     :jumped => {}

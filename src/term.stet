@@ -73,6 +73,8 @@ fn evident_type(shape: Shape) -> Text? {
   }
 }
 
+pub fn Term.scope(self) -> ProofOnly<Scope> { proof_only(@start.scope) }
+
 // What's in scope for the next item of the term's block.
 pub spec fn Term.scope_after(self) -> Scope {
   if @shape is :declare(variable, _) {

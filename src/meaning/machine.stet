@@ -166,3 +166,22 @@ pub proof fn assigning_within(state: State, variable: Variable, value: Datum, sc
 
   removing_within(state.bindings, variable.identity(), scope)
 }
+
+pub proof fn narrowing_twice(bindings: Bindings, wider: Scope, scope: Scope) {
+  about bindings.within(wider).within(scope)
+
+  require scope.is_within(wider)
+
+  claim bindings.within(wider).within(scope) == bindings.within(scope)
+}
+
+pub proof fn still_agree(one: Bindings, other: Bindings, wider: Scope, scope: Scope) {
+  about one.within(wider), other.within(wider), one.within(scope)
+
+  require scope.is_within(wider), one.within(wider) == other.within(wider)
+
+  claim one.within(scope) == other.within(scope)
+
+  narrowing_twice(one, wider, scope)
+  narrowing_twice(other, wider, scope)
+}

@@ -101,12 +101,13 @@ pub spec fn always_stops(statements: [Statement]) -> Bool {
   every state: State { not execute(statements, state).is_running() }
 }
 
-// Whether it makes no difference to them what the variables outside the scope held.
-pub spec fn only_need(statements: [Statement], scope: Scope) -> Bool {
-  every one: State {
+// Whether what they do, as seen from a narrower scope, depends on no variable outside the wider
+// one.
+pub spec fn only_need(statements: [Statement], scope: Scope, seen: Scope) -> Bool {
+  seen.is_within(scope) and every one: State {
     every other: State {
       if one.within(scope) == other.within(scope) {
-        execute(statements, one).within(scope) == execute(statements, other).within(scope)
+        execute(statements, one).within(seen) == execute(statements, other).within(seen)
       }
     }
   }

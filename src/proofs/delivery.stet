@@ -35,14 +35,18 @@ pub spec fn Plan.finish(self, state: State) -> Step {
 pub spec fn Outcome.is_sound(self, scope: Scope) -> Bool {
   match self {
     :value(_) | :jumped => true
-    :choice(choice) => not scope.has(choice.temporary.identity())
+    :choice(choice) => choice.temporary.origin is :temporary(_)
+      and not scope.has(choice.temporary.identity())
       and choice.then.is_sound(scope)
       and choice.otherwise.is_sound(scope)
-    :shortcut(shortcut) => not scope.has(shortcut.temporary.identity())
+    :shortcut(shortcut) => shortcut.temporary.origin is :temporary(id)
+      and shortcut.scope.is_declared_by(id)
+      and scope.is_within(shortcut.scope)
+      and not scope.has(shortcut.temporary.identity())
       and shortcut.left is not :jumped
-      and shortcut.left.is_sound(scope)
-      and shortcut.right.is_sound(scope)
-      and shortcut.right.only_needs(scope)
+      and shortcut.left.is_sound(shortcut.scope)
+      and shortcut.right.is_sound(shortcut.scope)
+      and shortcut.right.only_needs(shortcut.scope)
   }
 }
 
@@ -64,11 +68,24 @@ pub spec fn Plan.only_needs(self, scope: Scope) -> Bool {
   }
 }
 
-spec fn Destination.suits(self, scope: Scope) -> Bool {
+// Whether the variable is out of scope in all of its shortcuts.
+pub spec fn Outcome.ignores(self, variable: Variable) -> Bool {
+  match self {
+    :value(_) | :jumped => true
+    :choice(choice) =>
+      choice.then.outcome.ignores(variable) and choice.otherwise.outcome.ignores(variable)
+    :shortcut(shortcut) => not shortcut.scope.has(variable.identity())
+      and shortcut.left.ignores(variable)
+      and shortcut.right.outcome.ignores(variable)
+  }
+}
+
+spec fn Destination.suits(self, outcome: Outcome, scope: Scope) -> Bool {
   match self {
     :returned => true
     :assigned(variable) => scope.has(variable.identity())
     :declared(variable) | :filled(variable) => not scope.has(variable.identity())
+      and (variable.origin is :temporary(_) or outcome.ignores(variable))
   }
 }
 
@@ -94,12 +111,20 @@ pub spec fn Outcome.is_delivered(
   before: [Statement],
   after: [Statement],
 ) -> Bool {
-  every scope: Scope {
-    every state: State {
-      if @can_follow(before, scope) and destination.suits(scope) {
-        step = @finish(execute(before, state))
-        destination.has_received(step.within(scope), execute(after, state), scope)
-      }
+  every scope: Scope { @is_delivered_in(scope, destination, before, after) }
+}
+
+spec fn Outcome.is_delivered_in(
+  self,
+  scope: Scope,
+  destination: Destination,
+  before: [Statement],
+  after: [Statement],
+) -> Bool {
+  every state: State {
+    if @can_follow(before, scope) and destination.suits(self, scope) {
+      step = @finish(execute(before, state))
+      destination.has_received(step.within(scope), execute(after, state), scope)
     }
   }
 }
@@ -128,11 +153,13 @@ pub spec fn Outcome.guards(
   after: [Statement],
 ) -> Bool {
   every scope: Scope {
-    every state: State {
-      if @can_follow(before, scope) and only_need(body, scope) {
-        test = @finish(execute(before, state))
-        expected = if test.is_true() == wanted { execute(body, test.state) } else { test.state }
-        execute(after, state).within(scope) == expected.within(scope)
+    every seen: Scope {
+      every state: State {
+        if @can_follow(before, scope) and only_need(body, scope, seen) {
+          test = @finish(execute(before, state))
+          expected = if test.is_true() == wanted { execute(body, test.state) } else { test.state }
+          execute(after, state).within(seen) == expected.within(seen)
+        }
       }
     }
   }
@@ -151,14 +178,136 @@ pub spec fn Outcome.breaks_if_false(self, before: [Statement], after: [Statement
 
 proof fn guarded_body_only_needs(
   test: Plan,
+  scope: Scope,
   wanted: Bool,
   body: [Statement],
   guarded: [Statement],
 ) {
   require test.outcome.guards(wanted, body, test.setup, guarded)
-  claim every scope: Scope {
-    if test.is_sound(scope) and test.only_needs(scope) and only_need(body, scope) {
-      only_need(guarded, scope)
+  claim every outer: Scope {
+    every seen: Scope {
+      if test.is_sound(scope)
+          and test.only_needs(scope)
+          and outer.is_within(scope)
+          and only_need(body, outer, seen) {
+        only_need(body, scope, seen) and only_need(guarded, scope, seen)
+      }
+    }
+  }
+}
+
+proof fn received_in_outer_scope(
+  destination: Destination,
+  step: Step,
+  state: State,
+  inner: Scope,
+  scope: Scope,
+) {
+  require scope.is_within(inner), destination.has_received(step.within(inner), state, inner)
+  require destination.suits(:jumped, scope), destination.suits(:jumped, inner)
+  claim destination.has_received(step.within(scope), state, scope)
+
+  narrowing_twice(state.bindings, inner, scope)
+  narrowing_twice(step.state.bindings, inner, scope)
+  if destination is (:assigned(variable) | :declared(variable) | :filled(variable)) {
+    narrowing_twice(
+      state.bindings,
+      inner.adding(variable.identity()),
+      scope.adding(variable.identity()),
+    )
+    assigning_within(step.state.within(inner), variable, step.value, scope)
+  }
+}
+
+proof fn delivered_in_any_scope(
+  shortcut: Shortcut,
+  destination: Destination,
+  before: [Statement],
+  after: [Statement],
+) {
+  spec outcome = Outcome.shortcut(shortcut)
+
+  require outcome.is_delivered_in(shortcut.scope, destination, before, after)
+
+  claim outcome.is_delivered(destination, before, after)
+
+  prove every scope: Scope {
+    every state: State {
+      if outcome.is_sound(scope) and destination.suits(outcome, scope) {
+        destination.has_received(
+          outcome.finish(execute(before, state)).within(scope),
+          execute(after, state),
+          scope,
+        )
+      }
+    }
+  } by {
+    received_in_outer_scope(
+      destination,
+      outcome.finish(execute(before, state)),
+      execute(after, state),
+      shortcut.scope,
+      scope,
+    )
+  }
+}
+
+// A shortcut can deliver its left side to a new variable, test that, and fill it again.
+proof fn holder_can_be_tested(
+  shortcut: Shortcut,
+  destination: Destination,
+  holder: Variable,
+  before: [Statement],
+  middle: [Statement],
+  rest: [Statement],
+) {
+  require destination == :declared(holder) or destination == :filled(holder)
+  require shortcut.left.is_delivered_in(shortcut.scope, destination, before, middle)
+  require shortcut.right.outcome.is_delivered_in(
+    shortcut.scope,
+    :filled(holder),
+    shortcut.right.setup,
+    rest,
+  )
+
+  spec test = truth_test(:variable(holder), shortcut.connective.continues_on())
+  spec after = middle + [Statement.branch(test, rest, [])]
+  claim Outcome.shortcut(shortcut).is_delivered(destination, before, after)
+
+  prove every state: State {
+    held = execute(middle, state)
+    is_settled = held.world.is_true(held.value_of(holder)) == (shortcut.connective == :either)
+    execute(after, state) == if is_settled { held } else { execute(rest, held) }
+  }
+
+  delivered_in_any_scope(shortcut, destination, before, after)
+}
+
+pub proof fn sound_in_outer_scope(outcome: Outcome, inner: Scope, scope: Scope) {
+  require outcome.is_sound(inner), scope.is_within(inner)
+  claim outcome.is_sound(scope)
+
+  if outcome is :choice(choice) {
+    sound_in_outer_scope(choice.then.outcome, inner, scope)
+    sound_in_outer_scope(choice.otherwise.outcome, inner, scope)
+  }
+}
+
+proof fn temporary_holds_it(
+  outcome: Outcome,
+  temporary: Variable,
+  before: [Statement],
+  after: [Statement],
+) {
+  require outcome.is_delivered(:declared(temporary), before, after)
+  require (outcome is :choice(choice) and choice.temporary == temporary)
+    or (outcome is :shortcut(shortcut) and shortcut.temporary == temporary)
+  claim outcome.is_reduced_to(:variable(temporary), before, after)
+
+  prove every scope: Scope {
+    if outcome.is_sound(scope) {
+      outcome.is_delivered_in(scope, :declared(temporary), before, after)
+        and Destination.declared(temporary).suits(outcome, scope)
     }
   }
 }
