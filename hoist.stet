@@ -2,10 +2,9 @@
 
 pub module
 
-import ./src/code { Statement }
 import ./src/effect
 import ./src/expr
-import ./src/lower { Lowerer }
+import ./src/lower { Lowered, Lowerer }
 import ./src/options as surroundings
 import ./src/printer { Printer }
 import ./src/problem
@@ -65,13 +64,7 @@ fn translate(tree: Expr, target: Target, options: Options, needs_value: Bool) ->
   Resolved { term, names } = resolve(tree, target, options)
 
   lowerer = Lowerer { target, temporary_prefix: options.temporary_prefix }
-  var statements = List<Statement>()
-  value = if needs_value and not term.always_jumps {
-    some(lowerer.value(term, edit statements))
-  } else {
-    lowerer.run(term, edit statements)
-    none
-  }
+  Lowered { statements, value } = lowerer.lower(term, needs_value)
 
   var printer = Printer(syntax, names, options.depth)
   printer.statements(statements)

@@ -22,8 +22,48 @@ import ./variable { Variable }
 
 pub data Lowerer { target: read Target, temporary_prefix: Str }
 
+// Statements, and an expression to evaluate right after them.
+pub data Lowered { statements: List<Statement>, value: Value? }
+
+pub fn Lowerer.lower(self, term: Term, needs_value: Bool) -> Lowered {
+  proved require term.shape is not :declare(_, _)
+
+  // Whatever the calls return, the code does just what the term does. So side effects keep their
+  // order and count, and nothing runs that's in an untaken branch or a short-circuited operand.
+  // - The machine evaluates operands in order, and has no types.
+  // - It doesn't let a call reach a shared variable that the tree declares.
+  claim every state: State {
+    expected = evaluate(term, @target.unit, state.within(term.scope()))
+    after_setup = execute(result.statements, state)
+    actual = if result.value is some(value) {
+      compute(value, after_setup)
+    } else {
+      Step { state: after_setup }
+    }
+
+    actual.state.events == expected.state.events
+      and actual.state.status == expected.state.status
+      and actual.state.bindings.within(term.scope()) == expected.state.bindings
+      and if needs_value and expected.state.is_running() {
+        result.value is not none and actual.value == expected.value
+      } else {
+        true
+      }
+  }
+
+  var statements = List<Statement>()
+  value = if needs_value and not term.always_jumps {
+    some(@value(term, edit statements))
+  } else {
+    @run(term, edit statements)
+    none
+  }
+
+  Lowered { statements, value }
+}
+
 // Whether the term has to come out as a single expression.
-pub spec fn Lowerer.needs_no_setup(self, term: Term) -> Bool {
+spec fn Lowerer.needs_no_setup(self, term: Term) -> Bool {
   @target.evaluates_in_order
     and term.start.scope.declared.is_empty()
     and is_plain(term, @target.conditional is not none)
@@ -31,7 +71,7 @@ pub spec fn Lowerer.needs_no_setup(self, term: Term) -> Bool {
 
 // Runs a term whose value isn't needed, and leaves out any part that has no effect.
 // allow(may-not-terminate): every cycle of calls moves to a part of the term.
-pub fn Lowerer.run(self, term: Term, edit out: List<Statement>) {
+fn Lowerer.run(self, term: Term, edit out: List<Statement>) {
   claim if @needs_no_setup(term) and adds_no_variables(old out) { adds_no_variables(out) }
   claim adds_own_variables([term], old out, out)
   claim @runs(term, old out, out)
@@ -176,7 +216,7 @@ fn Lowerer.while_loop(self, condition: Term, body: Term) -> Statement {
 }
 
 // Returns the value of a term that doesn't always jump.
-pub fn Lowerer.value(self, term: Term, edit out: List<Statement>) -> Value {
+fn Lowerer.value(self, term: Term, edit out: List<Statement>) -> Value {
   claim if @needs_no_setup(term) { identical(out, old out) and result.is_all_outside() }
   claim adds_own_variables([term], old out, out)
   claim every id: Int { id < term.id or result.exists_by(id) }
