@@ -214,9 +214,11 @@ pub fn Outcome.break_unless(take self, edit out: List<Statement>) -> Bool {
   match take self {
     :shortcut(Shortcut { connective: :both, left, right, .. }) => {
       if not left.break_unless(edit out) { return false }
-      proof run_in_turn(out, right.setup)
+      spec middle = out
       out.append(take right.setup)
-      (take right.outcome).break_unless(edit out)
+      may_pass = (take right.outcome).break_unless(edit out)
+      proof either_side_can_break(old self, old out, middle, out)
+      may_pass
     }
     :jumped => false
     other => {

@@ -311,3 +311,38 @@ proof fn temporary_holds_it(
     }
   }
 }
+
+// An "and" is false if its left side is, or else if its right side is.
+proof fn either_side_can_break(
+  outcome: Outcome,
+  before: [Statement],
+  middle: [Statement],
+  after: [Statement],
+) {
+  require outcome is :shortcut(Shortcut { connective: :both, left, right, .. })
+    and left.breaks_if_false(before, middle)
+    and right.outcome.breaks_if_false(middle + right.setup, after)
+  claim outcome.breaks_if_false(before, after)
+  claim if outcome is :shortcut(shortcut) and always_stops(shortcut.right.setup) {
+    always_stops(middle + shortcut.right.setup)
+  }
+
+  if outcome is :shortcut(Shortcut { left, right, scope, .. }) {
+    run_in_turn(middle, right.setup)
+    if left is not :jumped
+        and left.is_sound(scope)
+        and right.is_sound(scope)
+        and right.only_needs(scope) {
+      prove right.outcome.can_follow(middle + right.setup, scope), left.can_follow(before, scope)
+      prove every state: State {
+        execute(after, state).within(scope)
+          == right.finish(execute(middle, state)).or_break().within(scope)
+      }
+
+      prove every state: State {
+        execute(after, state).within(scope)
+          == outcome.finish(execute(before, state)).or_break().within(scope)
+      }
+    }
+  }
+}
