@@ -255,7 +255,7 @@ fn Lowerer.outcome(self, term: Term, edit out: List<Statement>) -> Outcome {
     if id <= term.start.last_id { result.is_newer_than(id) }
   }
 
-  claim @yields(term, result, old out, out) by { cases term.shape }
+  claim @yields(term, result, old out, out)
   claim every later: Variable { later.exists_by(term.id) or result.ignores(later) }
 
   if term.always_jumps {
@@ -357,8 +357,7 @@ fn Lowerer.operands(
   }
 
   var operands = List<Operand>()
-  for at, term in terms {
-    invariant @are_operands_for(terms[..at], operands)
+  for term in terms {
     invariant if are_plain {
       operands.all(operand => operand.setup.is_empty() and operand.value.is_all_outside())
     }
@@ -391,6 +390,8 @@ fn Lowerer.lift(
   for at, operand in take operands {
     invariant @computes_all(terms[..at], scope, values, old out, out)
     invariant adds_own_variables(terms, old out, out) and have_ids_of(values, terms[..at])
+
+    // Each earlier value is a temporary, or else one that `operands_to_save` found could wait.
     invariant stand_for(values, old operands, is_saved)
 
     proof lifts_one_more(self, terms, old operands, is_saved, scope, values, old out, out)

@@ -159,7 +159,7 @@ pub fn Outcome.into_value(take self, edit out: List<Statement>) -> Value {
     :shortcut(shortcut) => {
       temporary = shortcut.temporary
       shortcut.deliver(:declared(temporary), edit out)
-      proof temporary_holds_it(old self, temporary, old out, out)
+      proof temporary_holds_it(old self, temporary, old out, out)  // As for a choice.
       :variable(temporary)
     }
     :jumped => panic("a term that always jumps is never asked for its value")

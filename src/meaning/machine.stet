@@ -181,7 +181,4 @@ pub proof fn still_agree(one: Bindings, other: Bindings, wider: Scope, scope: Sc
   require scope.is_within(wider), one.within(wider) == other.within(wider)
 
   claim one.within(scope) == other.within(scope)
-
-  narrowing_twice(one, wider, scope)
-  narrowing_twice(other, wider, scope)
 }

@@ -165,8 +165,6 @@ proof fn test_can_move_up(should_stop: Value, statements: [Statement]) {
     execute(statements[1..], execute_test(truth_test(should_stop, false), state))
       == execute(statements, state)
   }
-
-  run_in_turn(statements[..1], statements[1..])
 }
 
 proof fn same_passes_same_loop(

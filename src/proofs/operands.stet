@@ -47,14 +47,6 @@ proof fn undisturbed_can_wait(
   claim later.leaves_alone(early.value, is_saved)
 
   prove every id: Int {
-    if early.value.exists_by(id) and are_newer_than(later.setup, id) {
-      can_overtake(later.setup, early.value)
-    }
-  } by {
-    waits_unless_clashing(early.value, own.value, later.setup, other.setup, id)
-  }
-
-  prove every id: Int {
     every temporary: Variable {
       if is_saved and early.value.exists_by(id) and not temporary.exists_by(id) {
         can_overtake([:declare(temporary, later.value)], early.value)
@@ -100,7 +92,7 @@ spec fn Operand.saved_in(self, temporary: Variable) -> [Statement] {
   @setup + [Statement.declare(temporary, @value)]
 }
 
-// Whether each value stands for its operand, as that's own or as a temporary.
+// Whether each value stands for its operand, as the operand's own value or a temporary.
 spec fn stand_for(values: [Value], operands: [Operand], is_saved: [Bool]) -> Bool {
   values.size <= operands.size == is_saved.size and every at, value in values {
     if is_saved[at] {
@@ -118,7 +110,6 @@ proof fn overtakes_all(statements: [Statement], values: [Value], state: State) {
   if not values.is_empty() {
     earlier = values[..values.size - 1]
     overtakes_all(statements, earlier, state)
-    prove commutes(statements, values[values.size - 1], compute_all(earlier, state).state)
   }
 }
 
@@ -154,6 +145,7 @@ proof fn earlier_value_waits(
   claim can_overtake(if is_saved { operand.saved_in(temporary) } else { operand.setup }, earlier)
 
   if earlier is :variable(variable) and variable.origin is :temporary(_) {
+    // A value that was saved needs no footprint, whether or not this operand is saved too.
     temporary_waits(variable, operand.setup, id)
     temporary_waits(variable, operand.saved_in(temporary), id)
   } else {
