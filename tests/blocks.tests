@@ -59,6 +59,7 @@ test "a return keeps the effects before it, and drops those after it" {
 
 test "an assignment or an empty block has the unit value" {
   expect python_for(:call("f", :writes, [:assign("a", b), :block([])])) == "a = b\nf(None, None)"
+  expect emit_value(:block([]), javascript).value == "undefined"
 }
 
 test "two pieces of code can share a scope" {

@@ -11,6 +11,7 @@ test "an operand gets parentheses unless punctuation protects it" {
   expect printed(:form("$1[$2]", :may_fail, [sum, sum])) == "(a + b)[a + b]"
   expect printed(:form("[$1, $2]", :pure, [sum, sum])) == "[a + b, a + b]"
   expect printed(:form("f($1 * $2)", :pure, [sum, b])) == "f((a + b) * b)"
+  expect printed(:form("[$1$2]", :pure, [sum, sum])) == "[(a + b)(a + b)]"
   expect printed(:form("$1.toFixed()", :pure, [number(1)])) == "(1).toFixed()"
 }
 

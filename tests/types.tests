@@ -30,6 +30,21 @@ test "a conditional's type is given, or comes from its branches" {
     == ["int t1;"]
 }
 
+test "a type reaches the parts that supply the value, and no others" {
+  choice = Expr.conditional(a, after("g", a), b)
+  target = Target { ..typed_target, default_type: "Value", boolean_type: none }
+  expect declarations(:typed("char", :conditional(choice, a, b)), target) == ["Value t1;"]
+
+  shortcut = Expr.either(a, after("g", b))
+  expect declarations(:typed("char", :conditional(a, shortcut, shortcut)), target) == ["char t1;"]
+}
+
+test "if one branch jumps, the other gives the type" {
+  value = Expr.typed("char", b)
+  source = each(Expr.conditional(a, value, :break_loop), Expr.conditional(a, :break_loop, value))
+  expect declarations(:block([:declare("x", source), x])) == ["char x = b;"]
+}
+
 test "a variable has the type of its initial value" {
   tree = Expr.block([:declare("x", :typed("char", a)), plus(x, :block([:assign("x", b), b]))])
   expect declarations(tree) == ["char x = a;", "char t1 = x;"]
@@ -44,6 +59,13 @@ test "a short-circuit's result passes through the boolean type" {
   tree = Expr.block([:declare("x", :typed("int", :both(a, after("log", b)))), x])
   expect declarations(tree) == ["bool t1 = a;", "int x = t1;"]
   expect declarations(:either(a, :return_nothing)) == ["bool t1 = a;"]
+}
+
+test "a variable doesn't hold a partial result of another type" {
+  source = Expr.conditional(a, :typed("double", :either(a, after("g", b))), b)
+  tree = Expr.block([:declare("x", :typed("int", source)), x])
+  expect declarations(tree, Target { ..typed_target, boolean_type: none })
+    == ["int x;", "  double t1 = a;"]
 }
 
 test "a type is never guessed" {
