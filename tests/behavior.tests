@@ -1,8 +1,8 @@
 // Compares what a random tree does with what the code that's emitted for it does.
 
-import hoist { Expr, Options, Target, emit, emit_value }
+import hoist { Expr, Operator, Options, Target, emit, emit_value }
 import ./reader { read_code, small_target }
-import ./support/model { Ending, Machine }
+import ./support/model { Ending, Machine, container }
 import ./support/random_trees { Trees }
 import ./trees { a, b, number }
 
@@ -41,6 +41,15 @@ test "it also does on a target that, like C, evaluates operands in another order
     emitted = read_code(emit(tree, target, options).text)
     (ending, machine) = observe(emitted, Machine { is_backward: true })
     expect (ending, Machine { ..machine, is_backward: false }) == observe(tree, Machine {})
+  }
+}
+
+test "it also does where a call can change a value's truth" (seed: Int) {
+  not_operator = Operator { ..small_target.not_operator, effect: :reads }
+  var trees = Trees(seed), start = Machine {}
+  for name in ["a", "x"] { start.outside[name] = container }
+  for _ in 0..50 {
+    expect_same_behavior(trees.body(), Target { ..small_target, not_operator }, start)
   }
 }
 

@@ -5,6 +5,9 @@
 
 import hoist { Expr }
 
+// This number stands for something like a Python list, whose truth a call can change.
+pub const container = 1_000_000
+
 pub type Ending = returned(Int) | threw(Int) | broke | continued
 
 pub data Machine {
@@ -41,24 +44,24 @@ fn Machine.evaluate(edit self, expr: Expr) -> Int fails Ending {
       (_, none) => @call(function, @operands(arguments))
     }
     :prefix("&", :variable(name)) => @address(name) else panic("{name} isn't declared")
-    :prefix(symbol, operand) => @operate(symbol, [0, @evaluate(operand)])
-    :infix(left, symbol, right) => @operate(symbol, @operands([left, right]))
-    :negation(operand) => number_for(@evaluate(operand) == 0)
+    :prefix(symbol, operand) => plain(@operate(symbol, [0, @evaluate(operand)]))
+    :infix(left, symbol, right) => plain(@operate(symbol, @operands([left, right])))
+    :negation(operand) => number_for(not @holds(operand))
     :both(left, right) => {
       first = @evaluate(left)
-      @logic_result(if first == 0 { first } else { @evaluate(right) })
+      @logic_result(if @is_true(first) { @evaluate(right) } else { first })
     }
     :either(left, right) => {
       first = @evaluate(left)
-      @logic_result(if first != 0 { first } else { @evaluate(right) })
+      @logic_result(if @is_true(first) { first } else { @evaluate(right) })
     }
-    :conditional(condition, then, otherwise) => if @evaluate(condition) != 0 {
+    :conditional(condition, then, otherwise) => if @holds(condition) {
       @evaluate(then)
     } else {
       @evaluate(otherwise)
     }
     :when(condition, body) => {
-      if @evaluate(condition) != 0 { _ = @evaluate(body) }
+      if @holds(condition) { _ = @evaluate(body) }
       0
     }
     :block(items) => @block(items)
@@ -86,6 +89,18 @@ fn Machine.evaluate(edit self, expr: Expr) -> Int fails Ending {
   }
 }
 
+fn Machine.is_true(self, value: Int) -> Bool {
+  if value == container { (@state & 1) == 1 } else { value != 0 }
+}
+
+fn Machine.holds(edit self, condition: Expr) -> Bool fails Ending {
+  value = @evaluate(condition)
+  @is_true(value)
+}
+
+// An operator never gives the container.
+fn plain(value: Int) -> Int { if value == container { 1 } else { value } }
+
 fn Machine.address(self, name: Str) -> Size? { @declared.find_last_where(entry => entry.0 == name) }
 
 fn Machine.variable(self, name: Str) -> edit Int {
@@ -102,7 +117,7 @@ fn Machine.operands(edit self, operands: [Expr]) -> List<Int> fails Ending {
 }
 
 fn Machine.logic_result(self, value: Int) -> Int {
-  if @gives_booleans { number_for(value != 0) } else { value }
+  if @gives_booleans { number_for(@is_true(value)) } else { value }
 }
 
 fn Machine.block(edit self, items: [Expr]) -> Int fails Ending {
@@ -121,7 +136,7 @@ fn Machine.block(edit self, items: [Expr]) -> Int fails Ending {
 
 fn Machine.makes_a_pass(edit self, condition: Expr, body: Expr) -> Bool fails Ending {
   {
-    if @evaluate(condition) == 0 { return false }
+    if not @holds(condition) { return false }
     _ = @evaluate(body)
   } catch ending {
     match ending {
@@ -166,7 +181,7 @@ fn Machine.call(edit self, function: Str, arguments: [Int]) -> Int fails Ending 
 
 fn Machine.form(edit self, pattern: Str, operands: [Int]) -> Int {
   match (pattern, operands) {
-    ("$1 - $2", [left, right]) => left - right
+    ("$1 - $2", [left, right]) => plain(left - right)
     ("cells[$1]", [index]) => @cells[index]
     ("cells[$2] = $1", [value, index]) => {
       @cells[index] = value
