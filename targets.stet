@@ -1,6 +1,6 @@
 // Descriptions of some common languages, to use as they are or to start from.
 //
-// Their operators are marked as they behave on numbers, strings and booleans.
+// Their infix and prefix operators are marked as they behave on numbers, strings and booleans.
 
 pub module
 
@@ -58,9 +58,11 @@ pub const python: Target = Target {
     operators("**", 20, :right, :may_fail),
   ].flat_map(row => row),
   prefix_operators: operators("+ - ~", 20),
-  or_operator: Operator { symbol: "or", precedence: 1 },
-  and_operator: Operator { symbol: "and", precedence: 2 },
-  not_operator: Operator { symbol: "not", precedence: 3 },
+
+  // A list is true only while it has items.
+  or_operator: Operator { symbol: "or", precedence: 1, effect: :reads },
+  and_operator: Operator { symbol: "and", precedence: 2, effect: :reads },
+  not_operator: Operator { symbol: "not", precedence: 3, effect: :reads },
   conditional: "$then if $condition else $otherwise",
   unit: "None",
   define: "$name = $value",

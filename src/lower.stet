@@ -5,6 +5,7 @@
 part proofs/lowering, proofs/operands
 
 import ./code { Connective, Statement, Value, adds_no_variables, are_newer_than, truth_test }
+import ./effect { Effect }
 import ./meaning/machine { State, Step }
 import ./meaning/of_code {
   compute, compute_all, execute, execute_loop, execute_test, only_need, run_in_turn,
@@ -31,7 +32,8 @@ pub fn Lowerer.lower(self, term: Term, needs_value: Bool) -> Lowered {
   // Whatever the calls return, the code does just what the term does. So side effects keep their
   // order and count, and nothing runs that's in an untaken branch or a short-circuited operand.
   // - The machine evaluates operands in order, and has no types.
-  // - It doesn't let a call reach a shared variable that the tree declares.
+  // - It doesn't let a call reach a shared variable that the tree declares, or change a value's
+  //   truth.
   claim every state: State {
     expected = evaluate(term, @target.unit, state.within(term.scope()))
     after_setup = execute(result.statements, state)
@@ -385,7 +387,7 @@ fn Lowerer.lift(
     identical(out, old out) and result == operands.map(operand => operand.value)
   }
 
-  is_saved = operands_to_save(operands, @target.evaluates_in_order)
+  is_saved = operands_to_save(operands, @target)
   var values = List<Value>()
   for at, operand in take operands {
     invariant @computes_all(terms[..at], scope, values, old out, out)
@@ -414,16 +416,16 @@ fn Lowerer.temporary(self, term: Term) -> Variable {
   Variable { name: @temporary_prefix, origin: :temporary(term.id), type_name: term.type_name }
 }
 
-fn operands_to_save(operands: [Operand], evaluates_in_order: Bool) -> List<Bool> {
+fn operands_to_save(operands: [Operand], target: Target) -> List<Bool> {
   claim saves_enough(operands, result)
 
   // Taking the footprints reads each operand in full, which is slow to do at every level of a tree.
-  if evaluates_in_order and operands.all(operand => operand.setup.is_empty()) {
+  if target.evaluates_in_order and operands.all(operand => operand.setup.is_empty()) {
     return List.filled(operands.size, false)
   }
 
-  footprints = operands.map(operand => operand.footprint())
-  is_saved = must_save(footprints, evaluates_in_order)
+  footprints = operands.map(operand => operand.footprint(target.truth_effect()))
+  is_saved = must_save(footprints, target.evaluates_in_order)
   prove every later in 0..operands.size {
     every at in 0..later {
       if not is_saved[at] {
@@ -443,11 +445,11 @@ fn operands_to_save(operands: [Operand], evaluates_in_order: Bool) -> List<Bool>
   is_saved
 }
 
-fn Operand.footprint(self) -> OperandFootprint {
+fn Operand.footprint(self, truth: Effect) -> OperandFootprint {
   claim @is_covered_by(result)
 
   var setup = Footprint {}, value = Footprint {}
-  setup.add_statements(@setup)
-  value.add_value(@value)
+  setup.add_statements(@setup, truth)
+  value.add_value(@value, truth)
   OperandFootprint { setup, value }
 }

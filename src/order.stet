@@ -103,7 +103,8 @@ fn Footprint.add_effect(edit self, effect: Effect) {
   if effect.is_at_least(@effect) { @effect = effect }
 }
 
-pub fn Footprint.add_value(edit self, value: Value) {
+// `truth` is the effect of testing whether a value is true.
+pub fn Footprint.add_value(edit self, value: Value, truth: Effect) {
   // Nothing that the value does is left out, and nor is it by any footprint that this grows into.
   claim every larger: Footprint {
     if larger.includes(self) { larger.includes(old self) and larger.covers_value(value) }
@@ -117,22 +118,42 @@ pub fn Footprint.add_value(edit self, value: Value) {
     }
     :apply(operation, operands) => {
       @add_effect(operation.effect)
-      for operand in operands { @add_value(operand) }
+      for operand in operands { @add_value(operand, truth) }
     }
-    :negation(operand) => @add_value(operand)
+    :negation(operand) => @add_test(operand, truth)
     :logic(_, left, right) => {
-      @add_value(left)
-      @add_value(right)
+      @add_test(left, truth)
+      @add_value(right, truth)
     }
     :conditional(condition, then, otherwise) => {
-      @add_value(condition)
-      @add_value(then)
-      @add_value(otherwise)
+      @add_test(condition, truth)
+      @add_value(then, truth)
+      @add_value(otherwise, truth)
     }
   }
 }
 
-pub fn Footprint.add_statements(edit self, statements: [Statement]) {
+fn Footprint.add_test(edit self, tested: Value, truth: Effect) {
+  claim every larger: Footprint {
+    if larger.includes(self) { larger.includes(old self) and larger.covers_value(tested) }
+  }
+
+  @add_value(tested, truth)
+  if may_be_mutable(tested) { @add_effect(truth) }
+}
+
+// A pure operator makes a new value, and any other operator counts as a read already.
+fn may_be_mutable(value: Value) -> Bool {
+  match value {
+    :literal(_) | :variable(_) => true
+    :apply(operation, _) => operation.notation is not (:prefix(_) | :infix(_))
+    :negation(_) => false
+    :logic(_, _, right) => may_be_mutable(right)  // Its left side has been tested already.
+    :conditional(_, then, otherwise) => may_be_mutable(then) or may_be_mutable(otherwise)
+  }
+}
+
+pub fn Footprint.add_statements(edit self, statements: [Statement], truth: Effect) {
   claim every larger: Footprint {
     if larger.includes(self) { larger.includes(old self) and larger.covers(statements) }
   }
@@ -140,25 +161,25 @@ pub fn Footprint.add_statements(edit self, statements: [Statement]) {
   for statement in statements {
     match statement {
       // Nothing that comes earlier can see a new variable.
-      :declare(_, initial) => if initial is some(value) { @add_value(value) }
+      :declare(_, initial) => if initial is some(value) { @add_value(value, truth) }
       :assign(variable, value) => {
-        @add_value(value)
+        @add_value(value, truth)
         @assigns.put(variable.identity())
         if variable.is_shared { @assigns_shared = true }
       }
-      :perform(value) => @add_value(value)
+      :perform(value) => @add_value(value, truth)
       :branch(condition, then, otherwise) => {
-        @add_value(condition)
-        @add_statements(then)
-        @add_statements(otherwise)
+        @add_test(condition, truth)
+        @add_statements(then, truth)
+        @add_statements(otherwise, truth)
       }
       :repeat(condition, body) => {
-        if condition is some(value) { @add_value(value) }
-        @add_statements(body)
+        if condition is some(value) { @add_test(value, truth) }
+        @add_statements(body, truth)
         @may_not_finish = true
       }
       :return_with(returned) => {
-        if returned is some(value) { @add_value(value) }
+        if returned is some(value) { @add_value(value, truth) }
         @may_not_finish = true
       }
       :break_loop | :continue_loop => @may_not_finish = true

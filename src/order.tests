@@ -11,8 +11,8 @@ fn call(effect: Effect) -> Value {
 
 fn operand(setup: [Statement], value: Value) -> OperandFootprint {
   var footprint = OperandFootprint { setup: Footprint {}, value: Footprint {} }
-  footprint.setup.add_statements(setup)
-  footprint.value.add_value(value)
+  footprint.setup.add_statements(setup, truth: :pure)
+  footprint.value.add_value(value, truth: :pure)
   footprint
 }
 

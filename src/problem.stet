@@ -4,6 +4,7 @@ pub type Problem =
   | unknown_hole(Text, Text)        // The pattern, and the hole's name.
   | hole_not_used_once(Text, Text)  // The pattern, and the hole's name.
   | unknown_operator(Text)
+  | test_does_too_much(Text)  // The symbol of "and", "or" or "not".
   | not_a_name(Text)
   | declared_outside_block(Text)
   | missing_type(Text)  // The declaration, with a question mark for its type.
@@ -14,6 +15,7 @@ Problem is Shown {
       :unknown_hole(pattern, hole) => "`{pattern}` can't use ${hole}. For a dollar sign, write $$"
       :hole_not_used_once(pattern, hole) => "`{pattern}` has to use ${hole} exactly once"
       :unknown_operator(symbol) => "the target doesn't list the operator `{symbol}`"
+      :test_does_too_much(symbol) => "the operator `{symbol}` can only be `:pure` or `:reads`"
       :not_a_name(text) => "`{text}` can't be a variable's name"
       :declared_outside_block(name) => "the declaration of `{name}` has to be an item of a block"
       :missing_type(line) => "`{line}` needs a type. Make its value `typed`, or set `default_type`"

@@ -1,6 +1,7 @@
 // A target whose patterns have been read and checked.
 
 import ./pattern { Pattern, parse }
+import ./problem { Problem }
 import ./target { Target }
 
 pub data Syntax {
@@ -17,6 +18,11 @@ pub data Syntax {
 }
 
 pub fn Syntax.new(target: Target) -> Syntax {
+  // The emitted code may test a value twice, or leave out a test whose answer isn't used.
+  for operator in [target.and_operator, target.or_operator, target.not_operator] {
+    if operator.effect.is_at_least(:may_fail) { fail Problem.test_does_too_much(operator.symbol) }
+  }
+
   Syntax {
     target,
     conditional: target.conditional.map(text => parse(text, ["condition", "then", "otherwise"])),

@@ -20,6 +20,9 @@ pub data Operator {
 pub data Target {
   infix_operators: List<Operator>,
   prefix_operators: List<Operator>,
+
+  // These three are pure, unless a value's truth can change, as a Python list's does. Marking any
+  // of them as `:reads` says so for all of them, and for conditions too.
   and_operator: Operator = Operator { symbol: "&&", precedence: 2 },
   or_operator: Operator = Operator { symbol: "||", precedence: 1 },
   not_operator: Operator = Operator { symbol: "!", precedence: 20 },
@@ -66,6 +69,17 @@ pub data Target {
 
   // These are the words that can't be a variable's name.
   keywords: List<Text> = [],
+}
+
+// What it takes to find out whether a value is true.
+pub fn Target.truth_effect(self) -> Effect {
+  if @and_operator.effect == :pure
+      and @or_operator.effect == :pure
+      and @not_operator.effect == :pure {
+    :pure
+  } else {
+    :reads
+  }
 }
 
 // Returns the pieces of the target's description that could refer to a function, a type or a value.

@@ -1,6 +1,7 @@
 // Values whose truth can change, such as Python's lists.
 
-import hoist { Expr }
+import hoist { Expr, Operator, Options, Target, emit }
+import hoist/targets { javascript, python }
 import ./trees { a, act, after, b, number, python_for }
 
 fn use(take first: Expr, take second: Expr) -> Expr { :call("f", :writes, [first, second]) }
@@ -13,4 +14,20 @@ test "a list is tested before a later operand fills it" {
 test "a list is emptied before a later operand tests it" {
   expect python_for(use(act("a.pop"), :when(a, :assign("b", number(1)))))
     == "t1 = a.pop()\nif a:\n    b = 1\nf(t1, None)"
+}
+
+test "a comparison's truth can't change, and nor can anything's in JavaScript" {
+  expect python_for(use(:negation(:infix(a, "<", b)), after("g", b))) == "g()\nf(not a < b, b)"
+  expect emit(use(:negation(a), after("g", b)), javascript, Options { locals: ["a"] }).names == []
+}
+
+test "a test that may fail or has side effects is refused" {
+  operator = Operator { symbol: "?", precedence: 1, effect: each(:may_fail, :writes) }
+  target = each(
+    Target { ..python, and_operator: operator },
+    Target { ..python, or_operator: operator },
+    Target { ..python, not_operator: operator },
+  )
+
+  expect emit(a, target) fails :test_does_too_much("?")
 }

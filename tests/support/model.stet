@@ -99,7 +99,9 @@ fn Machine.holds(edit self, condition: Expr) -> Bool fails Ending {
 }
 
 // An operator never gives the container.
-fn plain(value: Int) -> Int { if value == container { 1 } else { value } }
+fn plain(value: Int) -> Int {
+  if value == container { 1 } else { value }
+}
 
 fn Machine.address(self, name: Str) -> Size? { @declared.find_last_where(entry => entry.0 == name) }
 
