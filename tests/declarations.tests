@@ -115,3 +115,13 @@ test "a shared variable that starts a call's name is saved before a call can rep
     == "x = a\nt1 = x\nreplace()\nt1.append(b)"
   expect python_for(:block([:declare("x", a), use])) == "x = a\nreplace()\nx.append(b)"
 }
+
+test "a declaration doesn't capture a name that a string interpolates" {
+  greeting = Expr.form(`f"Hi, {name}"`, :reads, [])
+  expect python_for(:return_value(plus(via("name", a), greeting)))
+    == "name_2 = a\n" + `return name_2 + f"Hi, {name}"`
+}
+
+test "nor one that a target's pattern writes with two dollar signs" {
+  expect emit(via("$t", a), Target { ..python, if_start: "if $$t($condition):" }).names == ["$t_2"]
+}
