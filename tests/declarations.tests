@@ -125,3 +125,32 @@ test "a declaration doesn't capture a name that a string interpolates" {
 test "nor one that a target's pattern writes with two dollar signs" {
   expect emit(via("$t", a), Target { ..python, if_start: "if $$t($condition):" }).names == ["$t_2"]
 }
+
+test "however text mentions a name, and wherever that text is, the name isn't declared" {
+  (name, text) = each(
+    ("x", "x"),
+    ("$x", "$x"),
+    ("x", `f'{x}'`),
+    ("x", `f"""a "b {x!r}"""`),
+    ("x", `"""a"b""" + x + """c"d"""`),
+    ("x", "`$\{x}`"),
+    ("x", `"#{x}"`),
+    ("x", `"a$x"`),
+    ("$x", `"a$x"`),
+    ("x", `"\(x)"`),
+  )
+
+  pattern = text.replace("$", "$$")
+  (mention, target) = each(
+    (Expr.literal(text), python),
+    (Expr.call("table[{text}].run", :writes, []), python),
+    (Expr.form(pattern, :reads, []), python),
+    (Expr.statement("print({pattern})", []), python),
+    (Expr.typed(text, a), python),
+    (a, Target { ..python, unit: text }),
+    (a, Target { ..python, return_nothing: "return {text}" }),
+    (a, Target { ..python, perform: "trace({pattern}, $value)" }),
+  )
+
+  expect emit(:block([via(name, a), mention]), target).names == ["{name}_2"]
+}
