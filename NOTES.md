@@ -19,6 +19,7 @@
 - A call that may fail or has side effects is never put off past a loop, since the loop might not end.
 - A comparison is negated with "not", and never turned around, since that would be wrong for a NaN.
 - Every declaration in one piece of code has its own name, even in blocks that don't overlap. The first to be printed keeps the name, and the others get `_2`, `_3` and so on.
+- A declaration is also renamed if its name is a word in a string that may interpolate, which is one with `{`, `$` or `\(` in it.
 - Temporaries are numbered from 1 in the order that they're printed, and skip any word that's in the tree's text.
 - A name is made of letters, digits, `_`, `$` and characters outside ASCII, and doesn't start with a digit. Names that differ in case are different.
 - A line break inside a literal or a pattern isn't indented.

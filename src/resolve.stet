@@ -266,8 +266,8 @@ fn Resolver.variable(edit self, name: Str) -> Variable {
   Variable { name, origin: :outside, is_shared: not @locals.has(name) }
 }
 
-// Keeps the emitted code from hiding anything that a piece of the target's own text refers to. A
-// word in a string may be interpolated, so the names that are made up avoid those too.
+// Keeps the emitted code from hiding anything that a piece of the target's own text refers to. The
+// names that are made up avoid even a field or a word in a plain string, since that costs nothing.
 fn Resolver.note_outside_text(edit self, text: Str) {
   @outside_names.extend(words.names_in(text))
   @mentioned_names.extend(words.all_words_in(text))

@@ -84,22 +84,25 @@ pub fn Target.truth_effect(self) -> Effect {
 
 // Returns the pieces of the target's description that could refer to a function, a type or a value.
 pub fn own_texts(target: Target) -> List<Text> {
-  texts: List<Text?> = [
+  patterns: List<Text?> = [
     target.conditional,
-    target.unit,
     target.define,
     target.declare,
     target.assign,
     target.perform,
     target.return_value,
+    target.if_start,
+    target.else_if,
+    target.while_start,
+  ]
+
+  plain_texts: List<Text?> = [
+    target.unit,
     target.return_nothing,
     target.break_loop,
     target.continue_loop,
-    target.if_start,
-    target.else_if,
     target.else_start,
     target.if_end,
-    target.while_start,
     target.endless_loop_start,
     target.loop_end,
     target.empty_body,
@@ -107,5 +110,5 @@ pub fn own_texts(target: Target) -> List<Text> {
     target.boolean_type,
   ]
 
-  texts.filter_map(text => text)
+  patterns.filter_map(text => (try text).replace("$$", "$")) + plain_texts.filter_map(text => text)
 }

@@ -1,5 +1,7 @@
 // The little that the package has to know about the target's own text, such as a literal.
 
+const quotes = ascii_set("\"'`")
+
 // Every byte of a character outside ASCII counts as a letter.
 pub fn is_word_byte(byte: u8) -> Bool {
   byte.is_letter() or byte.is_digit() or byte is '_' | '$' or byte >= 0x80
@@ -16,9 +18,16 @@ pub fn first_word(text: Str) -> Str {
 
 pub fn all_words_in(text: Str) -> List<Text> { words_after(text, _ => true) }
 
-// Returns the words that could be variables or functions, leaving out fields and strings.
+// Returns the words that could be variables or functions, leaving out fields and plain strings.
 pub fn names_in(text: Str) -> List<Text> {
-  words_after(without_strings(text), before => before.ends_with("..") or not before.ends_with("."))
+  code = spans(text).map(span => if span.is_string { code_in(span.text) } else { copy span.text })
+  words_after(code.join(""), before => before.ends_with("..") or not before.ends_with("."))
+}
+
+// Any word in a string that may interpolate counts as code. "$x" means x in Kotlin, and $x in PHP.
+fn code_in(string: Str) -> Text {
+  may_interpolate = string.has('{') or string.has('$') or string.contains(`\(`)
+  if may_interpolate { string.replace("$", " ") + string.replace("$", " $") } else { " " }
 }
 
 // Returns each word for which `is_wanted` accepts the text that comes before it.
@@ -56,21 +65,38 @@ pub fn outermost(text: Str) -> Text {
 
 // Replaces each quoted string with a single double quote.
 fn without_strings(text: Str) -> Text {
-  var outline = "", quote: Char? = none, is_escaped = false
-  for char in text.chars {
-    if is_escaped {
-      is_escaped = false
-    } else if quote is some(closer) {
-      is_escaped = char == '\\'
-      if char == closer { quote = none }
-    } else if char is '"' | '\'' | '`' {
-      quote = char
-      outline.push('"')
-    } else {
-      outline.push_char(char)
-    }
+  spans(text).map(span => if span.is_string { "\"" } else { span.text }).join("")
+}
+
+// A string with its quotes, or the code between two strings.
+data Span { text: Str, is_string: Bool }
+
+fn spans(text: Str) -> List<Span> {
+  var found = List<Span>(), rest = text
+  while rest.find_in(quotes) is some(start) {
+    decreases rest.size
+
+    // A quote that's never closed didn't start a string.
+    size = string_size(rest[start..]) else return [Span { text, is_string: false }]
+    found.push(Span { text: rest[..start], is_string: false })
+    found.push(Span { text: rest[start..start + size], is_string: true })
+    rest = rest[start + size..]
   }
 
-  // A quote that's never closed didn't start a string.
-  if quote is none { outline } else { text }
+  found.push(Span { text: rest, is_string: false })
+  found
+}
+
+// Returns the size of the string that the text starts with, which may have triple quotes.
+fn string_size(text: Str) -> Int? {
+  claim if result is some(size) { 0 < size <= text.size }
+
+  quote = if text.starts_with(text[..1].repeat(3)) { text[..3] } else { text[..1] }
+  var at = quote.size
+  while at <= text.size - quote.size {
+    if text.bytes[at..].starts_with(quote) { return at + quote.size }
+    at += if text[at] == '\\' { 2 } else { 1 }
+  }
+
+  none
 }
