@@ -22,6 +22,6 @@
 - A declaration is also renamed if its name is a word in a string that may interpolate, which is one with `{`, `$` or `\(` in it.
 - Temporaries are numbered from 1 in the order that they're printed, and skip any word that's in the tree's text.
 - A name is made of letters, digits, `_`, `$` and characters outside ASCII, and doesn't start with a digit. Names that differ in case are different.
-- A line break inside a literal or a pattern isn't indented.
+- Each line of a `statement` or of a target's pattern is indented, unless it starts inside quotes or brackets. A literal's lines never are, so that's the place for a heredoc.
 - `typed` goes on a declaration's value. Around the declaration itself it's refused, as that's then not an item of a block.
 - If one `typed` is around another, a variable that holds the value gets the outer type.

@@ -1,11 +1,12 @@
 // A piece of the target's syntax with holes in it, such as "let $name = $value;".
 
 import ./problem { Problem }
+import ./words
 
 const hole_letters = ascii_set_where(c => c is 'a'..='z' | '0'..='9')
 
 // A hole holds the position of its filling. Two pieces of text are never next to each other.
-pub type Piece = text(Text) | hole(Size)
+pub type Piece = text(Text) | hole(Size) | line_break
 
 pub data Pattern { pieces: List<Piece> = [] }
 
@@ -14,24 +15,28 @@ pub data Pattern { pieces: List<Piece> = [] }
 // name, may appear any number of times.
 pub fn parse(source: Str, operands: [Text], labels: [Text] = []) -> Pattern {
   holes = Set.of(operands + labels)
-  var pattern = Pattern {}, use_counts = List.filled(holes.size, 0), rest = source
-  loop {
-    decreases rest.size
+  var pattern = Pattern {}, use_counts = List.filled(holes.size, 0)
+  for at, line in words.code_lines(source) {
+    if at > 0 { pattern.pieces.push(:line_break) }
+    var rest = line[..]
+    loop {
+      decreases rest.size
 
-    (before, after) = rest.cut('$')
-    pattern.add_text(before)
-    marked = after else break
-    if marked.strip_prefix("$") is some(unescaped) {
-      pattern.add_text("$")
-      rest = unescaped
-      continue
+      (before, after) = rest.cut('$')
+      pattern.add_text(before)
+      marked = after else break
+      if marked.strip_prefix("$") is some(unescaped) {
+        pattern.add_text("$")
+        rest = unescaped
+        continue
+      }
+
+      name = marked[..marked.bytes.skip(0, hole_letters)]
+      position = holes.position(name) else fail Problem.unknown_hole(source, name)
+      pattern.pieces.push(:hole(position))
+      use_counts[position] += 1
+      rest = marked[name.size..]
     }
-
-    name = marked[..marked.bytes.skip(0, hole_letters)]
-    position = holes.position(name) else fail Problem.unknown_hole(source, name)
-    pattern.pieces.push(:hole(position))
-    use_counts[position] += 1
-    rest = marked[name.size..]
   }
 
   for position, operand in operands {
@@ -46,13 +51,14 @@ fn Pattern.add_text(edit self, text: Str) {
   if edit @pieces.last() is some(:text(last)) { last.add(text) } else { @pieces.push(:text(text)) }
 }
 
-// A dollar sign in a filling is left alone.
-pub fn Pattern.fill(self, fillings: [Text]) -> Text {
+// A dollar sign or a line break in a filling is left alone.
+pub fn Pattern.fill(self, fillings: [Text], indentation: Str = "") -> Text {
   var filled = ""
   for piece in @pieces {
     match piece {
       :text(text) => filled.add(text)
       :hole(position) => filled.add(fillings[position])
+      :line_break => filled.add("\n{indentation}")
     }
   }
 
@@ -61,7 +67,13 @@ pub fn Pattern.fill(self, fillings: [Text]) -> Text {
 
 // Returns the pattern with an empty pair of brackets in each hole.
 pub fn Pattern.outline(self) -> Text {
-  @pieces.map(piece => if piece is :text(text) { text } else { "[]" }).join("")
+  @pieces
+    .map(piece => match piece {
+      :text(text) => copy text
+      :hole(_) => "[]"
+      :line_break => "\n"
+    })
+    .join("")
 }
 
 // Whether the piece has punctuation on both sides that no operator can reach across, as in "f($1)"
@@ -71,7 +83,7 @@ pub fn Pattern.is_delimited(self, at: Size) -> Bool {
   match @pieces.get(at + 1) {
     some(:text(after)) => before.trim_end().bytes.last() is some('(' | '[' | '{' | ',')
       and after.trim_start().get(0) is some(')' | ']' | '}' | ',')
-    some(:hole(_)) => false
+    some(:hole(_) | :line_break) => false
     none => before.ends_with(" = ")
   }
 }

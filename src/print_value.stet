@@ -1,6 +1,6 @@
 // Prints a value, with only the parentheses that the target's precedence table calls for.
 
-import ./code { Notation, Value }
+import ./code { Notation, Operation, Value }
 import ./names { Names }
 import ./pattern { Pattern }
 import ./syntax { Syntax }
@@ -26,8 +26,11 @@ pub fn print_value(value: Value, syntax: Syntax, edit names: Names) -> Text {
 }
 
 // This never adds parentheses around the whole, since the value may be a statement's form.
-pub fn print_performed(value: Value, syntax: Syntax, edit names: Names) -> Text {
-  print(value, syntax, edit names).text
+pub fn print_performed(value: Value, syntax: Syntax, edit names: Names, indentation: Str) -> Text {
+  :apply(Operation { notation: :form(pattern), .. }, operands) =
+    value else return print(value, syntax, edit names).text
+
+  print_form(pattern, operands.map(each => print(each, syntax, edit names)), indentation).text
 }
 
 fn print(value: Value, syntax: Syntax, edit names: Names) -> Printed {
@@ -76,7 +79,7 @@ fn print_operation(notation: Notation, take operands: List<Printed>) -> Printed 
   }
 }
 
-fn print_form(pattern: Pattern, operands: [Printed]) -> Printed {
+fn print_form(pattern: Pattern, operands: [Printed], indentation: Str = "") -> Printed {
   var fillings: List<Text> = List.filled(operands.size, "")
   for at, piece in pattern.pieces {
     :hole(position) = piece else continue
@@ -84,7 +87,7 @@ fn print_form(pattern: Pattern, operands: [Printed]) -> Printed {
       (copy operands[position]).at_rank(if pattern.is_delimited(at) { loosest } else { tightest })
   }
 
-  Printed { text: pattern.fill(fillings), rank: text_rank(pattern.outline()) }
+  Printed { text: pattern.fill(fillings, indentation), rank: text_rank(pattern.outline()) }
 }
 
 // An operand of the same precedence gets parentheses, or -(-x) would be read as a decrement.

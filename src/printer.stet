@@ -7,6 +7,7 @@ import ./print_value { print_performed, print_value }
 import ./problem { Problem }
 import ./syntax { Syntax }
 import ./variable { Variable }
+import ./words
 
 pub type Printer {
   syntax: read Syntax,
@@ -35,8 +36,9 @@ fn Printer.statement(edit self, statement: Statement) {
   target = syntax.target
   match statement {
     :declare(variable, initial) => @declaration(variable, initial)
-    :assign(variable, value) => @line(syntax.assign.fill([@value(value), @names.name_of(variable)]))
-    :perform(value) => @line(syntax.perform.fill([print_performed(value, syntax, edit @names)]))
+    :assign(variable, value) => @fill(syntax.assign, [@value(value), @names.name_of(variable)])
+    :perform(value) =>
+      @fill(syntax.perform, [print_performed(value, syntax, edit @names, @indentation())])
     :branch(condition, then, otherwise) => {
       @line_with(syntax.if_start, condition)
       @body(then)
@@ -92,18 +94,20 @@ fn Printer.declaration(edit self, variable: Variable, initial: Value?) {
   type_name = variable.type_name else syntax.target.default_type
   is_type_missing = type_name is none and pattern.pieces.has(:hole(fillings.size))
   fillings.push(type_name else "?")
-  line = pattern.fill(fillings)
-  if is_type_missing { fail Problem.missing_type(line) }
-  @line(line)
+  if is_type_missing { fail Problem.missing_type(pattern.fill(fillings)) }
+  @fill(pattern, fillings)
 }
 
-fn Printer.line_with(edit self, pattern: Pattern, value: Value) {
-  @line(pattern.fill([@value(value)]))
+fn Printer.line_with(edit self, pattern: Pattern, value: Value) { @fill(pattern, [@value(value)]) }
+
+fn Printer.fill(edit self, pattern: Pattern, fillings: [Text]) {
+  indentation = @indentation()
+  @text.add("{indentation}{pattern.fill(fillings, indentation)}\n")
 }
 
-// A line break inside the text isn't indented, since that would change a multi-line string.
+// Prints one of the target's texts that has no holes.
 fn Printer.line(edit self, text: Str) {
-  for _ in 0..@depth { @text.add(@syntax.target.indent) }
-  @text.add(text)
-  @text.push('\n')
+  for line in words.code_lines(text) { @text.add("{@indentation()}{line}\n") }
 }
+
+fn Printer.indentation(self) -> Text { @syntax.target.indent.repeat(@depth) }

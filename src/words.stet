@@ -63,6 +63,29 @@ pub fn outermost(text: Str) -> Text {
   outline
 }
 
+// Splits the text wherever a line starts that can be indented. One in a string can't be, and
+// brackets may be a string too, as in Lua. An empty line needn't be.
+pub fn code_lines(text: Str) -> List<Text> {
+  var lines = List<Text>(), line_start = 0, span_start = 0, depth = 0
+  for span in spans(text) {
+    if not span.is_string {
+      for at in span_start..span_start + span.text.size {
+        if text[at] is '(' | '[' | '{' { depth += 1 }
+        if text[at] is ')' | ']' | '}' { depth -= 1 }
+        if text[at] == '\n' and depth <= 0 and text.get(at + 1) is some(next) and next != '\n' {
+          lines.push(text[line_start..at])
+          line_start = at + 1
+        }
+      }
+    }
+
+    span_start += span.text.size
+  }
+
+  lines.push(text[line_start..])
+  lines
+}
+
 // Replaces each quoted string with a single double quote.
 fn without_strings(text: Str) -> Text {
   spans(text).map(span => if span.is_string { "\"" } else { span.text }).join("")

@@ -18,3 +18,7 @@ test "names are told from fields and strings" {
   expect names_in(text) == ["größe", "rest"]
   expect all_words_in(text) == ["größe", "log", "a", "b", "rest"]
 }
+
+test "no text is lost by splitting it into lines" (text: Text) {
+  expect code_lines(text).join("\n") == text
+}

@@ -44,3 +44,9 @@ test "code that's a level deeper has every line indented" (seed: Int) {
   lines = emit(tree, two_line_target).text.lines().map(line => "    {line}\n")
   expect emit(tree, two_line_target, Options { depth: 1 }).text == lines.join("")
 }
+
+test "a line break in a string, in brackets or in an operand is left as it was" {
+  text = each("'''a\nb'''", "'''a 'b\nc' d'''", "[[a\nb]]")
+  expect python_for(:when(a, :statement("x = {text}\ny = $1", [:literal("<<END\nb\nEND")])))
+    == "if a:\n    x = {text}\n    y = <<END\nb\nEND"
+}
