@@ -13,3 +13,24 @@ test "nor is a keyword that starts a call" {
   tree = Expr.block([:declare("new", a), :call("new Row", :writes, [:variable("new")])])
   expect emit(tree, javascript).text == "let new_2 = a;\nnew Row(new_2);\n"
 }
+
+// Returns the call's last line, where its first word has been declared and then assigned to.
+fn called_after_assigning(function: Str) -> Text {
+  call = Expr.call(function, :writes, [:block([:assign("b", a), a])])
+  copy python_for(:block([:declare("b", a), call])).lines().last() else panic("there's a call")
+}
+
+// Only a variable's earlier value is used.
+test called_after_assigning {
+  "b"        => "t1(a)"
+  "b.run"    => "t1.run(a)"
+  "b?.run"   => "t1?.run(a)"
+  "b->run"   => "t1->run(a)"
+  "b:run"    => "t1:run(a)"
+  "b[0]"     => "t1[0](a)"
+  "b().run"  => "t1().run(a)"
+  "b''.join" => "b''.join(a)"
+  `b"".join` => `b"".join(a)`
+  "b::run"   => "b::run(a)"
+  "b Row"    => "b Row(a)"
+}
