@@ -246,8 +246,7 @@ fn Resolver.declaration(edit self, name: Str, source: Expr, is_shared: Bool) -> 
 // A function's name may start with a variable that the tree declares or assigns to, so that part is
 // treated as an operand. No call is expected to change an outside one, or it would always be saved.
 fn Resolver.function_name(edit self, function: Str) -> (Shape, Text) {
-  first = words.first_word(function)
-  if not words.is_name(first) {
+  first = words.leading_variable(function) else {
     @note_outside_text(function)
     return (:literal(function), "")
   }

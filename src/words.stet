@@ -11,9 +11,11 @@ pub fn is_name(text: Str) -> Bool {
   text.get(0) is some(first) and not first.is_digit() and text.bytes.all(is_word_byte)
 }
 
-// Returns the word that the text starts with, which may be empty.
-pub fn first_word(text: Str) -> Str {
-  text[..text.bytes.find_where(byte => not is_word_byte(byte)) else text.size]
+// Returns the variable that the text starts with. `new Row`, `b"".join` and `std::max` have none.
+pub fn leading_variable(text: Str) -> Str? {
+  end = text.bytes.find_where(byte => not is_word_byte(byte)) else text.size
+  is_other_word = text.get(end) is some(' ' | '"' | '\'') or text[end..].starts_with("::")
+  if is_name(text[..end]) and not is_other_word { text[..end] } else { none }
 }
 
 pub fn all_words_in(text: Str) -> List<Text> { words_after(text, _ => true) }
