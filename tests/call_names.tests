@@ -34,3 +34,12 @@ test called_after_assigning {
   "b::run"   => "b::run(a)"
   "b Row"    => "b Row(a)"
 }
+
+fn is_refused(tree: Expr) -> Bool {
+  _ = python_for(tree) catch _ { return true }
+  false
+}
+
+test "a call is refused if its arguments would change which function its name picks" {
+  expect is_refused(:call("handlers[a].run", :writes, [:block([:assign("a", b), b])]))
+}
