@@ -2,6 +2,8 @@
 
 import hoist { Expr, emit }
 import hoist/targets { javascript }
+import ./support/model { Machine }
+import ./support/random_trees { Trees }
 import ./trees { a, b, python_for }
 
 test "a string's prefix isn't taken for a variable" {
@@ -42,4 +44,20 @@ fn is_refused(tree: Expr) -> Bool {
 
 test "a call is refused if its arguments would change which function its name picks" {
   expect is_refused(:call("handlers[a].run", :writes, [:block([:assign("a", b), b])]))
+}
+
+test "that's so for any arguments that change it, and no others' assignments" (seed: Int) {
+  function = each("table[x].run", "(*x)", "pick(1 + x)")
+  var trees = Trees(seed)
+  for _ in 0..10 {
+    argument = trees.expression()
+    var machine = Machine {}
+    _ = machine.run(argument)
+    if machine.outside.get("x") != Machine {}.outside.get("x") {
+      expect is_refused(:call(function, :writes, [argument]))
+    }
+
+    expect not is_refused(:block([argument, :call(function, :writes, [a]), argument]))
+    expect not is_refused(:call("table[0]->x", :writes, [argument]))
+  }
 }
