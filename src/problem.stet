@@ -7,7 +7,8 @@ pub type Problem =
   | test_does_too_much(Text)  // The symbol of "and", "or" or "not".
   | not_a_name(Text)
   | declared_outside_block(Text)
-  | missing_type(Text)  // The declaration, with a question mark for its type.
+  | function_changes(Text, Text)  // A call's name, and a variable in it.
+  | missing_type(Text)            // The declaration, with a question mark for its type.
 
 Problem is Shown {
   fn text(self) -> Text {
@@ -18,6 +19,8 @@ Problem is Shown {
       :test_does_too_much(symbol) => "the operator `{symbol}` can only be `:pure` or `:reads`"
       :not_a_name(text) => "`{text}` can't be a variable's name"
       :declared_outside_block(name) => "the declaration of `{name}` has to be an item of a block"
+      :function_changes(function, name) =>
+        "the arguments of `{function}` assign to `{name}`. Use a form, and pass that as an operand"
       :missing_type(line) => "`{line}` needs a type. Make its value `typed`, or set `default_type`"
     }
   }

@@ -15,6 +15,8 @@ import ./term {
 import ./variable { Variable }
 import ./words
 
+const brackets = ascii_set("([")
+
 pub data Resolved { term: Term, names: Names }
 
 pub fn resolve(tree: Expr, target: Target, options: Options) -> Resolved {
@@ -47,6 +49,9 @@ type Resolver {
   // The variables that are in scope under each name, with the innermost last.
   in_scope: Map<Text, List<Variable>> = Map(),
   last_id: Int = 0,
+
+  // The last id that had been given out when each outside variable was last assigned to.
+  assigned_at: Map<Text, Int> = Map(),
   scope: ProofOnly<Scope> = proof_only(Scope {}),
 }
   claim @scope.is_declared_by(@last_id)
@@ -133,7 +138,9 @@ fn Resolver.shape(edit self, expr: Expr, type_name: Text?) -> Shape {
     :variable(name) => :variable(@variable(name))
     :call(function, effect, arguments) => {
       (start, rest) = @function_name(function)
-      operands = [Term(@new_id(), start, proof_only(here))] + @terms(arguments)
+      name_id = @new_id()
+      operands = [Term(name_id, start, proof_only(here))] + @terms(arguments)
+      @check_unchanged_since(name_id, function)
       :apply(Operation { notation: :call(rest), effect }, operands)
     }
     :prefix(symbol, operand) => {
@@ -161,7 +168,11 @@ fn Resolver.shape(edit self, expr: Expr, type_name: Text?) -> Shape {
 
     // Nothing could use this variable, so a later use of its name would find the wrong one.
     :declare(name, _) | :declare_shared(name, _) => fail Problem.declared_outside_block(name)
-    :assign(name, source) => :assign(@variable(name), @term(source))
+    :assign(name, source) => {
+      (variable, value) = (@variable(name), @term(source))
+      if variable.origin == :outside { @assigned_at[name] = value.id }
+      :assign(variable, value)
+    }
     :while_loop(condition, body) => :while_loop(@term(condition), @term(body))
     :break_loop => :break_loop
     :continue_loop => :continue_loop
@@ -256,6 +267,16 @@ fn Resolver.function_name(edit self, function: Str) -> (Shape, Text) {
   var variable = @variable(first)
   if variable.origin == :outside { variable.is_shared = false }
   (:variable(variable), rest)
+}
+
+// The rest of a function's name is evaluated after the arguments' statements, and can't be saved.
+fn Resolver.check_unchanged_since(self, id: Int, function: Str) {
+  bracket = function.find_in(brackets) else return
+  for name in words.variables_in(function[bracket..]) {
+    if @assigned_at.get(name) is some(later) and later > id {
+      fail Problem.function_changes(function, name)
+    }
+  }
 }
 
 fn Resolver.variable(edit self, name: Str) -> Variable {

@@ -26,6 +26,9 @@ pub fn names_in(text: Str) -> List<Text> {
   words_after(code.join(""), before => before.ends_with("..") or not before.ends_with("."))
 }
 
+// The same, but it takes "->" to lead to a field, as it does in C.
+pub fn variables_in(text: Str) -> List<Text> { names_in(text.replace("->", ".")) }
+
 // Any word in a string that may interpolate counts as code. "$x" means x in Kotlin, and $x in PHP.
 fn code_in(string: Str) -> Text {
   may_interpolate = string.has('{') or string.has('$') or string.contains(`\(`)

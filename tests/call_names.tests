@@ -2,6 +2,7 @@
 
 import hoist { Expr, emit }
 import hoist/targets { javascript }
+import ./reader { small_target }
 import ./support/model { Machine }
 import ./support/random_trees { Trees }
 import ./trees { a, b, python_for }
@@ -37,13 +38,14 @@ test called_after_assigning {
   "b Row"    => "b Row(a)"
 }
 
-fn is_refused(tree: Expr) -> Bool {
-  _ = python_for(tree) catch _ { return true }
-  false
+test "a call is refused if its arguments would change which function its name picks" {
+  tree = Expr.call("handlers[a].run", :writes, [:block([:assign("a", b), b])])
+  expect python_for(tree) fails :function_changes("handlers[a].run", "a")
 }
 
-test "a call is refused if its arguments would change which function its name picks" {
-  expect is_refused(:call("handlers[a].run", :writes, [:block([:assign("a", b), b])]))
+fn is_refused(tree: Expr) -> Bool {
+  _ = emit(tree, small_target) catch :function_changes(_, _) { return true }
+  false
 }
 
 test "that's so for any arguments that change it, and no others' assignments" (seed: Int) {
