@@ -61,3 +61,18 @@ test "a form has to use each operand once" {
   )
   expect emit(:form("$1[$2]", :reads, [a]), javascript) fails :unknown_hole("$1[$2]", "2")
 }
+
+test "text that names a local is evaluated before a later operand assigns to it" {
+  (operand, text) = each(
+    (Expr.form("rows[a]", :reads, []), "rows[a]"),
+    (act("handlers[a].run"), "handlers[a].run()"),
+  )
+
+  expect python_for(:return_value(plus(operand, :block([:assign("a", b), b]))))
+    == "t1 = {text}\na = b\nreturn t1 + b"
+}
+
+test "a local is read before a later statement that names it" {
+  expect python_for(:return_value(plus(a, :block([:statement("a += 1", []), b]))))
+    == "t1 = a\na += 1\nreturn t1 + b"
+}
