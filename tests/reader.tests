@@ -74,6 +74,7 @@ fn read_statement(edit input: Scanner) -> Expr {
   } else {
     match read_value(edit input) {
       :form(_, _, [index]) if input.eat_token("=") => store(read_value(edit input), index)
+      :variable(name) if input.eat_token("=") => :assign(name, read_value(edit input))
       value => value
     }
   }

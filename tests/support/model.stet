@@ -155,7 +155,7 @@ fn Machine.makes_a_pass(edit self, condition: Expr, body: Expr) -> Bool fails En
 fn Machine.call(edit self, function: Str, arguments: [Int]) -> Int fails Ending {
   global = @outside.get("g") else panic("g is an outside variable")
   match (function, arguments) {
-    ("mix", [first, second]) => (first + first + second) & 3
+    ("mix", [first, second]) => mix(first, second)
     ("peek", [offset]) => (@state + global + offset) & 3
     ("check", [value]) => {
       if ((@state + global + value) & 7) == 0 { fail Ending.threw(value) }
@@ -184,6 +184,11 @@ fn Machine.call(edit self, function: Str, arguments: [Int]) -> Int fails Ending 
 fn Machine.form(edit self, pattern: Str, operands: [Int]) -> Int {
   match (pattern, operands) {
     ("$1 - $2", [left, right]) => plain(left - right)
+    ("mix(b, $1)", [second]) => mix(@outside.get("b") else panic("b is outside"), second)
+    ("b = $1", [value]) => {
+      @outside["b"] = value
+      0
+    }
     ("cells[$1]", [index]) => @cells[index]
     ("cells[$2] = $1", [value, index]) => {
       @cells[index] = value
@@ -209,6 +214,8 @@ fn Machine.operate(self, symbol: Str, operands: [Int]) -> Int fails Ending {
     else => panic("there's no operator {symbol}")
   }
 }
+
+fn mix(first: Int, second: Int) -> Int { (first + first + second) & 3 }
 
 fn number_for(is_true: Bool) -> Int {
   if is_true { 1 } else { 0 }

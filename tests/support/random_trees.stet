@@ -63,6 +63,9 @@ fn Trees.operation(edit self, parts: [Expr]) -> Expr {
     return :call("{@pick(@shared_names)}.log", :writes, parts[..2])
   }
 
+  // A pattern's own text always means the outside b. It's rare, so that b is often a plain local.
+  if @rng.chance(0.01) { return :form("mix(b, $1)", :reads, [parts[0]]) }
+
   match @rng.below(20) {
     0 => :call("mix", :pure, [parts[0], parts[1]])
     1 => :call("peek", :reads, [parts[0]])
@@ -100,6 +103,7 @@ fn Trees.mixed(edit self, depth: Int, jumps: Jumps) -> Expr {
   if depth <= 0 or @rng.chance(0.2) { return @plain(@rng.below(2)) }
   if @rng.chance(0.15) { return @declaration(depth - 1, jumps) }
   parts = List.filled_by(3, _ => @mixed(depth - 1, jumps))
+  if @rng.chance(0.02) { return :block([:statement("b = $1", [parts[0]]), parts[1]]) }
   match @rng.below(22) {
     0..=1 => :assign(@pick(names), parts[0])
     2..=3 => :block([:assign(@pick(names), parts[0]), parts[1]])
