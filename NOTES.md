@@ -17,6 +17,7 @@
 - Code after a jump is left out, and so is an unused value that's only `pure` or `reads`. A declaration that's never used is kept.
 - If one branch of a conditional always jumps and its value is needed, that branch becomes a guard and the other follows it.
 - A call that may fail or has side effects is never put off past a loop, since the loop might not end.
+- A local that's named in a form's or a statement's pattern, or after the first word of a call's name, is treated as a global throughout the tree.
 - A call is refused if its arguments `assign` to an outside variable that's in brackets in its name, as in `handlers[i].run`.
 - A comparison is negated with "not", and never turned around, since that would be wrong for a NaN.
 - Every declaration in one piece of code has its own name, even in blocks that don't overlap. The first to be printed keeps the name, and the others get `_2`, `_3` and so on.

@@ -29,20 +29,26 @@ pub fn resolve(tree: Expr, target: Target, options: Options) -> Resolved {
   }
 
   check_name(options.temporary_prefix)
-  var resolver = Resolver {
-    target,
-    locals: Set.of(options.locals),
-    outside_names: Set.of(options.locals + options.reserved + target.keywords),
+  var resolver = Resolver(target, options, named_locals: Set())
+  var term = resolver.term(tree)
+
+  // Only now is it known which locals the text names, and their earlier uses have to know too.
+  if not resolver.named_locals.is_empty() {
+    resolver = Resolver(target, options, copy resolver.named_locals)
+    term = resolver.term(tree)
   }
 
   for text in own_texts(target) { resolver.note_outside_text(text) }
-  term = resolver.term(tree)
   Resolved { term, names: Names(take resolver.outside_names, take resolver.mentioned_names) }
 }
 
 type Resolver {
   target: read Target,
   locals: Set<Text>,
+
+  // The locals that the tree's own text names, as in the form "rows[i]". It can read or change them
+  // as a call can a global, so they count as shared.
+  named_locals: Set<Text>,
   outside_names: Set<Text>,
   mentioned_names: Set<Text> = Set(),
 
@@ -58,6 +64,15 @@ type Resolver {
   claim every _, variables in @in_scope {
     every variable in variables { @scope.has(variable.identity()) }
   }
+
+fn Resolver.new(target: Target, options: Options, take named_locals: Set<Text>) -> Resolver {
+  Resolver {
+    target,
+    locals: Set.of(options.locals),
+    named_locals,
+    outside_names: Set.of(options.locals + options.reserved + target.keywords),
+  }
+}
 
 spec fn Resolver.here(self) -> Start { Start { scope: @scope, last_id: @last_id } }
 
@@ -191,7 +206,7 @@ fn Resolver.form(edit self, source: Str, effect: Effect, operands: [Expr]) -> Sh
   }
 
   pattern = parse(source, List.filled_by(operands.size, at => "{at + 1}"))
-  @note_outside_text(pattern.outline())
+  @note_code(pattern.outline())
   :apply(Operation { notation: :form(pattern), effect }, @terms(operands))
 }
 
@@ -258,14 +273,14 @@ fn Resolver.declaration(edit self, name: Str, source: Expr, is_shared: Bool) -> 
 // treated as an operand. No call is expected to change an outside one, or it would always be saved.
 fn Resolver.function_name(edit self, function: Str) -> (Shape, Text) {
   first = words.leading_variable(function) else {
-    @note_outside_text(function)
+    @note_code(function)
     return (:literal(function), "")
   }
 
   rest = function[first.size..]
-  @note_outside_text(rest)
+  @note_code(rest)
   var variable = @variable(first)
-  if variable.origin == :outside { variable.is_shared = false }
+  if variable.origin == :outside { variable.is_shared = @named_locals.has(first) }
   (:variable(variable), rest)
 }
 
@@ -283,7 +298,7 @@ fn Resolver.variable(edit self, name: Str) -> Variable {
   if @in_scope.get(name) is some([.., innermost]) { return innermost }
   check_name(name)
   @outside_names.add(name)
-  Variable { name, origin: :outside, is_shared: not @locals.has(name) }
+  Variable { name, origin: :outside, is_shared: not @locals.has(name) or @named_locals.has(name) }
 }
 
 // Keeps the emitted code from hiding anything that a piece of the target's own text refers to. The
@@ -291,6 +306,12 @@ fn Resolver.variable(edit self, name: Str) -> Variable {
 fn Resolver.note_outside_text(edit self, text: Str) {
   @outside_names.extend(words.names_in(text))
   @mentioned_names.extend(words.all_words_in(text))
+}
+
+// The same, for text that runs, and so may read or change what it names.
+fn Resolver.note_code(edit self, text: Str) {
+  @note_outside_text(text)
+  @named_locals.extend(words.variables_in(text).filter(name => @locals.has(name)))
 }
 
 // An operator that isn't in the table can't be guessed at, since it might short-circuit or assign.

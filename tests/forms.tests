@@ -76,3 +76,8 @@ test "a local is read before a later statement that names it" {
   expect python_for(:return_value(plus(a, :block([:statement("a += 1", []), b]))))
     == "t1 = a\na += 1\nreturn t1 + b"
 }
+
+test "a field or a plain string doesn't name a local" {
+  operand = Expr.form(each("$1.a", "$1->a", "$1['a']"), :reads, [b])
+  expect not python_for(:call("f", :writes, [a, after("g", operand)])).contains("t1")
+}
