@@ -81,3 +81,15 @@ test "a field or a plain string doesn't name a local" {
   operand = Expr.form(each("$1.a", "$1->a", "$1['a']"), :reads, [b])
   expect not python_for(:call("f", :writes, [a, after("g", operand)])).contains("t1")
 }
+
+test "an operator in a call's name or a pattern doesn't reach past it" {
+  response = Expr.call("await fetch", :writes, [a])
+  expect printed(:form("$1.json()", :writes, [response])) == "(await fetch(a)).json()"
+  expect python_for(:return_value(plus(:form("not($1)", :pure, [a]), b))) == "return (not(a)) + b"
+}
+
+test "an object that starts a statement isn't taken for a block" {
+  dispatch = Expr.form("$1[$2]()", :writes, [:literal(`{f, g}`), a])
+  expect emit(dispatch, javascript).text == `({f, g})[a]();` + "\n"
+  expect emit(:form(`{...$1}`, :may_fail, [a]), javascript).text == `({...a});` + "\n"
+}
