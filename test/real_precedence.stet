@@ -1,11 +1,12 @@
 // Has a real Python and a real C compiler confirm that no pair of operators loses parentheses that
-// it needs. Each program prints the expressions that it reads wrongly, and is left in tmp/.
+// it needs, and Python that the caller's own text doesn't. Each program prints the expressions that
+// it reads wrongly, and is left in tmp/.
 
 import exec
-import hoist { Options, Target, emit_value }
+import hoist { Expr, Options, Target, emit_value }
 import io
 import hoist/targets
-import ../tests/support/operator_pairs { Sample, operator_pairs }
+import ../tests/support/operator_pairs { Sample, operations_around, operator_pairs }
 
 const python_prelude: Str = embed "preludes/precedence.py"
 const c_prelude: Str = embed "preludes/precedence.c"
@@ -24,8 +25,28 @@ fn printed(sample: Sample, target: Target) -> Text {
   code.value else panic("a sample has no jumps")
 }
 
+// What may come before a call's parentheses.
+const starts: List<Text> = [
+  "f", "f.g", "f[0]", "(f)", "f.is_", "not", "await", "not f", "await f", "-f", "f + g", "lambda: f",
+  "[f]in", "[f]if(g)else", `{f}.pop`,
+]
+
+// Spells each one as a literal, a form and a call, and makes that an operand of everything.
+fn own_text_samples() -> List<Sample> {
+  a = Expr.variable("a")
+  starts.flat_map(start => {
+    trees: List<Expr> =
+      [:literal("{start}(a)"), :form("{start}($1)", :pure, [a]), :call(start, :pure, [a])]
+
+    trees.flat_map(tree => {
+      field = Sample { tree: :form("$1.x", :pure, [tree]), bracketed: "({start}(a)).x" }
+      operations_around(targets.python, Sample { tree, bracketed: "{start}(a)" }) + [field]
+    })
+  })
+}
+
 fn misread_by_python() -> Text {
-  checks = operator_pairs(targets.python)
+  checks = (operator_pairs(targets.python) + own_text_samples())
     .map(sample => "check('{printed(sample, targets.python)}', '{sample.bracketed}')\n")
   io.save("tmp/precedence.py", python_prelude + checks.join(""))
   exec.output("python3 tmp/precedence.py", timeout: 2m)

@@ -93,3 +93,15 @@ test "an object that starts a statement isn't taken for a block" {
   expect emit(dispatch, javascript).text == `({f, g})[a]();` + "\n"
   expect emit(:form(`{...$1}`, :may_fail, [a]), javascript).text == `({...a});` + "\n"
 }
+
+test "only a `statement` starts with a brace, and only if its pattern does" {
+  object = each(Expr.literal(`{f}`), Expr.form(`{f: $1}`, :writes, [a]), act(`{f}.f`))
+  tree = each(
+    Expr.form("$1.f", :writes, [object]),
+    Expr.statement("$1.f = 1", [object]),
+    Expr.block([object]),
+  )
+
+  expect not emit(tree, javascript).text.starts_with(`{`)
+  expect emit(:statement(`{ f($1) }`, [a]), javascript).text.starts_with(`{`)
+}

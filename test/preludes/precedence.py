@@ -19,7 +19,11 @@ def parsed(text):
 
 
 def check(emitted, bracketed):
-    if parsed(emitted) != parsed(bracketed):
+    expected = parsed(bracketed)
+    try:
+        if parsed(emitted) != expected:
+            print(emitted)
+    except SyntaxError:
         print(emitted)
 
 

@@ -7,13 +7,17 @@ pub data Sample { tree: Expr, bracketed: Text }
 
 // Its variables are a, b and c.
 pub fn operator_pairs(target: Target) -> List<Sample> {
-  [a, b, c] = ["a", "b", "c"].map(name => Sample { tree: :variable(name), bracketed: name })
-    else panic("there are three names")
-
-  operations(target, a, b, c).flat_map(inner => {
-    operations(target, inner, c, a) + operations(target, c, inner, inner)
-  })
+  (a, b, c) = (variable("a"), variable("b"), variable("c"))
+  operations(target, a, b, c).flat_map(inner => operations_around(target, inner))
 }
+
+// Makes the sample each operand of each operator.
+pub fn operations_around(target: Target, inner: Sample) -> List<Sample> {
+  (a, c) = (variable("a"), variable("c"))
+  operations(target, inner, c, a) + operations(target, c, inner, inner)
+}
+
+fn variable(name: Str) -> Sample { Sample { tree: :variable(name), bracketed: name } }
 
 // Applies each operator to as many of the operands as it takes.
 fn operations(target: Target, first: Sample, second: Sample, third: Sample) -> List<Sample> {
