@@ -11,6 +11,7 @@ pub type Notation =
   | prefix(Operator)
   | infix(Operator)
   | form(Pattern)
+  | statement(Pattern)  // This is only ever performed, and never an operand.
 
 // Something that evaluates all of its operands in order, and then does its own work.
 pub data Operation { notation: Notation, effect: Effect }

@@ -11,7 +11,7 @@ import ./words
 // these lie on either side of all of those.
 const comma_rank = -2  // It would be read as two arguments.
 const loosest = -1
-const number_rank = 256  // A number can't be followed by a dot.
+const no_suffix_rank = 256  // A number can't be followed by a dot, nor a brace start a statement.
 const tightest = 257
 
 data Printed { text: Text, rank: Int }
@@ -25,12 +25,14 @@ pub fn print_value(value: Value, syntax: Syntax, edit names: Names) -> Text {
   print(value, syntax, edit names).at_rank(loosest)
 }
 
-// This never adds parentheses around the whole, since the value may be a statement's form.
 pub fn print_performed(value: Value, syntax: Syntax, edit names: Names, indentation: Str) -> Text {
-  :apply(Operation { notation: :form(pattern), .. }, operands) =
-    value else return print(value, syntax, edit names).text
+  if value is :apply(Operation { notation: :statement(pattern), .. }, operands) {
+    return fill_form(pattern, operands.map(each => print(each, syntax, edit names)), indentation)
+  }
 
-  print_form(pattern, operands.map(each => print(each, syntax, edit names)), indentation).text
+  // JavaScript would take an object for a block.
+  text = print(value, syntax, edit names).text
+  if text.starts_with(`{`) { "({text})" } else { text }
 }
 
 fn print(value: Value, syntax: Syntax, edit names: Names) -> Printed {
@@ -39,8 +41,11 @@ fn print(value: Value, syntax: Syntax, edit names: Names) -> Printed {
   match value {
     :literal(text) => Printed { text, rank: literal_rank(text, syntax) }
     :variable(variable) => Printed { text: names.name_of(variable), rank: tightest }
-    :apply(operation, operands) =>
-      print_operation(operation.notation, operands.map(each => print(each, syntax, edit names)))
+    :apply(operation, operands) => print_operation(
+      operation.notation,
+      operands.map(each => print(each, syntax, edit names)),
+      syntax,
+    )
     :negation(operand) =>
       print_prefix(syntax.target.not_operator, print(operand, syntax, edit names))
     :logic(connective, left, right) => {
@@ -66,20 +71,27 @@ fn print(value: Value, syntax: Syntax, edit names: Names) -> Printed {
   }
 }
 
-fn print_operation(notation: Notation, take operands: List<Printed>) -> Printed {
+fn print_operation(notation: Notation, take operands: List<Printed>, syntax: Syntax) -> Printed {
   match notation {
     :call(rest_of_name) => {
       function = operands.remove(0).text + rest_of_name
       arguments = operands.map(operand => (copy operand).at_rank(loosest)).join(", ")
-      Printed { text: "{function}({arguments})", rank: tightest }
+
+      // The name may have an operator in it, as in "await f", but a colon only leads to a member.
+      rank = text_rank(function.replace(":", ".") + "()", syntax)
+      Printed { text: "{function}({arguments})", rank }
     }
     :prefix(operator) => print_prefix(operator, operands.remove(0))
     :infix(operator) => print_infix(operator, operands.remove(0), operands.remove(0))
-    :form(pattern) => print_form(pattern, operands)
+    :form(pattern) => Printed {
+      text: fill_form(pattern, operands),
+      rank: text_rank(pattern.outline(), syntax),
+    }
+    :statement(_) => panic("a statement is never left inside an expression")
   }
 }
 
-fn print_form(pattern: Pattern, operands: [Printed], indentation: Str = "") -> Printed {
+fn fill_form(pattern: Pattern, operands: [Printed], indentation: Str = "") -> Text {
   var fillings: List<Text> = List.filled(operands.size, "")
   for at, piece in pattern.pieces {
     :hole(position) = piece else continue
@@ -87,7 +99,7 @@ fn print_form(pattern: Pattern, operands: [Printed], indentation: Str = "") -> P
       (copy operands[position]).at_rank(if pattern.is_delimited(at) { loosest } else { tightest })
   }
 
-  Printed { text: pattern.fill(fillings, indentation), rank: text_rank(pattern.outline()) }
+  pattern.fill(fillings, indentation)
 }
 
 // An operand of the same precedence gets parentheses, or -(-x) would be read as a decrement.
@@ -108,14 +120,18 @@ fn print_infix(operator: Operator, take left: Printed, take right: Printed) -> P
 // A negative number is read as a prefix operator and its operand.
 fn literal_rank(text: Str, syntax: Syntax) -> Int {
   minus = syntax.target.prefix_operators.first_where(each => each.symbol == "-")
-  is_negative = text.strip_prefix("-") is some(magnitude) and words.is_self_contained(magnitude)
-  if is_negative and minus is some(operator) { Int(operator.precedence) } else { text_rank(text) }
+  is_negative = text.strip_prefix("-") is some(magnitude) and text_rank(magnitude, syntax) > loosest
+  if is_negative and minus is some(operator) {
+    Int(operator.precedence)
+  } else {
+    text_rank(text, syntax)
+  }
 }
 
 // Ranks a piece of the target's own text.
-fn text_rank(text: Str) -> Int {
-  if words.is_self_contained(text) {
-    if text.get(0) is some('0'..='9') { number_rank } else { tightest }
+fn text_rank(text: Str, syntax: Syntax) -> Int {
+  if words.is_self_contained(text) and not words.applies_keyword(text, syntax.target.keywords) {
+    if text.get(0) is some('0'..='9' | '{') { no_suffix_rank } else { tightest }
   } else {
     if words.outermost(text).has(',') { comma_rank } else { loosest }
   }

@@ -1,11 +1,11 @@
 // Checks the user's tree, and works out what each of its names and operators means.
 
-import ./code { Operation }
+import ./code { Notation, Operation }
 import ./effect { Effect }
 import ./expr { Expr, has_no_statements }
 import ./names { Names }
 import ./options { Options }
-import ./pattern { parse }
+import ./pattern { Pattern, parse }
 import ./problem { Problem }
 import ./scope { Scope }
 import ./target { Operator, Target, own_texts }
@@ -168,9 +168,12 @@ fn Resolver.shape(edit self, expr: Expr, type_name: Text?) -> Shape {
       :apply(operation, [@term(left), @term(right)])
     }
     :negation(operand) => :negation(@term(operand))
-    :form(source, effect, operands) => @form(source, effect, operands)
-    :statement(source, operands) =>
-      @without_value(@form(source, :writes, operands), proof_only(here))
+    :form(source, effect, operands) =>
+      @form(:form(@pattern(source, operands.size)), effect, operands)
+    :statement(source, operands) => {
+      notation = Notation.statement(@pattern(source, operands.size))
+      @without_value(@form(notation, :writes, operands), proof_only(here))
+    }
     :both(left, right) => :logic(:both, @term(left), @term(right))
     :either(left, right) => :logic(:either, @term(left), @term(right))
     :conditional(condition, then, otherwise) =>
@@ -197,7 +200,13 @@ fn Resolver.shape(edit self, expr: Expr, type_name: Text?) -> Shape {
   }
 }
 
-fn Resolver.form(edit self, source: Str, effect: Effect, operands: [Expr]) -> Shape {
+fn Resolver.pattern(edit self, source: Str, operand_count: Size) -> Pattern {
+  pattern = parse(source, List.filled_by(operand_count, at => "{at + 1}"))
+  @note_code(pattern.outline())
+  pattern
+}
+
+fn Resolver.form(edit self, take notation: Notation, effect: Effect, operands: [Expr]) -> Shape {
   claim if succeeds { @has_made(result, old self) }
   claim every has_conditional: Bool {
     if succeeds and every operand in operands { has_no_statements(operand, has_conditional) } {
@@ -205,9 +214,7 @@ fn Resolver.form(edit self, source: Str, effect: Effect, operands: [Expr]) -> Sh
     }
   }
 
-  pattern = parse(source, List.filled_by(operands.size, at => "{at + 1}"))
-  @note_code(pattern.outline())
-  :apply(Operation { notation: :form(pattern), effect }, @terms(operands))
+  :apply(Operation { notation, effect }, @terms(operands))
 }
 
 fn Resolver.without_value(edit self, take shape: Shape, start: ProofOnly<Start>) -> Shape {

@@ -1,5 +1,6 @@
 // The little that the package has to know about the target's own text, such as a literal.
 
+const openers = ascii_set(`"([{`)
 const quotes = ascii_set("\"'`")
 
 // Every byte of a character outside ASCII counts as a letter.
@@ -54,6 +55,14 @@ pub fn is_self_contained(text: Str) -> Bool {
   is_cast = outline.starts_with("(") and outline.size > 1
   not is_cast
     and outline.bytes.all(byte => is_word_byte(byte) or byte is '.' | '"' | '(' | '[' | '{')
+}
+
+// Whether self-contained text has a keyword where a function would be, as `not(a)` does. That's an
+// operator, which may reach past its brackets.
+pub fn applies_keyword(text: Str, keywords: [Text]) -> Bool {
+  outline = outermost(text)
+  parts = outline.split_in(openers)
+  parts[..parts.size - 1].any(part => keywords.any(keyword => keyword == part))
 }
 
 // Leaves only the opening character of each string and each pair of brackets.

@@ -27,16 +27,31 @@ fn printed(sample: Sample, target: Target) -> Text {
 
 // What may come before a call's parentheses.
 const starts: List<Text> = [
-  "f", "f.g", "f[0]", "(f)", "f.is_", "not", "await", "not f", "await f", "-f", "f + g", "lambda: f",
-  "[f]in", "[f]if(g)else", `{f}.pop`,
+  "f",
+  "f.g",
+  "f[0]",
+  "(f)",
+  "f.is_",
+  "not",
+  "await",
+  "not f",
+  "await f",
+  "-f",
+  "f + g",
+  "lambda: f",
+  "[f]in",
+  "[f]if(g)else",
+  `{f}.pop`,
 ]
 
 // Spells each one as a literal, a form and a call, and makes that an operand of everything.
 fn own_text_samples() -> List<Sample> {
-  a = Expr.variable("a")
   starts.flat_map(start => {
-    trees: List<Expr> =
-      [:literal("{start}(a)"), :form("{start}($1)", :pure, [a]), :call(start, :pure, [a])]
+    trees: List<Expr> = [
+      :literal("{start}(a)"),
+      :form("{start}($1)", :pure, [:variable("a")]),
+      :call(start, :pure, [:variable("a")]),
+    ]
 
     trees.flat_map(tree => {
       field = Sample { tree: :form("$1.x", :pure, [tree]), bracketed: "({start}(a)).x" }
@@ -46,8 +61,9 @@ fn own_text_samples() -> List<Sample> {
 }
 
 fn misread_by_python() -> Text {
-  checks = (operator_pairs(targets.python) + own_text_samples())
-    .map(sample => "check('{printed(sample, targets.python)}', '{sample.bracketed}')\n")
+  checks = (operator_pairs(targets.python) + own_text_samples()).map(
+    sample => "check('{printed(sample, targets.python)}', '{sample.bracketed}')\n"
+  )
   io.save("tmp/precedence.py", python_prelude + checks.join(""))
   exec.output("python3 tmp/precedence.py", timeout: 2m)
 }
