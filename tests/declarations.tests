@@ -1,5 +1,5 @@
 import hoist { Expr, Options, Target, emit }
-import hoist/targets { python }
+import hoist/targets { c, python }
 import ./trees { a, act, after, b, number, plus, python_for, x }
 
 // A block that declares a variable, and has that variable's value.
@@ -25,6 +25,11 @@ test "a keyword, a local or a reserved name is never declared" {
   name = each("class", "local", "taken")
   options = Options { locals: ["local"], reserved: ["taken"] }
   expect emit(via(name, number(1)), python, options).names == ["{name}_2"]
+}
+
+test "nor is a word that only looks free" {
+  (name, target) = each(("__debug__", python), ("_Atomic", c), ("linux", c), ("unix", c))
+  expect emit(via(name, :typed("int", number(1))), target).names == ["{name}_2"]
 }
 
 test "nor is a name that the target's own patterns use" {
