@@ -84,6 +84,7 @@ pub const python: Target = Target {
   keywords: word_list("""
     False None True and as assert async await break class continue def del elif else except finally
     for from global if import in is lambda nonlocal not or pass raise return try while with yield
+    __debug__
     """),
 }
 
@@ -111,6 +112,8 @@ pub const c: Target = Target {
     NULL alignas alignof asm auto bool break case char const constexpr continue default do double
     else enum errno extern false float for goto if inline int long nullptr register restrict return
     short signed sizeof static static_assert struct switch thread_local true typedef typeof union
-    unsigned void volatile while
+    unsigned void volatile while typeof_unqual linux unix _Alignas _Alignof _Atomic _BitInt _Bool
+    _Complex _Decimal128 _Decimal32 _Decimal64 _Generic _Imaginary _Noreturn _Pragma _Static_assert
+    _Thread_local __func__
     """),
 }
