@@ -1,12 +1,13 @@
 // Emits trees that are far wider and deeper than real code, and checks the size of the output.
 
-import hoist { Expr, Target, emit }
+import hoist { Expr, Target, emit, emit_value }
 import hoist/targets
 
 const width = 100_000
 const depth = 2000
 
 data WrongSize { tree: Text, lines: Int, names: Int }
+data TooSlow { tree: Text, plain: Duration, lifted: Duration }
 
 fn act() -> Expr { :call("f", :writes, []) }
 
@@ -37,6 +38,23 @@ fn main() {
 
   tests = nested(inner => :both(inner, with_setup()))
   check("a chain of short circuits", tests, python, lines: 3 * depth + 2, names: 1)
+
+  check_speed("a sum", inner => :infix(inner, "+", :variable("x")))
+}
+
+// One statement at the bottom of a deep tree shouldn't make it much slower.
+fn check_speed(title: Str, wrap: fn(take Expr) -> Expr) {
+  (plain, lifted) = (time_for(act(), wrap), time_for(with_setup(), wrap))
+  Console.print("{title}, without and with a statement: {plain}, {lifted}")
+  if lifted > plain * 5 + 500ms { fail TooSlow { tree: title, plain, lifted } }
+}
+
+fn time_for(take bottom: Expr, wrap: fn(take Expr) -> Expr) -> Duration {
+  var tree = bottom
+  for _ in 0..15_000 { tree = wrap(tree) }
+  start = Clock.monotonic()
+  _ = emit_value(tree, targets.python)
+  Clock.monotonic() - start
 }
 
 fn nested(wrap: fn(take Expr) -> Expr) -> Expr {
