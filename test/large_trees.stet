@@ -40,6 +40,11 @@ fn main() {
   check("a chain of short circuits", tests, python, lines: 3 * depth + 2, names: 1)
 
   check_speed("a sum", inner => :infix(inner, "+", :variable("x")))
+  check_speed("a sum that nests to the right", inner => :infix(:literal("1"), "+", inner))
+  check_speed("a prefix", inner => :prefix("-", inner))
+  check_speed("a call", inner => :call("g", :writes, [inner]))
+  check_speed("a form", inner => :form("$1.next", :reads, [inner]))
+  check_speed("a short circuit", inner => :both(inner, :variable("x")))
 }
 
 // One statement at the bottom of a deep tree shouldn't make it much slower.
