@@ -419,12 +419,19 @@ fn Lowerer.temporary(self, term: Term) -> Variable {
 fn operands_to_save(operands: [Operand], target: Target) -> List<Bool> {
   claim saves_enough(operands, result)
 
-  // Taking the footprints reads each operand in full, which is slow to do at every level of a tree.
-  if target.evaluates_in_order and operands.all(operand => operand.setup.is_empty()) {
-    return List.filled(operands.size, false)
+  // Taking a value's footprint reads it in full, which is slow to do at every level of a tree. From
+  // the last setup on, the values neither overtake nor are overtaken, so theirs aren't needed.
+  first_in_place = if target.evaluates_in_order {
+    operands.find_last_where(operand => not operand.setup.is_empty()) else 0
+  } else {
+    operands.size
   }
 
-  footprints = operands.map(operand => operand.footprint(target.truth_effect()))
+  if first_in_place == 0 { return List.filled(operands.size, false) }
+  footprints = List.filled_by(operands.size, at => {
+    operands[at].footprint(target.truth_effect(), has_value: at < first_in_place)
+  })
+
   is_saved = must_save(footprints, target.evaluates_in_order)
   prove every later in 0..operands.size {
     every at in 0..later {
@@ -433,23 +440,26 @@ fn operands_to_save(operands: [Operand], target: Target) -> List<Bool> {
       }
     }
   } by {
-    undisturbed_can_wait(
-      operands[at],
-      footprints[at],
-      operands[later],
-      footprints[later],
-      is_saved[later],
-    )
+    if at < first_in_place {
+      undisturbed_can_wait(
+        operands[at],
+        footprints[at],
+        operands[later],
+        footprints[later],
+        is_saved[later],
+      )
+    }
   }
 
   is_saved
 }
 
-fn Operand.footprint(self, truth: Effect) -> OperandFootprint {
-  claim @is_covered_by(result)
+fn Operand.footprint(self, truth: Effect, has_value: Bool) -> OperandFootprint {
+  claim result.setup.covers(@setup)
+  claim if has_value { result.value.covers_value(@value) } else { result.value == Footprint {} }
 
   var setup = Footprint {}, value = Footprint {}
   setup.add_statements(@setup, truth)
-  value.add_value(@value, truth)
+  if has_value { value.add_value(@value, truth) }
   OperandFootprint { setup, value }
 }

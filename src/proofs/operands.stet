@@ -30,10 +30,6 @@ spec fn Operand.leaves_alone(self, earlier: Value, is_saved: Bool) -> Bool {
   }
 }
 
-spec fn Operand.is_covered_by(self, footprint: OperandFootprint) -> Bool {
-  footprint.setup.covers(@setup) and footprint.value.covers_value(@value)
-}
-
 proof fn undisturbed_can_wait(
   early: Operand,
   own: OperandFootprint,
@@ -41,8 +37,9 @@ proof fn undisturbed_can_wait(
   other: OperandFootprint,
   is_saved: Bool,
 ) {
-  require early.is_covered_by(own),
-    later.is_covered_by(other),
+  require own.value.covers_value(early.value),
+    other.setup.covers(later.setup),
+    not is_saved or other.value.covers_value(later.value),
     not is_disturbed(own.value, other, is_saved)
   claim later.leaves_alone(early.value, is_saved)
 
