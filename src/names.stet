@@ -3,7 +3,7 @@
 // No two of them get the same name, so a declaration can be lifted out of its block, or emitted for
 // a target that has no block scope, without hiding another variable.
 
-import ./variable { Variable }
+import ./variable { Identity, Variable }
 
 pub type Names {
   // The names that mean something outside the tree, which no variable may be given.
@@ -12,7 +12,7 @@ pub type Names {
   // A name that's made up avoids these too, so that the variables that want them can have them.
   mentioned: Set<Text>,
 
-  pub readonly given: Map<Variable, Text> = Map(),
+  pub readonly given: Map<Identity, Text> = Map(),
   used: Set<Text> = Set(),
 
   // Where the search for each stem's next number starts, so that it isn't quadratic.
@@ -30,13 +30,18 @@ pub fn Names.new(take reserved: Set<Text>, take mentioned: Set<Text>) -> Names {
 
 // Names are chosen on first use, so temporaries are numbered in the order that a reader meets them.
 pub fn Names.name_of(edit self, variable: Variable) -> Text {
-  claim if variable.origin != :outside { @given.get(variable) == result }
+  // Every mention of a variable gets the same name, and an outside one keeps its own.
+  claim if variable.origin == :outside {
+    result == variable.name
+  } else {
+    @given.get(variable.identity()) == result
+  }
 
   // A name never changes once it's given.
   claim every other, name in old @given { @given.get(other) == name }
   claim identical(@reserved, old @reserved)
 
-  if @given.get(variable) is some(name) { return name }
+  if variable.origin != :outside and @given.get(variable.identity()) is some(name) { return name }
   name = match variable.origin {
     :outside => return variable.name
     :declared(_) if @is_free(variable.name) => copy variable.name
@@ -45,7 +50,7 @@ pub fn Names.name_of(edit self, variable: Variable) -> Text {
   }
 
   @used.add(name)
-  @given[variable] = name
+  @given[variable.identity()] = name
   name
 }
 

@@ -19,3 +19,8 @@ test "a declared variable keeps its name if that's free" {
   expect names.name_of(declared("y", 3)) == "y_2"
   expect names.name_of(Variable { name: "y", origin: :outside }) == "y"
 }
+
+test "a variable keeps its name whatever else is known about it" {
+  var names = Names(Set(), Set())
+  expect names.name_of(temporary(0)) == names.name_of(Variable { ..temporary(0), type_name: "int" })
+}
