@@ -78,6 +78,22 @@ test "an expression with no statements gains no temporaries" (seed: Int) {
   expect emit(tree, small_target).names == []
 }
 
+test "nor does it when a statement uses it" (seed: Int) {
+  var trees = Trees(seed)
+  plain = trees.plain(3)
+  tree = each(
+    Expr.return_value(plain),
+    Expr.assign("g", plain),
+    Expr.when(plain, :return_value(plain)),
+    Expr.while_loop(plain, plain),
+    Expr.block([plain, :assign("a", plain), plain]),
+    Expr.statement("use($1, $2)", [plain, plain]),
+  )
+
+  expect emit(tree, small_target).names == []
+  expect emit(:block([:declare("y", plain), tree]), small_target).names == ["y"]
+}
+
 test "no name is declared twice, or hides an outside one" (seed: Int) {
   var trees = Trees(seed)
   code = emit(trees.body(), small_target, options)
