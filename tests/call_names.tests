@@ -63,3 +63,8 @@ test "that's so for any arguments that change it, and no others' assignments" (s
     expect not is_refused(:call("table[0]->x", :writes, [argument]))
   }
 }
+
+test "a local that starts a call's name is saved before a statement that names it" {
+  expect python_for(:call("a.run", :writes, [:block([:statement("a = None", []), b])]))
+    == "t1 = a\na = None\nt1.run(b)"
+}

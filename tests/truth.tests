@@ -31,3 +31,21 @@ test "a test that may fail or has side effects is refused" {
 
   expect emit(a, target) fails :test_does_too_much("?")
 }
+
+const comparison = Expr.infix(a, "<", b)
+
+fn is_saved_when_tested(tested: Expr) -> Bool {
+  python_for(use(:negation(tested), after("g", b))).starts_with("t1 =")
+}
+
+test is_saved_when_tested {
+  :literal("rows")                                 => true
+  :call("first", :pure, [a])                       => true
+  :negation(comparison)                            => false
+  :both(comparison, comparison)                    => false
+  :both(comparison, a)                             => true
+  :conditional(comparison, comparison, comparison) => false
+  :conditional(comparison, a, comparison)          => true
+  :conditional(comparison, comparison, a)          => true
+  :conditional(a, comparison, comparison)          => true
+}
