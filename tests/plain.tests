@@ -34,3 +34,8 @@ test "a variable has to be a single name" {
   expect emit_value(:variable(name), python) fails :not_a_name(name)
   expect emit_value(a, python, Options { temporary_prefix: name }) fails :not_a_name(name)
 }
+
+test "a global's address needs no temporary" {
+  tree = Expr.call("f", :writes, [:prefix("&", :variable("g")), act("h")])
+  expect emit_value(tree, c).value == "f(&g, h())"
+}
