@@ -1,8 +1,8 @@
 // Expressions that contain no statements.
 
-import hoist { Expr, Options, emit_value }
+import hoist { Expr, Options, Target, emit_value }
 import hoist/targets { c, javascript, python }
-import ./trees { a, act, b, number, plus }
+import ./trees { a, act, after, b, number, plus }
 
 test "calls with side effects stay where they are" {
   tree = Expr.call("f", :writes, [act("g"), :infix(plus(a, act("h")), "*", number(2))])
@@ -38,4 +38,18 @@ test "a variable has to be a single name" {
 test "a global's address needs no temporary" {
   tree = Expr.call("f", :writes, [:prefix("&", :variable("g")), act("h")])
   expect emit_value(tree, c).value == "f(&g, h())"
+}
+
+// Counts the temporaries in a call, where a is a local, g a global and `kept` a shared declaration.
+fn temporaries_for(arguments: [Expr]) -> Int {
+  tree = Expr.block([:declare_shared("kept", b), :call("f", :writes, arguments)])
+  code = emit_value(tree, Target { ..c, default_type: "long" }, Options { locals: ["a"] })
+  code.setup.names.size - 1
+}
+
+test "no call can disturb a variable's address, though it can what's there" {
+  address = Expr.prefix("&", :variable(each("a", "g", "kept")))
+  call = each(act("h"), after("h", b))
+  expect temporaries_for([address, call]) == 0 and temporaries_for([act("h"), address]) == 0
+  expect temporaries_for([:prefix("*", address), call]) == 1
 }
