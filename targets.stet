@@ -102,6 +102,7 @@ pub const c: Target = Target {
     operators("/ %", 10, :left, :may_fail),
   ].flat_map(row => row),
   prefix_operators: operators("+ - ~ &", 20) + operators("*", 20, :left, :may_fail),
+  address_operator: "&",
   unit: "0",
   define: "$type $name = $value;",
   declare: "$type $name;",

@@ -160,7 +160,15 @@ fn Resolver.shape(edit self, expr: Expr, type_name: Text?) -> Shape {
     }
     :prefix(symbol, operand) => {
       operator = find_operator(@target.prefix_operators, symbol)
-      :apply(Operation { notation: :prefix(operator), effect: operator.effect }, [@term(operand)])
+      term = if operand is :variable(name) and @target.address_operator == symbol {
+        // No call can change where a variable is.
+        variable = Variable { ..@variable(name), is_shared: false }
+        Term(@new_id(), :variable(variable), proof_only(here))
+      } else {
+        @term(operand)
+      }
+
+      :apply(Operation { notation: :prefix(operator), effect: operator.effect }, [term])
     }
     :infix(left, symbol, right) => {
       operator = find_operator(@target.infix_operators, symbol)

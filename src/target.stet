@@ -27,6 +27,9 @@ pub data Target {
   or_operator: Operator = Operator { symbol: "||", precedence: 1 },
   not_operator: Operator = Operator { symbol: "!", precedence: 20 },
 
+  // This is the prefix operator that takes a variable's address, without reading the variable.
+  address_operator: Text? = none,
+
   // This is none if the target has no conditional expression.
   conditional: Text? = "$condition ? $then : $otherwise",
 
