@@ -15,7 +15,7 @@ pub type Expr =
   | negation(Expr)
 
   // Any other syntax, such as "$1[$2]". The target has to evaluate every operand, in the order of
-  // their numbers, and the form must not assign to one.
+  // their numbers, before the form does its own work. The form must not assign to one.
   | form(Text, Effect, List<Expr>)
 
   // The same for a statement with side effects, such as "$1[$2] = $3" or "throw $1".
