@@ -5,7 +5,7 @@ import hoist/targets { javascript }
 import ./reader { small_target }
 import ./support/model { Machine }
 import ./support/random_trees { Trees }
-import ./trees { a, b, python_for }
+import ./trees { a, b, number, python_for }
 
 test "a string's prefix isn't taken for a variable" {
   expect python_for(:block([:declare("b", a), :call("b''.join", :writes, [b])]))
@@ -67,4 +67,17 @@ test "that's so for any arguments that change it, and no others' assignments" (s
 test "a local that starts a call's name is saved before a statement that names it" {
   expect python_for(:call("a.run", :writes, [:block([:statement("a = None", []), b])]))
     == "t1 = a\na = None\nt1.run(b)"
+}
+
+test "a call is made before a later operand assigns to a local in its name" {
+  lookup = Expr.call("(a or b).get", :reads, [])
+  expect python_for(:call("f", :writes, [lookup, :block([:assign("a", number(1)), number(0)])]))
+    == "t1 = (a or b).get()\na = 1\nf(t1, 0)"
+}
+
+test "a local is treated as a global wherever a call's name mentions it, after its first word" {
+  function = each("(a or b).get", "(a)", "[a][0]", "await a.get", "rows[a]", "rows[a].get", "f(a)")
+  mention = Expr.call(function, :writes, [])
+  expect python_for(:call("f", :writes, [a, :block([mention, number(0)])]))
+    == "t1 = a\n{function}()\nf(t1, 0)"
 }
