@@ -2,7 +2,7 @@
 
 import hoist { Expr, Options, Target, emit }
 import hoist/targets { c, javascript, python }
-import ./trees { a, after, b }
+import ./trees { a, after, b, number, plus }
 
 // Lists the target's infix operators from the loosest to the tightest, a level to each item.
 fn levels(target: Target) -> List<Text> {
@@ -85,4 +85,28 @@ test saved_before_a_side_effect {
   javascript => ""
   python     => "a in b, a << b, a >> b, a / b, a // b, a % b, a ** b"
   c          => "a / b, a % b, *a"
+}
+
+const xs = Expr.variable("xs")
+const ys = Expr.variable("ys")
+
+// Emits `f(operands, { xs.append(1); 0 })`.
+fn before_an_append(operands: [Expr]) -> Text {
+  append = Expr.block([:call("xs.append", :writes, [number(1)]), number(0)])
+  emit(:call("f", :writes, operands + [append]), python, Options { locals: ["xs", "ys", "n"] }).text
+}
+
+test "lists are compared before a later operand changes one" {
+  expect before_an_append([:infix(xs, "==", ys)]) == "t1 = xs == ys\nxs.append(1)\nf(t1, 0)\n"
+}
+
+test "they're also joined and repeated first, but a sum with a number can wait, and so can `is`" {
+  operands: List<Expr> = [
+    plus(xs, ys),
+    :infix(xs, "*", number(2)),
+    plus(:variable("n"), number(1)),
+    :infix(xs, "is", ys),
+  ]
+  expect before_an_append(operands)
+    == "t1 = xs + ys\nt2 = xs * 2\nxs.append(1)\nf(t1, t2, n + 1, xs is ys, 0)\n"
 }
