@@ -4,7 +4,6 @@
 - **What if the target leaves the order of operands open, as C does?** `f(a(), b())` has no embedded statements, so it should gain no temporaries, but without one C may call `b` first. The order of side effects wins: a target with `evaluates_in_order: false` gets a temporary wherever two operands could disturb each other. Setting it to true gives the other reading.
 - **Is a conditional an embedded statement?** Only if the target has no conditional expression, or if something inside it is a statement.
 - **Should a call's receiver be saved when its arguments might replace it?** In `buffer.write({ rotate(); x })`, the code writes to the new buffer if `rotate` replaces that global. The package can't tell `buffer` from `console` or `os.path`, so it leaves that to the caller, who has to use a form. Saving every receiver would be safe, but would put modules and namespaces in temporaries.
-- **Should Python's operators count as reading?** In `f(xs == ys, { xs.append(1); 0 })`, the lists are compared after the append, unless the caller marks `==` as `:reads`. Marking every operator so would be safe, but would save `n + 1` before every call.
 
 ## What must always hold
 1. Side effects happen in the order that I wrote them, and the same number of times.
@@ -22,6 +21,7 @@
 - A local that's named in a form's or a statement's pattern, or after the first word of a call's name, is treated as a global throughout the tree.
 - A variable's address isn't saved ahead of a call, but it is ahead of an assignment to that variable.
 - A call is refused if its arguments `assign` to an outside variable that's in brackets in its name, as in `handlers[i].run`.
+- In Python, every infix operator but `is` counts as at least `:reads`, unless README.md says that a number keeps it pure. That number is one `literal`, which may have a sign or be `typed`. A `prefix` minus or a block around it makes it an ordinary operand.
 - A comparison is negated with "not", and never turned around, since that would be wrong for a NaN.
 - Every declaration in one piece of code has its own name, even in blocks that don't overlap. The first to be printed keeps the name, and the others get `_2`, `_3` and so on.
 - A declaration is also renamed if its name is a word in a string that may interpolate, which is one with `{`, `$` or `\(` in it.

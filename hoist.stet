@@ -18,6 +18,7 @@ pub type Grouping = description.Grouping
 pub type Operator = description.Operator
 pub type Options = surroundings.Options
 pub type Problem = problem.Problem
+pub type ReadsObjects = description.ReadsObjects
 pub type Target = description.Target
 
 pub data Code {

@@ -1,10 +1,11 @@
 // Descriptions of some common languages, to use as they are or to start from.
 //
-// Their infix and prefix operators are marked as they behave on numbers, strings and booleans.
+// Their infix and prefix operators are marked as they behave on numbers, strings and booleans, and
+// Python's also as they do on its lists, sets and dictionaries.
 
 pub module
 
-import ./hoist { Effect, Grouping, Operator, Target }
+import ./hoist { Effect, Grouping, Operator, ReadsObjects, Target }
 
 // Makes a row of a precedence table from symbols with spaces between them, such as "+ -".
 pub fn operators(
@@ -12,8 +13,9 @@ pub fn operators(
   precedence: u8,
   grouping: Grouping = :left,
   effect: Effect = :pure,
+  reads_objects: ReadsObjects = :no,
 ) -> List<Operator> {
-  symbols.words().map(symbol => Operator { symbol, precedence, grouping, effect })
+  symbols.words().map(symbol => Operator { symbol, precedence, grouping, effect, reads_objects })
 }
 
 fn word_list(text: Str) -> List<Text> { text.words().map(word => copy word) }
@@ -46,14 +48,15 @@ pub const javascript: Target = Target {
 pub const python: Target = Target {
   infix_operators: [
     // Comparisons would chain without parentheses.
-    operators("== != < <= > >= is", 4, :neither),
+    operators("== != < <= > >=", 4, :neither, reads_objects: :unless_with_number),
+    operators("is", 4, :neither),
     operators("in", 4, :neither, :reads),
-    operators("|", 5),
-    operators("^", 6),
-    operators("&", 7),
+    operators("|", 5, reads_objects: :unless_with_number),
+    operators("^", 6, reads_objects: :unless_with_number),
+    operators("&", 7, reads_objects: :unless_with_number),
     operators("<< >>", 8, :left, :may_fail),
-    operators("+ -", 9),
-    operators("*", 10),
+    operators("+ -", 9, reads_objects: :unless_with_number),
+    operators("*", 10, reads_objects: :yes),  // xs * 2 reads a list.
     operators("/ // %", 10, :left, :may_fail),
     operators("**", 20, :right, :may_fail),
   ].flat_map(row => row),

@@ -172,8 +172,9 @@ fn Resolver.shape(edit self, expr: Expr, type_name: Text?) -> Shape {
     }
     :infix(left, symbol, right) => {
       operator = find_operator(@target.infix_operators, symbol)
-      operation = Operation { notation: :infix(operator), effect: operator.effect }
-      :apply(operation, [@term(left), @term(right)])
+      (first, second) = (@term(left), @term(right))
+      effect = operator.infix_effect(has_number: is_number(first) or is_number(second))
+      :apply(Operation { notation: :infix(operator), effect }, [first, second])
     }
     :negation(operand) => :negation(@term(operand))
     :form(source, effect, operands) =>
@@ -333,6 +334,8 @@ fn Resolver.note_code(edit self, text: Str) {
 fn find_operator(operators: [Operator], symbol: Str) -> Operator {
   operators.first_where(each => each.symbol == symbol) else fail Problem.unknown_operator(symbol)
 }
+
+fn is_number(term: Term) -> Bool { term.shape is :literal(text) and words.is_number(text) }
 
 // A variable such as "point.x" would hide that it depends on "point".
 fn check_name(name: Str) {

@@ -5,6 +5,10 @@ import ./effect { Effect }
 // Which side of an infix operator may hold another of the same precedence without parentheses.
 pub type Grouping = left | right | neither
 
+// Whether an infix operator may look inside an object that can change, as Python's == does with a
+// list. With `unless_with_number`, it doesn't if either operand is a number written as a literal.
+pub type ReadsObjects = no | unless_with_number | yes
+
 // An operator that always evaluates all of its operands.
 pub data Operator {
   symbol: Text,
@@ -13,6 +17,19 @@ pub data Operator {
   precedence: u8,
   grouping: Grouping = :left,
   effect: Effect = :pure,
+
+  // Where it reads objects, it counts as at least `:reads`, whatever its effect is.
+  reads_objects: ReadsObjects = :no,
+}
+
+pub fn Operator.infix_effect(self, has_number: Bool) -> Effect {
+  least: Effect = match @reads_objects {
+    :no => :pure
+    :unless_with_number => if has_number { :pure } else { :reads }
+    :yes => :reads
+  }
+
+  if @effect.is_at_least(least) { @effect } else { least }
 }
 
 // Each pattern's default shows the holes that it can have. The defaults suit a language with

@@ -2,6 +2,7 @@
 
 const openers = ascii_set(`"([{`)
 const quotes = ascii_set("\"'`")
+const signs = ascii_set("+-")
 
 // Every byte of a character outside ASCII counts as a letter.
 pub fn is_word_byte(byte: u8) -> Bool {
@@ -10,6 +11,15 @@ pub fn is_word_byte(byte: u8) -> Bool {
 
 pub fn is_name(text: Str) -> Bool {
   text.get(0) is some(first) and not first.is_digit() and text.bytes.all(is_word_byte)
+}
+
+// Whether the text is a number and nothing more, such as 0xFF, -.5 or 1e-3.
+pub fn is_number(text: Str) -> Bool {
+  text.trim_chars(signs).split_in(signs).all(part => {
+    part.trim_prefix(".").get(0) is some('0'..='9')
+      and part.count(".") <= 1
+      and part.bytes.all(byte => is_word_byte(byte) or byte == '.')
+  })
 }
 
 // Returns the variable that the text starts with. `new Row`, `b"".join` and `std::max` have none.

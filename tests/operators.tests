@@ -1,6 +1,6 @@
 // Compares the targets' operator tables with what each language's reference says.
 
-import hoist { Expr, Options, Target, emit }
+import hoist { Expr, Operator, Options, Target, emit }
 import hoist/targets { c, javascript, python }
 import ./trees { a, after, b, number, plus }
 
@@ -80,11 +80,17 @@ fn saved_before_a_side_effect(target: Target) -> Text {
   })
 }
 
-// Those, and the ones that read something that a call could change.
+// The README shows this.
+const python_for_numbers = Target {
+  ..python,
+  infix_operators: python.infix_operators.map(each => Operator { ..each, reads_objects: :no }),
+}
+
+// Those that can throw or trap, and the ones that read something that a call could change.
 test saved_before_a_side_effect {
-  javascript => ""
-  python     => "a in b, a << b, a >> b, a / b, a // b, a % b, a ** b"
-  c          => "a / b, a % b, *a"
+  javascript         => ""
+  python_for_numbers => "a in b, a << b, a >> b, a / b, a // b, a % b, a ** b"
+  c                  => "a / b, a % b, *a"
 }
 
 const xs = Expr.variable("xs")
@@ -109,4 +115,26 @@ test "they're also joined and repeated first, but a sum with a number can wait, 
   ]
   expect before_an_append(operands)
     == "t1 = xs + ys\nt2 = xs * 2\nxs.append(1)\nf(t1, t2, n + 1, xs is ys, 0)\n"
+}
+
+// Lists Python's infix operators that are put off past the append.
+fn left_waiting(left: Expr, right: Expr) -> Text {
+  python.infix_operators
+    .map(operator => operator.symbol)
+    .filter(symbol => not before_an_append([:infix(left, symbol, right)]).starts_with("t1 ="))
+    .join(" ")
+}
+
+test left_waiting {
+  xs, ys                                => "is"
+  xs, :literal("[1]")                   => "is"
+  xs, number(1)                         => "== != < <= > >= is | ^ & + -"
+  :typed("float", :literal("-2.5")), xs => "== != < <= > >= is | ^ & + -"
+}
+
+test "a number doesn't weaken an effect that the caller gave an operator" {
+  effect = each(hoist.Effect.reads, :may_fail, :writes)
+  infix_operators = python.infix_operators.map(operator => Operator { ..operator, effect })
+  tree = Expr.call("f", :writes, [plus(a, number(1)), after("g", b)])
+  expect emit(tree, Target { ..python, infix_operators }, options).names == ["t1"]
 }

@@ -16,8 +16,10 @@ test "a list is emptied before a later operand tests it" {
     == "t1 = a.pop()\nif a:\n    b = 1\nf(t1, None)"
 }
 
-test "a comparison's truth can't change, and nor can anything's in JavaScript" {
-  expect python_for(use(:negation(:infix(a, "<", b)), after("g", b))) == "g()\nf(not a < b, b)"
+const comparison = Expr.infix(a, "<", number(1))
+
+test "a pure comparison's truth can't change, and nor can anything's in JavaScript" {
+  expect python_for(use(:negation(comparison), after("g", b))) == "g()\nf(not a < 1, b)"
   expect emit(use(:negation(a), after("g", b)), javascript, Options { locals: ["a"] }).names == []
 }
 
@@ -31,8 +33,6 @@ test "a test that may fail or has side effects is refused" {
 
   expect emit(a, target) fails :test_does_too_much("?")
 }
-
-const comparison = Expr.infix(a, "<", b)
 
 fn is_saved_when_tested(tested: Expr) -> Bool {
   python_for(use(:negation(tested), after("g", b))).starts_with("t1 =")
