@@ -1,8 +1,8 @@
 // Forms that can only be an argument, such as a spread.
 
-import hoist { Expr, Target, emit }
+import hoist { Effect, Expr, Target, emit }
 import hoist/targets { c, javascript, python }
-import ./trees { a, act, after }
+import ./trees { a, act, after, b }
 
 fn f(take arguments: List<Expr>) -> Expr { :call("f", :writes, arguments) }
 
@@ -37,4 +37,72 @@ test "a comparison or a dereference is saved like any value" {
     == "t1 = key==a\nh()\nf(t1, a)\n"
   expect answer(f([:typed("int", :form("*$1", :reads, [:variable("p")])), after("h", a)]), c)
     == "int t1 = *p;\nh();\nf(t1, a);\n"
+}
+
+// Puts the form in each place from which it could end up in a variable, or as a statement.
+fn places(form: Expr) -> List<Expr> {
+  sources: List<Expr> = [
+    form,
+    :typed("Row", form),
+    after("g", form),
+    :conditional(b, after("g", form), b),
+    :either(b, after("g", form)),
+  ]
+
+  sources.flat_map(source => [
+    source,
+    :assign("b", source),
+    :block([:declare("x", source)]),
+    f([source]),
+    f([act("h"), source]),
+    f([source, after("h", b)]),
+    f([source, :assign("b", b)]),
+    :form("[$1, $2]", :pure, [source, after("h", b)]),
+    :statement("print($1)", [source]),
+  ])
+}
+
+// Whether the code has the text as a whole statement, or as all that's given to a variable.
+fn stands_alone(text: Str, code: Str) -> Bool {
+  code.lines().any(line => line.trim_chars(ascii_set(" ;")).split_text(" = ").last() == text)
+}
+
+test "an argument is refused just where a value would stand alone, and otherwise printed as one" {
+  (pattern, target) = each(
+    ("...$1", javascript),
+    ("... $1.rows", javascript),
+    ("*$1", python),
+    (" **$1", python),
+    ("key=$1", python),
+    ("größe_2 = -$1", python),
+    ("key=$1==0", python),
+  )
+
+  effect = each(Effect.all)
+  with_value = places(:form("-$1", effect, [a]))
+  for at, tree in places(:form(pattern, effect, [a])) {
+    code = emit(with_value[at], target).text
+    expect answer(tree, target)
+      == if stands_alone("-a", code) {
+        refusal(pattern)
+      } else {
+        code.replace("-a", pattern.replace("$1", "a"))
+      }
+  }
+}
+
+test "what only looks like an argument is never refused" {
+  (pattern, target) = each(
+    ("key == $1", python),
+    ("key <= $1", python),
+    ("dict(key=$1)", python),
+    ("'key=' + $1", python),
+    ("lambda key=$1: key", python),
+    ("... is $1", python),
+    ("key=$1", javascript),
+    ("*$1", Target { ..c, default_type: "Row" }),
+  )
+
+  for tree in places(:form(pattern, :writes, [a])) { expect emit(tree, target) succeeds }
+  expect emit(:statement(each("key = $1", "*rest, last = $1"), [a]), python) succeeds
 }
