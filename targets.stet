@@ -35,6 +35,7 @@ pub const javascript: Target = Target {
     operators("**", 20, :right),
   ].flat_map(row => row),
   prefix_operators: operators("+ - ~ typeof", 20),
+  spread_prefix: "...",
   unit: "undefined",
   indent: "  ",
   keywords: word_list("""
@@ -61,6 +62,8 @@ pub const python: Target = Target {
     operators("**", 20, :right, :may_fail),
   ].flat_map(row => row),
   prefix_operators: operators("+ - ~", 20),
+  spread_prefix: "*",
+  has_keyword_arguments: true,
 
   // A list is true only while it has items.
   or_operator: Operator { symbol: "or", precedence: 1, effect: :reads },

@@ -2,6 +2,7 @@
 
 import ./effect { Effect }
 import ./pattern { Pattern }
+import ./problem { Problem }
 import ./target { Operator }
 import ./variable { Variable }
 
@@ -12,6 +13,9 @@ pub type Notation =
   | infix(Operator)
   | form(Pattern)
   | statement(Pattern)  // This is only ever performed, and never an operand.
+
+  // A form that only makes sense inside its call, and the problem with taking it out of there.
+  | fragment(Pattern, Box<Problem>)
 
 // Something that evaluates all of its operands in order, and then does its own work.
 pub data Operation { notation: Notation, effect: Effect }

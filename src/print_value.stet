@@ -83,7 +83,7 @@ fn print_operation(notation: Notation, take operands: List<Printed>, syntax: Syn
     }
     :prefix(operator) => print_prefix(operator, operands.remove(0))
     :infix(operator) => print_infix(operator, operands.remove(0), operands.remove(0))
-    :form(pattern) => Printed {
+    :form(pattern) | :fragment(pattern, _) => Printed {
       text: fill_form(pattern, operands),
       rank: text_rank(pattern.outline(), syntax),
     }

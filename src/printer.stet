@@ -1,6 +1,6 @@
 // Prints statements as indented lines.
 
-import ./code { Statement, Value, adds_no_variables }
+import ./code { Operation, Statement, Value, adds_no_variables }
 import ./names { Names }
 import ./pattern { Pattern }
 import ./print_value { print_performed, print_value }
@@ -32,6 +32,7 @@ pub fn Printer.statements(edit self, statements: [Statement]) {
 fn Printer.statement(edit self, statement: Statement) {
   claim if adds_no_variables([statement]) { identical(@names, old @names) }
 
+  check_for_fragment(statement)
   syntax = @syntax
   target = syntax.target
   match statement {
@@ -59,6 +60,12 @@ fn Printer.statement(edit self, statement: Statement) {
     :break_loop => @line(target.break_loop)
     :continue_loop => @line(target.continue_loop)
   }
+}
+
+// A fragment of a call can't be put in a variable, or be a statement by itself.
+fn check_for_fragment(statement: Statement) {
+  (:declare(_, some(value)) | :assign(_, value) | :perform(value)) = statement else return
+  if value is :apply(Operation { notation: :fragment(_, problem), .. }, _) { fail problem.value }
 }
 
 fn Printer.otherwise(edit self, statements: [Statement]) {

@@ -9,6 +9,7 @@ pub type Problem =
   | declared_outside_block(Text)
   | function_changes(Text, Text)  // A call's name, and a variable in it.
   | missing_type(Text)            // The declaration, with a question mark for its type.
+  | only_an_argument(Text)        // A form's pattern.
 
 Problem is Shown {
   fn text(self) -> Text {
@@ -22,6 +23,8 @@ Problem is Shown {
       :function_changes(function, name) =>
         "the arguments of `{function}` assign to `{name}`. Use a form, and pass that as an operand"
       :missing_type(line) => "`{line}` needs a type. Make its value `typed`, or set `default_type`"
+      :only_an_argument(pattern) => "`{pattern}` is only an argument, and can't stand by itself. "
+        + "Move it into the pattern of the whole call"
     }
   }
 }

@@ -178,7 +178,7 @@ fn Resolver.shape(edit self, expr: Expr, type_name: Text?) -> Shape {
     }
     :negation(operand) => :negation(@term(operand))
     :form(source, effect, operands) =>
-      @form(:form(@pattern(source, operands.size)), effect, operands)
+      @form(@form_notation(source, operands.size), effect, operands)
     :statement(source, operands) => {
       notation = Notation.statement(@pattern(source, operands.size))
       @without_value(@form(notation, :writes, operands), proof_only(here))
@@ -213,6 +213,12 @@ fn Resolver.pattern(edit self, source: Str, operand_count: Size) -> Pattern {
   pattern = parse(source, List.filled_by(operand_count, at => "{at + 1}"))
   @note_code(pattern.outline())
   pattern
+}
+
+fn Resolver.form_notation(edit self, source: Str, operand_count: Size) -> Notation {
+  pattern = @pattern(source, operand_count)
+  if not @target.is_only_an_argument(source) { return :form(pattern) }
+  :fragment(pattern, Box.of(Problem.only_an_argument(source)))
 }
 
 fn Resolver.form(edit self, take notation: Notation, effect: Effect, operands: [Expr]) -> Shape {

@@ -1,6 +1,7 @@
 // The user's description of a target language.
 
 import ./effect { Effect }
+import ./words
 
 // Which side of an infix operator may hold another of the same precedence without parentheses.
 pub type Grouping = left | right | neither
@@ -46,6 +47,11 @@ pub data Target {
 
   // This is the prefix operator that takes a variable's address, without reading the variable.
   address_operator: Text? = none,
+
+  // A form is only an argument, and not a value, if its pattern starts with this prefix. With
+  // keyword arguments, so is one that starts with a name and a single "=".
+  spread_prefix: Text? = none,
+  has_keyword_arguments: Bool = false,
 
   // This is none if the target has no conditional expression.
   conditional: Text? = "$condition ? $then : $otherwise",
@@ -100,6 +106,11 @@ pub fn Target.truth_effect(self) -> Effect {
   } else {
     :reads
   }
+}
+
+pub fn Target.is_only_an_argument(self, pattern: Str) -> Bool {
+  (@spread_prefix is some(prefix) and pattern.trim_start().starts_with(prefix))
+    or (@has_keyword_arguments and words.is_keyword_argument(pattern))
 }
 
 // Returns the pieces of the target's description that could refer to a function, a type or a value.

@@ -22,6 +22,12 @@ pub fn is_number(text: Str) -> Bool {
   })
 }
 
+// Whether the text starts with a name and a single "=".
+pub fn is_keyword_argument(text: Str) -> Bool {
+  (name, some(value)) = text.cut('=') else return false
+  is_name(name.trim()) and not value.starts_with("=")
+}
+
 // Returns the variable that the text starts with. `new Row`, `b"".join` and `std::max` have none.
 pub fn leading_variable(text: Str) -> Str? {
   end = text.bytes.find_where(byte => not is_word_byte(byte)) else text.size
