@@ -6,11 +6,12 @@ import hoist { Expr, Options, Target, emit }
 import io
 import hoist/targets
 import ../tests/support/model { Machine }
-import ../tests/support/random_trees { Impure, Trees }
+import ../tests/support/random_trees { Trees }
 
 const python_prelude: Str = embed "preludes/prelude.py"
 const c_prelude: Str = embed "preludes/prelude.c"
-const word_letters = ascii_set_where(c => c is 'a'..='z' | '0'..='9' | '_')
+const word_letters = ascii_set_where(c => c is 'a'..='z' | '0'..='9' | '_' | '.')
+const seed = 2027
 const tree_count = 3000
 const options = Options { locals: ["a", "b", "x"], reserved: ["g", "t1"], depth: 1 }
 
@@ -18,18 +19,15 @@ data Mismatch { language: Text, tree: Int, expected: Text, actual: Text }
 
 fn main() {
   io.make_folders("tmp")
-  python_trees = trees_with([:remainder, :membership])
+  python_trees = bodies(Trees(seed, [:remainder, :membership]))
   compare("Python", run_python(python_trees), python_trees, Machine {})
 
-  // C doesn't say what dividing by zero does.
-  c_trees = trees_with([:dereference])
+  // C doesn't say what dividing by zero does, and its receivers aren't saved.
+  c_trees = bodies(Trees(seed, [:dereference], has_changing_receivers: false))
   compare("C", run_c(c_trees), c_trees, Machine { gives_booleans: true })
 }
 
-fn trees_with(operators: [Impure]) -> List<Expr> {
-  var trees = Trees(2027, operators)
-  List.filled_by(tree_count, _ => trees.body())
-}
+fn bodies(take trees: Trees) -> List<Expr> { List.filled_by(tree_count, _ => trees.body()) }
 
 fn run_python(trees: [Expr]) -> Text {
   // The model only has numbers.
@@ -69,14 +67,16 @@ fn run_c(trees: [Expr]) -> Text {
   exec.output("./tmp/random_trees", timeout: 2m)
 }
 
-// Numbers have no methods, so this turns the emitted `x.log(a, b)` into `log(x, a, b)`.
+// Numbers have no methods or fields, so this turns the emitted `x.peek.log(a, b)` into
+// `log(peek(x), a, b)`.
 fn code_for(tree: Expr, target: Target) -> Text {
   var code = emit(tree, target, options).text
-  while code.find('.') is some(dot) {
+  while code.find_last('.') is some(dot) {
     start = code[..dot].bytes.find_last_where(byte => not word_letters.has(byte))
       else panic("each line is indented")
-    (method, some(rest)) = code[dot + 1..].cut('(') else panic("only a call has a dot")
-    code = "{code[..=start]}{method}({code[start + 1..dot]}, {rest}"
+    end = code.bytes.skip(dot, word_letters)
+    rest = if code[end] == '(' { ", {code[end + 1..]}" } else { "){code[end..]}" }
+    code = "{code[..=start]}{code[dot + 1..end]}({code[start + 1..dot]}{rest}"
   }
 
   code

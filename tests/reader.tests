@@ -5,6 +5,7 @@
 import hoist { Expr, Operator, Target }
 import scan { Scanner }
 import hoist/targets { operators }
+import ./support/model { variable_or_field }
 import ./support/random_trees { store }
 
 const word_letters = ascii_set_where(c => c is 'a'..='z' | '0'..='9' | '_' | '.')
@@ -111,7 +112,7 @@ fn read_operand(edit input: Scanner) -> Expr {
 
   word = read_word(edit input)
   if input.eat_token("(") { return :call(word, :writes, read_list(edit input)) }
-  if word.to_int() is none { :variable(word) } else { :literal(word) }
+  if word.to_int() is none { variable_or_field(word) } else { :literal(word) }
 }
 
 fn read_list(edit input: Scanner, closer: Str = ")") -> List<Expr> {

@@ -38,9 +38,10 @@ fn Machine.evaluate(edit self, expr: Expr) -> Int fails Ending {
     :literal(text) => text.to_int() else panic("every other literal is a number")
     :variable(name) => @variable(name)
 
-    // `x.log(a, b)` means `log(x, a, b)`.
-    :call(function, _, arguments) => match function.cut('.') {
-      (receiver, some(method)) => @call(method, @operands([Expr.variable(receiver)] + arguments))
+    // `x.log(a, b)` means `log(x, a, b)`, so the receiver is evaluated like a first argument.
+    :call(function, _, arguments) => match function.cut_last('.') {
+      (receiver, some(method)) =>
+        @call(method, @operands([variable_or_field(receiver)] + arguments))
       (_, none) => @call(function, @operands(arguments))
     }
     :prefix("&", :variable(name)) => @address(name) else panic("{name} isn't declared")
@@ -87,6 +88,11 @@ fn Machine.evaluate(edit self, expr: Expr) -> Int fails Ending {
     :return_value(source) => fail Ending.returned(@evaluate(source))
     :return_nothing => fail Ending.returned(0)
   }
+}
+
+// The field `x.peek` means `peek(x)`, so a call can change it.
+pub fn variable_or_field(text: Str) -> Expr {
+  if text.has('.') { :call(text, :reads, []) } else { :variable(text) }
 }
 
 fn Machine.is_true(self, value: Int) -> Bool {

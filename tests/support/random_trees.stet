@@ -16,12 +16,19 @@ pub type Trees {
   rng: random.Rng,
   impure: List<Impure>,
 
+  // Whether a method's receiver may be one that a call changes, which not every target allows.
+  has_changing_receivers: Bool,
+
   // The names that stand for a shared declaration, in the part of the tree that's being made.
   shared_names: List<Text> = [],
 }
 
-pub fn Trees.new(seed: Int, impure: [Impure] = Impure.all) -> Trees {
-  Trees { rng: random.new(seed), impure }
+pub fn Trees.new(
+  seed: Int,
+  impure: [Impure] = Impure.all,
+  has_changing_receivers: Bool = true,
+) -> Trees {
+  Trees { rng: random.new(seed), impure, has_changing_receivers }
 }
 
 // Returns a function's body, which always ends.
@@ -66,6 +73,11 @@ fn Trees.operation(edit self, parts: [Expr]) -> Expr {
   // A pattern's own text always means the outside b. It's rare, so that b is often a plain local.
   if @rng.chance(0.01) { return :form("mix(b, $1)", :reads, [parts[0]]) }
 
+  if @has_changing_receivers and @rng.chance(0.08) {
+    receiver = @pick(["g", "{@pick(names)}.peek", "{@pick(names)}.peek.peek"])
+    return :call("{receiver}.log", :writes, parts[..2])
+  }
+
   match @rng.below(20) {
     0 => :call("mix", :pure, [parts[0], parts[1]])
     1 => :call("peek", :reads, [parts[0]])
@@ -83,7 +95,7 @@ fn Trees.operation(edit self, parts: [Expr]) -> Expr {
       :dereference => :prefix("*", :infix(:literal("cells"), "+", below_four(parts[0])))
     }
 
-    // No call may change an outside variable that starts a function's name, and `log` changes g.
+    // This receiver suits any target, so it isn't g, which `log` changes.
     14 => :call("{@pick(names.filter(name => name != "g"))}.mix", :pure, [parts[0]])
 
     // In C, a number would lose its value in a variable that was wrongly given the narrow type.
