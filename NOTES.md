@@ -3,7 +3,6 @@
 ## Open questions about the spec
 - **What if the target leaves the order of operands open, as C does?** `f(a(), b())` has no embedded statements, so it should gain no temporaries, but without one C may call `b` first. The order of side effects wins: a target with `evaluates_in_order: false` gets a temporary wherever two operands could disturb each other. Setting it to true gives the other reading.
 - **Is a conditional an embedded statement?** Only if the target has no conditional expression, or if something inside it is a statement.
-- **Should a call's receiver be saved when its arguments might replace it?** In `buffer.write({ rotate(); x })`, the code writes to the new buffer if `rotate` replaces that global. The package can't tell `buffer` from `console` or `os.path`, so it leaves that to the caller, who has to use a form. Saving every receiver would be safe, but would put modules and namespaces in temporaries.
 
 ## What must always hold
 1. Side effects happen in the order that I wrote them, and the same number of times.
@@ -12,6 +11,7 @@
 4. A loop's condition, with all of its setup, runs before every pass, including one that `continue` starts.
 5. An expression with no embedded statements gains no temporaries, and an operand is saved only if what runs ahead of it could disturb it.
 6. A name that the package introduces never collides with one of mine, or with another that it introduced.
+7. In Python and JavaScript, a method runs on the object that its receiver was before the arguments ran.
 
 ## Other rules
 - A `break_loop` or a `continue_loop` outside every loop of the tree is emitted as it is, for a loop in the surrounding code.
@@ -20,7 +20,9 @@
 - A call that may fail or has side effects is never put off past a loop, since the loop might not end.
 - A local that's named in a form's or a statement's pattern, or after the first word of a call's name, is treated as a global throughout the tree.
 - A variable's address isn't saved ahead of a call, but it is ahead of an assignment to that variable.
-- A call is refused if its arguments `assign` to an outside variable that's in brackets in its name, as in `handlers[i].run`.
+- A call is refused if its arguments `assign` to an outside variable that's in brackets in its name, as in `handlers[i].run`. That's so even on a target that saves receivers.
+- A method may also be written `?.run`, `.run?.` or `.#run`. A name in which an operator applies to the whole call, such as `a+b.run` or `await(a).run`, has no receiver.
+- A call such as `a?.b.run` is refused if its receiver has to be saved, since `t1.run` would throw where `a` is null. `a?.b?.run` is accepted.
 - In Python, every infix operator but `is` counts as at least `:reads`, unless README.md says that a number keeps it pure. That number is one `literal`, which may have a sign or be `typed`. A `prefix` minus or a block around it makes it an ordinary operand.
 - A form that's only an argument is refused in my own `declare` or `assign`, as it is in a temporary. Spaces at the start of its pattern or before its `=` make no difference, and a hole may stand for its name. A `statement` never counts as one.
 - A comparison is negated with "not", and never turned around, since that would be wrong for a NaN.

@@ -38,6 +38,7 @@ pub const javascript: Target = Target {
   spread_prefix: "...",
   unit: "undefined",
   indent: "  ",
+  saves_receivers: true,
   keywords: word_list("""
     Infinity NaN arguments await break case catch class const continue debugger default delete do
     else enum eval export extends false finally for function if implements import in instanceof
@@ -87,6 +88,7 @@ pub const python: Target = Target {
   endless_loop_start: "while True:",
   loop_end: none,
   empty_body: "pass",
+  saves_receivers: true,
   keywords: word_list("""
     False None True and as assert async await break class continue def del elif else except finally
     for from global if import in is lambda nonlocal not or pass raise return try while with yield

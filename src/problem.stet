@@ -10,6 +10,7 @@ pub type Problem =
   | function_changes(Text, Text)  // A call's name, and a variable in it.
   | missing_type(Text)            // The declaration, with a question mark for its type.
   | only_an_argument(Text)        // A form's pattern.
+  | splits_optional_chain(Text)   // A call's name.
 
 Problem is Shown {
   fn text(self) -> Text {
@@ -25,6 +26,9 @@ Problem is Shown {
       :missing_type(line) => "`{line}` needs a type. Make its value `typed`, or set `default_type`"
       :only_an_argument(pattern) => "`{pattern}` is only an argument, and can't stand by itself. "
         + "Move it into the pattern of the whole call"
+      :splits_optional_chain(function) =>
+        "saving the receiver of `{function}` would end its optional chain. "
+          + "Write `?.` before the method too"
     }
   }
 }

@@ -292,7 +292,7 @@ fn Resolver.declaration(edit self, name: Str, source: Expr, is_shared: Bool) -> 
 }
 
 // A function's name may start with a variable that the tree declares or assigns to, so that part is
-// treated as an operand. No call is expected to change an outside one, or it would always be saved.
+// treated as an operand. If the target saves receivers, the operand is the whole receiver.
 fn Resolver.function_name(edit self, function: Str) -> (Shape, Text) {
   first = words.leading_variable(function) else {
     @note_code(function)
@@ -302,11 +302,37 @@ fn Resolver.function_name(edit self, function: Str) -> (Shape, Text) {
   rest = function[first.size..]
   @note_code(rest)
   var variable = @variable(first)
+  if @target.saves_receivers and words.receiver_in(function, @target.keywords) is some(receiver) {
+    method = function[receiver.size..]
+    return (@receiver(variable, receiver[first.size..], method), method)
+  }
+
+  // No call is expected to change any other outside one, or every function would be saved.
   if variable.origin == :outside { variable.is_shared = @named_locals.has(first) }
   (:variable(variable), rest)
 }
 
+// The path is what lies between the variable and the method, such as ".items" or "[0]".
+fn Resolver.receiver(edit self, variable: Variable, path: Str, method: Str) -> Shape {
+  is_keyword = variable.origin == :outside and @target.keywords.has(variable.name)
+  start: Shape = if is_keyword { :literal(variable.name) } else { :variable(variable) }
+  if path.is_empty() { return start }
+
+  // If a is null, `a?.b.run()` skips the call, but `t1.run()` would throw.
+  pattern = Pattern { pieces: [:hole(0), :text(path)] }
+  notation: Notation = if words.outermost(path).contains("?.")
+      and not method.trim_start().starts_with("?.") {
+    :fragment(pattern, Box.of(Problem.splits_optional_chain("{variable.name}{path}{method}")))
+  } else {
+    :form(pattern)
+  }
+
+  spec here = @here()
+  :apply(Operation { notation, effect: :reads }, [Term(@new_id(), start, proof_only(here))])
+}
+
 // The rest of a function's name is evaluated after the arguments' statements, and can't be saved.
+// A receiver could be, but it's refused on every target alike.
 fn Resolver.check_unchanged_since(self, id: Int, function: Str) {
   bracket = function.find_in(brackets) else return
   for name in words.variables_in(function[bracket..]) {

@@ -93,6 +93,11 @@ pub data Target {
   // temporaries, even where there are no statements to lift.
   evaluates_in_order: Bool = true,
 
+  // If this is true, a method's receiver is saved like any operand, as `self.items` may be in a
+  // call of `self.items.append`. That's only right if a variable refers to an object, and doesn't
+  // copy it.
+  saves_receivers: Bool = false,
+
   // These are the words that can't be a variable's name.
   keywords: List<Text> = [],
 }

@@ -35,6 +35,23 @@ pub fn leading_variable(text: Str) -> Str? {
   if is_name(text[..end]) and not is_other_word { text[..end] } else { none }
 }
 
+// Returns what comes before the final ".method" or "?.method", in a call's name that starts with a
+// variable. There's none if an operator would apply to the call, as in `a+b.f` or `not(a).f`.
+pub fn receiver_in(function: Str, keywords: [Text]) -> Str? {
+  first = try leading_variable(function)
+  (before, some(method)) = function.trim_suffix("?.").cut_last('.') else return none
+  if not is_name(member_name(method)) { return none }
+  receiver = before.trim_suffix("?").trim_end()
+  chain = receiver.replace("?.", ".").split('.').map(link => copy member_name(link)).join(".")
+
+  // These may be keywords, but they're objects and not operators.
+  unknown = if first is "self" | "super" | "this" { chain.trim_prefix(first) } else { chain[..] }
+  if is_self_contained(chain) and not applies_keyword(unknown, keywords) { receiver } else { none }
+}
+
+// Takes off the spaces around a member, and the mark of a private one in JavaScript.
+fn member_name(text: Str) -> Str { text.trim().trim_prefix("#") }
+
 pub fn all_words_in(text: Str) -> List<Text> { words_after(text, _ => true) }
 
 // Returns the words that could be variables or functions, leaving out fields and plain strings.

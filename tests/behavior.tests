@@ -44,6 +44,12 @@ test "it also does on a target that, like C, evaluates operands in another order
   }
 }
 
+test "it also does on one that doesn't save receivers, if no call changes them" (seed: Int) {
+  target = Target { ..small_target, saves_receivers: false }
+  var trees = Trees(seed, has_changing_receivers: false)
+  for _ in 0..50 { expect_same_behavior(trees.body(), target) }
+}
+
 test "it also does where a call can change a value's truth" (seed: Int) {
   not_operator = Operator { ..small_target.not_operator, effect: :reads }
   var trees = Trees(seed), start = Machine {}

@@ -31,7 +31,8 @@ test called_after_assigning {
   "b->run"   => "t1->run(a)"
   "b:run"    => "t1:run(a)"
   "b[0]"     => "t1[0](a)"
-  "b().run"  => "t1().run(a)"
+  "b().run"  => "t1.run(a)"
+  "b()"      => "t1()(a)"
   "b''.join" => "b''.join(a)"
   `b"".join` => `b"".join(a)`
   "b::run"   => "b::run(a)"

@@ -79,7 +79,9 @@ test "nor is one anywhere in the tree's own text" {
 
 test "a temporary doesn't hide a name in the rest of a call's name" {
   expect python_for(:call("handlers[t1].run", :writes, [act("f"), after("log", a)]))
-    == "t2 = f()\nlog()\nhandlers[t1].run(t2, a)"
+    == "t2 = handlers[t1]\nt3 = f()\nlog()\nt2.run(t3, a)"
+  expect python_for(:call("handlers[t1]", :writes, [act("f"), after("log", a)]))
+    == "t2 = f()\nlog()\nhandlers[t1](t2, a)"
 }
 
 test "a name that's only in a string, or that a temporary would like, is kept" {

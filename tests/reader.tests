@@ -23,6 +23,7 @@ pub const small_target: Target = Target {
   assign: "@$name = $value;",
   declare: "let $name = 99;",
   endless_loop_start: `while (1) {`,
+  saves_receivers: true,
 }
 
 pub fn read_code(text: Str) -> Expr {
