@@ -1,7 +1,7 @@
 // Targets whose declarations need types.
 
 import hoist { Expr, Target, emit }
-import hoist/targets { javascript }
+import hoist/targets { c, javascript }
 import ./trees { a, act, after, b, plus, x }
 
 const typed_target: Target = Target {
@@ -80,4 +80,31 @@ test "a type is never guessed" {
 test "a variable doesn't hide a type" {
   tree = Expr.block([:declare("item", :typed("item", a)), b])
   expect declarations(tree) == ["item item_2 = a;"]
+}
+
+const c_with_long = Target { ..c, default_type: "long" }
+
+const int_or_double =
+  Expr.conditional(a, after("g", :typed("int", :literal("1"))), :typed("double", :literal("2.5")))
+
+test "a conditional whose branches have other types doesn't get the default" {
+  expect emit(:call("f", :writes, [int_or_double]), c_with_long) fails :missing_type("? t1;")
+}
+
+test "it's accepted once it has a type of its own" {
+  expect emit(:call("f", :writes, [:typed("double", int_or_double)]), c_with_long).text.lines() == [
+    "double t1;",
+    `if (a) {`,
+    "    g();",
+    "    t1 = 1;",
+    `} else {`,
+    "    t1 = 2.5;",
+    `}`,
+    "f(t1);",
+  ]
+}
+
+test "or if it needs no variable" {
+  tree = each(int_or_double, Expr.return_value(int_or_double), Expr.assign("b", int_or_double))
+  expect emit(tree, c_with_long).names == []
 }
