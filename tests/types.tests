@@ -1,6 +1,7 @@
 // Targets whose declarations need types.
 
 import hoist { Expr, Target, emit }
+import random
 import hoist/targets { c, javascript }
 import ./trees { a, act, after, b, plus, x }
 
@@ -107,4 +108,44 @@ test "it's accepted once it has a type of its own" {
 test "or if it needs no variable" {
   tree = each(int_or_double, Expr.return_value(int_or_double), Expr.assign("b", int_or_double))
   expect emit(tree, c_with_long).names == []
+}
+
+// Returns a tree whose value comes from one of its calls, and adds their types to the set. A call
+// that isn't typed is a long.
+fn random_choice(edit rng: random.Rng, depth: Int, edit types: Set<Text>) -> Expr {
+  if depth == 0 or rng.chance(0.3) {
+    type_name = ["long", "long", "double", "int"][rng.below(4)]
+    types.add(type_name)
+    return if type_name == "long" and rng.chance(0.5) {
+      act("f")
+    } else {
+      :typed(type_name, act("f"))
+    }
+  }
+
+  first = random_choice(edit rng, depth - 1, edit types)
+  match rng.below(7) {
+    0 => after("g", first)
+    1 => :block([:declare("x", first), x])
+    2 => :conditional(a, first, :typed("char", :return_nothing))
+    3 => :conditional(a, :return_nothing, first)
+    else => :conditional(a, first, random_choice(edit rng, depth - 1, edit types))
+  }
+}
+
+test "a variable has the type of every value that can reach it, or the tree is refused" (
+  seed: Int,
+) {
+  target = Target { ..typed_target, default_type: "long" }
+  var rng = random.new(seed)
+  for _ in 0..20 {
+    var types = Set<Text>()
+    tree = plus(random_choice(edit rng, 3, edit types), after("h", b))
+    if types.keys() is [only] {
+      lines = declarations(tree, target)
+      expect not lines.is_empty() and lines.all(line => line.words().first() == only)
+    } else {
+      expect declarations(tree, target) fails :missing_type(_)
+    }
+  }
 }
