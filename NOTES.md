@@ -33,3 +33,4 @@
 - Each line of a `statement` or of a target's pattern is indented, unless it starts inside quotes or brackets. A literal's lines never are, so that's the place for a heredoc.
 - `typed` goes on a declaration's value. Around the declaration itself it's refused, as that's then not an item of a block.
 - If one `typed` is around another, a variable that holds the value gets the outer type.
+- A branch that isn't `typed` counts as having the default type, and one that's a conditional of mixed types has none. So `double` beside an untyped branch is refused, however deeply it's nested.

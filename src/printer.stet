@@ -98,9 +98,8 @@ fn Printer.declaration(edit self, variable: Variable, initial: Value?) {
   if initial is some(value) { fillings.insert(0, @value(value)) }
   pattern = if initial is not none { syntax.define } else { syntax.declare else return }
 
-  type_name = variable.type_name else syntax.target.default_type
-  is_type_missing = type_name is none and pattern.pieces.has(:hole(fillings.size))
-  fillings.push(type_name else "?")
+  is_type_missing = variable.type_name is none and pattern.pieces.has(:hole(fillings.size))
+  fillings.push(variable.type_name else "?")
   if is_type_missing { fail Problem.missing_type(pattern.fill(fillings)) }
   @fill(pattern, fillings)
 }

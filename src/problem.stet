@@ -23,7 +23,8 @@ Problem is Shown {
       :declared_outside_block(name) => "the declaration of `{name}` has to be an item of a block"
       :function_changes(function, name) =>
         "the arguments of `{function}` assign to `{name}`. Use a form, and pass that as an operand"
-      :missing_type(line) => "`{line}` needs a type. Make its value `typed`, or set `default_type`"
+      :missing_type(line) => "`{line}` needs a type. Make its value `typed`, or set `default_type` "
+        + "if no branch of it has another type"
       :only_an_argument(pattern) => "`{pattern}` is only an argument, and can't stand by itself. "
         + "Move it into the pattern of the whole call"
       :splits_optional_chain(function) =>

@@ -118,7 +118,7 @@ fn Resolver.term(edit self, expr: Expr, type_name: Text? = none) -> Term {
 
   spec start = @here()
   shape = @shape(expr, type_name)
-  Term(@new_id(), shape, proof_only(start), type_name)
+  Term(@new_id(), shape, proof_only(start), @target, type_name)
 }
 
 fn Resolver.terms(edit self, exprs: [Expr]) -> List<Term> {
@@ -154,7 +154,7 @@ fn Resolver.shape(edit self, expr: Expr, type_name: Text?) -> Shape {
     :call(function, effect, arguments) => {
       (start, rest) = @function_name(function)
       name_id = @new_id()
-      operands = [Term(name_id, start, proof_only(here))] + @terms(arguments)
+      operands = [Term(name_id, start, proof_only(here), @target)] + @terms(arguments)
       @check_unchanged_since(name_id, function)
       :apply(Operation { notation: :call(rest), effect }, operands)
     }
@@ -163,7 +163,7 @@ fn Resolver.shape(edit self, expr: Expr, type_name: Text?) -> Shape {
       term = if operand is :variable(name) and @target.address_operator == symbol {
         // No call can change where a variable is.
         variable = Variable { ..@variable(name), is_shared: false }
-        Term(@new_id(), :variable(variable), proof_only(here))
+        Term(@new_id(), :variable(variable), proof_only(here), @target)
       } else {
         @term(operand)
       }
@@ -235,7 +235,7 @@ fn Resolver.form(edit self, take notation: Notation, effect: Effect, operands: [
 fn Resolver.without_value(edit self, take shape: Shape, start: ProofOnly<Start>) -> Shape {
   proved require is_well_formed(shape, start, @last_id + 1)
 
-  :block([Term(@new_id(), shape, start), @term(:block([]))])
+  :block([Term(@new_id(), shape, start, @target), @term(:block([]))])
 }
 
 fn Resolver.block(edit self, items: [Expr], type_name: Text?) -> Shape {
@@ -288,7 +288,7 @@ fn Resolver.declaration(edit self, name: Str, source: Expr, is_shared: Bool) -> 
   variable = Variable { name, origin: :declared(id), type_name: initial.type_name, is_shared }
   @in_scope.get_or_insert(name, []).push(variable)
   @scope = proof_only(@scope.adding(variable.identity()))
-  Term(id, :declare(variable, initial), proof_only(start))
+  Term(id, :declare(variable, initial), proof_only(start), @target)
 }
 
 // A function's name may start with a variable that the tree declares or assigns to, so that part is
@@ -328,7 +328,9 @@ fn Resolver.receiver(edit self, variable: Variable, path: Str, method: Str) -> S
   }
 
   spec here = @here()
-  :apply(Operation { notation, effect: :reads }, [Term(@new_id(), start, proof_only(here))])
+  :apply(Operation { notation, effect: :reads }, [
+    Term(@new_id(), start, proof_only(here), @target),
+  ])
 }
 
 // The rest of a function's name is evaluated after the arguments' statements, and can't be saved.

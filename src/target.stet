@@ -83,7 +83,8 @@ pub data Target {
   empty_body: Text? = none,
   indent: Text = "    ",
 
-  // This is $type for an expression that isn't `typed`. Without it, such a tree is refused.
+  // This is $type for an expression that isn't `typed`. Without it, such a tree is refused. A
+  // conditional doesn't get it if one of its branches has another type.
   default_type: Text? = none,
 
   // This is the type that "and" and "or" give, or none if they give one of their operands.

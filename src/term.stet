@@ -2,6 +2,7 @@
 
 import ./code { Connective, Operation }
 import ./scope { Scope }
+import ./target { Target }
 import ./variable { Variable }
 
 pub type Shape =
@@ -24,6 +25,8 @@ pub type Term {
   // No two terms in a tree have the same id. A term gets its own after all of its parts.
   pub readonly id: Int,
   pub readonly shape: Shape,
+
+  // The type of a variable that holds its value. If this is none, the target's default won't do.
   pub readonly type_name: Text?,
 
   // Whether every path through it ends in a jump, so that it has no value and nothing follows it.
@@ -40,12 +43,13 @@ pub fn Term.new(
   id: Int,
   take shape: Shape,
   start: ProofOnly<Start>,
+  target: Target,
   take given_type: Text? = none,
 ) -> Term {
   proved require is_well_formed(shape, start, id)
 
   always_jumps = ends_in_jump(shape)
-  type_name = given_type else evident_type(shape)
+  type_name = given_type else evident_type(shape, target)
   Term { id, shape, type_name, always_jumps, start }
 }
 
@@ -62,15 +66,19 @@ fn ends_in_jump(shape: Shape) -> Bool {
   }
 }
 
-fn evident_type(shape: Shape) -> Text? {
+fn evident_type(shape: Shape, target: Target) -> Text? {
   match shape {
-    :variable(variable) => variable.type_name
+    :variable(variable) if variable.origin != :outside => variable.type_name
     :block([.., last]) => last.type_name
-    :conditional(_, then, otherwise) if then.always_jumps => otherwise.type_name
-    :conditional(_, then, otherwise)
-      if otherwise.always_jumps or otherwise.type_name == then.type_name => then.type_name
-    else => none
+    :conditional(_, then, otherwise) => common_type(then, otherwise)
+    else => target.default_type
   }
+}
+
+// The type of a value that comes from either term. Any guess between two types might not hold both.
+fn common_type(first: Term, second: Term) -> Text? {
+  if first.always_jumps { return second.type_name }
+  if second.always_jumps or second.type_name == first.type_name { first.type_name } else { none }
 }
 
 pub fn Term.scope(self) -> ProofOnly<Scope> { proof_only(@start.scope) }

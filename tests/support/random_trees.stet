@@ -86,7 +86,7 @@ fn Trees.operation(edit self, parts: [Expr]) -> Expr {
     6 => if @rng.chance(0.5) { :prefix("-", parts[0]) } else { :negation(parts[0]) }
     7 => :both(parts[0], parts[1])
     8 => :either(parts[0], parts[1])
-    9 => :conditional(parts[0], parts[1], parts[2])
+    9 => conditional(parts[0], parts[1], parts[2])
     10 => :form("$1 - $2", :pure, [parts[0], parts[1]])
     11 => :form("cells[$1]", :reads, [below_four(parts[0])])
     12..=13 => match @impure[@rng.below(@impure.size)] {
@@ -102,6 +102,21 @@ fn Trees.operation(edit self, parts: [Expr]) -> Expr {
     15 => :typed("_Bool", :infix(parts[0], "<", parts[1]))
     16 => :typed("_Bool", :conditional(parts[0], :negation(parts[1]), :negation(parts[2])))
     else => :infix(parts[0], @pick(symbols), parts[1])
+  }
+}
+
+// In C, a conditional needs a type of its own if its branches' types differ.
+fn conditional(condition: Expr, then: Expr, otherwise: Expr) -> Expr {
+  choice = Expr.conditional(condition, then, otherwise)
+  if is_narrow(then) == is_narrow(otherwise) { choice } else { :typed("long", choice) }
+}
+
+fn is_narrow(expr: Expr) -> Bool {
+  match expr {
+    :typed(type_name, _) => type_name == "_Bool"
+    :block([.., last]) => is_narrow(last)
+    :conditional(_, then, _) => is_narrow(then)
+    else => false
   }
 }
 
