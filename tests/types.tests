@@ -110,6 +110,12 @@ test "or if it needs no variable" {
   expect emit(tree, c_with_long).names == []
 }
 
+test "an `or` doesn't get the default either, if it gives an operand of another type" {
+  tree = Expr.either(each(int_or_double, Expr.typed("double", b)), after("h", b))
+  expect declarations(tree, Target { ..c_with_long, boolean_type: none }) fails :missing_type(_)
+  expect declarations(tree, c_with_long)[0].starts_with("_Bool t1")
+}
+
 // Returns a tree whose value comes from one of its calls, and adds their types to the set. A call
 // that isn't typed is a long.
 fn random_choice(edit rng: random.Rng, depth: Int, edit types: Set<Text>) -> Expr {
