@@ -130,11 +130,13 @@ fn random_choice(edit rng: random.Rng, depth: Int, edit types: Set<Text>) -> Exp
   }
 
   first = random_choice(edit rng, depth - 1, edit types)
-  match rng.below(7) {
+  match rng.below(9) {
     0 => after("g", first)
     1 => :block([:declare("x", first), x])
     2 => :conditional(a, first, :typed("char", :return_nothing))
     3 => :conditional(a, :return_nothing, first)
+    4 => :both(first, random_choice(edit rng, depth - 1, edit types))
+    5 => :either(first, random_choice(edit rng, depth - 1, edit types))
     else => :conditional(a, first, random_choice(edit rng, depth - 1, edit types))
   }
 }
@@ -142,7 +144,7 @@ fn random_choice(edit rng: random.Rng, depth: Int, edit types: Set<Text>) -> Exp
 test "a variable has the type of every value that can reach it, or the tree is refused" (
   seed: Int,
 ) {
-  target = Target { ..typed_target, default_type: "long" }
+  target = Target { ..typed_target, default_type: "long", boolean_type: none }
   var rng = random.new(seed)
   for _ in 0..20 {
     var types = Set<Text>()
