@@ -34,3 +34,4 @@
 - `typed` goes on a declaration's value. Around the declaration itself it's refused, as that's then not an item of a block.
 - If one `typed` is around another, a variable that holds the value gets the outer type.
 - A branch that isn't `typed` counts as having the default type, and one that's a conditional of mixed types has none. So `double` beside an untyped branch is refused, however deeply it's nested.
+- On a target with a `default_type` and no `boolean_type`, "and" and "or" get their type from their operands, as a conditional does from its branches.

@@ -71,6 +71,10 @@ fn evident_type(shape: Shape, target: Target) -> Text? {
     :variable(variable) if variable.origin != :outside => variable.type_name
     :block([.., last]) => last.type_name
     :conditional(_, then, otherwise) => common_type(then, otherwise)
+
+    // This gives one of its operands, so the default could be as wrong as for a conditional.
+    :logic(_, left, right) if target.boolean_type is none and target.default_type is not none =>
+      common_type(left, right)
     else => target.default_type
   }
 }
