@@ -1,19 +1,16 @@
 # Notes
 
-## Open questions about the spec
-- **What if the target leaves the order of operands open, as C does?** `f(a(), b())` has no embedded statements, so it should gain no temporaries, but without one C may call `b` first. The order of side effects wins: a target with `evaluates_in_order: false` gets a temporary wherever two operands could disturb each other. Setting it to true gives the other reading.
-- **Is a conditional an embedded statement?** Only if the target has no conditional expression, or if something inside it is a statement.
-
 ## What must always hold
 1. Side effects happen in the order that I wrote them, and the same number of times.
 2. Work inside an untaken branch, a short-circuited operand or the code after a jump never runs.
-3. The emitted code computes the values that my tree does, even if a later operand changes what an earlier one read.
+3. Within the limits that README.md gives, the emitted code computes what my tree does, even if a later operand changes what an earlier one read, or else the tree is refused.
 4. A loop's condition, with all of its setup, runs before every pass, including one that `continue` starts.
-5. An expression with no embedded statements gains no temporaries, and an operand is saved only if what runs ahead of it could disturb it.
+5. An expression with no embedded statements gains no temporaries, and an operand is saved only if what runs ahead of it could disturb it. The exception is a target that leaves the order of operands open, as C does with `evaluates_in_order: false`. There the order of side effects wins, so a temporary goes wherever two operands could disturb each other, as in `f(a(), b())`.
 6. A name that the package introduces never collides with one of mine, or with another that it introduced.
 7. In Python and JavaScript, a method runs on the object that its receiver was before the arguments ran.
 
 ## Other rules
+- A conditional is an embedded statement only if the target has no conditional expression, or if something inside it is a statement.
 - A `break_loop` or a `continue_loop` outside every loop of the tree is emitted as it is, for a loop in the surrounding code.
 - Code after a jump is left out, and so is an unused value that's only `pure` or `reads`. A declaration that's never used is kept.
 - If one branch of a conditional always jumps and its value is needed, that branch becomes a guard and the other follows it.
