@@ -294,6 +294,11 @@ fn Resolver.declaration(edit self, name: Str, source: Expr, is_shared: Bool) -> 
 // A function's name may start with a variable that the tree declares or assigns to, so that part is
 // treated as an operand. If the target saves receivers, the operand is the whole receiver.
 fn Resolver.function_name(edit self, function: Str) -> (Shape, Text) {
+  claim if succeeds { @has_made(result.0, old self) }
+  claim every has_conditional: Bool {
+    if succeeds { is_plain_shape(result.0, has_conditional) }
+  }
+
   first = words.leading_variable(function) else {
     @note_code(function)
     return (:literal(function), "")
@@ -314,6 +319,10 @@ fn Resolver.function_name(edit self, function: Str) -> (Shape, Text) {
 
 // The path is what lies between the variable and the method, such as ".items" or "[0]".
 fn Resolver.receiver(edit self, variable: Variable, path: Str, method: Str) -> Shape {
+  proved require @scope.has(variable.identity())
+  claim @has_made(result, old self)
+  claim every has_conditional: Bool { is_plain_shape(result, has_conditional) }
+
   is_keyword = variable.origin == :outside and @target.keywords.has(variable.name)
   start: Shape = if is_keyword { :literal(variable.name) } else { :variable(variable) }
   if path.is_empty() { return start }
