@@ -20,6 +20,10 @@ fn main() {
   arguments = Expr.call("g", :writes, List.filled(width, with_setup()))
   check("many arguments", arguments, python, lines: 2 * width, names: width - 1)
 
+  method = Expr.call("self.items.append", :writes, [with_setup()])
+  methods = Expr.call("g", :writes, List.filled(width, method))
+  check("many receivers", methods, python, lines: 3 * width, names: 2 * width - 1)
+
   declarations = Expr.block(List.filled(width, Expr.declare("x", act())) + [:variable("x")])
   check("many declarations", declarations, python, lines: width + 1, names: width)
 

@@ -27,6 +27,11 @@ test "nor is a spread" {
   expect answer(tree, target) == refusal(pattern)
 }
 
+test "nor is a keyword argument whose name is an operand" {
+  tree = f([:form("$1=$2", :pure, [:literal("key"), act("g")]), after("h", a)])
+  expect emit(tree, python) fails :only_an_argument("$1=$2")
+}
+
 test "one that stays in its call is printed there" {
   expect answer(f([act("g"), :form("key=$1", :pure, [after("h", a)])]), python)
     == "t1 = g()\nh()\nf(t1, key=a)\n"

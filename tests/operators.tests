@@ -126,6 +126,8 @@ fn left_waiting(left: Expr, right: Expr) -> Text {
 }
 
 test left_waiting {
+  xs, :prefix("-", number(1))           => "is"
+  xs, :block([number(1)])               => "is"
   xs, ys                                => "is"
   xs, :literal("[1]")                   => "is"
   xs, number(1)                         => "== != < <= > >= is | ^ & + -"
