@@ -14,6 +14,7 @@ import ./src/target as description
 
 pub type Effect = effect.Effect
 pub type Expr = expr.Expr
+pub type Feature = problem.Feature
 pub type Grouping = description.Grouping
 pub type Operator = description.Operator
 pub type Options = surroundings.Options

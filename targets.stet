@@ -37,6 +37,7 @@ pub const javascript: Target = Target {
   prefix_operators: operators("+ - ~ typeof", 20),
   spread_prefix: "...",
   unit: "undefined",
+  throw_value: "throw $value;",
   indent: "  ",
   saves_receivers: true,
   keywords: word_list("""
@@ -87,6 +88,7 @@ pub const python: Target = Target {
   while_start: "while $condition:",
   endless_loop_start: "while True:",
   loop_end: none,
+  throw_value: "raise $value",
   empty_body: "pass",
   saves_receivers: true,
   keywords: word_list("""

@@ -51,6 +51,7 @@ pub type Statement =
   | branch(Value, List<Statement>, List<Statement>)
   | repeat(Value?, List<Statement>)  // With no condition, only a jump can end it.
   | return_with(Value?)
+  | throw_value(Value)
   | break_loop
   | continue_loop
 
@@ -103,6 +104,6 @@ pub spec fn Statement.is_newer_than(self, id: Int) -> Bool {
     :assign(variable, _) => variable.origin is not :temporary(_) or not variable.exists_by(id)
     :branch(_, then, otherwise) => are_newer_than(then, id) and are_newer_than(otherwise, id)
     :repeat(_, body) => are_newer_than(body, id)
-    :perform(_) | :return_with(_) | :break_loop | :continue_loop => true
+    :perform(_) | :return_with(_) | :throw_value(_) | :break_loop | :continue_loop => true
   }
 }

@@ -18,7 +18,7 @@ pub type Expr =
   // their numbers, before the form does its own work. The form must not assign to one.
   | form(Text, Effect, List<Expr>)
 
-  // The same for a statement with side effects, such as "$1[$2] = $3" or "throw $1".
+  // The same for a statement with side effects, such as "$1[$2] = $3".
   | statement(Text, List<Expr>)
 
   // "and" and "or", which only evaluate their right side if the left doesn't settle the answer.
@@ -44,6 +44,7 @@ pub type Expr =
   | continue_loop
   | return_value(Expr)
   | return_nothing
+  | throw_value(Expr)
 
   // Gives an expression's type, for a target that needs one to declare a variable that holds it.
   | typed(Text, Expr)

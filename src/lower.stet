@@ -95,6 +95,7 @@ fn Lowerer.run(self, term: Term, edit out: List<Statement>) {
     :continue_loop => out.push(:continue_loop)
     :return_value(source) => @outcome(source, edit out).deliver(:returned, edit out)
     :return_nothing => out.push(:return_with(none))
+    :throw_value(source) => @outcome(source, edit out).deliver(:thrown, edit out)
   }
 }
 

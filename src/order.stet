@@ -182,6 +182,10 @@ pub fn Footprint.add_statements(edit self, statements: [Statement], truth: Effec
         if returned is some(value) { @add_value(value, truth) }
         @may_not_finish = true
       }
+      :throw_value(value) => {
+        @add_value(value, truth)
+        @may_not_finish = true
+      }
       :break_loop | :continue_loop => @may_not_finish = true
     }
   }

@@ -38,6 +38,7 @@ test saved_before {
   :perform(call(:may_fail))         => ["may_fail", "writes"]
   :perform(call(:writes))           => ["global", "reads", "may_fail", "writes"]
   :branch(one, [], [:break_loop])   => ["may_fail", "writes"]
+  :throw_value(one)                 => ["may_fail", "writes"]
   :repeat(one, [])                  => ["may_fail", "writes"]
 }
 

@@ -42,6 +42,7 @@ pub data Shortcut {
 
 pub type Destination =
   | returned
+  | thrown
   | assigned(Variable)
   | declared(Variable)
 
@@ -67,6 +68,7 @@ pub fn Outcome.deliver(take self, destination: Destination, edit out: List<State
   match take self {
     :value(value) => out.push(match destination {
       :returned => :return_with(value)
+      :thrown => :throw_value(value)
       :assigned(variable) | :filled(variable) => :assign(variable, value)
       :declared(variable) => :declare(variable, value)
     })

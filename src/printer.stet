@@ -57,6 +57,8 @@ fn Printer.statement(edit self, statement: Statement) {
     }
     :return_with(some(value)) => @line_with(syntax.return_value, value)
     :return_with(none) => @line(target.return_nothing)
+    :throw_value(value) =>
+      @line_with(syntax.throw_value else panic("a throw is refused if the target has none"), value)
     :break_loop => @line(target.break_loop)
     :continue_loop => @line(target.continue_loop)
   }

@@ -1,5 +1,8 @@
 // The reasons why a tree or a target is refused.
 
+// What a tree may use, and a target may not have.
+pub type Feature = throwing
+
 pub type Problem =
   | unknown_hole(Text, Text)        // The pattern, and the hole's name.
   | hole_not_used_once(Text, Text)  // The pattern, and the hole's name.
@@ -11,6 +14,7 @@ pub type Problem =
   | missing_type(Text)            // The declaration, with a question mark for its type.
   | only_an_argument(Text)        // A form's pattern.
   | splits_optional_chain(Text)   // A call's name.
+  | target_lacks(Feature)
 
 Problem is Shown {
   fn text(self) -> Text {
@@ -30,6 +34,7 @@ Problem is Shown {
       :splits_optional_chain(function) =>
         "saving the receiver of `{function}` would end its optional chain. "
           + "Write `?.` before the method too"
+      :target_lacks(feature) => "the target has no {feature.name}"
     }
   }
 }

@@ -6,9 +6,9 @@ import ./expr { Expr, has_no_statements }
 import ./names { Names }
 import ./options { Options }
 import ./pattern { Pattern, parse }
-import ./problem { Problem }
+import ./problem { Feature, Problem }
 import ./scope { Scope }
-import ./target { Operator, Target, own_texts }
+import ./target { Operator, Target, feature_texts, own_texts }
 import ./term {
   Shape, Start, Term, are_items, are_operands, is_part, is_plain, is_plain_shape, is_well_formed,
 }
@@ -39,6 +39,10 @@ pub fn resolve(tree: Expr, target: Target, options: Options) -> Resolved {
   }
 
   for text in own_texts(target) { resolver.note_outside_text(text) }
+  if resolver.uses_features {
+    for text in feature_texts(target) { resolver.note_outside_text(text) }
+  }
+
   Resolved { term, names: Names(take resolver.outside_names, take resolver.mentioned_names) }
 }
 
@@ -51,6 +55,7 @@ type Resolver {
   named_locals: Set<Text>,
   outside_names: Set<Text>,
   mentioned_names: Set<Text> = Set(),
+  uses_features: Bool = false,
 
   // The variables that are in scope under each name, with the innermost last.
   in_scope: Map<Text, List<Variable>> = Map(),
@@ -205,6 +210,10 @@ fn Resolver.shape(edit self, expr: Expr, type_name: Text?) -> Shape {
     :continue_loop => :continue_loop
     :return_value(source) => :return_value(@term(source))
     :return_nothing => :return_nothing
+    :throw_value(source) => {
+      @use_feature(:throwing)
+      :throw_value(@term(source))
+    }
     :typed(_, _) => panic("`term` takes the types off")
   }
 }
@@ -358,6 +367,11 @@ fn Resolver.variable(edit self, name: Str) -> Variable {
   check_name(name)
   @outside_names.add(name)
   Variable { name, origin: :outside, is_shared: not @locals.has(name) or @named_locals.has(name) }
+}
+
+fn Resolver.use_feature(edit self, feature: Feature) {
+  if not @target.has(feature) { fail Problem.target_lacks(feature) }
+  @uses_features = true
 }
 
 // Keeps the emitted code from hiding anything that a piece of the target's own text refers to. The

@@ -12,6 +12,7 @@ pub data Syntax {
   assign: Pattern,
   perform: Pattern,
   return_value: Pattern,
+  throw_value: Pattern?,
   if_start: Pattern,
   else_if: Pattern?,
   while_start: Pattern,
@@ -31,6 +32,7 @@ pub fn Syntax.new(target: Target) -> Syntax {
     assign: parse(target.assign, ["value"], ["name"]),
     perform: parse(target.perform, ["value"]),
     return_value: parse(target.return_value, ["value"]),
+    throw_value: target.throw_value.map(text => parse(text, ["value"])),
     if_start: parse(target.if_start, ["condition"]),
     else_if: target.else_if.map(text => parse(text, ["condition"])),
     while_start: parse(target.while_start, ["condition"]),

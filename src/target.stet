@@ -1,6 +1,7 @@
 // The user's description of a target language.
 
 import ./effect { Effect }
+import ./problem { Feature }
 import ./words
 
 // Which side of an infix operator may hold another of the same precedence without parentheses.
@@ -79,6 +80,9 @@ pub data Target {
   endless_loop_start: Text = `while (true) {`,
   loop_end: Text? = `}`,
 
+  // This is a statement such as "throw $value;". Without it, a tree that has a throw is refused.
+  throw_value: Text? = none,
+
   // This is the statement for a body that has none, if the target needs one.
   empty_body: Text? = none,
   indent: Text = "    ",
@@ -111,6 +115,12 @@ pub fn Target.truth_effect(self) -> Effect {
     :pure
   } else {
     :reads
+  }
+}
+
+pub fn Target.has(self, feature: Feature) -> Bool {
+  match feature {
+    :throwing => @throw_value is not none
   }
 }
 
@@ -147,5 +157,12 @@ pub fn own_texts(target: Target) -> List<Text> {
     target.boolean_type,
   ]
 
+  as_printed(patterns, plain_texts)
+}
+
+// The same for its features. They're kept apart, so that they rename nothing in a tree with none.
+pub fn feature_texts(target: Target) -> List<Text> { as_printed([target.throw_value], []) }
+
+fn as_printed(patterns: [Text?], plain_texts: [Text?]) -> List<Text> {
   patterns.filter_map(text => (try text).replace("$$", "$")) + plain_texts.filter_map(text => text)
 }

@@ -20,6 +20,7 @@ pub type Shape =
   | continue_loop
   | return_value(Term)
   | return_nothing
+  | throw_value(Term)
 
 pub type Term {
   // No two terms in a tree have the same id. A term gets its own after all of its parts.
@@ -62,7 +63,7 @@ fn ends_in_jump(shape: Shape) -> Bool {
     :negation(part) | :logic(_, part, _) | :declare(_, part) | :assign(_, part) => part.always_jumps
     :conditional(condition, then, otherwise) =>
       condition.always_jumps or (then.always_jumps and otherwise.always_jumps)
-    :break_loop | :continue_loop | :return_value(_) | :return_nothing => true
+    :break_loop | :continue_loop | :return_value(_) | :return_nothing | :throw_value(_) => true
   }
 }
 
@@ -102,7 +103,7 @@ pub spec fn is_well_formed(shape: Shape, start: Start, id: Int) -> Bool {
     :literal(_) | :break_loop | :continue_loop | :return_nothing => true
     :variable(variable) => start.scope.has(variable.identity())
     :apply(_, operands) => are_operands(operands, start, id)
-    :negation(part) | :return_value(part) => is_part(part, start, id)
+    :negation(part) | :return_value(part) | :throw_value(part) => is_part(part, start, id)
     :logic(_, first, second) | :while_loop(first, second) =>
       is_part(first, start, id) and is_part(second, start, id)
     :conditional(condition, then, otherwise) =>

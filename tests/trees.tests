@@ -14,6 +14,11 @@ pub fn plus(take left: Expr, take right: Expr) -> Expr { :infix(left, "+", right
 // A call that has side effects and no arguments.
 pub fn act(function: Str) -> Expr { :call(function, :writes, []) }
 
+// The same, with arguments.
+pub fn call(function: Str, take arguments: List<Expr>) -> Expr {
+  :call(function, :writes, arguments)
+}
+
 // A block that calls the function for its side effects, and then has the given value.
 pub fn after(function: Str, take value: Expr) -> Expr { :block([act(function), value]) }
 

@@ -31,7 +31,7 @@ pub spec fn World.is_true(self, datum: Datum) -> Bool {
 // A failure would only cut a run short at one of these, so it needs no case of its own.
 pub spec type Event = performed(Operation, List<Datum>) | assigned(Identity, Datum)
 
-pub spec type Status = running | broke | continued | returned(Datum?) | given_up
+pub spec type Status = running | broke | continued | returned(Datum?) | threw(Datum) | given_up
 
 pub spec type Bindings = empty | bound(Identity, Datum, Bindings)
 

@@ -74,6 +74,10 @@ pub spec fn execute_one(statement: Statement, state: State) -> State {
       step.state.stop(:returned(step.value))
     }
     :return_with(none) => state.stop(:returned(none))
+    :throw_value(value) => {
+      step = compute(value, state)
+      step.state.stop(:threw(step.value))
+    }
     :break_loop => state.stop(:broke)
     :continue_loop => state.stop(:continued)
   }

@@ -56,6 +56,10 @@ pub spec fn evaluate(term: Term, unit: Text, state: State) -> Step {
       Step { state: step.state.stop(:returned(step.value)) }
     }
     :return_nothing => Step { state: state.stop(:returned(none)) }
+    :throw_value(source) => {
+      step = evaluate(source, unit, state)
+      Step { state: step.state.stop(:threw(step.value)) }
+    }
   }
 }
 

@@ -82,7 +82,7 @@ pub spec fn Outcome.ignores(self, variable: Variable) -> Bool {
 
 spec fn Destination.suits(self, outcome: Outcome, scope: Scope) -> Bool {
   match self {
-    :returned => true
+    :returned | :thrown => true
     :assigned(variable) => scope.has(variable.identity())
     :declared(variable) | :filled(variable) => not scope.has(variable.identity())
       and (variable.origin is :temporary(_) or outcome.ignores(variable))
@@ -93,6 +93,7 @@ spec fn Destination.suits(self, outcome: Outcome, scope: Scope) -> Bool {
 spec fn Destination.has_received(self, step: Step, state: State, scope: Scope) -> Bool {
   match self {
     :returned => state.within(scope) == step.state.stop(:returned(step.value))
+    :thrown => state.within(scope) == step.state.stop(:threw(step.value))
     :assigned(variable) => state.within(scope) == step.state.assign(variable, step.value)
     :declared(variable) | :filled(variable) => Step {
       state,

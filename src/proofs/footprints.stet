@@ -31,7 +31,7 @@ spec fn Footprint.covers_one(self, statement: Statement) -> Bool {
       @covers_value(condition) and @covers(then) and @covers(otherwise)
     :repeat(some(condition), body) => @may_not_finish and @covers_value(condition) and @covers(body)
     :repeat(none, body) => @may_not_finish and @covers(body)
-    :return_with(some(value)) => @may_not_finish and @covers_value(value)
+    :return_with(some(value)) | :throw_value(value) => @may_not_finish and @covers_value(value)
     :return_with(none) | :break_loop | :continue_loop => @may_not_finish
   }
 }

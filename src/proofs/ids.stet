@@ -22,7 +22,7 @@ pub spec fn Plan.is_newer_than(self, id: Int) -> Bool {
 
 spec fn Destination.is_newer_than(self, id: Int) -> Bool {
   match self {
-    :returned => true
+    :returned | :thrown => true
     :assigned(variable) => variable.origin is not :temporary(_)
     :declared(variable) | :filled(variable) => not variable.exists_by(id)
   }

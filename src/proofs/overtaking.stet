@@ -140,7 +140,8 @@ proof fn statement_passes(
   if statement is (:declare(_, some(value))
       | :assign(_, value)
       | :perform(value)
-      | :return_with(some(value))) {
+      | :return_with(some(value))
+      | :throw_value(value)) {
     value_passes(value, footprint, action, state)
   }
 

@@ -87,6 +87,7 @@ fn Machine.evaluate(edit self, expr: Expr) -> Int fails Ending {
     :continue_loop => fail Ending.continued
     :return_value(source) => fail Ending.returned(@evaluate(source))
     :return_nothing => fail Ending.returned(0)
+    :throw_value(source) => fail Ending.threw(@evaluate(source))
   }
 }
 
