@@ -16,6 +16,8 @@ pub type Effect = effect.Effect
 pub type Expr = expr.Expr
 pub type Feature = problem.Feature
 pub type Grouping = description.Grouping
+pub type Handler = expr.Handler
+pub type HandlerStart = description.HandlerStart
 pub type Operator = description.Operator
 pub type Options = surroundings.Options
 pub type Problem = problem.Problem

@@ -5,7 +5,7 @@
 
 pub module
 
-import ./hoist { Effect, Grouping, Operator, ReadsObjects, Target }
+import ./hoist { Effect, Grouping, HandlerStart, Operator, ReadsObjects, Target }
 
 // Makes a row of a precedence table from symbols with spaces between them, such as "+ -".
 pub fn operators(
@@ -38,6 +38,7 @@ pub const javascript: Target = Target {
   spread_prefix: "...",
   unit: "undefined",
   throw_value: "throw $value;",
+  handler_start: HandlerStart { named: `} catch ($name) {`, unnamed: `} catch {` },
   indent: "  ",
   saves_receivers: true,
   keywords: word_list("""
@@ -89,6 +90,10 @@ pub const python: Target = Target {
   endless_loop_start: "while True:",
   loop_end: none,
   throw_value: "raise $value",
+  try_start: "try:",
+  try_end: none,
+  handler_start: HandlerStart { named: "except Exception as $name:", unnamed: "except Exception:" },
+  kind_start: HandlerStart { named: "except $kind as $name:", unnamed: "except $kind:" },
   empty_body: "pass",
   saves_receivers: true,
   keywords: word_list("""

@@ -3,6 +3,7 @@
 import ./effect { Effect }
 import ./pattern { Pattern }
 import ./problem { Problem }
+import ./scope { Scope }
 import ./target { Operator }
 import ./variable { Variable }
 
@@ -44,6 +45,12 @@ pub fn truth_test(take value: Value, wanted: Bool) -> Value {
   }
 }
 
+// What a handler catches, and the variable that it puts the error in.
+pub data Clause { kind: Text?, error: Variable? }
+
+// The body is a term, then a plan, and at last statements.
+pub data Handler<Body> { clause: Clause, body: Body }
+
 pub type Statement =
   | declare(Variable, Value?)
   | assign(Variable, Value)
@@ -52,6 +59,7 @@ pub type Statement =
   | repeat(Value?, List<Statement>)  // With no condition, only a jump can end it.
   | return_with(Value?)
   | throw_value(Value)
+  | attempt(List<Statement>, List<Handler<List<Statement>>>)
   | break_loop
   | continue_loop
 
@@ -104,6 +112,17 @@ pub spec fn Statement.is_newer_than(self, id: Int) -> Bool {
     :assign(variable, _) => variable.origin is not :temporary(_) or not variable.exists_by(id)
     :branch(_, then, otherwise) => are_newer_than(then, id) and are_newer_than(otherwise, id)
     :repeat(_, body) => are_newer_than(body, id)
+    :attempt(body, handlers) => are_newer_than(body, id) and every handler in handlers {
+      handler.clause.is_newer_than(id) and are_newer_than(handler.body, id)
+    }
     :perform(_) | :return_with(_) | :throw_value(_) | :break_loop | :continue_loop => true
   }
+}
+
+pub spec fn Clause.is_newer_than(self, id: Int) -> Bool {
+  if @error is some(variable) { not variable.exists_by(id) } else { true }
+}
+
+pub spec fn Clause.added_to(self, scope: Scope) -> Scope {
+  if @error is some(variable) { scope.adding(variable.identity()) } else { scope }
 }

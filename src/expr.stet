@@ -46,8 +46,21 @@ pub type Expr =
   | return_nothing
   | throw_value(Expr)
 
+  // A try, with its body and handlers. Its value is the body's, or that of the handler that ran.
+  | attempt(Expr, List<Handler>)
+
   // Gives an expression's type, for a target that needs one to declare a variable that holds it.
   | typed(Text, Expr)
+
+// What a try does if its body throws. Only the first handler that matches runs.
+pub data Handler {
+  // The target's own text for the errors that it catches. With none, it catches any.
+  kind: Text? = none,
+
+  // A new variable that holds the error, for this handler alone.
+  name: Text? = none,
+  body: Expr,
+}
 
 // Whether there are no statements in it. A conditional is one if the target has no other way to
 // write it.

@@ -4,7 +4,9 @@
 
 part proofs/lowering, proofs/operands
 
-import ./code { Connective, Statement, Value, adds_no_variables, are_newer_than, truth_test }
+import ./code {
+  Connective, Handler, Statement, Value, adds_no_variables, are_newer_than, truth_test,
+}
 import ./effect { Effect }
 import ./meaning/machine { State, Step }
 import ./meaning/of_code {
@@ -15,7 +17,7 @@ import ./order {
   Footprint, OperandFootprint, can_overtake, commutes, commutes_with_all, is_disturbed, must_save,
   temporary_waits, waits_unless_clashing,
 }
-import ./outcome { Choice, Outcome, Plan, Shortcut, sound_in_outer_scope }
+import ./outcome { Attempt, Choice, Outcome, Plan, Shortcut, sound_in_outer_scope }
 import ./scope { Scope }
 import ./target { Target }
 import ./term { Term, is_plain }
@@ -96,7 +98,15 @@ fn Lowerer.run(self, term: Term, edit out: List<Statement>) {
     :return_value(source) => @outcome(source, edit out).deliver(:returned, edit out)
     :return_nothing => out.push(:return_with(none))
     :throw_value(source) => @outcome(source, edit out).deliver(:thrown, edit out)
+    :attempt(body, handlers) => out.push(@run_attempt(body, handlers))
   }
+}
+
+fn Lowerer.run_attempt(self, body: Term, handlers: [Handler<Term>]) -> Statement {
+  :attempt(
+    @body(body),
+    handlers.map(each => Handler { clause: each.clause, body: @body(each.body) }),
+  )
 }
 
 fn Lowerer.run_each(self, terms: [Term], scope: ProofOnly<Scope>, edit out: List<Statement>) {
@@ -296,6 +306,7 @@ fn Lowerer.outcome(self, term: Term, edit out: List<Statement>) -> Outcome {
       proof last_item_yields(self, term, items, outcome, old out, middle, out)
       outcome
     }
+    :attempt(body, handlers) => @attempt(term, body, handlers)
     else => {
       @run(term, edit out)
       :value(:literal(@target.unit))
@@ -340,6 +351,15 @@ fn Lowerer.choice(
   }
 
   :choice(Choice { condition, then, otherwise, temporary: @temporary(term) })
+}
+
+// Each part keeps its own setup, so that no work moves into the try or out of it.
+fn Lowerer.attempt(self, term: Term, body: Term, handlers: [Handler<Term>]) -> Outcome {
+  :attempt(Attempt {
+    body: @plan(body),
+    handlers: handlers.map(each => Handler { clause: each.clause, body: @plan(each.body) }),
+    temporary: @temporary(term),
+  })
 }
 
 data Operand { setup: List<Statement>, value: Value }

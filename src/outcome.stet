@@ -3,7 +3,7 @@
 
 part proofs/delivery, proofs/ids
 
-import ./code { Connective, Statement, Value, are_newer_than, truth_test }
+import ./code { Connective, Handler, Statement, Value, are_newer_than, truth_test }
 import ./meaning/machine { State, Step, assigning_within, narrowing_twice }
 import ./meaning/of_code { always_stops, compute, execute, only_need, run_in_turn }
 import ./scope { Scope }
@@ -13,6 +13,7 @@ pub type Outcome =
   | value(Value)
   | choice(Choice)
   | shortcut(Shortcut)
+  | attempt(Attempt)
   | jumped  // The statements before it always jump, so there's no value.
 
 pub data Plan { setup: List<Statement>, outcome: Outcome }
@@ -39,6 +40,9 @@ pub data Shortcut {
   // If it ends a block, it can use variables that are out of scope where its value goes.
   scope: ProofOnly<Scope>,
 }
+
+// The same for a try.
+pub data Attempt { body: Plan, handlers: List<Handler<Plan>>, temporary: Variable }
 
 pub type Destination =
   | returned
@@ -74,6 +78,7 @@ pub fn Outcome.deliver(take self, destination: Destination, edit out: List<State
     })
     :choice(choice) => choice.deliver(destination, edit out)
     :shortcut(shortcut) => shortcut.deliver(destination, edit out)
+    :attempt(attempt) => attempt.deliver(destination, edit out)
     :jumped => {}
   }
 }
@@ -125,6 +130,30 @@ fn Shortcut.deliver(take self, destination: Destination, edit out: List<Statemen
   out.push(:branch(test, rest, []))
 }
 
+fn Attempt.deliver(take self, destination: Destination, edit out: List<Statement>) {
+  // A throw from inside the try would be caught by its own handlers.
+  if destination is :thrown {
+    value = Outcome.attempt(self).into_value(edit out)
+    return Outcome.value(value).deliver(destination, edit out)
+  }
+
+  if destination is :declared(variable) {
+    out.push(:declare(variable, none))
+    return @deliver(:filled(variable), edit out)
+  }
+
+  Attempt { body, handlers, .. } = take self
+  var delivered = List<Handler<List<Statement>>>()
+  for handler in take handlers {
+    delivered.push(Handler {
+      clause: handler.clause,
+      body: (take handler.body).delivered(destination),
+    })
+  }
+
+  out.push(:attempt(body.delivered(destination), delivered))
+}
+
 fn Plan.delivered(take self, destination: Destination) -> List<Statement> {
   claim every id: Int {
     if @is_newer_than(id) and destination.is_newer_than(id) { are_newer_than(result, id) }
@@ -162,6 +191,11 @@ pub fn Outcome.into_value(take self, edit out: List<Statement>) -> Value {
       temporary = shortcut.temporary
       shortcut.deliver(:declared(temporary), edit out)
       proof temporary_holds_it(old self, temporary, old out, out)  // As for a choice.
+      :variable(temporary)
+    }
+    :attempt(attempt) => {
+      temporary = attempt.temporary
+      attempt.deliver(:declared(temporary), edit out)
       :variable(temporary)
     }
     :jumped => panic("a term that always jumps is never asked for its value")

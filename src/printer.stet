@@ -1,6 +1,6 @@
 // Prints statements as indented lines.
 
-import ./code { Operation, Statement, Value, adds_no_variables }
+import ./code { Clause, Handler, Operation, Statement, Value, adds_no_variables }
 import ./names { Names }
 import ./pattern { Pattern }
 import ./print_value { print_performed, print_value }
@@ -8,6 +8,8 @@ import ./problem { Problem }
 import ./syntax { Syntax }
 import ./variable { Variable }
 import ./words
+
+const lacked = "a tree is refused if it uses a feature that its target lacks"
 
 pub type Printer {
   syntax: read Syntax,
@@ -57,8 +59,8 @@ fn Printer.statement(edit self, statement: Statement) {
     }
     :return_with(some(value)) => @line_with(syntax.return_value, value)
     :return_with(none) => @line(target.return_nothing)
-    :throw_value(value) =>
-      @line_with(syntax.throw_value else panic("a throw is refused if the target has none"), value)
+    :throw_value(value) => @line_with(syntax.throw_value else panic(lacked), value)
+    :attempt(body, handlers) => @attempt(body, handlers)
     :break_loop => @line(target.break_loop)
     :continue_loop => @line(target.continue_loop)
   }
@@ -81,6 +83,28 @@ fn Printer.otherwise(edit self, statements: [Statement]) {
   } else if not statements.is_empty() {
     @line(syntax.target.else_start)
     @body(statements)
+  }
+}
+
+fn Printer.attempt(edit self, body: [Statement], handlers: [Handler<List<Statement>>]) {
+  target = @syntax.target
+  @line(target.try_start)
+  @body(body)
+  for handler in handlers {
+    @clause(handler.clause)
+    @body(handler.body)
+  }
+
+  if target.try_end is some(end) { @line(end) }
+}
+
+fn Printer.clause(edit self, clause: Clause) {
+  syntax = @syntax
+  match (clause.kind, clause.error.map(error => @names.name_of(error))) {
+    (some(kind), some(name)) => @fill(syntax.named_kind else panic(lacked), [kind, name])
+    (some(kind), none) => @fill(syntax.unnamed_kind else panic(lacked), [kind])
+    (none, some(name)) => @fill(syntax.named_handler else panic(lacked), [name])
+    (none, none) => @line(syntax.target.handler_start?.unnamed else panic(lacked))
   }
 }
 

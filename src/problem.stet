@@ -1,7 +1,7 @@
 // The reasons why a tree or a target is refused.
 
 // What a tree may use, and a target may not have.
-pub type Feature = throwing
+pub type Feature = throwing | handlers | kinds
 
 pub type Problem =
   | unknown_hole(Text, Text)        // The pattern, and the hole's name.
@@ -15,6 +15,8 @@ pub type Problem =
   | only_an_argument(Text)        // A form's pattern.
   | splits_optional_chain(Text)   // A call's name.
   | target_lacks(Feature)
+  | bare_try
+  | catch_all_not_last
 
 Problem is Shown {
   fn text(self) -> Text {
@@ -35,6 +37,8 @@ Problem is Shown {
         "saving the receiver of `{function}` would end its optional chain. "
           + "Write `?.` before the method too"
       :target_lacks(feature) => "the target has no {feature.name}"
+      :bare_try => "a try needs a handler"
+      :catch_all_not_last => "a handler with no kind catches any error, so it has to be the last"
     }
   }
 }

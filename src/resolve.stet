@@ -1,8 +1,8 @@
 // Checks the user's tree, and works out what each of its names and operators means.
 
-import ./code { Notation, Operation }
+import ./code { Clause, Handler, Notation, Operation }
 import ./effect { Effect }
-import ./expr { Expr, has_no_statements }
+import ./expr as given { Expr, has_no_statements }
 import ./names { Names }
 import ./options { Options }
 import ./pattern { Pattern, parse }
@@ -10,7 +10,8 @@ import ./problem { Feature, Problem }
 import ./scope { Scope }
 import ./target { Operator, Target, feature_texts, own_texts }
 import ./term {
-  Shape, Start, Term, are_items, are_operands, is_part, is_plain, is_plain_shape, is_well_formed,
+  Shape, Start, Term, are_items, are_operands, is_handler, is_part, is_plain, is_plain_shape,
+  is_well_formed,
 }
 import ./variable { Variable }
 import ./words
@@ -214,6 +215,7 @@ fn Resolver.shape(edit self, expr: Expr, type_name: Text?) -> Shape {
       @use_feature(:throwing)
       :throw_value(@term(source))
     }
+    :attempt(body, handlers) => @attempt(body, handlers, type_name)
     :typed(_, _) => panic("`term` takes the types off")
   }
 }
@@ -288,16 +290,56 @@ spec fn has_added(
 
 fn Resolver.declaration(edit self, name: Str, source: Expr, is_shared: Bool) -> Term {
   check_name(name)
-  @mentioned_names.add(name)
 
   // The variable isn't in scope in its own initial value.
   spec start = @here()
   initial = @term(source)
-  id = @new_id()
-  variable = Variable { name, origin: :declared(id), type_name: initial.type_name, is_shared }
+  variable = @new_variable(name, initial.type_name, is_shared)
+  Term(@last_id, :declare(variable, initial), proof_only(start), @target)
+}
+
+// Gives the variable the next id, and brings it into scope.
+fn Resolver.new_variable(edit self, name: Str, type_name: Text?, is_shared: Bool) -> Variable {
+  variable = Variable { name, origin: :declared(@new_id()), type_name, is_shared }
+  @mentioned_names.add(name)
   @in_scope.get_or_insert(name, []).push(variable)
   @scope = proof_only(@scope.adding(variable.identity()))
-  Term(id, :declare(variable, initial), proof_only(start), @target)
+  variable
+}
+
+fn Resolver.attempt(edit self, body: Expr, handlers: [given.Handler], type_name: Text?) -> Shape {
+  claim if succeeds { @has_made(result, old self) }
+
+  if handlers.is_empty() { fail Problem.bare_try }
+  if handlers.find_where(handler => handler.kind is none) is some(at) and at < handlers.size - 1 {
+    fail Problem.catch_all_not_last
+  }
+
+  :attempt(@term(body, type_name), handlers.map(handler => @handler(handler, type_name)))
+}
+
+fn Resolver.handler(edit self, handler: given.Handler, type_name: Text?) -> Handler<Term> {
+  claim if succeeds {
+    @is_level_with(old self) and is_handler(result, (old self).here(), @last_id + 1)
+  }
+
+  @use_feature(:handlers)
+  if handler.kind is some(kind) {
+    @use_feature(:kinds)
+    @note_outside_text(kind)
+  }
+
+  name = handler.name else return Handler {
+    clause: Clause { kind: handler.kind, error: none },
+    body: @term(handler.body, type_name),
+  }
+
+  check_name(name)
+  error = @new_variable(name, @target.default_type, is_shared: false)
+  body = @term(handler.body, type_name)
+  _ = @in_scope.get_or_insert(name, []).pop()
+  @scope = proof_only(old @scope)
+  Handler { clause: Clause { kind: handler.kind, error }, body }
 }
 
 // A function's name may start with a variable that the tree declares or assigns to, so that part is

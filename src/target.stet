@@ -34,6 +34,9 @@ pub fn Operator.infix_effect(self, has_number: Bool) -> Effect {
   if @effect.is_at_least(least) { @effect } else { least }
 }
 
+// The line that starts a handler, if it names its error and if it doesn't. `named` may use $name.
+pub data HandlerStart { named: Text, unnamed: Text }
+
 // Each pattern's default shows the holes that it can have. The defaults suit a language with
 // braces.
 pub data Target {
@@ -83,6 +86,15 @@ pub data Target {
   // This is a statement such as "throw $value;". Without it, a tree that has a throw is refused.
   throw_value: Text? = none,
 
+  // These are the lines around a try.
+  try_start: Text = `try {`,
+  try_end: Text? = `}`,
+
+  // These start a handler that catches any error, and one that has a $kind. A tree is refused if
+  // it has a handler and there's no `handler_start`, or a kind and there's no `kind_start`.
+  handler_start: HandlerStart? = none,
+  kind_start: HandlerStart? = none,
+
   // This is the statement for a body that has none, if the target needs one.
   empty_body: Text? = none,
   indent: Text = "    ",
@@ -121,6 +133,8 @@ pub fn Target.truth_effect(self) -> Effect {
 pub fn Target.has(self, feature: Feature) -> Bool {
   match feature {
     :throwing => @throw_value is not none
+    :handlers => @handler_start is not none
+    :kinds => @kind_start is not none
   }
 }
 
@@ -161,7 +175,17 @@ pub fn own_texts(target: Target) -> List<Text> {
 }
 
 // The same for its features. They're kept apart, so that they rename nothing in a tree with none.
-pub fn feature_texts(target: Target) -> List<Text> { as_printed([target.throw_value], []) }
+pub fn feature_texts(target: Target) -> List<Text> {
+  as_printed(
+    [
+      target.throw_value,
+      target.handler_start?.named,
+      target.kind_start?.named,
+      target.kind_start?.unnamed,
+    ],
+    [target.try_start, target.try_end, target.handler_start?.unnamed],
+  )
+}
 
 fn as_printed(patterns: [Text?], plain_texts: [Text?]) -> List<Text> {
   patterns.filter_map(text => (try text).replace("$$", "$")) + plain_texts.filter_map(text => text)

@@ -1,6 +1,6 @@
 // The user's tree, once its variables and operators have been looked up.
 
-import ./code { Connective, Operation }
+import ./code { Connective, Handler, Operation }
 import ./scope { Scope }
 import ./target { Target }
 import ./variable { Variable }
@@ -21,6 +21,7 @@ pub type Shape =
   | return_value(Term)
   | return_nothing
   | throw_value(Term)
+  | attempt(Term, List<Handler<Term>>)
 
 pub type Term {
   // No two terms in a tree have the same id. A term gets its own after all of its parts.
@@ -63,6 +64,8 @@ fn ends_in_jump(shape: Shape) -> Bool {
     :negation(part) | :logic(_, part, _) | :declare(_, part) | :assign(_, part) => part.always_jumps
     :conditional(condition, then, otherwise) =>
       condition.always_jumps or (then.always_jumps and otherwise.always_jumps)
+    :attempt(body, handlers) =>
+      body.always_jumps and handlers.all(handler => handler.body.always_jumps)
     :break_loop | :continue_loop | :return_value(_) | :return_nothing | :throw_value(_) => true
   }
 }
@@ -72,6 +75,7 @@ fn evident_type(shape: Shape, target: Target) -> Text? {
     :variable(variable) if variable.origin != :outside => variable.type_name
     :block([.., last]) => last.type_name
     :conditional(_, then, otherwise) => common_type(then, otherwise)
+    :attempt(body, handlers) => attempt_type(body, handlers)
 
     // This gives one of its operands, so the default could be as wrong as for a conditional.
     :logic(_, left, right) if target.boolean_type is none and target.default_type is not none =>
@@ -84,6 +88,14 @@ fn evident_type(shape: Shape, target: Target) -> Text? {
 fn common_type(first: Term, second: Term) -> Text? {
   if first.always_jumps { return second.type_name }
   if second.always_jumps or second.type_name == first.type_name { first.type_name } else { none }
+}
+
+// The same for a try's body and handlers, each of which is compared with the last that has a value.
+fn attempt_type(body: Term, handlers: [Handler<Term>]) -> Text? {
+  last = handlers.last_where(handler => not handler.body.always_jumps) else return body.type_name
+  type_name = common_type(body, last.body)
+  do_agree = handlers.all(handler => common_type(handler.body, last.body) == type_name)
+  if do_agree { type_name } else { none }
 }
 
 pub fn Term.scope(self) -> ProofOnly<Scope> { proof_only(@start.scope) }
@@ -112,7 +124,14 @@ pub spec fn is_well_formed(shape: Shape, start: Start, id: Int) -> Bool {
     :declare(variable, source) =>
       variable.origin is :declared(own_id) and own_id == id and is_part(source, start, id)
     :assign(variable, source) => start.scope.has(variable.identity()) and is_part(source, start, id)
+    :attempt(body, handlers) => is_part(body, start, id)
+      and every handler in handlers { is_handler(handler, start, id) }
   }
+}
+
+pub spec fn is_handler(handler: Handler<Term>, start: Start, id: Int) -> Bool {
+  handler.clause.is_newer_than(start.last_id)
+    and is_part(handler.body, Start { ..start, scope: handler.clause.added_to(start.scope) }, id)
 }
 
 pub spec fn is_part(part: Term, start: Start, id: Int) -> Bool {

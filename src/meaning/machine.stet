@@ -3,7 +3,7 @@
 // It knows nothing about what calls and operators compute. A datum just records how it came about,
 // and a World says which data are true, so a claim about every World covers any functions at all.
 
-import ../code { Operation }
+import ../code { Clause, Operation }
 import ../scope { Scope }
 import ../variable { Identity, Variable }
 
@@ -12,6 +12,7 @@ pub spec type Datum =
   | constant(Text)
   | initial(Identity)
   | opposite(Datum)
+  | is_of_kind(Datum, Text)
 
   // An operation's result. Unless it's pure, that depends on how many changes came before it.
   | computed(Operation, List<Datum>, Int)
@@ -133,6 +134,18 @@ pub spec fn State.resumed(self) -> State {
 }
 
 pub spec fn State.goes_around_again(self) -> Bool { @status is :running | :continued }
+
+pub spec fn State.is_caught_by(self, clause: Clause) -> Bool {
+  :threw(error) = @status else return false
+  if clause.kind is some(kind) { @world.is_true(:is_of_kind(error, kind)) } else { true }
+}
+
+// The state in which a handler starts.
+pub spec fn State.caught(self, clause: Clause) -> State {
+  :threw(error) = @status else return self
+  resumed = State { ..self, status: :running }
+  if clause.error is some(variable) { resumed.assign(variable, error) } else { resumed }
+}
 
 // Leaves the loop unless the step's value is true.
 pub spec fn Step.or_break(self) -> State {

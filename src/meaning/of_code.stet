@@ -78,6 +78,11 @@ pub spec fn execute_one(statement: Statement, state: State) -> State {
       step = compute(value, state)
       step.state.stop(:threw(step.value))
     }
+    :attempt(body, handlers) => {
+      tried = execute(body, state)
+      at = handlers.find_where(handler => tried.is_caught_by(handler.clause)) else return tried
+      execute(handlers[at].body, tried.caught(handlers[at].clause))
+    }
     :break_loop => state.stop(:broke)
     :continue_loop => state.stop(:continued)
   }

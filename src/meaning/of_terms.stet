@@ -60,6 +60,13 @@ pub spec fn evaluate(term: Term, unit: Text, state: State) -> Step {
       step = evaluate(source, unit, state)
       Step { state: step.state.stop(:threw(step.value)) }
     }
+    :attempt(body, handlers) => {
+      tried = evaluate(body, unit, state)
+      at = handlers.find_where(handler => tried.state.is_caught_by(handler.clause))
+        else return tried
+      handled = evaluate(handlers[at].body, unit, tried.state.caught(handlers[at].clause))
+      handled.within(term.start.scope)
+    }
   }
 }
 

@@ -20,6 +20,13 @@ pub spec fn Outcome.finish(self, state: State) -> Step {
       is_settled = first.is_true() == (shortcut.connective == :either)
       if is_settled { first } else { shortcut.right.finish(first.state) }
     }
+    :attempt(attempt) => {
+      if not state.is_running() { return Step { state } }
+      tried = attempt.body.finish(state)
+      at = attempt.handlers.find_where(handler => tried.state.is_caught_by(handler.clause))
+        else return tried
+      attempt.handlers[at].body.finish(tried.state.caught(attempt.handlers[at].clause))
+    }
     :jumped => Step { state }
   }
 }
@@ -47,6 +54,9 @@ pub spec fn Outcome.is_sound(self, scope: Scope) -> Bool {
       and shortcut.left.is_sound(shortcut.scope)
       and shortcut.right.is_sound(shortcut.scope)
       and shortcut.right.only_needs(shortcut.scope)
+    :attempt(attempt) => attempt.temporary.origin is :temporary(_)
+      and attempt.body.is_sound(scope)
+      and every handler in attempt.handlers { handler.body.is_sound(scope) }
   }
 }
 
@@ -77,6 +87,8 @@ pub spec fn Outcome.ignores(self, variable: Variable) -> Bool {
     :shortcut(shortcut) => not shortcut.scope.has(variable.identity())
       and shortcut.left.ignores(variable)
       and shortcut.right.outcome.ignores(variable)
+    :attempt(attempt) => attempt.body.outcome.ignores(variable)
+      and every handler in attempt.handlers { handler.body.outcome.ignores(variable) }
   }
 }
 

@@ -13,6 +13,11 @@ pub spec fn Outcome.is_newer_than(self, id: Int) -> Bool {
     :shortcut(shortcut) => not shortcut.temporary.exists_by(id)
       and shortcut.left.is_newer_than(id)
       and shortcut.right.is_newer_than(id)
+    :attempt(attempt) => not attempt.temporary.exists_by(id)
+      and attempt.body.is_newer_than(id)
+      and every handler in attempt.handlers {
+        handler.clause.is_newer_than(id) and handler.body.is_newer_than(id)
+      }
   }
 }
 
@@ -34,6 +39,7 @@ pub spec fn Outcome.exists_by(self, id: Int) -> Bool {
     :value(value) => value.exists_by(id)
     :choice(choice) => choice.temporary.exists_by(id)
     :shortcut(shortcut) => shortcut.temporary.exists_by(id)
+    :attempt(attempt) => attempt.temporary.exists_by(id)
     :jumped => true
   }
 }

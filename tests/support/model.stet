@@ -3,7 +3,7 @@
 // Every value is a number. The outside variables a, b, x and t1 are locals, and g is a global.
 // `cells` is an array of four numbers, and its address is 0.
 
-import hoist { Expr }
+import hoist { Expr, Handler }
 
 // This number stands for something like a Python list, whose truth a call can change.
 pub const container = 1_000_000
@@ -88,6 +88,7 @@ fn Machine.evaluate(edit self, expr: Expr) -> Int fails Ending {
     :return_value(source) => fail Ending.returned(@evaluate(source))
     :return_nothing => fail Ending.returned(0)
     :throw_value(source) => fail Ending.threw(@evaluate(source))
+    :attempt(body, handlers) => @handled(body, handlers)
   }
 }
 
@@ -141,6 +142,25 @@ fn Machine.block(edit self, items: [Expr]) -> Int fails Ending {
 
   @declared.truncate(outer_size)
   value
+}
+
+fn Machine.handled(edit self, body: Expr, handlers: [Handler]) -> Int fails Ending {
+  @evaluate(body) catch ending {
+    :threw(error) = ending else fail ending
+    handler = handlers.first_where(each => is_of_kind(error, each.kind)) else fail ending
+    name = handler.name else return @evaluate(handler.body)
+    @block([:declare(name, :literal("{error}")), handler.body])
+  }
+}
+
+// An error is a number too, and may be of both kinds or of neither.
+fn is_of_kind(error: Int, kind: Text?) -> Bool {
+  match kind {
+    none => true
+    some("Odd") => (error & 1) == 1
+    some("Large") => error >= 2
+    some(other) => panic("there's no kind {other}")
+  }
 }
 
 fn Machine.makes_a_pass(edit self, condition: Expr, body: Expr) -> Bool fails Ending {
