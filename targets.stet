@@ -39,6 +39,7 @@ pub const javascript: Target = Target {
   unit: "undefined",
   throw_value: "throw $value;",
   handler_start: HandlerStart { named: `} catch ($name) {`, unnamed: `} catch {` },
+  cleanup_start: `} finally {`,
   indent: "  ",
   saves_receivers: true,
   keywords: word_list("""
@@ -94,6 +95,7 @@ pub const python: Target = Target {
   try_end: none,
   handler_start: HandlerStart { named: "except Exception as $name:", unnamed: "except Exception:" },
   kind_start: HandlerStart { named: "except $kind as $name:", unnamed: "except $kind:" },
+  cleanup_start: "finally:",
   empty_body: "pass",
   saves_receivers: true,
   keywords: word_list("""

@@ -59,7 +59,7 @@ pub type Statement =
   | repeat(Value?, List<Statement>)  // With no condition, only a jump can end it.
   | return_with(Value?)
   | throw_value(Value)
-  | attempt(List<Statement>, List<Handler<List<Statement>>>)
+  | attempt(List<Statement>, List<Handler<List<Statement>>>, List<Statement>?)
   | break_loop
   | continue_loop
 
@@ -112,9 +112,11 @@ pub spec fn Statement.is_newer_than(self, id: Int) -> Bool {
     :assign(variable, _) => variable.origin is not :temporary(_) or not variable.exists_by(id)
     :branch(_, then, otherwise) => are_newer_than(then, id) and are_newer_than(otherwise, id)
     :repeat(_, body) => are_newer_than(body, id)
-    :attempt(body, handlers) => are_newer_than(body, id) and every handler in handlers {
-      handler.clause.is_newer_than(id) and are_newer_than(handler.body, id)
-    }
+    :attempt(body, handlers, cleanup) => are_newer_than(body, id)
+      and (if cleanup is some(last) { are_newer_than(last, id) } else { true })
+      and every handler in handlers {
+        handler.clause.is_newer_than(id) and are_newer_than(handler.body, id)
+      }
     :perform(_) | :return_with(_) | :throw_value(_) | :break_loop | :continue_loop => true
   }
 }

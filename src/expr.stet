@@ -46,8 +46,9 @@ pub type Expr =
   | return_nothing
   | throw_value(Expr)
 
-  // A try, with its body and handlers. Its value is the body's, or that of the handler that ran.
-  | attempt(Expr, List<Handler>)
+  // A try, with its body, its handlers, and a cleanup that runs last however those end. Its value
+  // is the body's, or that of the handler that ran.
+  | attempt(Expr, List<Handler>, Expr?)
 
   // Gives an expression's type, for a target that needs one to declare a variable that holds it.
   | typed(Text, Expr)

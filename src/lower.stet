@@ -98,14 +98,15 @@ fn Lowerer.run(self, term: Term, edit out: List<Statement>) {
     :return_value(source) => @outcome(source, edit out).deliver(:returned, edit out)
     :return_nothing => out.push(:return_with(none))
     :throw_value(source) => @outcome(source, edit out).deliver(:thrown, edit out)
-    :attempt(body, handlers) => out.push(@run_attempt(body, handlers))
+    :attempt(body, handlers, cleanup) => out.push(@run_attempt(body, handlers, cleanup))
   }
 }
 
-fn Lowerer.run_attempt(self, body: Term, handlers: [Handler<Term>]) -> Statement {
+fn Lowerer.run_attempt(self, body: Term, handlers: [Handler<Term>], cleanup: Term?) -> Statement {
   :attempt(
     @body(body),
     handlers.map(each => Handler { clause: each.clause, body: @body(each.body) }),
+    cleanup.map(last => @body(last)),
   )
 }
 
@@ -306,7 +307,7 @@ fn Lowerer.outcome(self, term: Term, edit out: List<Statement>) -> Outcome {
       proof last_item_yields(self, term, items, outcome, old out, middle, out)
       outcome
     }
-    :attempt(body, handlers) => @attempt(term, body, handlers)
+    :attempt(body, handlers, cleanup) => @attempt(term, body, handlers, cleanup)
     else => {
       @run(term, edit out)
       :value(:literal(@target.unit))
@@ -354,10 +355,17 @@ fn Lowerer.choice(
 }
 
 // Each part keeps its own setup, so that no work moves into the try or out of it.
-fn Lowerer.attempt(self, term: Term, body: Term, handlers: [Handler<Term>]) -> Outcome {
+fn Lowerer.attempt(
+  self,
+  term: Term,
+  body: Term,
+  handlers: [Handler<Term>],
+  cleanup: Term?,
+) -> Outcome {
   :attempt(Attempt {
     body: @plan(body),
     handlers: handlers.map(each => Handler { clause: each.clause, body: @plan(each.body) }),
+    cleanup: cleanup.map(last => @body(last)),
     temporary: @temporary(term),
   })
 }

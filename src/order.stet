@@ -186,9 +186,10 @@ pub fn Footprint.add_statements(edit self, statements: [Statement], truth: Effec
         @add_value(value, truth)
         @may_not_finish = true
       }
-      :attempt(body, handlers) => {
+      :attempt(body, handlers, cleanup) => {
         @add_statements(body, truth)
         for handler in handlers { @add_statements(handler.body, truth) }
+        if cleanup is some(last) { @add_statements(last, truth) }
       }
       :break_loop | :continue_loop => @may_not_finish = true
     }

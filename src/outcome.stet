@@ -5,7 +5,7 @@ part proofs/delivery, proofs/ids
 
 import ./code { Connective, Handler, Statement, Value, are_newer_than, truth_test }
 import ./meaning/machine { State, Step, assigning_within, narrowing_twice }
-import ./meaning/of_code { always_stops, compute, execute, only_need, run_in_turn }
+import ./meaning/of_code { always_stops, compute, execute, execute_cleanup, only_need, run_in_turn }
 import ./scope { Scope }
 import ./variable { Variable }
 
@@ -42,7 +42,12 @@ pub data Shortcut {
 }
 
 // The same for a try.
-pub data Attempt { body: Plan, handlers: List<Handler<Plan>>, temporary: Variable }
+pub data Attempt {
+  body: Plan,
+  handlers: List<Handler<Plan>>,
+  cleanup: List<Statement>?,
+  temporary: Variable,
+}
 
 pub type Destination =
   | returned
@@ -131,8 +136,8 @@ fn Shortcut.deliver(take self, destination: Destination, edit out: List<Statemen
 }
 
 fn Attempt.deliver(take self, destination: Destination, edit out: List<Statement>) {
-  // A throw from inside the try would be caught by its own handlers.
-  if destination is :thrown {
+  // The try would catch a throw from inside it, and its cleanup could see or undo an assignment.
+  if destination is :thrown or (destination is :assigned(_) and @cleanup is not none) {
     value = Outcome.attempt(self).into_value(edit out)
     return Outcome.value(value).deliver(destination, edit out)
   }
@@ -142,7 +147,7 @@ fn Attempt.deliver(take self, destination: Destination, edit out: List<Statement
     return @deliver(:filled(variable), edit out)
   }
 
-  Attempt { body, handlers, .. } = take self
+  Attempt { body, handlers, cleanup, .. } = take self
   var delivered = List<Handler<List<Statement>>>()
   for handler in take handlers {
     delivered.push(Handler {
@@ -151,7 +156,7 @@ fn Attempt.deliver(take self, destination: Destination, edit out: List<Statement
     })
   }
 
-  out.push(:attempt(body.delivered(destination), delivered))
+  out.push(:attempt(body.delivered(destination), delivered, cleanup))
 }
 
 fn Plan.delivered(take self, destination: Destination) -> List<Statement> {

@@ -60,7 +60,7 @@ fn Printer.statement(edit self, statement: Statement) {
     :return_with(some(value)) => @line_with(syntax.return_value, value)
     :return_with(none) => @line(target.return_nothing)
     :throw_value(value) => @line_with(syntax.throw_value else panic(lacked), value)
-    :attempt(body, handlers) => @attempt(body, handlers)
+    :attempt(body, handlers, cleanup) => @attempt(body, handlers, cleanup)
     :break_loop => @line(target.break_loop)
     :continue_loop => @line(target.continue_loop)
   }
@@ -86,13 +86,23 @@ fn Printer.otherwise(edit self, statements: [Statement]) {
   }
 }
 
-fn Printer.attempt(edit self, body: [Statement], handlers: [Handler<List<Statement>>]) {
+fn Printer.attempt(
+  edit self,
+  body: [Statement],
+  handlers: [Handler<List<Statement>>],
+  cleanup: List<Statement>?,
+) {
   target = @syntax.target
   @line(target.try_start)
   @body(body)
   for handler in handlers {
     @clause(handler.clause)
     @body(handler.body)
+  }
+
+  if cleanup is some(last) {
+    @line(target.cleanup_start else panic(lacked))
+    @body(last)
   }
 
   if target.try_end is some(end) { @line(end) }

@@ -1,7 +1,7 @@
 // The reasons why a tree or a target is refused.
 
 // What a tree may use, and a target may not have.
-pub type Feature = throwing | handlers | kinds
+pub type Feature = throwing | handlers | kinds | cleanup
 
 pub type Problem =
   | unknown_hole(Text, Text)        // The pattern, and the hole's name.
@@ -37,7 +37,7 @@ Problem is Shown {
         "saving the receiver of `{function}` would end its optional chain. "
           + "Write `?.` before the method too"
       :target_lacks(feature) => "the target has no {feature.name}"
-      :bare_try => "a try needs a handler"
+      :bare_try => "a try needs a handler or a cleanup"
       :catch_all_not_last => "a handler with no kind catches any error, so it has to be the last"
     }
   }

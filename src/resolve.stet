@@ -215,7 +215,7 @@ fn Resolver.shape(edit self, expr: Expr, type_name: Text?) -> Shape {
       @use_feature(:throwing)
       :throw_value(@term(source))
     }
-    :attempt(body, handlers) => @attempt(body, handlers, type_name)
+    :attempt(body, handlers, cleanup) => @attempt(body, handlers, cleanup, type_name)
     :typed(_, _) => panic("`term` takes the types off")
   }
 }
@@ -307,15 +307,24 @@ fn Resolver.new_variable(edit self, name: Str, type_name: Text?, is_shared: Bool
   variable
 }
 
-fn Resolver.attempt(edit self, body: Expr, handlers: [given.Handler], type_name: Text?) -> Shape {
+fn Resolver.attempt(
+  edit self,
+  body: Expr,
+  handlers: [given.Handler],
+  cleanup: Expr?,
+  type_name: Text?,
+) -> Shape {
   claim if succeeds { @has_made(result, old self) }
 
-  if handlers.is_empty() { fail Problem.bare_try }
+  if handlers.is_empty() and cleanup is none { fail Problem.bare_try }
   if handlers.find_where(handler => handler.kind is none) is some(at) and at < handlers.size - 1 {
     fail Problem.catch_all_not_last
   }
 
-  :attempt(@term(body, type_name), handlers.map(handler => @handler(handler, type_name)))
+  if cleanup is not none { @use_feature(:cleanup) }
+  tried = @term(body, type_name)
+  handled = handlers.map(handler => @handler(handler, type_name))
+  :attempt(tried, handled, cleanup.map(last => @term(last)))
 }
 
 fn Resolver.handler(edit self, handler: given.Handler, type_name: Text?) -> Handler<Term> {

@@ -95,6 +95,9 @@ pub data Target {
   handler_start: HandlerStart? = none,
   kind_start: HandlerStart? = none,
 
+  // This is a line such as "} finally {". Without it, a tree that has a cleanup is refused.
+  cleanup_start: Text? = none,
+
   // This is the statement for a body that has none, if the target needs one.
   empty_body: Text? = none,
   indent: Text = "    ",
@@ -135,6 +138,7 @@ pub fn Target.has(self, feature: Feature) -> Bool {
     :throwing => @throw_value is not none
     :handlers => @handler_start is not none
     :kinds => @kind_start is not none
+    :cleanup => @cleanup_start is not none
   }
 }
 
@@ -183,7 +187,7 @@ pub fn feature_texts(target: Target) -> List<Text> {
       target.kind_start?.named,
       target.kind_start?.unnamed,
     ],
-    [target.try_start, target.try_end, target.handler_start?.unnamed],
+    [target.try_start, target.try_end, target.handler_start?.unnamed, target.cleanup_start],
   )
 }
 

@@ -21,7 +21,7 @@ pub type Shape =
   | return_value(Term)
   | return_nothing
   | throw_value(Term)
-  | attempt(Term, List<Handler<Term>>)
+  | attempt(Term, List<Handler<Term>>, Term?)
 
 pub type Term {
   // No two terms in a tree have the same id. A term gets its own after all of its parts.
@@ -64,8 +64,8 @@ fn ends_in_jump(shape: Shape) -> Bool {
     :negation(part) | :logic(_, part, _) | :declare(_, part) | :assign(_, part) => part.always_jumps
     :conditional(condition, then, otherwise) =>
       condition.always_jumps or (then.always_jumps and otherwise.always_jumps)
-    :attempt(body, handlers) =>
-      body.always_jumps and handlers.all(handler => handler.body.always_jumps)
+    :attempt(body, handlers, cleanup) => (cleanup is some(last) and last.always_jumps)
+      or (body.always_jumps and handlers.all(handler => handler.body.always_jumps))
     :break_loop | :continue_loop | :return_value(_) | :return_nothing | :throw_value(_) => true
   }
 }
@@ -75,7 +75,7 @@ fn evident_type(shape: Shape, target: Target) -> Text? {
     :variable(variable) if variable.origin != :outside => variable.type_name
     :block([.., last]) => last.type_name
     :conditional(_, then, otherwise) => common_type(then, otherwise)
-    :attempt(body, handlers) => attempt_type(body, handlers)
+    :attempt(body, handlers, _) => attempt_type(body, handlers)
 
     // This gives one of its operands, so the default could be as wrong as for a conditional.
     :logic(_, left, right) if target.boolean_type is none and target.default_type is not none =>
@@ -124,7 +124,8 @@ pub spec fn is_well_formed(shape: Shape, start: Start, id: Int) -> Bool {
     :declare(variable, source) =>
       variable.origin is :declared(own_id) and own_id == id and is_part(source, start, id)
     :assign(variable, source) => start.scope.has(variable.identity()) and is_part(source, start, id)
-    :attempt(body, handlers) => is_part(body, start, id)
+    :attempt(body, handlers, cleanup) => is_part(body, start, id)
+      and (if cleanup is some(last) { is_part(last, start, id) } else { true })
       and every handler in handlers { is_handler(handler, start, id) }
   }
 }

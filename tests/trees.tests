@@ -22,12 +22,16 @@ pub fn call(function: Str, take arguments: List<Expr>) -> Expr {
 // A block that calls the function for its side effects, and then has the given value.
 pub fn after(function: Str, take value: Expr) -> Expr { :block([act(function), value]) }
 
-pub fn catching(take body: Expr, take handlers: List<Handler>) -> Expr { :attempt(body, handlers) }
+pub fn catching(take body: Expr, take handlers: List<Handler>) -> Expr {
+  :attempt(body, handlers, none)
+}
 
 // A try with one handler, which catches any error.
 pub fn or_else(take body: Expr, take fallback: Expr) -> Expr {
   catching(body, [Handler { body: fallback }])
 }
+
+pub fn finally(take body: Expr, take cleanup: Expr) -> Expr { :attempt(body, [], cleanup) }
 
 // Emits Python in which a and b are locals, without the last line break.
 pub fn python_for(tree: Expr) -> Text {

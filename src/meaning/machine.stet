@@ -147,6 +147,11 @@ pub spec fn State.caught(self, clause: Clause) -> State {
   if clause.error is some(variable) { resumed.assign(variable, error) } else { resumed }
 }
 
+// The state in which a cleanup starts, with any jump put on hold.
+pub spec fn State.paused(self) -> State {
+  if @status is :given_up { self } else { State { ..self, status: :running } }
+}
+
 // Leaves the loop unless the step's value is true.
 pub spec fn Step.or_break(self) -> State {
   if @is_true() { @state } else { @state.stop(:broke) }

@@ -1,6 +1,6 @@
 // What the emitted code does on the machine. Only proofs use this.
 
-import ../code { Statement, Value }
+import ../code { Handler, Statement, Value }
 import ../scope { Scope }
 import ./machine { State, Step, Steps }
 
@@ -78,11 +78,8 @@ pub spec fn execute_one(statement: Statement, state: State) -> State {
       step = compute(value, state)
       step.state.stop(:threw(step.value))
     }
-    :attempt(body, handlers) => {
-      tried = execute(body, state)
-      at = handlers.find_where(handler => tried.is_caught_by(handler.clause)) else return tried
-      execute(handlers[at].body, tried.caught(handlers[at].clause))
-    }
+    :attempt(body, handlers, cleanup) =>
+      execute_cleanup(cleanup, execute_handlers(handlers, execute(body, state)))
     :break_loop => state.stop(:broke)
     :continue_loop => state.stop(:continued)
   }
@@ -100,6 +97,20 @@ pub spec fn execute_loop(
   passed = execute(body, execute_test(condition, state))
   if not passed.goes_around_again() { return passed.resumed() }
   execute_loop(condition, body, passes_left - 1, passed.resumed())
+}
+
+// Runs the first handler that matches what was thrown, if there is one.
+pub spec fn execute_handlers(handlers: [Handler<List<Statement>>], state: State) -> State {
+  claim result.world == state.world
+
+  at = handlers.find_where(handler => state.is_caught_by(handler.clause)) else return state
+  execute(handlers[at].body, state.caught(handlers[at].clause))
+}
+
+pub spec fn execute_cleanup(cleanup: List<Statement>?, state: State) -> State {
+  claim result.world == state.world
+
+  if cleanup is some(last) { execute(last, state.paused()).stop(state.status) } else { state }
 }
 
 pub spec fn execute_test(condition: Value?, state: State) -> State {

@@ -1,5 +1,6 @@
 // What a term does on the machine, as the README describes it. Only proofs use this.
 
+import ../code { Handler }
 import ./machine { State, Step, Steps }
 import ../term { Term }
 
@@ -60,12 +61,13 @@ pub spec fn evaluate(term: Term, unit: Text, state: State) -> Step {
       step = evaluate(source, unit, state)
       Step { state: step.state.stop(:threw(step.value)) }
     }
-    :attempt(body, handlers) => {
-      tried = evaluate(body, unit, state)
-      at = handlers.find_where(handler => tried.state.is_caught_by(handler.clause))
-        else return tried
-      handled = evaluate(handlers[at].body, unit, tried.state.caught(handlers[at].clause))
-      handled.within(term.start.scope)
+    :attempt(body, handlers, cleanup) => {
+      handled = evaluate_handlers(handlers, unit, evaluate(body, unit, state))
+      last = cleanup else return handled.within(term.start.scope)
+
+      // The jump that was under way goes on, unless the cleanup ends in one of its own.
+      cleaned = evaluate(last, unit, handled.state.paused().within(term.start.scope)).state
+      Step { ..handled, state: cleaned.stop(handled.state.status) }.within(term.start.scope)
     }
   }
 }
@@ -78,6 +80,12 @@ pub spec fn evaluate_all(terms: [Term], unit: Text, state: State) -> Steps {
   earlier = evaluate_all(terms[..terms.size - 1], unit, state)
   last = evaluate(terms[terms.size - 1], unit, earlier.state)
   Steps { state: last.state, values: earlier.values + [last.value] }
+}
+
+// Runs the first handler that matches what the try's body threw, if there is one.
+pub spec fn evaluate_handlers(handlers: [Handler<Term>], unit: Text, tried: Step) -> Step {
+  at = handlers.find_where(handler => tried.state.is_caught_by(handler.clause)) else return tried
+  evaluate(handlers[at].body, unit, tried.state.caught(handlers[at].clause))
 }
 
 // The whole condition runs before every pass, and a jump in it belongs to this loop.

@@ -22,10 +22,8 @@ pub spec fn Outcome.finish(self, state: State) -> Step {
     }
     :attempt(attempt) => {
       if not state.is_running() { return Step { state } }
-      tried = attempt.body.finish(state)
-      at = attempt.handlers.find_where(handler => tried.state.is_caught_by(handler.clause))
-        else return tried
-      attempt.handlers[at].body.finish(tried.state.caught(attempt.handlers[at].clause))
+      handled = finish_handlers(attempt.handlers, attempt.body.finish(state))
+      Step { ..handled, state: execute_cleanup(attempt.cleanup, handled.state) }
     }
     :jumped => Step { state }
   }
@@ -35,6 +33,11 @@ pub spec fn Plan.finish(self, state: State) -> Step {
   claim state.is_running() or result.state == state
 
   @outcome.finish(execute(@setup, state))
+}
+
+pub spec fn finish_handlers(handlers: [Handler<Plan>], tried: Step) -> Step {
+  at = handlers.find_where(handler => tried.state.is_caught_by(handler.clause)) else return tried
+  handlers[at].body.finish(tried.state.caught(handlers[at].clause))
 }
 
 // Whether its parts only say that they've jumped if they have, and the right side of each shortcut

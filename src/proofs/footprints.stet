@@ -32,7 +32,8 @@ spec fn Footprint.covers_one(self, statement: Statement) -> Bool {
     :repeat(some(condition), body) => @may_not_finish and @covers_value(condition) and @covers(body)
     :repeat(none, body) => @may_not_finish and @covers(body)
     :return_with(some(value)) | :throw_value(value) => @may_not_finish and @covers_value(value)
-    :attempt(body, handlers) => @covers(body)
+    :attempt(body, handlers, cleanup) => @covers(body)
+      and (if cleanup is some(last) { @covers(last) } else { true })
       and every handler in handlers { @covers(handler.body) }
     :return_with(none) | :break_loop | :continue_loop => @may_not_finish
   }

@@ -15,6 +15,7 @@ pub spec fn Outcome.is_newer_than(self, id: Int) -> Bool {
       and shortcut.right.is_newer_than(id)
     :attempt(attempt) => not attempt.temporary.exists_by(id)
       and attempt.body.is_newer_than(id)
+      and (if attempt.cleanup is some(last) { are_newer_than(last, id) } else { true })
       and every handler in attempt.handlers {
         handler.clause.is_newer_than(id) and handler.body.is_newer_than(id)
       }

@@ -88,7 +88,16 @@ fn Machine.evaluate(edit self, expr: Expr) -> Int fails Ending {
     :return_value(source) => fail Ending.returned(@evaluate(source))
     :return_nothing => fail Ending.returned(0)
     :throw_value(source) => fail Ending.threw(@evaluate(source))
-    :attempt(body, handlers) => @handled(body, handlers)
+    :attempt(body, handlers, none) => @handled(body, handlers)
+    :attempt(body, handlers, some(cleanup)) => {
+      value = @handled(body, handlers) catch ending {
+        _ = @evaluate(cleanup)
+        fail ending
+      }
+
+      _ = @evaluate(cleanup)
+      value
+    }
   }
 }
 
