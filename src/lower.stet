@@ -21,7 +21,7 @@ import ./outcome { Attempt, Choice, Outcome, Plan, Shortcut, sound_in_outer_scop
 import ./scope { Scope }
 import ./target { Target }
 import ./term { Term, is_plain }
-import ./variable { Variable }
+import ./variable { Catcher, Variable }
 
 pub data Lowerer { target: read Target, temporary_prefix: Str }
 
@@ -281,7 +281,7 @@ fn Lowerer.outcome(self, term: Term, edit out: List<Statement>) -> Outcome {
     :literal(text) => :value(:literal(text))
     :variable(variable) => :value(:variable(variable))
     :apply(operation, operands) =>
-      :value(:apply(operation, @operands(operands, term.scope(), edit out)))
+      :value(:apply(operation, @operands(operands, term.scope(), term.catcher, edit out)))
     :negation(operand) => :value(:negation(@value(operand, edit out)))
     :logic(connective, left, right) => {
       (first, second) = (@outcome(left, edit out), @plan(right))
@@ -376,6 +376,7 @@ fn Lowerer.operands(
   self,
   terms: [Term],
   scope: ProofOnly<Scope>,
+  catcher: Catcher,
   edit out: List<Statement>,
 ) -> List<Value> {
   spec are_plain = @target.evaluates_in_order and every term in terms { @needs_no_setup(term) }
@@ -398,7 +399,7 @@ fn Lowerer.operands(
     operands.push(Operand { setup, value })
   }
 
-  @lift(terms, operands, scope, edit out)
+  @lift(terms, operands, scope, catcher, edit out)
 }
 
 // Puts all of the operands' setup ahead of their values, and saves the values that can't wait.
@@ -407,6 +408,7 @@ fn Lowerer.lift(
   terms: [Term],
   take operands: List<Operand>,
   scope: ProofOnly<Scope>,
+  catcher: Catcher,
   edit out: List<Statement>,
 ) -> List<Value> {
   proved require can_be_operands(terms, scope) and @are_operands_for(terms, operands)
@@ -416,7 +418,7 @@ fn Lowerer.lift(
     identical(out, old out) and result == operands.map(operand => operand.value)
   }
 
-  is_saved = operands_to_save(operands, @target)
+  is_saved = operands_to_save(operands, catcher, @target)
   var values = List<Value>()
   for at, operand in take operands {
     invariant @computes_all(terms[..at], scope, values, old out, out)
@@ -445,7 +447,7 @@ fn Lowerer.temporary(self, term: Term) -> Variable {
   Variable { name: @temporary_prefix, origin: :temporary(term.id), type_name: term.type_name }
 }
 
-fn operands_to_save(operands: [Operand], target: Target) -> List<Bool> {
+fn operands_to_save(operands: [Operand], catcher: Catcher, target: Target) -> List<Bool> {
   claim saves_enough(operands, result)
 
   // Taking a value's footprint reads it in full, which is slow to do at every level of a tree. From
@@ -458,7 +460,7 @@ fn operands_to_save(operands: [Operand], target: Target) -> List<Bool> {
 
   if first_in_place == 0 { return List.filled(operands.size, false) }
   footprints = List.filled_by(operands.size, at => {
-    operands[at].footprint(target.truth_effect(), has_value: at < first_in_place)
+    operands[at].footprint(target.truth_effect(), catcher, has_value: at < first_in_place)
   })
 
   is_saved = must_save(footprints, target.evaluates_in_order)
@@ -483,12 +485,13 @@ fn operands_to_save(operands: [Operand], target: Target) -> List<Bool> {
   is_saved
 }
 
-fn Operand.footprint(self, truth: Effect, has_value: Bool) -> OperandFootprint {
+fn Operand.footprint(self, truth: Effect, catcher: Catcher, has_value: Bool) -> OperandFootprint {
   claim result.setup.covers(@setup)
   claim if has_value { result.value.covers_value(@value) } else { result.value == Footprint {} }
 
   var setup = Footprint {}, value = Footprint {}
   setup.add_statements(@setup, truth)
+  setup.assigns_outliving = setup.assigns.any(variable => variable.outlives(catcher))
   if has_value { value.add_value(@value, truth) }
   OperandFootprint { setup, value }
 }

@@ -1,7 +1,8 @@
 // What the package can't tell from a tree about the code that will surround it.
 pub data Options {
-  // Variables from outside the tree that no call can read or change, such as parameters. Any other
-  // outside variable is treated as a global, which is safe but may cost a temporary.
+  // Variables from outside the tree that no call can read or change, and that nothing looks at once
+  // a throw has left the tree, such as parameters. Any other outside variable is treated as a
+  // global, which is safe but may cost a temporary.
   locals: List<Text> = [],
 
   // Other names that the surrounding code uses, and that the emitted code must not declare.

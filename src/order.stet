@@ -17,6 +17,9 @@ pub data Footprint {
   reads_shared: Bool = false,
   assigns_shared: Bool = false,
 
+  // Whether it assigns to a variable that could still be seen if an earlier operand threw.
+  assigns_outliving: Bool = false,
+
   // Whether it may jump away or loop forever, so that what follows it never runs.
   may_not_finish: Bool = false,
 }
@@ -69,7 +72,7 @@ pub spec fn is_disturbed(
 // Whether it could matter that `other` runs before the value instead of after it.
 fn clashes(value: Footprint, other: Footprint) -> Bool {
   effects_clash(value.effect, other.effect)
-    or (value.effect.is_at_least(:may_fail) and other.may_not_finish)
+    or (value.effect.is_at_least(:may_fail) and (other.may_not_finish or other.assigns_outliving))
     or (value.effect.is_at_least(:reads) and other.assigns_shared)
     or (value.effect == :writes and other.reads_shared)
     or (value.reads_shared and other.effect == :writes)
@@ -96,6 +99,7 @@ fn Footprint.add(edit self, other: Footprint) {
   @assigns.add_all(other.assigns)
   @reads_shared = @reads_shared or other.reads_shared
   @assigns_shared = @assigns_shared or other.assigns_shared
+  @assigns_outliving = @assigns_outliving or other.assigns_outliving
   @may_not_finish = @may_not_finish or other.may_not_finish
 }
 

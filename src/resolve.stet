@@ -13,7 +13,7 @@ import ./term {
   Shape, Start, Term, are_items, are_operands, is_handler, is_part, is_plain, is_plain_shape,
   is_well_formed,
 }
-import ./variable { Variable }
+import ./variable { Catcher, Variable }
 import ./words
 
 const brackets = ascii_set("([")
@@ -61,12 +61,13 @@ type Resolver {
   // The variables that are in scope under each name, with the innermost last.
   in_scope: Map<Text, List<Variable>> = Map(),
   last_id: Int = 0,
+  catcher: Catcher = none,
 
   // The last id that had been given out when each outside variable was last assigned to.
   assigned_at: Map<Text, Int> = Map(),
   scope: ProofOnly<Scope> = proof_only(Scope {}),
 }
-  claim @scope.is_declared_by(@last_id)
+  claim @scope.is_declared_by(@last_id) and @scope.catcher == @catcher
   claim every _, variables in @in_scope {
     every variable in variables { @scope.has(variable.identity()) }
   }
@@ -124,7 +125,7 @@ fn Resolver.term(edit self, expr: Expr, type_name: Text? = none) -> Term {
 
   spec start = @here()
   shape = @shape(expr, type_name)
-  Term(@new_id(), shape, proof_only(start), @target, type_name)
+  Term(@new_id(), shape, proof_only(start), @catcher, @target, type_name)
 }
 
 fn Resolver.terms(edit self, exprs: [Expr]) -> List<Term> {
@@ -160,7 +161,7 @@ fn Resolver.shape(edit self, expr: Expr, type_name: Text?) -> Shape {
     :call(function, effect, arguments) => {
       (start, rest) = @function_name(function)
       name_id = @new_id()
-      operands = [Term(name_id, start, proof_only(here), @target)] + @terms(arguments)
+      operands = [Term(name_id, start, proof_only(here), @catcher, @target)] + @terms(arguments)
       @check_unchanged_since(name_id, function)
       :apply(Operation { notation: :call(rest), effect }, operands)
     }
@@ -169,7 +170,7 @@ fn Resolver.shape(edit self, expr: Expr, type_name: Text?) -> Shape {
       term = if operand is :variable(name) and @target.address_operator == symbol {
         // No call can change where a variable is.
         variable = Variable { ..@variable(name), is_shared: false }
-        Term(@new_id(), :variable(variable), proof_only(here), @target)
+        Term(@new_id(), :variable(variable), proof_only(here), @catcher, @target)
       } else {
         @term(operand)
       }
@@ -244,9 +245,9 @@ fn Resolver.form(edit self, take notation: Notation, effect: Effect, operands: [
 }
 
 fn Resolver.without_value(edit self, take shape: Shape, start: ProofOnly<Start>) -> Shape {
-  proved require is_well_formed(shape, start, @last_id + 1)
+  proved require is_well_formed(shape, start, @last_id + 1), start.scope == @scope
 
-  :block([Term(@new_id(), shape, start, @target), @term(:block([]))])
+  :block([Term(@new_id(), shape, start, @catcher, @target), @term(:block([]))])
 }
 
 fn Resolver.block(edit self, items: [Expr], type_name: Text?) -> Shape {
@@ -295,7 +296,7 @@ fn Resolver.declaration(edit self, name: Str, source: Expr, is_shared: Bool) -> 
   spec start = @here()
   initial = @term(source)
   variable = @new_variable(name, initial.type_name, is_shared)
-  Term(@last_id, :declare(variable, initial), proof_only(start), @target)
+  Term(@last_id, :declare(variable, initial), proof_only(start), @catcher, @target)
 }
 
 // Gives the variable the next id, and brings it into scope.
@@ -322,9 +323,20 @@ fn Resolver.attempt(
   }
 
   if cleanup is not none { @use_feature(:cleanup) }
+  outer = @catcher
+  @set_catcher(@last_id)
   tried = @term(body, type_name)
+
+  // A throw from a handler goes outward, but the cleanup runs first.
+  if cleanup is none { @set_catcher(outer) }
   handled = handlers.map(handler => @handler(handler, type_name))
+  @set_catcher(outer)
   :attempt(tried, handled, cleanup.map(last => @term(last)))
+}
+
+fn Resolver.set_catcher(edit self, catcher: Catcher) {
+  @catcher = catcher
+  @scope = proof_only(Scope { ..@scope, catcher })
 }
 
 fn Resolver.handler(edit self, handler: given.Handler, type_name: Text?) -> Handler<Term> {
@@ -398,7 +410,7 @@ fn Resolver.receiver(edit self, variable: Variable, path: Str, method: Str) -> S
 
   spec here = @here()
   :apply(Operation { notation, effect: :reads }, [
-    Term(@new_id(), start, proof_only(here), @target),
+    Term(@new_id(), start, proof_only(here), @catcher, @target),
   ])
 }
 

@@ -1,16 +1,17 @@
 // Which variables a term can use. Only proofs need this.
 
-import ./variable { Identity }
+import ./variable { Catcher, Identity }
 
-// The declared variables that are in scope. An outside variable always is.
-pub spec data Scope { declared: List<Identity> = [] }
+// The declared variables that are in scope. An outside variable always is. The catcher says which
+// of them outlive a throw.
+pub spec data Scope { declared: List<Identity> = [], catcher: Catcher = none }
 
 pub spec fn Scope.has(self, variable: Identity) -> Bool {
   variable.origin == :outside or @declared.has(variable)
 }
 
 pub spec fn Scope.adding(self, variable: Identity) -> Scope {
-  Scope { declared: @declared + [variable] }
+  Scope { ..self, declared: @declared + [variable] }
 }
 
 pub spec fn Scope.is_within(self, wider: Scope) -> Bool {

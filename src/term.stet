@@ -3,7 +3,7 @@
 import ./code { Connective, Handler, Operation }
 import ./scope { Scope }
 import ./target { Target }
-import ./variable { Variable }
+import ./variable { Catcher, Variable }
 
 pub type Shape =
   | literal(Text)
@@ -33,26 +33,36 @@ pub type Term {
 
   // Whether every path through it ends in a jump, so that it has no value and nothing follows it.
   pub readonly always_jumps: Bool,
+
+  // Where a throw from it would go.
+  pub readonly catcher: Catcher,
   pub readonly start: ProofOnly<Start>,
 }
   claim is_well_formed(@shape, @start, @id)
   claim @always_jumps == ends_in_jump(@shape)
+  claim @catcher == @start.scope.catcher
 
 // How things stand where a term starts: what's in scope, and the last id that was given out.
 pub spec data Start { scope: Scope, last_id: Int }
+
+// Where a throw reaches a try that starts here, all that's in scope here outlives it.
+pub spec fn Start.in_try(self) -> Start {
+  Start { ..self, scope: Scope { ..@scope, catcher: @last_id } }
+}
 
 pub fn Term.new(
   id: Int,
   take shape: Shape,
   start: ProofOnly<Start>,
+  catcher: Catcher,
   target: Target,
   take given_type: Text? = none,
 ) -> Term {
-  proved require is_well_formed(shape, start, id)
+  proved require is_well_formed(shape, start, id), catcher == start.scope.catcher
 
   always_jumps = ends_in_jump(shape)
   type_name = given_type else evident_type(shape, target)
-  Term { id, shape, type_name, always_jumps, start }
+  Term { id, shape, type_name, always_jumps, catcher, start }
 }
 
 pub fn Term.with_type(take self, type_name: Str) -> Term { Term { ..self, type_name } }
@@ -124,9 +134,11 @@ pub spec fn is_well_formed(shape: Shape, start: Start, id: Int) -> Bool {
     :declare(variable, source) =>
       variable.origin is :declared(own_id) and own_id == id and is_part(source, start, id)
     :assign(variable, source) => start.scope.has(variable.identity()) and is_part(source, start, id)
-    :attempt(body, handlers, cleanup) => is_part(body, start, id)
+    :attempt(body, handlers, cleanup) => is_part(body, start.in_try(), id)
       and (if cleanup is some(last) { is_part(last, start, id) } else { true })
-      and every handler in handlers { is_handler(handler, start, id) }
+      and every handler in handlers {
+        is_handler(handler, if cleanup is none { start } else { start.in_try() }, id)
+      }
   }
 }
 
