@@ -1,14 +1,14 @@
 // Compares what a random tree does with what the code that's emitted for it does.
 
-import hoist { Expr, Operator, Options, Target, emit, emit_value }
+import hoist { Expr, Handler, Operator, Options, Target, emit, emit_value }
 import ./reader { read_code, small_target }
 import ./support/model { Ending, Machine, container }
 import ./support/random_trees { Trees }
-import ./trees { a, b, number }
+import ./trees { a, b, catching, number }
 
 const options = Options { locals: ["a", "b", "x"] }
 
-// Nothing looks at a local once a call has thrown, so then those are left out.
+// Nothing looks at a local once a throw has left the tree, so then those are left out.
 fn observe(tree: Expr, take start: Machine) -> (Ending, Machine) {
   var machine = start
   ending = machine.run(tree)
@@ -77,6 +77,32 @@ test "so does a tree whose value is discarded" (seed: Int) {
   for _ in 0..50 { expect_same_behavior(trees.expression(), small_target) }
 }
 
+test "so does a tree with throws and tries, whichever call throws" (seed: Int) {
+  var trees = Trees(seed, has_errors: true)
+  for _ in 0..30 {
+    tree = if seed % 2 == 0 { trees.body() } else { trees.expression() }
+    emitted = read_code(emit(tree, small_target, options).text)
+
+    // There's no call 0, so the first run has only the tree's own throws.
+    for failing_call in 0..=observe(tree, Machine {}).1.calls {
+      expect observe(emitted, Machine { failing_call }) == observe(tree, Machine { failing_call })
+    }
+  }
+}
+
+test "it also does in another order, with no conditional expression, and as a value" (seed: Int) {
+  target = Target { ..small_target, evaluates_in_order: false, conditional: none }
+  var trees = Trees(seed, has_errors: true)
+  for _ in 0..20 {
+    tree = trees.expression()
+    code = emit_value(tree, target, options)
+    emitted = read_code("{code.setup.text}log({code.value else "-99"}, 0, 0);")
+    (ending, machine) = observe(emitted, Machine { is_backward: true })
+    expect (ending, Machine { ..machine, is_backward: false })
+      == observe(:call("log", :writes, [tree, number(0), number(0)]), Machine {})
+  }
+}
+
 test "an expression with no statements gains no temporaries" (seed: Int) {
   var trees = Trees(seed)
   tree = trees.plain(4)
@@ -132,6 +158,7 @@ const statements: List<Expr> = [
   :when(:variable("x"), :return_nothing),
   :when(:variable("x"), :break_loop),
   :when(:variable("x"), :continue_loop),
+  :when(:variable("x"), :throw_value(b)),
 ]
 
 fn in_loop(take body: Expr) -> Expr { :while_loop(:call("tick", :writes, []), body) }
@@ -140,9 +167,21 @@ test "an operand is saved exactly when putting it off would change what happens"
   (operand, statement) = (each(operands), each(statements))
   tree = in_loop(log(operand, :block([statement, b])))
   put_off = in_loop(:block([statement, log(operand, b)]))
-  starts = List.filled_by(8, state => Machine { state })
+  expect_saved_only_if_needed(tree, put_off, List.filled_by(8, state => Machine { state }))
+}
+
+test "that's so inside a try too, where what the operand throws is caught" {
+  (operand, statement) = (each(operands), each(statements))
+  handler = Handler { name: "e", body: log(:variable("e"), a) }
+  tree = in_loop(catching(log(operand, :block([statement, b])), [handler]))
+  put_off = in_loop(catching(:block([statement, log(operand, b)]), [handler]))
+  starts = List.filled_by(8, state => Machine { state, failing_call: 2, fuel: 2 })
+  expect_saved_only_if_needed(tree, put_off, starts + List.filled_by(8, state => Machine { state }))
+}
+
+fn expect_saved_only_if_needed(tree: Expr, put_off: Expr, starts: [Machine]) {
   for start in starts { expect_same_behavior(tree, small_target, start) }
 
-  is_saved = not emit(tree, small_target, options).names.is_empty()
+  is_saved = emit(tree, small_target, options).names.any(name => name != "e")
   expect is_saved == starts.any(start => observe(put_off, start) != observe(tree, start))
 }

@@ -2,11 +2,11 @@
 //
 // The reader has block scope, and doesn't accept a statement inside an expression.
 
-import hoist { Expr, Operator, Target }
+import hoist { Expr, Handler, HandlerStart, Operator, Target }
 import scan { Scanner }
 import hoist/targets { operators }
 import ./support/model { variable_or_field }
-import ./support/random_trees { store }
+import ./support/random_trees { kinds, store }
 
 const word_letters = ascii_set_where(c => c is 'a'..='z' | '0'..='9' | '_' | '.')
 const symbols: List<Text> = ["&&", "||", "+", "-", "&", "^", "<", "==", "%", "in"]
@@ -23,6 +23,10 @@ pub const small_target: Target = Target {
   assign: "@$name = $value;",
   declare: "let $name = 99;",
   endless_loop_start: `while (1) {`,
+  throw_value: "throw $value;",
+  handler_start: HandlerStart { named: `} catch as $name {`, unnamed: `} catch {` },
+  kind_start: HandlerStart { named: `} catch $kind as $name {`, unnamed: `} catch $kind {` },
+  cleanup_start: `} finally {`,
   saves_receivers: true,
 }
 
@@ -63,12 +67,15 @@ fn read_statement(edit input: Scanner) -> Expr {
     return :while_loop(read_operand(edit input), read_body(edit input))
   }
 
+  if input.eat_token("try ") { return read_attempt(edit input) }
   if input.eat_token("break;") { return :break_loop }
   if input.eat_token("continue;") { return :continue_loop }
   if input.eat_token("return;") { return :return_nothing }
 
   statement: Expr = if input.eat_token("return ") {
     :return_value(read_value(edit input))
+  } else if input.eat_token("throw ") {
+    :throw_value(read_value(edit input))
   } else if input.eat_token("let ") {
     :declare(read_word(edit input), read_after(edit input, "=", read_value))
   } else if input.eat_token("@") {
@@ -83,6 +90,18 @@ fn read_statement(edit input: Scanner) -> Expr {
 
   if not input.eat_token(";") { panic("expected a semicolon") }
   statement
+}
+
+fn read_attempt(edit input: Scanner) -> Expr {
+  body = read_body(edit input)
+  var handlers = List<Handler>()
+  while input.eat_token("catch ") {
+    kind: Text? = kinds.first_where(each => input.eat_token(each))
+    name: Text? = if input.eat_token("as ") { read_word(edit input) } else { none }
+    handlers.push(Handler { kind, name, body: read_body(edit input) })
+  }
+
+  :attempt(body, handlers, if input.eat_token("finally ") { read_body(edit input) } else { none })
 }
 
 fn read_value(edit input: Scanner) -> Expr {

@@ -15,6 +15,10 @@ pub data Machine {
   gives_booleans: Bool = false,
   is_backward: Bool = false,
 
+  // The call with this number throws. Only those that may fail or have side effects are counted.
+  failing_call: Int? = none,
+  calls: Int = 0,
+
   // These are what an observer can see.
   log: List<Int> = [],
   state: Int = 1,
@@ -190,6 +194,11 @@ fn Machine.makes_a_pass(edit self, condition: Expr, body: Expr) -> Bool fails En
 // There's a function for each effect, and "tick" makes sure that loops end.
 fn Machine.call(edit self, function: Str, arguments: [Int]) -> Int fails Ending {
   global = @outside.get("g") else panic("g is an outside variable")
+  if function is "check" | "log" | "bump" | "tick" {
+    @calls += 1
+    if @failing_call == @calls { fail Ending.threw(@calls & 3) }
+  }
+
   match (function, arguments) {
     ("mix", [first, second]) => mix(first, second)
     ("peek", [offset]) => (@state + global + offset) & 3

@@ -1,10 +1,11 @@
 // Makes random trees for the model to run. They use few names, so that their parts interfere.
 
-import hoist { Expr }
+import hoist { Expr, Handler }
 import random
 
 const names: List<Text> = ["a", "b", "x", "t1", "g"]
 const symbols: List<Text> = ["+", "-", "&", "^", "<", "=="]
+pub const kinds: List<Text> = ["Odd", "Large"]
 
 // What may be jumped to from the tree that's being made.
 type Jumps = only_return | also_break | also_continue
@@ -19,6 +20,9 @@ pub type Trees {
   // Whether a method's receiver may be one that a call changes, which not every target allows.
   has_changing_receivers: Bool,
 
+  // Whether there are throws and tries.
+  has_errors: Bool,
+
   // The names that stand for a shared declaration, in the part of the tree that's being made.
   shared_names: List<Text> = [],
 }
@@ -27,8 +31,9 @@ pub fn Trees.new(
   seed: Int,
   impure: [Impure] = Impure.all,
   has_changing_receivers: Bool = true,
+  has_errors: Bool = false,
 ) -> Trees {
-  Trees { rng: random.new(seed), impure, has_changing_receivers }
+  Trees { rng: random.new(seed), impure, has_changing_receivers, has_errors }
 }
 
 // Returns a function's body, which always ends.
@@ -129,6 +134,7 @@ pub fn store(value: Expr, index: Expr) -> Expr { :statement("cells[$2] = $1", [v
 fn Trees.mixed(edit self, depth: Int, jumps: Jumps) -> Expr {
   if depth <= 0 or @rng.chance(0.2) { return @plain(@rng.below(2)) }
   if @rng.chance(0.15) { return @declaration(depth - 1, jumps) }
+  if @has_errors and @rng.chance(0.25) { return @attempt(depth - 1, jumps) }
   parts = List.filled_by(3, _ => @mixed(depth - 1, jumps))
   if @rng.chance(0.02) { return :block([:statement("b = $1", [parts[0]]), parts[1]]) }
   match @rng.below(22) {
@@ -160,7 +166,49 @@ fn Trees.declaration(edit self, depth: Int, jumps: Jumps) -> Expr {
   :block([first] + rest)
 }
 
+// Returns a try whose parts are likely to use one variable, which the code around it may use too.
+fn Trees.attempt(edit self, depth: Int, jumps: Jumps) -> Expr {
+  // That variable or an error may hide a shared declaration, whose address the parts mustn't take.
+  shared_names = replace(edit @shared_names, [])
+  used = @pick(names)
+  body = @attempt_part(used, depth, jumps)
+  var handlers = List.filled_by(@rng.below(3), _ => @handler(@pick(kinds), used, depth, jumps))
+  if @rng.chance(0.5) { handlers.push(@handler(none, used, depth, jumps)) }
+  has_cleanup = handlers.is_empty() or @rng.chance(0.4)
+  cleanup: Expr? = if has_cleanup { @attempt_part(used, depth, jumps) } else { none }
+  tried = Expr.attempt(body, handlers, cleanup)
+  @shared_names = shared_names
+  match @rng.below(8) {
+    0 => :assign(used, tried)
+    1 => :block([:declare(used, @leaf()), tried, :variable(used)])
+    2 => :block([:declare(used, tried), :variable(used)])
+    3 => @operation([:variable(used), tried, @leaf()])
+    else => tried
+  }
+}
+
+fn Trees.handler(edit self, kind: Text?, used: Str, depth: Int, jumps: Jumps) -> Handler {
+  if @rng.chance(0.4) {
+    return Handler { kind, body: @attempt_part(used, depth, jumps) }
+  }
+
+  name = @pick(names)
+  Handler { kind, name, body: @attempt_part(used, depth, jumps) }
+}
+
+fn Trees.attempt_part(edit self, used: Str, depth: Int, jumps: Jumps) -> Expr {
+  part = @mixed(@rng.between(0, depth), jumps)
+  match @rng.below(8) {
+    0 => @jump(part, jumps)
+    1 => :either(@leaf(), @jump(part, jumps))
+    2..=3 => :call("mix", :pure, [:call("check", :may_fail, [part]), :assign(used, @leaf())])
+    4..=5 => :call("log", :writes, [:variable(used), part, @leaf()])
+    else => part
+  }
+}
+
 fn Trees.jump(edit self, returned: Expr, jumps: Jumps) -> Expr {
+  if @has_errors and @rng.chance(0.5) { return :throw_value(returned) }
   if jumps == :also_continue and @rng.chance(0.5) { return :continue_loop }
   if jumps != :only_return and @rng.chance(0.7) { return :break_loop }
   if @rng.chance(0.2) { :return_nothing } else { :return_value(returned) }
