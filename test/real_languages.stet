@@ -1,8 +1,8 @@
 // Runs the code for random trees in a real Python and through a real C compiler, and compares what
-// it does with what the model says. The two programs are left in tmp/.
+// it does with what the model says. The last program for each is left in tmp/.
 
 import exec
-import hoist { Expr, Options, Target, emit }
+import hoist { Expr, HandlerStart, Options, Target, emit }
 import io
 import hoist/targets
 import ../tests/support/model { Machine }
@@ -22,6 +22,9 @@ fn main() {
   python_trees = bodies(Trees(seed, [:remainder, :membership]))
   compare("Python", run_python(python_trees), python_trees, Machine {})
 
+  error_trees = bodies(Trees(seed, [:remainder, :membership], has_errors: true))
+  compare("Python with throws and tries", run_python(error_trees), error_trees, Machine {})
+
   // C doesn't say what dividing by zero does, and its receivers aren't saved.
   c_trees = bodies(Trees(seed, [:dereference], has_changing_receivers: false))
   compare("C", run_c(c_trees), c_trees, Machine { gives_booleans: true })
@@ -36,6 +39,9 @@ fn run_python(trees: [Expr]) -> Text {
     prefix_operators: targets.python.prefix_operators + targets.operators("&", 20),
     unit: "0",
     return_nothing: "return 0",
+    throw_value: targets.python.throw_value.map(text => text.replace("$value", "error($value)")),
+    handler_start: targets.python.handler_start.map(start => with_number(start)),
+    kind_start: targets.python.kind_start.map(start => with_number(start)),
   }
 
   var program: Text = python_prelude
@@ -49,6 +55,11 @@ fn run_python(trees: [Expr]) -> Text {
 
   io.save("tmp/random_trees.py", program)
   exec.output("python3 tmp/random_trees.py", timeout: 2m)
+}
+
+// Has a handler turn its exception back into the number that was thrown.
+fn with_number(start: HandlerStart) -> HandlerStart {
+  HandlerStart { ..start, named: "{start.named}\n    $name = number_in($name)" }
 }
 
 fn run_c(trees: [Expr]) -> Text {

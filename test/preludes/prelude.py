@@ -5,6 +5,31 @@ class Threw(Exception):
     pass
 
 
+class Odd(Threw):
+    pass
+
+
+class Large(Threw):
+    pass
+
+
+class OddAndLarge(Odd, Large):
+    pass
+
+
+def error(value):
+    if value >= 2:
+        return OddAndLarge(value) if value & 1 else Large(value)
+    return Odd(value) if value & 1 else Threw(value)
+
+
+def number_in(caught):
+    # Any other exception is a fault in the emitted code, such as an unbound variable.
+    if not isinstance(caught, (Threw, ZeroDivisionError)):
+        raise SystemExit(repr(caught))
+    return caught.args[0] if isinstance(caught, Threw) else 0
+
+
 def mix(first, second):
     return (first + first + second) & 3
 
@@ -15,7 +40,7 @@ def peek(offset):
 
 def check(value):
     if (state + g + value) & 7 == 0:
-        raise Threw(value)
+        raise error(value)
     return state & 1
 
 
