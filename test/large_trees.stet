@@ -1,6 +1,6 @@
 // Emits trees that are far wider and deeper than real code, and checks the size of the output.
 
-import hoist { Expr, Target, emit, emit_value }
+import hoist { Expr, Handler, Target, emit, emit_value }
 import hoist/targets
 
 const width = 100_000
@@ -42,6 +42,16 @@ fn main() {
 
   tests = nested(inner => :both(inner, with_setup()))
   check("a chain of short circuits", tests, python, lines: 3 * depth + 2, names: 1)
+
+  fallback = Handler { name: "e", body: :variable("e") }
+  tries = Expr.call("g", :writes, List.filled(width, Expr.attempt(act(), [fallback], act())))
+  check("many tries", tries, python, lines: 6 * width + 1, names: 2 * width)
+
+  handlers = List.filled(width, Handler { kind: "Oops", body: :throw_value(act()) })
+  check("many handlers", :attempt(act(), handlers, none), python, lines: 2 * width + 2, names: 0)
+
+  bodies = nested(inner => :attempt(:infix(act(), "+", inner), [fallback], act()))
+  check("nested tries", bodies, python, lines: 7 * depth - 1, names: 3 * depth - 2)
 
   check_speed("a sum", inner => :infix(inner, "+", :variable("x")))
   check_speed("a sum that nests to the right", inner => :infix(:literal("1"), "+", inner))

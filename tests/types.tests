@@ -1,15 +1,16 @@
 // Targets whose declarations need types.
 
-import hoist { Expr, Target, emit }
+import hoist { Expr, Handler, HandlerStart, Target, emit }
 import random
 import hoist/targets { c, javascript }
-import ./trees { a, act, after, b, plus, x }
+import ./trees { a, act, after, b, catching, finally, or_else, plus, x }
 
 const typed_target: Target = Target {
   ..javascript,
   define: "$type $name = $value;",
   declare: "$type $name;",
   boolean_type: "bool",
+  kind_start: HandlerStart { named: `} catch ($kind $name) {`, unnamed: `} catch ($kind) {` },
 }
 
 fn declarations(tree: Expr, target: Target = typed_target) -> List<Text> {
@@ -44,6 +45,27 @@ test "if one branch jumps, the other gives the type" {
   value = Expr.typed("char", b)
   source = each(Expr.conditional(a, value, :break_loop), Expr.conditional(a, :break_loop, value))
   expect declarations(:block([:declare("x", source), x])) == ["char x = b;"]
+}
+
+test "a try's type is given, or comes from its body and the handlers that don't jump" {
+  expect declarations(:typed("int", or_else(a, b))) == ["int t1;"]
+  expect declarations(or_else(:typed("int", a), :typed("int", b))) == ["int t1;"]
+  expect declarations(or_else(:throw_value(a), :typed("int", b))) == ["int t1;"]
+  expect declarations(or_else(:typed("int", a), :throw_value(b))) == ["int t1;"]
+  expect declarations(finally(:typed("int", a), :typed("char", b))) == ["int t1;"]
+  expect declarations(or_else(:typed("int", a), :typed("char", b))) fails :missing_type("? t1;")
+}
+
+test "a try's type reaches its body and handlers, and not its cleanup" {
+  shortcut = Expr.either(a, after("g", b))
+  target = Target { ..typed_target, default_type: "Value", boolean_type: none }
+  tree = Expr.attempt(shortcut, [Handler { body: shortcut }], :assign("b", shortcut))
+  expect declarations(:typed("char", tree), target) == ["char t1;", "  Value t2 = a;"]
+}
+
+test "an error has the default type, whatever its kind" {
+  tree = catching(a, [Handler { kind: "Oops", name: "x", body: x }])
+  expect declarations(tree, Target { ..typed_target, default_type: "Value" }) == ["Value t1;"]
 }
 
 test "a variable has the type of its initial value" {
@@ -130,13 +152,28 @@ fn random_choice(edit rng: random.Rng, depth: Int, edit types: Set<Text>) -> Exp
   }
 
   first = random_choice(edit rng, depth - 1, edit types)
-  match rng.below(9) {
+  match rng.below(12) {
     0 => after("g", first)
     1 => :block([:declare("x", first), x])
     2 => :conditional(a, first, :typed("char", :return_nothing))
     3 => :conditional(a, :return_nothing, first)
     4 => :both(first, random_choice(edit rng, depth - 1, edit types))
     5 => :either(first, random_choice(edit rng, depth - 1, edit types))
+    6 => finally(first, :typed("char", act("g")))
+    7..=8 => {
+      // One of the three parts may jump.
+      var parts: List<Expr> = [first, random_choice(edit rng, depth - 1, edit types)]
+      parts.insert(
+        rng.below(3),
+        if rng.chance(0.5) {
+          :typed("char", :throw_value(a))
+        } else {
+          random_choice(edit rng, depth - 1, edit types)
+        },
+      )
+
+      catching(parts[0], [Handler { kind: "Oops", body: parts[1] }, Handler { body: parts[2] }])
+    }
     else => :conditional(a, first, random_choice(edit rng, depth - 1, edit types))
   }
 }
