@@ -128,3 +128,7 @@ pub spec fn Clause.is_newer_than(self, id: Int) -> Bool {
 pub spec fn Clause.added_to(self, scope: Scope) -> Scope {
   if @error is some(variable) { scope.adding(variable.identity()) } else { scope }
 }
+
+pub spec fn Clause.is_new_to(self, scope: Scope) -> Bool {
+  if @error is some(variable) { not scope.has(variable.identity()) } else { true }
+}

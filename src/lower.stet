@@ -47,7 +47,7 @@ pub fn Lowerer.lower(self, term: Term, needs_value: Bool) -> Lowered {
 
     actual.state.events == expected.state.events
       and actual.state.status == expected.state.status
-      and actual.state.bindings.within(term.scope()) == expected.state.bindings
+      and actual.state.within(term.scope()).bindings == expected.state.bindings
       and if needs_value and expected.state.is_running() {
         result.value is not none and actual.value == expected.value
       } else {

@@ -4,7 +4,8 @@
 part proofs/delivery, proofs/ids
 
 import ./code { Connective, Handler, Statement, Value, are_newer_than, truth_test }
-import ./meaning/machine { State, Step, assigning_within, narrowing_twice }
+import ./meaning/bindings { narrowing_twice }
+import ./meaning/machine { State, Step, assigning_within }
 import ./meaning/of_code { always_stops, compute, execute, execute_cleanup, only_need, run_in_turn }
 import ./scope { Scope }
 import ./variable { Variable }

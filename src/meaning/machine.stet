@@ -1,8 +1,10 @@
 // A machine on which the claims run both a term and the code for it. Only proofs use it.
 //
 // It knows nothing about what calls and operators compute. A datum just records how it came about,
-// and a World says which data are true, so a claim about every World covers any functions at all.
+// and a World says which data are true and which calls throw, so a claim about every World covers
+// any functions at all.
 
+import ./bindings { Bindings, assignment_shows, try_keeps_all, within_one_more }
 import ../code { Clause, Operation }
 import ../scope { Scope }
 import ../variable { Identity, Variable }
@@ -13,6 +15,7 @@ pub spec type Datum =
   | initial(Identity)
   | opposite(Datum)
   | is_of_kind(Datum, Text)
+  | error(Int)  // What the numbered event threw.
 
   // An operation's result. Unless it's pure, that depends on how many changes came before it.
   | computed(Operation, List<Datum>, Int)
@@ -22,42 +25,16 @@ pub spec type Datum =
   | found(Datum, Int)
 
 // All that the code doesn't decide. A loop that's still going after `max_passes` is given up on.
-pub spec data World { true_data: List<Datum>, max_passes: Int }
+pub spec data World { true_data: List<Datum>, failing_events: List<Int>, max_passes: Int }
 
 pub spec fn World.is_true(self, datum: Datum) -> Bool {
   if datum is :opposite(inner) { not @is_true(inner) } else { @true_data.has(datum) }
 }
 
 // What an observer sees: an operation that may fail or has side effects, or a global's assignment.
-// A failure would only cut a run short at one of these, so it needs no case of its own.
 pub spec type Event = performed(Operation, List<Datum>) | assigned(Identity, Datum)
 
 pub spec type Status = running | broke | continued | returned(Datum?) | threw(Datum) | given_up
-
-pub spec type Bindings = empty | bound(Identity, Datum, Bindings)
-
-pub spec fn Bindings.get(self, variable: Identity) -> Datum {
-  match self {
-    :empty => :initial(variable)
-    :bound(key, datum, rest) => if key == variable { datum } else { rest.get(variable) }
-  }
-}
-
-pub spec fn Bindings.without(self, variable: Identity) -> Bindings {
-  claim every other: Identity { other == variable or result.get(other) == @get(other) }
-
-  :bound(key, datum, rest) = self else return self
-  if key == variable { rest.without(variable) } else { :bound(key, datum, rest.without(variable)) }
-}
-
-pub spec fn Bindings.within(self, scope: Scope) -> Bindings {
-  claim every variable: Identity {
-    not scope.has(variable) or result.get(variable) == @get(variable)
-  }
-
-  :bound(key, datum, rest) = self else return self
-  if scope.has(key) { :bound(key, datum, rest.within(scope)) } else { rest.within(scope) }
-}
 
 pub spec data State {
   world: World,
@@ -80,6 +57,8 @@ pub spec data Steps { state: State, values: List<Datum> = [] }
 
 pub spec fn State.is_running(self) -> Bool { @status is :running }
 
+pub spec fn State.has_thrown(self) -> Bool { @status is :threw(_) }
+
 pub spec fn State.stop(self, status: Status) -> State {
   if @is_running() { State { ..self, status } } else { self }
 }
@@ -98,13 +77,13 @@ pub spec fn State.assign(self, variable: Variable, value: Datum) -> State {
   key = variable.identity()
   if not @is_running() { return self }
   if not is_global(variable) {
-    return State { ..self, bindings: :bound(key, value, @bindings.without(key)) }
+    return State { ..self, bindings: @bindings.assigning(key, value) }
   }
 
   State {
     ..self,
     events: @events + [Event.assigned(key, value)],
-    bindings: :bound(key, :stored(value, @changes), @bindings.without(key)),
+    bindings: @bindings.assigning(key, :stored(value, @changes)),
     changes: @changes + 1,
   }
 }
@@ -113,7 +92,14 @@ pub spec fn State.result_of(self, operation: Operation, operands: [Datum]) -> Da
   :computed(operation, operands, if operation.effect == :pure { 0 } else { @changes })
 }
 
+// Any operation that may fail or has side effects can throw, once it has done its work.
 pub spec fn State.perform(self, operation: Operation, operands: [Datum]) -> State {
+  done = @record(operation, operands)
+  does_throw = operation.effect is (:may_fail | :writes) and @world.failing_events.has(@events.size)
+  if does_throw { done.stop(:threw(:error(@events.size))) } else { done }
+}
+
+pub spec fn State.record(self, operation: Operation, operands: [Datum]) -> State {
   if not @is_running() { return self }
   events = @events + [Event.performed(operation, operands)]
   match operation.effect {
@@ -123,9 +109,9 @@ pub spec fn State.perform(self, operation: Operation, operands: [Datum]) -> Stat
   }
 }
 
-// Forgets the temporaries, and any other variable that's out of scope.
+// Forgets the temporaries, and any other variable that nothing can see any more.
 pub spec fn State.within(self, scope: Scope) -> State {
-  State { ..self, bindings: @bindings.within(scope) }
+  State { ..self, bindings: @bindings.within(scope, @has_thrown()) }
 }
 
 // Takes the state at the end of a loop's pass, and catches any "break" or "continue".
@@ -166,12 +152,6 @@ pub spec fn Step.within(self, scope: Scope) -> Step {
   Step { ..self, state: @state.within(scope) }.settled()
 }
 
-proof fn removing_within(bindings: Bindings, key: Identity, scope: Scope) {
-  claim bindings.without(key).within(scope) == bindings.within(scope).without(key)
-  claim bindings.without(key).within(scope.adding(key)) == bindings.within(scope).without(key)
-  claim scope.has(key) or bindings.within(scope).without(key) == bindings.within(scope)
-}
-
 // An assignment only shows in a scope that has its variable.
 pub proof fn assigning_within(state: State, variable: Variable, value: Datum, scope: Scope) {
   about state.assign(variable, value).within(scope)
@@ -182,21 +162,32 @@ pub proof fn assigning_within(state: State, variable: Variable, value: Datum, sc
     or not state.is_running()
     or state.assign(variable, value).within(scope.adding(variable.identity())) == expected
 
-  removing_within(state.bindings, variable.identity(), scope)
+  key = variable.identity()
+  datum: Datum = if is_global(variable) { :stored(value, state.changes) } else { value }
+  assignment_shows(state.bindings, key, datum, scope)
+  if not scope.has(key) {
+    within_one_more(state.bindings.assigning(key, datum), key, scope)
+  }
 }
 
-pub proof fn narrowing_twice(bindings: Bindings, wider: Scope, scope: Scope) {
-  about bindings.within(wider).within(scope)
+// A handler starts with all that was in scope where its try started, and with its error.
+pub proof fn catching_within(state: State, clause: Clause, scope: Scope, inside: Scope) {
+  require inside.is_try_in(scope), state.has_thrown(), clause.is_new_to(scope)
+  claim state.caught(clause).within(clause.added_to(scope)) == state.within(inside).caught(clause)
+  claim state.caught(clause).within(clause.added_to(inside)) == state.within(inside).caught(clause)
 
-  require scope.is_within(wider)
-
-  claim bindings.within(wider).within(scope) == bindings.within(scope)
+  try_keeps_all(state.bindings, scope, inside, true)
+  try_keeps_all(state.bindings, scope, inside, false)
+  if state.status is :threw(error) and clause.error is some(variable) {
+    assigning_within(state.paused(), variable, error, scope)
+    assigning_within(state.paused(), variable, error, inside)
+  }
 }
 
-pub proof fn still_agree(one: Bindings, other: Bindings, wider: Scope, scope: Scope) {
-  about one.within(wider), other.within(wider), one.within(scope)
+// So does a cleanup, however the rest of the try ended.
+pub proof fn pausing_within(state: State, scope: Scope, inside: Scope) {
+  require inside.is_try_in(scope)
+  claim state.paused().within(scope) == state.within(inside).paused()
 
-  require scope.is_within(wider), one.within(wider) == other.within(wider)
-
-  claim one.within(scope) == other.within(scope)
+  try_keeps_all(state.bindings, scope, inside, state.has_thrown())
 }

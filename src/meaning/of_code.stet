@@ -5,7 +5,7 @@ import ../scope { Scope }
 import ./machine { State, Step, Steps }
 
 pub spec fn compute(value: Value, state: State) -> Step {
-  claim result.state.world == state.world and result.state.status == state.status
+  claim result.state.world == state.world and (state.is_running() or result.state == state)
 
   if not state.is_running() { return Step { state } }
   match value {
@@ -35,8 +35,7 @@ pub spec fn compute(value: Value, state: State) -> Step {
 }
 
 pub spec fn compute_all(values: [Value], state: State) -> Steps {
-  claim result.state.world == state.world and result.state.status == state.status
-  claim state.is_running() or result.state == state
+  claim result.state.world == state.world and (state.is_running() or result.state == state)
 
   if values.is_empty() { return Steps { state } }
   earlier = compute_all(values[..values.size - 1], state)

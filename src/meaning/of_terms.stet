@@ -14,7 +14,7 @@ pub spec fn evaluate(term: Term, unit: Text, state: State) -> Step {
     :apply(operation, operands) => {
       ready = evaluate_all(operands, unit, state)
       Step {
-        state: ready.state.perform(operation, ready.values),
+        state: ready.state.perform(operation, ready.values).within(term.start.scope),
         value: ready.state.result_of(operation, ready.values),
       }
     }
@@ -59,7 +59,7 @@ pub spec fn evaluate(term: Term, unit: Text, state: State) -> Step {
     :return_nothing => Step { state: state.stop(:returned(none)) }
     :throw_value(source) => {
       step = evaluate(source, unit, state)
-      Step { state: step.state.stop(:threw(step.value)) }
+      Step { state: step.state.stop(:threw(step.value)).within(term.start.scope) }
     }
     :attempt(body, handlers, cleanup) => {
       handled = evaluate_handlers(handlers, unit, evaluate(body, unit, state))
@@ -121,6 +121,19 @@ pub proof fn jumps_when_it_says_so(term: Term, unit: Text, state: State) {
     } else {
       jumps_when_it_says_so(then, unit, evaluate(condition, unit, state).state)
       jumps_when_it_says_so(otherwise, unit, evaluate(condition, unit, state).state)
+    }
+  }
+
+  if term.shape is :attempt(body, handlers, cleanup) {
+    tried = evaluate(body, unit, state)
+    if cleanup is some(last) and last.always_jumps {
+      handled = evaluate_handlers(handlers, unit, tried)
+      jumps_when_it_says_so(last, unit, handled.state.paused().within(term.start.scope))
+    } else {
+      jumps_when_it_says_so(body, unit, state)
+      if handlers.find_where(handler => tried.state.is_caught_by(handler.clause)) is some(at) {
+        jumps_when_it_says_so(handlers[at].body, unit, tried.state.caught(handlers[at].clause))
+      }
     }
   }
 }

@@ -108,7 +108,7 @@ spec fn Destination.suits(self, outcome: Outcome, scope: Scope) -> Bool {
 spec fn Destination.has_received(self, step: Step, state: State, scope: Scope) -> Bool {
   match self {
     :returned => state.within(scope) == step.state.stop(:returned(step.value))
-    :thrown => state.within(scope) == step.state.stop(:threw(step.value))
+    :thrown => state.within(scope) == step.state.stop(:threw(step.value)).within(scope)
     :assigned(variable) => state.within(scope) == step.state.assign(variable, step.value)
     :declared(variable) | :filled(variable) => Step {
       state,
@@ -223,13 +223,21 @@ proof fn received_in_outer_scope(
   require destination.suits(:jumped, scope), destination.suits(:jumped, inner)
   claim destination.has_received(step.within(scope), state, scope)
 
-  narrowing_twice(state.bindings, inner, scope)
-  narrowing_twice(step.state.bindings, inner, scope)
+  narrowing_twice(state.bindings, inner, state.has_thrown(), scope, state.has_thrown())
+  narrowing_twice(
+    step.state.bindings,
+    inner,
+    step.state.has_thrown(),
+    scope,
+    step.state.has_thrown(),
+  )
   if destination is (:assigned(variable) | :declared(variable) | :filled(variable)) {
     narrowing_twice(
       state.bindings,
       inner.adding(variable.identity()),
+      false,
       scope.adding(variable.identity()),
+      false,
     )
     assigning_within(step.state.within(inner), variable, step.value, scope)
   }
