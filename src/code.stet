@@ -125,6 +125,27 @@ pub spec fn Clause.is_newer_than(self, id: Int) -> Bool {
   if @error is some(variable) { not variable.exists_by(id) } else { true }
 }
 
+// Whether each variable that they declare or assign to existed by this id.
+pub spec fn exist_by(statements: [Statement], id: Int) -> Bool {
+  every statement in statements { statement.exists_by(id) }
+}
+
+pub spec fn Statement.exists_by(self, id: Int) -> Bool {
+  match self {
+    :declare(variable, _) | :assign(variable, _) => variable.exists_by(id)
+    :branch(_, then, otherwise) => exist_by(then, id) and exist_by(otherwise, id)
+    :repeat(_, body) => exist_by(body, id)
+    :attempt(body, handlers, cleanup) => exist_by(body, id)
+      and (if cleanup is some(last) { exist_by(last, id) } else { true })
+      and every handler in handlers { handler.clause.exists_by(id) and exist_by(handler.body, id) }
+    :perform(_) | :return_with(_) | :throw_value(_) | :break_loop | :continue_loop => true
+  }
+}
+
+pub spec fn Clause.exists_by(self, id: Int) -> Bool {
+  if @error is some(variable) { variable.exists_by(id) } else { true }
+}
+
 pub spec fn Clause.added_to(self, scope: Scope) -> Scope {
   if @error is some(variable) { scope.adding(variable.identity()) } else { scope }
 }

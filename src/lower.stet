@@ -367,6 +367,8 @@ fn Lowerer.attempt(
     handlers: handlers.map(each => Handler { clause: each.clause, body: @plan(each.body) }),
     cleanup: cleanup.map(last => @body(last)),
     temporary: @temporary(term),
+    scope: term.scope(),
+    inside: body.scope(),
   })
 }
 
@@ -381,7 +383,7 @@ fn Lowerer.operands(
 ) -> List<Value> {
   spec are_plain = @target.evaluates_in_order and every term in terms { @needs_no_setup(term) }
 
-  proved require can_be_operands(terms, scope)
+  proved require can_be_operands(terms, scope), catcher == scope.catcher
   claim @computes_all(terms, scope, result, old out, out)
   claim adds_own_variables(terms, old out, out) and have_ids_of(result, terms)
   claim if are_plain {
@@ -412,13 +414,14 @@ fn Lowerer.lift(
   edit out: List<Statement>,
 ) -> List<Value> {
   proved require can_be_operands(terms, scope) and @are_operands_for(terms, operands)
+  proved require catcher == scope.catcher
   claim @computes_all(terms, scope, result, old out, out)
   claim adds_own_variables(terms, old out, out) and have_ids_of(result, terms)
   claim if @target.evaluates_in_order and operands.all(operand => operand.setup.is_empty()) {
     identical(out, old out) and result == operands.map(operand => operand.value)
   }
 
-  is_saved = operands_to_save(operands, catcher, @target)
+  is_saved = operands_to_save(operands, scope, catcher, @target)
   var values = List<Value>()
   for at, operand in take operands {
     invariant @computes_all(terms[..at], scope, values, old out, out)
@@ -447,8 +450,14 @@ fn Lowerer.temporary(self, term: Term) -> Variable {
   Variable { name: @temporary_prefix, origin: :temporary(term.id), type_name: term.type_name }
 }
 
-fn operands_to_save(operands: [Operand], catcher: Catcher, target: Target) -> List<Bool> {
-  claim saves_enough(operands, result)
+fn operands_to_save(
+  operands: [Operand],
+  scope: ProofOnly<Scope>,
+  catcher: Catcher,
+  target: Target,
+) -> List<Bool> {
+  proved require catcher == scope.catcher
+  claim saves_enough(operands, result, scope)
 
   // Taking a value's footprint reads it in full, which is slow to do at every level of a tree. From
   // the last setup on, the values neither overtake nor are overtaken, so theirs aren't needed.
@@ -467,7 +476,7 @@ fn operands_to_save(operands: [Operand], catcher: Catcher, target: Target) -> Li
   prove every later in 0..operands.size {
     every at in 0..later {
       if not is_saved[at] {
-        operands[later].leaves_alone(operands[at].value, is_saved[later])
+        operands[later].leaves_alone(operands[at].value, is_saved[later], scope)
       }
     }
   } by {
@@ -478,6 +487,7 @@ fn operands_to_save(operands: [Operand], catcher: Catcher, target: Target) -> Li
         operands[later],
         footprints[later],
         is_saved[later],
+        scope,
       )
     }
   }
@@ -487,6 +497,8 @@ fn operands_to_save(operands: [Operand], catcher: Catcher, target: Target) -> Li
 
 fn Operand.footprint(self, truth: Effect, catcher: Catcher, has_value: Bool) -> OperandFootprint {
   claim result.setup.covers(@setup)
+  claim result.setup.assigns_outliving == result.setup.assigns.any(each => each.outlives(catcher))
+  claim result.value.assigns.is_empty()
   claim if has_value { result.value.covers_value(@value) } else { result.value == Footprint {} }
 
   var setup = Footprint {}, value = Footprint {}

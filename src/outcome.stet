@@ -1,12 +1,15 @@
 // The last step of evaluating a term, which is left open until it's known where the value goes.
 // That lets a branch return or assign its value directly, with no temporary in between.
 
-part proofs/delivery, proofs/ids
+part proofs/attempts, proofs/delivery, proofs/ids
 
-import ./code { Connective, Handler, Statement, Value, are_newer_than, truth_test }
-import ./meaning/bindings { narrowing_twice }
-import ./meaning/machine { State, Step, assigning_within }
-import ./meaning/of_code { always_stops, compute, execute, execute_cleanup, only_need, run_in_turn }
+import ./code { Connective, Handler, Statement, Value, are_newer_than, exist_by, truth_test }
+import ./meaning/bindings { narrowing_twice, within_one_more }
+import ./meaning/machine { State, Step, assigning_within, catching_within, pausing_within }
+import ./meaning/of_code {
+  always_stops, compute, execute, execute_cleanup, execute_handlers, execute_one, leave_alone,
+  only_need, run_in_turn,
+}
 import ./scope { Scope }
 import ./variable { Variable }
 
@@ -48,6 +51,10 @@ pub data Attempt {
   handlers: List<Handler<Plan>>,
   cleanup: List<Statement>?,
   temporary: Variable,
+
+  // These are the scopes where it starts, and in its body.
+  scope: ProofOnly<Scope>,
+  inside: ProofOnly<Scope>,
 }
 
 pub type Destination =
@@ -67,12 +74,7 @@ fn Destination.new_variable(self, type_name: Text?) -> Variable? {
 // Adds statements that send the value to its destination.
 // allow(may-not-terminate): each part is passed on at most twice, for a new destination.
 pub fn Outcome.deliver(take self, destination: Destination, edit out: List<Statement>) {
-  claim every id: Int {
-    if @is_newer_than(id) and destination.is_newer_than(id) and are_newer_than(old out, id) {
-      are_newer_than(out, id)
-    }
-  }
-
+  claim @keeps_ids(destination, old out, out)
   claim @is_delivered(destination, old out, out)
 
   match take self {
@@ -90,14 +92,7 @@ pub fn Outcome.deliver(take self, destination: Destination, edit out: List<State
 }
 
 fn Choice.deliver(take self, destination: Destination, edit out: List<Statement>) {
-  claim every id: Int {
-    if Outcome.choice(self).is_newer_than(id)
-        and destination.is_newer_than(id)
-        and are_newer_than(old out, id) {
-      are_newer_than(out, id)
-    }
-  }
-
+  claim Outcome.choice(self).keeps_ids(destination, old out, out)
   claim Outcome.choice(self).is_delivered(destination, old out, out)
 
   if destination is :declared(variable) {
@@ -110,14 +105,7 @@ fn Choice.deliver(take self, destination: Destination, edit out: List<Statement>
 }
 
 fn Shortcut.deliver(take self, destination: Destination, edit out: List<Statement>) {
-  claim every id: Int {
-    if Outcome.shortcut(self).is_newer_than(id)
-        and destination.is_newer_than(id)
-        and are_newer_than(old out, id) {
-      are_newer_than(out, id)
-    }
-  }
-
+  claim Outcome.shortcut(self).keeps_ids(destination, old out, out)
   claim Outcome.shortcut(self).is_delivered(destination, old out, out)
 
   // The right side may read a variable that's being assigned, so that can't hold the left's value.
@@ -137,6 +125,9 @@ fn Shortcut.deliver(take self, destination: Destination, edit out: List<Statemen
 }
 
 fn Attempt.deliver(take self, destination: Destination, edit out: List<Statement>) {
+  claim Outcome.attempt(self).keeps_ids(destination, old out, out)
+  claim Outcome.attempt(self).is_delivered(destination, old out, out)
+
   // The try would catch a throw from inside it, and its cleanup could see or undo an assignment.
   if destination is :thrown or (destination is :assigned(_) and @cleanup is not none) {
     value = Outcome.attempt(self).into_value(edit out)
@@ -150,21 +141,22 @@ fn Attempt.deliver(take self, destination: Destination, edit out: List<Statement
 
   Attempt { body, handlers, cleanup, .. } = take self
   var delivered = List<Handler<List<Statement>>>()
-  for handler in take handlers {
+  for at, handler in take handlers {
+    invariant are_delivered((old self).handlers[..at], destination, delivered)
+
     delivered.push(Handler {
       clause: handler.clause,
       body: (take handler.body).delivered(destination),
     })
   }
 
-  out.push(:attempt(body.delivered(destination), delivered, cleanup))
+  tried = body.delivered(destination)
+  proof parts_deliver(old self, destination, out, tried, delivered)
+  out.push(:attempt(tried, delivered, cleanup))
 }
 
 fn Plan.delivered(take self, destination: Destination) -> List<Statement> {
-  claim every id: Int {
-    if @is_newer_than(id) and destination.is_newer_than(id) { are_newer_than(result, id) }
-  }
-
+  claim @outcome.keeps_ids(destination, @setup, result)
   claim @outcome.is_delivered(destination, @setup, result)
 
   var statements = take @setup
@@ -180,7 +172,9 @@ pub fn Outcome.into_value(take self, edit out: List<Statement>) -> Value {
   }
 
   claim every id: Int {
-    if @exists_by(id) { result.exists_by(id) }
+    if @exists_by(id) {
+      result.exists_by(id) and (exist_by(out, id) or not exist_by(old out, id))
+    }
   }
 
   claim @is_reduced_to(result, old out, out)
@@ -202,6 +196,7 @@ pub fn Outcome.into_value(take self, edit out: List<Statement>) -> Value {
     :attempt(attempt) => {
       temporary = attempt.temporary
       attempt.deliver(:declared(temporary), edit out)
+      proof temporary_holds_it(old self, temporary, old out, out)
       :variable(temporary)
     }
     :jumped => panic("a term that always jumps is never asked for its value")
@@ -225,6 +220,10 @@ pub fn Outcome.guard(
     }
   }
 
+  claim every id: Int {
+    if @exists_by(id) and exist_by(body, id) and exist_by(old out, id) { exist_by(out, id) }
+  }
+
   claim @guards(wanted, body, old out, out)
 
   match take self {
@@ -246,6 +245,10 @@ pub fn Outcome.guard(
 pub fn Outcome.break_unless(take self, edit out: List<Statement>) -> Bool {
   claim every id: Int {
     if @is_newer_than(id) and are_newer_than(old out, id) { are_newer_than(out, id) }
+  }
+
+  claim every id: Int {
+    if @exists_by(id) and exist_by(old out, id) { exist_by(out, id) }
   }
 
   claim @breaks_if_false(old out, out)

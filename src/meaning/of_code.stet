@@ -1,11 +1,13 @@
 // What the emitted code does on the machine. Only proofs use this.
 
-import ../code { Handler, Statement, Value }
+import ../code { Handler, Statement, Value, exist_by }
 import ../scope { Scope }
+import ../variable { Variable }
 import ./machine { State, Step, Steps }
 
 pub spec fn compute(value: Value, state: State) -> Step {
-  claim result.state.world == state.world and (state.is_running() or result.state == state)
+  claim result.state.world == state.world and result.state.bindings == state.bindings
+  claim state.is_running() or result.state == state
 
   if not state.is_running() { return Step { state } }
   match value {
@@ -35,7 +37,8 @@ pub spec fn compute(value: Value, state: State) -> Step {
 }
 
 pub spec fn compute_all(values: [Value], state: State) -> Steps {
-  claim result.state.world == state.world and (state.is_running() or result.state == state)
+  claim result.state.world == state.world and result.state.bindings == state.bindings
+  claim state.is_running() or result.state == state
 
   if values.is_empty() { return Steps { state } }
   earlier = compute_all(values[..values.size - 1], state)
@@ -129,6 +132,82 @@ pub spec fn only_need(statements: [Statement], scope: Scope, seen: Scope) -> Boo
         execute(statements, one).within(seen) == execute(statements, other).within(seen)
       }
     }
+  }
+}
+
+pub spec fn leave_alone(statements: [Statement], variable: Variable) -> Bool {
+  every state: State { holds_the_same(variable, execute(statements, state), state) }
+}
+
+spec fn holds_the_same(variable: Variable, after: State, before: State) -> Bool {
+  after.bindings.get(variable.identity()) == before.bindings.get(variable.identity())
+}
+
+pub proof fn later_ones_are_left_alone(statements: [Statement], id: Int) {
+  require exist_by(statements, id)
+  claim every later: Variable { later.exists_by(id) or leave_alone(statements, later) }
+
+  prove every later: Variable {
+    every state: State {
+      if not later.exists_by(id) { holds_the_same(later, execute(statements, state), state) }
+    }
+  } by {
+    statements_spare(statements, id, later, state)
+  }
+}
+
+proof fn statements_spare(statements: [Statement], id: Int, later: Variable, state: State) {
+  require exist_by(statements, id), not later.exists_by(id)
+  claim holds_the_same(later, execute(statements, state), state)
+
+  if not statements.is_empty() {
+    earlier = statements[..statements.size - 1]
+    statements_spare(earlier, id, later, state)
+    statement_spares(statements[statements.size - 1], id, later, execute(earlier, state))
+  }
+}
+
+proof fn statement_spares(statement: Statement, id: Int, later: Variable, state: State) {
+  require statement.exists_by(id), not later.exists_by(id)
+  claim holds_the_same(later, execute_one(statement, state), state)
+
+  if statement is :branch(condition, then, otherwise) {
+    statements_spare(then, id, later, compute(condition, state).state)
+    statements_spare(otherwise, id, later, compute(condition, state).state)
+  }
+
+  if statement is :repeat(condition, body) {
+    loop_spares(condition, body, state.world.max_passes, id, later, state)
+  }
+
+  if statement is :attempt(body, handlers, cleanup) {
+    statements_spare(body, id, later, state)
+    tried = execute(body, state)
+    if handlers.find_where(handler => tried.is_caught_by(handler.clause)) is some(at) {
+      statements_spare(handlers[at].body, id, later, tried.caught(handlers[at].clause))
+    }
+
+    if cleanup is some(last) {
+      statements_spare(last, id, later, execute_handlers(handlers, tried).paused())
+    }
+  }
+}
+
+proof fn loop_spares(
+  condition: Value?,
+  body: [Statement],
+  passes_left: Int,
+  id: Int,
+  later: Variable,
+  state: State,
+) {
+  require exist_by(body, id), not later.exists_by(id)
+  claim holds_the_same(later, execute_loop(condition, body, passes_left, state), state)
+
+  if passes_left > 0 {
+    tested = execute_test(condition, state)
+    statements_spare(body, id, later, tested)
+    loop_spares(condition, body, passes_left - 1, id, later, execute(body, tested).resumed())
   }
 }
 

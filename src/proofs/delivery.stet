@@ -47,19 +47,22 @@ pub spec fn Outcome.is_sound(self, scope: Scope) -> Bool {
     :value(_) | :jumped => true
     :choice(choice) => choice.temporary.origin is :temporary(_)
       and not scope.has(choice.temporary.identity())
+      and @ignores(choice.temporary)
       and choice.then.is_sound(scope)
       and choice.otherwise.is_sound(scope)
     :shortcut(shortcut) => shortcut.temporary.origin is :temporary(id)
       and shortcut.scope.is_declared_by(id)
       and scope.is_within(shortcut.scope)
       and not scope.has(shortcut.temporary.identity())
+      and @ignores(shortcut.temporary)
       and shortcut.left is not :jumped
       and shortcut.left.is_sound(shortcut.scope)
       and shortcut.right.is_sound(shortcut.scope)
       and shortcut.right.only_needs(shortcut.scope)
     :attempt(attempt) => attempt.temporary.origin is :temporary(_)
-      and attempt.body.is_sound(scope)
-      and every handler in attempt.handlers { handler.body.is_sound(scope) }
+      and @ignores(attempt.temporary)
+      and scope.is_within(attempt.scope)
+      and attempt.is_sound()
   }
 }
 
@@ -81,7 +84,8 @@ pub spec fn Plan.only_needs(self, scope: Scope) -> Bool {
   }
 }
 
-// Whether the variable is out of scope in all of its shortcuts.
+// Whether the variable is out of scope in all of its shortcuts and tries, and no cleanup changes
+// it.
 pub spec fn Outcome.ignores(self, variable: Variable) -> Bool {
   match self {
     :value(_) | :jumped => true
@@ -90,8 +94,13 @@ pub spec fn Outcome.ignores(self, variable: Variable) -> Bool {
     :shortcut(shortcut) => not shortcut.scope.has(variable.identity())
       and shortcut.left.ignores(variable)
       and shortcut.right.outcome.ignores(variable)
-    :attempt(attempt) => attempt.body.outcome.ignores(variable)
-      and every handler in attempt.handlers { handler.body.outcome.ignores(variable) }
+    :attempt(attempt) => not attempt.scope.has(variable.identity())
+      and attempt.body.outcome.ignores(variable)
+      and (if attempt.cleanup is some(last) { leave_alone(last, variable) } else { true })
+      and every handler in attempt.handlers {
+        not handler.clause.added_to(attempt.scope).has(variable.identity())
+          and handler.body.outcome.ignores(variable)
+      }
   }
 }
 
@@ -99,8 +108,8 @@ spec fn Destination.suits(self, outcome: Outcome, scope: Scope) -> Bool {
   match self {
     :returned | :thrown => true
     :assigned(variable) => scope.has(variable.identity())
-    :declared(variable) | :filled(variable) => not scope.has(variable.identity())
-      and (variable.origin is :temporary(_) or outcome.ignores(variable))
+    :declared(variable) | :filled(variable) =>
+      not scope.has(variable.identity()) and outcome.ignores(variable)
   }
 }
 
@@ -244,15 +253,15 @@ proof fn received_in_outer_scope(
 }
 
 proof fn delivered_in_any_scope(
-  shortcut: Shortcut,
+  outcome: Outcome,
+  own_scope: Scope,
   destination: Destination,
   before: [Statement],
   after: [Statement],
 ) {
-  spec outcome = Outcome.shortcut(shortcut)
-
-  require outcome.is_delivered_in(shortcut.scope, destination, before, after)
-
+  require (outcome is :shortcut(shortcut) and shortcut.scope == own_scope)
+    or (outcome is :attempt(attempt) and attempt.scope == own_scope)
+  require outcome.is_delivered_in(own_scope, destination, before, after)
   claim outcome.is_delivered(destination, before, after)
 
   prove every scope: Scope {
@@ -270,7 +279,7 @@ proof fn delivered_in_any_scope(
       destination,
       outcome.finish(execute(before, state)),
       execute(after, state),
-      shortcut.scope,
+      own_scope,
       scope,
     )
   }
@@ -304,7 +313,7 @@ proof fn holder_can_be_tested(
     execute(after, state) == if is_settled { held } else { execute(rest, held) }
   }
 
-  delivered_in_any_scope(shortcut, destination, before, after)
+  delivered_in_any_scope(:shortcut(shortcut), shortcut.scope, destination, before, after)
 }
 
 pub proof fn sound_in_outer_scope(outcome: Outcome, inner: Scope, scope: Scope) {
@@ -326,6 +335,7 @@ proof fn temporary_holds_it(
   require outcome.is_delivered(:declared(temporary), before, after)
   require (outcome is :choice(choice) and choice.temporary == temporary)
     or (outcome is :shortcut(shortcut) and shortcut.temporary == temporary)
+    or (outcome is :attempt(attempt) and attempt.temporary == temporary)
   claim outcome.is_reduced_to(:variable(temporary), before, after)
 
   prove every scope: Scope {

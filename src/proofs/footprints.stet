@@ -47,3 +47,8 @@ pub spec fn Footprint.includes(self, other: Footprint) -> Bool {
     and (@assigns_shared or not other.assigns_shared)
     and (@may_not_finish or not other.may_not_finish)
 }
+
+// Whether it assigns to nothing that would outlive a throw from this scope.
+pub spec fn Footprint.spares_sheltered(self, scope: Scope) -> Bool {
+  every variable in @assigns { not scope.shelters(variable) }
+}

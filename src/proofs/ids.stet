@@ -34,13 +34,53 @@ spec fn Destination.is_newer_than(self, id: Int) -> Bool {
   }
 }
 
-// Whether the expression that it turns into only has variables that existed by this id.
+// Whether its statements only fill variables that existed by this id, and the expression that it
+// turns into only has such variables.
 pub spec fn Outcome.exists_by(self, id: Int) -> Bool {
   match self {
     :value(value) => value.exists_by(id)
     :choice(choice) => choice.temporary.exists_by(id)
+      and choice.then.exists_by(id)
+      and choice.otherwise.exists_by(id)
     :shortcut(shortcut) => shortcut.temporary.exists_by(id)
+      and shortcut.left.exists_by(id)
+      and shortcut.right.exists_by(id)
     :attempt(attempt) => attempt.temporary.exists_by(id)
+      and attempt.body.exists_by(id)
+      and (if attempt.cleanup is some(last) { exist_by(last, id) } else { true })
+      and every handler in attempt.handlers {
+        handler.clause.exists_by(id) and handler.body.exists_by(id)
+      }
     :jumped => true
   }
+}
+
+pub spec fn Plan.exists_by(self, id: Int) -> Bool {
+  exist_by(@setup, id) and @outcome.exists_by(id)
+}
+
+spec fn Destination.exists_by(self, id: Int) -> Bool {
+  match self {
+    :returned | :thrown => true
+    :assigned(variable) | :declared(variable) | :filled(variable) => variable.exists_by(id)
+  }
+}
+
+// Whether the statements that were added to deliver it only have its own ids and the destination's.
+pub spec fn Outcome.keeps_ids(
+  self,
+  destination: Destination,
+  before: [Statement],
+  after: [Statement],
+) -> Bool {
+  every id: Int {
+    if @is_newer_than(id) and destination.is_newer_than(id) and are_newer_than(before, id) {
+      are_newer_than(after, id)
+    }
+  }
+    and every id: Int {
+      if @exists_by(id) and destination.exists_by(id) and exist_by(before, id) {
+        exist_by(after, id)
+      }
+    }
 }

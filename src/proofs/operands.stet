@@ -10,20 +10,20 @@ spec fn Operand.has_ids_of(self, term: Term) -> Bool {
 }
 
 // Whether each operand that isn't saved can wait for everything that will run ahead of it.
-spec fn saves_enough(operands: [Operand], is_saved: [Bool]) -> Bool {
+spec fn saves_enough(operands: [Operand], is_saved: [Bool], scope: Scope) -> Bool {
   is_saved.size == operands.size and every later in 0..operands.size {
     every at in 0..later {
-      is_saved[at] or operands[later].leaves_alone(operands[at].value, is_saved[later])
+      is_saved[at] or operands[later].leaves_alone(operands[at].value, is_saved[later], scope)
     }
   }
 }
 
-spec fn Operand.leaves_alone(self, earlier: Value, is_saved: Bool) -> Bool {
+spec fn Operand.leaves_alone(self, earlier: Value, is_saved: Bool, scope: Scope) -> Bool {
   every id: Int {
-    if earlier.exists_by(id) and are_newer_than(@setup, id) {
-      can_overtake(@setup, earlier) and every temporary: Variable {
+    if earlier.exists_by(id) and scope.is_declared_by(id) and are_newer_than(@setup, id) {
+      can_overtake(@setup, earlier, scope) and every temporary: Variable {
         if is_saved and not temporary.exists_by(id) {
-          can_overtake([:declare(temporary, @value)], earlier)
+          can_overtake([:declare(temporary, @value)], earlier, scope)
         }
       }
     }
@@ -36,17 +36,31 @@ proof fn undisturbed_can_wait(
   later: Operand,
   other: OperandFootprint,
   is_saved: Bool,
+  scope: Scope,
 ) {
   require own.value.covers_value(early.value),
     other.setup.covers(later.setup),
     not is_saved or other.value.covers_value(later.value),
     not is_disturbed(own.value, other, is_saved)
-  claim later.leaves_alone(early.value, is_saved)
+  require other.setup.assigns_outliving or other.setup.spares_sheltered(scope),
+    other.value.spares_sheltered(scope)
+  claim later.leaves_alone(early.value, is_saved, scope)
+
+  prove every id: Int {
+    if early.value.exists_by(id) and scope.is_declared_by(id) and are_newer_than(later.setup, id) {
+      can_overtake(later.setup, early.value, scope)
+    }
+  } by {
+    waits_unless_clashing(early.value, own.value, later.setup, other.setup, id, scope)
+  }
 
   prove every id: Int {
     every temporary: Variable {
-      if is_saved and early.value.exists_by(id) and not temporary.exists_by(id) {
-        can_overtake([:declare(temporary, later.value)], early.value)
+      if is_saved
+          and early.value.exists_by(id)
+          and scope.is_declared_by(id)
+          and not temporary.exists_by(id) {
+        can_overtake([:declare(temporary, later.value)], early.value, scope)
       }
     }
   } by {
@@ -56,6 +70,7 @@ proof fn undisturbed_can_wait(
       [:declare(temporary, later.value)],
       other.value,
       id,
+      scope,
     )
   }
 }
@@ -100,19 +115,19 @@ spec fn stand_for(values: [Value], operands: [Operand], is_saved: [Bool]) -> Boo
   }
 }
 
-proof fn overtakes_all(statements: [Statement], values: [Value], state: State) {
-  require every value in values { can_overtake(statements, value) }
-  claim commutes_with_all(statements, values, state)
+proof fn overtakes_all(statements: [Statement], values: [Value], scope: Scope, state: State) {
+  require every value in values { can_overtake(statements, value, scope) }
+  claim commutes_with_all(statements, values, scope, state)
 
   if not values.is_empty() {
     earlier = values[..values.size - 1]
-    overtakes_all(statements, earlier, state)
+    overtakes_all(statements, earlier, scope, state)
   }
 }
 
-proof fn both_overtake(first: [Statement], second: [Statement], value: Value) {
-  require can_overtake(first, value), can_overtake(second, value)
-  claim can_overtake(first + second, value)
+proof fn both_overtake(first: [Statement], second: [Statement], value: Value, scope: Scope) {
+  require can_overtake(first, value, scope), can_overtake(second, value, scope)
+  claim can_overtake(first + second, value, scope)
 
   run_in_turn(first, second)
 }
@@ -135,19 +150,25 @@ proof fn earlier_value_waits(
   is_saved: Bool,
   temporary: Variable,
   id: Int,
+  scope: Scope,
 ) {
+  require scope.is_declared_by(id)
   require earlier.exists_by(id), are_newer_than(operand.setup, id), not temporary.exists_by(id)
-  require operand.leaves_alone(earlier, is_saved)
+  require operand.leaves_alone(earlier, is_saved, scope)
     or (earlier is :variable(variable) and variable.origin is :temporary(_))
-  claim can_overtake(if is_saved { operand.saved_in(temporary) } else { operand.setup }, earlier)
+  claim can_overtake(
+    if is_saved { operand.saved_in(temporary) } else { operand.setup },
+    earlier,
+    scope,
+  )
 
   if earlier is :variable(variable) and variable.origin is :temporary(_) {
     // A value that was saved needs no footprint, whether or not this operand is saved too.
-    temporary_waits(variable, operand.setup, id)
-    temporary_waits(variable, operand.saved_in(temporary), id)
+    temporary_waits(variable, operand.setup, id, scope)
+    temporary_waits(variable, operand.saved_in(temporary), id, scope)
   } else {
     if is_saved {
-      both_overtake(operand.setup, [:declare(temporary, operand.value)], earlier)
+      both_overtake(operand.setup, [:declare(temporary, operand.value)], earlier, scope)
     }
   }
 }
@@ -167,13 +188,13 @@ proof fn computes_one_more(
   require at < terms.size, terms[at].start.scope == scope
   require lowerer.computes_all(terms[..at], scope, values, before, after)
   require lowerer.computes(terms[at], value, [], setup)
-  require every earlier in values { can_overtake(setup, earlier) }
+  require every earlier in values { can_overtake(setup, earlier, scope) }
 
   claim lowerer.computes_all(terms[..=at], scope, values + [value], before, after + setup)
 
   run_in_turn(after, setup)
-  prove every state: State { commutes_with_all(setup, values, state) } by {
-    overtakes_all(setup, values, state)
+  prove every state: State { commutes_with_all(setup, values, scope, state) } by {
+    overtakes_all(setup, values, scope, state)
   }
 }
 
@@ -203,7 +224,7 @@ proof fn lifts_one_more(
   spec at = values.size
 
   require at < terms.size, can_be_operands(terms, scope), lowerer.are_operands_for(terms, operands)
-  require saves_enough(operands, is_saved),
+  require saves_enough(operands, is_saved, scope),
     stand_for(values, operands, is_saved),
     have_ids_of(values, terms[..at])
   require lowerer.computes_all(terms[..at], scope, values, before, after)
@@ -213,13 +234,14 @@ proof fn lifts_one_more(
   spec value = if is_saved[at] { Value.variable(temporary) } else { operands[at].value }
   claim lowerer.computes_all(terms[..=at], scope, values + [value], before, after + setup)
 
-  prove every earlier in 0..at { can_overtake(setup, values[earlier]) } by {
+  prove every earlier in 0..at { can_overtake(setup, values[earlier], scope) } by {
     earlier_value_waits(
       values[earlier],
       operands[at],
       is_saved[at],
       temporary,
       terms[at].start.last_id,
+      scope,
     )
   }
 
