@@ -2,22 +2,25 @@
 //
 // Each method adds statements to `out`, which have to run before whatever the method returns.
 
-part proofs/lowering, proofs/operands
+part proofs/lowering, proofs/lowering_attempts, proofs/operands
 
 import ./code {
-  Connective, Handler, Statement, Value, adds_no_variables, are_newer_than, truth_test,
+  Connective, Handler, Statement, Value, adds_no_variables, are_newer_than, exist_by, truth_test,
 }
 import ./effect { Effect }
-import ./meaning/machine { State, Step }
+import ./meaning/machine { State, Step, catching_within, narrowing, pausing_within }
 import ./meaning/of_code {
-  compute, compute_all, execute, execute_loop, execute_test, only_need, run_in_turn,
+  compute, compute_all, execute, execute_cleanup, execute_handlers, execute_loop, execute_one,
+  execute_test, later_ones_are_left_alone, leave_alone, only_need, run_in_turn,
 }
-import ./meaning/of_terms { evaluate, evaluate_all, evaluate_loop, nothing_follows_a_jump }
+import ./meaning/of_terms {
+  evaluate, evaluate_all, evaluate_handlers, evaluate_loop, nothing_follows_a_jump,
+}
 import ./order {
   Footprint, OperandFootprint, can_overtake, commutes, commutes_with_all, is_disturbed, must_save,
   temporary_waits, waits_unless_clashing,
 }
-import ./outcome { Attempt, Choice, Outcome, Plan, Shortcut, sound_in_outer_scope }
+import ./outcome { Attempt, Choice, Outcome, Plan, Shortcut, finish_handlers, sound_in_outer_scope }
 import ./scope { Scope }
 import ./target { Target }
 import ./term { Term, is_plain }
@@ -31,8 +34,10 @@ pub data Lowered { statements: List<Statement>, value: Value? }
 pub fn Lowerer.lower(self, term: Term, needs_value: Bool) -> Lowered {
   proved require term.shape is not :declare(_, _)
 
-  // Whatever the calls return, the code does just what the term does. So side effects keep their
-  // order and count, and nothing runs that's in an untaken branch or a short-circuited operand.
+  // Whatever the calls return or throw, the code does just what the term does. So side effects keep
+  // their order and count, nothing runs that's in an untaken branch or a short-circuited operand,
+  // and the same handlers and cleanups run, and see the same variables.
+  // - Once a throw has left the term, all that's known of variables is what globals were assigned.
   // - The machine evaluates operands in order, and has no types.
   // - It doesn't let a call reach a shared variable that the tree declares, or change a value's
   //   truth.
@@ -98,16 +103,27 @@ fn Lowerer.run(self, term: Term, edit out: List<Statement>) {
     :return_value(source) => @outcome(source, edit out).deliver(:returned, edit out)
     :return_nothing => out.push(:return_with(none))
     :throw_value(source) => @outcome(source, edit out).deliver(:thrown, edit out)
-    :attempt(body, handlers, cleanup) => out.push(@run_attempt(body, handlers, cleanup))
+    :attempt(body, handlers, cleanup) => @run_attempt(term, body, handlers, cleanup, edit out)
   }
 }
 
-fn Lowerer.run_attempt(self, body: Term, handlers: [Handler<Term>], cleanup: Term?) -> Statement {
-  :attempt(
-    @body(body),
-    handlers.map(each => Handler { clause: each.clause, body: @body(each.body) }),
-    cleanup.map(last => @body(last)),
-  )
+fn Lowerer.run_attempt(
+  self,
+  term: Term,
+  body: Term,
+  handlers: [Handler<Term>],
+  cleanup: Term?,
+  edit out: List<Statement>,
+) {
+  proved require is_attempt(term, body, handlers, cleanup)
+  claim adds_own_variables([term], old out, out)
+  claim @runs(term, old out, out)
+
+  tried = @body(body)
+  handled = handlers.map(each => Handler { clause: each.clause, body: @body(each.body) })
+  cleaned = cleanup.map(last => @body(last))
+  proof parts_run(self, term, body, handlers, cleanup, tried, handled, cleaned)
+  out.push(:attempt(tried, handled, cleaned))
 }
 
 fn Lowerer.run_each(self, terms: [Term], scope: ProofOnly<Scope>, edit out: List<Statement>) {
@@ -131,10 +147,7 @@ fn Lowerer.run_each(self, terms: [Term], scope: ProofOnly<Scope>, edit out: List
 
 fn Lowerer.body(self, term: Term) -> List<Statement> {
   claim if @needs_no_setup(term) { adds_no_variables(result) }
-  claim every id: Int {
-    if id <= term.start.last_id { are_newer_than(result, id) }
-  }
-
+  claim adds_own_variables([term], [], result)
   claim @runs(term, [], result)
   claim term.shape is :declare(_, _) or only_need(result, term.scope(), term.scope())
 
@@ -158,6 +171,10 @@ fn Lowerer.run_conditional(
     if id <= condition.start.last_id and are_newer_than(old out + then + otherwise, id) {
       are_newer_than(out, id)
     }
+  }
+
+  claim every id: Int {
+    if condition.id <= id and exist_by(old out + then + otherwise, id) { exist_by(out, id) }
   }
 
   claim @branches(condition, then, otherwise, old out, out)
@@ -189,6 +206,10 @@ fn Lowerer.run_if(
     }
   }
 
+  claim every id: Int {
+    if condition.id <= id and exist_by(old out + body, id) { exist_by(out, id) }
+  }
+
   claim if wanted {
     @branches(condition, body, [], old out, out)
   } else {
@@ -208,6 +229,7 @@ fn Lowerer.while_loop(self, condition: Term, body: Term) -> Statement {
     if id <= min(condition.start.last_id, body.start.last_id) { result.is_newer_than(id) }
   }
 
+  claim every id: Int { id < max(condition.id, body.id) or result.exists_by(id) }
   claim if condition.start.scope == body.start.scope
       and condition.shape is not :declare(_, _)
       and body.shape is not :declare(_, _) {
@@ -248,10 +270,12 @@ fn Lowerer.plan(self, term: Term) -> Plan {
     if id <= term.start.last_id { result.is_newer_than(id) }
   }
 
-  claim every id: Int { id < term.id or result.outcome.exists_by(id) }
+  claim every id: Int { id < term.id or result.exists_by(id) }
   claim @yields(term, result.outcome, [], result.setup)
   claim term.shape is :declare(_, _) or result.only_needs(term.start.scope)
-  claim every later: Variable { later.exists_by(term.id) or result.outcome.ignores(later) }
+  claim every later: Variable {
+    later.exists_by(term.id) or result.outcome.ignores(later.identity())
+  }
 
   var setup = List<Statement>()
   outcome = @outcome(term, edit setup)
@@ -270,7 +294,7 @@ fn Lowerer.outcome(self, term: Term, edit out: List<Statement>) -> Outcome {
   }
 
   claim @yields(term, result, old out, out)
-  claim every later: Variable { later.exists_by(term.id) or result.ignores(later) }
+  claim every later: Variable { later.exists_by(term.id) or result.ignores(later.identity()) }
 
   if term.always_jumps {
     @run(term, edit out)
@@ -362,14 +386,30 @@ fn Lowerer.attempt(
   handlers: [Handler<Term>],
   cleanup: Term?,
 ) -> Outcome {
-  :attempt(Attempt {
+  proved require is_attempt(term, body, handlers, cleanup), not term.always_jumps
+  claim every id: Int { id < term.id or result.exists_by(id) }
+  claim every id: Int { id > term.start.last_id or result.is_newer_than(id) }
+  claim every before: List<Statement> { @yields(term, result, before, before) }
+  claim every later: Variable { later.exists_by(term.id) or result.ignores(later.identity()) }
+
+  attempt = Attempt {
     body: @plan(body),
     handlers: handlers.map(each => Handler { clause: each.clause, body: @plan(each.body) }),
     cleanup: cleanup.map(last => @body(last)),
     temporary: @temporary(term),
     scope: term.scope(),
     inside: body.scope(),
-  })
+  }
+
+  prove @is_plan_for(body, attempt.body)
+  prove @cleans_up(cleanup, attempt.cleanup)
+  prove every at, handler in handlers { attempt.handlers[at].clause == handler.clause }
+  prove every handler in handlers { handler.body.shape is not :declare(_, _) }
+  prove every handler in attempt.handlers { handler.body.exists_by(term.id) }
+  prove every at, handler in handlers { @is_plan_for(handler.body, attempt.handlers[at].body) }
+  proof parts_ignore_later_variables(self, term, body, handlers, cleanup, attempt)
+  proof parts_yield(self, term, body, handlers, cleanup, attempt)
+  :attempt(attempt)
 }
 
 data Operand { setup: List<Statement>, value: Value }

@@ -11,7 +11,7 @@ import ./meaning/of_code {
   only_need, run_in_turn,
 }
 import ./scope { Scope }
-import ./variable { Variable }
+import ./variable { Identity, Variable }
 
 pub type Outcome =
   | value(Value)

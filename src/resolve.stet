@@ -329,14 +329,29 @@ fn Resolver.attempt(
 
   // A throw from a handler goes outward, but the cleanup runs first.
   if cleanup is none { @set_catcher(outer) }
-  handled = handlers.map(handler => @handler(handler, type_name))
+  handled = @handlers(handlers, type_name)
   @set_catcher(outer)
   :attempt(tried, handled, cleanup.map(last => @term(last)))
 }
 
 fn Resolver.set_catcher(edit self, catcher: Catcher) {
+  proved require if catcher is some(id) { id <= @last_id } else { true }
+
   @catcher = catcher
   @scope = proof_only(Scope { ..@scope, catcher })
+}
+
+fn Resolver.handlers(
+  edit self,
+  handlers: [given.Handler],
+  type_name: Text?,
+) -> List<Handler<Term>> {
+  claim if succeeds {
+    @is_level_with(old self)
+      and every handler in result { is_handler(handler, (old self).here(), @last_id + 1) }
+  }
+
+  handlers.map(handler => @handler(handler, type_name))
 }
 
 fn Resolver.handler(edit self, handler: given.Handler, type_name: Text?) -> Handler<Term> {

@@ -144,6 +144,7 @@ pub spec fn is_well_formed(shape: Shape, start: Start, id: Int) -> Bool {
 
 pub spec fn is_handler(handler: Handler<Term>, start: Start, id: Int) -> Bool {
   handler.clause.is_newer_than(start.last_id)
+    and handler.clause.exists_by(id - 1)
     and is_part(handler.body, Start { ..start, scope: handler.clause.added_to(start.scope) }, id)
 }
 

@@ -152,6 +152,11 @@ pub spec fn Step.within(self, scope: Scope) -> Step {
   Step { ..self, state: @state.within(scope) }.settled()
 }
 
+pub proof fn narrowing(state: State, wider: Scope, scope: Scope) {
+  require scope.is_within(wider)
+  claim state.within(wider).within(scope) == state.within(scope)
+}
+
 // An assignment only shows in a scope that has its variable.
 pub proof fn assigning_within(state: State, variable: Variable, value: Datum, scope: Scope) {
   about state.assign(variable, value).within(scope)

@@ -2,7 +2,7 @@
 
 import ../code { Handler, Statement, Value, exist_by }
 import ../scope { Scope }
-import ../variable { Variable }
+import ../variable { Identity, Variable }
 import ./machine { State, Step, Steps }
 
 pub spec fn compute(value: Value, state: State) -> Step {
@@ -135,8 +135,10 @@ pub spec fn only_need(statements: [Statement], scope: Scope, seen: Scope) -> Boo
   }
 }
 
-pub spec fn leave_alone(statements: [Statement], variable: Variable) -> Bool {
-  every state: State { holds_the_same(variable, execute(statements, state), state) }
+pub spec fn leave_alone(statements: [Statement], variable: Identity) -> Bool {
+  every state: State {
+    execute(statements, state).bindings.get(variable) == state.bindings.get(variable)
+  }
 }
 
 spec fn holds_the_same(variable: Variable, after: State, before: State) -> Bool {
@@ -145,7 +147,9 @@ spec fn holds_the_same(variable: Variable, after: State, before: State) -> Bool 
 
 pub proof fn later_ones_are_left_alone(statements: [Statement], id: Int) {
   require exist_by(statements, id)
-  claim every later: Variable { later.exists_by(id) or leave_alone(statements, later) }
+  claim every later: Variable {
+    later.exists_by(id) or leave_alone(statements, later.identity())
+  }
 
   prove every later: Variable {
     every state: State {

@@ -86,7 +86,7 @@ proof fn cleanup_keeps_it(
   require destination is :returned
     or (destination is :filled(variable)
       and not scope.has(variable.identity())
-      and leave_alone(cleanup, variable))
+      and leave_alone(cleanup, variable.identity()))
   require destination.has_received(handled.within(inside), state, inside)
 
   spec actual = execute(cleanup, state.paused()).stop(state.status)

@@ -47,20 +47,20 @@ pub spec fn Outcome.is_sound(self, scope: Scope) -> Bool {
     :value(_) | :jumped => true
     :choice(choice) => choice.temporary.origin is :temporary(_)
       and not scope.has(choice.temporary.identity())
-      and @ignores(choice.temporary)
+      and @ignores(choice.temporary.identity())
       and choice.then.is_sound(scope)
       and choice.otherwise.is_sound(scope)
     :shortcut(shortcut) => shortcut.temporary.origin is :temporary(id)
       and shortcut.scope.is_declared_by(id)
       and scope.is_within(shortcut.scope)
       and not scope.has(shortcut.temporary.identity())
-      and @ignores(shortcut.temporary)
+      and @ignores(shortcut.temporary.identity())
       and shortcut.left is not :jumped
       and shortcut.left.is_sound(shortcut.scope)
       and shortcut.right.is_sound(shortcut.scope)
       and shortcut.right.only_needs(shortcut.scope)
     :attempt(attempt) => attempt.temporary.origin is :temporary(_)
-      and @ignores(attempt.temporary)
+      and @ignores(attempt.temporary.identity())
       and scope.is_within(attempt.scope)
       and attempt.is_sound()
   }
@@ -86,19 +86,19 @@ pub spec fn Plan.only_needs(self, scope: Scope) -> Bool {
 
 // Whether the variable is out of scope in all of its shortcuts and tries, and no cleanup changes
 // it.
-pub spec fn Outcome.ignores(self, variable: Variable) -> Bool {
+pub spec fn Outcome.ignores(self, variable: Identity) -> Bool {
   match self {
     :value(_) | :jumped => true
     :choice(choice) =>
       choice.then.outcome.ignores(variable) and choice.otherwise.outcome.ignores(variable)
-    :shortcut(shortcut) => not shortcut.scope.has(variable.identity())
+    :shortcut(shortcut) => not shortcut.scope.has(variable)
       and shortcut.left.ignores(variable)
       and shortcut.right.outcome.ignores(variable)
-    :attempt(attempt) => not attempt.scope.has(variable.identity())
+    :attempt(attempt) => not attempt.scope.has(variable)
       and attempt.body.outcome.ignores(variable)
       and (if attempt.cleanup is some(last) { leave_alone(last, variable) } else { true })
       and every handler in attempt.handlers {
-        not handler.clause.added_to(attempt.scope).has(variable.identity())
+        not handler.clause.added_to(attempt.scope).has(variable)
           and handler.body.outcome.ignores(variable)
       }
   }
@@ -109,7 +109,7 @@ spec fn Destination.suits(self, outcome: Outcome, scope: Scope) -> Bool {
     :returned | :thrown => true
     :assigned(variable) => scope.has(variable.identity())
     :declared(variable) | :filled(variable) =>
-      not scope.has(variable.identity()) and outcome.ignores(variable)
+      not scope.has(variable.identity()) and outcome.ignores(variable.identity())
   }
 }
 

@@ -3,13 +3,16 @@
 part of lower
 
 // Whether the statements that were added declare nothing older than the terms, and fill no such
-// temporary.
+// temporary, and touch nothing newer than them.
 spec fn adds_own_variables(terms: [Term], before: [Statement], after: [Statement]) -> Bool {
   every id: Int {
     if terms.all(term => id <= term.start.last_id) and are_newer_than(before, id) {
       are_newer_than(after, id)
     }
   }
+    and every id: Int {
+      if terms.all(term => term.id <= id) and exist_by(before, id) { exist_by(after, id) }
+    }
 }
 
 // What the term does in a state of the emitted code, of which it only sees its own scope.
@@ -274,5 +277,7 @@ proof fn shortcut_yields(
     and lowerer.yields(left, shortcut.left, before, after)
     and lowerer.yields(right, shortcut.right.outcome, [], shortcut.right.setup)
     and shortcut.right.only_needs(term.start.scope)
+    and shortcut.left.ignores(shortcut.temporary.identity())
+    and shortcut.right.outcome.ignores(shortcut.temporary.identity())
   claim lowerer.yields(term, outcome, before, after)
 }

@@ -4,7 +4,7 @@ part of lower
 
 spec fn Operand.has_ids_of(self, term: Term) -> Bool {
   every id: Int {
-    (id < term.id or @value.exists_by(id))
+    (id < term.id or (@value.exists_by(id) and exist_by(@setup, id)))
       and (id > term.start.last_id or are_newer_than(@setup, id))
   }
 }
