@@ -304,8 +304,11 @@ fn Lowerer.outcome(self, term: Term, edit out: List<Statement>) -> Outcome {
   match term.shape {
     :literal(text) => :value(:literal(text))
     :variable(variable) => :value(:variable(variable))
-    :apply(operation, operands) =>
-      :value(:apply(operation, @operands(operands, term.scope(), term.catcher, edit out)))
+    :apply(operation, operands) => {
+      values = @operands(operands, term.scope(), term.catcher, edit out)
+      proof operation_yields(self, term, values, old out, out)
+      :value(:apply(operation, values))
+    }
     :negation(operand) => :value(:negation(@value(operand, edit out)))
     :logic(connective, left, right) => {
       (first, second) = (@outcome(left, edit out), @plan(right))
@@ -322,8 +325,11 @@ fn Lowerer.outcome(self, term: Term, edit out: List<Statement>) -> Outcome {
       @run_if(condition, false, @body(otherwise), edit out)
       @outcome(then, edit out)
     }
-    :conditional(condition, then, otherwise) =>
-      @choice(term, @value(condition, edit out), @plan(then), @plan(otherwise))
+    :conditional(condition, then, otherwise) => {
+      (test, first, second) = (@value(condition, edit out), @plan(then), @plan(otherwise))
+      proof choice_yields(self, term, test, first, second, old out, out)
+      @choice(term, test, first, second)
+    }
     :block(items) if items.last() is some(last) => {
       @run_each(items[..items.size - 1], term.scope(), edit out)
       spec middle = out
@@ -401,10 +407,6 @@ fn Lowerer.attempt(
     inside: body.scope(),
   }
 
-  prove @is_plan_for(body, attempt.body)
-  prove @cleans_up(cleanup, attempt.cleanup)
-  prove every at, handler in handlers { attempt.handlers[at].clause == handler.clause }
-  prove every handler in handlers { handler.body.shape is not :declare(_, _) }
   prove every handler in attempt.handlers { handler.body.exists_by(term.id) }
   prove every at, handler in handlers { @is_plan_for(handler.body, attempt.handlers[at].body) }
   proof parts_ignore_later_variables(self, term, body, handlers, cleanup, attempt)
@@ -464,6 +466,7 @@ fn Lowerer.lift(
   is_saved = operands_to_save(operands, scope, catcher, @target)
   var values = List<Value>()
   for at, operand in take operands {
+    // The values so far, after the statements so far, do what their terms do.
     invariant @computes_all(terms[..at], scope, values, old out, out)
     invariant adds_own_variables(terms, old out, out) and have_ids_of(values, terms[..at])
 

@@ -196,7 +196,7 @@ pub fn Outcome.into_value(take self, edit out: List<Statement>) -> Value {
     :attempt(attempt) => {
       temporary = attempt.temporary
       attempt.deliver(:declared(temporary), edit out)
-      proof temporary_holds_it(old self, temporary, old out, out)
+      proof temporary_holds_it(old self, temporary, old out, out)  // As for a choice.
       :variable(temporary)
     }
     :jumped => panic("a term that always jumps is never asked for its value")

@@ -1,6 +1,6 @@
 // Prints statements as indented lines.
 
-import ./code { Clause, Handler, Operation, Statement, Value, adds_no_variables }
+import ./code { Clause, Operation, Statement, Value, adds_no_variables }
 import ./names { Names }
 import ./pattern { Pattern }
 import ./print_value { print_performed, print_value }
@@ -60,7 +60,21 @@ fn Printer.statement(edit self, statement: Statement) {
     :return_with(some(value)) => @line_with(syntax.return_value, value)
     :return_with(none) => @line(target.return_nothing)
     :throw_value(value) => @line_with(syntax.throw_value else panic(lacked), value)
-    :attempt(body, handlers, cleanup) => @attempt(body, handlers, cleanup)
+    :attempt(body, handlers, cleanup) => {
+      @line(target.try_start)
+      @body(body)
+      for handler in handlers {
+        @clause(handler.clause)
+        @body(handler.body)
+      }
+
+      if cleanup is some(last) {
+        @line(target.cleanup_start else panic(lacked))
+        @body(last)
+      }
+
+      if target.try_end is some(end) { @line(end) }
+    }
     :break_loop => @line(target.break_loop)
     :continue_loop => @line(target.continue_loop)
   }
@@ -84,28 +98,6 @@ fn Printer.otherwise(edit self, statements: [Statement]) {
     @line(syntax.target.else_start)
     @body(statements)
   }
-}
-
-fn Printer.attempt(
-  edit self,
-  body: [Statement],
-  handlers: [Handler<List<Statement>>],
-  cleanup: List<Statement>?,
-) {
-  target = @syntax.target
-  @line(target.try_start)
-  @body(body)
-  for handler in handlers {
-    @clause(handler.clause)
-    @body(handler.body)
-  }
-
-  if cleanup is some(last) {
-    @line(target.cleanup_start else panic(lacked))
-    @body(last)
-  }
-
-  if target.try_end is some(end) { @line(end) }
 }
 
 fn Printer.clause(edit self, clause: Clause) {

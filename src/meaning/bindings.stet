@@ -115,10 +115,6 @@ pub proof fn assignment_shows(bindings: Bindings, key: Identity, datum: Datum, s
     or after.within(scope, true) == bindings.within(scope, true)
 
   if key.origin != :outside {
-    prove every other: Identity {
-      after.own.get(other) == if other == key { datum } else { bindings.own.get(other) }
-    }
-
     replaced_listing(bindings.own, after.own, key, datum, scope.declared)
     if not scope.has(key) { same_listing(after.own, bindings.own, scope.declared) }
     if not scope.visible(true).has(key) {
@@ -131,8 +127,6 @@ pub proof fn within_one_more(bindings: Bindings, key: Identity, scope: Scope) {
   require not scope.has(key)
   claim bindings.within(scope.adding(key), false)
     == bindings.within(scope, false).assigning(key, bindings.get(key))
-
-  prove scope.adding(key).declared[..scope.declared.size] == scope.declared
 }
 
 pub proof fn narrowing_twice(
@@ -181,6 +175,4 @@ pub proof fn still_agree(
 pub proof fn try_keeps_all(bindings: Bindings, scope: Scope, inside: Scope, has_thrown: Bool) {
   require inside.is_try_in(scope)
   claim bindings.within(inside, has_thrown) == bindings.within(scope, false)
-
-  prove inside.visible(has_thrown) == scope.declared
 }

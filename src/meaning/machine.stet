@@ -170,9 +170,6 @@ pub proof fn assigning_within(state: State, variable: Variable, value: Datum, sc
   key = variable.identity()
   datum: Datum = if is_global(variable) { :stored(value, state.changes) } else { value }
   assignment_shows(state.bindings, key, datum, scope)
-  if not scope.has(key) {
-    within_one_more(state.bindings.assigning(key, datum), key, scope)
-  }
 }
 
 // A handler starts with all that was in scope where its try started, and with its error.
@@ -181,7 +178,6 @@ pub proof fn catching_within(state: State, clause: Clause, scope: Scope, inside:
   claim state.caught(clause).within(clause.added_to(scope)) == state.within(inside).caught(clause)
   claim state.caught(clause).within(clause.added_to(inside)) == state.within(inside).caught(clause)
 
-  try_keeps_all(state.bindings, scope, inside, true)
   try_keeps_all(state.bindings, scope, inside, false)
   if state.status is :threw(error) and clause.error is some(variable) {
     assigning_within(state.paused(), variable, error, scope)
@@ -193,6 +189,4 @@ pub proof fn catching_within(state: State, clause: Clause, scope: Scope, inside:
 pub proof fn pausing_within(state: State, scope: Scope, inside: Scope) {
   require inside.is_try_in(scope)
   claim state.paused().within(scope) == state.within(inside).paused()
-
-  try_keeps_all(state.bindings, scope, inside, state.has_thrown())
 }

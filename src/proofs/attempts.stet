@@ -52,7 +52,6 @@ proof fn handlers_deliver(
   claim destination.has_received(handled.within(scope), execute_handlers(handlers, state), scope)
 
   chosen = attempt.handlers.find_where(handler => tried.state.is_caught_by(handler.clause))
-  prove state.world == tried.state.world
   prove if state.has_thrown() or tried.state.has_thrown() {
     state.within(attempt.inside) == tried.state.within(attempt.inside)
   }
@@ -66,10 +65,7 @@ proof fn handlers_deliver(
     prove plan.finish(state.caught(clause)).within(inner) == handled.within(inner)
     prove plan.outcome.is_delivered_in(inner, destination, plan.setup, handlers[at].body)
     prove destination.suits(plan.outcome, inner), plan.outcome.can_follow(plan.setup, inner)
-    prove execute_handlers(handlers, state) == execute(handlers[at].body, state.caught(clause))
     received_in_outer_scope(destination, handled, execute_handlers(handlers, state), inner, scope)
-  } else {
-    received_in_outer_scope(destination, tried, state, attempt.inside, scope)
   }
 }
 

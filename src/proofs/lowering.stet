@@ -249,6 +249,16 @@ proof fn last_item_yields(
   prove every state: State {
     lowerer.meaning(last, execute(middle, state)).within(scope)
       == lowerer.meaning(block, execute(before, state)).settled()
+  } by {
+    // The last item starts where the earlier ones left off, unless one of them jumped.
+    start = execute(before, state).within(scope)
+    earlier = evaluate_all(items[..items.size - 1], lowerer.target.unit, start).state
+    if earlier.is_running() {
+      prove execute(middle, state).within(last.start.scope) == earlier
+    } else {
+      prove execute(middle, state).within(scope) == earlier.within(scope)
+      narrowing(execute(middle, state), last.start.scope, scope)
+    }
   }
 }
 
@@ -280,4 +290,38 @@ proof fn shortcut_yields(
     and shortcut.left.ignores(shortcut.temporary.identity())
     and shortcut.right.outcome.ignores(shortcut.temporary.identity())
   claim lowerer.yields(term, outcome, before, after)
+}
+
+proof fn operation_yields(
+  lowerer: Lowerer,
+  term: Term,
+  values: List<Value>,
+  before: [Statement],
+  after: [Statement],
+) {
+  require not term.always_jumps
+  require term.shape is :apply(_, operands)
+    and lowerer.computes_all(operands, term.start.scope, values, before, after)
+  claim if term.shape is :apply(operation, _) {
+    lowerer.yields(term, :value(:apply(operation, values)), before, after)
+  }
+}
+
+proof fn choice_yields(
+  lowerer: Lowerer,
+  term: Term,
+  condition: Value,
+  then: Plan,
+  otherwise: Plan,
+  before: [Statement],
+  after: [Statement],
+) {
+  require not term.always_jumps
+  require term.shape is :conditional(test, first, second)
+    and lowerer.computes(test, condition, before, after)
+    and lowerer.is_plan_for(first, then)
+    and lowerer.is_plan_for(second, otherwise)
+
+  spec choice = Choice { condition, then, otherwise, temporary: lowerer.temporary(term) }
+  claim lowerer.yields(term, :choice(choice), before, after)
 }

@@ -210,5 +210,4 @@ proof fn parts_yield(
   }
 
   parts_ignore_later_variables(lowerer, term, body, handlers, cleanup, attempt)
-  prove attempt.is_sound()
 }

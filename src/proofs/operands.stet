@@ -163,8 +163,10 @@ proof fn earlier_value_waits(
   )
 
   if earlier is :variable(variable) and variable.origin is :temporary(_) {
-    // A value that was saved needs no footprint, whether or not this operand is saved too.
+    // A value that was saved needs no footprint.
     temporary_waits(variable, operand.setup, id, scope)
+
+    // That's still so if this operand is saved too.
     temporary_waits(variable, operand.saved_in(temporary), id, scope)
   } else {
     if is_saved {
