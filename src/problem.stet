@@ -1,7 +1,12 @@
 // The reasons why a tree or a target is refused.
 
 // What a tree may use, and a target may not have.
-pub type Feature = throwing | handlers | kinds | cleanup
+pub table Feature | description: Str {
+  throwing        | "a throw"
+  handlers        | "a handler"
+  kinds           | "a handler's kind"
+  cleanup         | "a cleanup"
+}
 
 pub type Problem =
   | unknown_hole(Text, Text)        // The pattern, and the hole's name.
@@ -36,7 +41,7 @@ Problem is Shown {
       :splits_optional_chain(function) =>
         "saving the receiver of `{function}` would end its optional chain. "
           + "Write `?.` before the method too"
-      :target_lacks(feature) => "the target has no {feature.name}"
+      :target_lacks(feature) => "the target has no way to write {feature.description}"
       :bare_try => "a try needs a handler or a cleanup"
       :catch_all_not_last => "a handler with no kind catches any error, so it has to be the last"
     }

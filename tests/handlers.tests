@@ -1,6 +1,6 @@
 import hoist { Expr, Handler, HandlerStart, Options, Target, emit }
 import hoist/targets { c, javascript, python }
-import ./trees { a, act, after, b, call, catching, number, or_else, python_for, x }
+import ./trees { a, act, after, b, call, catching, finally, number, or_else, python_for, x }
 
 const e = Expr.variable("e")
 const nothing = Expr.block([])
@@ -134,8 +134,9 @@ test "a name in the target's lines for a try is only kept from a tree that has o
   expect emit(:block([:declare(name, a)]), target).names == [name]
 }
 
+const with_kind = catching(act("g"), [Handler { kind: "TypeError", body: act("h") }])
+
 test "a handler or a kind is refused if the target has none" {
-  with_kind = catching(act("g"), [Handler { kind: "TypeError", body: act("h") }])
   expect emit(with_kind, javascript) fails :target_lacks(:kinds)
 
   target = each(c, Target { ..python, handler_start: none })
@@ -155,4 +156,15 @@ test "a try with nothing after its body is refused, and so is a handler that hid
     catching(act("g"), [Handler { body: act("h") }, hidden]),
     python,
   ) fails :catch_all_not_last
+}
+
+fn refusal(tree: Expr, target: Target) -> Text {
+  emit(tree, target).text catch problem { "{problem}" }
+}
+
+test refusal {
+  :throw_value(e), c    => "the target has no way to write a throw"
+  or_else(a, b), c      => "the target has no way to write a handler"
+  with_kind, javascript => "the target has no way to write a handler's kind"
+  finally(a, b), c      => "the target has no way to write a cleanup"
 }
