@@ -1,16 +1,20 @@
 # Notes
 
+## Open questions
+- Where should a `continue_loop` in a do-while's condition go? The ticket only says that it's a loop like the other. So it starts the condition again, as it does in a `while_loop`, and the body doesn't repeat until the condition has come out true.
+
 ## What must always hold
 1. Side effects happen in the order that I wrote them, and the same number of times.
 2. Work inside an untaken branch, a short-circuited operand or the code after a jump never runs.
 3. Within the limits that README.md gives, the emitted code computes what my tree does, even if a later operand changes what an earlier one read, or else the tree is refused.
-4. A loop's condition, with all of its setup, runs before every pass, including one that `continue` starts.
+4. A loop's condition, with all of its setup, runs before every pass, including one that `continue` starts. The exception is a do-while's first pass, which starts before any of the condition runs.
 5. An expression with no embedded statements gains no temporaries, and an operand is saved only if what runs ahead of it could disturb it. The exception is a target that leaves the order of operands open, as C does with `evaluates_in_order: false`. There the order of side effects wins, so a temporary goes wherever two operands could disturb each other, as in `f(a(), b())`.
 6. A name that the package introduces never collides with one of mine, or with another that it introduced.
 7. In Python and JavaScript, a method runs on the object that its receiver was before the arguments ran.
 8. A handler catches just what its try's body throws. No work that can throw moves into a try or out of one.
 9. Once a try is entered, its cleanup runs exactly once on the way out, after the body and any handler.
 10. Whichever call throws, the side effects, and the variables that can still be seen, are just as my tree has them.
+11. A do-while's body is printed only once.
 
 ## Other rules
 - A conditional is an embedded statement only if the target has no conditional expression, or if something inside it is a statement.
@@ -18,12 +22,15 @@
 - Code after a jump is left out, and so is an unused value that's only `pure` or `reads`. A declaration that's never used is kept.
 - If one branch of a conditional always jumps and its value is needed, that branch becomes a guard and the other follows it.
 - A call that may fail or has side effects is never put off past a loop, since the loop might not end. Nor is it put off past a throw, even one that's caught.
+- A do-while that's made from the ordinary loop gets a flag only if a `continue` of its own is printed. One in an inner loop, or in code that's left out, doesn't count.
+- That flag is a temporary with the target's `boolean_type`, or else its `default_type`, however the loop is `typed`.
+- If a do-while's body always jumps, and never by `continue`, its test is left out of the ordinary loop. Like any loop, it doesn't count as a jump, so what follows it is kept.
 - A variable outlives a throw if it's in scope at the nearest try whose handlers or cleanup that throw reaches, whether or not they use it. A throw from a handler reaches its own try only if that has a cleanup.
 - Like a return, a throw goes straight into each branch of a conditional that's lifted. It never goes into a try.
 - A declaration gets a try's value straight from each part even if there's a cleanup, since the cleanup can't see it.
 - A handler's error is like a `declare`: no call can read or change it. It counts as having the default type, whatever the handler's kind is.
 - A handler with a kind needs a target that has both handlers and kinds. What a target lacks is refused even in code that's left out.
-- The words in a target's lines for a throw or a try, such as Python's `Exception`, are only kept from declarations in a tree that has a throw or a try.
+- The words in a target's lines for a throw or a try, such as Python's `Exception`, are only kept from declarations in a tree that has a throw or a try. Likewise, those in its do-while's lines, its `true_value` and its `false_value` are only kept from them in a tree that has a do-while.
 - A local that's named in a form's or a statement's pattern, or after the first word of a call's name, is treated as a global throughout the tree.
 - A variable's address isn't saved ahead of a call, but it is ahead of an assignment to that variable.
 - A call is refused if its arguments `assign` to an outside variable that's in brackets in its name, as in `handlers[i].run`. That's so even on a target that saves receivers.
