@@ -75,6 +75,8 @@ pub const python: Target = Target {
   not_operator: Operator { symbol: "not", precedence: 3, effect: :reads },
   conditional: "$then if $condition else $otherwise",
   unit: "None",
+  true_value: "True",
+  false_value: "False",
   define: "$name = $value",
   declare: none,
   assign: "$name = $value",
@@ -121,6 +123,8 @@ pub const c: Target = Target {
   prefix_operators: operators("+ - ~ &", 20) + operators("*", 20, :left, :may_fail),
   address_operator: "&",
   unit: "0",
+  true_value: "1",
+  false_value: "0",
   define: "$type $name = $value;",
   declare: "$type $name;",
   endless_loop_start: `for (;;) {`,

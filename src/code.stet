@@ -29,6 +29,7 @@ pub fn Connective.continues_on(self) -> Bool { self == :both }
 
 pub type Value =
   | literal(Text)
+  | boolean(Bool)
   | variable(Variable)
   | apply(Operation, List<Value>)
   | negation(Value)
@@ -66,7 +67,7 @@ pub type Statement =
 // Whether all of its variables come from the surrounding code, so that it has no temporary.
 pub spec fn Value.is_all_outside(self) -> Bool {
   match self {
-    :literal(_) => true
+    :literal(_) | :boolean(_) => true
     :variable(variable) => variable.origin == :outside
     :apply(_, operands) => every operand in operands { operand.is_all_outside() }
     :negation(operand) => operand.is_all_outside()
@@ -91,7 +92,7 @@ pub spec fn adds_no_variables(statements: [Statement]) -> Bool {
 // Whether all of its variables existed by the time that this id was given out.
 pub spec fn Value.exists_by(self, id: Int) -> Bool {
   match self {
-    :literal(_) => true
+    :literal(_) | :boolean(_) => true
     :variable(variable) => variable.exists_by(id)
     :apply(_, operands) => every operand in operands { operand.exists_by(id) }
     :negation(operand) => operand.exists_by(id)

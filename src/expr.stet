@@ -40,6 +40,9 @@ pub type Expr =
 
   // A condition and a body. A `break_loop` or a `continue_loop` in either belongs to this loop.
   | while_loop(Expr, Expr)
+
+  // A body and a condition. It's the same loop, except that it starts with the body.
+  | do_while(Expr, Expr)
   | break_loop
   | continue_loop
   | return_value(Expr)

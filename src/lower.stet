@@ -98,6 +98,7 @@ fn Lowerer.run(self, term: Term, edit out: List<Statement>) {
     :declare(variable, source) => @outcome(source, edit out).deliver(:declared(variable), edit out)
     :assign(variable, source) => @outcome(source, edit out).deliver(:assigned(variable), edit out)
     :while_loop(condition, body) => out.push(@while_loop(condition, body))
+    :do_while(body, condition) => @do_while(term, body, condition, edit out)
     :break_loop => out.push(:break_loop)
     :continue_loop => out.push(:continue_loop)
     :return_value(source) => @outcome(source, edit out).deliver(:returned, edit out)
@@ -249,6 +250,35 @@ fn Lowerer.while_loop(self, condition: Term, body: Term) -> Statement {
   }
 
   :repeat(none, statements)
+}
+
+fn Lowerer.do_while(self, term: Term, body: Term, condition: Term, edit out: List<Statement>) {
+  statements = @body(body)
+  Plan { setup, outcome } = @plan(condition)
+  var test = setup
+  _ = outcome.break_unless(edit test)
+
+  flag = Variable { ..@temporary(term), type_name: @target.boolean_type else @target.default_type }
+  out.push(:declare(flag, Value.boolean(true)))
+  out.push(loop_with_flag(flag, test, statements))
+}
+
+// The test goes at the top, where a "continue" runs it, and is skipped while the flag is true.
+fn loop_with_flag(
+  flag: Variable,
+  take test: List<Statement>,
+  take body: List<Statement>,
+) -> Statement {
+  is_first_pass = Value.variable(flag)
+  body.insert(0, :assign(flag, :boolean(false)))
+
+  // A test that has no setup can be the loop's own.
+  if test is [:branch(should_stop, [:break_loop], [])] {
+    return :repeat(Value.logic(:either, is_first_pass, truth_test(should_stop, false)), body)
+  }
+
+  body.insert(0, :branch(:negation(is_first_pass), test, []))
+  :repeat(none, body)
 }
 
 // Returns the value of a term that doesn't always jump.

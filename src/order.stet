@@ -119,7 +119,7 @@ pub fn Footprint.add_value(edit self, value: Value, truth: Effect) {
   }
 
   match value {
-    :literal(_) => {}
+    :literal(_) | :boolean(_) => {}
     :variable(variable) => {
       @reads.put(variable.identity())
       if variable.is_shared { @reads_shared = true }
@@ -155,7 +155,7 @@ fn may_be_mutable(value: Value) -> Bool {
   match value {
     :literal(_) | :variable(_) => true
     :apply(operation, _) => operation.notation is not (:prefix(_) | :infix(_))
-    :negation(_) => false
+    :boolean(_) | :negation(_) => false
     :logic(_, _, right) => may_be_mutable(right)  // Its left side has been tested already.
     :conditional(_, then, otherwise) => may_be_mutable(then) or may_be_mutable(otherwise)
   }

@@ -40,6 +40,10 @@ fn print(value: Value, syntax: Syntax, edit names: Names) -> Printed {
 
   match value {
     :literal(text) => Printed { text, rank: literal_rank(text, syntax) }
+    :boolean(is_true) => {
+      text = if is_true { syntax.target.true_value } else { syntax.target.false_value }
+      Printed { text, rank: literal_rank(text, syntax) }
+    }
     :variable(variable) => Printed { text: names.name_of(variable), rank: tightest }
     :apply(operation, operands) => print_operation(
       operation.notation,

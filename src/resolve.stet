@@ -8,7 +8,7 @@ import ./options { Options }
 import ./pattern { Pattern, parse }
 import ./problem { Feature, Problem }
 import ./scope { Scope }
-import ./target { Operator, Target, feature_texts, own_texts }
+import ./target { Operator, Target, do_while_texts, feature_texts, own_texts }
 import ./term {
   Shape, Start, Term, are_items, are_operands, is_handler, is_part, is_plain, is_plain_shape,
   is_well_formed,
@@ -44,6 +44,10 @@ pub fn resolve(tree: Expr, target: Target, options: Options) -> Resolved {
     for text in feature_texts(target) { resolver.note_outside_text(text) }
   }
 
+  if resolver.has_do_while {
+    for text in do_while_texts(target) { resolver.note_outside_text(text) }
+  }
+
   Resolved { term, names: Names(take resolver.outside_names, take resolver.mentioned_names) }
 }
 
@@ -57,6 +61,7 @@ type Resolver {
   outside_names: Set<Text>,
   mentioned_names: Set<Text> = Set(),
   uses_features: Bool = false,
+  has_do_while: Bool = false,
 
   // The variables that are in scope under each name, with the innermost last.
   in_scope: Map<Text, List<Variable>> = Map(),
@@ -208,6 +213,10 @@ fn Resolver.shape(edit self, expr: Expr, type_name: Text?) -> Shape {
       :assign(variable, value)
     }
     :while_loop(condition, body) => :while_loop(@term(condition), @term(body))
+    :do_while(body, condition) => {
+      @has_do_while = true
+      :do_while(@term(body), @term(condition))
+    }
     :break_loop => :break_loop
     :continue_loop => :continue_loop
     :return_value(source) => :return_value(@term(source))

@@ -63,6 +63,10 @@ pub data Target {
   // This is the value of something that has none, such as an assignment.
   unit: Text = "null",
 
+  // These are for the flag that a do-while may need, if it's made from the ordinary loop.
+  true_value: Text = "true",
+  false_value: Text = "false",
+
   // These are the simple statements. `declare` is none if a variable needs no declaration before
   // it's assigned to. `define` and `declare` may also use $type.
   define: Text = "let $name = $value;",
@@ -106,7 +110,8 @@ pub data Target {
   // conditional doesn't get it if one of its branches has another type.
   default_type: Text? = none,
 
-  // This is the type that "and" and "or" give, or none if they give one of their operands.
+  // This is the type that "and" and "or" give, or none if they give one of their operands. A
+  // do-while's flag has it too.
   boolean_type: Text? = none,
 
   // If this is false, as in C, operands that could disturb each other are put in order by
@@ -189,6 +194,11 @@ pub fn feature_texts(target: Target) -> List<Text> {
     ],
     [target.try_start, target.try_end, target.handler_start?.unnamed, target.cleanup_start],
   )
+}
+
+// The same for what only a do-while prints.
+pub fn do_while_texts(target: Target) -> List<Text> {
+  as_printed([], [target.true_value, target.false_value])
 }
 
 fn as_printed(patterns: [Text?], plain_texts: [Text?]) -> List<Text> {

@@ -16,6 +16,7 @@ pub type Shape =
   | declare(Variable, Term)
   | assign(Variable, Term)
   | while_loop(Term, Term)
+  | do_while(Term, Term)
   | break_loop
   | continue_loop
   | return_value(Term)
@@ -69,7 +70,7 @@ pub fn Term.with_type(take self, type_name: Str) -> Term { Term { ..self, type_n
 
 fn ends_in_jump(shape: Shape) -> Bool {
   match shape {
-    :literal(_) | :variable(_) | :while_loop(_, _) => false
+    :literal(_) | :variable(_) | :while_loop(_, _) | :do_while(_, _) => false
     :apply(_, parts) | :block(parts) => parts.any(part => part.always_jumps)
     :negation(part) | :logic(_, part, _) | :declare(_, part) | :assign(_, part) => part.always_jumps
     :conditional(condition, then, otherwise) =>
@@ -126,7 +127,7 @@ pub spec fn is_well_formed(shape: Shape, start: Start, id: Int) -> Bool {
     :variable(variable) => start.scope.has(variable.identity())
     :apply(_, operands) => are_operands(operands, start, id)
     :negation(part) | :return_value(part) | :throw_value(part) => is_part(part, start, id)
-    :logic(_, first, second) | :while_loop(first, second) =>
+    :logic(_, first, second) | :while_loop(first, second) | :do_while(first, second) =>
       is_part(first, start, id) and is_part(second, start, id)
     :conditional(condition, then, otherwise) =>
       is_part(condition, start, id) and is_part(then, start, id) and is_part(otherwise, start, id)

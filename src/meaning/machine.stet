@@ -12,6 +12,7 @@ import ../variable { Identity, Variable }
 pub spec type Datum =
   | nothing  // From something that didn't finish.
   | constant(Text)
+  | boolean(Bool)
   | initial(Identity)
   | opposite(Datum)
   | is_of_kind(Datum, Text)
@@ -28,7 +29,11 @@ pub spec type Datum =
 pub spec data World { true_data: List<Datum>, failing_events: List<Int>, max_passes: Int }
 
 pub spec fn World.is_true(self, datum: Datum) -> Bool {
-  if datum is :opposite(inner) { not @is_true(inner) } else { @true_data.has(datum) }
+  match datum {
+    :boolean(is_true) => is_true
+    :opposite(inner) => not @is_true(inner)
+    else => @true_data.has(datum)
+  }
 }
 
 // What an observer sees: an operation that may fail or has side effects, or a global's assignment.

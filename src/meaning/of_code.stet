@@ -12,6 +12,7 @@ pub spec fn compute(value: Value, state: State) -> Step {
   if not state.is_running() { return Step { state } }
   match value {
     :literal(text) => Step { state, value: :constant(text) }
+    :boolean(is_true) => Step { state, value: :boolean(is_true) }
     :variable(variable) => Step { state, value: state.value_of(variable) }
     :apply(operation, operands) => {
       ready = compute_all(operands, state)

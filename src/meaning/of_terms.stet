@@ -50,6 +50,10 @@ pub spec fn evaluate(term: Term, unit: Text, state: State) -> Step {
       state: evaluate_loop(condition, body, state.world.max_passes, unit, state),
       value: :constant(unit),
     }
+    :do_while(body, condition) => Step {
+      state: evaluate_do_while(body, condition, state.world.max_passes, unit, state),
+      value: :constant(unit),
+    }
     :break_loop => Step { state: state.stop(:broke) }
     :continue_loop => Step { state: state.stop(:continued) }
     :return_value(source) => {
@@ -99,6 +103,20 @@ pub spec fn evaluate_loop(
   if passes_left <= 0 { return state.stop(:given_up) }
   tested = evaluate(condition, unit, state).or_break()
   passed = evaluate(body, unit, tested).state
+  if not passed.goes_around_again() { return passed.resumed() }
+  evaluate_loop(condition, body, passes_left - 1, unit, passed.resumed())
+}
+
+// The body makes one pass before any of the condition runs. From then on, it's the other loop.
+pub spec fn evaluate_do_while(
+  body: Term,
+  condition: Term,
+  passes_left: Int,
+  unit: Text,
+  state: State,
+) -> State {
+  if passes_left <= 0 { return state.stop(:given_up) }
+  passed = evaluate(body, unit, state).state
   if not passed.goes_around_again() { return passed.resumed() }
   evaluate_loop(condition, body, passes_left - 1, unit, passed.resumed())
 }

@@ -4,7 +4,7 @@ part of order
 
 pub spec fn Footprint.covers_value(self, value: Value) -> Bool {
   match value {
-    :literal(_) => true
+    :literal(_) | :boolean(_) => true
     :variable(variable) =>
       @reads.has(variable.identity()) and (@reads_shared or not variable.is_shared)
     :apply(operation, operands) => @effect.is_at_least(operation.effect)

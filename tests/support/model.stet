@@ -84,6 +84,14 @@ fn Machine.evaluate(edit self, expr: Expr) -> Int fails Ending {
       while @makes_a_pass(condition, body) {}
       0
     }
+    :do_while(body, condition) => {
+      // The first pass needs no condition.
+      if @makes_a_pass(:literal("1"), body) {
+        while @makes_a_pass(condition, body) {}
+      }
+
+      0
+    }
     :form(pattern, _, operands) | :statement(pattern, operands) =>
       @form(pattern, @operands(operands))
     :typed(_, inner) => @evaluate(inner)

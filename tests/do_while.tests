@@ -1,0 +1,84 @@
+import hoist { Expr, Target, emit }
+import hoist/targets { c, javascript, python }
+import ./trees { a, act, after, b, call, finally, python_for, x }
+
+const own_target = Target { infix_operators: [], prefix_operators: [] }
+const skipping = Expr.block([:when(act("skip"), :continue_loop), act("work")])
+
+test "a continue in the body goes to the condition, which a flag skips on the first pass" {
+  expect python_for(:do_while(skipping, act("more"))) == """
+    t1 = True
+    while t1 or more():
+        t1 = False
+        if skip():
+            continue
+        work()
+    """
+}
+
+test "the flag skips the condition's setup too" {
+  expect emit(:do_while(skipping, after("log", a)), javascript).text.lines() == [
+    "let t1 = true;",
+    `while (true) {`,
+    `  if (!t1) {`,
+    "    log();",
+    `    if (!a) {`,
+    "      break;",
+    `    }`,
+    `  }`,
+    "  t1 = false;",
+    `  if (skip()) {`,
+    "    continue;",
+    `  }`,
+    "  work();",
+    `}`,
+  ]
+}
+
+test "a continue in the condition starts the condition again, and not the body" {
+  expect python_for(:do_while(act("work"), :block([:when(act("wait"), :continue_loop), a]))) == """
+    t1 = True
+    while True:
+        if not t1:
+            if wait():
+                continue
+            if not a:
+                break
+        t1 = False
+        work()
+    """
+}
+
+test "a continue in a try reaches the condition after the cleanup, and outside the try" {
+  expect python_for(:do_while(finally(:continue_loop, act("close")), act("more"))) == """
+    t1 = True
+    while t1 or more():
+        t1 = False
+        try:
+            continue
+        finally:
+            close()
+    """
+}
+
+test "the flag is a boolean, whatever the loop's type is" {
+  tree = Expr.typed("double", :do_while(skipping, after("log", a)))
+  code = emit(tree, c)
+  expect code.text.starts_with("_Bool t1 = 1;\n") and code.text.contains(" t1 = 0;\n")
+  expect code.names == ["t1"]
+
+  untyped = Target { ..c, boolean_type: none }
+  expect emit(tree, Target { ..untyped, default_type: "int" }).text.starts_with("int t1 = 1;\n")
+  expect emit(tree, untyped) fails :missing_type("? t1 = 1;")
+}
+
+test "the flag's values are only kept from declarations in a tree that has a do-while" {
+  declaration = Expr.declare("false", a)
+  expect emit(:block([declaration]), own_target).names == ["false"]
+  expect emit(:block([declaration, :do_while(skipping, b)]), own_target).names == ["false_2", "t1"]
+}
+
+test "a do-while doesn't keep the words of a try from declarations" {
+  expect emit(:block([:declare("Exception", a), :do_while(skipping, b)]), python).names
+    == ["Exception", "t1"]
+}
