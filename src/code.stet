@@ -52,17 +52,37 @@ pub data Clause { kind: Text?, error: Variable? }
 // The body is a term, then a plan, and at last statements.
 pub data Handler<Body> { clause: Clause, body: Body }
 
+// How a loop that starts with its body decides whether to make another pass.
+pub type EndTest =
+  // These are the last statements of an endless loop, so a "continue" would skip them.
+  | statements(List<Statement>)
+
 pub type Statement =
   | declare(Variable, Value?)
   | assign(Variable, Value)
   | perform(Value)
   | branch(Value, List<Statement>, List<Statement>)
   | repeat(Value?, List<Statement>)  // With no condition, only a jump can end it.
+  | do_while(List<Statement>, EndTest)
   | return_with(Value?)
   | throw_value(Value)
   | attempt(List<Statement>, List<Handler<List<Statement>>>, List<Statement>?)
   | break_loop
   | continue_loop
+
+// Whether there's a "continue" in them for the loop that they're in.
+pub fn has_continue(statements: [Statement]) -> Bool {
+  statements.any(statement => match statement {
+    :continue_loop => true
+    :branch(_, then, otherwise) => has_continue(then) or has_continue(otherwise)
+    :attempt(body, handlers, cleanup) => has_continue(body)
+      or handlers.any(handler => has_continue(handler.body))
+      or (cleanup is some(last) and has_continue(last))
+    :repeat(_, _) | :do_while(_, _) => false
+    :declare(_, _) | :assign(_, _) | :perform(_) => false
+    :return_with(_) | :throw_value(_) | :break_loop => false
+  })
+}
 
 // Whether all of its variables come from the surrounding code, so that it has no temporary.
 pub spec fn Value.is_all_outside(self) -> Bool {
@@ -113,6 +133,7 @@ pub spec fn Statement.is_newer_than(self, id: Int) -> Bool {
     :assign(variable, _) => variable.origin is not :temporary(_) or not variable.exists_by(id)
     :branch(_, then, otherwise) => are_newer_than(then, id) and are_newer_than(otherwise, id)
     :repeat(_, body) => are_newer_than(body, id)
+    :do_while(body, :statements(test)) => are_newer_than(body, id) and are_newer_than(test, id)
     :attempt(body, handlers, cleanup) => are_newer_than(body, id)
       and (if cleanup is some(last) { are_newer_than(last, id) } else { true })
       and every handler in handlers {
@@ -136,6 +157,7 @@ pub spec fn Statement.exists_by(self, id: Int) -> Bool {
     :declare(variable, _) | :assign(variable, _) => variable.exists_by(id)
     :branch(_, then, otherwise) => exist_by(then, id) and exist_by(otherwise, id)
     :repeat(_, body) => exist_by(body, id)
+    :do_while(body, :statements(test)) => exist_by(body, id) and exist_by(test, id)
     :attempt(body, handlers, cleanup) => exist_by(body, id)
       and (if cleanup is some(last) { exist_by(last, id) } else { true })
       and every handler in handlers { handler.clause.exists_by(id) and exist_by(handler.body, id) }

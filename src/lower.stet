@@ -5,7 +5,8 @@
 part proofs/lowering, proofs/lowering_attempts, proofs/operands
 
 import ./code {
-  Connective, Handler, Statement, Value, adds_no_variables, are_newer_than, exist_by, truth_test,
+  Connective, Handler, Statement, Value, adds_no_variables, are_newer_than, exist_by, has_continue,
+  truth_test,
 }
 import ./effect { Effect }
 import ./meaning/machine { State, Step, catching_within, narrowing, pausing_within }
@@ -257,6 +258,12 @@ fn Lowerer.do_while(self, term: Term, body: Term, condition: Term, edit out: Lis
   Plan { setup, outcome } = @plan(condition)
   var test = setup
   _ = outcome.break_unless(edit test)
+
+  // A "continue" would skip a test at the bottom.
+  if not has_continue(statements) {
+    if body.always_jumps { return out.push(:do_while(statements, :statements([]))) }
+    if not has_continue(test) { return out.push(:do_while(statements, :statements(test))) }
+  }
 
   flag = Variable { ..@temporary(term), type_name: @target.boolean_type else @target.default_type }
   out.push(:declare(flag, Value.boolean(true)))

@@ -186,6 +186,14 @@ pub fn Footprint.add_statements(edit self, statements: [Statement], truth: Effec
         @add_statements(body, truth)
         @may_not_finish = true
       }
+      :do_while(body, test) => {
+        @add_statements(body, truth)
+        match test {
+          :statements(last) => @add_statements(last, truth)
+        }
+
+        @may_not_finish = true
+      }
       :return_with(returned) => {
         if returned is some(value) { @add_value(value, truth) }
         @may_not_finish = true

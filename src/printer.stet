@@ -57,6 +57,11 @@ fn Printer.statement(edit self, statement: Statement) {
       @body(body)
       if target.loop_end is some(end) { @line(end) }
     }
+    :do_while(body, :statements(test)) => {
+      @line(target.endless_loop_start)
+      @body(body, followed_by: test)
+      if target.loop_end is some(end) { @line(end) }
+    }
     :return_with(some(value)) => @line_with(syntax.return_value, value)
     :return_with(none) => @line(target.return_nothing)
     :throw_value(value) => @line_with(syntax.throw_value else panic(lacked), value)
@@ -110,12 +115,15 @@ fn Printer.clause(edit self, clause: Clause) {
   }
 }
 
-fn Printer.body(edit self, statements: [Statement]) {
-  claim if adds_no_variables(statements) { identical(@names, old @names) }
+fn Printer.body(edit self, statements: [Statement], followed_by: [Statement] = []) {
+  claim if adds_no_variables(statements) and followed_by.is_empty() {
+    identical(@names, old @names)
+  }
 
   start = @text.size
   @depth += 1
   @statements(statements)
+  @statements(followed_by)
   if @text.size == start and @syntax.target.empty_body is some(filler) { @line(filler) }
   @depth -= 1
 }

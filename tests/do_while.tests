@@ -4,6 +4,90 @@ import ./trees { a, act, after, b, call, finally, python_for, x }
 
 const own_target = Target { infix_operators: [], prefix_operators: [] }
 const skipping = Expr.block([:when(act("skip"), :continue_loop), act("work")])
+const line = Expr.variable("line")
+const reading = Expr.do_while(:assign("line", act("read")), call("more", [line]))
+
+test "the test goes at the bottom of an endless loop" {
+  expect python_for(reading) == """
+    while True:
+        line = read()
+        if not more(line):
+            break
+    """
+
+  expect emit(reading, own_target).text.lines() == [
+    `while (true) {`,
+    "    line = read();",
+    `    if (!more(line)) {`,
+    "        break;",
+    `    }`,
+    `}`,
+  ]
+}
+
+test "so does the condition's setup" {
+  condition = Expr.block([:declare("r", act("reply")), call("failed", [:variable("r")])])
+  expect emit(:do_while(call("send", [:variable("m")]), condition), javascript).text.lines() == [
+    `while (true) {`,
+    "  send(m);",
+    "  let r = reply();",
+    `  if (!failed(r)) {`,
+    "    break;",
+    `  }`,
+    `}`,
+  ]
+}
+
+test "a temporary that orders C's operands is setup too" {
+  tree = Expr.do_while(act("step"), :infix(act("a"), "<", act("b")))
+  expect emit(tree, Target { ..c, default_type: "long" }).text.lines() == [
+    `for (;;) {`,
+    "    step();",
+    "    long t1 = a();",
+    `    if (!(t1 < b())) {`,
+    "        break;",
+    `    }`,
+    `}`,
+  ]
+}
+
+test "it can be an operand, and its value is the unit" {
+  expect python_for(call("f", [act("g"), :do_while(act("step"), act("busy"))])) == """
+    t1 = g()
+    while True:
+        step()
+        if not busy():
+            break
+    f(t1, None)
+    """
+}
+
+test "a side effect isn't put off until after it, since it might never end" {
+  expect python_for(call("f", [act("g"), :do_while(:block([]), :negation(a))]))
+    == "t1 = g()\nwhile True:\n    if a:\n        break\nf(t1, None)"
+}
+
+test "a break in the condition belongs to its own loop" {
+  expect python_for(:block([:do_while(act("f"), after("log", :break_loop)), act("g")]))
+    == "while True:\n    f()\n    log()\n    break\ng()"
+}
+
+test "the test is left out if the body never reaches it" {
+  condition = each(act("more"), Expr.continue_loop)
+  expect python_for(:block([:do_while(after("f", :break_loop), condition), act("g")]))
+    == "while True:\n    f()\n    break\ng()"
+}
+
+test "a continue that's left out, or is in an inner loop, needs no flag" {
+  body = each(
+    Expr.when(a, :block([:break_loop, :continue_loop])),
+    Expr.while_loop(a, skipping),
+    Expr.while_loop(skipping, a),
+  )
+
+  expect emit(:do_while(body, act("more")), python).names == []
+  expect emit(:do_while(:do_while(skipping, a), act("more")), python).names == ["t1"]
+}
 
 test "a continue in the body goes to the condition, which a flag skips on the first pass" {
   expect python_for(:do_while(skipping, act("more"))) == """

@@ -1,6 +1,6 @@
 // What the emitted code does on the machine. Only proofs use this.
 
-import ../code { Handler, Statement, Value, exist_by }
+import ../code { EndTest, Handler, Statement, Value, exist_by }
 import ../scope { Scope }
 import ../variable { Identity, Variable }
 import ./machine { State, Step, Steps }
@@ -72,6 +72,7 @@ pub spec fn execute_one(statement: Statement, state: State) -> State {
       if test.is_true() { execute(then, test.state) } else { execute(otherwise, test.state) }
     }
     :repeat(condition, body) => execute_loop(condition, body, state.world.max_passes, state)
+    :do_while(body, test) => execute_do_while(body, test, state.world.max_passes, state)
     :return_with(some(value)) => {
       step = compute(value, state)
       step.state.stop(:returned(step.value))
@@ -100,6 +101,30 @@ pub spec fn execute_loop(
   passed = execute(body, execute_test(condition, state))
   if not passed.goes_around_again() { return passed.resumed() }
   execute_loop(condition, body, passes_left - 1, passed.resumed())
+}
+
+// Like any loop, it's given up on as soon as its last pass has run the body.
+pub spec fn execute_do_while(
+  body: [Statement],
+  test: EndTest,
+  passes_left: Int,
+  state: State,
+) -> State {
+  claim result.world == state.world
+
+  if passes_left <= 0 { return state.stop(:given_up) }
+  passed = execute(body, state)
+  if not passed.goes_around_again() { return passed.resumed() }
+  if passes_left == 1 { return passed.resumed().stop(:given_up) }
+  tested = execute_end_test(test, passed)
+  if not tested.goes_around_again() { return tested.resumed() }
+  execute_do_while(body, test, passes_left - 1, tested.resumed())
+}
+
+pub spec fn execute_end_test(test: EndTest, passed: State) -> State {
+  match test {
+    :statements(statements) => execute(statements, passed)
+  }
 }
 
 // Runs the first handler that matches what was thrown, if there is one.

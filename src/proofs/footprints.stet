@@ -31,6 +31,7 @@ spec fn Footprint.covers_one(self, statement: Statement) -> Bool {
       @covers_value(condition) and @covers(then) and @covers(otherwise)
     :repeat(some(condition), body) => @may_not_finish and @covers_value(condition) and @covers(body)
     :repeat(none, body) => @may_not_finish and @covers(body)
+    :do_while(body, :statements(test)) => @may_not_finish and @covers(body) and @covers(test)
     :return_with(some(value)) | :throw_value(value) => @may_not_finish and @covers_value(value)
     :attempt(body, handlers, cleanup) => @covers(body)
       and (if cleanup is some(last) { @covers(last) } else { true })
