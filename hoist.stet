@@ -12,6 +12,7 @@ import ./src/resolve { Resolved, resolve }
 import ./src/syntax { Syntax }
 import ./src/target as description
 
+pub type DoWhile = description.DoWhile
 pub type Effect = effect.Effect
 pub type Expr = expr.Expr
 pub type Feature = problem.Feature

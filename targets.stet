@@ -5,7 +5,7 @@
 
 pub module
 
-import ./hoist { Effect, Grouping, HandlerStart, Operator, ReadsObjects, Target }
+import ./hoist { DoWhile, Effect, Grouping, HandlerStart, Operator, ReadsObjects, Target }
 
 // Makes a row of a precedence table from symbols with spaces between them, such as "+ -".
 pub fn operators(
@@ -37,6 +37,7 @@ pub const javascript: Target = Target {
   prefix_operators: operators("+ - ~ typeof", 20),
   spread_prefix: "...",
   unit: "undefined",
+  do_while: DoWhile { start: `do {`, end: `} while ($condition);` },
   throw_value: "throw $value;",
   handler_start: HandlerStart { named: `} catch ($name) {`, unnamed: `} catch {` },
   cleanup_start: `} finally {`,
@@ -128,6 +129,7 @@ pub const c: Target = Target {
   define: "$type $name = $value;",
   declare: "$type $name;",
   endless_loop_start: `for (;;) {`,
+  do_while: DoWhile { start: `do {`, end: `} while ($condition);` },
   boolean_type: "_Bool",
   evaluates_in_order: false,
   keywords: word_list("""

@@ -54,6 +54,9 @@ pub data Handler<Body> { clause: Clause, body: Body }
 
 // How a loop that starts with its body decides whether to make another pass.
 pub type EndTest =
+  // This is for the target's own do-while, in which a "continue" goes to the condition.
+  | condition(Value)
+
   // These are the last statements of an endless loop, so a "continue" would skip them.
   | statements(List<Statement>)
 
@@ -132,7 +135,7 @@ pub spec fn Statement.is_newer_than(self, id: Int) -> Bool {
     :declare(variable, _) => not variable.exists_by(id)
     :assign(variable, _) => variable.origin is not :temporary(_) or not variable.exists_by(id)
     :branch(_, then, otherwise) => are_newer_than(then, id) and are_newer_than(otherwise, id)
-    :repeat(_, body) => are_newer_than(body, id)
+    :repeat(_, body) | :do_while(body, :condition(_)) => are_newer_than(body, id)
     :do_while(body, :statements(test)) => are_newer_than(body, id) and are_newer_than(test, id)
     :attempt(body, handlers, cleanup) => are_newer_than(body, id)
       and (if cleanup is some(last) { are_newer_than(last, id) } else { true })
@@ -156,7 +159,7 @@ pub spec fn Statement.exists_by(self, id: Int) -> Bool {
   match self {
     :declare(variable, _) | :assign(variable, _) => variable.exists_by(id)
     :branch(_, then, otherwise) => exist_by(then, id) and exist_by(otherwise, id)
-    :repeat(_, body) => exist_by(body, id)
+    :repeat(_, body) | :do_while(body, :condition(_)) => exist_by(body, id)
     :do_while(body, :statements(test)) => exist_by(body, id) and exist_by(test, id)
     :attempt(body, handlers, cleanup) => exist_by(body, id)
       and (if cleanup is some(last) { exist_by(last, id) } else { true })

@@ -255,7 +255,12 @@ fn Lowerer.while_loop(self, condition: Term, body: Term) -> Statement {
 
 fn Lowerer.do_while(self, term: Term, body: Term, condition: Term, edit out: List<Statement>) {
   statements = @body(body)
-  Plan { setup, outcome } = @plan(condition)
+  plan = @plan(condition)
+  if @target.do_while is not none and plan.is_expression() {
+    return out.push(:do_while(statements, :condition(plan.into_expression())))
+  }
+
+  Plan { setup, outcome } = take plan
   var test = setup
   _ = outcome.break_unless(edit test)
 

@@ -189,6 +189,7 @@ pub fn Footprint.add_statements(edit self, statements: [Statement], truth: Effec
       :do_while(body, test) => {
         @add_statements(body, truth)
         match test {
+          :condition(value) => @add_test(value, truth)
           :statements(last) => @add_statements(last, truth)
         }
 

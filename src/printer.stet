@@ -10,6 +10,7 @@ import ./variable { Variable }
 import ./words
 
 const lacked = "a tree is refused if it uses a feature that its target lacks"
+const lacked_do_while = "a target with no do-while gets the ordinary loop"
 
 pub type Printer {
   syntax: read Syntax,
@@ -56,6 +57,11 @@ fn Printer.statement(edit self, statement: Statement) {
 
       @body(body)
       if target.loop_end is some(end) { @line(end) }
+    }
+    :do_while(body, :condition(value)) => {
+      @line(target.do_while?.start else panic(lacked_do_while))
+      @body(body)
+      @line_with(syntax.do_while_end else panic(lacked_do_while), value)
     }
     :do_while(body, :statements(test)) => {
       @line(target.endless_loop_start)

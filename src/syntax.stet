@@ -16,6 +16,7 @@ pub data Syntax {
   if_start: Pattern,
   else_if: Pattern?,
   while_start: Pattern,
+  do_while_end: Pattern?,
   named_handler: Pattern?,
   named_kind: Pattern?,
   unnamed_kind: Pattern?,
@@ -39,6 +40,7 @@ pub fn Syntax.new(target: Target) -> Syntax {
     if_start: parse(target.if_start, ["condition"]),
     else_if: target.else_if.map(text => parse(text, ["condition"])),
     while_start: parse(target.while_start, ["condition"]),
+    do_while_end: target.do_while.map(lines => parse(lines.end, ["condition"])),
     named_handler: target.handler_start.map(start => parse(start.named, [], ["name"])),
     named_kind: target.kind_start.map(start => parse(start.named, ["kind"], ["name"])),
     unnamed_kind: target.kind_start.map(start => parse(start.unnamed, ["kind"])),

@@ -37,6 +37,9 @@ pub fn Operator.infix_effect(self, has_number: Bool) -> Effect {
 // The line that starts a handler, if it names its error and if it doesn't. `named` may use $name.
 pub data HandlerStart { named: Text, unnamed: Text }
 
+// The lines around a do-while's body. `end` has to use $condition.
+pub data DoWhile { start: Text, end: Text }
+
 // Each pattern's default shows the holes that it can have. The defaults suit a language with
 // braces.
 pub data Target {
@@ -86,6 +89,10 @@ pub data Target {
   while_start: Text = `while ($condition) {`,
   endless_loop_start: Text = `while (true) {`,
   loop_end: Text? = `}`,
+
+  // These are lines such as "do {" and "} while ($condition);", in which a "continue" has to go to
+  // the condition. Without them, a do-while is made from the ordinary loop.
+  do_while: DoWhile? = none,
 
   // This is a statement such as "throw $value;". Without it, a tree that has a throw is refused.
   throw_value: Text? = none,
@@ -198,7 +205,10 @@ pub fn feature_texts(target: Target) -> List<Text> {
 
 // The same for what only a do-while prints.
 pub fn do_while_texts(target: Target) -> List<Text> {
-  as_printed([], [target.true_value, target.false_value])
+  as_printed(
+    [target.do_while?.end],
+    [target.do_while?.start, target.true_value, target.false_value],
+  )
 }
 
 fn as_printed(patterns: [Text?], plain_texts: [Text?]) -> List<Text> {

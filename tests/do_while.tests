@@ -1,13 +1,73 @@
-import hoist { Expr, Target, emit }
+import hoist { DoWhile, Expr, Target, emit }
 import hoist/targets { c, javascript, python }
-import ./trees { a, act, after, b, call, finally, python_for, x }
+import ./trees { a, act, after, b, call, finally, number, python_for, x }
 
 const own_target = Target { infix_operators: [], prefix_operators: [] }
 const skipping = Expr.block([:when(act("skip"), :continue_loop), act("work")])
 const line = Expr.variable("line")
 const reading = Expr.do_while(:assign("line", act("read")), call("more", [line]))
 
-test "the test goes at the bottom of an endless loop" {
+test "JavaScript and C have their own do-while" {
+  expect emit(reading, javascript).text.lines()
+    == [`do {`, "  line = read();", `} while (more(line));`]
+
+  n = Expr.variable("n")
+  digits = Expr.do_while(:assign("n", :infix(n, "/", number(10))), :infix(n, ">", number(0)))
+  expect emit(digits, c).text.lines() == [`do {`, "    n = n / 10;", `} while (n > 0);`]
+}
+
+test "what the body declares isn't seen by the condition" {
+  body = Expr.block([
+    :declare("x", act("next")),
+    :when(call("done", [x]), :break_loop),
+    call("use", [x]),
+  ])
+
+  expect emit(:do_while(body, x), javascript).text.lines() == [
+    `do {`,
+    "  let x_2 = next();",
+    `  if (done(x_2)) {`,
+    "    break;",
+    `  }`,
+    "  use(x_2);",
+    `} while (x);`,
+  ]
+
+  expect python_for(:do_while(:block([:declare("x", a)]), x))
+    == "while True:\n    x_2 = a\n    if not x:\n        break"
+  expect emit(:do_while(:declare("x", a), x), javascript) fails :declared_outside_block("x")
+}
+
+test "a continue needs no flag in the target's own do-while" {
+  expect emit(:do_while(skipping, :both(a, act("more"))), javascript).text.lines()
+    == [`do {`, `  if (skip()) {`, "    continue;", `  }`, "  work();", `} while (a && more());`]
+}
+
+test "a condition whose statements are all left out has no setup" {
+  expect emit(:do_while(:block([]), :block([a, b])), c).text.lines() == [`do {`, `} while (b);`]
+}
+
+const repeat_until = Target {
+  ..own_target,
+  do_while: DoWhile { start: "repeat", end: "until not ($condition)" },
+}
+
+test "a target can describe its own lines" {
+  expect emit(reading, repeat_until).text == "repeat\n    line = read();\nuntil not (more(line))\n"
+}
+
+test "their words are only kept from declarations in a tree that has a do-while" {
+  declarations: List<Expr> = [:declare("repeat", a), :declare("until", a)]
+  expect emit(:block(declarations), repeat_until).names == ["repeat", "until"]
+  expect emit(:block(declarations + [reading]), repeat_until).names == ["repeat_2", "until_2"]
+}
+
+test "lines that would drop the condition are refused" {
+  target = Target { ..own_target, do_while: DoWhile { start: "repeat", end: "forever" } }
+  expect emit(reading, target) fails :hole_not_used_once("forever", "condition")
+}
+
+test "without those lines, the test goes at the bottom of an endless loop" {
   expect python_for(reading) == """
     while True:
         line = read()
@@ -25,7 +85,7 @@ test "the test goes at the bottom of an endless loop" {
   ]
 }
 
-test "so does the condition's setup" {
+test "it does on any target if the condition has setup" {
   condition = Expr.block([:declare("r", act("reply")), call("failed", [:variable("r")])])
   expect emit(:do_while(call("send", [:variable("m")]), condition), javascript).text.lines() == [
     `while (true) {`,

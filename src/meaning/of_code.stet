@@ -123,6 +123,7 @@ pub spec fn execute_do_while(
 
 pub spec fn execute_end_test(test: EndTest, passed: State) -> State {
   match test {
+    :condition(value) => compute(value, passed.resumed()).or_break()
     :statements(statements) => execute(statements, passed)
   }
 }

@@ -29,7 +29,8 @@ spec fn Footprint.covers_one(self, statement: Statement) -> Bool {
       and (@assigns_shared or not variable.is_shared)
     :branch(condition, then, otherwise) =>
       @covers_value(condition) and @covers(then) and @covers(otherwise)
-    :repeat(some(condition), body) => @may_not_finish and @covers_value(condition) and @covers(body)
+    :repeat(some(condition), body) | :do_while(body, :condition(condition)) =>
+      @may_not_finish and @covers_value(condition) and @covers(body)
     :repeat(none, body) => @may_not_finish and @covers(body)
     :do_while(body, :statements(test)) => @may_not_finish and @covers(body) and @covers(test)
     :return_with(some(value)) | :throw_value(value) => @may_not_finish and @covers_value(value)
