@@ -4,7 +4,7 @@ import hoist { Expr, Handler, Operator, Options, Target, emit, emit_value }
 import ./reader { read_code, small_target }
 import ./support/model { Ending, Machine, container }
 import ./support/random_trees { Trees }
-import ./trees { a, b, catching, number }
+import ./trees { a, b, catching, finally, number, or_else }
 
 const options = Options { locals: ["a", "b", "x"] }
 
@@ -30,6 +30,13 @@ test "the emitted code has the same effects and the same result" (seed: Int) {
     tree = trees.body()
     expect_same_behavior(tree, small_target)
     expect_same_behavior(tree, Target { ..small_target, conditional: none, else_if: none })
+  }
+}
+
+test "it also does on a target with no do-while, with or without throws and tries" (seed: Int) {
+  var trees = Trees(seed, has_errors: seed % 2 == 0)
+  for _ in 0..30 {
+    expect_same_behavior(trees.body(), Target { ..small_target, do_while: none })
   }
 }
 
@@ -118,6 +125,7 @@ test "nor does it when a statement uses it" (seed: Int) {
     Expr.assign("g", plain),
     Expr.when(plain, :return_value(plain)),
     Expr.while_loop(plain, plain),
+    Expr.do_while(plain, plain),
     Expr.block([plain, :assign("a", plain), plain]),
     Expr.statement("use($1, $2)", [plain, plain]),
   )
@@ -184,4 +192,34 @@ fn expect_saved_only_if_needed(tree: Expr, put_off: Expr, starts: [Machine]) {
 
   is_saved = emit(tree, small_target, options).names.any(name => name != "e")
   expect is_saved == starts.any(start => observe(put_off, start) != observe(tree, start))
+}
+
+test "a do-while's body runs first and is printed once, wherever its parts jump" {
+  jumps: List<Expr> = [b, :break_loop, :continue_loop, :return_value(a), :throw_value(a)]
+  (in_body, in_condition) = (placed(each(jumps)), placed(each(jumps)))
+  target = each(small_target, Target { ..small_target, do_while: none })
+  tree = Expr.do_while(
+    :block([log(number(7), a), in_body]),
+    :both(:call("tick", :writes, []), :block([in_condition, log(number(8), a), a])),
+  )
+
+  expect_same_behavior(tree, target)
+  text = emit(tree, target, options).text
+  expect text.count("log(7") == 1
+
+  // With no fuel, the condition is false from the start.
+  expect observe(read_code(text), Machine { fuel: 0 }).1.log.first() == 7
+}
+
+// Puts the jump in each kind of place that it can be printed in.
+fn placed(jump: Expr) -> Expr {
+  is_odd = Expr.infix(log(b, b), "&", number(1))
+  each(
+    jump,
+    Expr.when(is_odd, jump),
+    Expr.conditional(is_odd, log(a, a), jump),
+    finally(:when(is_odd, jump), log(a, a)),
+    finally(log(a, a), :when(is_odd, jump)),
+    or_else(:when(is_odd, :throw_value(b)), jump),
+  )
 }

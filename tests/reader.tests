@@ -2,7 +2,7 @@
 //
 // The reader has block scope, and doesn't accept a statement inside an expression.
 
-import hoist { Expr, Handler, HandlerStart, Operator, Target }
+import hoist { DoWhile, Expr, Handler, HandlerStart, Operator, Target }
 import scan { Scanner }
 import hoist/targets { operators }
 import ./support/model { variable_or_field }
@@ -20,9 +20,12 @@ pub const small_target: Target = Target {
   and_operator: Operator { symbol: "&&", precedence: 1, grouping: :neither },
   or_operator: Operator { symbol: "||", precedence: 1, grouping: :neither },
   unit: "0",
+  true_value: "1",
+  false_value: "0",
   assign: "@$name = $value;",
   declare: "let $name = 99;",
   endless_loop_start: `while (1) {`,
+  do_while: DoWhile { start: `do {`, end: `} again if ($condition)` },
   throw_value: "throw $value;",
   handler_start: HandlerStart { named: `} catch as $name {`, unnamed: `} catch {` },
   kind_start: HandlerStart { named: `} catch $kind as $name {`, unnamed: `} catch $kind {` },
@@ -65,6 +68,10 @@ fn read_statement(edit input: Scanner) -> Expr {
 
   if input.eat_token("while ") {
     return :while_loop(read_operand(edit input), read_body(edit input))
+  }
+
+  if input.eat_token("do ") {
+    return :do_while(read_body(edit input), read_after(edit input, "again if", read_operand))
   }
 
   if input.eat_token("try ") { return read_attempt(edit input) }

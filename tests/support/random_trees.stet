@@ -137,7 +137,7 @@ fn Trees.mixed(edit self, depth: Int, jumps: Jumps) -> Expr {
   if @has_errors and @rng.chance(0.25) { return @attempt(depth - 1, jumps) }
   parts = List.filled_by(3, _ => @mixed(depth - 1, jumps))
   if @rng.chance(0.02) { return :block([:statement("b = $1", [parts[0]]), parts[1]]) }
-  match @rng.below(22) {
+  match @rng.below(24) {
     0..=1 => :assign(@pick(names), parts[0])
     2..=3 => :block([:assign(@pick(names), parts[0]), parts[1]])
     4 => store(parts[0], below_four(parts[1]))
@@ -148,6 +148,8 @@ fn Trees.mixed(edit self, depth: Int, jumps: Jumps) -> Expr {
     9 => :conditional(parts[0], parts[1], :block([parts[2], @jump(@leaf(), jumps)]))
     10..=11 => :block([@while_loop(depth - 1), parts[0]])
     12 => :typed("_Bool", :block([parts[0], :negation(parts[1])]))
+    13 => :block([@do_while(depth - 1), parts[0]])
+    14 => @operation([parts[0], @do_while(depth - 1), parts[1]])
     else => @operation(parts)
   }
 }
@@ -223,4 +225,21 @@ fn Trees.while_loop(edit self, depth: Int) -> Expr {
   }
 
   :while_loop(@mixed(depth, :also_break), :block([:either(tick, :break_loop), body]))
+}
+
+// The same goes for a do-while, whose layout depends on which of its parts have one.
+fn Trees.do_while(edit self, depth: Int) -> Expr {
+  tick = Expr.call("tick", :writes, [])
+  body = @loop_part(depth)
+  if @rng.chance(0.5) { return :do_while(body, :both(tick, @loop_part(depth))) }
+  :do_while(:block([:either(tick, :break_loop), body]), @mixed(depth, :also_break))
+}
+
+fn Trees.loop_part(edit self, depth: Int) -> Expr {
+  part = @mixed(depth, :also_continue)
+  match @rng.below(8) {
+    0..=1 => :block([:when(@plain(1), :continue_loop), part])
+    2 => :block([part, @jump(@leaf(), :also_continue)])
+    else => part
+  }
 }
