@@ -53,6 +53,20 @@ fn main() {
   bodies = nested(inner => :attempt(:infix(act(), "+", inner), [fallback], act()))
   check("nested tries", bodies, python, lines: 7 * depth - 1, names: 3 * depth - 2)
 
+  skip = Expr.when(act(), :continue_loop)
+  loops = Expr.call("g", :writes, List.filled(width, Expr.do_while(skip, with_setup())))
+  check("many do-whiles", loops, python, lines: 9 * width + 1, names: width)
+
+  in_bodies = nested(inner => :do_while(inner, act()))
+  check("nested do-whiles", in_bodies, python, lines: 3 * depth + 2, names: 0)
+  check("nested do-whiles in C", in_bodies, c, lines: 2 * depth + 2, names: 0)
+
+  flagged = nested(inner => :do_while(:block([skip, inner]), act()))
+  check("nested do-whiles with flags", flagged, python, lines: 5 * depth + 2, names: depth)
+
+  in_conditions = nested(inner => :do_while(skip, :block([inner, act()])))
+  check("do-whiles in conditions", in_conditions, python, lines: 8 * depth + 2, names: depth)
+
   check_speed("a sum", inner => :infix(inner, "+", :variable("x")))
   check_speed("a sum that nests to the right", inner => :infix(:literal("1"), "+", inner))
   check_speed("a prefix", inner => :prefix("-", inner))
