@@ -64,8 +64,12 @@ fn Printer.statement(edit self, statement: Statement) {
       @line_with(syntax.do_while_end else panic(lacked_do_while), value)
     }
     :do_while(body, :statements(test)) => {
+      // This needs no `empty_body`, since the test is only left out after a jump.
       @line(target.endless_loop_start)
-      @body(body, followed_by: test)
+      @depth += 1
+      @statements(body)
+      @statements(test)
+      @depth -= 1
       if target.loop_end is some(end) { @line(end) }
     }
     :return_with(some(value)) => @line_with(syntax.return_value, value)
@@ -121,15 +125,12 @@ fn Printer.clause(edit self, clause: Clause) {
   }
 }
 
-fn Printer.body(edit self, statements: [Statement], followed_by: [Statement] = []) {
-  claim if adds_no_variables(statements) and followed_by.is_empty() {
-    identical(@names, old @names)
-  }
+fn Printer.body(edit self, statements: [Statement]) {
+  claim if adds_no_variables(statements) { identical(@names, old @names) }
 
   start = @text.size
   @depth += 1
   @statements(statements)
-  @statements(followed_by)
   if @text.size == start and @syntax.target.empty_body is some(filler) { @line(filler) }
   @depth -= 1
 }
