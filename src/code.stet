@@ -75,6 +75,8 @@ pub type Statement =
 
 // Whether there's a "continue" in them for the loop that they're in.
 pub fn has_continue(statements: [Statement]) -> Bool {
+  claim result != are_free_of_continue(statements)
+
   statements.any(statement => match statement {
     :continue_loop => true
     :branch(_, then, otherwise) => has_continue(then) or has_continue(otherwise)
@@ -85,6 +87,21 @@ pub fn has_continue(statements: [Statement]) -> Bool {
     :declare(_, _) | :assign(_, _) | :perform(_) => false
     :return_with(_) | :throw_value(_) | :break_loop => false
   })
+}
+
+pub spec fn are_free_of_continue(statements: [Statement]) -> Bool {
+  every statement in statements { statement.is_free_of_continue() }
+}
+
+pub spec fn Statement.is_free_of_continue(self) -> Bool {
+  match self {
+    :continue_loop => false
+    :branch(_, then, otherwise) => are_free_of_continue(then) and are_free_of_continue(otherwise)
+    :attempt(body, handlers, cleanup) => are_free_of_continue(body)
+      and (if cleanup is some(last) { are_free_of_continue(last) } else { true })
+      and every handler in handlers { are_free_of_continue(handler.body) }
+    else => true
+  }
 }
 
 // Whether all of its variables come from the surrounding code, so that it has no temporary.

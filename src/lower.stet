@@ -2,20 +2,24 @@
 //
 // Each method adds statements to `out`, which have to run before whatever the method returns.
 
-part proofs/lowering, proofs/lowering_attempts, proofs/operands
+part proofs/lowering, proofs/lowering_attempts, proofs/lowering_do_while, proofs/operands
 
 import ./code {
-  Connective, Handler, Statement, Value, adds_no_variables, are_newer_than, exist_by, has_continue,
-  truth_test,
+  Connective, EndTest, Handler, Statement, Value, adds_no_variables, are_free_of_continue,
+  are_newer_than, exist_by, has_continue, truth_test,
 }
 import ./effect { Effect }
-import ./meaning/machine { State, Step, catching_within, narrowing, pausing_within }
+import ./meaning/machine {
+  State, Step, assigning_within, catching_within, narrowing, pausing_within,
+}
 import ./meaning/of_code {
-  compute, compute_all, execute, execute_cleanup, execute_handlers, execute_loop, execute_one,
-  execute_test, later_ones_are_left_alone, leave_alone, only_need, run_in_turn,
+  compute, compute_all, execute, execute_cleanup, execute_do_while, execute_end_test,
+  execute_handlers, execute_loop, execute_one, execute_test, later_ones_are_left_alone, leave_alone,
+  never_continue, only_need, run_in_turn,
 }
 import ./meaning/of_terms {
-  evaluate, evaluate_all, evaluate_handlers, evaluate_loop, nothing_follows_a_jump,
+  evaluate, evaluate_all, evaluate_do_while, evaluate_handlers, evaluate_loop,
+  nothing_follows_a_jump,
 }
 import ./order {
   Footprint, OperandFootprint, can_overtake, commutes, commutes_with_all, is_disturbed, must_save,
@@ -254,25 +258,37 @@ fn Lowerer.while_loop(self, condition: Term, body: Term) -> Statement {
 }
 
 fn Lowerer.do_while(self, term: Term, body: Term, condition: Term, edit out: List<Statement>) {
+  proved require is_do_while(term, body, condition)
+  claim adds_own_variables([term], old out, out)
+  claim @runs(term, old out, out)
+
   statements = @body(body)
   plan = @plan(condition)
   if @target.do_while is not none and plan.is_expression() {
-    return out.push(:do_while(statements, :condition(plan.into_expression())))
+    own = EndTest.condition(plan.into_expression())
+    proof ends_with_test(self, term, body, condition, statements, own, out)
+    return out.push(:do_while(statements, own))
   }
 
-  Plan { setup, outcome } = take plan
-  var test = setup
-  _ = outcome.break_unless(edit test)
+  spec planned = plan
+  test = plan.into_test()
+  proof plan_tests(self, condition, planned, test)
+  prove exist_by(statements, term.id - 1), exist_by(test, term.id - 1)
 
   // A "continue" would skip a test at the bottom.
-  if not has_continue(statements) {
-    if body.always_jumps { return out.push(:do_while(statements, :statements([]))) }
-    if not has_continue(test) { return out.push(:do_while(statements, :statements(test))) }
+  if not has_continue(statements) and (body.always_jumps or not has_continue(test)) {
+    bottom = EndTest.statements(if body.always_jumps { [] } else { test })
+    proof ends_with_test(self, term, body, condition, statements, bottom, out)
+    return out.push(:do_while(statements, bottom))
   }
 
   flag = Variable { ..@temporary(term), type_name: @target.boolean_type else @target.default_type }
+  spec skipped = test
+  spec repeated = statements
+  flagged = loop_with_flag(flag, test, statements)
+  proof flag_skips_one_test(self, term, body, condition, flag, skipped, repeated, flagged, out)
   out.push(:declare(flag, Value.boolean(true)))
-  out.push(loop_with_flag(flag, test, statements))
+  out.push(flagged)
 }
 
 // The test goes at the top, where a "continue" runs it, and is skipped while the flag is true.
@@ -281,14 +297,30 @@ fn loop_with_flag(
   take test: List<Statement>,
   take body: List<Statement>,
 ) -> Statement {
+  claim every id: Int {
+    if not flag.exists_by(id) and are_newer_than(test, id) and are_newer_than(old body, id) {
+      result.is_newer_than(id)
+    }
+  }
+
+  claim every id: Int {
+    if flag.exists_by(id) and exist_by(test, id) and exist_by(old body, id) { result.exists_by(id) }
+  }
+
+  claim result is :repeat(own, statements)
+    and makes_flagged_pass(flag, test, old body, own, statements)
+
   is_first_pass = Value.variable(flag)
+  proof run_in_turn([Statement.assign(flag, :boolean(false))], body)
   body.insert(0, :assign(flag, :boolean(false)))
 
   // A test that has no setup can be the loop's own.
   if test is [:branch(should_stop, [:break_loop], [])] {
+    proof test_can_move_up(should_stop, test)
     return :repeat(Value.logic(:either, is_first_pass, truth_test(should_stop, false)), body)
   }
 
+  proof run_in_turn([Statement.branch(:negation(is_first_pass), test, [])], body)
   body.insert(0, :branch(:negation(is_first_pass), test, []))
   :repeat(none, body)
 }

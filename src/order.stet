@@ -2,12 +2,13 @@
 
 part proofs/footprints, proofs/overtaking
 
-import ./code { Operation, Statement, Value, are_newer_than }
+import ./code { EndTest, Operation, Statement, Value, are_newer_than }
 import ./effect { Effect }
 import ./meaning/bindings { assignment_shows }
 import ./meaning/machine { Datum, State, Step, Steps }
 import ./meaning/of_code {
-  compute, compute_all, execute, execute_handlers, execute_loop, execute_one, execute_test,
+  compute, compute_all, execute, execute_do_while, execute_end_test, execute_handlers, execute_loop,
+  execute_one, execute_test,
 }
 import ./scope { Scope }
 import ./variable { Identity, Variable }

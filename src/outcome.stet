@@ -272,3 +272,14 @@ pub fn Outcome.break_unless(take self, edit out: List<Statement>) -> Bool {
     }
   }
 }
+
+// Returns statements that carry out the plan, and leave the loop unless its value is true.
+pub fn Plan.into_test(take self) -> List<Statement> {
+  claim every id: Int { not @is_newer_than(id) or are_newer_than(result, id) }
+  claim every id: Int { not @exists_by(id) or exist_by(result, id) }
+  claim @outcome.breaks_if_false(@setup, result)
+
+  var statements = take @setup
+  _ = (take @outcome).break_unless(edit statements)
+  statements
+}

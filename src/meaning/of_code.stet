@@ -150,6 +150,12 @@ pub spec fn always_stops(statements: [Statement]) -> Bool {
   every state: State { not execute(statements, state).is_running() }
 }
 
+pub spec fn never_continue(statements: [Statement]) -> Bool {
+  every state: State {
+    state.status is :continued or execute(statements, state).status is not :continued
+  }
+}
+
 // Whether what they do, as seen from a narrower scope, depends on no variable outside the wider
 // one.
 pub spec fn only_need(statements: [Statement], scope: Scope, seen: Scope) -> Bool {
@@ -211,6 +217,10 @@ proof fn statement_spares(statement: Statement, id: Int, later: Variable, state:
     loop_spares(condition, body, state.world.max_passes, id, later, state)
   }
 
+  if statement is :do_while(body, test) {
+    do_while_spares(body, test, state.world.max_passes, id, later, state)
+  }
+
   if statement is :attempt(body, handlers, cleanup) {
     statements_spare(body, id, later, state)
     tried = execute(body, state)
@@ -239,6 +249,33 @@ proof fn loop_spares(
     tested = execute_test(condition, state)
     statements_spare(body, id, later, tested)
     loop_spares(condition, body, passes_left - 1, id, later, execute(body, tested).resumed())
+  }
+}
+
+proof fn do_while_spares(
+  body: [Statement],
+  test: EndTest,
+  passes_left: Int,
+  id: Int,
+  later: Variable,
+  state: State,
+) {
+  require exist_by(body, id), not later.exists_by(id)
+  require if test is :statements(last) { exist_by(last, id) } else { true }
+  claim holds_the_same(later, execute_do_while(body, test, passes_left, state), state)
+
+  if passes_left > 0 {
+    passed = execute(body, state)
+    statements_spare(body, id, later, state)
+    if test is :statements(last) { statements_spare(last, id, later, passed) }
+    do_while_spares(
+      body,
+      test,
+      passes_left - 1,
+      id,
+      later,
+      execute_end_test(test, passed).resumed(),
+    )
   }
 }
 

@@ -85,7 +85,7 @@ spec fn Action.exists_by(self, id: Int) -> Bool {
   }
 }
 
-// These five say that code which spares an action can swap with it, by induction on the code.
+// These six say that code which spares an action can swap with it, by induction on the code.
 proof fn value_passes(value: Value, footprint: Footprint, action: Action, state: State) {
   require action.reads_temporary() or (footprint.covers_value(value) and footprint.spares(action))
 
@@ -189,6 +189,10 @@ proof fn statement_passes(
     loop_passes(condition, body, state.world.max_passes, footprint, id, action, state)
   }
 
+  if statement is :do_while(body, test) {
+    do_while_passes(body, test, state.world.max_passes, footprint, id, action, state)
+  }
+
   if statement is :attempt(body, handlers, cleanup) {
     statements_pass(body, footprint, id, action, state)
     tried = execute(body, state)
@@ -231,6 +235,35 @@ proof fn loop_passes(
       action,
       execute(body, tested).resumed(),
     )
+  }
+}
+
+proof fn do_while_passes(
+  body: [Statement],
+  test: EndTest,
+  passes_left: Int,
+  footprint: Footprint,
+  id: Int,
+  action: Action,
+  state: State,
+) {
+  require are_newer_than(body, id), action.exists_by(id)
+  require if test is :statements(last) { are_newer_than(last, id) } else { true }
+  require action.reads_temporary()
+    or (footprint.covers(body) and footprint.spares(action) and match test {
+      :condition(value) => footprint.covers_value(value)
+      :statements(last) => footprint.covers(last)
+    })
+
+  claim action.answer(execute_do_while(body, test, passes_left, state)) == action.answer(state)
+
+  if passes_left > 0 {
+    passed = execute(body, state)
+    statements_pass(body, footprint, id, action, state)
+    if test is :condition(value) { value_passes(value, footprint, action, passed.resumed()) }
+    if test is :statements(last) { statements_pass(last, footprint, id, action, passed) }
+    tested = execute_end_test(test, passed)
+    do_while_passes(body, test, passes_left - 1, footprint, id, action, tested.resumed())
   }
 }
 

@@ -1,0 +1,402 @@
+// Proves that each layout of a do-while does what it should, if its body and its test do.
+
+part of lower
+
+spec fn is_do_while(term: Term, body: Term, condition: Term) -> Bool {
+  term.shape is :do_while(own_body, own_condition)
+    and identical(own_body, body)
+    and identical(own_condition, condition)
+}
+
+// Whether the statements run the body, and leave the same things in scope.
+spec fn Lowerer.runs_body(self, body: Term, statements: [Statement]) -> Bool {
+  every state: State {
+    execute(statements, state).within(body.start.scope) == @meaning(body, state).state
+  }
+}
+
+// Whether the statements evaluate the condition, and leave the loop unless it's true.
+spec fn Lowerer.tests(self, condition: Term, statements: [Statement]) -> Bool {
+  every state: State {
+    execute(statements, state).within(condition.start.scope)
+      == @meaning(condition, state).or_break()
+  }
+}
+
+proof fn plan_tests(lowerer: Lowerer, condition: Term, plan: Plan, test: [Statement]) {
+  require condition.shape is not :declare(_, _)
+  require lowerer.yields(condition, plan.outcome, [], plan.setup)
+  require plan.outcome.breaks_if_false(plan.setup, test)
+  claim lowerer.tests(condition, test)
+
+  scope = condition.start.scope
+  prove every state: State {
+    execute(test, state).within(scope) == lowerer.meaning(condition, state).or_break()
+  } by {
+    step = plan.outcome.finish(execute(plan.setup, state))
+    prove execute(test, state).within(scope) == step.or_break().within(scope)
+    prove step.within(scope) == lowerer.meaning(condition, state).settled()
+  }
+}
+
+// Whether each pass that goes on reaches the test, which then settles whether there's another.
+spec fn Lowerer.suits_end(self, condition: Term, body: [Statement], test: EndTest) -> Bool {
+  every state: State {
+    passed = execute(body, state)
+    tested = execute_end_test(test, passed)
+    if state.is_running() and passed.goes_around_again() {
+      tested.status is not :continued
+        and tested.within(condition.start.scope) == @meaning(condition, passed.resumed()).or_break()
+    }
+  }
+}
+
+proof fn same_passes_same_do_while(
+  lowerer: Lowerer,
+  body: Term,
+  condition: Term,
+  statements: [Statement],
+  test: EndTest,
+  passes_left: Int,
+  state: State,
+) {
+  require body.start.scope == condition.start.scope, state.is_running()
+  require lowerer.runs_body(body, statements), lowerer.suits_end(condition, statements, test)
+
+  spec scope = condition.start.scope
+  claim execute_do_while(statements, test, passes_left, state).within(scope)
+    == evaluate_do_while(body, condition, passes_left, lowerer.target.unit, state.within(scope))
+
+  passed = execute(statements, state)
+  tested = execute_end_test(test, passed)
+  if passes_left > 1 and passed.goes_around_again() and tested.is_running() {
+    same_passes_same_do_while(lowerer, body, condition, statements, test, passes_left - 1, tested)
+  }
+}
+
+proof fn ends_with_test(
+  lowerer: Lowerer,
+  term: Term,
+  body: Term,
+  condition: Term,
+  statements: List<Statement>,
+  test: EndTest,
+  before: [Statement],
+) {
+  require is_do_while(term, body, condition), lowerer.runs_body(body, statements)
+  require match test {
+    :condition(value) => lowerer.computes(condition, value, [], [])
+    :statements(last) => are_free_of_continue(statements)
+      and (body.always_jumps or (are_free_of_continue(last) and lowerer.tests(condition, last)))
+  }
+
+  spec statement = Statement.do_while(statements, test)
+  claim lowerer.runs(term, before, before + [statement])
+
+  if test is :condition(value) {
+    prove every state: State {
+      state.status is :continued or compute(value, state).state.status is not :continued
+    } by {
+      value_never_continues(value, state)
+    }
+  }
+
+  if test is :statements(last) {
+    cannot_continue(statements)
+    if not body.always_jumps { cannot_continue(last) }
+  }
+
+  prove lowerer.suits_end(condition, statements, test)
+  prove every state: State {
+    execute_one(statement, state).within(term.start.scope) == lowerer.meaning(term, state).state
+  } by {
+    if state.is_running() {
+      passes = state.world.max_passes
+      same_passes_same_do_while(lowerer, body, condition, statements, test, passes, state)
+    }
+  }
+}
+
+spec fn is_set(flag: Variable, state: State) -> Bool { state.world.is_true(state.value_of(flag)) }
+
+// Whether a loop's pass runs the test unless the flag is set, clears the flag, and runs the body.
+spec fn makes_flagged_pass(
+  flag: Variable,
+  test: [Statement],
+  body: [Statement],
+  own_test: Value?,
+  statements: [Statement],
+) -> Bool {
+  every state: State {
+    execute(statements, execute_test(own_test, state)) == flagged_pass(flag, test, body, state)
+  }
+}
+
+spec fn flagged_pass(flag: Variable, test: [Statement], body: [Statement], state: State) -> State {
+  tested = if is_set(flag, state) { state } else { execute(test, state) }
+  execute(body, tested.assign(flag, :boolean(false)))
+}
+
+// Whether the loop has a flag that the tree can't see, and that only the loop's own lines change.
+spec fn Lowerer.is_flagged_loop(
+  self,
+  body: Term,
+  condition: Term,
+  flag: Variable,
+  test: [Statement],
+  statements: [Statement],
+) -> Bool {
+  body.start.scope == condition.start.scope
+    and flag.origin is :temporary(_)
+    and not body.start.scope.has(flag.identity())
+    and @runs_body(body, statements)
+    and @tests(condition, test)
+    and leave_alone(statements, flag.identity())
+    and leave_alone(test, flag.identity())
+}
+
+// Once the flag is clear it stays so, and the loop is the one that tests first.
+proof fn later_passes_test(
+  lowerer: Lowerer,
+  body: Term,
+  condition: Term,
+  flag: Variable,
+  test: [Statement],
+  statements: [Statement],
+  own_test: Value?,
+  own_body: [Statement],
+  passes_left: Int,
+  state: State,
+) {
+  require lowerer.is_flagged_loop(body, condition, flag, test, statements)
+  require makes_flagged_pass(flag, test, statements, own_test, own_body), not is_set(flag, state)
+
+  spec scope = condition.start.scope
+  claim execute_loop(own_test, own_body, passes_left, state).within(scope)
+    == evaluate_loop(condition, body, passes_left, lowerer.target.unit, state.within(scope))
+
+  if passes_left > 0 {
+    assigning_within(execute(test, state), flag, :boolean(false), scope)
+    passed = execute(own_body, execute_test(own_test, state))
+    prove passed == flagged_pass(flag, test, statements, state)
+    prove not is_set(flag, passed)
+    later_passes_test(
+      lowerer,
+      body,
+      condition,
+      flag,
+      test,
+      statements,
+      own_test,
+      own_body,
+      passes_left - 1,
+      passed.resumed(),
+    )
+  }
+}
+
+proof fn first_pass_skips_test(
+  lowerer: Lowerer,
+  body: Term,
+  condition: Term,
+  flag: Variable,
+  test: [Statement],
+  statements: [Statement],
+  own_test: Value?,
+  own_body: [Statement],
+  passes_left: Int,
+  state: State,
+) {
+  require lowerer.is_flagged_loop(body, condition, flag, test, statements), state.is_running()
+  require makes_flagged_pass(flag, test, statements, own_test, own_body), is_set(flag, state)
+
+  spec scope = condition.start.scope
+  claim execute_loop(own_test, own_body, passes_left, state).within(scope)
+    == evaluate_do_while(body, condition, passes_left, lowerer.target.unit, state.within(scope))
+
+  assigning_within(state, flag, :boolean(false), scope)
+  passed = execute(own_body, execute_test(own_test, state))
+  prove passed == flagged_pass(flag, test, statements, state)
+  prove passed.within(scope) == lowerer.meaning(body, state).state
+  prove not is_set(flag, passed)
+  later_passes_test(
+    lowerer,
+    body,
+    condition,
+    flag,
+    test,
+    statements,
+    own_test,
+    own_body,
+    passes_left - 1,
+    passed.resumed(),
+  )
+}
+
+proof fn flag_skips_one_test(
+  lowerer: Lowerer,
+  term: Term,
+  body: Term,
+  condition: Term,
+  flag: Variable,
+  test: [Statement],
+  statements: [Statement],
+  flagged: Statement,
+  before: [Statement],
+) {
+  require is_do_while(term, body, condition), flag.origin == :temporary(term.id)
+  require lowerer.runs_body(body, statements), lowerer.tests(condition, test)
+  require exist_by(statements, term.id - 1), exist_by(test, term.id - 1)
+  require flagged is :repeat(own_test, own_body)
+    and makes_flagged_pass(flag, test, statements, own_test, own_body)
+
+  spec declaration = Statement.declare(flag, Value.boolean(true))
+  claim lowerer.runs(term, before, before + [declaration] + [flagged])
+
+  later_ones_are_left_alone(statements, term.id - 1)
+  later_ones_are_left_alone(test, term.id - 1)
+  prove lowerer.is_flagged_loop(body, condition, flag, test, statements)
+  scope = term.start.scope
+  prove every state: State {
+    execute_one(flagged, execute_one(declaration, state)).within(scope)
+      == lowerer.meaning(term, state).state
+  } by {
+    if state.is_running() and flagged is :repeat(own_test, own_body) {
+      start = state.assign(flag, :boolean(true))
+      prove execute_one(declaration, state) == start, is_set(flag, start)
+      assigning_within(state, flag, :boolean(true), scope)
+      first_pass_skips_test(
+        lowerer, body, condition, flag, test, statements, own_test, own_body,
+        state.world.max_passes, start,
+      )
+      prove execute_one(flagged, start)
+        == execute_loop(own_test, own_body, state.world.max_passes, start)
+      prove lowerer.meaning(term, state).state == evaluate_do_while(
+        body,
+        condition,
+        state.world.max_passes,
+        lowerer.target.unit,
+        state.within(scope),
+      )
+    }
+  }
+}
+
+// The rest say that only a "continue" of the loop's own can end a pass in that way.
+proof fn cannot_continue(statements: [Statement]) {
+  require are_free_of_continue(statements)
+  claim never_continue(statements)
+
+  prove every state: State {
+    state.status is :continued or execute(statements, state).status is not :continued
+  } by {
+    statements_never_continue(statements, state)
+  }
+}
+
+proof fn statements_never_continue(statements: [Statement], state: State) {
+  require are_free_of_continue(statements)
+  claim state.status is :continued or execute(statements, state).status is not :continued
+
+  if not statements.is_empty() {
+    earlier = statements[..statements.size - 1]
+    statements_never_continue(earlier, state)
+    statement_never_continues(statements[statements.size - 1], execute(earlier, state))
+  }
+}
+
+proof fn statement_never_continues(statement: Statement, state: State) {
+  require statement.is_free_of_continue()
+  claim state.status is :continued or execute_one(statement, state).status is not :continued
+
+  if statement is (:declare(_, some(value))
+      | :assign(_, value)
+      | :perform(value)
+      | :branch(value, _, _)
+      | :return_with(some(value))
+      | :throw_value(value)) {
+    value_never_continues(value, state)
+  }
+
+  if statement is :branch(condition, then, otherwise) {
+    statements_never_continue(then, compute(condition, state).state)
+    statements_never_continue(otherwise, compute(condition, state).state)
+  }
+
+  if statement is :repeat(condition, body) {
+    loop_never_continues(condition, body, state.world.max_passes, state)
+  }
+
+  if statement is :do_while(body, test) {
+    do_while_never_continues(body, test, state.world.max_passes, state)
+  }
+
+  if statement is :attempt(body, handlers, cleanup) {
+    statements_never_continue(body, state)
+    tried = execute(body, state)
+    if handlers.find_where(handler => tried.is_caught_by(handler.clause)) is some(at) {
+      statements_never_continue(handlers[at].body, tried.caught(handlers[at].clause))
+    }
+
+    if cleanup is some(last) {
+      statements_never_continue(last, execute_handlers(handlers, tried).paused())
+    }
+  }
+}
+
+proof fn loop_never_continues(
+  condition: Value?,
+  body: [Statement],
+  passes_left: Int,
+  state: State,
+) {
+  claim state.status is :continued
+    or execute_loop(condition, body, passes_left, state).status is not :continued
+
+  if passes_left > 0 {
+    passed = execute(body, execute_test(condition, state))
+    loop_never_continues(condition, body, passes_left - 1, passed.resumed())
+  }
+}
+
+proof fn do_while_never_continues(
+  body: [Statement],
+  test: EndTest,
+  passes_left: Int,
+  state: State,
+) {
+  claim state.status is :continued
+    or execute_do_while(body, test, passes_left, state).status is not :continued
+
+  if passes_left > 0 {
+    tested = execute_end_test(test, execute(body, state))
+    do_while_never_continues(body, test, passes_left - 1, tested.resumed())
+  }
+}
+
+proof fn value_never_continues(value: Value, state: State) {
+  claim state.status is :continued or compute(value, state).state.status is not :continued
+
+  if value is :apply(_, operands) { values_never_continue(operands, state) }
+  if value is :negation(operand) { value_never_continues(operand, state) }
+  if value is :logic(_, left, right) {
+    value_never_continues(left, state)
+    value_never_continues(right, compute(left, state).state)
+  }
+
+  if value is :conditional(condition, then, otherwise) {
+    value_never_continues(condition, state)
+    value_never_continues(then, compute(condition, state).state)
+    value_never_continues(otherwise, compute(condition, state).state)
+  }
+}
+
+proof fn values_never_continue(values: [Value], state: State) {
+  claim state.status is :continued or compute_all(values, state).state.status is not :continued
+
+  if not values.is_empty() {
+    earlier = values[..values.size - 1]
+    values_never_continue(earlier, state)
+    value_never_continues(values[values.size - 1], compute_all(earlier, state).state)
+  }
+}
