@@ -52,7 +52,8 @@ pub data Clause { kind: Text?, error: Variable? }
 // The body is a term, then a plan, and at last statements.
 pub data Handler<Body> { clause: Clause, body: Body }
 
-// How a loop that starts with its body decides whether to make another pass.
+// How a loop that starts with its body decides whether to make another pass. A test at the bottom
+// is kept apart from the body so that the proofs' machine can stop an endless loop between them.
 pub type EndTest =
   // This is for the target's own do-while, in which a "continue" goes to the condition.
   | condition(Value)

@@ -257,6 +257,7 @@ fn Lowerer.while_loop(self, condition: Term, body: Term) -> Statement {
   :repeat(none, statements)
 }
 
+// Uses the target's own do-while if it can, and otherwise makes one from the ordinary loop.
 fn Lowerer.do_while(self, term: Term, body: Term, condition: Term, edit out: List<Statement>) {
   proved require is_do_while(term, body, condition)
   claim adds_own_variables([term], old out, out)

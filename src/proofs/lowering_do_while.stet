@@ -29,6 +29,7 @@ proof fn plan_tests(lowerer: Lowerer, condition: Term, plan: Plan, test: [Statem
   require plan.outcome.breaks_if_false(plan.setup, test)
   claim lowerer.tests(condition, test)
 
+  // The plan gives the condition's value, and the test breaks if that's false.
   scope = condition.start.scope
   prove every state: State {
     execute(test, state).within(scope) == lowerer.meaning(condition, state).or_break()
@@ -214,11 +215,9 @@ proof fn first_pass_skips_test(
   claim execute_loop(own_test, own_body, passes_left, state).within(scope)
     == evaluate_do_while(body, condition, passes_left, lowerer.target.unit, state.within(scope))
 
-  assigning_within(state, flag, :boolean(false), scope)
   passed = execute(own_body, execute_test(own_test, state))
   prove passed == flagged_pass(flag, test, statements, state)
   prove passed.within(scope) == lowerer.meaning(body, state).state
-  prove not is_set(flag, passed)
   later_passes_test(
     lowerer,
     body,
@@ -263,20 +262,9 @@ proof fn flag_skips_one_test(
   } by {
     if state.is_running() and flagged is :repeat(own_test, own_body) {
       start = state.assign(flag, :boolean(true))
-      prove execute_one(declaration, state) == start, is_set(flag, start)
-      assigning_within(state, flag, :boolean(true), scope)
       first_pass_skips_test(
         lowerer, body, condition, flag, test, statements, own_test, own_body,
         state.world.max_passes, start,
-      )
-      prove execute_one(flagged, start)
-        == execute_loop(own_test, own_body, state.world.max_passes, start)
-      prove lowerer.meaning(term, state).state == evaluate_do_while(
-        body,
-        condition,
-        state.world.max_passes,
-        lowerer.target.unit,
-        state.within(scope),
       )
     }
   }
@@ -318,6 +306,7 @@ proof fn statement_never_continues(statement: Statement, state: State) {
     value_never_continues(value, state)
   }
 
+  // Either branch may run.
   if statement is :branch(condition, then, otherwise) {
     statements_never_continue(then, compute(condition, state).state)
     statements_never_continue(otherwise, compute(condition, state).state)
@@ -331,6 +320,7 @@ proof fn statement_never_continues(statement: Statement, state: State) {
     do_while_never_continues(body, test, state.world.max_passes, state)
   }
 
+  // Unlike an inner loop, a try passes on a "continue" from any of its parts.
   if statement is :attempt(body, handlers, cleanup) {
     statements_never_continue(body, state)
     tried = execute(body, state)
