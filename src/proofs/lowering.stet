@@ -259,6 +259,12 @@ proof fn last_item_yields(
       prove execute(middle, state).within(scope) == earlier.within(scope)
       narrowing(execute(middle, state), last.start.scope, scope)
     }
+
+    // The block ends as its last item does. Saying so keeps the search short.
+    step = evaluate(last, lowerer.target.unit, earlier)
+    prove evaluate_all(items, lowerer.target.unit, start).state == step.state
+    prove evaluate_all(items, lowerer.target.unit, start).values.last() == step.value
+    prove lowerer.meaning(block, execute(before, state)).settled() == step.within(scope)
   }
 }
 

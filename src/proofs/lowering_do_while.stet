@@ -75,6 +75,18 @@ proof fn same_passes_same_do_while(
   }
 }
 
+// A "continue" in the body goes to the condition, and computing that can't end in another.
+proof fn condition_suits_end(lowerer: Lowerer, condition: Term, body: [Statement], value: Value) {
+  require lowerer.computes(condition, value, [], [])
+  claim lowerer.suits_end(condition, body, :condition(value))
+
+  prove every state: State {
+    state.status is :continued or compute(value, state).state.status is not :continued
+  } by {
+    value_never_continues(value, state)
+  }
+}
+
 proof fn ends_with_test(
   lowerer: Lowerer,
   term: Term,
@@ -94,25 +106,28 @@ proof fn ends_with_test(
   spec statement = Statement.do_while(statements, test)
   claim lowerer.runs(term, before, before + [statement])
 
-  if test is :condition(value) {
-    prove every state: State {
-      state.status is :continued or compute(value, state).state.status is not :continued
-    } by {
-      value_never_continues(value, state)
+  // Each of the three cases has its own reason.
+  prove lowerer.suits_end(condition, statements, test) by {
+    if test is :condition(value) { condition_suits_end(lowerer, condition, statements, value) }
+    if test is :statements(last) {
+      cannot_continue(statements)
+      if body.always_jumps {
+        prove every state: State { not execute(statements, state).is_running() }
+      } else {
+        cannot_continue(last)
+      }
     }
   }
 
-  if test is :statements(last) {
-    cannot_continue(statements)
-    if not body.always_jumps { cannot_continue(last) }
-  }
-
-  prove lowerer.suits_end(condition, statements, test)
   prove every state: State {
     execute_one(statement, state).within(term.start.scope) == lowerer.meaning(term, state).state
   } by {
+    // Both sides are loops with the same number of passes left.
     if state.is_running() {
-      passes = state.world.max_passes
+      (passes, start) = (state.world.max_passes, state.within(term.start.scope))
+      prove execute_one(statement, state) == execute_do_while(statements, test, passes, state)
+      prove lowerer.meaning(term, state).state
+        == evaluate_do_while(body, condition, passes, lowerer.target.unit, start)
       same_passes_same_do_while(lowerer, body, condition, statements, test, passes, state)
     }
   }
