@@ -33,10 +33,6 @@ proof fn plan_tests(lowerer: Lowerer, condition: Term, plan: Plan, test: [Statem
   scope = condition.start.scope
   prove every state: State {
     execute(test, state).within(scope) == lowerer.meaning(condition, state).or_break()
-  } by {
-    step = plan.outcome.finish(execute(plan.setup, state))
-    prove execute(test, state).within(scope) == step.or_break().within(scope)
-    prove step.within(scope) == lowerer.meaning(condition, state).settled()
   }
 }
 
@@ -112,8 +108,10 @@ proof fn ends_with_test(
     if test is :statements(last) {
       cannot_continue(statements)
       if body.always_jumps {
+        // No pass reaches the test.
         prove every state: State { not execute(statements, state).is_running() }
       } else {
+        // Nor can the test send the loop back to its body.
         cannot_continue(last)
       }
     }
