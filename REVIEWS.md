@@ -59,3 +59,82 @@ These follow from limits that README.md gives, or that it's silent on, but each 
 - **Should Python's `+` and the like be taken to throw inside a try?** `try { a + b } catch TypeError { … }` gives `try:` / `pass`, so the handler never runs. The supplied table makes that choice, and not the user's own marks.
 - **Should a `typed` conditional convert its branches, as C's `?:` does?** With `y` a `long`, `y = if c { note(); -1 } else 1u`, with the conditional typed `unsigned`, assigns -1, where `y = c ? -1 : 1u` gives 4294967295.
 - **Should README.md warn of C's compound literals?** `show(if c F else { note(); p })`, typed `int *`, where F is the form `(int[]){$1, $2}` on 1 and 2, puts the array inside the `if`, and uses it after its life has ended. With `cc -O2`, `show` saw 0 and 0.
+
+## 2027-01-08, at e56ca5a
+The notation is as above, and the numbers carry on from there. The code hasn't changed since that review. The Python, C, C++, Go, Perl and SQL below were given to their own compilers or interpreters. The JavaScript wasn't, as there's still no engine.
+
+### What I tried
+- About 80 trees by hand, on targets of my own, the demo's Go, C's types, `declare_shared` and `locals` beside methods, and brackets and `$` in the target's text. All of the bugs came from these.
+- 300,000 random scraps of odd text, each as a literal, a call's name, a form, a statement and a type, on the three supplied targets. None panicked. I didn't check what they printed.
+- Large text and options: an 8 MB literal, a statement of 500,000 lines, forms with 100,000 holes, a name with 100,000 links, and 100,000 `reserved` or `locals`. Also ten shapes that are 20,000 deep. Each took under half a second.
+- Whether Python will compile a long chain of conditionals. See the questions at the end.
+
+### Bugs, worst first
+**8. On a target that doesn't save receivers, a method can run on a copy, so what it writes is lost.**
+- Input: on the Go target in demo/main.stet, `{ declare_shared buf = bytes.Buffer{}; buf.WriteString(next()); return buf.String() }`, where `next` gives `"hi"`. A call changes `buf`, so `declare_shared` is what README.md asks for.
+  - Right: `buf.WriteString(next())`, and the result is `"hi"`. README.md says that such targets "don't save receivers, since a copy of a struct would be wrong".
+  - Got: `t1 := buf` / `t1.WriteString(next())`, which compiles and returns `""`. With `targets.c` used for C++, a `std::vector` is still empty after `xs.push_back(next())`.
+- Input: the same call on an outside `buf` that's in `locals` and that a form names, as in the form `buf.String()`.
+  - Right: it's treated as a global (NOTES.md), and a global isn't copied.
+  - Got: the same copy, and `""`.
+- Input: in C, the statement `dev->count++` and then `dev->write(next())`, with `dev` in `locals`.
+  - Right: both as they are, as they're printed without `locals`.
+  - Got: with `long` as the default type, `long t1 = dev;` / `t1->write(next());`, which doesn't compile. With no default it's refused, and the advice is to make it `typed`, which a call's name can't be.
+
+**9. A bracket in a comment or a regular expression is taken to open one.** This is like bug 2, but needs no quote mark.
+- Input: in Python, `when(retry, S)`, where S has the lines `reconnect()  # slow :(` and `resend()`.
+  - Right: both lines are indented, and nothing in an untaken branch runs (rule 2).
+  - Got: `resend()` isn't indented, and runs when `retry` is false.
+- Input: in JavaScript, `return F * 2`, where F is the form `$1.split(/\(/).length - 1` on `s`.
+  - Right: F is in parentheses, as it is with `/x/`.
+  - Got: `return s.split(/\(/).length - 1 * 2;`.
+
+**10. On a target of my own, a form loses its parentheses if its operator is `=`, `.` or `..`.** A form is any expression, and each of these compiles to something else.
+- Input: where `=` compares, as in SQL or Pascal, the form `$1 = $2` on `a` and `b OR c`.
+  - Right: `a = (b OR c)`, as with `$1 <> $2`. That's 0 in SQLite if only `c` is 1.
+  - Got: `a = b OR c`, which is 1.
+- Input: for Perl, `F * 2`, where F is the form `$1.$2`, which joins `$a` and `$b`.
+  - Right: `($a.$b) * 2`, as with `$1 . $2`. That's 32 if they're 1 and 6.
+  - Got: `$a.$b * 2`, which is 112. Likewise, the form `$1..$2` under a prefix `#`, as for Lua, gives `#a..b`.
+- Names after such a dot are missed too. `{ declare $b = 9; return F }`, where F is the form `$$a.$$b`, gives `my $b = 9;`, which hides the outside `$b`.
+
+**11. In JavaScript, some names in a template string aren't seen.**
+- Input: `{ declare user$ = mine(); return L }`, where L is the literal `` `hi ${user$.name}` ``. A name that ends in `$` is usual for a stream.
+  - Right: the declaration is renamed, as `user` is. NOTES.md allows `$` in a name, and says that a word in such a string forces a rename.
+  - Got: `let user$ = mine();`, which hides the outside one.
+- Input: `f(F, { n$ = 1; x })`, where F is the `:reads` form `` `n=$${n$$}` `` and `n$` is in `locals`.
+  - Right: F is saved before the assignment, as it is if the name is `n` (rule 3).
+  - Got: `n$ = 1;` / `` f(`n=${n$}`, x); ``, which shows the new value.
+- Input: `{ declare name = mine(); return L }`, where L is `` `${ok ? `yes` : name + `!`}` ``, with one template inside another.
+  - Right: the declaration is renamed.
+  - Got: `let name = mine();`. And if an inner template in a `statement` has a line break, its next line is indented, which changes the string.
+
+**12. A receiver isn't saved if its declared variable is named after a keyword.**
+- Input: in Python, `{ declare from = rows(); from[0].append({ S; x }) }`, where S is the statement `$1[0] = []` on `from`.
+- Right: `x` goes in the old list (rule 7), as it does if the variable is called `rows`.
+- Got: `from_2[0] = []` / `from_2[0].append(x)`, which puts it in the new one.
+
+**13. In C, a `const` type gives code that doesn't compile.**
+- Input: `declare n = if c { note(); 1 } else 3`, with the conditional typed `const int`.
+- Right: code that compiles, or the tree is refused.
+- Got: `const int n;` and then `n = 1;` in a branch. It also happens to a temporary that I never gave a type: `h(if c { note(); a } else b)`, where `a` and `b` are declared as `const int`, gives `const int t1;`.
+
+**14. In Python, a spread or a keyword argument in a form's hole can get parentheses, which is a syntax error.** README.md says that it's printed as it is.
+- Input: `return F`, where F is the form `$1, $2` on the spread `*xs` and `s`.
+  - Right: `return (*xs, s)`.
+  - Got: `return ((*xs), s)`.
+- Input: a form with the lines `f(`, `$1,  # first`, `$2` and `)`, on the keyword arguments `a=xs` and `b=xs`.
+  - Right: both as they are.
+  - Got: the second is `(b=xs)`.
+
+**15. Some more forms don't get the parentheses that their place needs.** These are like bug 7.
+- Input: in JavaScript, the form `function () { run() }.call($1)` as a statement by itself. Or in Python, the form `x for x in $1` as the first of two arguments, or `m := match($1)` where it's saved.
+- Right: each is in parentheses.
+- Got: `function () { run() }.call(a);`, `sum(x for x in s, 0)` and `t1 = m := match(s)`, which are all syntax errors.
+
+### For the owner to decide
+- **Should a long chain of conditionals stay within Python's limits?** With 202 arms, `a if c else (b if d else (…))` has too many nested parentheses to compile, though 256 compile without them. If each condition has a statement, 100 arms in a function have too many levels of indentation. A translated `switch` could be that long, and README.md only says that 20,000 levels fit.
+- **Should a keyword argument's name count as naming a local?** With `timeout` and `x` in `locals`, `fetch(timeout=timeout, data={ note(); x })` is refused, though it's accepted as `wait=timeout`. That follows from NOTES.md, but passing a variable under its own name is very common.
+- **Should a `:pure` call be saved if a later operand assigns to an index in its name?** `f(ops[i](x), { i = 1; y })` gives `i = 1` / `f(ops[i](x), y)`, which calls the wrong function. It's saved if the assignment is to `ops`, and refused if that's in the call's own arguments. Marking it `:reads` is arguably the user's job.
+- **Should the outer `typed` win across a block?** In C, with a lifted conditional K, `typed(double, typed(int, K)) / 2` holds K in a `double`, as NOTES.md says, and gives 0.5. With `{ note(); … }` between the two types, it's an `int` and gives 0.
+- **Should a `statement` that's only a comment count as an empty body?** In Python, `when(a, S)`, where S is `# nothing to do`, gets no `pass`, and doesn't compile.
