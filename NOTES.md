@@ -1,8 +1,5 @@
 # Notes
 
-## Open questions
-- Where should a `continue_loop` in a do-while's condition go? The ticket only says that it's a loop like the other. So it starts the condition again, as it does in a `while_loop`, and the body doesn't repeat until the condition has come out true.
-
 ## What must always hold
 1. Side effects happen in the order that I wrote them, and the same number of times.
 2. Work inside an untaken branch, a short-circuited operand or the code after a jump never runs.
@@ -15,6 +12,7 @@
 9. Once a try is entered, its cleanup runs exactly once on the way out, after the body and any handler.
 10. Whichever call throws, the side effects, and the variables that can still be seen, are just as my tree has them.
 11. A do-while's body is printed only once.
+12. A `continue_loop` in a do-while's condition starts the condition again. The body doesn't repeat until the condition has come out true.
 
 ## Other rules
 - A conditional is an embedded statement only if the target has no conditional expression, or if something inside it is a statement.
