@@ -2,7 +2,9 @@
 
 import hoist { Expr, Options, Target, emit }
 import hoist/targets { c }
-import ./trees { act, call, x }
+import ./reader { small_target }
+import ./support/random_trees { Trees }
+import ./trees { act, after, call, x }
 
 // This is as much of the demo's Go as these tests print.
 const go = Target {
@@ -39,4 +41,60 @@ test "it's refused if its arguments assign to that variable" {
 test "a local that a statement names isn't copied either" {
   tree = Expr.block([:statement("dev->count++", []), call("dev->write", [act("next")])])
   expect emit(tree, c, Options { locals: ["dev"] }).text == "dev->count++;\ndev->write(next());\n"
+}
+
+const methods: List<Text> = [
+  "buf.write", "buf.out.write", "buf[0].write", "buf[0]->write", "buf.out->write", "buf:write",
+  "buf?.write", "buf!.write", "buf\n.write", "buf.write<int>", "buf.lock().write", "buf.writer()",
+]
+
+// Puts the use after each way that there is to come by `buf`.
+fn with_each_buf(use: Expr) -> (Expr, Options) {
+  (start, locals) = each<(Expr, List<Text>)>(
+    (Expr.declare("buf", other), []),
+    (Expr.declare_shared("buf", other), []),
+    (x, []),
+    (x, ["buf"]),
+    (Expr.statement("reset(buf)", []), ["buf"]),
+  )
+
+  (:block([start, use]), Options { locals })
+}
+
+test "whatever its arguments do, no variable is given a method's receiver" (seed: Int) {
+  var trees = Trees(seed)
+  target = Target { ..small_target, saves_receivers: false, evaluates_in_order: seed % 2 == 0 }
+  calls = (methods + ["buf->write"]).map(method => {
+    Expr.when(x, call(method, [trees.expression(), act("next")]))
+  })
+
+  (tree, options) = with_each_buf(:block(calls))
+  expect not emit(tree, target, options).text.contains("= buf")
+}
+
+test "an assignment to the receiver is refused in the arguments, and nowhere else" {
+  (method, assignment) = (each(methods), Expr.assign("buf", other))
+  (inside, options) = with_each_buf(call(method, [x, :when(x, assignment)]))
+  expect emit(inside, go, options) fails _
+
+  hidden = Expr.block([:declare("buf", x), assignment, x])
+  around = Expr.block([:declare_shared("buf", x), assignment, call(method, [hidden]), assignment])
+  expect emit(around, go).text.contains("\n{method}(x)\n")
+}
+
+test "a pointer or a function is saved ahead of an assignment" {
+  rest = each("->write", "->out.write", "", "[0]", "().write")
+  expect emit(call("buf{rest}", [:block([:assign("buf", other), x])]), go).text
+    == "t1 := buf\nbuf = other\nt1{rest}(x)\n"
+}
+
+test "a function in a shared variable is saved ahead of a call too" {
+  expect emit(:block([:declare_shared("fn", other), call("fn", [act("next")])]), go).text
+    == "fn := other\nt1 := fn\nt1(next())\n"
+}
+
+test "a pure method of a shared variable runs before a later call can change that" {
+  size = Expr.call("buf.Len", :pure, [])
+  expect emit(:block([:declare_shared("buf", x), call("f", [size, after("grow", x)])]), go).text
+    == "buf := x\nt1 := buf.Len()\ngrow()\nf(t1, x)\n"
 }
