@@ -7,7 +7,7 @@
 4. A loop's condition, with all of its setup, runs before every pass, including one that `continue` starts. The exception is a do-while's first pass, which starts before any of the condition runs.
 5. An expression with no embedded statements gains no temporaries, and an operand is saved only if what runs ahead of it could disturb it. The exception is a target that leaves the order of operands open, as C does with `evaluates_in_order: false`. There the order of side effects wins, so a temporary goes wherever two operands could disturb each other, as in `f(a(), b())`.
 6. A name that the package introduces never collides with one of mine, or with another that it introduced.
-7. In Python and JavaScript, a method runs on the object that its receiver was before the arguments ran.
+7. A method never runs on a copy of my object. In Python and JavaScript, it runs on the object that its receiver was before the arguments ran.
 8. A handler catches just what its try's body throws. No work that can throw moves into a try or out of one.
 9. Once a try is entered, its cleanup runs exactly once on the way out, after the body and any handler.
 10. Whichever call throws, the side effects, and the variables that can still be seen, are just as my tree has them.
@@ -33,6 +33,7 @@
 - A variable's address isn't saved ahead of a call, but it is ahead of an assignment to that variable.
 - A call is refused if its arguments `assign` to an outside variable that's in brackets in its name, as in `handlers[i].run`. That's so even on a target that saves receivers.
 - A method may also be written `?.run`, `.run?.` or `.#run`. A name in which an operator applies to the whole call, such as `a+b.run` or `await(a).run`, has no receiver.
+- On a target that doesn't save receivers, a call is a method if its variable is followed by `.`, `:` or `->`, with only indexes, `?` and `!` between. The variable in `fn`, `handlers[0]` or `get().run` holds a function, and is saved like any operand.
 - A call such as `a?.b.run` is refused if its receiver has to be saved, since `t1.run` would throw where `a` is null. `a?.b?.run` is accepted.
 - In Python, every infix operator but `is` counts as at least `:reads`, unless README.md says that a number keeps it pure. That number is one `literal`, which may have a sign or be `typed`. A `prefix` minus or a block around it makes it an ordinary operand.
 - A form that's only an argument is refused in my own `declare` or `assign`, as it is in a temporary. Spaces at the start of its pattern or before its `=` make no difference, and a hole may stand for its name. A `statement` never counts as one.

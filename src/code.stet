@@ -19,7 +19,13 @@ pub type Notation =
   | fragment(Pattern, Box<Problem>)
 
 // Something that evaluates all of its operands in order, and then does its own work.
-pub data Operation { notation: Notation, effect: Effect }
+pub data Operation {
+  notation: Notation,
+  effect: Effect,
+
+  // Whether that work reads a shared variable in place, as a method does its unsaved receiver.
+  reads_shared: Bool = false,
+}
 
 // The short-circuit operators, "and" and "or".
 pub type Connective = both | either

@@ -127,6 +127,7 @@ pub fn Footprint.add_value(edit self, value: Value, truth: Effect) {
     }
     :apply(operation, operands) => {
       @add_effect(operation.effect)
+      if operation.reads_shared { @reads_shared = true }
       for operand in operands { @add_value(operand, truth) }
     }
     :negation(operand) => @add_test(operand, truth)

@@ -16,6 +16,7 @@ pub type Problem =
   | not_a_name(Text)
   | declared_outside_block(Text)
   | function_changes(Text, Text)  // A call's name, and a variable in it.
+  | receiver_changes(Text, Text)  // The same.
   | missing_type(Text)            // The declaration, with a question mark for its type.
   | only_an_argument(Text)        // A form's pattern.
   | splits_optional_chain(Text)   // A call's name.
@@ -34,6 +35,9 @@ Problem is Shown {
       :declared_outside_block(name) => "the declaration of `{name}` has to be an item of a block"
       :function_changes(function, name) =>
         "the arguments of `{function}` assign to `{name}`. Use a form, and pass that as an operand"
+      :receiver_changes(function, name) =>
+        "the arguments of `{function}` assign to `{name}`, and the method mustn't run on a copy. "
+          + "Assign to it before or after the call"
       :missing_type(line) => "`{line}` needs a type. Make its value `typed`, or set `default_type` "
         + "if no branch of it has another type"
       :only_an_argument(pattern) => "`{pattern}` is only an argument, and can't stand by itself. "

@@ -13,7 +13,7 @@ import ./term {
   Shape, Start, Term, are_items, are_operands, is_handler, is_part, is_plain, is_plain_shape,
   is_well_formed,
 }
-import ./variable { Catcher, Variable }
+import ./variable { Catcher, Identity, Variable }
 import ./words
 
 const brackets = ascii_set("([")
@@ -68,8 +68,8 @@ type Resolver {
   last_id: Int = 0,
   catcher: Catcher = none,
 
-  // The last id that had been given out when each outside variable was last assigned to.
-  assigned_at: Map<Text, Int> = Map(),
+  // The last id that had been given out when each variable was last assigned to.
+  assigned_at: Map<Identity, Int> = Map(),
   scope: ProofOnly<Scope> = proof_only(Scope {}),
 }
   claim @scope.is_declared_by(@last_id) and @scope.catcher == @catcher
@@ -164,11 +164,20 @@ fn Resolver.shape(edit self, expr: Expr, type_name: Text?) -> Shape {
     }
     :variable(name) => :variable(@variable(name))
     :call(function, effect, arguments) => {
-      (start, rest) = @function_name(function)
+      Callee { start, rest, unsaved } = @callee(function)
       name_id = @new_id()
       operands = [Term(name_id, start, proof_only(here), @catcher, @target)] + @terms(arguments)
       @check_unchanged_since(name_id, function)
-      :apply(Operation { notation: :call(rest), effect }, operands)
+
+      // Only an assignment gets such a receiver saved, which does no harm if it's a pointer.
+      if unsaved is some(receiver)
+          and @is_assigned_since(name_id, receiver.identity())
+          and not rest.trim_start().starts_with("->") {
+        fail Problem.receiver_changes(function, receiver.name)
+      }
+
+      reads_shared = unsaved?.is_shared else false
+      :apply(Operation { notation: :call(rest), effect, reads_shared }, operands)
     }
     :prefix(symbol, operand) => {
       operator = find_operator(@target.prefix_operators, symbol)
@@ -209,7 +218,7 @@ fn Resolver.shape(edit self, expr: Expr, type_name: Text?) -> Shape {
     :declare(name, _) | :declare_shared(name, _) => fail Problem.declared_outside_block(name)
     :assign(name, source) => {
       (variable, value) = (@variable(name), @term(source))
-      if variable.origin == :outside { @assigned_at[name] = value.id }
+      @assigned_at[variable.identity()] = value.id
       :assign(variable, value)
     }
     :while_loop(condition, body) => :while_loop(@term(condition), @term(body))
@@ -387,17 +396,26 @@ fn Resolver.handler(edit self, handler: given.Handler, type_name: Text?) -> Hand
   Handler { clause: Clause { kind: handler.kind, error }, body }
 }
 
+// A call's name, as its first operand and the text that follows that.
+data Callee {
+  start: Shape,
+  rest: Text,
+
+  // The variable that a method's receiver starts with, if the target doesn't save receivers.
+  unsaved: Variable? = none,
+}
+
 // A function's name may start with a variable that the tree declares or assigns to, so that part is
 // treated as an operand. If the target saves receivers, the operand is the whole receiver.
-fn Resolver.function_name(edit self, function: Str) -> (Shape, Text) {
-  claim if succeeds { @has_made(result.0, old self) }
+fn Resolver.callee(edit self, function: Str) -> Callee {
+  claim if succeeds { @has_made(result.start, old self) }
   claim every has_conditional: Bool {
-    if succeeds { is_plain_shape(result.0, has_conditional) }
+    if succeeds { is_plain_shape(result.start, has_conditional) }
   }
 
   first = words.leading_variable(function) else {
     @note_code(function)
-    return (:literal(function), "")
+    return Callee { start: :literal(function), rest: "" }
   }
 
   rest = function[first.size..]
@@ -405,12 +423,17 @@ fn Resolver.function_name(edit self, function: Str) -> (Shape, Text) {
   var variable = @variable(first)
   if @target.saves_receivers and words.receiver_in(function, @target.keywords) is some(receiver) {
     method = function[receiver.size..]
-    return (@receiver(variable, receiver[first.size..], method), method)
+    return Callee { start: @receiver(variable, receiver[first.size..], method), rest: method }
   }
 
   // No call is expected to change any other outside one, or every function would be saved.
   if variable.origin == :outside { variable.is_shared = @named_locals.has(first) }
-  (:variable(variable), rest)
+  if @target.saves_receivers or not words.leads_to_member(rest) {
+    return Callee { start: :variable(variable), rest }
+  }
+
+  // A temporary would be a copy of the object, so no call in the arguments is a reason to save it.
+  Callee { start: :variable(Variable { ..variable, is_shared: false }), rest, unsaved: variable }
 }
 
 // The path is what lies between the variable and the method, such as ".items" or "[0]".
@@ -443,10 +466,14 @@ fn Resolver.receiver(edit self, variable: Variable, path: Str, method: Str) -> S
 fn Resolver.check_unchanged_since(self, id: Int, function: Str) {
   bracket = function.find_in(brackets) else return
   for name in words.variables_in(function[bracket..]) {
-    if @assigned_at.get(name) is some(later) and later > id {
+    if @is_assigned_since(id, Identity { name, origin: :outside }) {
       fail Problem.function_changes(function, name)
     }
   }
+}
+
+fn Resolver.is_assigned_since(self, id: Int, variable: Identity) -> Bool {
+  @assigned_at.get(variable) is some(later) and later > id
 }
 
 fn Resolver.variable(edit self, name: Str) -> Variable {

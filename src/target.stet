@@ -127,7 +127,7 @@ pub data Target {
 
   // If this is true, a method's receiver is saved like any operand, as `self.items` may be in a
   // call of `self.items.append`. That's only right if a variable refers to an object, and doesn't
-  // copy it.
+  // copy it. If this is false, a receiver is never copied, and its call can't assign to it.
   saves_receivers: Bool = false,
 
   // These are the words that can't be a variable's name.

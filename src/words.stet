@@ -2,6 +2,7 @@
 
 const openers = ascii_set(`"([{`)
 const quotes = ascii_set("\"'`")
+const before_members = ascii_set("[?! \t\r\n")
 const signs = ascii_set("+-")
 
 // Every byte of a character outside ASCII counts as a letter.
@@ -47,6 +48,12 @@ pub fn receiver_in(function: Str, keywords: [Text]) -> Str? {
   // These may be keywords, but they're objects and not operators.
   unknown = if first is "self" | "super" | "this" { chain.trim_prefix(first) } else { chain[..] }
   if is_self_contained(chain) and not applies_keyword(unknown, keywords) { receiver } else { none }
+}
+
+// Whether this, after a variable, leads to a member of it, as ".run", "[0]:run" and "->run" do.
+pub fn leads_to_member(rest: Str) -> Bool {
+  outline = outermost(rest).replace("->", ".")
+  outline.get(outline.bytes.skip(0, before_members)) is some('.' | ':')
 }
 
 // Takes off the spaces around a member, and the mark of a private one in JavaScript.

@@ -51,7 +51,7 @@ test "it also does on a target that, like C, evaluates operands in another order
   }
 }
 
-test "it also does on one that doesn't save receivers, if no call changes them" (seed: Int) {
+test "it also does on one that doesn't save receivers, if no argument changes them" (seed: Int) {
   target = Target { ..small_target, saves_receivers: false }
   var trees = Trees(seed, has_changing_receivers: false)
   for _ in 0..50 { expect_same_behavior(trees.body(), target) }

@@ -35,7 +35,10 @@ test "a method runs on a shared variable itself" {
 }
 
 test "it's refused if its arguments assign to that variable" {
-  expect emit(writing(:block([:assign("buf", other), x])), go) fails _
+  expect emit(writing(:block([:assign("buf", other), x])), go) fails :receiver_changes(
+    "buf.WriteString",
+    "buf",
+  )
 }
 
 test "a local that a statement names isn't copied either" {
@@ -62,7 +65,7 @@ fn with_each_buf(use: Expr) -> (Expr, Options) {
 }
 
 test "whatever its arguments do, no variable is given a method's receiver" (seed: Int) {
-  var trees = Trees(seed)
+  var trees = Trees(seed, has_changing_receivers: false)
   target = Target { ..small_target, saves_receivers: false, evaluates_in_order: seed % 2 == 0 }
   calls = (methods + ["buf->write"]).map(method => {
     Expr.when(x, call(method, [trees.expression(), act("next")]))
@@ -75,7 +78,7 @@ test "whatever its arguments do, no variable is given a method's receiver" (seed
 test "an assignment to the receiver is refused in the arguments, and nowhere else" {
   (method, assignment) = (each(methods), Expr.assign("buf", other))
   (inside, options) = with_each_buf(call(method, [x, :when(x, assignment)]))
-  expect emit(inside, go, options) fails _
+  expect emit(inside, go, options) fails :receiver_changes(_, "buf")
 
   hidden = Expr.block([:declare("buf", x), assignment, x])
   around = Expr.block([:declare_shared("buf", x), assignment, call(method, [hidden]), assignment])

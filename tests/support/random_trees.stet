@@ -1,6 +1,6 @@
 // Makes random trees for the model to run. They use few names, so that their parts interfere.
 
-import hoist { Expr, Handler }
+import hoist { Effect, Expr, Handler }
 import random
 
 const names: List<Text> = ["a", "b", "x", "t1", "g"]
@@ -17,7 +17,8 @@ pub type Trees {
   rng: random.Rng,
   impure: List<Impure>,
 
-  // Whether a method's receiver may be one that a call changes, which not every target allows.
+  // Whether a method's receiver may be one that its arguments change, which not every target
+  // allows.
   has_changing_receivers: Bool,
 
   // Whether there are throws and tries.
@@ -72,7 +73,7 @@ fn Trees.shared_use(edit self) -> Expr {
 
 fn Trees.operation(edit self, parts: [Expr]) -> Expr {
   if not @shared_names.is_empty() and @rng.chance(0.3) {
-    return :call("{@pick(@shared_names)}.log", :writes, parts[..2])
+    return @method(@pick(@shared_names), "log", :writes, parts[..2])
   }
 
   // A pattern's own text always means the outside b. It's rare, so that b is often a plain local.
@@ -101,12 +102,46 @@ fn Trees.operation(edit self, parts: [Expr]) -> Expr {
     }
 
     // This receiver suits any target, so it isn't g, which `log` changes.
-    14 => :call("{@pick(names.filter(name => name != "g"))}.mix", :pure, [parts[0]])
+    14 => @method(@pick(names.filter(name => name != "g")), "mix", :pure, [parts[0]])
 
     // In C, a number would lose its value in a variable that was wrongly given the narrow type.
     15 => :typed("_Bool", :infix(parts[0], "<", parts[1]))
     16 => :typed("_Bool", :conditional(parts[0], :negation(parts[1]), :negation(parts[2])))
     else => :infix(parts[0], @pick(symbols), parts[1])
+  }
+}
+
+// If the receiver can't be one, it's passed as the first argument, which means the same.
+fn Trees.method(self, receiver: Str, name: Str, effect: Effect, arguments: [Expr]) -> Expr {
+  if @has_changing_receivers or not may_change(receiver, arguments) {
+    :call("{receiver}.{name}", effect, arguments)
+  } else {
+    :call(name, effect, [Expr.variable(receiver)] + arguments)
+  }
+}
+
+// allow(may-not-terminate): it recurses on parts of the trees.
+fn may_change(name: Str, trees: [Expr]) -> Bool {
+  trees.any(tree => match tree {
+    :assign(assigned, _) if assigned == name => true
+    :call("bump", _, [:prefix("&", :variable(bumped))]) => bumped == name
+    :statement("b = $1", _) if name == "b" => true
+    else => may_change(name, parts_of(tree))
+  })
+}
+
+fn parts_of(tree: Expr) -> List<Expr> {
+  match tree {
+    :literal(_) | :variable(_) | :break_loop | :continue_loop | :return_nothing => []
+    :call(_, _, parts) | :form(_, _, parts) | :statement(_, parts) | :block(parts) => parts
+    :prefix(_, part) | :negation(part) | :typed(_, part) => [part]
+    :assign(_, part) | :declare(_, part) | :declare_shared(_, part) => [part]
+    :return_value(part) | :throw_value(part) => [part]
+    :infix(left, _, right) | :both(left, right) | :either(left, right) => [left, right]
+    :when(first, second) | :while_loop(first, second) | :do_while(first, second) => [first, second]
+    :conditional(condition, then, otherwise) => [condition, then, otherwise]
+    :attempt(body, handlers, cleanup) =>
+      [body, cleanup else :block([])] + handlers.map(handler => handler.body)
   }
 }
 
