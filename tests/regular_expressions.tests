@@ -1,8 +1,8 @@
 // JavaScript's regular expressions, in which a quote or a bracket opens nothing.
 
-import hoist { Expr, emit }
+import hoist { Expr, Options, emit }
 import hoist/targets { javascript }
-import ./trees { number }
+import ./trees { a, call, number }
 
 const s = Expr.variable("s")
 
@@ -20,4 +20,63 @@ test "a quote in one doesn't hide a name" {
   tree = Expr.block([:declare("apos", :literal(`"mine"`)), :return_value(form)])
   expect emit(tree, javascript).text.lines()
     == [`let apos_2 = "mine";`, `return s.replace(/'/g, apos).split(/'/);`]
+}
+
+const parts: List<Text> = [
+  "'",
+  `"`,
+  "`",
+  `\(`,
+  `\)`,
+  `\[`,
+  `\]`,
+  `{`,
+  `}`,
+  `\/`,
+  `\/\/`,
+  `\\`,
+  "[(]",
+  "[/*]",
+  `[\]/']`,
+  " ",
+]
+
+// Emits the text where its quotes and brackets decide parentheses, indentation, a name and a
+// temporary. It's there twice, since a lone quote opens nothing.
+fn code_with(text: Str) -> Text {
+  pattern = text.replace("$", "$$")
+  emit(
+    :when(a, :block([
+      :declare("mine", a),
+      :statement("f({pattern})\ng({pattern})", []),
+      call("f", [:form("g({pattern}, mine, n, {pattern})", :reads, []), :assign("n", a)]),
+      doubled("$1.split({pattern}).length - f({pattern})"),
+    ])),
+    javascript,
+    Options { locals: ["n"] },
+  ).text
+}
+
+test "what a regular expression matches makes no difference to the code around it" (picks: [u8]) {
+  before = each("", "a, ", "a || ", "!", "a ? a : ", "a => ", "typeof ", "a / ", "\n")
+  expression = "/-{picks.map(pick => parts[Int(pick) % parts.size]).join("")}/"
+  expect code_with(before + expression) == code_with("{before}/-/").replace("/-/", expression)
+}
+
+test "a division doesn't start one" {
+  divided = each("a", "a ", "1.", "f(a)", "a[0]", "'a'", "a++ ", "a-- ", "this", "a.in", "größe")
+  text = "{divided}/ f(2 / 3)"
+  expect code_with(text) == code_with("(-)").replace("(-)", text)
+}
+
+test "nor does a slash in a template, even one that's inside another" {
+  text = each(
+    `~</b>(~`,
+    `~${a ? ~</b>(~ : ~http://~}~`,
+    `~${{a}.f(~(${~'~}~)} /~`,
+    `~${a.split(/~{/)}~`,
+    `~\${ (~`,
+  ).replace("~", "`")
+
+  expect code_with(text) == code_with("(-)").replace("(-)", text)
 }
