@@ -43,6 +43,8 @@ pub const javascript: Target = Target {
   cleanup_start: `} finally {`,
   indent: "  ",
   saves_receivers: true,
+  has_regular_expressions: true,
+  has_templates: true,
   keywords: word_list("""
     Infinity NaN arguments await break case catch class const continue debugger default delete do
     else enum eval export extends false finally for function if implements import in instanceof

@@ -1,8 +1,10 @@
 // A piece of the target's syntax with holes in it, such as "let $name = $value;".
 
 import ./problem { Problem }
-import ./words
+import ./spans { Kind, spans_by_line }
+import ./target { Target }
 
+const empty_hole = "[]"
 const hole_letters = ascii_set_where(c => c is 'a'..='z' | '0'..='9')
 
 // A hole holds the position of its filling. Two pieces of text are never next to each other.
@@ -13,41 +15,63 @@ pub data Pattern { pieces: List<Piece> = [] }
 // Reads a pattern whose holes are filled by the operands, and then the labels. An operand has to
 // appear exactly once, or its side effects would be lost or repeated. A label, such as a variable's
 // name, may appear any number of times.
-pub fn parse(source: Str, operands: [Text], labels: [Text] = []) -> Pattern {
+pub fn parse(source: Str, target: Target, operands: [Text], labels: [Text] = []) -> Pattern {
   holes = Set.of(operands + labels)
-  var pattern = Pattern {}, use_counts = List.filled(holes.size, 0)
-  for at, line in words.code_lines(source) {
-    if at > 0 { pattern.pieces.push(:line_break) }
-    var rest = line[..]
-    loop {
-      decreases rest.size
+  var outline = "", found = Deque<Hole>(), use_counts = List.filled(holes.size, 0), rest = source
+  loop {
+    decreases rest.size
 
-      (before, after) = rest.cut('$')
-      pattern.add_text(before)
-      marked = after else break
-      if marked.strip_prefix("$") is some(unescaped) {
-        pattern.add_text("$")
-        rest = unescaped
-        continue
-      }
-
-      name = marked[..marked.bytes.skip(0, hole_letters)]
-      position = holes.position(name) else fail Problem.unknown_hole(source, name)
-      pattern.pieces.push(:hole(position))
-      use_counts[position] += 1
-      rest = marked[name.size..]
+    (before, after) = rest.cut('$')
+    outline.add(before)
+    marked = after else break
+    if marked.strip_prefix("$") is some(unescaped) {
+      outline.add("$")
+      rest = unescaped
+      continue
     }
+
+    name = marked[..marked.bytes.skip(0, hole_letters)]
+    position = holes.position(name) else fail Problem.unknown_hole(source, name)
+    found.push_back(Hole { start: outline.size, position })
+    outline.add(empty_hole)
+    use_counts[position] += 1
+    rest = marked[name.size..]
   }
 
   for position, operand in operands {
     if use_counts[position] != 1 { fail Problem.hole_not_used_once(source, operand) }
   }
 
+  from_outline(outline, found, target)
+}
+
+// Where a hole starts in a pattern's outline, and the position of its filling.
+data Hole { start: Size, position: Size }
+
+// It's the outline that's read as the target's text, since the source's dollar signs are doubled.
+fn from_outline(outline: Str, take holes: Deque<Hole>, target: Target) -> Pattern {
+  var pattern = Pattern {}, at = 0, end = 0
+  for span in spans_by_line(outline, target) {
+    end += span.text.size
+    while holes.first() is some(hole) and hole.start < end {
+      pattern.add(outline[at..hole.start], span.kind)
+      pattern.pieces.push(:hole(hole.position))
+      at = hole.start + empty_hole.size
+      _ = holes.pop_front()
+    }
+
+    if at < end {
+      pattern.add(outline[at..end], span.kind)
+      at = end
+    }
+  }
+
   pattern
 }
 
-fn Pattern.add_text(edit self, text: Str) {
+fn Pattern.add(edit self, text: Str, kind: Kind) {
   if text.is_empty() { return }
+  if kind == :line_break { return @pieces.push(:line_break) }
   if edit @pieces.last() is some(:text(last)) { last.add(text) } else { @pieces.push(:text(text)) }
 }
 
@@ -70,7 +94,7 @@ pub fn Pattern.outline(self) -> Text {
   @pieces
     .map(piece => match piece {
       :text(text) => copy text
-      :hole(_) => "[]"
+      :hole(_) => empty_hole
       :line_break => "\n"
     })
     .join("")

@@ -134,9 +134,10 @@ fn literal_rank(text: Str, syntax: Syntax) -> Int {
 
 // Ranks a piece of the target's own text.
 fn text_rank(text: Str, syntax: Syntax) -> Int {
-  if words.is_self_contained(text) and not words.applies_keyword(text, syntax.target.keywords) {
+  if words.is_self_contained(text, syntax.target)
+      and not words.applies_keyword(text, syntax.target) {
     if text.get(0) is some('0'..='9' | '{') { no_suffix_rank } else { tightest }
   } else {
-    if words.outermost(text).has(',') { comma_rank } else { loosest }
+    if words.outermost(text, syntax.target).has(',') { comma_rank } else { loosest }
   }
 }

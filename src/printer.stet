@@ -5,9 +5,9 @@ import ./names { Names }
 import ./pattern { Pattern }
 import ./print_value { print_performed, print_value }
 import ./problem { Problem }
+import ./spans { spans_by_line }
 import ./syntax { Syntax }
 import ./variable { Variable }
-import ./words
 
 const lacked = "a tree is refused if it uses a feature that its target lacks"
 const lacked_do_while = "a target with no do-while gets the ordinary loop"
@@ -156,7 +156,14 @@ fn Printer.fill(edit self, pattern: Pattern, fillings: [Text]) {
 
 // Prints one of the target's texts that has no holes.
 fn Printer.line(edit self, text: Str) {
-  for line in words.code_lines(text) { @text.add("{@indentation()}{line}\n") }
+  indentation = @indentation()
+  @text.add(indentation)
+  for span in spans_by_line(text, @syntax.target) {
+    @text.add(span.text)
+    if span.kind == :line_break { @text.add(indentation) }
+  }
+
+  @text.add("\n")
 }
 
 fn Printer.indentation(self) -> Text { @syntax.target.indent.repeat(@depth) }

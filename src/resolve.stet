@@ -240,7 +240,7 @@ fn Resolver.shape(edit self, expr: Expr, type_name: Text?) -> Shape {
 }
 
 fn Resolver.pattern(edit self, source: Str, operand_count: Size) -> Pattern {
-  pattern = parse(source, List.filled_by(operand_count, at => "{at + 1}"))
+  pattern = parse(source, @target, List.filled_by(operand_count, at => "{at + 1}"))
   @note_code(pattern.outline())
   pattern
 }
@@ -421,14 +421,14 @@ fn Resolver.callee(edit self, function: Str) -> Callee {
   rest = function[first.size..]
   @note_code(rest)
   var variable = @variable(first)
-  if @target.saves_receivers and words.receiver_in(function, @target.keywords) is some(receiver) {
+  if @target.saves_receivers and words.receiver_in(function, @target) is some(receiver) {
     method = function[receiver.size..]
     return Callee { start: @receiver(variable, receiver[first.size..], method), rest: method }
   }
 
   // No call is expected to change any other outside one, or every function would be saved.
   if variable.origin == :outside { variable.is_shared = @named_locals.has(first) }
-  if @target.saves_receivers or not words.leads_to_member(rest) {
+  if @target.saves_receivers or not words.leads_to_member(rest, @target) {
     return Callee { start: :variable(variable), rest }
   }
 
@@ -448,7 +448,7 @@ fn Resolver.receiver(edit self, variable: Variable, path: Str, method: Str) -> S
 
   // If a is null, `a?.b.run()` skips the call, but `t1.run()` would throw.
   pattern = Pattern { pieces: [:hole(0), :text(path)] }
-  notation: Notation = if words.outermost(path).contains("?.")
+  notation: Notation = if words.outermost(path, @target).contains("?.")
       and not method.trim_start().starts_with("?.") {
     :fragment(pattern, Box.of(Problem.splits_optional_chain("{variable.name}{path}{method}")))
   } else {
@@ -465,7 +465,7 @@ fn Resolver.receiver(edit self, variable: Variable, path: Str, method: Str) -> S
 // A receiver could be, but it's refused on every target alike.
 fn Resolver.check_unchanged_since(self, id: Int, function: Str) {
   bracket = function.find_in(brackets) else return
-  for name in words.variables_in(function[bracket..]) {
+  for name in words.variables_in(function[bracket..], @target) {
     if @is_assigned_since(id, Identity { name, origin: :outside }) {
       fail Problem.function_changes(function, name)
     }
@@ -491,14 +491,14 @@ fn Resolver.use_feature(edit self, feature: Feature) {
 // Keeps the emitted code from hiding anything that a piece of the target's own text refers to. The
 // names that are made up avoid even a field or a word in a plain string, since that costs nothing.
 fn Resolver.note_outside_text(edit self, text: Str) {
-  @outside_names.extend(words.names_in(text))
+  @outside_names.extend(words.names_in(text, @target))
   @mentioned_names.extend(words.all_words_in(text))
 }
 
 // The same, for text that runs, and so may read or change what it names.
 fn Resolver.note_code(edit self, text: Str) {
   @note_outside_text(text)
-  @named_locals.extend(words.variables_in(text).filter(name => @locals.has(name)))
+  @named_locals.extend(words.variables_in(text, @target).filter(name => @locals.has(name)))
 }
 
 // An operator that isn't in the table can't be guessed at, since it might short-circuit or assign.

@@ -30,19 +30,21 @@ pub fn Syntax.new(target: Target) -> Syntax {
 
   Syntax {
     target,
-    conditional: target.conditional.map(text => parse(text, ["condition", "then", "otherwise"])),
-    define: parse(target.define, ["value"], ["name", "type"]),
-    declare: target.declare.map(text => parse(text, [], ["name", "type"])),
-    assign: parse(target.assign, ["value"], ["name"]),
-    perform: parse(target.perform, ["value"]),
-    return_value: parse(target.return_value, ["value"]),
-    throw_value: target.throw_value.map(text => parse(text, ["value"])),
-    if_start: parse(target.if_start, ["condition"]),
-    else_if: target.else_if.map(text => parse(text, ["condition"])),
-    while_start: parse(target.while_start, ["condition"]),
-    do_while_end: target.do_while.map(lines => parse(lines.end, ["condition"])),
-    named_handler: target.handler_start.map(start => parse(start.named, [], ["name"])),
-    named_kind: target.kind_start.map(start => parse(start.named, ["kind"], ["name"])),
-    unnamed_kind: target.kind_start.map(start => parse(start.unnamed, ["kind"])),
+    conditional: target.conditional.map(text => parse(text, target, [
+      "condition", "then", "otherwise",
+    ])),
+    define: parse(target.define, target, ["value"], ["name", "type"]),
+    declare: target.declare.map(text => parse(text, target, [], ["name", "type"])),
+    assign: parse(target.assign, target, ["value"], ["name"]),
+    perform: parse(target.perform, target, ["value"]),
+    return_value: parse(target.return_value, target, ["value"]),
+    throw_value: target.throw_value.map(text => parse(text, target, ["value"])),
+    if_start: parse(target.if_start, target, ["condition"]),
+    else_if: target.else_if.map(text => parse(text, target, ["condition"])),
+    while_start: parse(target.while_start, target, ["condition"]),
+    do_while_end: target.do_while.map(lines => parse(lines.end, target, ["condition"])),
+    named_handler: target.handler_start.map(start => parse(start.named, target, [], ["name"])),
+    named_kind: target.kind_start.map(start => parse(start.named, target, ["kind"], ["name"])),
+    unnamed_kind: target.kind_start.map(start => parse(start.unnamed, target, ["kind"])),
   }
 }

@@ -130,6 +130,11 @@ pub data Target {
   // copy it. If this is false, a receiver is never copied, and its call can't assign to it.
   saves_receivers: Bool = false,
 
+  // These say that /…/ can be a regular expression, and that a string in backticks can have code
+  // inside ${…}, as in JavaScript.
+  has_regular_expressions: Bool = false,
+  has_templates: Bool = false,
+
   // These are the words that can't be a variable's name.
   keywords: List<Text> = [],
 }

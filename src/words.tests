@@ -1,4 +1,9 @@
-test is_self_contained {
+import ./spans { spans_by_line }
+import ../targets { c, javascript, python }
+
+fn holds_together(text: Str) -> Bool { is_self_contained(text, javascript) }
+
+test holds_together {
   "1.5"                   => true
   `"a \" + b"`            => true
   "[1, 2]"                => true
@@ -15,12 +20,12 @@ test is_self_contained {
 
 test "names are told from fields and strings" {
   text = `größe.log("a b", ...rest)`
-  expect names_in(text) == ["größe", "rest"]
+  expect names_in(text, javascript) == ["größe", "rest"]
   expect all_words_in(text) == ["größe", "log", "a", "b", "rest"]
 }
 
 test "no text is lost by splitting it into lines" (text: Text) {
-  expect code_lines(text).join("\n") == text
+  expect spans_by_line(text, each(c, javascript, python)).map(span => span.text).join("") == text
 }
 
 test "a number is told from text that only starts like one" {

@@ -1,0 +1,166 @@
+// Tells the code in the target's own text from its strings and regular expressions.
+
+import ./target { Target }
+import ./words { is_word_byte }
+
+const quotes = ascii_set("\"'`")
+
+// An operand follows each of these, so a slash after one doesn't divide.
+const words_before_operands: List<Text> = [
+  "await", "case", "delete", "do", "else", "in", "instanceof", "return", "throw", "typeof", "void",
+  "yield",
+]
+
+pub type Kind = code | string | regular_expression | line_break
+
+// A piece of the text, with the marks that start and end it.
+pub data Span { text: Str, kind: Kind }
+
+pub fn spans(text: Str, target: Target) -> List<Span> {
+  // If a quote is never closed, none of them can be trusted to start a string.
+  scan(text, target, has_strings: true)
+    else scan(text, target, has_strings: false)
+    else panic("only a string has to be closed")
+}
+
+// The same, with a `line_break` wherever a line starts that can be indented. One in a string can't
+// be, and brackets may be a string too, as in Lua. An empty line needn't be.
+pub fn spans_by_line(text: Str, target: Target) -> List<Span> {
+  var found = List<Span>(), start = 0, depth = 0
+  for span in spans(text, target) {
+    end = start + span.text.size
+    if span.kind == :code {
+      span_start = start
+      for at in span_start..end {
+        if text[at] is '(' | '[' | '{' { depth += 1 }
+        if text[at] is ')' | ']' | '}' { depth -= 1 }
+        if text[at] == '\n' and depth <= 0 and text.get(at + 1) is some(next) and next != '\n' {
+          found.push(Span { text: text[start..at], kind: span.kind })
+          found.push(Span { text: "\n", kind: :line_break })
+          start = at + 1
+        }
+      }
+    }
+
+    found.push(Span { text: text[start..end], kind: span.kind })
+    start = end
+  }
+
+  found
+}
+
+fn scan(text: Str, target: Target, has_strings: Bool) -> List<Span>? {
+  var scanner = Scanner { text, target, has_strings }, found = List<Span>(), code_start = 0
+  while scanner.at < text.size {
+    start = scanner.at
+    kind = try scanner.step()
+
+    // A template's holes are part of it.
+    while not scanner.braces.is_empty() { _ = try scanner.step() }
+
+    if kind != :code {
+      found.push(Span { text: text[code_start..start], kind: :code })
+      found.push(Span { text: text[start..scanner.at], kind })
+      code_start = scanner.at
+    }
+  }
+
+  found.push(Span { text: text[code_start..], kind: :code })
+  found
+}
+
+type Brace = template_hole | plain
+
+type Scanner {
+  text: Str,
+  target: read Target,
+  has_strings: Bool,
+  at: Size = 0,
+
+  // Where the last thing that wasn't a space ended.
+  token_end: Size = 0,
+
+  // The braces that are open inside a template.
+  braces: List<Brace> = [],
+}
+
+// Moves past a byte of code, or all of anything else. Returns none if a string isn't closed.
+fn Scanner.step(edit self) -> Kind? {
+  rest = @text.bytes[@at..]
+  byte = try rest.first()
+  is_template = byte == '`' or (byte == '}' and @braces.last() is some(:template_hole))
+  if @has_strings and @target.has_templates and is_template {
+    size = try template_part_size(rest)
+    if byte == '}' { _ = @braces.pop() }
+    if rest[size - 1] == '{' { @braces.push(:template_hole) }
+    return @pass(size, :string)
+  }
+
+  if @has_strings and quotes.has(byte) { return @pass(try string_size(rest), :string) }
+  if byte == '/'
+      and @target.has_regular_expressions
+      and expects_operand(@text[..@token_end])
+      and regular_expression_size(rest) is some(size) {
+    return @pass(size, :regular_expression)
+  }
+
+  if byte == '{' and not @braces.is_empty() { @braces.push(:plain) }
+  if byte == '}' { _ = @braces.pop() }
+  @pass(1, :code)
+}
+
+fn Scanner.pass(edit self, size: Size, kind: Kind) -> Kind {
+  is_space = @text[@at].is_space()
+  @at += size
+  if not is_space { @token_end = @at }
+  kind
+}
+
+// Returns the size of the string that the text starts with, which may have triple quotes.
+fn string_size(text: [u8]) -> Size? {
+  claim if result is some(size) { 0 < size <= text.size }
+
+  quote = if text.starts_with([text[0]; 3]) { text[..3] } else { text[..1] }
+  var at = quote.size
+  while at <= text.size - quote.size {
+    if text[at..].starts_with(quote) { return at + quote.size }
+    at += if text[at] == '\\' { 2 } else { 1 }
+  }
+
+  none
+}
+
+// The same for a part of a template, up to the start of its next hole or else to its end.
+fn template_part_size(text: [u8]) -> Size? {
+  var at = 1
+  while at < text.size {
+    if text[at] == '`' { return at + 1 }
+    if text[at..].starts_with(`${`) { return at + 2 }
+    at += if text[at] == '\\' { 2 } else { 1 }
+  }
+
+  none
+}
+
+// The same for a regular expression, which ends on its line, and not inside a class such as [/].
+fn regular_expression_size(text: [u8]) -> Size? {
+  var at = 1, is_in_class = false
+  while at < text.size and text[at] != '\n' {
+    if text[at] == '/' and not is_in_class { return at + 1 }
+    if text[at] is '[' | ']' { is_in_class = text[at] == '[' }
+    at += if text[at] == '\\' { 2 } else { 1 }
+  }
+
+  none
+}
+
+// Whether a slash after this code would have nothing to divide.
+fn expects_operand(code: Str) -> Bool {
+  last = code.bytes.last() else return true
+  if is_word_byte(last) {
+    start = (code.bytes.find_last_where(byte => not is_word_byte(byte)) else -1) + 1
+    return words_before_operands.has(code[start..]) and not code[..start].ends_with(".")
+  }
+
+  not (quotes.has(last) or last is ')' | ']' | '}' | '.' or code.last_bytes(2) is "++" | "--")
+}
