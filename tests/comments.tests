@@ -25,3 +25,82 @@ test "nor is its last comma taken to protect an operand" {
   expect python_for(:form("f(2 *  # twice,\n$1)", :writes, [plus(a, b)]))
     == "f(2 *  # twice,\n(a + b))"
 }
+
+// "n" is a local, and the trees have no other word of these.
+const sayings: List<Text> = [
+  "'",
+  `"`,
+  "`",
+  "'''",
+  "(",
+  ")",
+  "[",
+  "]",
+  `{`,
+  `}`,
+  ",",
+  " = ",
+  ".",
+  "->",
+  "#",
+  "//",
+  "/* ",
+  `\ `,
+  " n ",
+  " new ",
+]
+
+// Emits the comment in each place where the text around it is read.
+fn code_with(comment: Str, target: Target) -> Text {
+  sum = plus(a, b)
+  items: List<Expr> = [
+    :declare("mine", a),
+    :statement("f() {comment}\ng() {comment}\nh('''\n''')", []),
+    :statement("f({comment} mine {comment})\ng(2 * {comment}$1, {comment}$2 {comment})", [
+      sum,
+      sum,
+    ]),
+    call("f", [:variable("n"), :block([:statement("g({comment})", []), a])]),
+    call("rows[{comment} 0].run", [:assign("n", a)]),
+    call("f", [:form("$1 + {comment} 1", :pure, [a]), :literal("1 + {comment} 1")]),
+    :return_value(:infix(:form("f({comment} $1) - f({comment})", :pure, [a]), "*", number(2))),
+  ]
+
+  own = Target { ..target, default_type: "long", if_end: "end {comment}\nend {comment}" }
+  emit(:when(a, :block(items)), own, Options { locals: ["n"] }).text
+}
+
+test "what a comment says makes no difference to the code around it" (picks: [u8]) {
+  (target, start, end) = each(
+    (python, "#", "\n"),
+    (javascript, "//", "\n"),
+    (javascript, "/*", "*/"),
+    (c, "//", "\n"),
+    (c, "/*", "*/"),
+  )
+
+  said = "~{picks.map(pick => sayings[Int(pick) % sayings.size]).join("")}"
+  expect code_with("{start}{said}{end}", target)
+    == code_with("{start}~{end}", target).replace("~", said)
+}
+
+test "nothing in a string, a regular expression or another language starts a comment" {
+  (text, target) = each(
+    (`"#"`, python),
+    ("a // b", python),
+    ("this.#out", javascript),
+    (`'http://'`, javascript),
+    (`/\//, /[/*]/`, javascript),
+    ("`$\{a /* ` */} //`", javascript),
+    (`"/*"`, c),
+  )
+
+  statement = Expr.statement("f({text.replace("$", "$$")})\ng()", [])
+  expect emit(statement, target, Options { depth: 1 }).text.contains("\n{target.indent}g()")
+}
+
+test "a spread or a keyword argument is printed as it is after any comment" {
+  (comment, pattern) = (each("# first", "# old=1,"), each("*$1", "key=$1"))
+  expect python_for(:form("f({comment}\n$1)", :writes, [:form(pattern, :reads, [a])]))
+    == "f({comment}\n{pattern.replace("$1", "a")})"
+}
