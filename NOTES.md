@@ -13,6 +13,7 @@
 10. Whichever call throws, the side effects, and the variables that can still be seen, are just as my tree has them.
 11. A do-while's body is printed only once.
 12. A `continue_loop` in a do-while's condition starts the condition again. The body doesn't repeat until the condition has come out true.
+13. What a comment says never changes what the code does.
 
 ## Other rules
 - A conditional is an embedded statement only if the target has no conditional expression, or if something inside it is a statement.
@@ -40,6 +41,7 @@
 - A comparison is negated with "not", and never turned around, since that would be wrong for a NaN.
 - Every declaration in one piece of code has its own name, even in blocks that don't overlap. The first to be printed keeps the name, and the others get `_2`, `_3` and so on.
 - A declaration is also renamed if its name is a word in a string that may interpolate, which is one with `{`, `$` or `\(` in it.
+- A word in a comment may get a declaration renamed, but it never counts as naming a local. A `$` in a pattern's comment still starts a hole, unless it's doubled.
 - Temporaries are numbered from 1 in the order that they're printed, and skip any word that's in the tree's text.
 - A name is made of letters, digits, `_`, `$` and characters outside ASCII, and doesn't start with a digit. Names are compared byte by byte, although Python takes some lookalikes outside ASCII for one name, such as the micro sign and the Greek mu.
 - Each line of a `statement` or of a target's pattern is indented, unless it starts inside quotes or brackets. A literal's lines never are, so that's the place for a heredoc.

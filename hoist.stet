@@ -12,6 +12,9 @@ import ./src/resolve { Resolved, resolve }
 import ./src/syntax { Syntax }
 import ./src/target as description
 
+pub type Mark = description.Mark
+
+pub type Comment = description.Comment
 pub type DoWhile = description.DoWhile
 pub type Effect = effect.Effect
 pub type Expr = expr.Expr

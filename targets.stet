@@ -5,7 +5,7 @@
 
 pub module
 
-import ./hoist { DoWhile, Effect, Grouping, HandlerStart, Operator, ReadsObjects, Target }
+import ./hoist { Comment, DoWhile, Effect, Grouping, HandlerStart, Operator, ReadsObjects, Target }
 
 // Makes a row of a precedence table from symbols with spaces between them, such as "+ -".
 pub fn operators(
@@ -19,6 +19,8 @@ pub fn operators(
 }
 
 fn word_list(text: Str) -> List<Text> { text.words().map(word => copy word) }
+
+const c_comments: List<Comment> = [Comment { start: "//" }, Comment { start: "/*", end: "*/" }]
 
 pub const javascript: Target = Target {
   infix_operators: [
@@ -43,6 +45,7 @@ pub const javascript: Target = Target {
   cleanup_start: `} finally {`,
   indent: "  ",
   saves_receivers: true,
+  comments: c_comments,
   has_regular_expressions: true,
   has_templates: true,
   keywords: word_list("""
@@ -103,6 +106,7 @@ pub const python: Target = Target {
   cleanup_start: "finally:",
   empty_body: "pass",
   saves_receivers: true,
+  comments: [Comment { start: "#" }],
   keywords: word_list("""
     False None True and as assert async await break class continue def del elif else except finally
     for from global if import in is lambda nonlocal not or pass raise return try while with yield
@@ -134,6 +138,7 @@ pub const c: Target = Target {
   do_while: DoWhile { start: `do {`, end: `} while ($condition);` },
   boolean_type: "_Bool",
   evaluates_in_order: false,
+  comments: c_comments,
   keywords: word_list("""
     NULL alignas alignof asm auto bool break case char const constexpr continue default do double
     else enum errno extern false float for goto if inline int long nullptr register restrict return

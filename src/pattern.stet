@@ -8,7 +8,7 @@ const empty_hole = "[]"
 const hole_letters = ascii_set_where(c => c is 'a'..='z' | '0'..='9')
 
 // A hole holds the position of its filling. Two pieces of text are never next to each other.
-pub type Piece = text(Text) | hole(Size) | line_break
+pub type Piece = text(Text) | comment(Text) | hole(Size) | line_break
 
 pub data Pattern { pieces: List<Piece> = [] }
 
@@ -72,6 +72,7 @@ fn from_outline(outline: Str, take holes: Deque<Hole>, target: Target) -> Patter
 fn Pattern.add(edit self, text: Str, kind: Kind) {
   if text.is_empty() { return }
   if kind == :line_break { return @pieces.push(:line_break) }
+  if kind == :comment { return @pieces.push(:comment(text)) }
   if edit @pieces.last() is some(:text(last)) { last.add(text) } else { @pieces.push(:text(text)) }
 }
 
@@ -80,7 +81,7 @@ pub fn Pattern.fill(self, fillings: [Text], indentation: Str = "") -> Text {
   var filled = ""
   for piece in @pieces {
     match piece {
-      :text(text) => filled.add(text)
+      :text(text) | :comment(text) => filled.add(text)
       :hole(position) => filled.add(fillings[position])
       :line_break => filled.add("\n{indentation}")
     }
@@ -93,7 +94,7 @@ pub fn Pattern.fill(self, fillings: [Text], indentation: Str = "") -> Text {
 pub fn Pattern.outline(self) -> Text {
   @pieces
     .map(piece => match piece {
-      :text(text) => copy text
+      :text(text) | :comment(text) => copy text
       :hole(_) => empty_hole
       :line_break => "\n"
     })
@@ -107,7 +108,7 @@ pub fn Pattern.is_delimited(self, at: Size) -> Bool {
   match @pieces.get(at + 1) {
     some(:text(after)) => before.trim_end().bytes.last() is some('(' | '[' | '{' | ',')
       and after.trim_start().get(0) is some(')' | ']' | '}' | ',')
-    some(:hole(_) | :line_break) => false
+    some(:comment(_) | :hole(_) | :line_break) => false
     none => before.ends_with(" = ")
   }
 }

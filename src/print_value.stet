@@ -14,7 +14,13 @@ const loosest = -1
 const no_suffix_rank = 256  // A number can't be followed by a dot, nor a brace start a statement.
 const tightest = 257
 
-data Printed { text: Text, rank: Int }
+data Printed {
+  text: Text,
+  rank: Int,
+
+  // Whether it's only an argument, such as a spread, which no language takes in parentheses.
+  is_fragment: Bool = false,
+}
 
 // Returns the text, in parentheses if its rank is below the one that its place needs.
 fn Printed.at_rank(take self, needed: Int) -> Text {
@@ -90,6 +96,7 @@ fn print_operation(notation: Notation, take operands: List<Printed>, syntax: Syn
     :form(pattern) | :fragment(pattern, _) => Printed {
       text: fill_form(pattern, operands),
       rank: text_rank(pattern.outline(), syntax),
+      is_fragment: notation is :fragment(_, _),
     }
     :statement(_) => panic("a statement is never left inside an expression")
   }
@@ -99,8 +106,9 @@ fn fill_form(pattern: Pattern, operands: [Printed], indentation: Str = "") -> Te
   var fillings: List<Text> = List.filled(operands.size, "")
   for at, piece in pattern.pieces {
     :hole(position) = piece else continue
-    fillings[position] =
-      (copy operands[position]).at_rank(if pattern.is_delimited(at) { loosest } else { tightest })
+    operand = operands[position]
+    needed = if operand.is_fragment or pattern.is_delimited(at) { loosest } else { tightest }
+    fillings[position] = (copy operand).at_rank(needed)
   }
 
   pattern.fill(fillings, indentation)

@@ -8,6 +8,7 @@ import ./options { Options }
 import ./pattern { Pattern, parse }
 import ./problem { Feature, Problem }
 import ./scope { Scope }
+import ./spans { without_comments }
 import ./target { Operator, Target, do_while_texts, feature_texts, own_texts }
 import ./term {
   Shape, Start, Term, are_items, are_operands, is_handler, is_part, is_plain, is_plain_shape,
@@ -172,7 +173,7 @@ fn Resolver.shape(edit self, expr: Expr, type_name: Text?) -> Shape {
       // Only an assignment gets such a receiver saved, which does no harm if it's a pointer.
       if unsaved is some(receiver)
           and @is_assigned_since(name_id, receiver.identity())
-          and not rest.trim_start().starts_with("->") {
+          and not words.outermost(rest, @target).trim_start().starts_with("->") {
         fail Problem.receiver_changes(function, receiver.name)
       }
 
@@ -449,7 +450,7 @@ fn Resolver.receiver(edit self, variable: Variable, path: Str, method: Str) -> S
   // If a is null, `a?.b.run()` skips the call, but `t1.run()` would throw.
   pattern = Pattern { pieces: [:hole(0), :text(path)] }
   notation: Notation = if words.outermost(path, @target).contains("?.")
-      and not method.trim_start().starts_with("?.") {
+      and not words.outermost(method, @target).trim_start().starts_with("?.") {
     :fragment(pattern, Box.of(Problem.splits_optional_chain("{variable.name}{path}{method}")))
   } else {
     :form(pattern)
@@ -464,8 +465,9 @@ fn Resolver.receiver(edit self, variable: Variable, path: Str, method: Str) -> S
 // The rest of a function's name is evaluated after the arguments' statements, and can't be saved.
 // A receiver could be, but it's refused on every target alike.
 fn Resolver.check_unchanged_since(self, id: Int, function: Str) {
-  bracket = function.find_in(brackets) else return
-  for name in words.variables_in(function[bracket..], @target) {
+  code = without_comments(function, @target)
+  bracket = code.find_in(brackets) else return
+  for name in words.variables_in(code[bracket..], @target) {
     if @is_assigned_since(id, Identity { name, origin: :outside }) {
       fail Problem.function_changes(function, name)
     }

@@ -1,6 +1,6 @@
-// Tells the code in the target's own text from its strings and regular expressions.
+// Tells the code in the target's own text from its strings, comments and regular expressions.
 
-import ./target { Target }
+import ./target { Comment, Target }
 import ./words { is_word_byte }
 
 const quotes = ascii_set("\"'`")
@@ -11,7 +11,7 @@ const words_before_operands: List<Text> = [
   "yield",
 ]
 
-pub type Kind = code | string | regular_expression | line_break
+pub type Kind = code | string | comment | regular_expression | line_break
 
 // A piece of the text, with the marks that start and end it.
 pub data Span { text: Str, kind: Kind }
@@ -29,11 +29,11 @@ pub fn spans_by_line(text: Str, target: Target) -> List<Span> {
   var found = List<Span>(), start = 0, depth = 0
   for span in spans(text, target) {
     end = start + span.text.size
-    if span.kind == :code {
+    if span.kind is :code | :comment {
       span_start = start
       for at in span_start..end {
-        if text[at] is '(' | '[' | '{' { depth += 1 }
-        if text[at] is ')' | ']' | '}' { depth -= 1 }
+        if span.kind == :code and text[at] is '(' | '[' | '{' { depth += 1 }
+        if span.kind == :code and text[at] is ')' | ']' | '}' { depth -= 1 }
         if text[at] == '\n' and depth <= 0 and text.get(at + 1) is some(next) and next != '\n' {
           found.push(Span { text: text[start..at], kind: span.kind })
           found.push(Span { text: "\n", kind: :line_break })
@@ -47,6 +47,16 @@ pub fn spans_by_line(text: Str, target: Target) -> List<Span> {
   }
 
   found
+}
+
+// Puts a space for each byte of a comment, so that the rest stays where it was.
+pub fn without_comments(text: Str, target: Target) -> Text {
+  var code = ""
+  for span in spans(text, target) {
+    if span.kind == :comment { code.add(" ".repeat(span.text.size)) } else { code.add(span.text) }
+  }
+
+  code
 }
 
 fn scan(text: Str, target: Target, has_strings: Bool) -> List<Span>? {
@@ -77,7 +87,7 @@ type Scanner {
   has_strings: Bool,
   at: Size = 0,
 
-  // Where the last thing that wasn't a space ended.
+  // Where the last thing that wasn't a space or a comment ended.
   token_end: Size = 0,
 
   // The braces that are open inside a template.
@@ -88,6 +98,8 @@ type Scanner {
 fn Scanner.step(edit self) -> Kind? {
   rest = @text.bytes[@at..]
   byte = try rest.first()
+  if comment_size(rest, @target.comments) is some(size) { return @pass(size, :comment) }
+
   is_template = byte == '`' or (byte == '}' and @braces.last() is some(:template_hole))
   if @has_strings and @target.has_templates and is_template {
     size = try template_part_size(rest)
@@ -110,13 +122,22 @@ fn Scanner.step(edit self) -> Kind? {
 }
 
 fn Scanner.pass(edit self, size: Size, kind: Kind) -> Kind {
-  is_space = @text[@at].is_space()
+  is_space = kind == :comment or @text[@at].is_space()
   @at += size
   if not is_space { @token_end = @at }
   kind
 }
 
-// Returns the size of the string that the text starts with, which may have triple quotes.
+// Returns the size of the comment that the text starts with, leaving out a line break that ends it.
+fn comment_size(text: [u8], comments: [Comment]) -> Size? {
+  comment =
+    try comments.max_by(each => if text.starts_with(each.start) { each.start.size } else { 0 })
+  inside = try text.strip_prefix(comment.start)
+  end = comment.end else return comment.start.size + inside.find_or_end('\n')
+  if inside.find_bytes(end) is some(at) { comment.start.size + at + end.size } else { text.size }
+}
+
+// The same for a string, which may have triple quotes.
 fn string_size(text: [u8]) -> Size? {
   claim if result is some(size) { 0 < size <= text.size }
 

@@ -2,6 +2,7 @@
 
 import ./effect { Effect }
 import ./problem { Feature }
+import ./spans { without_comments }
 import ./words
 
 // Which side of an infix operator may hold another of the same precedence without parentheses.
@@ -39,6 +40,11 @@ pub data HandlerStart { named: Text, unnamed: Text }
 
 // The lines around a do-while's body. `end` has to use $condition.
 pub data DoWhile { start: Text, end: Text }
+
+pub type Mark = Text where not it.is_empty()
+
+// How a comment is written. With no `end`, it runs to the end of its line. Comments don't nest.
+pub data Comment { start: Mark, end: Mark? = none }
 
 // Each pattern's default shows the holes that it can have. The defaults suit a language with
 // braces.
@@ -130,6 +136,9 @@ pub data Target {
   // copy it. If this is false, a receiver is never copied, and its call can't assign to it.
   saves_receivers: Bool = false,
 
+  // Nothing in a comment is read as code. If two could start at one place, the longer mark wins.
+  comments: List<Comment> = [],
+
   // These say that /…/ can be a regular expression, and that a string in backticks can have code
   // inside ${…}, as in JavaScript.
   has_regular_expressions: Bool = false,
@@ -160,8 +169,9 @@ pub fn Target.has(self, feature: Feature) -> Bool {
 }
 
 pub fn Target.is_only_an_argument(self, pattern: Str) -> Bool {
-  (@spread_prefix is some(prefix) and pattern.trim_start().starts_with(prefix))
-    or (@has_keyword_arguments and words.is_keyword_argument(pattern))
+  code = without_comments(pattern, self)
+  (@spread_prefix is some(prefix) and code.trim_start().starts_with(prefix))
+    or (@has_keyword_arguments and words.is_keyword_argument(code))
 }
 
 // Returns the pieces of the target's description that could refer to a function, a type or a value.

@@ -1,6 +1,6 @@
 // The little that the package has to know about the target's own text, such as a literal.
 
-import ./spans { spans }
+import ./spans { spans, without_comments }
 import ./target { Target }
 
 const openers = ascii_set(`"([{`)
@@ -43,7 +43,8 @@ pub fn leading_variable(text: Str) -> Str? {
 // variable. There's none if an operator would apply to the call, as in `a+b.f` or `not(a).f`.
 pub fn receiver_in(function: Str, target: Target) -> Str? {
   first = try leading_variable(function)
-  (before, some(method)) = function.trim_suffix("?.").cut_last('.') else return none
+  code = without_comments(function, target)
+  (before, some(method)) = code.trim_suffix("?.").cut_last('.') else return none
   if not is_name(member_name(method)) { return none }
   receiver = before.trim_suffix("?").trim_end()
   chain = receiver.replace("?.", ".").split('.').map(link => copy member_name(link)).join(".")
@@ -51,7 +52,7 @@ pub fn receiver_in(function: Str, target: Target) -> Str? {
   // These may be keywords, but they're objects and not operators.
   unknown = if first is "self" | "super" | "this" { chain.trim_prefix(first) } else { chain[..] }
   if is_self_contained(chain, target) and not applies_keyword(unknown, target) {
-    receiver
+    function[..receiver.size]
   } else {
     none
   }
@@ -69,15 +70,16 @@ fn member_name(text: Str) -> Str { text.trim().trim_prefix("#") }
 pub fn all_words_in(text: Str) -> List<Text> { words_after(text, _ => true) }
 
 // Returns the words that could be variables or functions, leaving out fields and plain strings.
+// Those in a comment are kept, since a needless rename is harmless.
 pub fn names_in(text: Str, target: Target) -> List<Text> {
   code = spans(text, target)
     .map(span => if span.kind == :string { code_in(span.text) } else { copy span.text })
   words_after(code.join(""), before => before.ends_with("..") or not before.ends_with("."))
 }
 
-// The same, but it takes "->" to lead to a field, as it does in C.
+// The same without comments, and it takes "->" to lead to a field, as it does in C.
 pub fn variables_in(text: Str, target: Target) -> List<Text> {
-  names_in(text.replace("->", "."), target)
+  names_in(without_comments(text, target).replace("->", "."), target)
 }
 
 // Any word in a string that may interpolate counts as code. "$x" means x in Kotlin, and $x in PHP.
@@ -127,11 +129,13 @@ pub fn outermost(text: Str, target: Target) -> Text {
   outline
 }
 
-// Leaves out each quote and bracket that opens nothing. A string becomes a single double quote.
+// Leaves out each quote and bracket that opens nothing. A string becomes a single double quote, and
+// a comment a space.
 fn bare_code(text: Str, target: Target) -> Text {
   spans(text, target)
     .map(span => match span.kind {
       :string => "\""
+      :comment => " "
       :regular_expression if span.text.find_in(quotes_and_brackets) is not none => "/"
       else => span.text
     })

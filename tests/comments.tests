@@ -1,6 +1,6 @@
 // What a comment says never changes what the code does.
 
-import hoist { Expr, Options, Target, emit }
+import hoist { Comment, Expr, Options, Target, emit }
 import hoist/targets { c, javascript, python }
 import ./trees { a, b, call, number, plus, python_for }
 
@@ -103,4 +103,24 @@ test "a spread or a keyword argument is printed as it is after any comment" {
   (comment, pattern) = (each("# first", "# old=1,"), each("*$1", "key=$1"))
   expect python_for(:form("f({comment}\n$1)", :writes, [:form(pattern, :reads, [a])]))
     == "f({comment}\n{pattern.replace("$1", "a")})"
+}
+
+test "a target of one's own has no comments until it says how they're written" {
+  statement = Expr.statement("f() -- (\n--[[ (\n' ]] g('')\nh()", [])
+  plain = Target { infix_operators: [], prefix_operators: [], perform: "$value", indent: ">" }
+  expect emit(statement, plain, Options { depth: 1 }).text == ">f() -- (\n--[[ (\n' ]] g('')\nh()\n"
+
+  lua = Target {
+    ..plain,
+    comments: [Comment { start: "--" }, Comment { start: "--[[", end: "]]" }],
+  }
+
+  expect emit(statement, lua, Options { depth: 1 }).text
+    == ">f() -- (\n>--[[ (\n>' ]] g('')\n>h()\n"
+}
+
+test "a comment in a call's name doesn't hide its receiver" {
+  function = "a.out // see b.c\n.write"
+  expect emit(call(function, [:block([call("rotate", []), b])]), javascript).text
+    == "let t1 = a.out;\nrotate();\nt1 // see b.c\n.write(b);\n"
 }
