@@ -124,3 +124,19 @@ test "a comment in a call's name doesn't hide its receiver" {
   expect emit(call(function, [:block([call("rotate", []), b])]), javascript).text
     == "let t1 = a.out;\nrotate();\nt1 // see b.c\n.write(b);\n"
 }
+
+const noted = Expr.form("$1 + 1  # note", :pure, [a])
+
+test "a comment at the end of an operand or a condition doesn't swallow what follows" {
+  value = each(noted, Expr.literal("a + 1  # note"))
+  expect python_for(:return_value(:infix(value, "*", b))) == "return (a + 1  # note\n) * b"
+  expect python_for(call("f", [value, b])) == "f(a + 1  # note\n, b)"
+  expect python_for(:form("f($1)", :writes, [value])) == "f(a + 1  # note\n)"
+  expect python_for(:when(value, :break_loop)) == "if (a + 1  # note\n):\n    break"
+  expect python_for(:while_loop(value, :break_loop)) == "while (a + 1  # note\n):\n    break"
+}
+
+test "one at the end of a statement is left there" {
+  expect python_for(:block([:assign("b", noted), :return_value(noted)]))
+    == "b = a + 1  # note\nreturn a + 1  # note"
+}
