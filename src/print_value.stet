@@ -3,6 +3,7 @@
 import ./code { Notation, Operation, Value }
 import ./names { Names }
 import ./pattern { Pattern }
+import ./spans { ends_in_comment }
 import ./syntax { Syntax }
 import ./target { Operator }
 import ./words
@@ -20,15 +21,28 @@ data Printed {
 
   // Whether it's only an argument, such as a spread, which no language takes in parentheses.
   is_fragment: Bool = false,
+
+  // Whether a comment would swallow the rest of its line.
+  ends_in_comment: Bool = false,
 }
 
 // Returns the text, in parentheses if its rank is below the one that its place needs.
 fn Printed.at_rank(take self, needed: Int) -> Text {
-  if @rank >= needed { @text } else { "({@text})" }
+  text = if @ends_in_comment { "{@text}\n" } else { take @text }
+  if @rank >= needed { text } else { "({text})" }
 }
 
+// This is for a value that ends its statement, where a comment can stay open.
 pub fn print_value(value: Value, syntax: Syntax, edit names: Names) -> Text {
-  print(value, syntax, edit names).at_rank(loosest)
+  printed = print(value, syntax, edit names)
+  if printed.rank >= loosest { take printed.text } else { printed.at_rank(loosest) }
+}
+
+// Python only allows the line break after a comment inside parentheses.
+pub fn print_condition(value: Value, syntax: Syntax, edit names: Names) -> Text {
+  printed = print(value, syntax, edit names)
+  needed = if printed.ends_in_comment { tightest } else { loosest }
+  printed.at_rank(needed)
 }
 
 pub fn print_performed(value: Value, syntax: Syntax, edit names: Names, indentation: Str) -> Text {
@@ -45,11 +59,11 @@ fn print(value: Value, syntax: Syntax, edit names: Names) -> Printed {
   claim if value.is_all_outside() { identical(names, old names) }
 
   match value {
-    :literal(text) => Printed { text, rank: literal_rank(text, syntax) }
-    :boolean(is_true) => {
-      text = if is_true { syntax.target.true_value } else { syntax.target.false_value }
-      Printed { text, rank: literal_rank(text, syntax) }
-    }
+    :literal(text) => print_literal(text, syntax)
+    :boolean(is_true) => print_literal(
+      if is_true { syntax.target.true_value } else { syntax.target.false_value },
+      syntax,
+    )
     :variable(variable) => Printed { text: names.name_of(variable), rank: tightest }
     :apply(operation, operands) => print_operation(
       operation.notation,
@@ -97,6 +111,7 @@ fn print_operation(notation: Notation, take operands: List<Printed>, syntax: Syn
       text: fill_form(pattern, operands),
       rank: text_rank(pattern.outline(), syntax),
       is_fragment: notation is :fragment(_, _),
+      ends_in_comment: ends_in_comment(pattern.outline(), syntax.target),
     }
     :statement(_) => panic("a statement is never left inside an expression")
   }
@@ -127,6 +142,14 @@ fn print_infix(operator: Operator, take left: Printed, take right: Printed) -> P
   text.add(" {operator.symbol} ")
   text.add(right.at_rank(if operator.grouping == :right { rank } else { rank + 1 }))
   Printed { text, rank }
+}
+
+fn print_literal(text: Str, syntax: Syntax) -> Printed {
+  Printed {
+    text,
+    rank: literal_rank(text, syntax),
+    ends_in_comment: ends_in_comment(text, syntax.target),
+  }
 }
 
 // A negative number is read as a prefix operator and its operand.

@@ -3,7 +3,7 @@
 import ./code { Clause, Operation, Statement, Value, adds_no_variables }
 import ./names { Names }
 import ./pattern { Pattern }
-import ./print_value { print_performed, print_value }
+import ./print_value { print_condition, print_performed, print_value }
 import ./problem { Problem }
 import ./spans { spans_by_line }
 import ./syntax { Syntax }
@@ -44,14 +44,14 @@ fn Printer.statement(edit self, statement: Statement) {
     :perform(value) =>
       @fill(syntax.perform, [print_performed(value, syntax, edit @names, @indentation())])
     :branch(condition, then, otherwise) => {
-      @line_with(syntax.if_start, condition)
+      @line_testing(syntax.if_start, condition)
       @body(then)
       @otherwise(otherwise)
       if target.if_end is some(end) { @line(end) }
     }
     :repeat(condition, body) => {
       match condition {
-        some(value) => @line_with(syntax.while_start, value)
+        some(value) => @line_testing(syntax.while_start, value)
         none => @line(target.endless_loop_start)
       }
 
@@ -61,7 +61,7 @@ fn Printer.statement(edit self, statement: Statement) {
     :do_while(body, :condition(value)) => {
       @line(target.do_while?.start else panic(lacked_do_while))
       @body(body)
-      @line_with(syntax.do_while_end else panic(lacked_do_while), value)
+      @line_testing(syntax.do_while_end else panic(lacked_do_while), value)
     }
     :do_while(body, :statements(test)) => {
       // This needs no `empty_body`, since the test is only left out after a jump.
@@ -106,7 +106,7 @@ fn Printer.otherwise(edit self, statements: [Statement]) {
 
   syntax = @syntax
   if statements is [:branch(condition, then, rest)] and syntax.else_if is some(else_if) {
-    @line_with(else_if, condition)
+    @line_testing(else_if, condition)
     @body(then)
     @otherwise(rest)
   } else if not statements.is_empty() {
@@ -148,6 +148,10 @@ fn Printer.declaration(edit self, variable: Variable, initial: Value?) {
 }
 
 fn Printer.line_with(edit self, pattern: Pattern, value: Value) { @fill(pattern, [@value(value)]) }
+
+fn Printer.line_testing(edit self, pattern: Pattern, condition: Value) {
+  @fill(pattern, [print_condition(condition, @syntax, edit @names)])
+}
 
 fn Printer.fill(edit self, pattern: Pattern, fillings: [Text]) {
   indentation = @indentation()

@@ -59,6 +59,11 @@ pub fn without_comments(text: Str, target: Target) -> Text {
   code
 }
 
+// Whether more text on the same line would be part of a comment.
+pub fn ends_in_comment(text: Str, target: Target) -> Bool {
+  spans("{text} ", target) is [.., Span { kind: :comment, .. }, Span { text: "", .. }]
+}
+
 fn scan(text: Str, target: Target, has_strings: Bool) -> List<Span>? {
   var scanner = Scanner { text, target, has_strings }, found = List<Span>(), code_start = 0
   while scanner.at < text.size {
