@@ -1,11 +1,11 @@
 // The text that names a call's function.
 
-import hoist { Expr, emit }
-import hoist/targets { javascript }
+import hoist { Expr, Options, emit }
+import hoist/targets { javascript, python }
 import ./reader { small_target }
 import ./support/model { Machine }
 import ./support/random_trees { Trees }
-import ./trees { a, b, number, python_for }
+import ./trees { a, act, b, call, number, python_for, x }
 
 test "a string's prefix isn't taken for a variable" {
   expect python_for(:block([:declare("b", a), :call("b''.join", :writes, [b])]))
@@ -19,8 +19,8 @@ test "nor is a keyword that starts a call" {
 
 // Returns the call's last line, where its first word has been declared and then assigned to.
 fn called_after_assigning(function: Str) -> Text {
-  call = Expr.call(function, :writes, [:block([:assign("b", a), a])])
-  copy python_for(:block([:declare("b", a), call])).lines().last() else panic("there's a call")
+  use = Expr.call(function, :writes, [:block([:assign("b", a), a])])
+  copy python_for(:block([:declare("b", a), use])).lines().last() else panic("there's a call")
 }
 
 // Only a variable's earlier value is used.
@@ -81,4 +81,21 @@ test "a local is treated as a global wherever a call's name mentions it, after i
   mention = Expr.call(function, :writes, [])
   expect python_for(:call("f", :writes, [a, :block([mention, number(0)])]))
     == "t1 = a\n{function}()\nf(t1, 0)"
+}
+
+const replacing_db = Expr.block([:assign("db", :variable("other")), x])
+
+test "an awaited method runs on the object from before its arguments" {
+  expect python_for(call("await db.write", [replacing_db]))
+    == "t1 = db\ndb = other\nawait t1.write(x)"
+}
+
+test "the variable after `await` or `new` is the declared one" {
+  tree = Expr.block([:declare("db", act("connect")), call("await db.write", [x])])
+  expect python_for(tree) == "db = connect()\nawait db.write(x)"
+  expect emit(tree, python, Options { reserved: ["db"] }).text
+    == "db_2 = connect()\nawait db_2.write(x)\n"
+
+  row = Expr.block([:declare("Row", act("pick")), :return_value(call("new Row", [x]))])
+  expect emit(row, javascript).text == "let Row = pick();\nreturn new Row(x);\n"
 }
