@@ -1,6 +1,6 @@
 // The text that names a call's function.
 
-import hoist { Expr, Options, emit }
+import hoist { Expr, Options, Target, emit }
 import hoist/targets { javascript, python }
 import ./reader { small_target }
 import ./support/model { Machine }
@@ -98,4 +98,37 @@ test "the variable after `await` or `new` is the declared one" {
 
   row = Expr.block([:declare("Row", act("pick")), :return_value(call("new Row", [x]))])
   expect emit(row, javascript).text == "let Row = pick();\nreturn new Row(x);\n"
+}
+
+test "a call picks the same function with `await` or `new` before its name as without" {
+  prefix = each("await ", "new ", "await  new\t", "await\n")
+  function = each("db", "db.write", "db?.write", "db[i]", "db[i].write", "db().write")
+  (declared, argument) = (each("db", "i", "unused"), each(x, replacing_db))
+  options = Options { reserved: each<List<Text>>([], ["db"]) }
+  start = Expr.declare(declared, a)
+
+  // The receiver is saved as a whole without the prefix, so this target saves neither.
+  target = Target { ..javascript, saves_receivers: false }
+  prefixed = answer(:block([start, call(prefix + function, [argument])]), target, options)
+  expect prefixed?.replace(prefix, "")
+    == answer(:block([start, call(function, [argument])]), target, options)
+}
+
+// Returns the code, or none if the tree is refused.
+fn answer(tree: Expr, target: Target, options: Options = Options {}) -> Text? {
+  emit(tree, target, options).text catch _ { return none }
+}
+
+test "no outside variable in a name is read after the arguments have assigned to it" {
+  start = each("", "await ", "new ", "yield ", "not ", "*", "!", "a+", "a + ", "await /**/ ")
+  function = start + each("db", "db.write", "db[0].write", "(db).write", "rows[db].write")
+  if answer(call(function, [replacing_db]), javascript) is some(code) {
+    expect code.cut_text("db = other;").1?.contains("db") == false
+  }
+}
+
+test "a member, a namespace or a string's prefix isn't such a variable" {
+  function = each("a.db", "a?.db", "a.#db", "a->db", "a:db", "db::run", "db''.join", "await a.db")
+  expect answer(call(function, [replacing_db]), javascript, Options { locals: ["a"] })
+    == "db = other;\n{function}(x);\n"
 }
