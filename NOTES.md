@@ -32,7 +32,8 @@
 - The words in a target's lines for a throw or a try, such as Python's `Exception`, are only kept from declarations in a tree that has a throw or a try. Likewise, those in its do-while's lines, its `true_value` and its `false_value` are only kept from them in a tree that has a do-while.
 - A local that's named in a form's or a statement's pattern, or after the first word of a call's name, is treated as a global throughout the tree.
 - A variable's address isn't saved ahead of a call, but it is ahead of an assignment to that variable.
-- A call is refused if its arguments `assign` to an outside variable that's in brackets in its name, as in `handlers[i].run`. That's so even on a target that saves receivers.
+- A call is refused if its arguments `assign` to an outside variable that's in brackets or after an operator in its name, as in `handlers[i].run` or `yield db.write`, unless that operator is a leading `await` or `new`. That's so even on a target that saves receivers.
+- The variable after a leading `await` or `new` counts on every target, and after several, as in `await new Row`.
 - A method may also be written `?.run`, `.run?.` or `.#run`. A name in which an operator applies to the whole call, such as `a+b.run` or `await(a).run`, has no receiver.
 - On a target that doesn't save receivers, a call is a method if its variable is followed by `.`, `:` or `->`, with only indexes, `?` and `!` between. The variable in `fn`, `handlers[0]` or `get().run` holds a function, and is saved like any operand.
 - A call such as `a?.b.run` is refused if its receiver has to be saved, since `t1.run` would throw where `a` is null. `a?.b?.run` is accepted.

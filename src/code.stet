@@ -8,8 +8,8 @@ import ./target { Operator }
 import ./variable { Variable }
 
 pub type Notation =
-  // The first operand starts the function's name, and this is the rest, as in "items" and ".push".
-  | call(Text)
+  // The text on each side of the first operand in the function's name, as in "await " and ".write".
+  | call(Text, Text)
   | prefix(Operator)
   | infix(Operator)
   | form(Pattern)

@@ -97,8 +97,8 @@ fn print(value: Value, syntax: Syntax, edit names: Names) -> Printed {
 
 fn print_operation(notation: Notation, take operands: List<Printed>, syntax: Syntax) -> Printed {
   match notation {
-    :call(rest_of_name) => {
-      function = operands.remove(0).text + rest_of_name
+    :call(prefix, rest_of_name) => {
+      function = "{prefix}{operands.remove(0).text}{rest_of_name}"
       arguments = operands.map(operand => (copy operand).at_rank(loosest)).join(", ")
 
       // The name may have an operator in it, as in "await f", but a colon only leads to a member.

@@ -8,7 +8,6 @@ import ./options { Options }
 import ./pattern { Pattern, parse }
 import ./problem { Feature, Problem }
 import ./scope { Scope }
-import ./spans { without_comments }
 import ./target { Operator, Target, do_while_texts, feature_texts, own_texts }
 import ./term {
   Shape, Start, Term, are_items, are_operands, is_handler, is_part, is_plain, is_plain_shape,
@@ -16,8 +15,6 @@ import ./term {
 }
 import ./variable { Catcher, Identity, Variable }
 import ./words
-
-const brackets = ascii_set("([")
 
 pub data Resolved { term: Term, names: Names }
 
@@ -165,7 +162,7 @@ fn Resolver.shape(edit self, expr: Expr, type_name: Text?) -> Shape {
     }
     :variable(name) => :variable(@variable(name))
     :call(function, effect, arguments) => {
-      Callee { start, rest, unsaved } = @callee(function)
+      Callee { prefix, start, rest, unsaved } = @callee(function)
       name_id = @new_id()
       operands = [Term(name_id, start, proof_only(here), @catcher, @target)] + @terms(arguments)
       @check_unchanged_since(name_id, function)
@@ -178,7 +175,7 @@ fn Resolver.shape(edit self, expr: Expr, type_name: Text?) -> Shape {
       }
 
       reads_shared = unsaved?.is_shared else false
-      :apply(Operation { notation: :call(rest), effect, reads_shared }, operands)
+      :apply(Operation { notation: :call(prefix, rest), effect, reads_shared }, operands)
     }
     :prefix(symbol, operand) => {
       operator = find_operator(@target.prefix_operators, symbol)
@@ -397,8 +394,9 @@ fn Resolver.handler(edit self, handler: given.Handler, type_name: Text?) -> Hand
   Handler { clause: Clause { kind: handler.kind, error }, body }
 }
 
-// A call's name, as its first operand and the text that follows that.
+// A call's name, as its first operand and the text on each side of that.
 data Callee {
+  prefix: Text = "",
   start: Shape,
   rest: Text,
 
@@ -414,27 +412,34 @@ fn Resolver.callee(edit self, function: Str) -> Callee {
     if succeeds { is_plain_shape(result.start, has_conditional) }
   }
 
-  first = words.leading_variable(function) else {
+  prefix = words.prefix_of(function, @target)
+  first = words.leading_variable(function[prefix.size..]) else {
     @note_code(function)
     return Callee { start: :literal(function), rest: "" }
   }
 
-  rest = function[first.size..]
+  rest = function[prefix.size + first.size..]
   @note_code(rest)
   var variable = @variable(first)
-  if @target.saves_receivers and words.receiver_in(function, @target) is some(receiver) {
+  if not prefix.is_empty() {
+    @note_code(if variable.origin == :outside { function } else { prefix })
+  } else if @target.saves_receivers and words.receiver_in(function, @target) is some(receiver) {
     method = function[receiver.size..]
     return Callee { start: @receiver(variable, receiver[first.size..], method), rest: method }
   }
 
   // No call is expected to change any other outside one, or every function would be saved.
-  if variable.origin == :outside { variable.is_shared = @named_locals.has(first) }
+  if variable.origin == :outside {
+    variable.is_shared = prefix.is_empty() and @named_locals.has(first)
+  }
+
   if @target.saves_receivers or not words.leads_to_member(rest, @target) {
-    return Callee { start: :variable(variable), rest }
+    return Callee { prefix, start: :variable(variable), rest }
   }
 
   // A temporary would be a copy of the object, so no call in the arguments is a reason to save it.
-  Callee { start: :variable(Variable { ..variable, is_shared: false }), rest, unsaved: variable }
+  start = Shape.variable(Variable { ..variable, is_shared: false })
+  Callee { prefix, start, rest, unsaved: variable }
 }
 
 // The path is what lies between the variable and the method, such as ".items" or "[0]".
@@ -465,9 +470,8 @@ fn Resolver.receiver(edit self, variable: Variable, path: Str, method: Str) -> S
 // The rest of a function's name is evaluated after the arguments' statements, and can't be saved.
 // A receiver could be, but it's refused on every target alike.
 fn Resolver.check_unchanged_since(self, id: Int, function: Str) {
-  code = without_comments(function, @target)
-  bracket = code.find_in(brackets) else return
-  for name in words.variables_in(code[bracket..], @target) {
+  prefix = words.prefix_of(function, @target)
+  for name in words.later_variables_in(function[prefix.size..], @target) {
     if @is_assigned_since(id, Identity { name, origin: :outside }) {
       fail Problem.function_changes(function, name)
     }

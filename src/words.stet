@@ -6,6 +6,8 @@ import ./target { Target }
 const openers = ascii_set(`"([{`)
 const quotes_and_brackets = ascii_set("\"'`()[]\{}")
 const before_members = ascii_set("[?! \t\r\n")
+const member_marks = ascii_set(".?:#@")
+const spaces = ascii_set(" \t\r\n")
 const signs = ascii_set("+-")
 
 // Every byte of a character outside ASCII counts as a letter.
@@ -32,7 +34,26 @@ pub fn is_keyword_argument(text: Str) -> Bool {
   is_name(name.trim()) and not value.starts_with("=")
 }
 
-// Returns the variable that the text starts with. `new Row`, `b"".join` and `std::max` have none.
+// Returns each `await` and `new` that a call's name starts with, and the spaces after them.
+pub fn prefix_of(function: Str, target: Target) -> Str {
+  code = without_comments(function, target)
+  var size = 0
+  while code[size..].find_in(spaces) is some(end) and code[size..size + end] is "await" | "new" {
+    size = code.bytes.skip(size + end, spaces)
+  }
+
+  function[..size]
+}
+
+// Returns the variables in a call's name that come after its first word and that word's members.
+pub fn later_variables_in(function: Str, target: Target) -> List<Text> {
+  code = without_comments(function, target).replace("->", ".")
+  end = code.bytes.find_where(byte => not is_word_byte(byte) and not member_marks.has(byte))
+    else code.size
+  variables_in(code[end..], target)
+}
+
+// Returns the variable that the text starts with. `not a`, `b"".join` and `std::max` have none.
 pub fn leading_variable(text: Str) -> Str? {
   end = text.bytes.find_where(byte => not is_word_byte(byte)) else text.size
   is_other_word = text.get(end) is some(' ' | '"' | '\'') or text[end..].starts_with("::")
