@@ -3,6 +3,7 @@
 import ./problem { Problem }
 import ./spans { Kind, spans_by_line }
 import ./target { Target }
+import ./words
 
 const empty_hole = "[]"
 const hole_letters = ascii_set_where(c => c is 'a'..='z' | '0'..='9')
@@ -111,4 +112,16 @@ pub fn Pattern.is_delimited(self, at: Size) -> Bool {
     some(:comment(_) | :hole(_) | :line_break) => false
     none => before.ends_with(" = ")
   }
+}
+
+// Whether the piece comes right after this word, with only spaces and comments between.
+pub fn Pattern.follows_word(self, at: Size, word: Str) -> Bool {
+  for piece in reverse @pieces[..at] {
+    if piece is :hole(_) { return false }
+    if piece is :text(text) and not text.is_blank() {
+      return words.last_word(text.trim_end()) == word
+    }
+  }
+
+  false
 }

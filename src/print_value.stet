@@ -5,7 +5,7 @@ import ./names { Names }
 import ./pattern { Pattern }
 import ./spans { ends_in_comment }
 import ./syntax { Syntax }
-import ./target { Operator }
+import ./target { Operator, Target }
 import ./words
 
 // A rank says how tightly printed text holds together. An operator's rank is its precedence, and
@@ -47,7 +47,12 @@ pub fn print_condition(value: Value, syntax: Syntax, edit names: Names) -> Text 
 
 pub fn print_performed(value: Value, syntax: Syntax, edit names: Names, indentation: Str) -> Text {
   if value is :apply(Operation { notation: :statement(pattern), .. }, operands) {
-    return fill_form(pattern, operands.map(each => print(each, syntax, edit names)), indentation)
+    return fill_form(
+      pattern,
+      operands.map(each => print(each, syntax, edit names)),
+      syntax.target,
+      indentation,
+    )
   }
 
   // JavaScript would take an object for a block.
@@ -108,7 +113,7 @@ fn print_operation(notation: Notation, take operands: List<Printed>, syntax: Syn
     :prefix(operator) => print_prefix(operator, operands.remove(0))
     :infix(operator) => print_infix(operator, operands.remove(0), operands.remove(0))
     :form(pattern) | :fragment(pattern, _) => Printed {
-      text: fill_form(pattern, operands),
+      text: fill_form(pattern, operands, syntax.target),
       rank: text_rank(pattern.outline(), syntax),
       is_fragment: notation is :fragment(_, _),
       ends_in_comment: ends_in_comment(pattern.outline(), syntax.target),
@@ -117,12 +122,22 @@ fn print_operation(notation: Notation, take operands: List<Printed>, syntax: Syn
   }
 }
 
-fn fill_form(pattern: Pattern, operands: [Printed], indentation: Str = "") -> Text {
+fn fill_form(pattern: Pattern, operands: [Printed], target: Target, indentation: Str = "") -> Text {
   var fillings: List<Text> = List.filled(operands.size, "")
   for at, piece in pattern.pieces {
     :hole(position) = piece else continue
     operand = operands[position]
-    needed = if operand.is_fragment or pattern.is_delimited(at) { loosest } else { tightest }
+    needed = if operand.is_fragment or pattern.is_delimited(at) {
+      loosest
+    } else if pattern.follows_word(at, "new")
+        and target.keywords.has("new")
+        and words.has_call(operand.text, target) {
+      // It would take that call's arguments for its own.
+      tightest + 1
+    } else {
+      tightest
+    }
+
     fillings[position] = (copy operand).at_rank(needed)
   }
 

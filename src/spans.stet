@@ -1,7 +1,7 @@
 // Tells the code in the target's own text from its strings, comments and regular expressions.
 
 import ./target { Comment, Target }
-import ./words { is_word_byte }
+import ./words { is_word_byte, last_word }
 
 const quotes = ascii_set("\"'`")
 
@@ -184,8 +184,8 @@ fn regular_expression_size(text: [u8]) -> Size? {
 fn expects_operand(code: Str) -> Bool {
   last = code.bytes.last() else return true
   if is_word_byte(last) {
-    start = (code.bytes.find_last_where(byte => not is_word_byte(byte)) else -1) + 1
-    return words_before_operands.has(code[start..]) and not code[..start].ends_with(".")
+    word = last_word(code)
+    return words_before_operands.has(word) and not code.trim_suffix(word).ends_with(".")
   }
 
   not (quotes.has(last) or last is ')' | ']' | '}' | '.' or code.last_bytes(2) is "++" | "--")

@@ -19,6 +19,15 @@ pub fn is_name(text: Str) -> Bool {
   text.get(0) is some(first) and not first.is_digit() and text.bytes.all(is_word_byte)
 }
 
+// Returns the word that the text ends with, which may be empty.
+pub fn last_word(text: Str) -> Str {
+  if text.bytes.find_last_where(byte => not is_word_byte(byte)) is some(at) {
+    text[at + 1..]
+  } else {
+    text
+  }
+}
+
 // Whether the text is a number and nothing more, such as 0xFF, -.5 or 1e-3.
 pub fn is_number(text: Str) -> Bool {
   text.trim_chars(signs).split_in(signs).all(part => {
@@ -136,6 +145,12 @@ pub fn applies_keyword(text: Str, target: Target) -> Bool {
   outline = outermost(text, target)
   parts = outline.split_in(openers)
   parts[..parts.size - 1].any(part => target.keywords.any(keyword => keyword == part))
+}
+
+// Whether self-contained text makes a call outside its brackets, as `a().b` does and `(a())`
+// doesn't.
+pub fn has_call(text: Str, target: Target) -> Bool {
+  outermost(text, target).find_last('(') is some(at) and at > 0
 }
 
 // Leaves only the opening character of each string and each pair of brackets.
