@@ -111,3 +111,21 @@ test "what only looks like an argument is never refused" {
   for tree in places(:form(pattern, :writes, [a])) { expect emit(tree, target) succeeds }
   expect emit(:statement(each("key = $1", "*rest, last = $1"), [a]), python) succeeds
 }
+
+fn keyword(take value: Expr) -> Expr { :form("key=$1", :pure, [value]) }
+
+fn spread(take value: Expr) -> Expr { :form("*$1", :reads, [value]) }
+
+test "a spread can't overtake a keyword argument, as Python would have it do" {
+  expect emit(f([keyword(act("a")), spread(act("b"))]), python) fails _
+}
+
+test "it can come first, or spread keywords, or follow one that it can't disturb" {
+  expect answer(f([spread(act("b")), keyword(act("a"))]), python) == "f(*b(), key=a())\n"
+  expect answer(f([keyword(act("a")), :form("**$1", :reads, [act("b")])]), python)
+    == "f(key=a(), **b())\n"
+  expect answer(f([:form("key=1", :pure, []), spread(:variable("xs"))]), python)
+    == "f(key=1, *xs)\n"
+  expect answer(f([spread(:variable("xs")), keyword(act("xs.pop"))]), python)
+    == "f(*xs, key=xs.pop())\n"
+}
