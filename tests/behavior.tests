@@ -1,6 +1,7 @@
 // Compares what a random tree does with what the code that's emitted for it does.
 
 import hoist { Expr, Handler, Operator, Options, Target, emit, emit_value }
+import hoist/targets { python }
 import ./reader { read_code, small_target }
 import ./support/model { Ending, Machine, container }
 import ./support/random_trees { Trees }
@@ -185,6 +186,36 @@ test "that's so inside a try too, where what the operand throws is caught" {
   put_off = in_loop(catching(:block([statement, log(operand, b)]), [handler]))
   starts = List.filled_by(8, state => Machine { state, failing_call: 2, fuel: 2 })
   expect_saved_only_if_needed(tree, put_off, starts + List.filled_by(8, state => Machine { state }))
+}
+
+test "a spread after a keyword argument is refused exactly when running it first would show" {
+  (first, second) = (each(operands), each(operands + [Expr.call("check", :may_fail, [number(8)])]))
+  spread_first = Expr.block([:declare("early", second), log(first, :variable("early"))])
+  does_show = List
+    .filled_by(8, state => Machine { state })
+    .any(start => observe(spread_first, start) != observe(log(first, second), start))
+
+  // The model can't tell which of two calls that are just alike has thrown.
+  are_alike_checks = first == second and first is :call("check", _, _)
+  arguments: List<Expr> = [
+    :form("key=$1", :pure, [first]),
+    :form("other=0", :pure, []),
+    :form("*$1", :pure, [second]),
+  ]
+
+  tree = each(
+    Expr.call("f", :writes, arguments),
+    Expr.form("f($1, $2, $3)", :writes, arguments),
+    Expr.statement("f($1, g(')', $2), $3)", arguments),
+  )
+
+  expect is_refused(tree) == (does_show or are_alike_checks)
+  expect not is_refused(:form("f($1, $2).g($3)", :writes, arguments))
+}
+
+fn is_refused(tree: Expr) -> Bool {
+  _ = emit(tree, python, options) catch _ { return true }
+  false
 }
 
 fn expect_saved_only_if_needed(tree: Expr, put_off: Expr, starts: [Machine]) {
