@@ -75,7 +75,7 @@ pub spec fn is_disturbed(
 }
 
 // Whether it could matter that `other` runs before the value instead of after it.
-fn clashes(value: Footprint, other: Footprint) -> Bool {
+pub fn clashes(value: Footprint, other: Footprint) -> Bool {
   effects_clash(value.effect, other.effect)
     or (value.effect.is_at_least(:may_fail) and (other.may_not_finish or other.assigns_outliving))
     or (value.effect.is_at_least(:reads) and other.assigns_shared)

@@ -125,3 +125,21 @@ pub fn Pattern.follows_word(self, at: Size, word: Str) -> Bool {
 
   false
 }
+
+// Numbers the pairs of brackets from 1, and returns the one that each filling is directly in, or 0.
+pub fn Pattern.enclosing_brackets(self, filling_count: Size, target: Target) -> List<Int> {
+  var enclosing = List.filled(filling_count, 0), open = List<Int>(), count = 0
+  for piece in @pieces {
+    if piece is :hole(position) { enclosing[position] = open.last() else 0 }
+    :text(text) = piece else continue
+    for byte in words.bare_code(text, target).bytes {
+      if byte is ')' | ']' | '}' { _ = open.pop() }
+      if byte is '(' | '[' | '{' {
+        count += 1
+        open.push(count)
+      }
+    }
+  }
+
+  enclosing
+}

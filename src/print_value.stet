@@ -4,6 +4,7 @@ import ./code { Notation, Operation, Value }
 import ./names { Names }
 import ./pattern { Pattern }
 import ./spans { ends_in_comment }
+import ./spreads { check_spreads }
 import ./syntax { Syntax }
 import ./target { Operator, Target }
 import ./words
@@ -46,7 +47,8 @@ pub fn print_condition(value: Value, syntax: Syntax, edit names: Names) -> Text 
 }
 
 pub fn print_performed(value: Value, syntax: Syntax, edit names: Names, indentation: Str) -> Text {
-  if value is :apply(Operation { notation: :statement(pattern), .. }, operands) {
+  if value is :apply(Operation { notation, .. }, operands) and notation is :statement(pattern) {
+    check_spreads(notation, operands, syntax.target)
     return fill_form(
       pattern,
       operands.map(each => print(each, syntax, edit names)),
@@ -70,11 +72,14 @@ fn print(value: Value, syntax: Syntax, edit names: Names) -> Printed {
       syntax,
     )
     :variable(variable) => Printed { text: names.name_of(variable), rank: tightest }
-    :apply(operation, operands) => print_operation(
-      operation.notation,
-      operands.map(each => print(each, syntax, edit names)),
-      syntax,
-    )
+    :apply(operation, operands) => {
+      check_spreads(operation.notation, operands, syntax.target)
+      print_operation(
+        operation.notation,
+        operands.map(each => print(each, syntax, edit names)),
+        syntax,
+      )
+    }
     :negation(operand) =>
       print_prefix(syntax.target.not_operator, print(operand, syntax, edit names))
     :logic(connective, left, right) => {

@@ -20,6 +20,7 @@ pub type Problem =
   | missing_type(Text)            // The declaration, with a question mark for its type.
   | only_an_argument(Text)        // A form's pattern.
   | splits_optional_chain(Text)   // A call's name.
+  | spread_after_keyword
   | target_lacks(Feature)
   | bare_try
   | catch_all_not_last
@@ -45,6 +46,8 @@ Problem is Shown {
       :splits_optional_chain(function) =>
         "saving the receiver of `{function}` would end its optional chain. "
           + "Write `?.` before the method too"
+      :spread_after_keyword => "a spread would run before the keyword argument ahead of it, and "
+        + "one could disturb the other. Declare their values first, or put the spread first"
       :target_lacks(feature) => "the target has no way to write {feature.description}"
       :bare_try => "a try needs a handler or a cleanup"
       :catch_all_not_last => "a handler with no kind catches any error, so it has to be the last"

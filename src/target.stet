@@ -62,7 +62,8 @@ pub data Target {
   address_operator: Text? = none,
 
   // A form is only an argument, and not a value, if its pattern starts with this prefix. With
-  // keyword arguments, so is one that starts with a name and a single "=".
+  // keyword arguments, so is one that starts with a name and a single "=". As in Python, a
+  // spread is then taken to run before those, unless its prefix is doubled.
   spread_prefix: Text? = none,
   has_keyword_arguments: Bool = false,
 
@@ -169,9 +170,19 @@ pub fn Target.has(self, feature: Feature) -> Bool {
 }
 
 pub fn Target.is_only_an_argument(self, pattern: Str) -> Bool {
-  code = without_comments(pattern, self)
-  (@spread_prefix is some(prefix) and code.trim_start().starts_with(prefix))
-    or (@has_keyword_arguments and words.is_keyword_argument(code))
+  argument_kind(pattern, self) is not none
+}
+
+// The forms that are only an argument, such as "*$1", "key=$1" and "**$1".
+pub type ArgumentKind = spread | keyword | keyword_spread
+
+pub fn argument_kind(pattern: Str, target: Target) -> ArgumentKind? {
+  code = without_comments(pattern, target)
+  if target.spread_prefix is some(prefix) and code.trim_start().strip_prefix(prefix) is some(rest) {
+    return if rest.starts_with(prefix) { :keyword_spread } else { :spread }
+  }
+
+  if target.has_keyword_arguments and words.is_keyword_argument(code) { :keyword } else { none }
 }
 
 // Returns the pieces of the target's description that could refer to a function, a type or a value.

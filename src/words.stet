@@ -167,7 +167,7 @@ pub fn outermost(text: Str, target: Target) -> Text {
 
 // Leaves out each quote and bracket that opens nothing. A string becomes a single double quote, and
 // a comment a space.
-fn bare_code(text: Str, target: Target) -> Text {
+pub fn bare_code(text: Str, target: Target) -> Text {
   spans(text, target)
     .map(span => match span.kind {
       :string => "\""

@@ -117,7 +117,7 @@ fn keyword(take value: Expr) -> Expr { :form("key=$1", :pure, [value]) }
 fn spread(take value: Expr) -> Expr { :form("*$1", :reads, [value]) }
 
 test "a spread can't overtake a keyword argument, as Python would have it do" {
-  expect emit(f([keyword(act("a")), spread(act("b"))]), python) fails _
+  expect emit(f([keyword(act("a")), spread(act("b"))]), python) fails :spread_after_keyword
 }
 
 test "it can come first, or spread keywords, or follow one that it can't disturb" {

@@ -214,7 +214,7 @@ test "a spread after a keyword argument is refused exactly when running it first
 }
 
 fn is_refused(tree: Expr) -> Bool {
-  _ = emit(tree, python, options) catch _ { return true }
+  _ = emit(tree, python, options) catch :spread_after_keyword { return true }
   false
 }
 
