@@ -1,6 +1,6 @@
 // Expressions that contain no statements.
 
-import hoist { Expr, Options, Target, emit_value }
+import hoist { Expr, Options, Target, emit, emit_value }
 import hoist/targets { c, javascript, python }
 import ./trees { a, act, after, b, number, plus }
 
@@ -52,4 +52,12 @@ test "no call can disturb a variable's address, though it can what's there" {
   call = each(act("h"), after("h", b))
   expect temporaries_for([address, call]) == 0 and temporaries_for([act("h"), address]) == 0
   expect temporaries_for([:prefix("*", address), call]) == 1
+}
+
+const address_of_x = Expr.prefix("&", :variable("x"))
+const setting_x = Expr.block([:assign("x", :literal("1")), :literal("0")])
+
+test "a variable's address isn't saved ahead of an assignment to it" {
+  target = each(c, Target { ..c, default_type: "long" })
+  expect emit(:call("f", :writes, [address_of_x, setting_x]), target).text == "x = 1;\nf(&x, 0);\n"
 }
