@@ -2,6 +2,7 @@
 
 import hoist { Expr, Options, Target, emit, emit_value }
 import hoist/targets { c, javascript, python }
+import ./support/random_trees { Trees }
 import ./trees { a, act, after, b, number, plus }
 
 test "calls with side effects stay where they are" {
@@ -60,4 +61,40 @@ const setting_x = Expr.block([:assign("x", :literal("1")), :literal("0")])
 test "a variable's address isn't saved ahead of an assignment to it" {
   target = each(c, Target { ..c, default_type: "long" })
   expect emit(:call("f", :writes, [address_of_x, setting_x]), target).text == "x = 1;\nf(&x, 0);\n"
+}
+
+test "nor is it saved ahead of anything else, however the variable is declared" (seed: Int) {
+  var trees = Trees(seed, [:dereference], has_changing_receivers: false)
+  later = Expr.block([:when(a, trees.expression()), setting_x])
+  address = each(
+    address_of_x,
+    Expr.typed("long *", address_of_x),
+    Expr.prefix("&", :typed("long", :variable("x"))),
+    after("h", address_of_x),
+  )
+
+  start = each(b, Expr.declare("x", b), Expr.declare_shared("x", b))
+  use = each(
+    Expr.call("f", :writes, [address, later]),
+    Expr.statement("*$1 = $2", [address, later]),
+  )
+  options = Options { locals: if seed % 2 == 0 { ["x"] } else { [] } }
+  expect not emit(:block([start, use]), Target { ..c, default_type: "long" }, options).text
+    .contains("= &")
+}
+
+test "what's read through an address is saved ahead of an assignment, even to a local" {
+  (reading, text) = each(
+    (Expr.prefix("*", address_of_x), "*(&x)"),
+    (Expr.call("load", :reads, [:conditional(a, address_of_x, b)]), "load(a ? &x : b)"),
+    (Expr.form("$1->size", :pure, [address_of_x]), "(&x)->size"),
+  )
+
+  tree = Expr.call("f", :writes, [:typed("int", reading), setting_x])
+  expect emit(tree, c, Options { locals: ["x"] }).text == "int t1 = {text};\nx = 1;\nf(t1, 0);\n"
+}
+
+test "an address follows its variable when that's renamed" {
+  tree = Expr.block([:declare_shared("x", :typed("int", b)), :call("f", :writes, [address_of_x])])
+  expect emit(tree, c, Options { reserved: ["x"] }).text == "int x_2 = b;\nf(&x_2);\n"
 }
