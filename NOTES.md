@@ -31,7 +31,7 @@
 - A handler with a kind needs a target that has both handlers and kinds. What a target lacks is refused even in code that's left out.
 - The words in a target's lines for a throw or a try, such as Python's `Exception`, are only kept from declarations in a tree that has a throw or a try. Likewise, those in its do-while's lines, its `true_value` and its `false_value` are only kept from them in a tree that has a do-while.
 - A local that's named in a form's or a statement's pattern, or after the first word of a call's name, is treated as a global throughout the tree.
-- A variable's address isn't saved ahead of a call, but it is ahead of an assignment to that variable.
+- A variable's address is never saved. A larger operand that has it inside, such as `*&x` or `load(&x)`, is saved ahead of an assignment to that variable.
 - A call is refused if its arguments `assign` to an outside variable that's in brackets or after an operator in its name, as in `handlers[i].run` or `yield db.write`, unless that operator is a leading `await` or `new`. That's so even on a target that saves receivers.
 - The variable after a leading `await` or `new` counts on every target, and after several, as in `await new Row`.
 - A method may also be written `?.run`, `.run?.` or `.#run`. A name in which an operator applies to the whole call, such as `a+b.run` or `await(a).run`, has no receiver.

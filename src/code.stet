@@ -12,11 +12,19 @@ pub type Notation =
   | call(Text, Text)
   | prefix(Operator)
   | infix(Operator)
+
+  // This has no operands, since it doesn't evaluate its variable.
+  | address(Operator, Box<Variable>)
   | form(Pattern)
   | statement(Pattern)  // This is only ever performed, and never an operand.
 
   // A form that only makes sense inside its call, and the problem with taking it out of there.
   | fragment(Pattern, Box<Problem>)
+
+// The variable whose address it takes.
+pub fn Notation.addressed(self) -> Variable? {
+  if self is :address(_, variable) { variable.value } else { none }
+}
 
 // Something that evaluates all of its operands in order, and then does its own work.
 pub data Operation {
@@ -116,7 +124,11 @@ pub spec fn Value.is_all_outside(self) -> Bool {
   match self {
     :literal(_) | :boolean(_) => true
     :variable(variable) => variable.origin == :outside
-    :apply(_, operands) => every operand in operands { operand.is_all_outside() }
+    :apply(operation, operands) => (if operation.notation.addressed() is some(variable) {
+      variable.origin == :outside
+    } else {
+      true
+    }) and every operand in operands { operand.is_all_outside() }
     :negation(operand) => operand.is_all_outside()
     :logic(_, left, right) => left.is_all_outside() and right.is_all_outside()
     :conditional(condition, then, otherwise) =>

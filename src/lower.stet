@@ -622,6 +622,6 @@ fn Operand.footprint(self, truth: Effect, catcher: Catcher, has_value: Bool) -> 
   var setup = Footprint {}, value = Footprint {}
   setup.add_statements(@setup, truth)
   setup.assigns_outliving = setup.assigns.any(variable => variable.outlives(catcher))
-  if has_value { value.add_value(@value, truth) }
+  if has_value { value.add_operand(@value, truth) }
   OperandFootprint { setup, value }
 }

@@ -128,6 +128,9 @@ pub fn Footprint.add_value(edit self, value: Value, truth: Effect) {
     :apply(operation, operands) => {
       @add_effect(operation.effect)
       if operation.reads_shared { @reads_shared = true }
+
+      // Whatever is given an address may read what's there.
+      if operation.notation.addressed() is some(variable) { @reads.put(variable.identity()) }
       for operand in operands { @add_value(operand, truth) }
     }
     :negation(operand) => @add_test(operand, truth)
@@ -140,6 +143,17 @@ pub fn Footprint.add_value(edit self, value: Value, truth: Effect) {
       @add_value(then, truth)
       @add_value(otherwise, truth)
     }
+  }
+}
+
+// The same for a whole operand. If that's just an address, no assignment can change it.
+pub fn Footprint.add_operand(edit self, value: Value, truth: Effect) {
+  claim @covers_value(value) and @assigns == old @assigns
+
+  if value is :apply(Operation { notation: :address(_, _), effect, .. }, []) {
+    @add_effect(effect)
+  } else {
+    @add_value(value, truth)
   }
 }
 
@@ -156,7 +170,7 @@ fn Footprint.add_test(edit self, tested: Value, truth: Effect) {
 fn may_be_mutable(value: Value) -> Bool {
   match value {
     :literal(_) | :variable(_) => true
-    :apply(operation, _) => operation.notation is not (:prefix(_) | :infix(_))
+    :apply(operation, _) => operation.notation is not (:prefix(_) | :infix(_) | :address(_, _))
     :boolean(_) | :negation(_) => false
     :logic(_, _, right) => may_be_mutable(right)  // Its left side has been tested already.
     :conditional(_, then, otherwise) => may_be_mutable(then) or may_be_mutable(otherwise)

@@ -72,6 +72,8 @@ fn print(value: Value, syntax: Syntax, edit names: Names) -> Printed {
       syntax,
     )
     :variable(variable) => Printed { text: names.name_of(variable), rank: tightest }
+    :apply(Operation { notation: :address(operator, variable), .. }, _) =>
+      print_prefix(operator, Printed { text: names.name_of(variable.value), rank: tightest })
     :apply(operation, operands) => {
       check_spreads(operation.notation, operands, syntax.target)
       print_operation(
@@ -123,6 +125,7 @@ fn print_operation(notation: Notation, take operands: List<Printed>, syntax: Syn
       is_fragment: notation is :fragment(_, _),
       ends_in_comment: ends_in_comment(pattern.outline(), syntax.target),
     }
+    :address(_, _) => panic("`print` names an address's variable")
     :statement(_) => panic("a statement is never left inside an expression")
   }
 }

@@ -179,15 +179,12 @@ fn Resolver.shape(edit self, expr: Expr, type_name: Text?) -> Shape {
     }
     :prefix(symbol, operand) => {
       operator = find_operator(@target.prefix_operators, symbol)
-      term = if operand is :variable(name) and @target.address_operator == symbol {
-        // No call can change where a variable is.
-        variable = Variable { ..@variable(name), is_shared: false }
-        Term(@new_id(), :variable(variable), proof_only(here), @catcher, @target)
-      } else {
-        @term(operand)
+      if @target.address_operator == symbol and @lone_variable(operand) is some(variable) {
+        notation = Notation.address(operator, Box.of(variable))
+        return :apply(Operation { notation, effect: operator.effect }, [])
       }
 
-      :apply(Operation { notation: :prefix(operator), effect: operator.effect }, [term])
+      :apply(Operation { notation: :prefix(operator), effect: operator.effect }, [@term(operand)])
     }
     :infix(left, symbol, right) => {
       operator = find_operator(@target.infix_operators, symbol)
@@ -250,6 +247,7 @@ fn Resolver.form_notation(edit self, source: Str, operand_count: Size) -> Notati
 }
 
 fn Resolver.form(edit self, take notation: Notation, effect: Effect, operands: [Expr]) -> Shape {
+  proved require notation is not :address(_, _)
   claim if succeeds { @has_made(result, old self) }
   claim every has_conditional: Bool {
     if succeeds and every operand in operands { has_no_statements(operand, has_conditional) } {
@@ -487,6 +485,21 @@ fn Resolver.variable(edit self, name: Str) -> Variable {
   check_name(name)
   @outside_names.add(name)
   Variable { name, origin: :outside, is_shared: not @locals.has(name) or @named_locals.has(name) }
+}
+
+// Returns the variable that the expression is, if it's no more than that and its types.
+fn Resolver.lone_variable(edit self, expr: Expr) -> Variable? {
+  claim @is_level_with(old self)
+  claim if succeeds and result is some(variable) { @scope.has(variable.identity()) }
+
+  match expr {
+    :variable(name) => @variable(name)
+    :typed(type_name, inner) => {
+      @note_outside_text(type_name)
+      @lone_variable(inner)
+    }
+    else => none
+  }
 }
 
 fn Resolver.use_feature(edit self, feature: Feature) {

@@ -125,7 +125,12 @@ pub spec fn is_well_formed(shape: Shape, start: Start, id: Int) -> Bool {
   start.last_id < id and start.scope.is_declared_by(start.last_id) and match shape {
     :literal(_) | :break_loop | :continue_loop | :return_nothing => true
     :variable(variable) => start.scope.has(variable.identity())
-    :apply(_, operands) => are_operands(operands, start, id)
+    :apply(operation, operands) => are_operands(operands, start, id)
+      and if operation.notation.addressed() is some(variable) {
+        start.scope.has(variable.identity())
+      } else {
+        true
+      }
     :negation(part) | :return_value(part) | :throw_value(part) => is_part(part, start, id)
     :logic(_, first, second) | :while_loop(first, second) | :do_while(first, second) =>
       is_part(first, start, id) and is_part(second, start, id)
