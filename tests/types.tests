@@ -194,3 +194,8 @@ test "a variable has the type of every value that can reach it, or the tree is r
     }
   }
 }
+
+test "a variable that's assigned to after its declaration isn't const" {
+  choice = Expr.typed("const int", :conditional(a, after("g", a), b))
+  expect emit(:call("f", :writes, [choice]), c).text.lines().first() == "int t1;"
+}
