@@ -137,6 +137,7 @@ pub const c: Target = Target {
   endless_loop_start: `for (;;) {`,
   do_while: DoWhile { start: `do {`, end: `} while ($condition);` },
   boolean_type: "_Bool",
+  read_only_qualifier: "const",
   evaluates_in_order: false,
   comments: c_comments,
   keywords: word_list("""

@@ -27,7 +27,7 @@ import ./order {
 }
 import ./outcome { Attempt, Choice, Outcome, Plan, Shortcut, finish_handlers, sound_in_outer_scope }
 import ./scope { Scope }
-import ./target { Target }
+import ./target { Target, assignable }
 import ./term { Term, is_plain }
 import ./variable { Catcher, Variable }
 
@@ -283,7 +283,7 @@ fn Lowerer.do_while(self, term: Term, body: Term, condition: Term, edit out: Lis
     return out.push(:do_while(statements, bottom))
   }
 
-  flag = Variable { ..@temporary(term), type_name: @target.boolean_type else @target.default_type }
+  flag = Variable { ..@temporary(term), type_name: @truth_type(@target.default_type) }
   spec skipped = test
   spec repeated = statements
   flagged = loop_with_flag(flag, test, statements)
@@ -441,7 +441,7 @@ fn Lowerer.logic(
     return left
   }
 
-  temporary = Variable { ..@temporary(term), type_name: @target.boolean_type else term.type_name }
+  temporary = Variable { ..@temporary(term), type_name: @truth_type(term.type_name) }
   :shortcut(Shortcut { connective, left, right, temporary, scope: term.scope() })
 }
 
@@ -566,6 +566,11 @@ fn Lowerer.lift(
 // No term needs more than one temporary, so the term's id tells it from the others.
 fn Lowerer.temporary(self, term: Term) -> Variable {
   Variable { name: @temporary_prefix, origin: :temporary(term.id), type_name: term.type_name }
+}
+
+// The type of a temporary that's tested, and then assigned to again.
+fn Lowerer.truth_type(self, fallback: Text?) -> Text? {
+  assignable(@target.boolean_type else fallback, @target)
 }
 
 fn operands_to_save(

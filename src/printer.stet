@@ -7,6 +7,7 @@ import ./print_value { print_condition, print_performed, print_value }
 import ./problem { Problem }
 import ./spans { spans_by_line }
 import ./syntax { Syntax }
+import ./target { assignable }
 import ./variable { Variable }
 
 const lacked = "a tree is refused if it uses a feature that its target lacks"
@@ -141,8 +142,14 @@ fn Printer.declaration(edit self, variable: Variable, initial: Value?) {
   if initial is some(value) { fillings.insert(0, @value(value)) }
   pattern = if initial is not none { syntax.define } else { syntax.declare else return }
 
-  is_type_missing = variable.type_name is none and pattern.pieces.has(:hole(fillings.size))
-  fillings.push(variable.type_name else "?")
+  type_name = if initial is none {
+    assignable(variable.type_name, syntax.target)
+  } else {
+    variable.type_name
+  }
+
+  is_type_missing = type_name is none and pattern.pieces.has(:hole(fillings.size))
+  fillings.push(type_name else "?")
   if is_type_missing { fail Problem.missing_type(pattern.fill(fillings)) }
   @fill(pattern, fillings)
 }

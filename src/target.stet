@@ -5,6 +5,8 @@ import ./problem { Feature }
 import ./spans { without_comments }
 import ./words
 
+const brackets = ascii_set("(<[")
+
 // Which side of an infix operator may hold another of the same precedence without parentheses.
 pub type Grouping = left | right | neither
 
@@ -128,6 +130,10 @@ pub data Target {
   // do-while's flag has it too.
   boolean_type: Text? = none,
 
+  // This is a word such as C's "const". It's left out of the type of a variable that the emitted
+  // code fills after declaring it, unless a "*" comes later or the type has brackets.
+  read_only_qualifier: Text? = none,
+
   // If this is false, as in C, operands that could disturb each other are put in order by
   // temporaries, even where there are no statements to lift.
   evaluates_in_order: Bool = true,
@@ -158,6 +164,16 @@ pub fn Target.truth_effect(self) -> Effect {
   } else {
     :reads
   }
+}
+
+// Returns the type for a variable that holds such a value, and is assigned to.
+pub fn assignable(type_name: Text?, target: Target) -> Text? {
+  name = try type_name
+  start = if name.find_last('*') is some(star) { star + 1 } else { 0 }
+  own_words = name[start..].words().list()
+  kept = own_words.filter(word => target.read_only_qualifier != word)
+  if kept.size == own_words.size or name.find_in(brackets) is not none { return name }
+  name[..start] + kept.join(" ")
 }
 
 pub fn Target.has(self, feature: Feature) -> Bool {

@@ -199,3 +199,24 @@ test "a variable that's assigned to after its declaration isn't const" {
   choice = Expr.typed("const int", :conditional(a, after("g", a), b))
   expect emit(:call("f", :writes, [choice]), c).text.lines().first() == "int t1;"
 }
+
+fn lifted_as(type_name: Str) -> Text {
+  choice = Expr.typed(type_name, :conditional(a, after("g", a), b))
+  copy emit(:call("f", :writes, [choice]), c).text.cut('\n').0
+}
+
+test lifted_as {
+  "unsigned const long" => "unsigned long t1;"
+  "const char *"        => "const char * t1;"
+  "const char *const"   => "const char * t1;"
+  "span<int, const T>"  => "span<int, const T> t1;"
+}
+
+test "one that gets its value at once stays const" {
+  tree = Expr.block([
+    :declare("x", :typed("const int", a)),
+    plus(:typed("const int", act("f")), act("g")),
+  ])
+  expect emit(:return_value(tree), c).text
+    == "const int x = a;\nconst int t1 = f();\nreturn t1 + g();\n"
+}
