@@ -168,3 +168,9 @@ test refusal {
   with_kind, javascript => "the target has no way to write a handler's kind"
   finally(a, b), c      => "the target has no way to write a cleanup"
 }
+
+test "a blank kind is refused, however it's written" {
+  kind = each(" ", "", "\t", "\r\n", "\u{c}", "# any\n")
+  handler = Handler { kind, name: each(some("e"), none), body: act("h") }
+  expect emit(catching(act("g"), [handler]), python) fails _
+}
