@@ -23,6 +23,7 @@ pub type Problem =
   | spread_after_keyword
   | target_lacks(Feature)
   | bare_try
+  | blank_kind
   | catch_all_not_last
 
 Problem is Shown {
@@ -50,6 +51,7 @@ Problem is Shown {
         + "one could disturb the other. Declare their values first, or put the spread first"
       :target_lacks(feature) => "the target has no way to write {feature.description}"
       :bare_try => "a try needs a handler or a cleanup"
+      :blank_kind => "a handler's kind can't be blank. To catch any error, leave it out"
       :catch_all_not_last => "a handler with no kind catches any error, so it has to be the last"
     }
   }

@@ -8,6 +8,7 @@ import ./options { Options }
 import ./pattern { Pattern, parse }
 import ./problem { Feature, Problem }
 import ./scope { Scope }
+import ./spans { without_comments }
 import ./target { Operator, Target, do_while_texts, feature_texts, own_texts }
 import ./term {
   Shape, Start, Term, are_items, are_operands, is_handler, is_part, is_plain, is_plain_shape,
@@ -376,6 +377,7 @@ fn Resolver.handler(edit self, handler: given.Handler, type_name: Text?) -> Hand
   @use_feature(:handlers)
   if handler.kind is some(kind) {
     @use_feature(:kinds)
+    if without_comments(kind, @target).is_blank() { fail Problem.blank_kind }
     @note_outside_text(kind)
   }
 

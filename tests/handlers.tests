@@ -172,5 +172,5 @@ test refusal {
 test "a blank kind is refused, however it's written" {
   kind = each(" ", "", "\t", "\r\n", "\u{c}", "# any\n")
   handler = Handler { kind, name: each(some("e"), none), body: act("h") }
-  expect emit(catching(act("g"), [handler]), python) fails _
+  expect emit(catching(act("g"), [handler]), python) fails :blank_kind
 }
