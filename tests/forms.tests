@@ -105,3 +105,7 @@ test "only a `statement` starts with a brace, and only if its pattern does" {
   expect not emit(tree, javascript).text.starts_with(`{`)
   expect emit(:statement(`{ f($1) }`, [a]), javascript).text.starts_with(`{`)
 }
+
+test "a function that starts a statement isn't taken for a declaration" {
+  expect emit(:call(`function(){}`, :writes, [a]), javascript).text == `(function(){}(a));` + "\n"
+}
