@@ -109,3 +109,22 @@ test "only a `statement` starts with a brace, and only if its pattern does" {
 test "a function that starts a statement isn't taken for a declaration" {
   expect emit(:call(`function(){}`, :writes, [a]), javascript).text == `(function(){}(a));` + "\n"
 }
+
+test "nor is anything else that could start one, or a block" {
+  comment = each("", " ", "/* f */ ")
+  start = comment
+    + each(`function (x) {}`, `function* g() {}`, `async  function(){}`, `class {}.f`, `{f}.f`)
+  (tree, text) = each(
+    (Expr.call(start, :writes, [a]), "{start}(a)"),
+    (Expr.form("{start}.call($1)", :writes, [a]), "{start}.call(a)"),
+  )
+
+  expect emit(tree, javascript).text == "({text});\n"
+}
+
+test "a name that only looks like one is left alone, and so is a `statement`" {
+  function = each("functions.run", "classify", "async", "async.map", "new function")
+  expect emit(:call(function, :writes, [a]), javascript).text == "{function}(a);\n"
+  expect python_for(:call("function", :writes, [a])) == "function(a)"
+  expect emit(:statement(`function f() {}`, []), javascript).text == `function f() {};` + "\n"
+}
