@@ -40,6 +40,7 @@
 - In Python, every infix operator but `is` counts as at least `:reads`, unless README.md says that a number keeps it pure. That number is one `literal`, which may have a sign or be `typed`. A `prefix` minus or a block around it makes it an ordinary operand.
 - A form that's only an argument is refused in my own `declare` or `assign`, as it is in a temporary. Spaces at the start of its pattern or before its `=` make no difference, and a hole may stand for its name. A `statement` never counts as one.
 - On a target whose `keywords` have `new`, an operand right after that word in a pattern gets parentheses if it has a call outside its own brackets.
+- An expression that's a statement by itself gets parentheses around all of it if it starts with a brace, or with `function`, `async function` or `class` on a target that has that keyword.
 - A comparison is negated with "not", and never turned around, since that would be wrong for a NaN.
 - Every declaration in one piece of code has its own name, even in blocks that don't overlap. The first to be printed keeps the name, and the others get `_2`, `_3` and so on.
 - A declaration is also renamed if its name is a word in a string that may interpolate, which is one with `{`, `$` or `\(` in it.

@@ -15,6 +15,7 @@ const comma_rank = -2  // It would be read as two arguments.
 const loosest = -1
 const no_suffix_rank = 256  // A number can't be followed by a dot, nor a brace start a statement.
 const tightest = 257
+const in_parentheses = 258  // A place that needs this gets them around anything.
 
 data Printed {
   text: Text,
@@ -42,7 +43,7 @@ pub fn print_value(value: Value, syntax: Syntax, edit names: Names) -> Text {
 // Python only allows the line break after a comment inside parentheses.
 pub fn print_condition(value: Value, syntax: Syntax, edit names: Names) -> Text {
   printed = print(value, syntax, edit names)
-  needed = if printed.ends_in_comment { tightest } else { loosest }
+  needed = if printed.ends_in_comment { in_parentheses } else { loosest }
   printed.at_rank(needed)
 }
 
@@ -57,9 +58,12 @@ pub fn print_performed(value: Value, syntax: Syntax, edit names: Names, indentat
     )
   }
 
-  // JavaScript would take an object for a block.
-  text = print(value, syntax, edit names).text
-  if text.starts_with(`{`) { "({text})" } else { text }
+  printed = print(value, syntax, edit names)
+  if words.starts_like_a_statement(printed.text, syntax.target) {
+    printed.at_rank(in_parentheses)
+  } else {
+    take printed.text
+  }
 }
 
 fn print(value: Value, syntax: Syntax, edit names: Names) -> Printed {
@@ -141,7 +145,7 @@ fn fill_form(pattern: Pattern, operands: [Printed], target: Target, indentation:
         and target.keywords.has("new")
         and words.has_call(operand.text, target) {
       // It would take that call's arguments for its own.
-      tightest + 1
+      in_parentheses
     } else {
       tightest
     }

@@ -19,6 +19,11 @@ pub fn is_name(text: Str) -> Bool {
   text.get(0) is some(first) and not first.is_digit() and text.bytes.all(is_word_byte)
 }
 
+// Returns the word that the text starts with, which may be empty.
+fn first_word(text: Str) -> Str {
+  text[..text.bytes.find_where(byte => not is_word_byte(byte)) else text.size]
+}
+
 // Returns the word that the text ends with, which may be empty.
 pub fn last_word(text: Str) -> Str {
   if text.bytes.find_last_where(byte => not is_word_byte(byte)) is some(at) {
@@ -64,7 +69,7 @@ pub fn later_variables_in(function: Str, target: Target) -> List<Text> {
 
 // Returns the variable that the text starts with. `not a`, `b"".join` and `std::max` have none.
 pub fn leading_variable(text: Str) -> Str? {
-  end = text.bytes.find_where(byte => not is_word_byte(byte)) else text.size
+  end = first_word(text).size
   is_other_word = text.get(end) is some(' ' | '"' | '\'') or text[end..].starts_with("::")
   if is_name(text[..end]) and not is_other_word { text[..end] } else { none }
 }
@@ -151,6 +156,16 @@ pub fn applies_keyword(text: Str, target: Target) -> Bool {
 // doesn't.
 pub fn has_call(text: Str, target: Target) -> Bool {
   outermost(text, target).find_last('(') is some(at) and at > 0
+}
+
+// Whether JavaScript would take the expression for a block or a declaration, if it started a line.
+pub fn starts_like_a_statement(text: Str, target: Target) -> Bool {
+  code = without_comments(text, target)
+  start = code.trim_start()
+  word = first_word(
+    if first_word(start) == "async" { start.trim_prefix("async").trim_start() } else { start }
+  )
+  start.starts_with(`{`) or (word is "function" | "class" and target.keywords.has(word))
 }
 
 // Leaves only the opening character of each string and each pair of brackets.
