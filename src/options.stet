@@ -8,7 +8,7 @@ pub data Options {
   // Other names that the surrounding code uses, and that the emitted code must not declare.
   reserved: List<Text> = [],
 
-  // Temporaries are named by this and a number.
+  // Temporaries are named by this and a number, which has to make a name that the target allows.
   temporary_prefix: Text = "t",
 
   // How many levels deep the statements are indented.
