@@ -470,8 +470,7 @@ fn Resolver.receiver(edit self, variable: Variable, path: Str, method: Str) -> S
 // The rest of a function's name is evaluated after the arguments' statements, and can't be saved.
 // A receiver could be, but it's refused on every target alike.
 fn Resolver.check_unchanged_since(self, id: Int, function: Str) {
-  prefix = words.prefix_of(function, @target)
-  for name in words.later_variables_in(function[prefix.size..], @target) {
+  for name in words.later_variables_in(function, @target) {
     if @is_assigned_since(id, Identity { name, origin: :outside }) {
       fail Problem.function_changes(function, name)
     }

@@ -4,6 +4,7 @@ import ./target { Comment, Target }
 import ./words { is_word_byte, last_word }
 
 const quotes = ascii_set("\"'`")
+const quotes_and_slash = ascii_set("\"'`/")
 
 // An operand follows each of these, so a slash after one doesn't divide.
 const words_before_operands: List<Text> = [
@@ -17,6 +18,11 @@ pub type Kind = code | string | comment | regular_expression | line_break
 pub data Span { text: Str, kind: Kind }
 
 pub fn spans(text: Str, target: Target) -> List<Span> {
+  // Most text is a name or a number.
+  if text.find_in(quotes_and_slash) is none and not has_comment_mark(text, target) {
+    return [Span { text, kind: :code }]
+  }
+
   // If a quote is never closed, none of them can be trusted to start a string.
   scan(text, target, has_strings: true)
     else scan(text, target, has_strings: false)
@@ -51,6 +57,7 @@ pub fn spans_by_line(text: Str, target: Target) -> List<Span> {
 
 // Puts a space for each byte of a comment, so that the rest stays where it was.
 pub fn without_comments(text: Str, target: Target) -> Text {
+  if not has_comment_mark(text, target) { return text }
   var code = ""
   for span in spans(text, target) {
     if span.kind == :comment { code.add(" ".repeat(span.text.size)) } else { code.add(span.text) }
@@ -61,7 +68,12 @@ pub fn without_comments(text: Str, target: Target) -> Text {
 
 // Whether more text on the same line would be part of a comment.
 pub fn ends_in_comment(text: Str, target: Target) -> Bool {
-  spans("{text} ", target) is [.., Span { kind: :comment, .. }, Span { text: "", .. }]
+  has_comment_mark(text, target)
+    and spans("{text} ", target) is [.., Span { kind: :comment, .. }, Span { text: "", .. }]
+}
+
+fn has_comment_mark(text: Str, target: Target) -> Bool {
+  target.comments.any(comment => text.contains(comment.start))
 }
 
 fn scan(text: Str, target: Target, has_strings: Bool) -> List<Span>? {
@@ -95,6 +107,10 @@ type Scanner {
   // Where the last thing that wasn't a space or a comment ended.
   token_end: Size = 0,
 
+  // The end of the last line on which a regular expression wasn't closed. Looking for another
+  // there would take quadratic time.
+  unclosed_until: Size = 0,
+
   // The braces that are open inside a template.
   braces: List<Brace> = [],
 }
@@ -116,9 +132,10 @@ fn Scanner.step(edit self) -> Kind? {
   if @has_strings and quotes.has(byte) { return @pass(try string_size(rest), :string) }
   if byte == '/'
       and @target.has_regular_expressions
-      and expects_operand(@text[..@token_end])
-      and regular_expression_size(rest) is some(size) {
-    return @pass(size, :regular_expression)
+      and @at >= @unclosed_until
+      and expects_operand(@text[..@token_end]) {
+    if regular_expression_size(rest) is some(size) { return @pass(size, :regular_expression) }
+    @unclosed_until = @at + rest.find_or_end('\n')
   }
 
   if byte == '{' and not @braces.is_empty() { @braces.push(:plain) }

@@ -59,11 +59,12 @@ pub fn prefix_of(function: Str, target: Target) -> Str {
   function[..size]
 }
 
-// Returns the variables in a call's name that come after its first word and that word's members.
+// Returns the variables in a call's name that come after its prefix, its first word and that word's
+// members.
 pub fn later_variables_in(function: Str, target: Target) -> List<Text> {
-  code = without_comments(function, target).replace("->", ".")
+  code = without_comments(function[prefix_of(function, target).size..], target).replace("->", ".")
   end = code.bytes.find_where(byte => not is_word_byte(byte) and not member_marks.has(byte))
-    else code.size
+    else return []
   variables_in(code[end..], target)
 }
 

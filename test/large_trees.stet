@@ -67,6 +67,19 @@ fn main() {
   in_conditions = nested(inner => :do_while(skip, :block([inner, act()])))
   check("do-whiles in conditions", in_conditions, python, lines: 8 * depth + 2, names: depth)
 
+  comments = Expr.when(act(), :statement("f()  # it's slow :(\n".repeat(width), []))
+  check("many comments", comments, python, lines: width + 3, names: 0)
+
+  slashes = Expr.literal("(/[".repeat(width))
+  check("many slashes that start nothing", slashes, targets.javascript, lines: 1, names: 0)
+
+  templates = Expr.literal("`$\{".repeat(width) + "}`".repeat(width))
+  check("nested templates", templates, targets.javascript, lines: 1, names: 0)
+
+  named = List.filled(width, Expr.form("key=$1", :pure, [:variable("x")]))
+  spreads = List.filled(width, Expr.form("*$1", :reads, [:variable("x")]))
+  check("many spreads", :call("g", :writes, named + spreads), python, lines: 1, names: 0)
+
   check_speed("a sum", inner => :infix(inner, "+", :variable("x")))
   check_speed("a sum that nests to the right", inner => :infix(:literal("1"), "+", inner))
   check_speed("a prefix", inner => :prefix("-", inner))
