@@ -162,31 +162,8 @@ fn Resolver.shape(edit self, expr: Expr, type_name: Text?) -> Shape {
       :literal(text)
     }
     :variable(name) => :variable(@variable(name))
-    :call(function, effect, arguments) => {
-      Callee { prefix, start, rest, unsaved } = @callee(function)
-      name_id = @new_id()
-      operands = [Term(name_id, start, proof_only(here), @catcher, @target)] + @terms(arguments)
-      @check_unchanged_since(name_id, function)
-
-      // Only an assignment gets such a receiver saved, which does no harm if it's a pointer.
-      if unsaved is some(receiver)
-          and @is_assigned_since(name_id, receiver.identity())
-          and not words.outermost(rest, @target).trim_start().starts_with("->") {
-        fail Problem.receiver_changes(function, receiver.name)
-      }
-
-      reads_shared = unsaved?.is_shared else false
-      :apply(Operation { notation: :call(prefix, rest), effect, reads_shared }, operands)
-    }
-    :prefix(symbol, operand) => {
-      operator = find_operator(@target.prefix_operators, symbol)
-      if @target.address_operator == symbol and @lone_variable(operand) is some(variable) {
-        notation = Notation.address(operator, Box.of(variable))
-        return :apply(Operation { notation, effect: operator.effect }, [])
-      }
-
-      :apply(Operation { notation: :prefix(operator), effect: operator.effect }, [@term(operand)])
-    }
+    :call(function, effect, arguments) => @call(function, effect, arguments)
+    :prefix(symbol, operand) => @prefix(symbol, operand)
     :infix(left, symbol, right) => {
       operator = find_operator(@target.infix_operators, symbol)
       (first, second) = (@term(left), @term(right))
@@ -233,6 +210,48 @@ fn Resolver.shape(edit self, expr: Expr, type_name: Text?) -> Shape {
     :attempt(body, handlers, cleanup) => @attempt(body, handlers, cleanup, type_name)
     :typed(_, _) => panic("`term` takes the types off")
   }
+}
+
+fn Resolver.call(edit self, function: Str, effect: Effect, arguments: [Expr]) -> Shape {
+  claim if succeeds { @has_made(result, old self) }
+  claim every has_conditional: Bool {
+    if succeeds and every argument in arguments { has_no_statements(argument, has_conditional) } {
+      is_plain_shape(result, has_conditional)
+    }
+  }
+
+  spec here = @here()
+  Callee { prefix, start, rest, unsaved } = @callee(function)
+  name_id = @new_id()
+  operands = [Term(name_id, start, proof_only(here), @catcher, @target)] + @terms(arguments)
+  @check_unchanged_since(name_id, function)
+
+  // Only an assignment gets such a receiver saved, which does no harm if it's a pointer.
+  if unsaved is some(receiver)
+      and @is_assigned_since(name_id, receiver.identity())
+      and not words.outermost(rest, @target).trim_start().starts_with("->") {
+    fail Problem.receiver_changes(function, receiver.name)
+  }
+
+  reads_shared = unsaved?.is_shared else false
+  :apply(Operation { notation: :call(prefix, rest), effect, reads_shared }, operands)
+}
+
+fn Resolver.prefix(edit self, symbol: Str, operand: Expr) -> Shape {
+  claim if succeeds { @has_made(result, old self) }
+  claim every has_conditional: Bool {
+    if succeeds and has_no_statements(operand, has_conditional) {
+      is_plain_shape(result, has_conditional)
+    }
+  }
+
+  operator = find_operator(@target.prefix_operators, symbol)
+  if @target.address_operator == symbol and @lone_variable(operand) is some(variable) {
+    notation = Notation.address(operator, Box.of(variable))
+    return :apply(Operation { notation, effect: operator.effect }, [])
+  }
+
+  :apply(Operation { notation: :prefix(operator), effect: operator.effect }, [@term(operand)])
 }
 
 fn Resolver.pattern(edit self, source: Str, operand_count: Size) -> Pattern {

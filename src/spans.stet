@@ -18,10 +18,7 @@ pub type Kind = code | string | comment | regular_expression | line_break
 pub data Span { text: Str, kind: Kind }
 
 pub fn spans(text: Str, target: Target) -> List<Span> {
-  // Most text is a name or a number.
-  if text.find_in(quotes_and_slash) is none and not has_comment_mark(text, target) {
-    return [Span { text, kind: :code }]
-  }
+  if is_all_code(text, target) { return [Span { text, kind: :code }] }
 
   // If a quote is never closed, none of them can be trusted to start a string.
   scan(text, target, has_strings: true)
@@ -57,7 +54,7 @@ pub fn spans_by_line(text: Str, target: Target) -> List<Span> {
 
 // Puts a space for each byte of a comment, so that the rest stays where it was.
 pub fn without_comments(text: Str, target: Target) -> Text {
-  if not has_comment_mark(text, target) { return text }
+  if not may_have_comment(text, target) { return text }
   var code = ""
   for span in spans(text, target) {
     if span.kind == :comment { code.add(" ".repeat(span.text.size)) } else { code.add(span.text) }
@@ -68,12 +65,17 @@ pub fn without_comments(text: Str, target: Target) -> Text {
 
 // Whether more text on the same line would be part of a comment.
 pub fn ends_in_comment(text: Str, target: Target) -> Bool {
-  has_comment_mark(text, target)
+  may_have_comment(text, target)
     and spans("{text} ", target) is [.., Span { kind: :comment, .. }, Span { text: "", .. }]
 }
 
-fn has_comment_mark(text: Str, target: Target) -> Bool {
-  target.comments.any(comment => text.contains(comment.start))
+// A quick test that most text passes, such as a name or a number. If in doubt it says no.
+pub fn is_all_code(text: Str, target: Target) -> Bool {
+  text.find_in(quotes_and_slash) is none and not may_have_comment(text, target)
+}
+
+fn may_have_comment(text: Str, target: Target) -> Bool {
+  target.comments.any(comment => text.bytes.has(comment.start[0]))
 }
 
 fn scan(text: Str, target: Target, has_strings: Bool) -> List<Span>? {

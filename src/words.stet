@@ -1,6 +1,6 @@
 // The little that the package has to know about the target's own text, such as a literal.
 
-import ./spans { spans, without_comments }
+import ./spans { is_all_code, spans, without_comments }
 import ./target { Target }
 
 const openers = ascii_set(`"([{`)
@@ -50,6 +50,7 @@ pub fn is_keyword_argument(text: Str) -> Bool {
 
 // Returns each `await` and `new` that a call's name starts with, and the spaces after them.
 pub fn prefix_of(function: Str, target: Target) -> Str {
+  if first_word(function) is not ("await" | "new") { return "" }
   code = without_comments(function, target)
   var size = 0
   while code[size..].find_in(spaces) is some(end) and code[size..size + end] is "await" | "new" {
@@ -184,6 +185,7 @@ pub fn outermost(text: Str, target: Target) -> Text {
 // Leaves out each quote and bracket that opens nothing. A string becomes a single double quote, and
 // a comment a space.
 pub fn bare_code(text: Str, target: Target) -> Text {
+  if is_all_code(text, target) { return text }
   spans(text, target)
     .map(span => match span.kind {
       :string => "\""
