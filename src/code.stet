@@ -7,14 +7,17 @@ import ./scope { Scope }
 import ./target { Operator }
 import ./variable { Variable }
 
+pub data Address { operator: Operator, variable: Variable }
+
+// What's rare is boxed, since this type's size sets that of every term and value.
 pub type Notation =
   // The text on each side of the first operand in the function's name, as in "await " and ".write".
-  | call(Text, Text)
+  | call(Box<Text>?, Text)
   | prefix(Operator)
   | infix(Operator)
 
   // This has no operands, since it doesn't evaluate its variable.
-  | address(Operator, Box<Variable>)
+  | address(Box<Address>)
   | form(Pattern)
   | statement(Pattern)  // This is only ever performed, and never an operand.
 
@@ -23,7 +26,7 @@ pub type Notation =
 
 // The variable whose address it takes.
 pub fn Notation.addressed(self) -> Variable? {
-  if self is :address(_, variable) { variable.value } else { none }
+  if self is :address(address) { address.value.variable } else { none }
 }
 
 // Something that evaluates all of its operands in order, and then does its own work.

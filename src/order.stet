@@ -150,7 +150,7 @@ pub fn Footprint.add_value(edit self, value: Value, truth: Effect) {
 pub fn Footprint.add_operand(edit self, value: Value, truth: Effect) {
   claim @covers_value(value) and @assigns == old @assigns
 
-  if value is :apply(Operation { notation: :address(_, _), effect, .. }, []) {
+  if value is :apply(Operation { notation: :address(_), effect, .. }, []) {
     @add_effect(effect)
   } else {
     @add_value(value, truth)
@@ -170,7 +170,7 @@ fn Footprint.add_test(edit self, tested: Value, truth: Effect) {
 fn may_be_mutable(value: Value) -> Bool {
   match value {
     :literal(_) | :variable(_) => true
-    :apply(operation, _) => operation.notation is not (:prefix(_) | :infix(_) | :address(_, _))
+    :apply(operation, _) => operation.notation is not (:prefix(_) | :infix(_) | :address(_))
     :boolean(_) | :negation(_) => false
     :logic(_, _, right) => may_be_mutable(right)  // Its left side has been tested already.
     :conditional(_, then, otherwise) => may_be_mutable(then) or may_be_mutable(otherwise)

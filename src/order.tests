@@ -6,7 +6,7 @@ const global = Variable { name: "global", origin: :outside, is_shared: true }
 const one = Value.literal("1")
 
 fn call(effect: Effect) -> Value {
-  :apply(Operation { notation: :call("", ""), effect }, [:literal("f")])
+  :apply(Operation { notation: :call(none, ""), effect }, [:literal("f")])
 }
 
 fn operand(setup: [Statement], value: Value) -> OperandFootprint {

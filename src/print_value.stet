@@ -1,6 +1,6 @@
 // Prints a value, with only the parentheses that the target's precedence table calls for.
 
-import ./code { Notation, Operation, Value }
+import ./code { Address, Notation, Operation, Value }
 import ./names { Names }
 import ./pattern { Pattern }
 import ./spans { ends_in_comment }
@@ -76,8 +76,10 @@ fn print(value: Value, syntax: Syntax, edit names: Names) -> Printed {
       syntax,
     )
     :variable(variable) => Printed { text: names.name_of(variable), rank: tightest }
-    :apply(Operation { notation: :address(operator, variable), .. }, _) =>
-      print_prefix(operator, Printed { text: names.name_of(variable.value), rank: tightest })
+    :apply(Operation { notation: :address(address), .. }, _) => {
+      Address { operator, variable } = address.value
+      print_prefix(operator, Printed { text: names.name_of(variable), rank: tightest })
+    }
     :apply(operation, operands) => {
       check_spreads(operation.notation, operands, syntax.target)
       print_operation(
@@ -114,7 +116,8 @@ fn print(value: Value, syntax: Syntax, edit names: Names) -> Printed {
 fn print_operation(notation: Notation, take operands: List<Printed>, syntax: Syntax) -> Printed {
   match notation {
     :call(prefix, rest_of_name) => {
-      function = "{prefix}{operands.remove(0).text}{rest_of_name}"
+      var function = operands.remove(0).text + rest_of_name
+      if prefix is some(text) { function.insert(0, text.value) }
       arguments = operands.map(operand => (copy operand).at_rank(loosest)).join(", ")
 
       // The name may have an operator in it, as in "await f", but a colon only leads to a member.
@@ -129,7 +132,7 @@ fn print_operation(notation: Notation, take operands: List<Printed>, syntax: Syn
       is_fragment: notation is :fragment(_, _),
       ends_in_comment: ends_in_comment(pattern.outline(), syntax.target),
     }
-    :address(_, _) => panic("`print` names an address's variable")
+    :address(_) => panic("`print` names an address's variable")
     :statement(_) => panic("a statement is never left inside an expression")
   }
 }

@@ -55,6 +55,6 @@ test "a conditional gets parentheses as an operand, but not as an argument" {
   expect printed(infix(choice, "+", b)) == "(a ? b : a) + b"
   expect printed(:conditional(infix(a, "<", b), b, choice)) == "a < b ? b : (a ? b : a)"
 
-  call = Operation { notation: :call("", ".f"), effect: :writes }
+  call = Operation { notation: :call(none, ".f"), effect: :writes }
   expect printed(:apply(call, [a, choice, b])) == "a.f(a ? b : a, b)"
 }

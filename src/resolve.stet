@@ -1,6 +1,6 @@
 // Checks the user's tree, and works out what each of its names and operators means.
 
-import ./code { Clause, Handler, Notation, Operation }
+import ./code { Address, Clause, Handler, Notation, Operation }
 import ./effect { Effect }
 import ./expr as given { Expr, has_no_statements }
 import ./names { Names }
@@ -234,7 +234,8 @@ fn Resolver.call(edit self, function: Str, effect: Effect, arguments: [Expr]) ->
   }
 
   reads_shared = unsaved?.is_shared else false
-  :apply(Operation { notation: :call(prefix, rest), effect, reads_shared }, operands)
+  notation = Notation.call(if prefix.is_empty() { none } else { Box.of(prefix) }, rest)
+  :apply(Operation { notation, effect, reads_shared }, operands)
 }
 
 fn Resolver.prefix(edit self, symbol: Str, operand: Expr) -> Shape {
@@ -247,7 +248,7 @@ fn Resolver.prefix(edit self, symbol: Str, operand: Expr) -> Shape {
 
   operator = find_operator(@target.prefix_operators, symbol)
   if @target.address_operator == symbol and @lone_variable(operand) is some(variable) {
-    notation = Notation.address(operator, Box.of(variable))
+    notation = Notation.address(Box.of(Address { operator, variable }))
     return :apply(Operation { notation, effect: operator.effect }, [])
   }
 
@@ -267,7 +268,7 @@ fn Resolver.form_notation(edit self, source: Str, operand_count: Size) -> Notati
 }
 
 fn Resolver.form(edit self, take notation: Notation, effect: Effect, operands: [Expr]) -> Shape {
-  proved require notation is not :address(_, _)
+  proved require notation is not :address(_)
   claim if succeeds { @has_made(result, old self) }
   claim every has_conditional: Bool {
     if succeeds and every operand in operands { has_no_statements(operand, has_conditional) } {
