@@ -1,4 +1,5 @@
 # Reviews
+Still open: bugs 5, 6, 7, 10 and 12, the names that end in `$` in 11, and the two Python cases in 15. The rest have been fixed, and the first question for the owner is settled.
 
 ## 2027-01-08, at 591d477
 Braces stand for a block, calls are `:writes`, and a slash between pieces of code separates lines. The Python and C below were run. There was no JavaScript engine to use, so what its output does is read from the language's grammar.
