@@ -2,7 +2,7 @@
 
 import hoist { Effect, Expr, Target, emit }
 import hoist/targets { c, javascript, python }
-import ./trees { a, act, after, b }
+import ./trees { a, act, after, b, python_for }
 
 fn f(take arguments: List<Expr>) -> Expr { :call("f", :writes, arguments) }
 
@@ -128,4 +128,9 @@ test "it can come first, or spread keywords, or follow one that it can't disturb
     == "f(key=1, *xs)\n"
   expect answer(f([spread(:variable("xs")), keyword(act("xs.pop"))]), python)
     == "f(*xs, key=xs.pop())\n"
+}
+
+test "statements are lifted out of a keyword argument and a spread in their order" {
+  tree = f([keyword(after("note", a)), spread(after("load", b))])
+  expect python_for(tree) == "note()\nload()\nf(key=a, *b)"
 }

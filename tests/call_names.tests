@@ -90,6 +90,18 @@ test "an awaited method runs on the object from before its arguments" {
     == "t1 = db\ndb = other\nawait t1.write(x)"
 }
 
+test "a class is found in the namespace from before its arguments" {
+  row = call("new ui.Row", [:block([:assign("ui", :variable("other")), x])])
+  expect emit(:return_value(row), javascript).text
+    == "let t1 = ui;\nui = other;\nreturn new t1.Row(x);\n"
+}
+
+test "an awaited method is refused if its arguments assign to an index in its name" {
+  tree = call("await dbs[i].write", [:block([:assign("i", :variable("other")), x])])
+  expect (emit(tree, python).text catch problem { "{problem}" })
+    == "the arguments of `await dbs[i].write` assign to `i`. Use a form, and pass that as an operand"
+}
+
 test "the variable after `await` or `new` is the declared one" {
   tree = Expr.block([:declare("db", act("connect")), call("await db.write", [x])])
   expect python_for(tree) == "db = connect()\nawait db.write(x)"

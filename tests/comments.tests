@@ -26,6 +26,16 @@ test "nor is its last comma taken to protect an operand" {
     == "f(2 *  # twice,\n(a + b))"
 }
 
+test "a word in a comment gets a declaration renamed" {
+  expect python_for(:block([:declare("total", a), :statement("flush()  # total so far", [])]))
+    == "total_2 = a\nflush()  # total so far"
+}
+
+test "a dollar sign has to be doubled in a pattern's comment too" {
+  expect python_for(:statement("pay()  # costs $$5", [])) == "pay()  # costs $5"
+  expect python_for(:statement("pay()  # costs $5", [])) fails :unknown_hole(_, "5")
+}
+
 // "n" is a local, and the trees have no other word of these.
 const sayings: List<Text> = [
   "'",

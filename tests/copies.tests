@@ -91,6 +91,21 @@ test "a pointer or a function is saved ahead of an assignment" {
     == "t1 := buf\nbuf = other\nt1{rest}(x)\n"
 }
 
+test "in C, a pointer is saved with its own type, and a struct is refused" {
+  argument = Expr.block([:assign("dev", other), x])
+  found = Expr.declare("dev", :typed("struct device *", act("find")))
+  expect emit(:block([found, call("dev->write", [argument])]), c).text.lines() == [
+    "struct device * dev = find();",
+    "struct device * t1 = dev;",
+    "dev = other;",
+    "t1->write(x);",
+  ]
+
+  expect (emit(call("dev.write", [argument]), c).text catch problem { "{problem}" })
+    == "the arguments of `dev.write` assign to `dev`, and the method mustn't run on a copy. "
+      + "Assign to it before or after the call"
+}
+
 test "a function in a shared variable is saved ahead of a call too" {
   expect emit(:block([:declare_shared("fn", other), call("fn", [act("next")])]), go).text
     == "fn := other\nt1 := fn\nt1(next())\n"
@@ -100,4 +115,10 @@ test "a pure method of a shared variable runs before a later call can change tha
   size = Expr.call("buf.Len", :pure, [])
   expect emit(:block([:declare_shared("buf", x), call("f", [size, after("grow", x)])]), go).text
     == "buf := x\nt1 := buf.Len()\ngrow()\nf(t1, x)\n"
+}
+
+test "so does one whose pointer has been saved, since the object hasn't" {
+  size = Expr.call("buf->Len", :pure, [:block([:assign("buf", other), x])])
+  expect emit(:block([:declare_shared("buf", x), call("f", [size, after("grow", x)])]), go).text
+    == "buf := x\nt1 := buf\nbuf = other\nt2 := t1->Len(x)\ngrow()\nf(t2, x)\n"
 }

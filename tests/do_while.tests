@@ -1,6 +1,6 @@
 import hoist { DoWhile, Expr, Target, emit }
 import hoist/targets { c, javascript, python }
-import ./trees { a, act, after, b, call, finally, number, python_for, x }
+import ./trees { a, act, after, b, call, finally, number, or_else, python_for, x }
 
 const own_target = Target { infix_operators: [], prefix_operators: [] }
 const skipping = Expr.block([:when(act("skip"), :continue_loop), act("work")])
@@ -225,4 +225,21 @@ test "the flag's values are only kept from declarations in a tree that has a do-
 test "a do-while doesn't keep the words of a try from declarations" {
   expect emit(:block([:declare("Exception", a), :do_while(skipping, b)]), python).names
     == ["Exception", "t1"]
+}
+
+test "one with a try in it does, and its flag avoids a declared name" {
+  looping = Expr.do_while(or_else(skipping, act("log")), act("more"))
+  expect python_for(:block([:declare("Exception", a), :declare("t1", b), looping])) == """
+    Exception_2 = a
+    t1 = b
+    t2 = True
+    while t2 or more():
+        t2 = False
+        try:
+            if skip():
+                continue
+            work()
+        except Exception:
+            log()
+    """
 }

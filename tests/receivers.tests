@@ -100,3 +100,9 @@ test "an optional chain is refused if saving its receiver would end it early" {
   expect emit(:call("a?.b.run", :writes, [act("rotate")]), javascript).text
     == "a?.b.run(rotate());\n"
 }
+
+test "a chain that's optional up to its method is saved, while a spread stays in the call" {
+  spread = Expr.form("...$1", :reads, [after("rotate", :variable("xs"))])
+  expect emit(:call("a?.b?.run", :writes, [spread]), javascript).text
+    == "let t1 = a?.b;\nrotate();\nt1?.run(...xs);\n"
+}
