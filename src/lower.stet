@@ -622,7 +622,7 @@ fn Operand.footprint(self, truth: Effect, catcher: Catcher, has_value: Bool) -> 
   claim result.setup.covers(@setup)
   claim result.setup.assigns_outliving == result.setup.assigns.any(each => each.outlives(catcher))
   claim result.value.assigns.is_empty()
-  claim if has_value { result.value.covers_value(@value) } else { result.value == Footprint {} }
+  claim if has_value { result.value.covers_operand(@value) } else { result.value == Footprint {} }
 
   var setup = Footprint {}, value = Footprint {}
   setup.add_statements(@setup, truth)

@@ -112,6 +112,12 @@ fn Footprint.add_effect(edit self, effect: Effect) {
   if effect.is_at_least(@effect) { @effect = effect }
 }
 
+// Adds what an operation does once its operands have been evaluated.
+fn Footprint.add_work(edit self, operation: Operation) {
+  @add_effect(operation.effect)
+  if operation.reads_shared { @reads_shared = true }
+}
+
 // `truth` is the effect of testing whether a value is true.
 pub fn Footprint.add_value(edit self, value: Value, truth: Effect) {
   // Nothing that the value does is left out, and nor is it by any footprint that this grows into.
@@ -126,8 +132,7 @@ pub fn Footprint.add_value(edit self, value: Value, truth: Effect) {
       if variable.is_shared { @reads_shared = true }
     }
     :apply(operation, operands) => {
-      @add_effect(operation.effect)
-      if operation.reads_shared { @reads_shared = true }
+      @add_work(operation)
 
       // Whatever is given an address may read what's there.
       if operation.notation.addressed() is some(variable) { @reads.put(variable.identity()) }
@@ -148,10 +153,10 @@ pub fn Footprint.add_value(edit self, value: Value, truth: Effect) {
 
 // The same for a whole operand. If that's just an address, no assignment can change it.
 pub fn Footprint.add_operand(edit self, value: Value, truth: Effect) {
-  claim @covers_value(value) and @assigns == old @assigns
+  claim @covers_operand(value) and @assigns == old @assigns
 
-  if value is :apply(Operation { notation: :address(_), effect, .. }, []) {
-    @add_effect(effect)
+  if value is :apply(operation, []) and operation.notation is :address(_) {
+    @add_work(operation)
   } else {
     @add_value(value, truth)
   }

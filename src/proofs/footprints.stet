@@ -7,12 +7,30 @@ pub spec fn Footprint.covers_value(self, value: Value) -> Bool {
     :literal(_) | :boolean(_) => true
     :variable(variable) =>
       @reads.has(variable.identity()) and (@reads_shared or not variable.is_shared)
-    :apply(operation, operands) => @effect.is_at_least(operation.effect)
+    :apply(operation, operands) => @covers_work(operation)
+      and (if operation.notation is :address(address) {
+        @reads.has(address.value.variable.identity())
+      } else {
+        true
+      })
       and every operand in operands { @covers_value(operand) }
     :negation(operand) => @covers_value(operand)
     :logic(_, left, right) => @covers_value(left) and @covers_value(right)
     :conditional(condition, then, otherwise) =>
       @covers_value(condition) and @covers_value(then) and @covers_value(otherwise)
+  }
+}
+
+spec fn Footprint.covers_work(self, operation: Operation) -> Bool {
+  @effect.is_at_least(operation.effect) and (@reads_shared or not operation.reads_shared)
+}
+
+// A whole operand that's just an address doesn't read its variable, since nothing is given it yet.
+pub spec fn Footprint.covers_operand(self, value: Value) -> Bool {
+  if value is :apply(operation, []) and operation.notation is :address(_) {
+    @covers_work(operation)
+  } else {
+    @covers_value(value)
   }
 }
 
@@ -39,6 +57,15 @@ spec fn Footprint.covers_one(self, statement: Statement) -> Bool {
       and every handler in handlers { @covers(handler.body) }
     :return_with(none) | :break_loop | :continue_loop => @may_not_finish
   }
+}
+
+// What overtakes a value is a later operand's setup, or else the declaration that saves it.
+pub spec fn Footprint.covers_overtaking(self, statements: [Statement]) -> Bool {
+  every statement in statements { @covers_one(statement) or @covers_saving(statement) }
+}
+
+spec fn Footprint.covers_saving(self, statement: Statement) -> Bool {
+  statement is :declare(_, some(operand)) and @covers_operand(operand)
 }
 
 pub spec fn Footprint.includes(self, other: Footprint) -> Bool {

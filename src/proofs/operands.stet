@@ -38,9 +38,9 @@ proof fn undisturbed_can_wait(
   is_saved: Bool,
   scope: Scope,
 ) {
-  require own.value.covers_value(early.value),
+  require own.value.covers_operand(early.value),
     other.setup.covers(later.setup),
-    not is_saved or other.value.covers_value(later.value),
+    not is_saved or other.value.covers_operand(later.value),
     not is_disturbed(own.value, other, is_saved)
   require other.setup.assigns_outliving or other.setup.spares_sheltered(scope),
     other.value.spares_sheltered(scope)

@@ -87,7 +87,7 @@ spec fn Action.exists_by(self, id: Int) -> Bool {
 
 // These six say that code which spares an action can swap with it, by induction on the code.
 proof fn value_passes(value: Value, footprint: Footprint, action: Action, state: State) {
-  require action.reads_temporary() or (footprint.covers_value(value) and footprint.spares(action))
+  require action.reads_temporary() or (footprint.covers_operand(value) and footprint.spares(action))
 
   spec first = compute(value, state)
   claim compute(value, action.done_to(state))
@@ -132,7 +132,8 @@ proof fn statements_pass(
   state: State,
 ) {
   require are_newer_than(statements, id), action.exists_by(id)
-  require action.reads_temporary() or (footprint.covers(statements) and footprint.spares(action))
+  require action.reads_temporary()
+    or (footprint.covers_overtaking(statements) and footprint.spares(action))
 
   spec first = execute(statements, state)
   claim execute(statements, action.done_to(state)) == action.done_to(first)
@@ -159,7 +160,9 @@ proof fn statement_passes(
   state: State,
 ) {
   require statement.is_newer_than(id), action.exists_by(id)
-  require action.reads_temporary() or (footprint.covers_one(statement) and footprint.spares(action))
+  require action.reads_temporary()
+    or ((footprint.covers_one(statement) or footprint.covers_saving(statement))
+      and footprint.spares(action))
 
   spec first = execute_one(statement, state)
   claim execute_one(statement, action.done_to(state)) == action.done_to(first)
@@ -277,7 +280,7 @@ proof fn value_waits(
   scope: Scope,
   state: State,
 ) {
-  require own.covers_value(value), other.covers(statements), not clashes(own, other)
+  require own.covers_operand(value), other.covers_overtaking(statements), not clashes(own, other)
   require value.exists_by(id), are_newer_than(statements, id)
   require scope.is_declared_by(id), other.assigns_outliving or other.spares_sheltered(scope)
   claim commutes(statements, value, scope, state)
@@ -317,7 +320,9 @@ proof fn values_wait(
   scope: Scope,
   state: State,
 ) {
-  require other.covers(statements), not clashes(own, other), are_newer_than(statements, id)
+  require other.covers_overtaking(statements),
+    not clashes(own, other),
+    are_newer_than(statements, id)
   require every value in values { own.covers_value(value) and value.exists_by(id) }
   require scope.is_declared_by(id), other.assigns_outliving or other.spares_sheltered(scope)
   claim commutes_with_all(statements, values, scope, state)
@@ -346,7 +351,7 @@ pub proof fn waits_unless_clashing(
   id: Int,
   scope: Scope,
 ) {
-  require own.covers_value(value), other.covers(statements), not clashes(own, other)
+  require own.covers_operand(value), other.covers_overtaking(statements), not clashes(own, other)
   require value.exists_by(id), are_newer_than(statements, id)
   require scope.is_declared_by(id), other.assigns_outliving or other.spares_sheltered(scope)
   claim can_overtake(statements, value, scope)
