@@ -27,8 +27,9 @@ import ./order {
 }
 import ./outcome { Attempt, Choice, Outcome, Plan, Shortcut, finish_handlers, sound_in_outer_scope }
 import ./scope { Scope }
-import ./target { Target, assignable }
+import ./target { Target }
 import ./term { Term, is_plain }
+import ./type_names { assignable }
 import ./variable { Catcher, Variable }
 
 pub data Lowerer { target: read Target, temporary_prefix: Str }

@@ -7,7 +7,7 @@ import ./print_value { print_condition, print_performed, print_value }
 import ./problem { Problem }
 import ./spans { spans_by_line }
 import ./syntax { Syntax }
-import ./target { assignable }
+import ./type_names { assignable }
 import ./variable { Variable }
 
 const lacked = "a tree is refused if it uses a feature that its target lacks"

@@ -9,7 +9,8 @@ import ./pattern { Pattern, parse }
 import ./problem { Feature, Problem }
 import ./scope { Scope }
 import ./spans { without_comments }
-import ./target { Operator, Target, do_while_texts, feature_texts, own_texts }
+import ./target { Operator, Target }
+import ./target_texts { do_while_texts, own_texts, throw_and_try_texts }
 import ./term {
   Shape, Start, Term, are_items, are_operands, is_handler, is_part, is_plain, is_plain_shape,
   is_well_formed,
@@ -39,8 +40,8 @@ pub fn resolve(tree: Expr, target: Target, options: Options) -> Resolved {
   }
 
   for text in own_texts(target) { resolver.note_outside_text(text) }
-  if resolver.uses_features {
-    for text in feature_texts(target) { resolver.note_outside_text(text) }
+  if resolver.has_throw_or_try {
+    for text in throw_and_try_texts(target) { resolver.note_outside_text(text) }
   }
 
   if resolver.has_do_while {
@@ -59,7 +60,7 @@ type Resolver {
   named_locals: Set<Text>,
   outside_names: Set<Text>,
   mentioned_names: Set<Text> = Set(),
-  uses_features: Bool = false,
+  has_throw_or_try: Bool = false,
   has_do_while: Bool = false,
 
   // The variables that are in scope under each name, with the innermost last.
@@ -204,7 +205,7 @@ fn Resolver.shape(edit self, expr: Expr, type_name: Text?) -> Shape {
     :return_value(source) => :return_value(@term(source))
     :return_nothing => :return_nothing
     :throw_value(source) => {
-      @use_feature(:throwing)
+      @note_throw_or_try(:throwing)
       :throw_value(@term(source))
     }
     :attempt(body, handlers, cleanup) => @attempt(body, handlers, cleanup, type_name)
@@ -357,7 +358,7 @@ fn Resolver.attempt(
     fail Problem.catch_all_not_last
   }
 
-  if cleanup is not none { @use_feature(:cleanup) }
+  if cleanup is not none { @note_throw_or_try(:cleanup) }
   outer = @catcher
   @set_catcher(@last_id)
   tried = @term(body, type_name)
@@ -394,9 +395,9 @@ fn Resolver.handler(edit self, handler: given.Handler, type_name: Text?) -> Hand
     @is_level_with(old self) and is_handler(result, (old self).here(), @last_id + 1)
   }
 
-  @use_feature(:handlers)
+  @note_throw_or_try(:handlers)
   if handler.kind is some(kind) {
-    @use_feature(:kinds)
+    @note_throw_or_try(:kinds)
     if without_comments(kind, @target).is_blank() { fail Problem.blank_kind }
     @note_outside_text(kind)
   }
@@ -523,9 +524,10 @@ fn Resolver.lone_variable(edit self, expr: Expr) -> Variable? {
   }
 }
 
-fn Resolver.use_feature(edit self, feature: Feature) {
+// Every feature is a throw, or a part of a try.
+fn Resolver.note_throw_or_try(edit self, feature: Feature) {
   if not @target.has(feature) { fail Problem.target_lacks(feature) }
-  @uses_features = true
+  @has_throw_or_try = true
 }
 
 // Keeps the emitted code from hiding anything that a piece of the target's own text refers to. The

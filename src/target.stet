@@ -5,8 +5,6 @@ import ./problem { Feature }
 import ./spans { without_comments }
 import ./words
 
-const brackets = ascii_set("(<[")
-
 // Which side of an infix operator may hold another of the same precedence without parentheses.
 pub type Grouping = left | right | neither
 
@@ -166,16 +164,6 @@ pub fn Target.truth_effect(self) -> Effect {
   }
 }
 
-// Returns the type for a variable that holds such a value, and is assigned to.
-pub fn assignable(type_name: Text?, target: Target) -> Text? {
-  name = try type_name
-  start = if name.find_last('*') is some(star) { star + 1 } else { 0 }
-  own_words = name[start..].words().list()
-  kept = own_words.filter(word => target.read_only_qualifier != word)
-  if kept.size == own_words.size or name.find_in(brackets) is not none { return name }
-  name[..start] + kept.join(" ")
-}
-
 pub fn Target.has(self, feature: Feature) -> Bool {
   match feature {
     :throwing => @throw_value is not none
@@ -199,60 +187,4 @@ pub fn argument_kind(pattern: Str, target: Target) -> ArgumentKind? {
   }
 
   if target.has_keyword_arguments and words.is_keyword_argument(code) { :keyword } else { none }
-}
-
-// Returns the pieces of the target's description that could refer to a function, a type or a value.
-pub fn own_texts(target: Target) -> List<Text> {
-  patterns: List<Text?> = [
-    target.conditional,
-    target.define,
-    target.declare,
-    target.assign,
-    target.perform,
-    target.return_value,
-    target.if_start,
-    target.else_if,
-    target.while_start,
-  ]
-
-  plain_texts: List<Text?> = [
-    target.unit,
-    target.return_nothing,
-    target.break_loop,
-    target.continue_loop,
-    target.else_start,
-    target.if_end,
-    target.endless_loop_start,
-    target.loop_end,
-    target.empty_body,
-    target.default_type,
-    target.boolean_type,
-  ]
-
-  as_printed(patterns, plain_texts)
-}
-
-// The same for its features. They're kept apart, so that they rename nothing in a tree with none.
-pub fn feature_texts(target: Target) -> List<Text> {
-  as_printed(
-    [
-      target.throw_value,
-      target.handler_start?.named,
-      target.kind_start?.named,
-      target.kind_start?.unnamed,
-    ],
-    [target.try_start, target.try_end, target.handler_start?.unnamed, target.cleanup_start],
-  )
-}
-
-// The same for what only a do-while prints.
-pub fn do_while_texts(target: Target) -> List<Text> {
-  as_printed(
-    [target.do_while?.end],
-    [target.do_while?.start, target.true_value, target.false_value],
-  )
-}
-
-fn as_printed(patterns: [Text?], plain_texts: [Text?]) -> List<Text> {
-  patterns.filter_map(text => (try text).replace("$$", "$")) + plain_texts.filter_map(text => text)
 }
