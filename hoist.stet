@@ -2,6 +2,7 @@
 
 pub module
 
+import ./src/comment
 import ./src/effect
 import ./src/expr
 import ./src/lower { Lowered, Lowerer }
@@ -12,9 +13,9 @@ import ./src/resolve { Resolved, resolve }
 import ./src/syntax { Syntax }
 import ./src/target as description
 
-pub type Mark = description.Mark
+pub type Mark = comment.Mark
 
-pub type Comment = description.Comment
+pub type Comment = comment.Comment
 pub type DoWhile = description.DoWhile
 pub type Effect = effect.Effect
 pub type Expr = expr.Expr

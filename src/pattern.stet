@@ -1,9 +1,9 @@
 // A piece of the target's syntax with holes in it, such as "let $name = $value;".
 
 import ./problem { Problem }
-import ./spans { Kind, spans_by_line }
 import ./target { Target }
-import ./words
+import ./text/spans { Kind, spans_by_line }
+import ./text/words
 
 const empty_hole = "[]"
 const hole_letters = ascii_set_where(c => c is 'a'..='z' | '0'..='9')
@@ -52,7 +52,7 @@ data Hole { start: Size, position: Size }
 // It's the outline that's read as the target's text, since the source's dollar signs are doubled.
 fn from_outline(outline: Str, take holes: Deque<Hole>, target: Target) -> Pattern {
   var pattern = Pattern {}, at = 0, end = 0
-  for span in spans_by_line(outline, target) {
+  for span in spans_by_line(outline, target.dialect()) {
     end += span.text.size
     while holes.first() is some(hole) and hole.start < end {
       pattern.add(outline[at..hole.start], span.kind)
@@ -132,7 +132,7 @@ pub fn Pattern.enclosing_brackets(self, filling_count: Size, target: Target) -> 
   for piece in @pieces {
     if piece is :hole(position) { enclosing[position] = open.last() else 0 }
     :text(text) = piece else continue
-    for byte in words.bare_code(text, target).bytes {
+    for byte in words.bare_code(text, target.dialect()).bytes {
       if byte is ')' | ']' | '}' { _ = open.pop() }
       if byte is '(' | '[' | '{' {
         count += 1

@@ -3,11 +3,11 @@
 import ./code { Address, Notation, Operation, Value }
 import ./names { Names }
 import ./pattern { Pattern }
-import ./spans { ends_in_comment }
 import ./spreads { check_spreads }
 import ./syntax { Syntax }
 import ./target { Operator, Target }
-import ./words
+import ./text/spans { ends_in_comment }
+import ./text/words
 
 // A rank says how tightly printed text holds together. An operator's rank is its precedence, and
 // these lie on either side of all of those.
@@ -59,7 +59,7 @@ pub fn print_performed(value: Value, syntax: Syntax, edit names: Names, indentat
   }
 
   printed = print(value, syntax, edit names)
-  if words.starts_like_a_statement(printed.text, syntax.target) {
+  if words.starts_like_a_statement(printed.text, syntax.target.dialect()) {
     printed.at_rank(in_parentheses)
   } else {
     take printed.text
@@ -130,7 +130,7 @@ fn print_operation(notation: Notation, take operands: List<Printed>, syntax: Syn
       text: fill_form(pattern, operands, syntax.target),
       rank: text_rank(pattern.outline(), syntax),
       is_fragment: notation is :fragment(_, _),
-      ends_in_comment: ends_in_comment(pattern.outline(), syntax.target),
+      ends_in_comment: ends_in_comment(pattern.outline(), syntax.target.dialect()),
     }
     :address(_) => panic("`print` names an address's variable")
     :statement(_) => panic("a statement is never left inside an expression")
@@ -146,7 +146,7 @@ fn fill_form(pattern: Pattern, operands: [Printed], target: Target, indentation:
       loosest
     } else if pattern.follows_word(at, "new")
         and target.keywords.has("new")
-        and words.has_call(operand.text, target) {
+        and words.has_call(operand.text, target.dialect()) {
       // It would take that call's arguments for its own.
       in_parentheses
     } else {
@@ -178,7 +178,7 @@ fn print_literal(text: Str, syntax: Syntax) -> Printed {
   Printed {
     text,
     rank: literal_rank(text, syntax),
-    ends_in_comment: ends_in_comment(text, syntax.target),
+    ends_in_comment: ends_in_comment(text, syntax.target.dialect()),
   }
 }
 
@@ -195,10 +195,10 @@ fn literal_rank(text: Str, syntax: Syntax) -> Int {
 
 // Ranks a piece of the target's own text.
 fn text_rank(text: Str, syntax: Syntax) -> Int {
-  if words.is_self_contained(text, syntax.target)
-      and not words.applies_keyword(text, syntax.target) {
+  if words.is_self_contained(text, syntax.target.dialect())
+      and not words.applies_keyword(text, syntax.target.dialect()) {
     if text.get(0) is some('0'..='9' | '{') { no_suffix_rank } else { tightest }
   } else {
-    if words.outermost(text, syntax.target).has(',') { comma_rank } else { loosest }
+    if words.outermost(text, syntax.target.dialect()).has(',') { comma_rank } else { loosest }
   }
 }

@@ -5,8 +5,8 @@ import ./names { Names }
 import ./pattern { Pattern }
 import ./print_value { print_condition, print_performed, print_value }
 import ./problem { Problem }
-import ./spans { spans_by_line }
 import ./syntax { Syntax }
+import ./text/spans { spans_by_line }
 import ./type_names { assignable }
 import ./variable { Variable }
 
@@ -169,7 +169,7 @@ fn Printer.fill(edit self, pattern: Pattern, fillings: [Text]) {
 fn Printer.line(edit self, text: Str) {
   indentation = @indentation()
   @text.add(indentation)
-  for span in spans_by_line(text, @syntax.target) {
+  for span in spans_by_line(text, @syntax.target.dialect()) {
     @text.add(span.text)
     if span.kind == :line_break { @text.add(indentation) }
   }

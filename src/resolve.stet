@@ -8,15 +8,16 @@ import ./options { Options }
 import ./pattern { Pattern, parse }
 import ./problem { Feature, Problem }
 import ./scope { Scope }
-import ./spans { without_comments }
 import ./target { Operator, Target }
 import ./target_texts { do_while_texts, own_texts, throw_and_try_texts }
 import ./term {
   Shape, Start, Term, are_items, are_operands, is_handler, is_part, is_plain, is_plain_shape,
   is_well_formed,
 }
+import ./text/dialect { Dialect }
+import ./text/spans { without_comments }
+import ./text/words
 import ./variable { Catcher, Identity, Variable }
-import ./words
 
 pub data Resolved { term: Term, names: Names }
 
@@ -53,6 +54,7 @@ pub fn resolve(tree: Expr, target: Target, options: Options) -> Resolved {
 
 type Resolver {
   target: read Target,
+  dialect: Dialect,
   locals: Set<Text>,
 
   // The locals that the tree's own text names, as in the form "rows[i]". It can read or change them
@@ -80,6 +82,7 @@ type Resolver {
 fn Resolver.new(target: Target, options: Options, take named_locals: Set<Text>) -> Resolver {
   Resolver {
     target,
+    dialect: target.dialect(),
     locals: Set.of(options.locals),
     named_locals,
     outside_names: Set.of(options.locals + options.reserved + target.keywords),
@@ -230,7 +233,7 @@ fn Resolver.call(edit self, function: Str, effect: Effect, arguments: [Expr]) ->
   // Only an assignment gets such a receiver saved, which does no harm if it's a pointer.
   if unsaved is some(receiver)
       and @is_assigned_since(name_id, receiver.identity())
-      and not words.outermost(rest, @target).trim_start().starts_with("->") {
+      and not words.outermost(rest, @dialect).trim_start().starts_with("->") {
     fail Problem.receiver_changes(function, receiver.name)
   }
 
@@ -398,7 +401,7 @@ fn Resolver.handler(edit self, handler: given.Handler, type_name: Text?) -> Hand
   @note_throw_or_try(:handlers)
   if handler.kind is some(kind) {
     @note_throw_or_try(:kinds)
-    if without_comments(kind, @target).is_blank() { fail Problem.blank_kind }
+    if without_comments(kind, @dialect).is_blank() { fail Problem.blank_kind }
     @note_outside_text(kind)
   }
 
@@ -433,7 +436,7 @@ fn Resolver.callee(edit self, function: Str) -> Callee {
     if succeeds { is_plain_shape(result.start, has_conditional) }
   }
 
-  prefix = words.prefix_of(function, @target)
+  prefix = words.prefix_of(function, @dialect)
   first = words.leading_variable(function[prefix.size..]) else {
     @note_code(function)
     return Callee { start: :literal(function), rest: "" }
@@ -444,7 +447,7 @@ fn Resolver.callee(edit self, function: Str) -> Callee {
   var variable = @variable(first)
   if not prefix.is_empty() {
     @note_code(if variable.origin == :outside { function } else { prefix })
-  } else if @target.saves_receivers and words.receiver_in(function, @target) is some(receiver) {
+  } else if @target.saves_receivers and words.receiver_in(function, @dialect) is some(receiver) {
     method = function[receiver.size..]
     return Callee { start: @receiver(variable, receiver[first.size..], method), rest: method }
   }
@@ -454,7 +457,7 @@ fn Resolver.callee(edit self, function: Str) -> Callee {
     variable.is_shared = prefix.is_empty() and @named_locals.has(first)
   }
 
-  if @target.saves_receivers or not words.leads_to_member(rest, @target) {
+  if @target.saves_receivers or not words.leads_to_member(rest, @dialect) {
     return Callee { prefix, start: :variable(variable), rest }
   }
 
@@ -475,8 +478,8 @@ fn Resolver.receiver(edit self, variable: Variable, path: Str, method: Str) -> S
 
   // If a is null, `a?.b.run()` skips the call, but `t1.run()` would throw.
   pattern = Pattern { pieces: [:hole(0), :text(path)] }
-  notation: Notation = if words.outermost(path, @target).contains("?.")
-      and not words.outermost(method, @target).trim_start().starts_with("?.") {
+  notation: Notation = if words.outermost(path, @dialect).contains("?.")
+      and not words.outermost(method, @dialect).trim_start().starts_with("?.") {
     :fragment(pattern, Box.of(Problem.splits_optional_chain("{variable.name}{path}{method}")))
   } else {
     :form(pattern)
@@ -491,7 +494,7 @@ fn Resolver.receiver(edit self, variable: Variable, path: Str, method: Str) -> S
 // The rest of a function's name is evaluated after the arguments' statements, and can't be saved.
 // A receiver could be, but it's refused on every target alike.
 fn Resolver.check_unchanged_since(self, id: Int, function: Str) {
-  for name in words.later_variables_in(function, @target) {
+  for name in words.later_variables_in(function, @dialect) {
     if @is_assigned_since(id, Identity { name, origin: :outside }) {
       fail Problem.function_changes(function, name)
     }
@@ -533,14 +536,14 @@ fn Resolver.note_throw_or_try(edit self, feature: Feature) {
 // Keeps the emitted code from hiding anything that a piece of the target's own text refers to. The
 // names that are made up avoid even a field or a word in a plain string, since that costs nothing.
 fn Resolver.note_outside_text(edit self, text: Str) {
-  @outside_names.extend(words.names_in(text, @target))
+  @outside_names.extend(words.names_in(text, @dialect))
   @mentioned_names.extend(words.all_words_in(text))
 }
 
 // The same, for text that runs, and so may read or change what it names.
 fn Resolver.note_code(edit self, text: Str) {
   @note_outside_text(text)
-  @named_locals.extend(words.variables_in(text, @target).filter(name => @locals.has(name)))
+  @named_locals.extend(words.variables_in(text, @dialect).filter(name => @locals.has(name)))
 }
 
 // An operator that isn't in the table can't be guessed at, since it might short-circuit or assign.

@@ -4,7 +4,8 @@
 import ./code { Notation, Operation, Value }
 import ./order { Footprint, clashes }
 import ./problem { Problem }
-import ./target { ArgumentKind, Target, argument_kind }
+import ./target { Target }
+import ./text/arguments { ArgumentKind, argument_kind }
 
 pub fn check_spreads(notation: Notation, operands: [Value], target: Target) {
   if not operands.any(operand => kind_of(operand, target) is some(:keyword)) { return }
@@ -35,5 +36,5 @@ pub fn check_spreads(notation: Notation, operands: [Value], target: Target) {
 fn kind_of(value: Value, target: Target) -> ArgumentKind? {
   :apply(Operation { notation: :fragment(_, problem), .. }, _) = value else return none
   :only_an_argument(source) = problem.value else return none
-  argument_kind(source, target)
+  argument_kind(source, target.dialect())
 }

@@ -1,9 +1,12 @@
 // The user's description of a target language.
 
+part target_methods
+
+import ./comment { Comment }
 import ./effect { Effect }
 import ./problem { Feature }
-import ./spans { without_comments }
-import ./words
+import ./text/arguments { argument_kind }
+import ./text/dialect { Dialect }
 
 // Which side of an infix operator may hold another of the same precedence without parentheses.
 pub type Grouping = left | right | neither
@@ -25,26 +28,11 @@ pub data Operator {
   reads_objects: ReadsObjects = :no,
 }
 
-pub fn Operator.infix_effect(self, has_number: Bool) -> Effect {
-  least: Effect = match @reads_objects {
-    :no => :pure
-    :unless_with_number => if has_number { :pure } else { :reads }
-    :yes => :reads
-  }
-
-  if @effect.is_at_least(least) { @effect } else { least }
-}
-
 // The line that starts a handler, if it names its error and if it doesn't. `named` may use $name.
 pub data HandlerStart { named: Text, unnamed: Text }
 
 // The lines around a do-while's body. `end` has to use $condition.
 pub data DoWhile { start: Text, end: Text }
-
-pub type Mark = Text where not it.is_empty()
-
-// How a comment is written. With no `end`, it runs to the end of its line. Comments don't nest.
-pub data Comment { start: Mark, end: Mark? = none }
 
 // Each pattern's default shows the holes that it can have. The defaults suit a language with
 // braces.
@@ -141,7 +129,8 @@ pub data Target {
   // copy it. If this is false, a receiver is never copied, and its call can't assign to it.
   saves_receivers: Bool = false,
 
-  // Nothing in a comment is read as code. If two could start at one place, the longer mark wins.
+  // Each has a `start`, and an `end` unless it runs to the end of its line. Nothing in a comment is
+  // read as code. If two could start at one place, the longer mark wins.
   comments: List<Comment> = [],
 
   // These say that /…/ can be a regular expression, and that a string in backticks can have code
@@ -151,40 +140,4 @@ pub data Target {
 
   // These are the words that can't be a variable's name.
   keywords: List<Text> = [],
-}
-
-// What it takes to find out whether a value is true.
-pub fn Target.truth_effect(self) -> Effect {
-  if @and_operator.effect == :pure
-      and @or_operator.effect == :pure
-      and @not_operator.effect == :pure {
-    :pure
-  } else {
-    :reads
-  }
-}
-
-pub fn Target.has(self, feature: Feature) -> Bool {
-  match feature {
-    :throwing => @throw_value is not none
-    :handlers => @handler_start is not none
-    :kinds => @kind_start is not none
-    :cleanup => @cleanup_start is not none
-  }
-}
-
-pub fn Target.is_only_an_argument(self, pattern: Str) -> Bool {
-  argument_kind(pattern, self) is not none
-}
-
-// The forms that are only an argument, such as "*$1", "key=$1" and "**$1".
-pub type ArgumentKind = spread | keyword | keyword_spread
-
-pub fn argument_kind(pattern: Str, target: Target) -> ArgumentKind? {
-  code = without_comments(pattern, target)
-  if target.spread_prefix is some(prefix) and code.trim_start().strip_prefix(prefix) is some(rest) {
-    return if rest.starts_with(prefix) { :keyword_spread } else { :spread }
-  }
-
-  if target.has_keyword_arguments and words.is_keyword_argument(code) { :keyword } else { none }
 }

@@ -1,6 +1,7 @@
 // Tells the code in the target's own text from its strings, comments and regular expressions.
 
-import ./target { Comment, Target }
+import ../comment { Comment }
+import ./dialect { Dialect }
 import ./words { is_word_byte, last_word }
 
 const quotes = ascii_set("\"'`")
@@ -17,20 +18,20 @@ pub type Kind = code | string | comment | regular_expression | line_break
 // A piece of the text, with the marks that start and end it.
 pub data Span { text: Str, kind: Kind }
 
-pub fn spans(text: Str, target: Target) -> List<Span> {
-  if is_all_code(text, target) { return [Span { text, kind: :code }] }
+pub fn spans(text: Str, dialect: Dialect) -> List<Span> {
+  if is_all_code(text, dialect) { return [Span { text, kind: :code }] }
 
   // If a quote is never closed, none of them can be trusted to start a string.
-  scan(text, target, has_strings: true)
-    else scan(text, target, has_strings: false)
+  scan(text, dialect, has_strings: true)
+    else scan(text, dialect, has_strings: false)
     else panic("only a string has to be closed")
 }
 
 // The same, with a `line_break` wherever a line starts that can be indented. One in a string can't
 // be, and brackets may be a string too, as in Lua. An empty line needn't be.
-pub fn spans_by_line(text: Str, target: Target) -> List<Span> {
+pub fn spans_by_line(text: Str, dialect: Dialect) -> List<Span> {
   var found = List<Span>(), start = 0, depth = 0
-  for span in spans(text, target) {
+  for span in spans(text, dialect) {
     end = start + span.text.size
     if span.kind is :code | :comment {
       span_start = start
@@ -53,10 +54,10 @@ pub fn spans_by_line(text: Str, target: Target) -> List<Span> {
 }
 
 // Puts a space for each byte of a comment, so that the rest stays where it was.
-pub fn without_comments(text: Str, target: Target) -> Text {
-  if not may_have_comment(text, target) { return text }
+pub fn without_comments(text: Str, dialect: Dialect) -> Text {
+  if not may_have_comment(text, dialect) { return text }
   var code = ""
-  for span in spans(text, target) {
+  for span in spans(text, dialect) {
     if span.kind == :comment { code.add(" ".repeat(span.text.size)) } else { code.add(span.text) }
   }
 
@@ -64,22 +65,22 @@ pub fn without_comments(text: Str, target: Target) -> Text {
 }
 
 // Whether more text on the same line would be part of a comment.
-pub fn ends_in_comment(text: Str, target: Target) -> Bool {
-  may_have_comment(text, target)
-    and spans("{text} ", target) is [.., Span { kind: :comment, .. }, Span { text: "", .. }]
+pub fn ends_in_comment(text: Str, dialect: Dialect) -> Bool {
+  may_have_comment(text, dialect)
+    and spans("{text} ", dialect) is [.., Span { kind: :comment, .. }, Span { text: "", .. }]
 }
 
 // A quick test that most text passes, such as a name or a number. If in doubt it says no.
-pub fn is_all_code(text: Str, target: Target) -> Bool {
-  text.find_in(quotes_and_slash) is none and not may_have_comment(text, target)
+pub fn is_all_code(text: Str, dialect: Dialect) -> Bool {
+  text.find_in(quotes_and_slash) is none and not may_have_comment(text, dialect)
 }
 
-fn may_have_comment(text: Str, target: Target) -> Bool {
-  target.comments.any(comment => text.bytes.has(comment.start[0]))
+fn may_have_comment(text: Str, dialect: Dialect) -> Bool {
+  dialect.comments.any(comment => text.bytes.has(comment.start[0]))
 }
 
-fn scan(text: Str, target: Target, has_strings: Bool) -> List<Span>? {
-  var scanner = Scanner { text, target, has_strings }, found = List<Span>(), code_start = 0
+fn scan(text: Str, dialect: Dialect, has_strings: Bool) -> List<Span>? {
+  var scanner = Scanner { text, dialect, has_strings }, found = List<Span>(), code_start = 0
   while scanner.at < text.size {
     start = scanner.at
     kind = try scanner.step()
@@ -102,7 +103,7 @@ type Brace = template_hole | plain
 
 type Scanner {
   text: Str,
-  target: read Target,
+  dialect: read Dialect,
   has_strings: Bool,
   at: Size = 0,
 
@@ -121,10 +122,10 @@ type Scanner {
 fn Scanner.step(edit self) -> Kind? {
   rest = @text.bytes[@at..]
   byte = try rest.first()
-  if comment_size(rest, @target.comments) is some(size) { return @pass(size, :comment) }
+  if comment_size(rest, @dialect.comments) is some(size) { return @pass(size, :comment) }
 
   is_template = byte == '`' or (byte == '}' and @braces.last() is some(:template_hole))
-  if @has_strings and @target.has_templates and is_template {
+  if @has_strings and @dialect.has_templates and is_template {
     size = try template_part_size(rest)
     if byte == '}' { _ = @braces.pop() }
     if rest[size - 1] == '{' { @braces.push(:template_hole) }
@@ -133,7 +134,7 @@ fn Scanner.step(edit self) -> Kind? {
 
   if @has_strings and quotes.has(byte) { return @pass(try string_size(rest), :string) }
   if byte == '/'
-      and @target.has_regular_expressions
+      and @dialect.has_regular_expressions
       and @at >= @unclosed_until
       and expects_operand(@text[..@token_end]) {
     if regular_expression_size(rest) is some(size) { return @pass(size, :regular_expression) }

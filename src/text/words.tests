@@ -1,7 +1,7 @@
 import ./spans { spans_by_line }
-import ../targets { c, javascript, python }
+import ../../targets { c, javascript, python }
 
-fn holds_together(text: Str) -> Bool { is_self_contained(text, javascript) }
+fn holds_together(text: Str) -> Bool { is_self_contained(text, javascript.dialect()) }
 
 test holds_together {
   "1.5"                   => true
@@ -20,12 +20,13 @@ test holds_together {
 
 test "names are told from fields and strings" {
   text = `größe.log("a b", ...rest)`
-  expect names_in(text, javascript) == ["größe", "rest"]
+  expect names_in(text, javascript.dialect()) == ["größe", "rest"]
   expect all_words_in(text) == ["größe", "log", "a", "b", "rest"]
 }
 
 test "no text is lost by splitting it into lines" (text: Text) {
-  expect spans_by_line(text, each(c, javascript, python)).map(span => span.text).join("") == text
+  expect spans_by_line(text, each(c, javascript, python).dialect()).map(span => span.text).join("")
+    == text
 }
 
 test "a number is told from text that only starts like one" {

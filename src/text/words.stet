@@ -1,7 +1,7 @@
 // The little that the package has to know about the target's own text, such as a literal.
 
+import ./dialect { Dialect }
 import ./spans { is_all_code, spans, without_comments }
-import ./target { Target }
 
 const openers = ascii_set(`"([{`)
 const quotes_and_brackets = ascii_set("\"'`()[]\{}")
@@ -42,16 +42,10 @@ pub fn is_number(text: Str) -> Bool {
   })
 }
 
-// Whether the text starts with a name and a single "=".
-pub fn is_keyword_argument(text: Str) -> Bool {
-  (name, some(value)) = text.cut('=') else return false
-  is_name(name.trim()) and not value.starts_with("=")
-}
-
 // Returns each `await` and `new` that a call's name starts with, and the spaces after them.
-pub fn prefix_of(function: Str, target: Target) -> Str {
+pub fn prefix_of(function: Str, dialect: Dialect) -> Str {
   if first_word(function) is not ("await" | "new") { return "" }
-  code = without_comments(function, target)
+  code = without_comments(function, dialect)
   var size = 0
   while code[size..].find_in(spaces) is some(end) and code[size..size + end] is "await" | "new" {
     size = code.bytes.skip(size + end, spaces)
@@ -62,11 +56,11 @@ pub fn prefix_of(function: Str, target: Target) -> Str {
 
 // Returns the variables in a call's name that come after its prefix, its first word and that word's
 // members.
-pub fn later_variables_in(function: Str, target: Target) -> List<Text> {
-  code = without_comments(function[prefix_of(function, target).size..], target).replace("->", ".")
+pub fn later_variables_in(function: Str, dialect: Dialect) -> List<Text> {
+  code = without_comments(function[prefix_of(function, dialect).size..], dialect).replace("->", ".")
   end = code.bytes.find_where(byte => not is_word_byte(byte) and not member_marks.has(byte))
     else return []
-  variables_in(code[end..], target)
+  variables_in(code[end..], dialect)
 }
 
 // Returns the variable that the text starts with. `not a`, `b"".join` and `std::max` have none.
@@ -78,9 +72,9 @@ pub fn leading_variable(text: Str) -> Str? {
 
 // Returns what comes before the final ".method" or "?.method", in a call's name that starts with a
 // variable. There's none if an operator would apply to the call, as in `a+b.f` or `not(a).f`.
-pub fn receiver_in(function: Str, target: Target) -> Str? {
+pub fn receiver_in(function: Str, dialect: Dialect) -> Str? {
   first = try leading_variable(function)
-  code = without_comments(function, target)
+  code = without_comments(function, dialect)
   (before, some(method)) = code.trim_suffix("?.").cut_last('.') else return none
   if not is_name(member_name(method)) { return none }
   receiver = before.trim_suffix("?").trim_end()
@@ -88,7 +82,7 @@ pub fn receiver_in(function: Str, target: Target) -> Str? {
 
   // These may be keywords, but they're objects and not operators.
   unknown = if first is "self" | "super" | "this" { chain.trim_prefix(first) } else { chain[..] }
-  if is_self_contained(chain, target) and not applies_keyword(unknown, target) {
+  if is_self_contained(chain, dialect) and not applies_keyword(unknown, dialect) {
     function[..receiver.size]
   } else {
     none
@@ -96,8 +90,8 @@ pub fn receiver_in(function: Str, target: Target) -> Str? {
 }
 
 // Whether this, after a variable, leads to a member of it, as ".run", "[0]:run" and "->run" do.
-pub fn leads_to_member(rest: Str, target: Target) -> Bool {
-  outline = outermost(rest, target).replace("->", ".")
+pub fn leads_to_member(rest: Str, dialect: Dialect) -> Bool {
+  outline = outermost(rest, dialect).replace("->", ".")
   outline.get(outline.bytes.skip(0, before_members)) is some('.' | ':')
 }
 
@@ -108,15 +102,15 @@ pub fn all_words_in(text: Str) -> List<Text> { words_after(text, _ => true) }
 
 // Returns the words that could be variables or functions, leaving out fields and plain strings.
 // Those in a comment are kept, since a needless rename is harmless.
-pub fn names_in(text: Str, target: Target) -> List<Text> {
-  code = spans(text, target)
+pub fn names_in(text: Str, dialect: Dialect) -> List<Text> {
+  code = spans(text, dialect)
     .map(span => if span.kind == :string { code_in(span.text) } else { copy span.text })
   words_after(code.join(""), before => before.ends_with("..") or not before.ends_with("."))
 }
 
 // The same without comments, and it takes "->" to lead to a field, as it does in C.
-pub fn variables_in(text: Str, target: Target) -> List<Text> {
-  names_in(without_comments(text, target).replace("->", "."), target)
+pub fn variables_in(text: Str, dialect: Dialect) -> List<Text> {
+  names_in(without_comments(text, dialect).replace("->", "."), dialect)
 }
 
 // Any word in a string that may interpolate counts as code. "$x" means x in Kotlin, and $x in PHP.
@@ -139,8 +133,8 @@ fn words_after(text: Str, is_wanted: fn(Str) -> Bool) -> List<Text> {
 
 // Whether the text can be an operand of anything without parentheses, like `a.b(c + d)` or `"a b"`.
 // If in doubt this says no, which only costs a pair of parentheses.
-pub fn is_self_contained(text: Str, target: Target) -> Bool {
-  outline = outermost(text, target).replace("->", ".")
+pub fn is_self_contained(text: Str, dialect: Dialect) -> Bool {
+  outline = outermost(text, dialect).replace("->", ".")
   is_cast = outline.starts_with("(") and outline.size > 1
   not is_cast
     and outline.bytes.all(byte => is_word_byte(byte) or byte is '.' | '"' | '(' | '[' | '{')
@@ -148,32 +142,32 @@ pub fn is_self_contained(text: Str, target: Target) -> Bool {
 
 // Whether self-contained text has a keyword where a function would be, as `not(a)` does. That's an
 // operator, which may reach past its brackets.
-pub fn applies_keyword(text: Str, target: Target) -> Bool {
-  outline = outermost(text, target)
+pub fn applies_keyword(text: Str, dialect: Dialect) -> Bool {
+  outline = outermost(text, dialect)
   parts = outline.split_in(openers)
-  parts[..parts.size - 1].any(part => target.keywords.any(keyword => keyword == part))
+  parts[..parts.size - 1].any(part => dialect.keywords.any(keyword => keyword == part))
 }
 
 // Whether self-contained text makes a call outside its brackets, as `a().b` does and `(a())`
 // doesn't.
-pub fn has_call(text: Str, target: Target) -> Bool {
-  outermost(text, target).find_last('(') is some(at) and at > 0
+pub fn has_call(text: Str, dialect: Dialect) -> Bool {
+  outermost(text, dialect).find_last('(') is some(at) and at > 0
 }
 
 // Whether JavaScript would take the expression for a block or a declaration, if it started a line.
-pub fn starts_like_a_statement(text: Str, target: Target) -> Bool {
-  code = without_comments(text, target)
+pub fn starts_like_a_statement(text: Str, dialect: Dialect) -> Bool {
+  code = without_comments(text, dialect)
   start = code.trim_start()
   word = first_word(
     if first_word(start) == "async" { start.trim_prefix("async").trim_start() } else { start }
   )
-  start.starts_with(`{`) or (word is "function" | "class" and target.keywords.has(word))
+  start.starts_with(`{`) or (word is "function" | "class" and dialect.keywords.has(word))
 }
 
 // Leaves only the opening character of each string and each pair of brackets.
-pub fn outermost(text: Str, target: Target) -> Text {
+pub fn outermost(text: Str, dialect: Dialect) -> Text {
   var outline = "", depth = 0
-  for char in bare_code(text, target).chars {
+  for char in bare_code(text, dialect).chars {
     if depth <= 0 { outline.push_char(char) }
     if char is '(' | '[' | '{' { depth += 1 }
     if char is ')' | ']' | '}' { depth -= 1 }
@@ -184,9 +178,9 @@ pub fn outermost(text: Str, target: Target) -> Text {
 
 // Leaves out each quote and bracket that opens nothing. A string becomes a single double quote, and
 // a comment a space.
-pub fn bare_code(text: Str, target: Target) -> Text {
-  if is_all_code(text, target) { return text }
-  spans(text, target)
+pub fn bare_code(text: Str, dialect: Dialect) -> Text {
+  if is_all_code(text, dialect) { return text }
+  spans(text, dialect)
     .map(span => match span.kind {
       :string => "\""
       :comment => " "
