@@ -2,7 +2,7 @@
 
 import ./problem { Problem }
 import ./target { Target }
-import ./text/spans { Kind, spans_by_line }
+import ./text/spans { Kind, bare_code, spans_by_line }
 import ./text/words
 
 const empty_hole = "[]"
@@ -132,7 +132,7 @@ pub fn Pattern.enclosing_brackets(self, filling_count: Size, target: Target) -> 
   for piece in @pieces {
     if piece is :hole(position) { enclosing[position] = open.last() else 0 }
     :text(text) = piece else continue
-    for byte in words.bare_code(text, target.dialect()).bytes {
+    for byte in bare_code(text, target.dialect()).bytes {
       if byte is ')' | ']' | '}' { _ = open.pop() }
       if byte is '(' | '[' | '{' {
         count += 1

@@ -6,6 +6,8 @@ import ./pattern { Pattern }
 import ./spreads { check_spreads }
 import ./syntax { Syntax }
 import ./target { Operator, Target }
+import ./text/javascript_grammar { loses_call_to_new, starts_like_a_statement }
+import ./text/skeleton { Skeleton }
 import ./text/spans { ends_in_comment }
 import ./text/words
 
@@ -59,7 +61,7 @@ pub fn print_performed(value: Value, syntax: Syntax, edit names: Names, indentat
   }
 
   printed = print(value, syntax, edit names)
-  if words.starts_like_a_statement(printed.text, syntax.target.dialect()) {
+  if starts_like_a_statement(printed.text, syntax.target.dialect()) {
     printed.at_rank(in_parentheses)
   } else {
     take printed.text
@@ -145,9 +147,7 @@ fn fill_form(pattern: Pattern, operands: [Printed], target: Target, indentation:
     needed = if operand.is_fragment or pattern.is_delimited(at) {
       loosest
     } else if pattern.follows_word(at, "new")
-        and target.keywords.has("new")
-        and words.has_call(operand.text, target.dialect()) {
-      // It would take that call's arguments for its own.
+        and loses_call_to_new(operand.text, target.dialect()) {
       in_parentheses
     } else {
       tightest
@@ -195,10 +195,10 @@ fn literal_rank(text: Str, syntax: Syntax) -> Int {
 
 // Ranks a piece of the target's own text.
 fn text_rank(text: Str, syntax: Syntax) -> Int {
-  if words.is_self_contained(text, syntax.target.dialect())
-      and not words.applies_keyword(text, syntax.target.dialect()) {
+  skeleton = Skeleton(text, syntax.target.dialect())
+  if skeleton.is_self_contained() and not skeleton.applies_keyword(syntax.target.keywords) {
     if text.get(0) is some('0'..='9' | '{') { no_suffix_rank } else { tightest }
   } else {
-    if words.outermost(text, syntax.target.dialect()).has(',') { comma_rank } else { loosest }
+    if skeleton.text.has(',') { comma_rank } else { loosest }
   }
 }

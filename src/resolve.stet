@@ -14,7 +14,10 @@ import ./term {
   Shape, Start, Term, are_items, are_operands, is_handler, is_part, is_plain, is_plain_shape,
   is_well_formed,
 }
+import ./text/call_name
 import ./text/dialect { Dialect }
+import ./text/mentions { names_in, variables_in }
+import ./text/skeleton { Skeleton }
 import ./text/spans { without_comments }
 import ./text/words
 import ./variable { Catcher, Identity, Variable }
@@ -233,7 +236,7 @@ fn Resolver.call(edit self, function: Str, effect: Effect, arguments: [Expr]) ->
   // Only an assignment gets such a receiver saved, which does no harm if it's a pointer.
   if unsaved is some(receiver)
       and @is_assigned_since(name_id, receiver.identity())
-      and not words.outermost(rest, @dialect).trim_start().starts_with("->") {
+      and not Skeleton(rest, @dialect).text.trim_start().starts_with("->") {
     fail Problem.receiver_changes(function, receiver.name)
   }
 
@@ -436,8 +439,8 @@ fn Resolver.callee(edit self, function: Str) -> Callee {
     if succeeds { is_plain_shape(result.start, has_conditional) }
   }
 
-  prefix = words.prefix_of(function, @dialect)
-  first = words.leading_variable(function[prefix.size..]) else {
+  prefix = call_name.prefix_of(function, @dialect)
+  first = call_name.leading_variable(function[prefix.size..]) else {
     @note_code(function)
     return Callee { start: :literal(function), rest: "" }
   }
@@ -447,7 +450,8 @@ fn Resolver.callee(edit self, function: Str) -> Callee {
   var variable = @variable(first)
   if not prefix.is_empty() {
     @note_code(if variable.origin == :outside { function } else { prefix })
-  } else if @target.saves_receivers and words.receiver_in(function, @dialect) is some(receiver) {
+  } else if @target.saves_receivers
+      and call_name.receiver_in(function, @dialect) is some(receiver) {
     method = function[receiver.size..]
     return Callee { start: @receiver(variable, receiver[first.size..], method), rest: method }
   }
@@ -457,7 +461,7 @@ fn Resolver.callee(edit self, function: Str) -> Callee {
     variable.is_shared = prefix.is_empty() and @named_locals.has(first)
   }
 
-  if @target.saves_receivers or not words.leads_to_member(rest, @dialect) {
+  if @target.saves_receivers or not call_name.leads_to_member(rest, @dialect) {
     return Callee { prefix, start: :variable(variable), rest }
   }
 
@@ -478,8 +482,8 @@ fn Resolver.receiver(edit self, variable: Variable, path: Str, method: Str) -> S
 
   // If a is null, `a?.b.run()` skips the call, but `t1.run()` would throw.
   pattern = Pattern { pieces: [:hole(0), :text(path)] }
-  notation: Notation = if words.outermost(path, @dialect).contains("?.")
-      and not words.outermost(method, @dialect).trim_start().starts_with("?.") {
+  notation: Notation = if Skeleton(path, @dialect).text.contains("?.")
+      and not Skeleton(method, @dialect).text.trim_start().starts_with("?.") {
     :fragment(pattern, Box.of(Problem.splits_optional_chain("{variable.name}{path}{method}")))
   } else {
     :form(pattern)
@@ -494,7 +498,7 @@ fn Resolver.receiver(edit self, variable: Variable, path: Str, method: Str) -> S
 // The rest of a function's name is evaluated after the arguments' statements, and can't be saved.
 // A receiver could be, but it's refused on every target alike.
 fn Resolver.check_unchanged_since(self, id: Int, function: Str) {
-  for name in words.later_variables_in(function, @dialect) {
+  for name in call_name.later_variables_in(function, @dialect) {
     if @is_assigned_since(id, Identity { name, origin: :outside }) {
       fail Problem.function_changes(function, name)
     }
@@ -536,14 +540,14 @@ fn Resolver.note_throw_or_try(edit self, feature: Feature) {
 // Keeps the emitted code from hiding anything that a piece of the target's own text refers to. The
 // names that are made up avoid even a field or a word in a plain string, since that costs nothing.
 fn Resolver.note_outside_text(edit self, text: Str) {
-  @outside_names.extend(words.names_in(text, @dialect))
+  @outside_names.extend(names_in(text, @dialect))
   @mentioned_names.extend(words.all_words_in(text))
 }
 
 // The same, for text that runs, and so may read or change what it names.
 fn Resolver.note_code(edit self, text: Str) {
   @note_outside_text(text)
-  @named_locals.extend(words.variables_in(text, @dialect).filter(name => @locals.has(name)))
+  @named_locals.extend(variables_in(text, @dialect).filter(name => @locals.has(name)))
 }
 
 // An operator that isn't in the table can't be guessed at, since it might short-circuit or assign.

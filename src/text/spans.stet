@@ -5,6 +5,7 @@ import ./dialect { Dialect }
 import ./words { is_word_byte, last_word }
 
 const quotes = ascii_set("\"'`")
+const quotes_and_brackets = ascii_set("\"'`()[]\{}")
 const quotes_and_slash = ascii_set("\"'`/")
 
 // An operand follows each of these, so a slash after one doesn't divide.
@@ -64,6 +65,20 @@ pub fn without_comments(text: Str, dialect: Dialect) -> Text {
   code
 }
 
+// Leaves out each quote and bracket that opens nothing. A string becomes a single double quote, and
+// a comment a space.
+pub fn bare_code(text: Str, dialect: Dialect) -> Text {
+  if is_all_code(text, dialect) { return text }
+  spans(text, dialect)
+    .map(span => match span.kind {
+      :string => "\""
+      :comment => " "
+      :regular_expression if span.text.find_in(quotes_and_brackets) is not none => "/"
+      else => span.text
+    })
+    .join("")
+}
+
 // Whether more text on the same line would be part of a comment.
 pub fn ends_in_comment(text: Str, dialect: Dialect) -> Bool {
   may_have_comment(text, dialect)
@@ -71,7 +86,7 @@ pub fn ends_in_comment(text: Str, dialect: Dialect) -> Bool {
 }
 
 // A quick test that most text passes, such as a name or a number. If in doubt it says no.
-pub fn is_all_code(text: Str, dialect: Dialect) -> Bool {
+fn is_all_code(text: Str, dialect: Dialect) -> Bool {
   text.find_in(quotes_and_slash) is none and not may_have_comment(text, dialect)
 }
 
