@@ -2,6 +2,7 @@
 
 import ./problem { Problem }
 import ./target { Target }
+import ./text/brackets { Brackets }
 import ./text/spans { Kind, bare_code, spans_by_line }
 import ./text/words
 
@@ -128,17 +129,11 @@ pub fn Pattern.follows_word(self, at: Size, word: Str) -> Bool {
 
 // Numbers the pairs of brackets from 1, and returns the one that each filling is directly in, or 0.
 pub fn Pattern.enclosing_brackets(self, filling_count: Size, target: Target) -> List<Int> {
-  var enclosing = List.filled(filling_count, 0), open = List<Int>(), count = 0
+  var enclosing = List.filled(filling_count, 0), brackets = Brackets()
   for piece in @pieces {
-    if piece is :hole(position) { enclosing[position] = open.last() else 0 }
+    if piece is :hole(position) { enclosing[position] = brackets.innermost }
     :text(text) = piece else continue
-    for byte in bare_code(text, target.dialect()).bytes {
-      if byte is ')' | ']' | '}' { _ = open.pop() }
-      if byte is '(' | '[' | '{' {
-        count += 1
-        open.push(count)
-      }
-    }
+    for byte in bare_code(text, target.dialect()).bytes { brackets.pass(byte) }
   }
 
   enclosing

@@ -1,5 +1,6 @@
 // What's left of a piece of text without the insides of its strings, comments and brackets.
 
+import ./brackets { Brackets }
 import ./dialect { Dialect }
 import ./spans { bare_code }
 import ./words { arrows_as_dots, is_word_byte }
@@ -11,11 +12,10 @@ const openers = ascii_set(`"([{`)
 pub type Skeleton { pub readonly text: Text }
 
 pub fn Skeleton.new(source: Str, dialect: Dialect) -> Skeleton {
-  var text = "", depth = 0
+  var text = "", brackets = Brackets()
   for char in bare_code(source, dialect).chars {
-    if depth <= 0 { text.push_char(char) }
-    if char is '(' | '[' | '{' { depth += 1 }
-    if char is ')' | ']' | '}' { depth -= 1 }
+    if brackets.is_at_top_level() { text.push_char(char) }
+    if u8.of(Int(char)) is some(byte) { brackets.pass(byte) }
   }
 
   Skeleton { text }
@@ -25,8 +25,8 @@ pub fn Skeleton.new(source: Str, dialect: Dialect) -> Skeleton {
 // If in doubt this says no, which only costs a pair of parentheses.
 pub fn Skeleton.is_self_contained(self) -> Bool {
   is_cast = @text.starts_with("(") and @text.size > 1
-  not is_cast and arrows_as_dots(@text).bytes
-    .all(byte => { is_word_byte(byte) or byte == '.' or openers.has(byte) })
+  chain = arrows_as_dots(@text)
+  not is_cast and chain.bytes.all(byte => is_word_byte(byte) or byte == '.' or openers.has(byte))
 }
 
 // Whether self-contained text has a keyword where a function would be, as `not(a)` does. That's an

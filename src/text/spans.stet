@@ -1,6 +1,7 @@
 // Tells the code in the target's own text from its strings, comments and regular expressions.
 
 import ../comment { Comment }
+import ./brackets { Brackets }
 import ./dialect { Dialect }
 import ./words { is_word_byte, last_word }
 
@@ -31,15 +32,18 @@ pub fn spans(text: Str, dialect: Dialect) -> List<Span> {
 // The same, with a `line_break` wherever a line starts that can be indented. One in a string can't
 // be, and brackets may be a string too, as in Lua. An empty line needn't be.
 pub fn spans_by_line(text: Str, dialect: Dialect) -> List<Span> {
-  var found = List<Span>(), start = 0, depth = 0
+  if not text.has('\n') { return spans(text, dialect) }
+  var found = List<Span>(), start = 0, brackets = Brackets()
   for span in spans(text, dialect) {
     end = start + span.text.size
     if span.kind is :code | :comment {
       span_start = start
       for at in span_start..end {
-        if span.kind == :code and text[at] is '(' | '[' | '{' { depth += 1 }
-        if span.kind == :code and text[at] is ')' | ']' | '}' { depth -= 1 }
-        if text[at] == '\n' and depth <= 0 and text.get(at + 1) is some(next) and next != '\n' {
+        if span.kind == :code { brackets.pass(text[at]) }
+        if text[at] == '\n'
+            and brackets.is_at_top_level()
+            and text.get(at + 1) is some(next)
+            and next != '\n' {
           found.push(Span { text: text[start..at], kind: span.kind })
           found.push(Span { text: "\n", kind: :line_break })
           start = at + 1
