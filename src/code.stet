@@ -34,7 +34,8 @@ pub data Operation {
   notation: Notation,
   effect: Effect,
 
-  // Whether that work reads a shared variable in place, as a method does its unsaved receiver.
+  // Whether that work reads an object that other calls can change, as a method does if its receiver
+  // stays in place. That's so even once a pointer to the object has been saved.
   reads_shared: Bool = false,
 }
 

@@ -1,5 +1,6 @@
 // Checks the user's tree, and works out what each of its names and operators means.
 
+import ./call_name { CallName, Parts }
 import ./code { Address, Clause, Handler, Notation, Operation }
 import ./effect { Effect }
 import ./expr as given { Expr, has_no_statements }
@@ -14,10 +15,8 @@ import ./term {
   Shape, Start, Term, are_items, are_operands, is_handler, is_part, is_plain, is_plain_shape,
   is_well_formed,
 }
-import ./text/call_name
 import ./text/dialect { Dialect }
 import ./text/mentions { names_in, variables_in }
-import ./text/skeleton { Skeleton }
 import ./text/spans { without_comments }
 import ./text/words
 import ./variable { Catcher, Identity, Variable }
@@ -228,21 +227,71 @@ fn Resolver.call(edit self, function: Str, effect: Effect, arguments: [Expr]) ->
   }
 
   spec here = @here()
-  Callee { prefix, start, rest, unsaved } = @callee(function)
+  name = CallName(function, @target)
+  Callee { operation, start, variable } = @callee(name, effect)
   name_id = @new_id()
   operands = [Term(name_id, start, proof_only(here), @catcher, @target)] + @terms(arguments)
-  @check_unchanged_since(name_id, function)
+  name.check_assignments(variable, each => @is_assigned_since(name_id, each))
+  :apply(operation, operands)
+}
 
-  // Only an assignment gets such a receiver saved, which does no harm if it's a pointer.
-  if unsaved is some(receiver)
-      and @is_assigned_since(name_id, receiver.identity())
-      and not Skeleton(rest, @dialect).text.trim_start().starts_with("->") {
-    fail Problem.receiver_changes(function, receiver.name)
+// What a call's name stands for: the call itself, its first operand, and the variable in that.
+data Callee { operation: Operation, start: Shape, variable: Variable? }
+
+fn Resolver.callee(edit self, name: CallName, effect: Effect) -> Callee {
+  claim if succeeds { @has_made(result.start, old self) }
+  claim every has_conditional: Bool {
+    if succeeds { is_plain_shape(result.start, has_conditional) }
   }
 
-  reads_shared = unsaved?.is_shared else false
-  notation = Notation.call(if prefix.is_empty() { none } else { Box.of(prefix) }, rest)
-  :apply(Operation { notation, effect, reads_shared }, operands)
+  claim if succeeds { result.operation.notation is :call(_, _) }
+
+  parts = name.parts else {
+    @note_code(name.text)
+    operation = Operation { notation: :call(none, ""), effect }
+    return Callee { operation, start: :literal(name.text), variable: none }
+  }
+
+  Parts { prefix, rest, .. } = parts
+  @note_code(name.text[prefix.size + parts.variable.size..])
+  variable = @variable(parts.variable)
+  if not prefix.is_empty() {
+    @note_code(if variable.origin == :outside { name.text } else { prefix })
+  }
+
+  exposure = parts.exposure(variable, is_named_local: @named_locals.has(variable.name))
+  operand = Variable { ..variable, is_shared: exposure == :variable }
+  notation = Notation.call(if prefix.is_empty() { none } else { Box.of(copy prefix) }, rest)
+  Callee {
+    operation: Operation { notation, effect, reads_shared: exposure == :object },
+    start: if parts.role == :receiver { @receiver(operand, parts) } else { :variable(operand) },
+    variable,
+  }
+}
+
+fn Resolver.receiver(edit self, variable: Variable, parts: Parts) -> Shape {
+  proved require @scope.has(variable.identity())
+  claim @has_made(result, old self)
+  claim every has_conditional: Bool { is_plain_shape(result, has_conditional) }
+
+  is_keyword = variable.origin == :outside and @target.keywords.has(variable.name)
+  start: Shape = if is_keyword { :literal(variable.name) } else { :variable(variable) }
+  if parts.path.is_empty() { return start }
+
+  pattern = Pattern { pieces: [:hole(0), :text(parts.path)] }
+  notation: Notation = if parts.splits_optional_chain(@dialect) {
+    :fragment(
+      pattern,
+      Box.of(Problem.splits_optional_chain(parts.variable + parts.path + parts.rest)),
+    )
+  } else {
+    :form(pattern)
+  }
+
+  spec here = @here()
+  :apply(Operation { notation, effect: :reads }, [
+    Term(@new_id(), start, proof_only(here), @catcher, @target),
+  ])
 }
 
 fn Resolver.prefix(edit self, symbol: Str, operand: Expr) -> Shape {
@@ -419,90 +468,6 @@ fn Resolver.handler(edit self, handler: given.Handler, type_name: Text?) -> Hand
   _ = @in_scope.get_or_insert(name, []).pop()
   @scope = proof_only(old @scope)
   Handler { clause: Clause { kind: handler.kind, error }, body }
-}
-
-// A call's name, as its first operand and the text on each side of that.
-data Callee {
-  prefix: Text = "",
-  start: Shape,
-  rest: Text,
-
-  // The variable that a method's receiver starts with, if the target doesn't save receivers.
-  unsaved: Variable? = none,
-}
-
-// A function's name may start with a variable that the tree declares or assigns to, so that part is
-// treated as an operand. If the target saves receivers, the operand is the whole receiver.
-fn Resolver.callee(edit self, function: Str) -> Callee {
-  claim if succeeds { @has_made(result.start, old self) }
-  claim every has_conditional: Bool {
-    if succeeds { is_plain_shape(result.start, has_conditional) }
-  }
-
-  prefix = call_name.prefix_of(function, @dialect)
-  first = call_name.leading_variable(function[prefix.size..]) else {
-    @note_code(function)
-    return Callee { start: :literal(function), rest: "" }
-  }
-
-  rest = function[prefix.size + first.size..]
-  @note_code(rest)
-  var variable = @variable(first)
-  if not prefix.is_empty() {
-    @note_code(if variable.origin == :outside { function } else { prefix })
-  } else if @target.saves_receivers
-      and call_name.receiver_in(function, @dialect) is some(receiver) {
-    method = function[receiver.size..]
-    return Callee { start: @receiver(variable, receiver[first.size..], method), rest: method }
-  }
-
-  // No call is expected to change any other outside one, or every function would be saved.
-  if variable.origin == :outside {
-    variable.is_shared = prefix.is_empty() and @named_locals.has(first)
-  }
-
-  if @target.saves_receivers or not call_name.leads_to_member(rest, @dialect) {
-    return Callee { prefix, start: :variable(variable), rest }
-  }
-
-  // A temporary would be a copy of the object, so no call in the arguments is a reason to save it.
-  start = Shape.variable(Variable { ..variable, is_shared: false })
-  Callee { prefix, start, rest, unsaved: variable }
-}
-
-// The path is what lies between the variable and the method, such as ".items" or "[0]".
-fn Resolver.receiver(edit self, variable: Variable, path: Str, method: Str) -> Shape {
-  proved require @scope.has(variable.identity())
-  claim @has_made(result, old self)
-  claim every has_conditional: Bool { is_plain_shape(result, has_conditional) }
-
-  is_keyword = variable.origin == :outside and @target.keywords.has(variable.name)
-  start: Shape = if is_keyword { :literal(variable.name) } else { :variable(variable) }
-  if path.is_empty() { return start }
-
-  // If a is null, `a?.b.run()` skips the call, but `t1.run()` would throw.
-  pattern = Pattern { pieces: [:hole(0), :text(path)] }
-  notation: Notation = if Skeleton(path, @dialect).text.contains("?.")
-      and not Skeleton(method, @dialect).text.trim_start().starts_with("?.") {
-    :fragment(pattern, Box.of(Problem.splits_optional_chain("{variable.name}{path}{method}")))
-  } else {
-    :form(pattern)
-  }
-
-  spec here = @here()
-  :apply(Operation { notation, effect: :reads }, [
-    Term(@new_id(), start, proof_only(here), @catcher, @target),
-  ])
-}
-
-// The rest of a function's name is evaluated after the arguments' statements, and can't be saved.
-// A receiver could be, but it's refused on every target alike.
-fn Resolver.check_unchanged_since(self, id: Int, function: Str) {
-  for name in call_name.later_variables_in(function, @dialect) {
-    if @is_assigned_since(id, Identity { name, origin: :outside }) {
-      fail Problem.function_changes(function, name)
-    }
-  }
 }
 
 fn Resolver.is_assigned_since(self, id: Int, variable: Identity) -> Bool {
