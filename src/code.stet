@@ -2,12 +2,15 @@
 
 import ./effect { Effect }
 import ./pattern { Pattern }
-import ./problem { Problem }
 import ./scope { Scope }
 import ./target { Operator }
+import ./text/arguments { ArgumentKind }
 import ./variable { Variable }
 
 pub data Address { operator: Operator, variable: Variable }
+
+// The source is the form's pattern as the user wrote it.
+pub data Argument { kind: ArgumentKind, source: Text }
 
 // What's rare is boxed, since this type's size sets that of every term and value.
 pub type Notation =
@@ -21,8 +24,12 @@ pub type Notation =
   | form(Pattern)
   | statement(Pattern)  // This is only ever performed, and never an operand.
 
-  // A form that only makes sense inside its call, and the problem with taking it out of there.
-  | fragment(Pattern, Box<Problem>)
+  // A form that's only an argument, such as a spread, and so can't stand by itself.
+  | argument(Pattern, Box<Argument>)
+
+  // A receiver whose optional chain goes on into its call, and so can't be saved, with the call's
+  // name. The `a?.b` in `a?.b.run` is one.
+  | partial_chain(Pattern, Box<Text>)
 
 // The variable whose address it takes.
 pub fn Notation.addressed(self) -> Variable? {

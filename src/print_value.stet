@@ -24,7 +24,7 @@ data Printed {
   rank: Int,
 
   // Whether it's only an argument, such as a spread, which no language takes in parentheses.
-  is_fragment: Bool = false,
+  is_argument: Bool = false,
 
   // Whether a comment would swallow the rest of its line.
   ends_in_comment: Bool = false,
@@ -128,10 +128,10 @@ fn print_operation(notation: Notation, take operands: List<Printed>, syntax: Syn
     }
     :prefix(operator) => print_prefix(operator, operands.remove(0))
     :infix(operator) => print_infix(operator, operands.remove(0), operands.remove(0))
-    :form(pattern) | :fragment(pattern, _) => Printed {
+    :form(pattern) | :argument(pattern, _) | :partial_chain(pattern, _) => Printed {
       text: fill_form(pattern, operands, syntax.target),
       rank: text_rank(pattern.outline(), syntax),
-      is_fragment: notation is :fragment(_, _),
+      is_argument: notation is :argument(_, _),
       ends_in_comment: ends_in_comment(pattern.outline(), syntax.target.dialect()),
     }
     :address(_) => panic("`print` names an address's variable")
@@ -144,7 +144,7 @@ fn fill_form(pattern: Pattern, operands: [Printed], target: Target, indentation:
   for at, piece in pattern.pieces {
     :hole(position) = piece else continue
     operand = operands[position]
-    needed = if operand.is_fragment or pattern.is_delimited(at) {
+    needed = if operand.is_argument or pattern.is_delimited(at) {
       loosest
     } else if pattern.follows_word(at, "new")
         and loses_call_to_new(operand.text, target.dialect()) {

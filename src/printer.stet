@@ -36,7 +36,7 @@ pub fn Printer.statements(edit self, statements: [Statement]) {
 fn Printer.statement(edit self, statement: Statement) {
   claim if adds_no_variables([statement]) { identical(@names, old @names) }
 
-  check_for_fragment(statement)
+  check_can_stand_alone(statement)
   syntax = @syntax
   target = syntax.target
   match statement {
@@ -96,10 +96,15 @@ fn Printer.statement(edit self, statement: Statement) {
   }
 }
 
-// A fragment of a call can't be put in a variable, or be a statement by itself.
-fn check_for_fragment(statement: Statement) {
+// What only makes sense inside its call can't be put in a variable, or be a statement by itself.
+fn check_can_stand_alone(statement: Statement) {
   (:declare(_, some(value)) | :assign(_, value) | :perform(value)) = statement else return
-  if value is :apply(Operation { notation: :fragment(_, problem), .. }, _) { fail problem.value }
+  :apply(Operation { notation, .. }, _) = value else return
+  match notation {
+    :argument(_, argument) => fail Problem.only_an_argument(argument.value.source)
+    :partial_chain(_, name) => fail Problem.splits_optional_chain(name.value)
+    else => {}
+  }
 }
 
 fn Printer.otherwise(edit self, statements: [Statement]) {

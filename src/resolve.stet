@@ -1,7 +1,7 @@
 // Checks the user's tree, and works out what each of its names and operators means.
 
 import ./call_name { CallName, Parts }
-import ./code { Address, Clause, Handler, Notation, Operation }
+import ./code { Address, Argument, Clause, Handler, Notation, Operation }
 import ./effect { Effect }
 import ./expr as given { Expr, has_no_statements }
 import ./names { Names }
@@ -15,6 +15,7 @@ import ./term {
   Shape, Start, Term, are_items, are_operands, is_handler, is_part, is_plain, is_plain_shape,
   is_well_formed,
 }
+import ./text/arguments { argument_kind }
 import ./text/dialect { Dialect }
 import ./text/mentions { names_in, variables_in }
 import ./text/spans { without_comments }
@@ -280,10 +281,7 @@ fn Resolver.receiver(edit self, variable: Variable, parts: Parts) -> Shape {
 
   pattern = Pattern { pieces: [:hole(0), :text(parts.path)] }
   notation: Notation = if parts.splits_optional_chain(@dialect) {
-    :fragment(
-      pattern,
-      Box.of(Problem.splits_optional_chain(parts.variable + parts.path + parts.rest)),
-    )
+    :partial_chain(pattern, Box.of(parts.variable + parts.path + parts.rest))
   } else {
     :form(pattern)
   }
@@ -319,8 +317,8 @@ fn Resolver.pattern(edit self, source: Str, operand_count: Size) -> Pattern {
 
 fn Resolver.form_notation(edit self, source: Str, operand_count: Size) -> Notation {
   pattern = @pattern(source, operand_count)
-  if not @target.is_only_an_argument(source) { return :form(pattern) }
-  :fragment(pattern, Box.of(Problem.only_an_argument(source)))
+  kind = argument_kind(source, @dialect) else return :form(pattern)
+  :argument(pattern, Box.of(Argument { kind, source }))
 }
 
 fn Resolver.form(edit self, take notation: Notation, effect: Effect, operands: [Expr]) -> Shape {

@@ -5,15 +5,15 @@ import ./code { Notation, Operation, Value }
 import ./order { Footprint, clashes }
 import ./problem { Problem }
 import ./target { Target }
-import ./text/arguments { ArgumentKind, argument_kind }
+import ./text/arguments { ArgumentKind }
 
 pub fn check_spreads(notation: Notation, operands: [Value], target: Target) {
-  if not operands.any(operand => kind_of(operand, target) is some(:keyword)) { return }
-  if not operands.any(operand => kind_of(operand, target) is some(:spread)) { return }
+  if not operands.any(operand => kind_of(operand) is some(:keyword)) { return }
+  if not operands.any(operand => kind_of(operand) is some(:spread)) { return }
 
   // A pattern may have several calls in it, each with its own brackets.
   calls = match notation {
-    :form(pattern) | :fragment(pattern, _) | :statement(pattern) =>
+    :form(pattern) | :argument(pattern, _) | :statement(pattern) =>
       pattern.enclosing_brackets(operands.size, target)
     else => List.filled(operands.size, 0)
   }
@@ -21,7 +21,7 @@ pub fn check_spreads(notation: Notation, operands: [Value], target: Target) {
   var keyword_arguments = Map<Int, Footprint>()
   for at, operand in operands {
     edit earlier = keyword_arguments.get_or_insert(calls[at], Footprint {})
-    match kind_of(operand, target) {
+    match kind_of(operand) {
       some(:keyword) => earlier.add_value(operand, target.truth_effect())
       some(:spread) => {
         var spread = Footprint {}
@@ -33,8 +33,7 @@ pub fn check_spreads(notation: Notation, operands: [Value], target: Target) {
   }
 }
 
-fn kind_of(value: Value, target: Target) -> ArgumentKind? {
-  :apply(Operation { notation: :fragment(_, problem), .. }, _) = value else return none
-  :only_an_argument(source) = problem.value else return none
-  argument_kind(source, target.dialect())
+fn kind_of(value: Value) -> ArgumentKind? {
+  :apply(Operation { notation: :argument(_, argument), .. }, _) = value else return none
+  argument.value.kind
 }
