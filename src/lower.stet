@@ -13,9 +13,9 @@ import ./meaning/machine {
   State, Step, assigning_within, catching_within, narrowing, pausing_within,
 }
 import ./meaning/of_code {
-  compute, compute_all, execute, execute_cleanup, execute_do_while, execute_end_test,
-  execute_handlers, execute_loop, execute_one, execute_test, later_ones_are_left_alone, leave_alone,
-  never_continue, only_need, run_in_turn,
+  cannot_continue, compute, compute_all, execute, execute_cleanup, execute_do_while,
+  execute_end_test, execute_handlers, execute_loop, execute_one, execute_test,
+  later_ones_are_left_alone, leave_alone, only_need, run_in_turn, value_never_continues,
 }
 import ./meaning/of_terms {
   evaluate, evaluate_all, evaluate_do_while, evaluate_handlers, evaluate_loop,

@@ -1,6 +1,6 @@
 // What the emitted code does on the machine. Only proofs use this.
 
-import ../code { EndTest, Handler, Statement, Value, exist_by }
+import ../code { EndTest, Handler, Statement, Value, are_free_of_continue, exist_by }
 import ../scope { Scope }
 import ../variable { Identity, Variable }
 import ./machine { State, Step, Steps }
@@ -282,5 +282,126 @@ proof fn do_while_spares(
 pub proof fn run_in_turn(first: [Statement], second: [Statement]) {
   claim every state: State {
     execute(first + second, state) == execute(second, execute(first, state))
+  }
+}
+
+// The rest say that code only ends in a "continue" if it has one that's outside its own loops.
+pub proof fn cannot_continue(statements: [Statement]) {
+  require are_free_of_continue(statements)
+  claim never_continue(statements)
+
+  prove every state: State {
+    state.status is :continued or execute(statements, state).status is not :continued
+  } by {
+    statements_never_continue(statements, state)
+  }
+}
+
+proof fn statements_never_continue(statements: [Statement], state: State) {
+  require are_free_of_continue(statements)
+  claim state.status is :continued or execute(statements, state).status is not :continued
+
+  if not statements.is_empty() {
+    earlier = statements[..statements.size - 1]
+    statements_never_continue(earlier, state)
+    statement_never_continues(statements[statements.size - 1], execute(earlier, state))
+  }
+}
+
+proof fn statement_never_continues(statement: Statement, state: State) {
+  require statement.is_free_of_continue()
+  claim state.status is :continued or execute_one(statement, state).status is not :continued
+
+  if statement is (:declare(_, some(value))
+      | :assign(_, value)
+      | :perform(value)
+      | :branch(value, _, _)
+      | :return_with(some(value))
+      | :throw_value(value)) {
+    value_never_continues(value, state)
+  }
+
+  // Either branch may run.
+  if statement is :branch(condition, then, otherwise) {
+    statements_never_continue(then, compute(condition, state).state)
+    statements_never_continue(otherwise, compute(condition, state).state)
+  }
+
+  if statement is :repeat(condition, body) {
+    loop_never_continues(condition, body, state.world.max_passes, state)
+  }
+
+  if statement is :do_while(body, test) {
+    do_while_never_continues(body, test, state.world.max_passes, state)
+  }
+
+  // Unlike an inner loop, a try passes on a "continue" from any of its parts.
+  if statement is :attempt(body, handlers, cleanup) {
+    statements_never_continue(body, state)
+    tried = execute(body, state)
+    if handlers.find_where(handler => tried.is_caught_by(handler.clause)) is some(at) {
+      statements_never_continue(handlers[at].body, tried.caught(handlers[at].clause))
+    }
+
+    if cleanup is some(last) {
+      statements_never_continue(last, execute_handlers(handlers, tried).paused())
+    }
+  }
+}
+
+proof fn loop_never_continues(
+  condition: Value?,
+  body: [Statement],
+  passes_left: Int,
+  state: State,
+) {
+  claim state.status is :continued
+    or execute_loop(condition, body, passes_left, state).status is not :continued
+
+  if passes_left > 0 {
+    passed = execute(body, execute_test(condition, state))
+    loop_never_continues(condition, body, passes_left - 1, passed.resumed())
+  }
+}
+
+proof fn do_while_never_continues(
+  body: [Statement],
+  test: EndTest,
+  passes_left: Int,
+  state: State,
+) {
+  claim state.status is :continued
+    or execute_do_while(body, test, passes_left, state).status is not :continued
+
+  if passes_left > 0 {
+    tested = execute_end_test(test, execute(body, state))
+    do_while_never_continues(body, test, passes_left - 1, tested.resumed())
+  }
+}
+
+pub proof fn value_never_continues(value: Value, state: State) {
+  claim state.status is :continued or compute(value, state).state.status is not :continued
+
+  if value is :apply(_, operands) { values_never_continue(operands, state) }
+  if value is :negation(operand) { value_never_continues(operand, state) }
+  if value is :logic(_, left, right) {
+    value_never_continues(left, state)
+    value_never_continues(right, compute(left, state).state)
+  }
+
+  if value is :conditional(condition, then, otherwise) {
+    value_never_continues(condition, state)
+    value_never_continues(then, compute(condition, state).state)
+    value_never_continues(otherwise, compute(condition, state).state)
+  }
+}
+
+proof fn values_never_continue(values: [Value], state: State) {
+  claim state.status is :continued or compute_all(values, state).state.status is not :continued
+
+  if not values.is_empty() {
+    earlier = values[..values.size - 1]
+    values_never_continue(earlier, state)
+    value_never_continues(values[values.size - 1], compute_all(earlier, state).state)
   }
 }
