@@ -3,6 +3,7 @@
 
 part proofs/attempts, proofs/delivery, proofs/ids
 
+import hint
 import ./code { Connective, Handler, Statement, Value, are_newer_than, exist_by, truth_test }
 import ./meaning/bindings { narrowing_twice, within_one_more }
 import ./meaning/machine { State, Step, assigning_within, catching_within, pausing_within }
@@ -179,27 +180,24 @@ pub fn Outcome.into_value(take self, edit out: List<Statement>) -> Value {
 
   claim @is_reduced_to(result, old out, out)
 
-  match take self {
-    :value(value) => value
-    :choice(choice) => {
-      temporary = choice.temporary
-      choice.deliver(:declared(temporary), edit out)
-      proof temporary_holds_it(old self, temporary, old out, out)
-      :variable(temporary)
-    }
-    :shortcut(shortcut) => {
-      temporary = shortcut.temporary
-      shortcut.deliver(:declared(temporary), edit out)
-      proof temporary_holds_it(old self, temporary, old out, out)  // As for a choice.
-      :variable(temporary)
-    }
-    :attempt(attempt) => {
-      temporary = attempt.temporary
-      attempt.deliver(:declared(temporary), edit out)
-      proof temporary_holds_it(old self, temporary, old out, out)  // As for a choice.
-      :variable(temporary)
-    }
-    :jumped => panic("a term that always jumps is never asked for its value")
+  // Inlined, its temporary would take up stack at every level of a tree.
+  hint.no_inline()
+  if @temporary() is some(temporary) {
+    @deliver(:declared(temporary), edit out)
+    proof temporary_holds_it(old self, temporary, old out, out)
+    return :variable(temporary)
+  }
+
+  :value(value) = take self else panic("a term that always jumps is never asked for its value")
+  value
+}
+
+fn Outcome.temporary(self) -> Variable? {
+  match self {
+    :choice(choice) => choice.temporary
+    :shortcut(shortcut) => shortcut.temporary
+    :attempt(attempt) => attempt.temporary
+    :value(_) | :jumped => none
   }
 }
 

@@ -174,6 +174,7 @@ fn Scanner.pass(edit self, size: Size, kind: Kind) -> Kind {
 
 // Returns the size of the comment that the text starts with, leaving out a line break that ends it.
 fn comment_size(text: [u8], comments: [Comment]) -> Size? {
+  if not comments.any(each => text.first() == each.start[0]) { return none }
   comment =
     try comments.max_by(each => if text.starts_with(each.start) { each.start.size } else { 0 })
   inside = try text.strip_prefix(comment.start)
