@@ -2,6 +2,7 @@
 
 import hoist { Expr, Handler, Target, emit, emit_value }
 import hoist/targets
+import ../tests/support/sample_targets { c_with_long }
 
 const width = 100_000
 const depth = 2000
@@ -14,7 +15,7 @@ fn act() -> Expr { :call("f", :writes, []) }
 fn with_setup() -> Expr { :block([act(), act()]) }
 
 fn main() {
-  c = Target { ..targets.c, default_type: "long", indent: "" }
+  c = Target { ..c_with_long, indent: "" }
   python = Target { ..targets.python, indent: "" }
 
   arguments = Expr.call("g", :writes, List.filled(width, with_setup()))

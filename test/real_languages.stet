@@ -7,6 +7,7 @@ import io
 import hoist/targets
 import ../tests/support/model { Machine }
 import ../tests/support/random_trees { Trees }
+import ../tests/support/sample_targets { c_with_long }
 
 const python_prelude: Str = embed "preludes/prelude.py"
 const c_prelude: Str = embed "preludes/prelude.c"
@@ -63,7 +64,7 @@ fn with_number(start: HandlerStart) -> HandlerStart {
 }
 
 fn run_c(trees: [Expr]) -> Text {
-  target = Target { ..targets.c, default_type: "long", return_nothing: "return 0;" }
+  target = Target { ..c_with_long, return_nothing: "return 0;" }
   var program: Text = c_prelude, calls = ""
   for at, tree in trees {
     program.add("static long body{at}(long a, long b, long x, long t1) \{\n")

@@ -5,7 +5,7 @@ import exec
 import hoist { Expr, Options, emit }
 import io
 import hoist/targets { python }
-import ../tests/support/operator_pairs { Sample }
+import ../tests/support/operator_pairs { Sample, variable }
 
 const prelude: Str = embed "preludes/objects.py"
 const options = Options { locals: ["xs", "ys", "tags", "more", "n"] }
@@ -24,8 +24,6 @@ fn main() {
   if wrong.first() is some(first) { fail Mismatches { count: wrong.size, first } }
   Console.print("Python agrees on {checks.size} trees")
 }
-
-fn variable(name: Str) -> Sample { Sample { tree: :variable(name), bracketed: name } }
 
 fn literal(text: Str) -> Sample { Sample { tree: :literal(text), bracketed: "({text})" } }
 

@@ -1,8 +1,9 @@
 // A variable's address, which is never saved, and what's read through one, which may be.
 
-import hoist { Expr, Options, Target, emit, emit_value }
+import hoist { Expr, Options, emit, emit_value }
 import hoist/targets { c }
 import ./support/random_trees { Trees }
+import ./support/sample_targets { c_with_long }
 import ./trees { a, act, after, b }
 
 test "a global's address needs no temporary" {
@@ -13,7 +14,7 @@ test "a global's address needs no temporary" {
 // Counts the temporaries in a call, where a is a local, g a global and `kept` a shared declaration.
 fn temporaries_for(arguments: [Expr]) -> Int {
   tree = Expr.block([:declare_shared("kept", b), :call("f", :writes, arguments)])
-  code = emit_value(tree, Target { ..c, default_type: "long" }, Options { locals: ["a"] })
+  code = emit_value(tree, c_with_long, Options { locals: ["a"] })
   code.setup.names.size - 1
 }
 
@@ -28,7 +29,7 @@ const address_of_x = Expr.prefix("&", :variable("x"))
 const setting_x = Expr.block([:assign("x", :literal("1")), :literal("0")])
 
 test "a variable's address isn't saved ahead of an assignment to it" {
-  target = each(c, Target { ..c, default_type: "long" })
+  target = each(c, c_with_long)
   expect emit(:call("f", :writes, [address_of_x, setting_x]), target).text == "x = 1;\nf(&x, 0);\n"
 }
 
@@ -48,8 +49,7 @@ test "nor is it saved ahead of anything else, however the variable is declared" 
     Expr.statement("*$1 = $2", [address, later]),
   )
   options = Options { locals: if seed % 2 == 0 { ["x"] } else { [] } }
-  expect not emit(:block([start, use]), Target { ..c, default_type: "long" }, options).text
-    .contains("= &")
+  expect not emit(:block([start, use]), c_with_long, options).text.contains("= &")
 }
 
 test "what's read through an address is saved ahead of an assignment, even to a local" {

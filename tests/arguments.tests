@@ -2,29 +2,24 @@
 
 import hoist { Effect, Expr, Target, emit }
 import hoist/targets { c, javascript, python }
-import ./trees { a, act, after, b, python_for }
+import ./trees { a, act, after, answer, b, python_for }
 
 fn f(take arguments: List<Expr>) -> Expr { :call("f", :writes, arguments) }
 
-// Returns the code, or else why the tree is refused.
-fn answer(tree: Expr, target: Target) -> Text {
-  emit(tree, target).text catch problem { "{problem}" }
-}
-
-fn refusal(pattern: Str) -> Text {
+fn only_an_argument(pattern: Str) -> Text {
   "`{pattern}` is only an argument, and can't stand by itself. "
     + "Move it into the pattern of the whole call"
 }
 
 test "a keyword argument isn't saved as a positional one" {
   tree = f([:form("key=$1", :pure, [act("g")]), :form("other=$1", :pure, [after("h", a)])])
-  expect answer(tree, python) == refusal("key=$1")
+  expect answer(tree, python) == only_an_argument("key=$1")
 }
 
 test "nor is a spread" {
   (pattern, target) = each(("*$1", python), ("...$1", javascript))
   tree = f([:form(pattern, :reads, [:variable("xs")]), after("h", a)])
-  expect answer(tree, target) == refusal(pattern)
+  expect answer(tree, target) == only_an_argument(pattern)
 }
 
 test "nor is a keyword argument whose name is an operand" {
@@ -89,7 +84,7 @@ test "an argument is refused just where a value would stand alone, and otherwise
     code = emit(with_value[at], target).text
     expect answer(tree, target)
       == if stands_alone("-a", code) {
-        refusal(pattern)
+        only_an_argument(pattern)
       } else {
         code.replace("-a", pattern.replace("$1", "a"))
       }

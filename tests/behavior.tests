@@ -1,11 +1,11 @@
 // Compares what a random tree does with what the code that's emitted for it does.
 
-import hoist { Expr, Handler, Operator, Options, Target, emit, emit_value }
+import hoist { Expr, Handler, Operator, Options, Problem, Target, emit, emit_value }
 import hoist/targets { python }
 import ./reader { read_code, small_target }
 import ./support/model { Ending, Machine, container }
 import ./support/random_trees { Trees }
-import ./trees { a, b, catching, finally, number, or_else }
+import ./trees { a, b, catching, finally, number, or_else, problem_with }
 
 const options = Options { locals: ["a", "b", "x"] }
 
@@ -209,13 +209,9 @@ test "a spread after a keyword argument is refused exactly when running it first
     Expr.statement("f($1, g(')', $2), $3)", arguments),
   )
 
-  expect is_refused(tree) == (does_show or are_alike_checks)
-  expect not is_refused(:form("f($1, $2).g($3)", :writes, arguments))
-}
-
-fn is_refused(tree: Expr) -> Bool {
-  _ = emit(tree, python, options) catch :spread_after_keyword { return true }
-  false
+  expected: Problem? = if does_show or are_alike_checks { :spread_after_keyword } else { none }
+  expect problem_with(tree, python, options) == expected
+  expect problem_with(:form("f($1, $2).g($3)", :writes, arguments), python, options) is none
 }
 
 fn expect_saved_only_if_needed(tree: Expr, put_off: Expr, starts: [Machine]) {

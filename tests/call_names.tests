@@ -5,7 +5,7 @@ import hoist/targets { javascript, python }
 import ./reader { small_target }
 import ./support/model { Machine }
 import ./support/random_trees { Trees }
-import ./trees { a, act, b, call, number, python_for, x }
+import ./trees { a, act, answer, b, call, number, python_for, replacing, x }
 
 test "a string's prefix isn't taken for a variable" {
   expect python_for(:block([:declare("b", a), :call("b''.join", :writes, [b])]))
@@ -44,11 +44,6 @@ test "a call is refused if its arguments would change which function its name pi
   expect python_for(tree) fails :function_changes("handlers[a].run", "a")
 }
 
-fn is_refused(tree: Expr) -> Bool {
-  _ = emit(tree, small_target) catch :function_changes(_, _) { return true }
-  false
-}
-
 test "that's so for any arguments that change it, and no others' assignments" (seed: Int) {
   function = each("table[x].run", "(*x)", "pick(1 + x)")
   var trees = Trees(seed)
@@ -57,11 +52,11 @@ test "that's so for any arguments that change it, and no others' assignments" (s
     var machine = Machine {}
     _ = machine.run(argument)
     if machine.outside.get("x") != Machine {}.outside.get("x") {
-      expect is_refused(:call(function, :writes, [argument]))
+      expect emit(:call(function, :writes, [argument]), small_target) fails :function_changes(_, _)
     }
 
-    expect not is_refused(:block([argument, :call(function, :writes, [a]), argument]))
-    expect not is_refused(:call("table[0]->x", :writes, [argument]))
+    expect emit(:block([argument, :call(function, :writes, [a]), argument]), small_target) succeeds
+    expect emit(:call("table[0]->x", :writes, [argument]), small_target) succeeds
   }
 }
 
@@ -83,22 +78,20 @@ test "a local is treated as a global wherever a call's name mentions it, after i
     == "t1 = a\n{function}()\nf(t1, 0)"
 }
 
-const replacing_db = Expr.block([:assign("db", :variable("other")), x])
-
 test "an awaited method runs on the object from before its arguments" {
-  expect python_for(call("await db.write", [replacing_db]))
+  expect python_for(call("await db.write", [replacing("db")]))
     == "t1 = db\ndb = other\nawait t1.write(x)"
 }
 
 test "a class is found in the namespace from before its arguments" {
-  row = call("new ui.Row", [:block([:assign("ui", :variable("other")), x])])
+  row = call("new ui.Row", [replacing("ui")])
   expect emit(:return_value(row), javascript).text
     == "let t1 = ui;\nui = other;\nreturn new t1.Row(x);\n"
 }
 
 test "an awaited method is refused if its arguments assign to an index in its name" {
-  tree = call("await dbs[i].write", [:block([:assign("i", :variable("other")), x])])
-  expect (emit(tree, python).text catch problem { "{problem}" })
+  tree = call("await dbs[i].write", [replacing("i")])
+  expect answer(tree, python)
     == "the arguments of `await dbs[i].write` assign to `i`. Use a form, and pass that as an operand"
 }
 
@@ -115,32 +108,32 @@ test "the variable after `await` or `new` is the declared one" {
 test "a call picks the same function with `await` or `new` before its name as without" {
   prefix = each("await ", "new ", "await  new\t", "await\n")
   function = each("db", "db.write", "db?.write", "db[i]", "db[i].write", "db().write")
-  (declared, argument) = (each("db", "i", "unused"), each(x, replacing_db))
+  (declared, argument) = (each("db", "i", "unused"), each(x, replacing("db")))
   options = Options { reserved: each<List<Text>>([], ["db"]) }
   start = Expr.declare(declared, a)
 
   // The receiver is saved as a whole without the prefix, so this target saves neither.
   target = Target { ..javascript, saves_receivers: false }
-  prefixed = answer(:block([start, call(prefix + function, [argument])]), target, options)
+  prefixed = code_if_accepted(:block([start, call(prefix + function, [argument])]), target, options)
   expect prefixed?.replace(prefix, "")
-    == answer(:block([start, call(function, [argument])]), target, options)
+    == code_if_accepted(:block([start, call(function, [argument])]), target, options)
 }
 
 // Returns the code, or none if the tree is refused.
-fn answer(tree: Expr, target: Target, options: Options = Options {}) -> Text? {
+fn code_if_accepted(tree: Expr, target: Target, options: Options = Options {}) -> Text? {
   emit(tree, target, options).text catch _ { return none }
 }
 
 test "no outside variable in a name is read after the arguments have assigned to it" {
   start = each("", "await ", "new ", "yield ", "not ", "*", "!", "a+", "a + ", "await /**/ ")
   function = start + each("db", "db.write", "db[0].write", "(db).write", "rows[db].write")
-  if answer(call(function, [replacing_db]), javascript) is some(code) {
+  if code_if_accepted(call(function, [replacing("db")]), javascript) is some(code) {
     expect code.cut_text("db = other;").1?.contains("db") == false
   }
 }
 
 test "a member, a namespace or a string's prefix isn't such a variable" {
   function = each("a.db", "a?.db", "a.#db", "a->db", "a:db", "db::run", "db''.join", "await a.db")
-  expect answer(call(function, [replacing_db]), javascript, Options { locals: ["a"] })
+  expect answer(call(function, [replacing("db")]), javascript, Options { locals: ["a"] })
     == "db = other;\n{function}(x);\n"
 }

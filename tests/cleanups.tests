@@ -1,10 +1,11 @@
 import hoist { Expr, Handler, Options, Target, emit }
 import hoist/targets { c, javascript, python }
-import ./trees { a, act, b, call, catching, finally, number, or_else, python_for, x }
+import ./support/sample_targets { bare_target }
+import ./trees { a, act, b, call, catching, e, finally, number, or_else, python_for, x }
 
 test "each part returns its value directly, and what follows is left out" {
   file = Expr.variable("f")
-  handler = Handler { name: "e", body: :variable("e") }
+  handler = Handler { name: "e", body: e }
   tried = Expr.attempt(call("read", [file]), [handler], call("close", [file]))
   expect emit(:block([:return_value(tried), act("g")]), javascript).text.lines() == [
     `try {`,
@@ -86,7 +87,7 @@ test "a cleanup is refused if the target has none" {
 }
 
 test "a target can have a cleanup and nothing else" {
-  target = Target { infix_operators: [], prefix_operators: [], cleanup_start: `} always {` }
+  target = Target { ..bare_target, cleanup_start: `} always {` }
   expect emit(:block([:declare("always", a), finally(act("g"), act("h"))]), target).text.lines()
     == ["let always_2 = a;", `try {`, "    g();", `} always {`, "    h();", `}`]
 }

@@ -2,6 +2,7 @@
 
 import hoist { Comment, Expr, Options, Target, emit }
 import hoist/targets { c, javascript, python }
+import ./support/sample_targets { bare_target }
 import ./trees { a, b, call, number, plus, python_for }
 
 test "a comment doesn't take a line out of its branch, or indent a string" {
@@ -117,7 +118,7 @@ test "a spread or a keyword argument is printed as it is after any comment" {
 
 test "a target of one's own has no comments until it says how they're written" {
   statement = Expr.statement("f() -- (\n--[[ (\n' ]] g('')\nh()", [])
-  plain = Target { infix_operators: [], prefix_operators: [], perform: "$value", indent: ">" }
+  plain = Target { ..bare_target, perform: "$value", indent: ">" }
   expect emit(statement, plain, Options { depth: 1 }).text == ">f() -- (\n--[[ (\n' ]] g('')\nh()\n"
 
   lua = Target {

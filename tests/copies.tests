@@ -4,12 +4,12 @@ import hoist { Expr, Options, Target, emit }
 import hoist/targets { c }
 import ./reader { small_target }
 import ./support/random_trees { Trees }
-import ./trees { act, after, call, x }
+import ./support/sample_targets { bare_target }
+import ./trees { act, after, answer, call, other, replacing, x }
 
 // This is as much of the demo's Go as these tests print.
 const go = Target {
-  infix_operators: [],
-  prefix_operators: [],
+  ..bare_target,
   conditional: none,
   define: "$name := $value",
   declare: "var $name $type",
@@ -18,8 +18,6 @@ const go = Target {
   return_value: "return $value",
   evaluates_in_order: false,
 }
-
-const other = Expr.variable("other")
 
 fn writing(take argument: Expr) -> Expr {
   :block([
@@ -35,10 +33,7 @@ test "a method runs on a shared variable itself" {
 }
 
 test "it's refused if its arguments assign to that variable" {
-  expect emit(writing(:block([:assign("buf", other), x])), go) fails :receiver_changes(
-    "buf.WriteString",
-    "buf",
-  )
+  expect emit(writing(replacing("buf")), go) fails :receiver_changes("buf.WriteString", "buf")
 }
 
 test "a local that a statement names isn't copied either" {
@@ -87,12 +82,12 @@ test "an assignment to the receiver is refused in the arguments, and nowhere els
 
 test "a pointer or a function is saved ahead of an assignment" {
   rest = each("->write", "->out.write", "", "[0]", "().write")
-  expect emit(call("buf{rest}", [:block([:assign("buf", other), x])]), go).text
+  expect emit(call("buf{rest}", [replacing("buf")]), go).text
     == "t1 := buf\nbuf = other\nt1{rest}(x)\n"
 }
 
 test "in C, a pointer is saved with its own type, and a struct is refused" {
-  argument = Expr.block([:assign("dev", other), x])
+  argument = replacing("dev")
   found = Expr.declare("dev", :typed("struct device *", act("find")))
   expect emit(:block([found, call("dev->write", [argument])]), c).text.lines() == [
     "struct device * dev = find();",
@@ -101,7 +96,7 @@ test "in C, a pointer is saved with its own type, and a struct is refused" {
     "t1->write(x);",
   ]
 
-  expect (emit(call("dev.write", [argument]), c).text catch problem { "{problem}" })
+  expect answer(call("dev.write", [argument]), c)
     == "the arguments of `dev.write` assign to `dev`, and the method mustn't run on a copy. "
       + "Assign to it before or after the call"
 }
@@ -118,7 +113,7 @@ test "a pure method of a shared variable runs before a later call can change tha
 }
 
 test "so does one whose pointer has been saved, since the object hasn't" {
-  size = Expr.call("buf->Len", :pure, [:block([:assign("buf", other), x])])
+  size = Expr.call("buf->Len", :pure, [replacing("buf")])
   expect emit(:block([:declare_shared("buf", x), call("f", [size, after("grow", x)])]), go).text
     == "buf := x\nt1 := buf\nbuf = other\nt2 := t1->Len(x)\ngrow()\nf(t2, x)\n"
 }

@@ -1,8 +1,8 @@
 import hoist { DoWhile, Expr, Target, emit }
 import hoist/targets { c, javascript, python }
+import ./support/sample_targets { bare_target, c_with_long }
 import ./trees { a, act, after, b, call, finally, number, or_else, python_for, x }
 
-const own_target = Target { infix_operators: [], prefix_operators: [] }
 const skipping = Expr.block([:when(act("skip"), :continue_loop), act("work")])
 const line = Expr.variable("line")
 const reading = Expr.do_while(:assign("line", act("read")), call("more", [line]))
@@ -48,7 +48,7 @@ test "a condition whose statements are all left out has no setup" {
 }
 
 const repeat_until = Target {
-  ..own_target,
+  ..bare_target,
   do_while: DoWhile { start: "repeat", end: "until not ($condition)" },
 }
 
@@ -63,7 +63,7 @@ test "their words are only kept from declarations in a tree that has a do-while"
 }
 
 test "lines that would drop the condition are refused" {
-  target = Target { ..own_target, do_while: DoWhile { start: "repeat", end: "forever" } }
+  target = Target { ..bare_target, do_while: DoWhile { start: "repeat", end: "forever" } }
   expect emit(reading, target) fails :hole_not_used_once("forever", "condition")
 }
 
@@ -75,7 +75,7 @@ test "without those lines, the test goes at the bottom of an endless loop" {
             break
     """
 
-  expect emit(reading, own_target).text.lines() == [
+  expect emit(reading, bare_target).text.lines() == [
     `while (true) {`,
     "    line = read();",
     `    if (!more(line)) {`,
@@ -100,7 +100,7 @@ test "it does on any target if the condition has setup" {
 
 test "a temporary that orders C's operands is setup too" {
   tree = Expr.do_while(act("step"), :infix(act("a"), "<", act("b")))
-  expect emit(tree, Target { ..c, default_type: "long" }).text.lines() == [
+  expect emit(tree, c_with_long).text.lines() == [
     `for (;;) {`,
     "    step();",
     "    long t1 = a();",
@@ -218,8 +218,8 @@ test "the flag is a boolean, whatever the loop's type is" {
 
 test "the flag's values are only kept from declarations in a tree that has a do-while" {
   declaration = Expr.declare("false", a)
-  expect emit(:block([declaration]), own_target).names == ["false"]
-  expect emit(:block([declaration, :do_while(skipping, b)]), own_target).names == ["false_2", "t1"]
+  expect emit(:block([declaration]), bare_target).names == ["false"]
+  expect emit(:block([declaration, :do_while(skipping, b)]), bare_target).names == ["false_2", "t1"]
 }
 
 test "a do-while doesn't keep the words of a try from declarations" {

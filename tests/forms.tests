@@ -1,25 +1,25 @@
 // Syntax that the user spells out, such as indexing.
 
-import hoist { Expr, emit, emit_value }
+import hoist { Expr, emit }
 import hoist/targets { javascript }
-import ./trees { a, act, after, b, number, plus, python_for }
-
-fn printed(tree: Expr) -> Text? { emit_value(tree, javascript).value }
+import ./trees { a, act, after, b, number, plus, python_for, value_for }
 
 test "an operand gets parentheses unless punctuation protects it" {
   sum = plus(a, b)
-  expect printed(:form("$1[$2]", :may_fail, [sum, sum])) == "(a + b)[a + b]"
-  expect printed(:form("[$1, $2]", :pure, [sum, sum])) == "[a + b, a + b]"
-  expect printed(:form("f($1 * $2)", :pure, [sum, b])) == "f((a + b) * b)"
-  expect printed(:form("[$1$2]", :pure, [sum, sum])) == "[(a + b)(a + b)]"
-  expect printed(:form("$1.toFixed()", :pure, [number(1)])) == "(1).toFixed()"
+  expect value_for(:form("$1[$2]", :may_fail, [sum, sum]), javascript) == "(a + b)[a + b]"
+  expect value_for(:form("[$1, $2]", :pure, [sum, sum]), javascript) == "[a + b, a + b]"
+  expect value_for(:form("f($1 * $2)", :pure, [sum, b]), javascript) == "f((a + b) * b)"
+  expect value_for(:form("[$1$2]", :pure, [sum, sum]), javascript) == "[(a + b)(a + b)]"
+  expect value_for(:form("$1.toFixed()", :pure, [number(1)]), javascript) == "(1).toFixed()"
 }
 
 test "a form gets parentheses if it could come apart" {
-  expect printed(plus(:form("$1.size", :reads, [a]), :form("await $1", :writes, [b])))
+  expect value_for(plus(:form("$1.size", :reads, [a]), :form("await $1", :writes, [b])), javascript)
     == "a.size + (await b)"
-  expect printed(:call("f", :pure, [:form("$1, $2", :pure, [a, b]), :form("...$1", :reads, [a])]))
-    == "f((a, b), ...a)"
+  expect value_for(
+    :call("f", :pure, [:form("$1, $2", :pure, [a, b]), :form("...$1", :reads, [a])]),
+    javascript,
+  ) == "f((a, b), ...a)"
 }
 
 test "a comma can't end a declaration early, but a statement may have one" {
@@ -84,7 +84,7 @@ test "a field or a plain string doesn't name a local" {
 
 test "an operator in a call's name or a pattern doesn't reach past it" {
   response = Expr.call("await fetch", :writes, [a])
-  expect printed(:form("$1.json()", :writes, [response])) == "(await fetch(a)).json()"
+  expect value_for(:form("$1.json()", :writes, [response]), javascript) == "(await fetch(a)).json()"
   expect python_for(:return_value(plus(:form("not($1)", :pure, [a]), b))) == "return (not(a)) + b"
 }
 

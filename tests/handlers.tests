@@ -1,8 +1,9 @@
 import hoist { Expr, Handler, HandlerStart, Options, Target, emit }
 import hoist/targets { c, javascript, python }
-import ./trees { a, act, after, b, call, catching, finally, number, or_else, python_for, x }
+import ./trees {
+  a, act, after, answer, b, call, catching, e, finally, number, or_else, python_for, x,
+}
 
-const e = Expr.variable("e")
 const nothing = Expr.block([])
 
 test "what's lifted out of a body or a handler stays there" {
@@ -158,15 +159,11 @@ test "a try with nothing after its body is refused, and so is a handler that hid
   ) fails :catch_all_not_last
 }
 
-fn refusal(tree: Expr, target: Target) -> Text {
-  emit(tree, target).text catch problem { "{problem}" }
-}
-
-test refusal {
-  :throw_value(e), c    => "the target has no way to write a throw"
-  or_else(a, b), c      => "the target has no way to write a handler"
-  with_kind, javascript => "the target has no way to write a handler's kind"
-  finally(a, b), c      => "the target has no way to write a cleanup"
+test "a refusal says what the target lacks" {
+  expect answer(:throw_value(e), c) == "the target has no way to write a throw"
+  expect answer(or_else(a, b), c) == "the target has no way to write a handler"
+  expect answer(with_kind, javascript) == "the target has no way to write a handler's kind"
+  expect answer(finally(a, b), c) == "the target has no way to write a cleanup"
 }
 
 test "a blank kind is refused, however it's written" {

@@ -2,7 +2,7 @@
 
 import hoist { Expr, Operator, Options, Target, emit }
 import hoist/targets { c, javascript, python }
-import ./trees { a, after, b, number, plus }
+import ./trees { a, after, b, number, plus, value_for }
 
 // Lists the target's infix operators from the loosest to the tightest, a level to each item.
 fn levels(target: Target) -> List<Text> {
@@ -34,19 +34,17 @@ test "JavaScript's operators bind as its grammar says" {
   ]
 }
 
-fn printed(tree: Expr, target: Target) -> Text? { hoist.emit_value(tree, target).value }
-
 test "in JavaScript, ** is never left to compete with a prefix operator" {
   symbol = each("+", "-", "~", "typeof ")
-  expect printed(:infix(:prefix(symbol.trim(), a), "**", b), javascript) == "({symbol}a) ** b"
-  expect printed(:prefix(symbol.trim(), :infix(a, "**", b)), javascript) == "{symbol}(a ** b)"
-  expect printed(:infix(:negation(a), "**", b), javascript) == "(!a) ** b"
-  expect printed(:negation(:infix(a, "**", b)), javascript) == "!(a ** b)"
+  expect value_for(:infix(:prefix(symbol.trim(), a), "**", b), javascript) == "({symbol}a) ** b"
+  expect value_for(:prefix(symbol.trim(), :infix(a, "**", b)), javascript) == "{symbol}(a ** b)"
+  expect value_for(:infix(:negation(a), "**", b), javascript) == "(!a) ** b"
+  expect value_for(:negation(:infix(a, "**", b)), javascript) == "!(a ** b)"
 }
 
 test "C's pointer operators bind more tightly than any infix one" {
   symbol = each("*", "&")
-  expect printed(:prefix(symbol, :infix(a, "*", b)), c) == "{symbol}(a * b)"
+  expect value_for(:prefix(symbol, :infix(a, "*", b)), c) == "{symbol}(a * b)"
 }
 
 const options = Options { locals: ["a", "b"] }
@@ -56,7 +54,7 @@ fn uses_where(target: Target, passes: fn(Expr) -> Bool fails hoist.Problem) -> T
   uses = target.infix_operators.map(operator => Expr.infix(a, operator.symbol, b))
     + target.prefix_operators.map(operator => Expr.prefix(operator.symbol, a))
 
-  uses.filter(use => passes(use)).filter_map(use => printed(use, target)).join(", ")
+  uses.filter(use => passes(use)).filter_map(use => value_for(use, target)).join(", ")
 }
 
 fn kept_when_unused(target: Target) -> Text {

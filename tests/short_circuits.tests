@@ -1,4 +1,4 @@
-import hoist { Expr, emit_value }
+import hoist { emit_value }
 import hoist/targets { javascript }
 import ./trees { a, act, after, b, python_for }
 

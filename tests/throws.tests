@@ -1,8 +1,7 @@
 import hoist { Expr, Target, emit, emit_value }
 import hoist/targets { c, javascript, python }
-import ./trees { a, act, after, b, call, number, python_for }
-
-const e = Expr.variable("e")
+import ./support/sample_targets { bare_target }
+import ./trees { a, act, after, b, call, e, number, python_for }
 
 test "a branch that always throws becomes a guard" {
   tree = Expr.assign("x", :conditional(a, b, :throw_value(act("Error"))))
@@ -33,7 +32,7 @@ test "branches throw their value directly" {
 }
 
 test "a throw is refused if the target has none, even where it would be left out" {
-  target = each(c, Target { infix_operators: [], prefix_operators: [] })
+  target = each(c, bare_target)
   tree = each(Expr.throw_value(e), Expr.block([:return_nothing, :throw_value(e)]))
   expect emit(tree, target) fails :target_lacks(:throwing)
 }

@@ -1,11 +1,13 @@
 // Short ways to build and emit the trees that the tests use.
 
-import hoist { Expr, Handler, Options, emit }
+import hoist { Expr, Handler, Options, Problem, Target, emit, emit_value }
 import hoist/targets
 
 pub const a = Expr.variable("a")
 pub const b = Expr.variable("b")
+pub const e = Expr.variable("e")
 pub const x = Expr.variable("x")
+pub const other = Expr.variable("other")
 
 pub fn number(value: Int) -> Expr { :literal("{value}") }
 
@@ -22,6 +24,9 @@ pub fn call(function: Str, take arguments: List<Expr>) -> Expr {
 // A block that calls the function for its side effects, and then has the given value.
 pub fn after(function: Str, take value: Expr) -> Expr { :block([act(function), value]) }
 
+// The block `{ name = other; x }`.
+pub fn replacing(name: Str) -> Expr { :block([:assign(name, other), x]) }
+
 pub fn catching(take body: Expr, take handlers: List<Handler>) -> Expr {
   :attempt(body, handlers, none)
 }
@@ -36,4 +41,17 @@ pub fn finally(take body: Expr, take cleanup: Expr) -> Expr { :attempt(body, [],
 // Emits Python in which a and b are locals, without the last line break.
 pub fn python_for(tree: Expr) -> Text {
   emit(tree, targets.python, Options { locals: ["a", "b"] }).text.trim_suffix("\n")
+}
+
+pub fn value_for(tree: Expr, target: Target) -> Text? { emit_value(tree, target).value }
+
+// Returns the code, or else the words in which the tree is refused.
+pub fn answer(tree: Expr, target: Target, options: Options = Options {}) -> Text {
+  emit(tree, target, options).text catch problem { "{problem}" }
+}
+
+// Returns why the tree is refused, or none if it's accepted.
+pub fn problem_with(tree: Expr, target: Target, options: Options = Options {}) -> Problem? {
+  _ = emit(tree, target, options) catch problem { return problem }
+  none
 }

@@ -3,6 +3,7 @@
 import hoist { Expr, Handler, HandlerStart, Target, emit }
 import random
 import hoist/targets { c, javascript }
+import ./support/sample_targets { c_with_long }
 import ./trees { a, act, after, b, catching, finally, or_else, plus, x }
 
 const typed_target: Target = Target {
@@ -104,8 +105,6 @@ test "a variable doesn't hide a type" {
   tree = Expr.block([:declare("item", :typed("item", a)), b])
   expect declarations(tree) == ["item item_2 = a;"]
 }
-
-const c_with_long = Target { ..c, default_type: "long" }
 
 const int_or_double =
   Expr.conditional(a, after("g", :typed("int", :literal("1"))), :typed("double", :literal("2.5")))

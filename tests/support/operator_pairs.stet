@@ -17,7 +17,7 @@ pub fn operations_around(target: Target, inner: Sample) -> List<Sample> {
   operations(target, inner, c, a) + operations(target, c, inner, inner)
 }
 
-fn variable(name: Str) -> Sample { Sample { tree: :variable(name), bracketed: name } }
+pub fn variable(name: Str) -> Sample { Sample { tree: :variable(name), bracketed: name } }
 
 // Applies each operator to as many of the operands as it takes.
 fn operations(target: Target, first: Sample, second: Sample, third: Sample) -> List<Sample> {
