@@ -4,16 +4,16 @@ import hoist { Expr, Options, emit, emit_value }
 import hoist/targets { c }
 import ./support/random_trees { Trees }
 import ./support/sample_targets { c_with_long }
-import ./trees { a, act, after, b }
+import ./trees { a, act, after, b, call }
 
 test "a global's address needs no temporary" {
-  tree = Expr.call("f", :writes, [:prefix("&", :variable("g")), act("h")])
+  tree = call("f", [:prefix("&", :variable("g")), act("h")])
   expect emit_value(tree, c).value == "f(&g, h())"
 }
 
 // Counts the temporaries in a call, where a is a local, g a global and `kept` a shared declaration.
 fn temporaries_for(arguments: [Expr]) -> Int {
-  tree = Expr.block([:declare_shared("kept", b), :call("f", :writes, arguments)])
+  tree = Expr.block([:declare_shared("kept", b), call("f", arguments)])
   code = emit_value(tree, c_with_long, Options { locals: ["a"] })
   code.setup.names.size - 1
 }
@@ -30,7 +30,7 @@ const setting_x = Expr.block([:assign("x", :literal("1")), :literal("0")])
 
 test "a variable's address isn't saved ahead of an assignment to it" {
   target = each(c, c_with_long)
-  expect emit(:call("f", :writes, [address_of_x, setting_x]), target).text == "x = 1;\nf(&x, 0);\n"
+  expect emit(call("f", [address_of_x, setting_x]), target).text == "x = 1;\nf(&x, 0);\n"
 }
 
 test "nor is it saved ahead of anything else, however the variable is declared" (seed: Int) {
@@ -44,10 +44,7 @@ test "nor is it saved ahead of anything else, however the variable is declared" 
   )
 
   start = each(b, Expr.declare("x", b), Expr.declare_shared("x", b))
-  use = each(
-    Expr.call("f", :writes, [address, later]),
-    Expr.statement("*$1 = $2", [address, later]),
-  )
+  use = each(call("f", [address, later]), Expr.statement("*$1 = $2", [address, later]))
   options = Options { locals: if seed % 2 == 0 { ["x"] } else { [] } }
   expect not emit(:block([start, use]), c_with_long, options).text.contains("= &")
 }
@@ -59,11 +56,11 @@ test "what's read through an address is saved ahead of an assignment, even to a 
     (Expr.form("$1->size", :pure, [address_of_x]), "(&x)->size"),
   )
 
-  tree = Expr.call("f", :writes, [:typed("int", reading), setting_x])
+  tree = call("f", [:typed("int", reading), setting_x])
   expect emit(tree, c, Options { locals: ["x"] }).text == "int t1 = {text};\nx = 1;\nf(t1, 0);\n"
 }
 
 test "an address follows its variable when that's renamed" {
-  tree = Expr.block([:declare_shared("x", :typed("int", b)), :call("f", :writes, [address_of_x])])
+  tree = Expr.block([:declare_shared("x", :typed("int", b)), call("f", [address_of_x])])
   expect emit(tree, c, Options { reserved: ["x"] }).text == "int x_2 = b;\nf(&x_2);\n"
 }

@@ -2,9 +2,9 @@
 
 import hoist { Effect, Expr, Target, emit }
 import hoist/targets { c, javascript, python }
-import ./trees { a, act, after, answer, b, python_for }
+import ./trees { a, act, after, answer, b, call, python_for }
 
-fn f(take arguments: List<Expr>) -> Expr { :call("f", :writes, arguments) }
+fn f(take arguments: List<Expr>) -> Expr { call("f", arguments) }
 
 fn only_an_argument(pattern: Str) -> Text {
   "`{pattern}` is only an argument, and can't stand by itself. "

@@ -5,7 +5,7 @@ import hoist/targets { python }
 import ./reader { read_code, small_target }
 import ./support/model { Ending, Machine, container }
 import ./support/random_trees { Trees }
-import ./trees { a, b, catching, finally, number, or_else, problem_with }
+import ./trees { a, act, b, call, catching, finally, number, or_else, problem_with }
 
 const options = Options { locals: ["a", "b", "x"] }
 
@@ -75,7 +75,7 @@ test "so do the setup and the value that emit_value returns" (seed: Int) {
 
     // The call tells a value from an early return. Without a value, it must never be reached.
     emitted = read_code("{code.setup.text}log({code.value else "-99"}, 0, 0);")
-    expected = Expr.call("log", :writes, [tree, number(0), number(0)])
+    expected = call("log", [tree, number(0), number(0)])
     expect observe(emitted, Machine {}) == observe(expected, Machine {})
   }
 }
@@ -107,7 +107,7 @@ test "it also does in another order, with no conditional expression, and as a va
     emitted = read_code("{code.setup.text}log({code.value else "-99"}, 0, 0);")
     (ending, machine) = observe(emitted, Machine { is_backward: true })
     expect (ending, Machine { ..machine, is_backward: false })
-      == observe(:call("log", :writes, [tree, number(0), number(0)]), Machine {})
+      == observe(call("log", [tree, number(0), number(0)]), Machine {})
   }
 }
 
@@ -145,7 +145,7 @@ test "no name is declared twice, or hides an outside one" (seed: Int) {
   expect not declared.any(name => options.locals.has(name))
 }
 
-fn log(take first: Expr, take second: Expr) -> Expr { :call("log", :writes, [first, second, b]) }
+fn log(take first: Expr, take second: Expr) -> Expr { call("log", [first, second, b]) }
 
 const operands: List<Expr> = [
   number(1),
@@ -170,7 +170,7 @@ const statements: List<Expr> = [
   :when(:variable("x"), :throw_value(b)),
 ]
 
-fn in_loop(take body: Expr) -> Expr { :while_loop(:call("tick", :writes, []), body) }
+fn in_loop(take body: Expr) -> Expr { :while_loop(act("tick"), body) }
 
 test "an operand is saved exactly when putting it off would change what happens" {
   (operand, statement) = (each(operands), each(statements))
@@ -204,7 +204,7 @@ test "a spread after a keyword argument is refused exactly when running it first
   ]
 
   tree = each(
-    Expr.call("f", :writes, arguments),
+    call("f", arguments),
     Expr.form("f($1, $2, $3)", :writes, arguments),
     Expr.statement("f($1, g(')', $2), $3)", arguments),
   )
@@ -227,7 +227,7 @@ test "a do-while's body runs first and is printed once, wherever its parts jump"
   target = each(small_target, Target { ..small_target, do_while: none })
   tree = Expr.do_while(
     :block([log(number(7), a), in_body]),
-    :both(:call("tick", :writes, []), :block([in_condition, log(number(8), a), a])),
+    :both(act("tick"), :block([in_condition, log(number(8), a), a])),
   )
 
   expect_same_behavior(tree, target)

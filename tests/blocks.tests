@@ -2,10 +2,10 @@
 
 import hoist { Expr, Options, emit, emit_value }
 import hoist/targets { javascript }
-import ./trees { a, act, after, b, number, plus, python_for }
+import ./trees { a, act, after, b, call, number, plus, python_for }
 
 test "an earlier call is saved, and a later one isn't" {
-  expect python_for(:call("f", :writes, [act("g"), after("log", a), act("h")])) == """
+  expect python_for(call("f", [act("g"), after("log", a), act("h")])) == """
     t1 = g()
     log()
     f(t1, a, h())
@@ -23,7 +23,7 @@ test "a local is saved only if it's assigned to" {
 
 test "a global, or a call that reads, is saved before a side effect" {
   arguments: List<Expr> = [:variable("count"), :call("len", :reads, [a]), :call("abs", :pure, [a])]
-  expect python_for(:call("f", :writes, arguments + [after("grow", b)])) == """
+  expect python_for(call("f", arguments + [after("grow", b)])) == """
     t1 = count
     t2 = len(a)
     grow()
@@ -52,13 +52,13 @@ test "a value that isn't used needs no temporary" {
 }
 
 test "a return keeps the effects before it, and drops those after it" {
-  tree = Expr.call("f", :writes, [act("g"), plus(a, :return_value(b)), act("h")])
+  tree = call("f", [act("g"), plus(a, :return_value(b)), act("h")])
   expect python_for(:block([:assign("a", tree), act("later")])) == "g()\nreturn b"
   expect emit_value(tree, javascript).value is none
 }
 
 test "an assignment or an empty block has the unit value" {
-  expect python_for(:call("f", :writes, [:assign("a", b), :block([])])) == "a = b\nf(None, None)"
+  expect python_for(call("f", [:assign("a", b), :block([])])) == "a = b\nf(None, None)"
   expect emit_value(:block([]), javascript).value == "undefined"
 }
 

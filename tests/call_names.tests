@@ -8,18 +8,17 @@ import ./support/random_trees { Trees }
 import ./trees { a, act, answer, b, call, number, python_for, replacing, x }
 
 test "a string's prefix isn't taken for a variable" {
-  expect python_for(:block([:declare("b", a), :call("b''.join", :writes, [b])]))
-    == "b_2 = a\nb''.join(b_2)"
+  expect python_for(:block([:declare("b", a), call("b''.join", [b])])) == "b_2 = a\nb''.join(b_2)"
 }
 
 test "nor is a keyword that starts a call" {
-  tree = Expr.block([:declare("new", a), :call("new Row", :writes, [:variable("new")])])
+  tree = Expr.block([:declare("new", a), call("new Row", [:variable("new")])])
   expect emit(tree, javascript).text == "let new_2 = a;\nnew Row(new_2);\n"
 }
 
 // Returns the call's last line, where its first word has been declared and then assigned to.
 fn called_after_assigning(function: Str) -> Text {
-  use = Expr.call(function, :writes, [:block([:assign("b", a), a])])
+  use = call(function, [:block([:assign("b", a), a])])
   copy python_for(:block([:declare("b", a), use])).lines().last() else panic("there's a call")
 }
 
@@ -40,7 +39,7 @@ test called_after_assigning {
 }
 
 test "a call is refused if its arguments would change which function its name picks" {
-  tree = Expr.call("handlers[a].run", :writes, [:block([:assign("a", b), b])])
+  tree = call("handlers[a].run", [:block([:assign("a", b), b])])
   expect python_for(tree) fails :function_changes("handlers[a].run", "a")
 }
 
@@ -52,29 +51,29 @@ test "that's so for any arguments that change it, and no others' assignments" (s
     var machine = Machine {}
     _ = machine.run(argument)
     if machine.outside.get("x") != Machine {}.outside.get("x") {
-      expect emit(:call(function, :writes, [argument]), small_target) fails :function_changes(_, _)
+      expect emit(call(function, [argument]), small_target) fails :function_changes(_, _)
     }
 
-    expect emit(:block([argument, :call(function, :writes, [a]), argument]), small_target) succeeds
-    expect emit(:call("table[0]->x", :writes, [argument]), small_target) succeeds
+    expect emit(:block([argument, call(function, [a]), argument]), small_target) succeeds
+    expect emit(call("table[0]->x", [argument]), small_target) succeeds
   }
 }
 
 test "a local that starts a call's name is saved before a statement that names it" {
-  expect python_for(:call("a.run", :writes, [:block([:statement("a = None", []), b])]))
+  expect python_for(call("a.run", [:block([:statement("a = None", []), b])]))
     == "t1 = a\na = None\nt1.run(b)"
 }
 
 test "a call is made before a later operand assigns to a local in its name" {
   lookup = Expr.call("(a or b).get", :reads, [])
-  expect python_for(:call("f", :writes, [lookup, :block([:assign("a", number(1)), number(0)])]))
+  expect python_for(call("f", [lookup, :block([:assign("a", number(1)), number(0)])]))
     == "t1 = (a or b).get()\na = 1\nf(t1, 0)"
 }
 
 test "a local is treated as a global wherever a call's name mentions it, after its first word" {
   function = each("(a or b).get", "(a)", "[a][0]", "await a.get", "rows[a]", "rows[a].get", "f(a)")
-  mention = Expr.call(function, :writes, [])
-  expect python_for(:call("f", :writes, [a, :block([mention, number(0)])]))
+  mention = act(function)
+  expect python_for(call("f", [a, :block([mention, number(0)])]))
     == "t1 = a\n{function}()\nf(t1, 0)"
 }
 

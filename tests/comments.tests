@@ -3,7 +3,7 @@
 import hoist { Comment, Expr, Options, Target, emit }
 import hoist/targets { c, javascript, python }
 import ./support/sample_targets { bare_target }
-import ./trees { a, b, call, number, plus, python_for }
+import ./trees { a, after, b, call, number, plus, python_for }
 
 test "a comment doesn't take a line out of its branch, or indent a string" {
   lines = "reconnect()  # don't wait\nresend()  # it's slow :(\nlog(\"# (\")\nx = '''a\nb'''"
@@ -132,7 +132,7 @@ test "a target of one's own has no comments until it says how they're written" {
 
 test "a comment in a call's name doesn't hide its receiver" {
   function = "a.out // see b.c\n.write"
-  expect emit(call(function, [:block([call("rotate", []), b])]), javascript).text
+  expect emit(call(function, [after("rotate", b)]), javascript).text
     == "let t1 = a.out;\nrotate();\nt1 // see b.c\n.write(b);\n"
 }
 

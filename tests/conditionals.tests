@@ -1,6 +1,6 @@
 import hoist { Expr, Target, emit, emit_value }
 import hoist/targets { javascript, python }
-import ./trees { a, act, after, b, number, plus, python_for }
+import ./trees { a, act, after, b, call, number, plus, python_for }
 
 const with_setup = Expr.conditional(a, after("log", number(1)), number(2))
 
@@ -23,7 +23,7 @@ test "it's lifted for a target that has no conditional expression" {
 }
 
 test "a temporary is declared ahead of the branches that fill it" {
-  expect emit(:call("f", :writes, [with_setup]), javascript).text.lines()
+  expect emit(call("f", [with_setup]), javascript).text.lines()
     == ["let t1;", `if (a) {`, "  log();", "  t1 = 1;", `} else {`, "  t1 = 2;", `}`, "f(t1);"]
 }
 
@@ -53,7 +53,7 @@ test "the setup of a later test stays out of the way of an earlier branch" {
 
 test "an early return becomes a guard, and a call before it is saved" {
   checked = Expr.conditional(:infix(a, "<", b), a, :return_nothing)
-  expect python_for(:call("f", :writes, [act("g"), :call("len", :reads, [b]), checked])) == """
+  expect python_for(call("f", [act("g"), :call("len", :reads, [b]), checked])) == """
     t1 = g()
     if not a < b:
         return

@@ -1,6 +1,6 @@
 import hoist { Expr, Options, Target, emit }
 import hoist/targets { c, python }
-import ./trees { a, act, after, b, number, plus, python_for, x }
+import ./trees { a, act, after, b, call, number, plus, python_for, x }
 
 // A block that declares a variable, and has that variable's value.
 fn via(name: Str, take source: Expr) -> Expr { :block([:declare(name, source), :variable(name)]) }
@@ -13,7 +13,7 @@ test "two blocks that declare the same name stay apart" {
 test "a lifted declaration doesn't capture a later use of an outside name" {
   expect python_for(:return_value(plus(via("x", plus(x, number(1))), x)))
     == "x_2 = x + 1\nreturn x_2 + x"
-  expect python_for(:call("len", :writes, [via("len", a)])) == "len_2 = a\nlen(len_2)"
+  expect python_for(call("len", [via("len", a)])) == "len_2 = a\nlen(len_2)"
 }
 
 test "an inner declaration hides an outer one only in its own block" {
@@ -66,9 +66,9 @@ test "nor is one in any other piece of the target's description" {
 test "nor is one anywhere in the tree's own text" {
   mention = each(
     Expr.literal("x"),
-    Expr.call("handlers[x].run", :writes, []),
-    Expr.call("(*x)", :writes, []),
-    Expr.call("new x", :writes, []),
+    act("handlers[x].run"),
+    act("(*x)"),
+    act("new x"),
     Expr.form("x[$1]", :reads, [a]),
     Expr.statement("del x[$1]", [a]),
     Expr.assign("x", a),
@@ -78,14 +78,14 @@ test "nor is one anywhere in the tree's own text" {
 }
 
 test "a temporary doesn't hide a name in the rest of a call's name" {
-  expect python_for(:call("handlers[t1].run", :writes, [act("f"), after("log", a)]))
+  expect python_for(call("handlers[t1].run", [act("f"), after("log", a)]))
     == "t2 = handlers[t1]\nt3 = f()\nlog()\nt2.run(t3, a)"
-  expect python_for(:call("handlers[t1]", :writes, [act("f"), after("log", a)]))
+  expect python_for(call("handlers[t1]", [act("f"), after("log", a)]))
     == "t2 = f()\nlog()\nhandlers[t1](t2, a)"
 }
 
 test "a name that's only in a string, or that a temporary would like, is kept" {
-  tree = Expr.call("f", :writes, [:literal("'x'"), act("g"), via("t1", act("h")), via("x", a)])
+  tree = call("f", [:literal("'x'"), act("g"), via("t1", act("h")), via("x", a)])
   expect python_for(tree) == "t2 = g()\nt1 = h()\nx = a\nf('x', t2, t1, x)"
 }
 
@@ -106,18 +106,18 @@ test "a declaration has to be an item of a block" {
 }
 
 test "a call follows its variable when that's renamed" {
-  tree = Expr.block([:declare("a", act("make")), :call("a.append", :writes, [b])])
+  tree = Expr.block([:declare("a", act("make")), call("a.append", [b])])
   expect python_for(tree) == "a_2 = make()\na_2.append(b)"
 }
 
 test "the function is chosen before its arguments can replace it" {
-  tree = Expr.call("items.append", :writes, [:block([:assign("items", a), b])])
+  tree = call("items.append", [:block([:assign("items", a), b])])
   expect python_for(tree) == "t1 = items\nitems = a\nt1.append(b)"
-  expect python_for(:call("(handlers[0])", :writes, [after("log", a)])) == "log()\n(handlers[0])(a)"
+  expect python_for(call("(handlers[0])", [after("log", a)])) == "log()\n(handlers[0])(a)"
 }
 
 test "a shared variable that starts a call's name is saved before a call can replace it" {
-  use = Expr.call("x.append", :writes, [after("replace", b)])
+  use = call("x.append", [after("replace", b)])
   expect python_for(:block([:declare_shared("x", a), use]))
     == "x = a\nt1 = x\nreplace()\nt1.append(b)"
   expect python_for(:block([:declare("x", a), use])) == "x = a\nreplace()\nx.append(b)"
@@ -150,7 +150,7 @@ test "however text mentions a name, and wherever that text is, the name isn't de
   pattern = text.replace("$", "$$")
   (mention, target) = each(
     (Expr.literal(text), python),
-    (Expr.call("table[{text}].run", :writes, []), python),
+    (act("table[{text}].run"), python),
     (Expr.form(pattern, :reads, []), python),
     (Expr.statement("print({pattern})", []), python),
     (Expr.typed(text, a), python),

@@ -2,7 +2,7 @@
 
 import hoist { Expr, emit }
 import hoist/targets { javascript }
-import ./trees { a, act, after, b, number, plus, python_for, value_for }
+import ./trees { a, act, after, b, call, number, plus, python_for, value_for }
 
 test "an operand gets parentheses unless punctuation protects it" {
   sum = plus(a, b)
@@ -79,11 +79,11 @@ test "a local is read before a later statement that names it" {
 
 test "a field or a plain string doesn't name a local" {
   operand = Expr.form(each("$1.a", "$1->a", "$1['a']"), :reads, [b])
-  expect not python_for(:call("f", :writes, [a, after("g", operand)])).contains("t1")
+  expect not python_for(call("f", [a, after("g", operand)])).contains("t1")
 }
 
 test "an operator in a call's name or a pattern doesn't reach past it" {
-  response = Expr.call("await fetch", :writes, [a])
+  response = call("await fetch", [a])
   expect value_for(:form("$1.json()", :writes, [response]), javascript) == "(await fetch(a)).json()"
   expect python_for(:return_value(plus(:form("not($1)", :pure, [a]), b))) == "return (not(a)) + b"
 }
@@ -107,7 +107,7 @@ test "only a `statement` starts with a brace, and only if its pattern does" {
 }
 
 test "a function that starts a statement isn't taken for a declaration" {
-  expect emit(:call(`function(){}`, :writes, [a]), javascript).text == `(function(){}(a));` + "\n"
+  expect emit(call(`function(){}`, [a]), javascript).text == `(function(){}(a));` + "\n"
 }
 
 test "nor is anything else that could start one, or a block" {
@@ -115,7 +115,7 @@ test "nor is anything else that could start one, or a block" {
   start = comment
     + each(`function (x) {}`, `function* g() {}`, `async  function(){}`, `class {}.f`, `{f}.f`)
   (tree, text) = each(
-    (Expr.call(start, :writes, [a]), "{start}(a)"),
+    (call(start, [a]), "{start}(a)"),
     (Expr.form("{start}.call($1)", :writes, [a]), "{start}.call(a)"),
   )
 
@@ -124,7 +124,7 @@ test "nor is anything else that could start one, or a block" {
 
 test "a name that only looks like one is left alone, and so is a `statement`" {
   function = each("functions.run", "classify", "async", "async.map", "new function")
-  expect emit(:call(function, :writes, [a]), javascript).text == "{function}(a);\n"
-  expect python_for(:call("function", :writes, [a])) == "function(a)"
+  expect emit(call(function, [a]), javascript).text == "{function}(a);\n"
+  expect python_for(call("function", [a])) == "function(a)"
   expect emit(:statement(`function f() {}`, []), javascript).text == `function f() {};` + "\n"
 }

@@ -1,5 +1,5 @@
 import hoist { Expr }
-import ./trees { a, act, after, b, python_for }
+import ./trees { a, act, after, b, call, python_for }
 
 test "a condition with no setup stays in the loop's first line" {
   expect python_for(:while_loop(:both(a, act("f")), act("g"))) == "while a and f():\n    g()"
@@ -44,7 +44,7 @@ test "a jump in the condition belongs to its own loop" {
 }
 
 test "a side effect isn't put off until after a loop, which might never end" {
-  expect python_for(:call("f", :writes, [act("g"), :while_loop(a, :assign("a", b))]))
+  expect python_for(call("f", [act("g"), :while_loop(a, :assign("a", b))]))
     == "t1 = g()\nwhile a:\n    a = b\nf(t1, None)"
 }
 

@@ -2,7 +2,7 @@
 
 import hoist { Expr, Operator, Options, Target, emit }
 import hoist/targets { c, javascript, python }
-import ./trees { a, after, b, number, plus, value_for }
+import ./trees { a, after, b, call, number, plus, value_for }
 
 // Lists the target's infix operators from the loosest to the tightest, a level to each item.
 fn levels(target: Target) -> List<Text> {
@@ -71,7 +71,7 @@ test kept_when_unused {
 fn saved_before_a_side_effect(target: Target) -> Text {
   uses_where(target, use => {
     not emit(
-      :call("f", :writes, [use, after("g", a)]),
+      call("f", [use, after("g", a)]),
       Target { ..target, default_type: "int" },
       options,
     ).names.is_empty()
@@ -96,8 +96,8 @@ const ys = Expr.variable("ys")
 
 // Emits `f(operands, { xs.append(1); 0 })`.
 fn before_an_append(operands: [Expr]) -> Text {
-  append = Expr.block([:call("xs.append", :writes, [number(1)]), number(0)])
-  emit(:call("f", :writes, operands + [append]), python, Options { locals: ["xs", "ys", "n"] }).text
+  append = Expr.block([call("xs.append", [number(1)]), number(0)])
+  emit(call("f", operands + [append]), python, Options { locals: ["xs", "ys", "n"] }).text
 }
 
 test "lists are compared before a later operand changes one" {
@@ -135,6 +135,6 @@ test left_waiting {
 test "a number doesn't weaken an effect that the caller gave an operator" {
   effect = each(hoist.Effect.reads, :may_fail, :writes)
   infix_operators = python.infix_operators.map(operator => Operator { ..operator, effect })
-  tree = Expr.call("f", :writes, [plus(a, number(1)), after("g", b)])
+  tree = call("f", [plus(a, number(1)), after("g", b)])
   expect emit(tree, Target { ..python, infix_operators }, options).names == ["t1"]
 }

@@ -2,10 +2,10 @@
 
 import hoist { Expr, Options, emit_value }
 import hoist/targets { c, javascript, python }
-import ./trees { a, act, b, number, plus }
+import ./trees { a, act, b, call, number, plus }
 
 test "calls with side effects stay where they are" {
-  tree = Expr.call("f", :writes, [act("g"), :infix(plus(a, act("h")), "*", number(2))])
+  tree = call("f", [act("g"), :infix(plus(a, act("h")), "*", number(2))])
   expect emit_value(tree, javascript).value == "f(g(), (a + h()) * 2)"
 }
 

@@ -2,11 +2,11 @@
 
 import hoist { Expr, Options, Target, emit }
 import hoist/targets { c, javascript, python }
-import ./trees { act, after, number, x }
+import ./trees { act, after, call, number, x }
 
 // Emits `function({ rotate(); x })`.
 fn with_rotation(function: Str, target: Target, locals: [Text] = []) -> Text {
-  emit(:call(function, :writes, [after("rotate", x)]), target, Options { locals }).text
+  emit(call(function, [after("rotate", x)]), target, Options { locals }).text
 }
 
 test "a receiver is saved before an argument can replace it" {
@@ -16,19 +16,18 @@ test "a receiver is saved before an argument can replace it" {
 test "a local isn't, nor a function, nor anything where there's no statement" {
   expect with_rotation("buffer.write", python, ["buffer"]) == "rotate()\nbuffer.write(x)\n"
   expect with_rotation("write", python) == "rotate()\nwrite(x)\n"
-  expect emit(:call("buffer.write", :writes, [act("rotate")]), python).text
-    == "buffer.write(rotate())\n"
+  expect emit(call("buffer.write", [act("rotate")]), python).text == "buffer.write(rotate())\n"
 }
 
 test "a longer receiver is saved, even if it starts with a local" {
   reset = Expr.statement("$1.items = []", [:variable("self")])
-  tree = Expr.call("self.items.append", :writes, [:block([reset, number(1)])])
+  tree = call("self.items.append", [:block([reset, number(1)])])
   expect emit(tree, python, Options { locals: ["self"] }).text
     == "t1 = self.items\nself.items = []\nt1.append(1)\n"
 }
 
 test "a receiver is evaluated before the first argument" {
-  expect emit(:call("this.out.push", :writes, [act("next"), after("rotate", x)]), javascript).text
+  expect emit(call("this.out.push", [act("next"), after("rotate", x)]), javascript).text
     == "let t1 = this.out;\nlet t2 = next();\nrotate();\nt1.push(t2, x);\n"
 }
 
@@ -45,19 +44,18 @@ test "a keyword, a class's namespace or a C struct is never saved" {
 }
 
 test "a keyword isn't saved even if it's a local that a pattern names" {
-  tree = Expr.call("super.write", :writes, [:block([:statement("super.flush()", []), x])])
+  tree = call("super.write", [:block([:statement("super.flush()", []), x])])
   expect emit(tree, javascript, Options { locals: ["super"] }).names == []
 }
 
 test "a declaration that's named after a keyword is an ordinary receiver" {
-  tree =
-    Expr.block([:declare_shared("this", x), :call("this.write", :writes, [after("rotate", x)])])
+  tree = Expr.block([:declare_shared("this", x), call("this.write", [after("rotate", x)])])
   expect emit(tree, javascript).text
     == "let this_2 = x;\nlet t1 = this_2;\nrotate();\nt1.write(x);\n"
 }
 
 test "a pure method of a global is called before a later operand can replace that" {
-  tree = Expr.call("f", :writes, [:call("name.upper", :pure, []), after("rename", x)])
+  tree = call("f", [:call("name.upper", :pure, []), after("rename", x)])
   expect emit(tree, python).text == "t1 = name.upper()\nrename()\nf(t1, x)\n"
 }
 
@@ -97,12 +95,11 @@ test saved_part {
 
 test "an optional chain is refused if saving its receiver would end it early" {
   expect with_rotation("a?.b.run", javascript) fails :splits_optional_chain("a?.b.run")
-  expect emit(:call("a?.b.run", :writes, [act("rotate")]), javascript).text
-    == "a?.b.run(rotate());\n"
+  expect emit(call("a?.b.run", [act("rotate")]), javascript).text == "a?.b.run(rotate());\n"
 }
 
 test "a chain that's optional up to its method is saved, while a spread stays in the call" {
   spread = Expr.form("...$1", :reads, [after("rotate", :variable("xs"))])
-  expect emit(:call("a?.b?.run", :writes, [spread]), javascript).text
+  expect emit(call("a?.b?.run", [spread]), javascript).text
     == "let t1 = a?.b;\nrotate();\nt1?.run(...xs);\n"
 }

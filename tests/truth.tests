@@ -2,9 +2,9 @@
 
 import hoist { Expr, Operator, Options, Target, emit }
 import hoist/targets { javascript, python }
-import ./trees { a, act, after, b, number, python_for }
+import ./trees { a, act, after, b, call, number, python_for }
 
-fn use(take first: Expr, take second: Expr) -> Expr { :call("f", :writes, [first, second]) }
+fn use(take first: Expr, take second: Expr) -> Expr { call("f", [first, second]) }
 
 test "a list is tested before a later operand fills it" {
   expect python_for(use(:negation(a), after("a.fill", b))) == "t1 = not a\na.fill()\nf(t1, b)"

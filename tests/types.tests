@@ -4,7 +4,7 @@ import hoist { Expr, Handler, HandlerStart, Target, emit }
 import random
 import hoist/targets { c, javascript }
 import ./support/sample_targets { c_with_long }
-import ./trees { a, act, after, b, catching, finally, or_else, plus, x }
+import ./trees { a, act, after, b, call, catching, finally, or_else, plus, x }
 
 const typed_target: Target = Target {
   ..javascript,
@@ -15,7 +15,7 @@ const typed_target: Target = Target {
 }
 
 fn declarations(tree: Expr, target: Target = typed_target) -> List<Text> {
-  code = emit(:call("use", :writes, [tree]), target)
+  code = emit(call("use", [tree]), target)
   declares = code.text.lines().filter(line => {
     line.trim_suffix(";").words().get(1) is some(second_word) and code.names.has(second_word)
   })
@@ -110,11 +110,11 @@ const int_or_double =
   Expr.conditional(a, after("g", :typed("int", :literal("1"))), :typed("double", :literal("2.5")))
 
 test "a conditional whose branches have other types doesn't get the default" {
-  expect emit(:call("f", :writes, [int_or_double]), c_with_long) fails :missing_type("? t1;")
+  expect emit(call("f", [int_or_double]), c_with_long) fails :missing_type("? t1;")
 }
 
 test "it's accepted once it has a type of its own" {
-  expect emit(:call("f", :writes, [:typed("double", int_or_double)]), c_with_long).text.lines() == [
+  expect emit(call("f", [:typed("double", int_or_double)]), c_with_long).text.lines() == [
     "double t1;",
     `if (a) {`,
     "    g();",
@@ -196,12 +196,12 @@ test "a variable has the type of every value that can reach it, or the tree is r
 
 test "a variable that's assigned to after its declaration isn't const" {
   choice = Expr.typed("const int", :conditional(a, after("g", a), b))
-  expect emit(:call("f", :writes, [choice]), c).text.lines().first() == "int t1;"
+  expect emit(call("f", [choice]), c).text.lines().first() == "int t1;"
 }
 
 fn lifted_as(type_name: Str) -> Text {
   choice = Expr.typed(type_name, :conditional(a, after("g", a), b))
-  copy emit(:call("f", :writes, [choice]), c).text.cut('\n').0
+  copy emit(call("f", [choice]), c).text.cut('\n').0
 }
 
 test lifted_as {
