@@ -3,7 +3,6 @@
 
 part proofs/attempts, proofs/delivery, proofs/ids
 
-import hint
 import ./code { Connective, Handler, Statement, Value, are_newer_than, exist_by, truth_test }
 import ./meaning/bindings { narrowing_twice, within_one_more }
 import ./meaning/machine { State, Step, assigning_within, catching_within, pausing_within }
@@ -180,24 +179,28 @@ pub fn Outcome.into_value(take self, edit out: List<Statement>) -> Value {
 
   claim @is_reduced_to(result, old out, out)
 
-  // Inlined, its temporary would take up stack at every level of a tree.
-  hint.no_inline()
-  if @temporary() is some(temporary) {
-    @deliver(:declared(temporary), edit out)
-    proof temporary_holds_it(old self, temporary, old out, out)
-    return :variable(temporary)
-  }
+  match take self {
+    :value(value) => value
+    other => {
+      spec temporary = other.temporary()
 
-  :value(value) = take self else panic("a term that always jumps is never asked for its value")
-  value
+      // Building both from one local copy would take more stack at every level of a tree.
+      held = Value.variable(other.temporary())
+      destination = Destination.declared(other.temporary())
+      other.deliver(destination, edit out)
+      proof temporary_holds_it(old self, temporary, old out, out)
+      held
+    }
+  }
 }
 
-fn Outcome.temporary(self) -> Variable? {
+fn Outcome.temporary(self) -> read Variable {
   match self {
     :choice(choice) => choice.temporary
     :shortcut(shortcut) => shortcut.temporary
     :attempt(attempt) => attempt.temporary
-    :value(_) | :jumped => none
+    :value(_) => panic("a value needs no temporary")
+    :jumped => panic("a term that always jumps is never asked for its value")
   }
 }
 
