@@ -239,6 +239,8 @@ proof fn last_item_yields(
   claim lowerer.yields(block, outcome, before, after)
 
   prove scope.is_within(last.start.scope), scope.is_within(last.scope_after())
+
+  // The last item sees all that the earlier ones declared.
   prove last.start.scope == scope_after_all(items[..items.size - 1], scope)
   sound_in_outer_scope(outcome, last.start.scope, scope)
   prove every state: State {
@@ -254,8 +256,10 @@ proof fn last_item_yields(
     start = execute(before, state).within(scope)
     earlier = evaluate_all(items[..items.size - 1], lowerer.target.unit, start).state
     if earlier.is_running() {
+      // The last item starts where the earlier ones left off.
       prove execute(middle, state).within(last.start.scope) == earlier
     } else {
+      // An earlier item jumped, so the last doesn't run.
       prove execute(middle, state).within(scope) == earlier.within(scope)
       narrowing(execute(middle, state), last.start.scope, scope)
     }
